@@ -1,0 +1,55 @@
+import vectors { vec2, vec3 }
+import ./solids
+
+const corners = [vec3(0.0, 0.0, 0.0), vec3(1.0, 0.0, 0.0), vec3(0.0, 1.0, 0.0), vec3(0.0, 0.0, 1.0)]
+const tetrahedron = [[0, 2, 1], [0, 1, 3], [0, 3, 2], [1, 2, 3]]
+
+test "a tetrahedron is closed, however its triangles wind" {
+  expect Mesh.new(corners, tetrahedron).is_closed()
+  expect Mesh.new(corners, [[0, 1, 2], [0, 1, 3], [0, 2, 3], [1, 2, 3]]).is_closed()
+}
+
+test "the rim of a hole is reported" {
+  mesh = Mesh.new(corners, tetrahedron[..3])
+  expect not mesh.is_closed()
+  expect mesh.open_edges().map(edge => (edge.low, edge.high)).sorted() == [(1, 2), (1, 3), (2, 3)]
+}
+
+test "points that were split along seams are joined, even at 0 and -0" {
+  var points = tetrahedron.flat_map(triangle => triangle.map(n => corners[n]))
+  points[0].x = -0.0
+  expect Mesh.new(points, List.filled_by(4, n => [3 * n, 3 * n + 1, 3 * n + 2])).is_closed()
+}
+
+test "bad points and triangles are refused" {
+  expect Mesh.new(corners, [[0, 1, 2], [0, 1, each(-1, 4)]]) fails :no_such_point(1)
+  point = vec3(0.0, each(F64.nan(), F64.infinity()), 0.0)
+  expect Mesh.new([corners[0], point], []) fails :point_not_finite(1)
+}
+
+test "the ready-made solids are closed" {
+  expect solids.cube().is_closed()
+  expect solids.lathe([vec2(0.0, 0.0), vec2(1.0, 0.0), vec2(0.0, 2.0)], 7).is_closed()
+  expect solids.lathe([vec2(1.0, 0.0), vec2(2.0, 0.0), vec2(2.0, 1.0), vec2(1.0, 0.0)], 7)
+    .is_closed()
+}
+
+test "a tube is open at both ends" {
+  expect solids.lathe([vec2(1.0, 0.0), vec2(1.0, 2.0)], 7).open_edges().size == 14
+}
+
+type Corner = Int where 0 <= it < 4
+
+test "an edge is open just when an odd number of triangles have it" (picks: List<[Corner; 3]>) {
+  triangles = picks.map(pick => [Int(pick[0]), Int(pick[1]), Int(pick[2])])
+  mesh = Mesh.new(corners, triangles)
+  whole = triangles.filter(triangle => Set.of(triangle).size == 3)
+  for high in 0..4 {
+    for low in 0..high {
+      users = whole.count(triangle => triangle.has(low) and triangle.has(high))
+      expect mesh.open_edges().has(Edge { low, high }) == (users % 2 == 1)
+    }
+  }
+
+  expect 2 * mesh.shape.hinges.size + mesh.open_edges().size == 3 * whole.size
+}
