@@ -1,0 +1,92 @@
+// Exact geometry on a fine grid.
+//
+// Counting crossings only works if neighboring faces agree about every pixel, so each position is
+// snapped to a grid, and each question about sides is settled with whole numbers. Ties are settled
+// too, as if every mesh had been nudged down by a hair, and then by ever finer hairs toward -x and
+// -z. So a ray never passes exactly through an edge, and no eye or light is exactly on a face.
+
+must not panic
+
+import vectors { Vec3, vec3 }
+
+pub const steps_per_unit = 1_048_576.0
+
+// A product of three differences has to fit in an i128, which is what limits the world's size.
+type Coordinate = Int where -(1 << 40) <= it <= 1 << 40
+type Difference = Int where -(1 << 41) <= it <= 1 << 41
+
+pub data Point { x: Coordinate, y: Coordinate, z: Coordinate }
+pub data Vector { x: Difference, y: Difference, z: Difference }
+
+// Returns the nearest point of the grid, or none if the position is off the grid or isn't finite.
+pub fn Point.nearest(position: Vec3<F64>) -> Point? {
+  Point { x: try snap(position.x), y: try snap(position.y), z: try snap(position.z) }
+}
+
+fn snap(units: F64) -> Coordinate? {
+  (units * steps_per_unit).round_half_even().to_int(-(1 << 40), 1 << 40)
+}
+
+pub fn Point.minus(self, other: Point) -> Vector {
+  Vector { x: @x - other.x, y: @y - other.y, z: @z - other.z }
+}
+
+pub fn Vector.reversed(self) -> Vector { Vector { x: -@x, y: -@y, z: -@z } }
+
+// Nothing is lost, since an F64 holds 53 bits.
+pub fn Vector.floats(self) -> Vec3<F64> { vec3(F64(@x), F64(@y), F64(@z)) }
+
+// A signed volume. If it would be 0 but for the nudge, `fineness` says which hair decided it.
+data Volume { amount: i128, fineness: Int where 0 <= it <= 3 }
+
+fn nudged_volume(offset: Vector, u: Vector, v: Vector) -> Volume {
+  // A tie is only left when there's no plane to be on one side of.
+  claim (result.amount == 0)
+    == (u.y * v.z == u.z * v.y and u.z * v.x == u.x * v.z and u.x * v.y == u.y * v.x)
+
+  x = i128(u.y) * v.z - i128(u.z) * v.y
+  y = i128(u.z) * v.x - i128(u.x) * v.z
+  z = i128(u.x) * v.y - i128(u.y) * v.x
+  amount = x * offset.x + y * offset.y + z * offset.z
+  if amount != 0 { return Volume { amount, fineness: 0 } }
+  if y != 0 { return Volume { amount: -y, fineness: 1 } }
+  if x != 0 { return Volume { amount: -x, fineness: 2 } }
+  Volume { amount: -z, fineness: 3 }
+}
+
+// Each hair is so much finer than the last that no i128 can make up the difference.
+const hairs = [1.0, 1e-60, 1e-120, 1e-180]
+
+// Returns offset · (u × v), where `offset` leads from an eye or a light to a nudged point of a
+// mesh. The sign is exact, and the size is good to the last few bits. It's 0 only if u and v are
+// parallel.
+pub fn volume(offset: Vector, u: Vector, v: Vector) -> F64 {
+  found = nudged_volume(offset, u, v)
+  F64(found.amount) * hairs[found.fineness]
+}
+
+// Returns the sign of `volume`, which floats can nearly always tell.
+pub inline fn orientation(offset: Vector, u: Vector, v: Vector) -> Int {
+  tested claim result == nudged_volume(offset, u, v).amount.sign()
+
+  estimate = offset.floats().dot(u.floats().cross(v.floats()))
+  error = rounding * size(offset.floats()) * size(u.floats()) * size(v.floats())
+  if estimate.abs() > error {
+    return if estimate > 0.0 { 1 } else { -1 }
+  }
+
+  Int(nudged_volume(offset, u, v).amount.sign())
+}
+
+// A volume that's worked out in F64s is off by less than this, times the sizes of its three
+// vectors. That's about 32 roundings, and the longest such sum in the package has 12.
+pub const rounding = 4e-15
+
+pub fn size(v: Vec3<F64>) -> F64 { v.x.abs() + v.y.abs() + v.z.abs() }
+
+// The faces on the two sides of an edge run along it in opposite directions, and always get
+// opposite answers about a ray. So no pixel falls between them, and none is counted by both.
+pub proof fn neighbors_agree(eye: Point, a: Point, b: Point, ray: Vector) {
+  claim nudged_volume(a.minus(eye), b.minus(a), ray).amount
+    == -nudged_volume(b.minus(eye), a.minus(b), ray).amount
+}
