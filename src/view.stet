@@ -1,0 +1,176 @@
+// The camera, and the ray that it sends through each pixel.
+
+import arrays
+import vectors { Vec3, vec3 }
+import ./exact { Point, Vector }
+
+pub data Camera {
+  eye: Vec3<F64>,
+  target: Vec3<F64>,
+  width: Int,
+  height: Int,
+  up: Vec3<F64> = vec3(0.0, 1.0, 0.0),
+  field_of_view: F64 = 60.0,  // In degrees, from the top of the frame to the bottom.
+}
+
+pub type CameraProblem = off_the_grid | no_direction | bad_field_of_view | bad_size
+
+pub CameraProblem is Shown {
+  fn text(self) -> Text {
+    match self {
+      :off_the_grid => "the camera's eye isn't within 1,048,576 units of the origin"
+      :no_direction =>
+        "the camera's target is at its eye, or in line with its `up`, or isn't finite"
+      :bad_field_of_view => "the camera's field of view isn't from 0.1 to 179 degrees"
+      :bad_size => "the frame's width or height isn't from 1 to 65,535"
+    }
+  }
+}
+
+// The pixels from `left` and `top`, up to but not including `right` and `bottom`.
+pub data Rectangle { left: Int, top: Int, right: Int, bottom: Int }
+
+pub fn Rectangle.is_empty(self) -> Bool { @left >= @right or @top >= @bottom }
+
+pub fn Rectangle.has(self, x: Int, y: Int) -> Bool { @left <= x < @right and @top <= y < @bottom }
+
+// Rays are whole numbers, so that they too are exact. The longest is about this long.
+pub const ray_length = 1_099_511_627_776.0
+
+// Tiles at the right and the bottom may reach this many pixels past the frame.
+const overhang = 8
+
+pub type View {
+  pub readonly eye: Point,
+  pub readonly width: u16,
+  pub readonly height: u16,
+  first_ray: Vector,
+  ray_per_x: Vector,
+  ray_per_y: Vector,
+  // Dotted with an offset from the eye, these give its x, its y and 1, each times its depth.
+  to_screen: [Vec3<F64>; 3],
+  // The unit normals of five planes through the eye. All that's in view is in front of each.
+  fences: [Vec3<F64>; 5],
+}
+
+pub fn View.new(camera: Camera) -> View fails CameraProblem {
+  eye = Point.nearest(camera.eye) else fail :off_the_grid
+  (width, height) = (camera.width, camera.height)
+  if not (1 <= width <= 65_535 and 1 <= height <= 65_535) { fail :bad_size }
+  if not (0.1 <= camera.field_of_view <= 179.0) { fail :bad_field_of_view }
+  forward = (camera.target - camera.eye).normalize() else fail :no_direction
+  across = forward.cross(camera.up.normalize() else fail :no_direction)
+
+  // Any shorter, and rounding would decide which way is up.
+  if across.length() < 1e-9 { fail :no_direction }
+  right = across.normalize_or_zero()
+
+  half_pixel = (camera.field_of_view.to_radians() / 2.0).tan() / F64(height)
+  scale = ray_length / (half_pixel * F64(width + height + 4 * overhang)).hypot(1.0)
+  half_x = whole(right * (half_pixel * scale))
+  half_y = whole(forward.cross(right) * (half_pixel * scale))
+  first_ray = sum(whole(forward * scale), half_x, 1 - width, half_y, 1 - height)
+  (ray_per_x, ray_per_y) = (doubled(half_x), doubled(half_y))
+
+  (first, per_x, per_y) = (first_ray.floats(), ray_per_x.floats(), ray_per_y.floats())
+  (x, y, depth) = (per_y.cross(first), first.cross(per_x), per_x.cross(per_y))
+  fences = [depth, x + depth, y + depth, depth * F64(width) - x, depth * F64(height) - y]
+  View {
+    eye,
+    width: u16(width),
+    height: u16(height),
+    first_ray,
+    ray_per_x,
+    ray_per_y,
+    to_screen: [x, y, depth],
+    fences: arrays.map(fences, normal => normal.normalize_or_zero()),
+  }
+}
+
+fn whole(v: Vec3<F64>) -> Vector {
+  [x, y, z] = arrays.map([v.x, v.y, v.z], n => n.round().to_int() else panic("a ray is finite"))
+  Vector { x, y, z }
+}
+
+fn doubled(v: Vector) -> Vector { Vector { x: 2 * v.x, y: 2 * v.y, z: 2 * v.z } }
+
+// Returns start + i × u + j × v.
+fn sum(start: Vector, u: Vector, i: Int, v: Vector, j: Int) -> Vector {
+  Vector {
+    x: start.x + i * u.x + j * v.x,
+    y: start.y + i * u.y + j * v.y,
+    z: start.z + i * u.z + j * v.z,
+  }
+}
+
+pub fn View.whole_frame(self) -> Rectangle {
+  Rectangle { left: 0, top: 0, right: @width, bottom: @height }
+}
+
+// Returns the direction from the eye through the middle of a pixel.
+pub fn View.exact_ray(self, x: Int, y: Int) -> Vector {
+  sum(@first_ray, @ray_per_x, x, @ray_per_y, y)
+}
+
+// The same rays as floats, scaled so that none is longer than 1. A point's *nearness* is the number
+// that its pixel's ray is divided by to reach it, in steps of the grid.
+pub data Rays { first: Vec3<F64>, per_x: Vec3<F64>, per_y: Vec3<F64> }
+
+pub inline fn View.rays(self) -> Rays {
+  Rays {
+    first: @first_ray.floats() * (1.0 / ray_length),
+    per_x: @ray_per_x.floats() * (1.0 / ray_length),
+    per_y: @ray_per_y.floats() * (1.0 / ray_length),
+  }
+}
+
+pub inline fn Rays.at(self, x: F64, y: F64) -> Vec3<F64> { @first + @per_x * x + @per_y * y }
+
+// Where some corners are on the screen. The shape between them covers no pixel outside it.
+// `behind_fences` has a bit for each fence that all of them are behind.
+pub type Footprint { left: u16, top: u16, right: u16, bottom: u16, behind_fences: u8 }
+
+// This is in pixels, and is far more than the rounding in `View.footprint`.
+const slack = 1.0 / 64.0
+
+// Returns the footprint of a point at this offset from the eye, or infinitely far in that
+// direction.
+pub fn View.footprint(self, offset: Vector) -> Footprint {
+  point = offset.floats()
+  size = exact.size(point)
+  var behind_fences: u8 = 0
+  for k in 0..5 {
+    behind_fences |= u8(@fences[k].dot(point) < -1e-9 * size) << k
+  }
+
+  // Nothing is ever clipped, so an edge to a corner beside or behind the eye could go anywhere.
+  if @fences[0].dot(point) <= 1e-4 * size {
+    return Footprint { left: 0, top: 0, right: @width, bottom: @height, behind_fences }
+  }
+
+  per_depth = 1.0 / @to_screen[2].dot(point)
+  (x, y) = (@to_screen[0].dot(point) * per_depth, @to_screen[1].dot(point) * per_depth)
+  Footprint {
+    left: u16((x + (1.0 - slack)).to_int_clamped(0, @width)),
+    top: u16((y + (1.0 - slack)).to_int_clamped(0, @height)),
+    right: u16((x + (1.0 + slack)).to_int_clamped(0, @width)),
+    bottom: u16((y + (1.0 + slack)).to_int_clamped(0, @height)),
+    behind_fences,
+  }
+}
+
+pub inline fn Footprint.join(self, other: Footprint) -> Footprint {
+  Footprint {
+    left: min(@left, other.left),
+    top: min(@top, other.top),
+    right: max(@right, other.right),
+    bottom: max(@bottom, other.bottom),
+    behind_fences: @behind_fences & other.behind_fences,
+  }
+}
+
+// Returns the pixels that may be covered, or none if the shape is out of view or between pixels.
+pub inline fn Footprint.pixels(self) -> Rectangle? {
+  pixels = Rectangle { left: @left, top: @top, right: @right, bottom: @bottom }
+  if @behind_fences != 0 or pixels.is_empty() { none } else { pixels }
+}

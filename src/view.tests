@@ -1,0 +1,52 @@
+const ahead = Camera {
+  eye: vec3(0.0, 0.0, 0.0),
+  target: vec3(0.0, 0.0, -1.0),
+  width: 4,
+  height: 2,
+  field_of_view: 90.0,
+}
+
+test "x runs right and y runs down, through the middles of square pixels" {
+  view = View.new(ahead)
+  for (x, y, right, up) in [(0, 0, -1.5, 0.5), (3, 0, 1.5, 0.5), (2, 1, 0.5, -0.5)] {
+    ray = view.rays().at(F64(x), F64(y))
+    expect (ray * (-1.0 / ray.z) - vec3(right, up, -1.0)).length() < 1e-9
+    expect ray * ray_length == view.exact_ray(x, y).floats()
+  }
+}
+
+test "a camera that can't take a picture is refused" {
+  expect View.new(Camera { ..ahead, eye: vec3(2e6, 0.0, 0.0) }) fails :off_the_grid
+  expect View.new(Camera { ..ahead, width: each(0, 65_536) }) fails :bad_size
+  expect View.new(Camera { ..ahead, height: -1 }) fails :bad_size
+  expect View.new(Camera {
+    ..ahead,
+    field_of_view: each(0.0, 180.0, F64.nan()),
+  }) fails :bad_field_of_view
+
+  target = each(ahead.eye, vec3(0.0, -3.0, 0.0), vec3(F64.nan(), 0.0, 0.0))
+  expect View.new(Camera { ..ahead, target }) fails :no_direction
+}
+
+test "a point on a pixel's ray has that pixel in its footprint, with any lens and frame" {
+  (width, height) = (each(1, 640, 65_535), each(1, 360, 65_535))
+  field_of_view = each(0.1, 60.0, 179.0)
+  view = View.new(Camera { ..ahead, target: vec3(3.0, -2.0, 7.0), width, height, field_of_view })
+  for (x, y) in [(0, 0), (width - 1, height - 1), (width / 2, height / 3)] {
+    expect view.footprint(view.exact_ray(x, y)).pixels() is some(pixels) and pixels.has(x, y)
+  }
+
+  expect view.exact_ray(width + overhang - 1, height + overhang - 1).floats().length()
+    < ray_length * 1.001
+}
+
+test "a shape that's behind the eye, off to one side or between pixels covers nothing" {
+  view = View.new(ahead)
+  (a, b) = each(
+    (Vector { x: -9, y: 9, z: 1 }, Vector { x: 9, y: -9, z: 1 }),
+    (Vector { x: 90, y: 0, z: -1 }, Vector { x: 90, y: 0, z: 1 }),
+    (Vector { x: -1, y: 9, z: -9 }, Vector { x: 1, y: -9, z: -9 }),
+  )
+
+  expect view.footprint(a).join(view.footprint(b)).pixels() is none
+}
