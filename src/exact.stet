@@ -65,17 +65,28 @@ pub fn volume(offset: Vector, u: Vector, v: Vector) -> F64 {
   F64(found.amount) * hairs[found.fineness]
 }
 
+// Returns `volume` with its exact sign, and its size to 28 bits, which floats can usually manage.
+pub inline fn close_volume(offset: Vector, u: Vector, v: Vector) -> F64 {
+  (estimate, error) = estimate_volume(offset, u, v)
+  if estimate.abs() > error * 268_435_456.0 { estimate } else { volume(offset, u, v) }
+}
+
 // Returns the sign of `volume`, which floats can nearly always tell.
 pub inline fn orientation(offset: Vector, u: Vector, v: Vector) -> Int {
   tested claim result == nudged_volume(offset, u, v).amount.sign()
 
-  estimate = offset.floats().dot(u.floats().cross(v.floats()))
-  error = rounding * size(offset.floats()) * size(u.floats()) * size(v.floats())
+  (estimate, error) = estimate_volume(offset, u, v)
   if estimate.abs() > error {
     return if estimate > 0.0 { 1 } else { -1 }
   }
 
   Int(nudged_volume(offset, u, v).amount.sign())
+}
+
+// Returns a volume that's worked out in floats, and a bound on its error.
+inline fn estimate_volume(offset: Vector, u: Vector, v: Vector) -> (F64, F64) {
+  (a, b, c) = (offset.floats(), u.floats(), v.floats())
+  (a.dot(b.cross(c)), rounding * size(a) * size(b) * size(c))
 }
 
 // A volume that's worked out in F64s is off by less than this, times the sizes of its three
