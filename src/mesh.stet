@@ -45,6 +45,11 @@ pub fn Mesh.new(points: [Vec3<F64>], triangles: [[Int; 3]]) -> Mesh fails MeshPr
   Mesh { shape: Frozen.of(Shape { points, triangles: welded, hinges, open_edges }) }
 }
 
+pub fn Mesh.points(self) -> [Vec3<F64>] { @shape.points }
+
+// Returns the triangles, less any that had two corners at the same position.
+pub fn Mesh.triangles(self) -> [[Int; 3]] { @shape.triangles }
+
 // Returns the edges that have an odd number of triangles, which is one at the rim of a hole. Where
 // points share a position, an edge names the first of them.
 pub fn Mesh.open_edges(self) -> [Edge] { @shape.open_edges }

@@ -7,7 +7,7 @@
 import masks
 import vectors { Vec3 }
 import ./exact { Point, Vector }
-import ./view { Rays, Rectangle, View, ray_length }
+import ./view { Rays, View, ray_length }
 
 pub const tile_size = 8
 
@@ -138,9 +138,9 @@ pub fn Face.normal(self) -> Vec3<F64> {
 }
 
 // Returns the first and last-plus-one columns of tiles that the face may cover, in the row of tiles
-// that starts at pixel row `y`. It's known to cover nothing outside `bounds`.
-pub inline fn Face.tile_columns(self, bounds: Rectangle, y: Int) -> (Int, Int) {
-  var left = bounds.left, right = bounds.right
+// that starts at pixel row `y`. Only the pixels from `from_x` up to `to_x` are of interest.
+pub inline fn Face.tile_columns(self, from_x: Int, to_x: Int, y: Int) -> (Int, Int) {
+  var left = from_x, right = to_x
   if right - left > 2 * tile_size {
     for ramp in @edge_ramps {
       best_y = F64(if ramp.per_y > 0.0 { y + tile_size - 1 } else { y })

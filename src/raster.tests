@@ -24,7 +24,7 @@ fn point(at: [Coarse; 3], magnitude: Magnitude = 20) -> Point {
 fn drawn(face: Face, view: View) -> Map<(Int, Int), F32> {
   var pixels = Map<(Int, Int), F32>()
   for y in 0..Int(view.height) by tile_size {
-    (first, end) = face.tile_columns(view.whole_frame(), y)
+    (first, end) = face.tile_columns(0, view.width, y)
     for column in first..end {
       var depths = [F32(0); 64]
       mask = face.draw(view, Tile { x: column * tile_size, y }, edit depths)

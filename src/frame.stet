@@ -1,0 +1,42 @@
+// Runs the passes that make a frame.
+
+import parallel
+import ./body { Body }
+import ./depth
+import ./raster { tile_size }
+import ./scene { Scene, SceneProblem }
+import ./shading
+import ./view { Camera, View }
+
+pub type Frame {
+  pub readonly width: u16,
+  pub readonly height: u16,
+  pub readonly pixels: List<u32>,  // Each is 0xRRGGBB, row by row from the top left.
+} where pixels.size == Int(width) * height
+
+// Returns a pixel as 0xRRGGBB.
+pub fn Frame.pixel(self, x: Int, y: Int) -> u32 {
+  require 0 <= x < @width, 0 <= y < @height
+
+  @pixels[y * @width + x]
+}
+
+pub fn render(scene: Scene, camera: Camera) -> Frame fails SceneProblem {
+  view = View.new(camera) catch problem { fail SceneProblem.bad_camera(problem) }
+  scene.check_colors()
+  bodies = parallel.filled_by(scene.objects.size, n => {
+    Body.place(scene.objects[n], view) else fail SceneProblem.object_off_the_grid(n)
+  })
+
+  entries = depth.sort_into_bands(bodies, view)
+  (ambient, background) = (scene.ambient.parts(), scene.background.parts())
+  width = Int(view.width)
+  var pixels = List.filled(width * view.height, u32(0))
+  pixels.parallel_chunks(width * tile_size, (start, edit rows) => {
+    y = start / width
+    band = depth.draw_band(view, y, entries[y / tile_size], bodies, background)
+    shading.shade_band(band, ambient, width, edit rows)
+  })
+
+  Frame { width: view.width, height: view.height, pixels }
+}

@@ -1,0 +1,61 @@
+// What a caller asks to have drawn.
+
+import vectors { Vec3, vec3 }
+import extra/space { Quat }
+import ./mesh { Mesh }
+import ./view { CameraProblem }
+
+// An amount of light, or the part of it that a surface reflects. White is 1 in each.
+pub data Color { red: F64, green: F64, blue: F64 }
+
+const black = Color { red: 0.0, green: 0.0, blue: 0.0 }
+
+// Light is added up in whole numbers, which have room for this much.
+const brightest = 10_000.0
+
+fn Color.is_valid(self) -> Bool { [@red, @green, @blue].all(part => 0.0 <= part <= brightest) }
+
+// A mesh in the world. It's scaled along its own axes, then turned, and then moved to `at`.
+pub data Object {
+  mesh: Mesh,
+  at: Vec3<F64> = vec3(0.0, 0.0, 0.0),
+  turn: Quat<F64> = Quat<F64>.identity(),
+  scale: Vec3<F64> = vec3(1.0, 1.0, 1.0),
+  color: Color = Color { red: 1.0, green: 1.0, blue: 1.0 },
+  glow: Color = black,  // What it shows even in the dark, as a flame does. It lights nothing else.
+}
+
+pub data Scene {
+  objects: List<Object>,
+  ambient: Color = black,  // The light that reaches every surface, even in a shadow.
+  background: Color = black,
+}
+
+// Each number is a position in the scene's list.
+pub type SceneProblem =
+  | bad_camera(CameraProblem)
+  | bad_ambient_or_background
+  | bad_object_color(Int)
+  | object_off_the_grid(Int)
+
+pub SceneProblem is Shown {
+  fn text(self) -> Text {
+    bad_color = "has a color with a part that isn't from 0 to 10,000"
+    off_the_grid = "isn't within 1,048,576 units of the origin"
+    match self {
+      :bad_camera(problem) => "{problem}"
+      :bad_ambient_or_background => "the ambient light or the background {bad_color}"
+      :bad_object_color(n) => "object {n} {bad_color}"
+      :object_off_the_grid(n) => "a point of object {n} {off_the_grid}"
+    }
+  }
+}
+
+internal fn Scene.check_colors(self) fails SceneProblem {
+  if not (@ambient.is_valid() and @background.is_valid()) { fail :bad_ambient_or_background }
+  for n, object in @objects {
+    if not (object.color.is_valid() and object.glow.is_valid()) { fail :bad_object_color(n) }
+  }
+}
+
+internal fn Color.parts(self) -> [F32; 3] { [F32(@red), F32(@green), F32(@blue)] }

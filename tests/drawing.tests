@@ -1,0 +1,55 @@
+import shadows { Camera, Object, Scene, render, rgb }
+import vectors { vec3 }
+import ./ray_tracer { wrong_pixels }
+import ./scenes
+
+const camera = Camera {
+  eye: vec3(0.0, 0.0, 5.0),
+  target: vec3(0.0, 0.0, 0.0),
+  width: 11,
+  height: 9,
+}
+
+test "the nearer object hides the farther one, whichever comes first" {
+  near = Object { mesh: shadows.cube(), glow: rgb(1.0, 0.0, 0.0) }
+  far = Object {
+    ..near,
+    at: vec3(0.0, 0.0, -3.0),
+    scale: vec3(4.0, 4.0, 1.0),
+    glow: rgb(0.0, 0.25, 0.0),
+  }
+
+  objects = each([near, far], [far, near])
+  frame = render(Scene { objects, background: rgb(0.0, 0.0, 9.0) }, camera)
+  expect [frame.pixel(5, 4), frame.pixel(7, 4), frame.pixel(10, 8)]
+    == [0xff0000, 0x008000, 0x0000ff]
+}
+
+test "an empty scene is all background, at any size" {
+  (width, height) = (each(1, 8, 9), each(1, 8, 17))
+  frame = render(
+    Scene { objects: [], background: rgb(1.0, 1.0, 0.0) },
+    Camera { ..camera, width, height },
+  )
+  expect frame.pixels == List.filled(width * height, u32(0xffff00))
+}
+
+test "a scene that can't be drawn is refused with the reason" {
+  cube = Object { mesh: shadows.cube() }
+  bad = rgb(0.0, each(-0.1, 10_001.0, F64.nan()), 0.0)
+  lost = Object { ..cube, at: vec3(each(1_048_576.0, F64.nan()), 0.0, 0.0) }
+  expect render(Scene { objects: [cube, lost] }, camera) fails :object_off_the_grid(1)
+  expect render(Scene { objects: [Object { ..cube, color: bad }] }, camera) fails :bad_object_color(
+    0
+  )
+  expect render(Scene { objects: [Object { ..cube, glow: bad }] }, camera) fails :bad_object_color(
+    0
+  )
+  expect render(Scene { objects: [], ambient: bad }, camera) fails :bad_ambient_or_background
+  expect render(Scene { objects: [] }, Camera { ..camera, width: 0 }) fails :bad_camera(:bad_size)
+}
+
+test "a jumble of shapes looks as it does to a ray tracer" (seed: Int) {
+  (scene, lens) = scenes.jumble(seed, 29, 19)
+  expect wrong_pixels(render(scene, lens), scene, lens) == []
+}

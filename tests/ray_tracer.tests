@@ -1,0 +1,90 @@
+// A slow, plain ray tracer, which says what a frame should be. It uses none of the package's
+// geometry.
+
+import shadows { Camera, Color, Frame, Scene }
+import vectors { Vec3, vec3 }
+
+type V = Vec3<F64>
+
+data Triangle { a: V, b: V, c: V, object: Int }
+
+// Ties are settled as if each mesh had moved down a little, and then less toward -x and -z.
+const nudge = vec3(-1e-9, -1e-6, -1e-12)
+
+fn triangles_of(scene: Scene) -> List<Triangle> {
+  var triangles = List<Triangle>()
+  for n, object in scene.objects {
+    points =
+      object.mesh.points().map(p => object.turn.rotate(p.times(object.scale)) + object.at + nudge)
+    for [a, b, c] in object.mesh.triangles() {
+      triangles.push(Triangle { a: points[a], b: points[b], c: points[c], object: n })
+    }
+  }
+
+  triangles
+}
+
+// Returns how many times `direction` it is from `start` to the triangle.
+fn Triangle.distance(self, start: V, direction: V) -> F64? {
+  normal = (@b - @a).cross(@c - @a)
+  distance = normal.dot(@a - start) / normal.dot(direction)
+  if not (distance > 0.0 and distance.is_finite()) { return none }
+  spot = start + direction * distance
+  for (p, q) in [(@a, @b), (@b, @c), (@c, @a)] {
+    if (q - p).cross(spot - p).dot(normal) < 0.0 { return none }
+  }
+
+  distance
+}
+
+fn parts(color: Color) -> V { vec3(color.red, color.green, color.blue) }
+
+// Returns the light that reaches the eye through a point of the frame.
+fn trace_ray(scene: Scene, triangles: [Triangle], camera: Camera, x: F64, y: F64) -> V {
+  forward = (camera.target - camera.eye).normalize_or_zero()
+  right = forward.cross(camera.up).normalize_or_zero()
+  pixel = 2.0 * (camera.field_of_view.to_radians() / 2.0).tan() / F64(camera.height)
+  ray = forward
+    + right * ((x - F64(camera.width) / 2.0) * pixel)
+    + right.cross(forward) * ((F64(camera.height) / 2.0 - y) * pixel)
+
+  hits =
+    triangles.filter_map(triangle => triangle.distance(camera.eye, ray).map(d => (d, triangle)))
+  (_, triangle) = hits.min_by(hit => hit.0) else return parts(scene.background)
+  object = scene.objects[triangle.object]
+  parts(object.color).times(parts(scene.ambient)) + parts(object.glow)
+}
+
+fn shows(pixel: u32, light: V) -> Bool {
+  levels = vec3(F64(pixel >> 16), F64((pixel >> 8) & 255), F64(pixel & 255))
+  (light.map(part => min(part, 1.0).sqrt() * 255.0) - levels).max_abs_component() <= 1.0
+}
+
+// Where an edge is within a hundredth of a pixel of a pixel's middle, either side of it is right.
+const offsets = [
+  (0.000_31, 0.000_17),
+  (0.01, 0.003),
+  (-0.003, 0.01),
+  (-0.01, -0.003),
+  (0.003, -0.01),
+]
+
+// Returns the pixels of a frame that the ray tracer doesn't agree with.
+pub fn wrong_pixels(frame: Frame, scene: Scene, camera: Camera) -> List<(Int, Int)> {
+  triangles = triangles_of(scene)
+  var wrong = List<(Int, Int)>()
+  for y in 0..camera.height {
+    for x in 0..camera.width {
+      is_right = offsets.any(((right, down)) => {
+        shows(
+          frame.pixel(x, y),
+          trace_ray(scene, triangles, camera, F64(x) + 0.5 + right, F64(y) + 0.5 + down),
+        )
+      })
+
+      if not is_right { wrong.push((x, y)) }
+    }
+  }
+
+  wrong
+}

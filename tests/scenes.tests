@@ -1,0 +1,66 @@
+// Scenes for the tests to draw.
+
+import random
+import random { Rng }
+import shadows { Camera, Color, Mesh, Object, Scene, rgb }
+import vectors { Vec3, vec2, vec3 }
+import extra/space { Quat }
+
+// A square with sides of 2, which is open.
+pub fn sheet() -> Mesh {
+  corners = [vec3(-1.0, 0.0, -1.0), vec3(1.0, 0.0, -1.0), vec3(1.0, 0.0, 1.0), vec3(-1.0, 0.0, 1.0)]
+  Mesh.new(corners, [[0, 1, 2], [0, 2, 3]])
+}
+
+pub fn ground() -> Object { Object { mesh: sheet(), scale: vec3(20.0, 1.0, 20.0) } }
+
+fn between(edit rng: Rng, low: F64, high: F64) -> F64 { low + (high - low) * rng.float() }
+
+pub fn any_spot(edit rng: Rng, span: F64) -> Vec3<F64> {
+  vec3(between(edit rng, -span, span), between(edit rng, 0.1, span), between(edit rng, -span, span))
+}
+
+fn any_color(edit rng: Rng) -> Color {
+  rgb(between(edit rng, 0.2, 1.0), between(edit rng, 0.2, 1.0), between(edit rng, 0.2, 1.0))
+}
+
+// A closed surface that may well pass through itself, and whose triangles wind both ways.
+fn crumpled_ball(edit rng: Rng) -> Mesh {
+  points = List.filled_by(5, _ => any_spot(edit rng, 1.0))
+  Mesh.new(points, [[0, 1, 3], [1, 2, 3], [0, 2, 3], [0, 1, 4], [1, 2, 4], [0, 2, 4]])
+}
+
+fn any_object(edit rng: Rng) -> Object {
+  mesh = match rng.below(6) {
+    0 => sheet()
+    1 => crumpled_ball(edit rng)
+    2 => shadows.lathe([vec2(0.5, 0.0), vec2(1.0, 0.0), vec2(0.7, 0.4), vec2(0.5, 0.0)], 4)
+    else => shadows.cube()
+  }
+
+  mirror = if rng.chance(0.3) { -1.0 } else { 1.0 }
+  Object {
+    mesh,
+    at: any_spot(edit rng, 2.0),
+    turn: Quat.from_rotation_vector(any_spot(edit rng, 3.0)),
+    scale: vec3(between(edit rng, 0.3, 2.5) * mirror, between(edit rng, 0.3, 2.5), 1.0),
+    color: any_color(edit rng),
+    glow: if rng.chance(0.2) { rgb(0.1, 0.0, 0.2) } else { rgb(0.0, 0.0, 0.0) },
+  }
+}
+
+// A few shapes that overlap, with a camera that may be among them or inside one.
+pub fn jumble(seed: Int, width: Int, height: Int) -> (Scene, Camera) {
+  var rng = random.new(seed), objects: List<Object> = [ground()]
+  for _ in 0..rng.between(1, 4) { objects.push(any_object(edit rng)) }
+  scene = Scene { objects, ambient: rgb(0.05, 0.04, 0.03), background: rgb(0.0, 0.1, 0.3) }
+  camera = Camera {
+    eye: any_spot(edit rng, 4.0),
+    target: any_spot(edit rng, 1.0),
+    width,
+    height,
+    field_of_view: between(edit rng, 30.0, 120.0),
+  }
+
+  (scene, camera)
+}
