@@ -14,6 +14,7 @@ pub type MeshProblem = mesh.MeshProblem
 pub type Edge = mesh.Edge
 pub type Color = scene.Color
 pub type Object = scene.Object
+pub type Light = scene.Light
 pub type Scene = scene.Scene
 pub type SceneProblem = scene.SceneProblem
 pub type Camera = view.Camera

@@ -6,6 +6,7 @@ import ./depth
 import ./raster { tile_size }
 import ./scene { Scene, SceneProblem }
 import ./shading
+import ./source { Source }
 import ./view { Camera, View }
 
 pub type Frame {
@@ -23,9 +24,13 @@ pub fn Frame.pixel(self, x: Int, y: Int) -> u32 {
 
 pub fn render(scene: Scene, camera: Camera) -> Frame fails SceneProblem {
   view = View.new(camera) catch problem { fail SceneProblem.bad_camera(problem) }
-  scene.check_colors()
+  scene.check()
   bodies = parallel.filled_by(scene.objects.size, n => {
     Body.place(scene.objects[n], view) else fail SceneProblem.object_off_the_grid(n)
+  })
+
+  sources = parallel.filled_by(scene.lights.size, n => {
+    Source.place(scene.lights[n], view) else fail SceneProblem.light_off_the_grid(n)
   })
 
   entries = depth.sort_into_bands(bodies, view)
@@ -35,7 +40,8 @@ pub fn render(scene: Scene, camera: Camera) -> Frame fails SceneProblem {
   pixels.parallel_chunks(width * tile_size, (start, edit rows) => {
     y = start / width
     band = depth.draw_band(view, y, entries[y / tile_size], bodies, background)
-    shading.shade_band(band, ambient, width, edit rows)
+    exposures = sources.map(source => source.expose(band))
+    shading.shade_band(view, band, exposures, ambient, edit rows)
   })
 
   Frame { width: view.width, height: view.height, pixels }

@@ -9,6 +9,7 @@ import ./view { CameraProblem }
 pub data Color { red: F64, green: F64, blue: F64 }
 
 const black = Color { red: 0.0, green: 0.0, blue: 0.0 }
+const white = Color { red: 1.0, green: 1.0, blue: 1.0 }
 
 // Light is added up in whole numbers, which have room for this much.
 const brightest = 10_000.0
@@ -21,12 +22,16 @@ pub data Object {
   at: Vec3<F64> = vec3(0.0, 0.0, 0.0),
   turn: Quat<F64> = Quat<F64>.identity(),
   scale: Vec3<F64> = vec3(1.0, 1.0, 1.0),
-  color: Color = Color { red: 1.0, green: 1.0, blue: 1.0 },
+  color: Color = white,
   glow: Color = black,  // What it shows even in the dark, as a flame does. It lights nothing else.
 }
 
+// A point light, which fades smoothly to nothing at a distance of `reach`. That may be infinite.
+pub data Light { at: Vec3<F64>, reach: F64, color: Color = white }
+
 pub data Scene {
   objects: List<Object>,
+  lights: List<Light> = [],
   ambient: Color = black,  // The light that reaches every surface, even in a shadow.
   background: Color = black,
 }
@@ -37,6 +42,9 @@ pub type SceneProblem =
   | bad_ambient_or_background
   | bad_object_color(Int)
   | object_off_the_grid(Int)
+  | bad_light_color(Int)
+  | bad_light_reach(Int)
+  | light_off_the_grid(Int)
 
 pub SceneProblem is Shown {
   fn text(self) -> Text {
@@ -47,14 +55,23 @@ pub SceneProblem is Shown {
       :bad_ambient_or_background => "the ambient light or the background {bad_color}"
       :bad_object_color(n) => "object {n} {bad_color}"
       :object_off_the_grid(n) => "a point of object {n} {off_the_grid}"
+      :bad_light_color(n) => "light {n} {bad_color}"
+      :bad_light_reach(n) => "the reach of light {n} isn't 0 or more"
+      :light_off_the_grid(n) => "light {n} {off_the_grid}"
     }
   }
 }
 
-internal fn Scene.check_colors(self) fails SceneProblem {
+// Checks all but the positions, which are checked as they are snapped to the grid.
+internal fn Scene.check(self) fails SceneProblem {
   if not (@ambient.is_valid() and @background.is_valid()) { fail :bad_ambient_or_background }
   for n, object in @objects {
     if not (object.color.is_valid() and object.glow.is_valid()) { fail :bad_object_color(n) }
+  }
+
+  for n, light in @lights {
+    if not light.color.is_valid() { fail :bad_light_color(n) }
+    if not (light.reach >= 0.0) { fail :bad_light_reach(n) }
   }
 }
 

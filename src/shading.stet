@@ -1,26 +1,81 @@
 // The last pass, which turns surfaces and the light on them into pixels.
 
-import ./depth { DepthBand }
-import ./raster { lesser, tile_size }
+import ./depth { DepthBand, DepthTile, Surface }
+import ./lighting { Beam, Lamp, Patch }
+import ./raster { Lanes, Tile, lane_x, lane_y, lesser, tile_size }
+import ./view { Rays, View }
+
+// A light, and for each tile of a band, the pixels that it isn't hidden from.
+pub data Exposure { lamp: Lamp, lit: List<u64> }
 
 // Shades a band into `pixels`, which holds its rows of the frame.
-pub simd fn shade_band(band: DepthBand, ambient: [F32; 3], width: Int, edit pixels: [u32]) {
+pub simd fn shade_band(
+  view: View,
+  band: DepthBand,
+  exposures: [Exposure],
+  ambient: [F32; 3],
+  edit pixels: [u32],
+) {
+  width = Int(view.width)
+  var beams = List<Beam>()
   for column, tile in band.tiles {
-    var colors = [u32(0); 64]
-    for k in 0..64 {
-      surface = band.surfaces[tile.surfaces[k]]
-      for part in 0..3 {
-        colors[k] =
-          (colors[k] << 8) | level(surface.color[part] * ambient[part] + surface.glow[part])
+    beams.clear()
+    for exposure in exposures {
+      if exposure.lit[column] != 0 {
+        beams.push(Beam { lamp: exposure.lamp, lit: exposure.lit[column] })
       }
     }
 
     x = column * tile_size
+    surfaces = spread_surfaces(tile, band.surfaces)
+    spots = spots_of(view.rays(), Tile { x, y: band.y }, tile.nearness)
+    totals = lighting.total_light(Patch { spots, normals: surfaces.normal }, beams)
+    var colors = [u32(0); 64]
+    for part in 0..3 {
+      for k in 0..64 {
+        light = F32(i32(totals[part][k])) * F32(1.0 / lighting.white) + ambient[part]
+        colors[k] =
+          (colors[k] << 8) | level(surfaces.color[part][k] * light + surfaces.glow[part][k])
+      }
+    }
+
     count = min(tile_size, width - x)
     for row in 0..pixels.size / width {
       pixels[row * width + x..][..count].copy_from(colors[row * tile_size..][..count])
     }
   }
+}
+
+// Each pixel's Surface, laid out for vector code.
+data SurfaceLanes { normal: [Lanes; 3], color: [Lanes; 3], glow: [Lanes; 3] }
+
+inline fn spread_surfaces(tile: DepthTile, surfaces: [Surface]) -> SurfaceLanes {
+  var lanes = SurfaceLanes { normal: [[0.0; 64]; 3], color: [[0.0; 64]; 3], glow: [[0.0; 64]; 3] }
+  for k in 0..64 {
+    surface = surfaces[tile.surfaces[k]]
+    for part in 0..3 {
+      lanes.normal[part][k] = surface.normal[part]
+      lanes.color[part][k] = surface.color[part]
+      lanes.glow[part][k] = surface.glow[part]
+    }
+  }
+
+  lanes
+}
+
+// Returns the x, y and z of the spot that each pixel shows, from the eye. The background's are 0.
+inline fn spots_of(rays: Rays, tile: Tile, nearness: Lanes) -> [Lanes; 3] {
+  first = rays.at(F64(tile.x), F64(tile.y)).to_f32()
+  (per_x, per_y) = (rays.per_x.to_f32(), rays.per_y.to_f32())
+  var spots = [[F32(0); 64]; 3]
+  for k in 0..64 {
+    distance = if nearness[k] > 0.0 { 1.0 / nearness[k] } else { 0.0 }
+    spots[0][k] = (first.x + per_x.x * lane_x[k] + per_y.x * lane_y[k]) * distance
+    spots[1][k] = (first.y + per_x.y * lane_x[k] + per_y.y * lane_y[k]) * distance
+    spots[2][k] = (first.z + per_x.z * lane_x[k] + per_y.z * lane_y[k]) * distance
+  }
+
+  spots
 }
 
 // Encodes an amount of light for a screen, with a gamma of 2.

@@ -50,9 +50,21 @@ fn trace_ray(scene: Scene, triangles: [Triangle], camera: Camera, x: F64, y: F64
 
   hits =
     triangles.filter_map(triangle => triangle.distance(camera.eye, ray).map(d => (d, triangle)))
-  (_, triangle) = hits.min_by(hit => hit.0) else return parts(scene.background)
+  (distance, triangle) = hits.min_by(hit => hit.0) else return parts(scene.background)
   object = scene.objects[triangle.object]
-  parts(object.color).times(parts(scene.ambient)) + parts(object.glow)
+  spot = camera.eye + ray * distance
+  normal = (triangle.b - triangle.a).cross(triangle.c - triangle.a).normalize_or_zero()
+  outward = if normal.dot(ray) < 0.0 { normal } else { -normal }
+  var total = parts(scene.ambient)
+  for light in scene.lights {
+    to_light = light.at - spot
+    slant = outward.dot(to_light.normalize_or_zero())
+    if slant <= 0.0 or to_light.length() >= light.reach { continue }
+    fade = 1.0 - (to_light.length() / light.reach).powi(2)
+    total += parts(light.color) * (slant * fade * fade)
+  }
+
+  parts(object.color).times(total) + parts(object.glow)
 }
 
 fn shows(pixel: u32, light: V) -> Bool {

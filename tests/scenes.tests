@@ -2,7 +2,7 @@
 
 import random
 import random { Rng }
-import shadows { Camera, Color, Mesh, Object, Scene, rgb }
+import shadows { Camera, Color, Light, Mesh, Object, Scene, rgb }
 import vectors { Vec3, vec2, vec3 }
 import extra/space { Quat }
 
@@ -49,11 +49,20 @@ fn any_object(edit rng: Rng) -> Object {
   }
 }
 
+pub fn any_light(edit rng: Rng) -> Light {
+  Light {
+    at: any_spot(edit rng, 4.0),
+    reach: between(edit rng, 1.0, 12.0),
+    color: any_color(edit rng),
+  }
+}
+
 // A few shapes that overlap, with a camera that may be among them or inside one.
 pub fn jumble(seed: Int, width: Int, height: Int) -> (Scene, Camera) {
   var rng = random.new(seed), objects: List<Object> = [ground()]
   for _ in 0..rng.between(1, 4) { objects.push(any_object(edit rng)) }
-  scene = Scene { objects, ambient: rgb(0.05, 0.04, 0.03), background: rgb(0.0, 0.1, 0.3) }
+  lights = List.filled_by(rng.between(1, 3), _ => any_light(edit rng))
+  scene = Scene { objects, lights, ambient: rgb(0.05, 0.04, 0.03), background: rgb(0.0, 0.1, 0.3) }
   camera = Camera {
     eye: any_spot(edit rng, 4.0),
     target: any_spot(edit rng, 1.0),
