@@ -6,6 +6,7 @@ import vectors { Vec2 }
 import ./src/frame
 import ./src/mesh
 import ./src/scene
+import ./src/source
 import ./src/view
 import ./src/solids
 
@@ -20,10 +21,19 @@ pub type SceneProblem = scene.SceneProblem
 pub type Camera = view.Camera
 pub type CameraProblem = view.CameraProblem
 pub type Frame = frame.Frame
+pub type Rectangle = view.Rectangle
+pub type Coverage = source.Coverage
 
-// Draws a scene as the camera sees it.
-pub fn render(world: Scene, camera: Camera) -> Frame fails SceneProblem {
-  frame.render(world, camera)
+// Draws a scene as the camera sees it. `coverage` only changes how long that takes.
+pub fn render(world: Scene, camera: Camera, coverage: Coverage = :light_rectangles) -> Frame
+    fails SceneProblem {
+  frame.render(world, camera, coverage)
+}
+
+// Returns the part of the frame that a light can change, which is empty if its reach is out of
+// view.
+pub fn light_rectangle(light: Light, camera: Camera) -> Rectangle fails SceneProblem {
+  frame.light_rectangle(light, camera)
 }
 
 pub fn rgb(red: F64, green: F64, blue: F64) -> Color { Color { red, green, blue } }

@@ -4,10 +4,10 @@ import parallel
 import ./body { Body }
 import ./depth
 import ./raster { tile_size }
-import ./scene { Scene, SceneProblem }
+import ./scene { Light, Scene, SceneProblem }
 import ./shading
-import ./source { Source }
-import ./view { Camera, View }
+import ./source { Coverage, Source }
+import ./view { Camera, Rectangle, View }
 
 pub type Frame {
   pub readonly width: u16,
@@ -22,7 +22,7 @@ pub fn Frame.pixel(self, x: Int, y: Int) -> u32 {
   @pixels[y * @width + x]
 }
 
-pub fn render(scene: Scene, camera: Camera) -> Frame fails SceneProblem {
+pub fn render(scene: Scene, camera: Camera, coverage: Coverage) -> Frame fails SceneProblem {
   view = View.new(camera) catch problem { fail SceneProblem.bad_camera(problem) }
   scene.check()
   bodies = parallel.filled_by(scene.objects.size, n => {
@@ -30,7 +30,7 @@ pub fn render(scene: Scene, camera: Camera) -> Frame fails SceneProblem {
   })
 
   sources = parallel.filled_by(scene.lights.size, n => {
-    Source.place(scene.lights[n], view) else fail SceneProblem.light_off_the_grid(n)
+    Source.place(scene.lights[n], view, coverage) else fail SceneProblem.light_off_the_grid(n)
   })
 
   entries = depth.sort_into_bands(bodies, view)
@@ -40,9 +40,16 @@ pub fn render(scene: Scene, camera: Camera) -> Frame fails SceneProblem {
   pixels.parallel_chunks(width * tile_size, (start, edit rows) => {
     y = start / width
     band = depth.draw_band(view, y, entries[y / tile_size], bodies, background)
-    exposures = sources.map(source => source.expose(band))
+    exposures = sources.filter_map(source => source.expose(band))
     shading.shade_band(view, band, exposures, ambient, edit rows)
   })
 
   Frame { width: view.width, height: view.height, pixels }
+}
+
+pub fn light_rectangle(light: Light, camera: Camera) -> Rectangle fails SceneProblem {
+  view = View.new(camera) catch problem { fail SceneProblem.bad_camera(problem) }
+  Scene { objects: [], lights: [light] }.check()
+  source = Source.place(light, view, :light_rectangles) else fail :light_off_the_grid(0)
+  source.rectangle
 }

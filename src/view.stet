@@ -174,3 +174,45 @@ pub inline fn Footprint.pixels(self) -> Rectangle? {
   pixels = Rectangle { left: @left, top: @top, right: @right, bottom: @bottom }
   if @behind_fences != 0 or pixels.is_empty() { none } else { pixels }
 }
+
+// A sphere, in steps of the grid from the eye.
+pub data Ball { center: Vec3<F64>, radius: F64 }
+
+// Returns the smallest rectangle whose outer rows and columns all look into a ball. It's empty if
+// the ball is out of view.
+pub fn View.rectangle_around(self, ball: Ball) -> Rectangle {
+  rays = @rays()
+  (left, right) = lines_through(ball, @width, rays.first, rays.per_x, rays.per_y)
+  (top, bottom) = lines_through(ball, @height, rays.first, rays.per_y, rays.per_x)
+  Rectangle { left, top, right, bottom }
+}
+
+// Returns the first and last-plus-one of `count` rows or columns that look into a ball. Seen from
+// `along`, the direction that they run in, each is a single ray and the ball is a circle.
+fn lines_through(
+  ball: Ball,
+  count: Int,
+  first: Vec3<F64>,
+  step: Vec3<F64>,
+  along: Vec3<F64>,
+) -> (Int, Int) {
+  axis = along.normalize_or_zero()
+  center = ball.center.cross(axis)
+  if center.length() <= ball.radius { return (0, count) }
+  var start = 0, end = count
+  while start < end and misses((first + step * F64(start)).cross(axis), center, ball.radius) {
+    start += 1
+  }
+
+  while start < end and misses((first + step * F64(end - 1)).cross(axis), center, ball.radius) {
+    end -= 1
+  }
+
+  (start, end)
+}
+
+// Whether a ray from the eye misses a ball that the eye is outside.
+fn misses(ray: Vec3<F64>, center: Vec3<F64>, radius: F64) -> Bool {
+  ray.dot(center) <= 0.0
+    or ray.cross(center).length_squared() > radius * radius * ray.length_squared()
+}

@@ -1,5 +1,5 @@
 import random
-import shadows { Camera, Light, Scene, render, rgb }
+import shadows { Camera, Light, Rectangle, Scene, light_rectangle, render, rgb }
 import vectors { vec3 }
 import ./scenes
 
@@ -44,4 +44,49 @@ test "the order of the lights makes no difference" (seed: Int) {
   before = render(Scene { ..scene, lights }, lens)
   rng.shuffle(edit lights)
   expect render(Scene { ..scene, lights }, lens).pixels == before.pixels
+}
+
+test "a light's rectangle fits its reach closely" {
+  lens = Camera {
+    eye: vec3(0.0, 0.0, 5.0),
+    target: vec3(0.0, 0.0, 0.0),
+    width: 200,
+    height: 100,
+    field_of_view: 90.0,
+  }
+
+  light = Light { at: vec3(0.0, 0.0, 0.0), reach: 3.0 }  // Its edge is 37.5 pixels from the middle.
+  expect light_rectangle(light, lens) == Rectangle { left: 62, top: 12, right: 138, bottom: 88 }
+  around_the_eye = Light { ..light, reach: each(5.1, F64.infinity()) }
+  expect light_rectangle(around_the_eye, lens)
+    == Rectangle { left: 0, top: 0, right: 200, bottom: 100 }
+  expect light_rectangle(
+    Light { ..light, at: each(vec3(0.0, 0.0, 9.0), vec3(30.0, 0.0, 0.0)) },
+    lens,
+  ).is_empty()
+}
+
+// The light is so bright that it shows right up to its reach.
+fn glaring_scene(seed: Int) -> (Scene, Camera) {
+  var (scene, lens) = scenes.jumble(seed, 64, 40), rng = random.new(seed)
+  lens.field_of_view = [0.1, 20.0, 60.0, 120.0, 179.0][rng.below(5)]
+  at = scenes.any_spot(edit rng, 3.0)
+  scene.lights = [Light { at, reach: at.y + 2.0 * rng.float(), color: rgb(10_000.0, 100.0, 1.0) }]
+  (scene, lens)
+}
+
+test "limiting work to a light's rectangle never changes a pixel" (seed: Int) {
+  (scene, lens) = glaring_scene(seed)
+  expect render(scene, lens, :light_rectangles).pixels == render(scene, lens, :whole_frame).pixels
+}
+
+test "a light changes no pixel outside its rectangle" (seed: Int) {
+  (scene, lens) = glaring_scene(seed)
+  rectangle = light_rectangle(scene.lights[0], lens)
+  (lit, dark) = (render(scene, lens, :whole_frame), render(Scene { ..scene, lights: [] }, lens))
+  for y in 0..lens.height {
+    for x in 0..lens.width {
+      expect rectangle.has(x, y) or lit.pixel(x, y) == dark.pixel(x, y)
+    }
+  }
 }
