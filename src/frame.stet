@@ -13,6 +13,8 @@ pub type Frame {
   pub readonly width: u16,
   pub readonly height: u16,
   pub readonly pixels: List<u32>,  // Each is 0xRRGGBB, row by row from the top left.
+  // The objects whose meshes are open, and so cast no shadow.
+  pub readonly open_objects: List<Int>,
 } where pixels.size == Int(width) * height
 
 // Returns a pixel as 0xRRGGBB.
@@ -30,7 +32,8 @@ pub fn render(scene: Scene, camera: Camera, coverage: Coverage) -> Frame fails S
   })
 
   sources = parallel.filled_by(scene.lights.size, n => {
-    Source.place(scene.lights[n], view, coverage) else fail SceneProblem.light_off_the_grid(n)
+    Source.place(scene.lights[n], bodies, view, coverage)
+      else fail SceneProblem.light_off_the_grid(n)
   })
 
   entries = depth.sort_into_bands(bodies, view)
@@ -40,16 +43,18 @@ pub fn render(scene: Scene, camera: Camera, coverage: Coverage) -> Frame fails S
   pixels.parallel_chunks(width * tile_size, (start, edit rows) => {
     y = start / width
     band = depth.draw_band(view, y, entries[y / tile_size], bodies, background)
-    exposures = sources.filter_map(source => source.expose(band))
+    exposures = sources.filter_map(source => source.expose(view, band))
     shading.shade_band(view, band, exposures, ambient, edit rows)
   })
 
-  Frame { width: view.width, height: view.height, pixels }
+  open_objects =
+    List.filled_by(scene.objects.size, n => n).filter(n => not scene.objects[n].mesh.is_closed())
+  Frame { width: view.width, height: view.height, pixels, open_objects }
 }
 
 pub fn light_rectangle(light: Light, camera: Camera) -> Rectangle fails SceneProblem {
   view = View.new(camera) catch problem { fail SceneProblem.bad_camera(problem) }
   Scene { objects: [], lights: [light] }.check()
-  source = Source.place(light, view, :light_rectangles) else fail :light_off_the_grid(0)
+  source = Source.place(light, [], view, :light_rectangles) else fail :light_off_the_grid(0)
   source.rectangle
 }

@@ -107,6 +107,23 @@ pub inline fn Face.triangle(view: View, a: Point, b: Point, c: Point) -> Face? {
   Face.new(view, edges, height < 0.0, plane, height)
 }
 
+// Returns what an edge sweeps out as it's stretched away from a light forever, or none if that's
+// edge-on. On the screen, it's part of the triangle whose third corner is opposite the light. The
+// rest of that triangle is past the horizon, where the nearness is negative.
+pub fn Face.wall(view: View, a: Point, b: Point, light: Point) -> Face? {
+  to_light = light.minus(view.eye)
+  plane = Span { through: a.minus(light), along: b.minus(a) }
+  height = exact.close_volume(plane.through, plane.along, to_light)
+  if height == 0.0 { return none }
+  edges = [
+    Span { through: a.minus(view.eye), along: b.minus(a) },
+    Span { through: b.minus(view.eye), along: to_light.reversed() },
+    Span { through: a.minus(view.eye), along: to_light },
+  ]
+
+  Face.new(view, edges, height > 0.0, plane, height)
+}
+
 inline fn Face.new(
   view: View,
   spans: [Span; 3],
@@ -120,17 +137,25 @@ inline fn Face.new(
     for k in 0..3 { edges[k].along = edges[k].along.reversed() }
   }
 
-  // A plane that only the nudge keeps off the eye is nearer than an F32 can say, so the ramp has it
-  // a little farther off. Any other height is at least 1.
-  ramp_height = if height.abs() < 0.5 { (1e-9).copysign(height) } else { height }
+  // Any height but the nudge's is at least 1. A plane that close is nearer than an F32 can say, so
+  // its ramp has it a little farther off, and is unsure wherever the nudge may matter to the ray
+  // too.
+  is_at_eye = height.abs() < 0.5
+  var nearness =
+    plane.ramp(rays).times(1.0 / if is_at_eye { (1e-9).copysign(height) } else { height })
+  if is_at_eye { nearness.error += 1.0 }
   Face {
     edges,
     edge_ramps: [edges[0].edge_ramp(rays), edges[1].edge_ramp(rays), edges[2].edge_ramp(rays)],
     plane,
     height,
-    nearness: plane.ramp(rays).times(1.0 / ramp_height),
+    nearness,
   }
 }
+
+// Whether the eye is on the side from which the face's corners run clockwise. A wall's are the
+// light, a and b.
+pub fn Face.is_eye_behind(self) -> Bool { @height > 0.0 }
 
 // Returns the unit normal on the side that the eye is on.
 pub fn Face.normal(self) -> Vec3<F64> {
@@ -231,4 +256,25 @@ pub inline fn Face.draw(self, view: View, tile: Tile, edit depths: Lanes) -> u64
   }
 
   covered
+}
+
+// A wall has to be this many times as near as a surface to be in front of it. That's more than a
+// depth can be off, so a surface is never shadowed by a wall that only starts at its edge.
+pub const clearance = 1.0 + 4.0 * depth_tolerance
+
+// Returns the pixels of a tile where the face is in front of the surface in a depth buffer.
+pub inline fn Face.in_front_of(self, view: View, tile: Tile, depths: Lanes) -> u64 {
+  var gaps = @nearness.lanes(tile)
+  for k in 0..64 { gaps[k] -= depths[k] * F32(clearance) }
+  error = F32(@nearness.lane_error(tile))
+  maybe = masks.bitmask_x64(k => gaps[k] >= -error)
+  if maybe == 0 { return 0 }
+  covered = @covered(view, tile, maybe)
+  sure = covered & masks.bitmask_x64(k => gaps[k] > error)
+  if sure == covered { return sure }
+  sure | keep_pixels(
+    tile,
+    covered & ~sure,
+    (k, x, y) => @nearness_at(view, x, y) > F64(depths[k] * F32(clearance)),
+  )
 }

@@ -24,7 +24,10 @@ pub data Object {
   scale: Vec3<F64> = vec3(1.0, 1.0, 1.0),
   color: Color = white,
   glow: Color = black,  // What it shows even in the dark, as a flame does. It lights nothing else.
+  casts_shadow: Bool = true,  // An open mesh casts none, whatever this says.
 }
+
+internal fn Object.is_caster(self) -> Bool { @casts_shadow and @mesh.is_closed() }
 
 // A point light, which fades smoothly to nothing at a distance of `reach`. That may be infinite.
 pub data Light { at: Vec3<F64>, reach: F64, color: Color = white }

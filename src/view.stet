@@ -34,6 +34,19 @@ pub fn Rectangle.is_empty(self) -> Bool { @left >= @right or @top >= @bottom }
 
 pub fn Rectangle.has(self, x: Int, y: Int) -> Bool { @left <= x < @right and @top <= y < @bottom }
 
+internal fn Rectangle.meets_rows(self, top: Int, bottom: Int) -> Bool {
+  @top < bottom and top < @bottom
+}
+
+internal fn Rectangle.overlap(self, other: Rectangle) -> Rectangle {
+  Rectangle {
+    left: max(@left, other.left),
+    top: max(@top, other.top),
+    right: min(@right, other.right),
+    bottom: min(@bottom, other.bottom),
+  }
+}
+
 // Rays are whole numbers, so that they too are exact. The longest is about this long.
 pub const ray_length = 1_099_511_627_776.0
 
@@ -101,10 +114,6 @@ fn sum(start: Vector, u: Vector, i: Int, v: Vector, j: Int) -> Vector {
     y: start.y + i * u.y + j * v.y,
     z: start.z + i * u.z + j * v.z,
   }
-}
-
-pub fn View.whole_frame(self) -> Rectangle {
-  Rectangle { left: 0, top: 0, right: @width, bottom: @height }
 }
 
 // Returns the direction from the eye through the middle of a pixel.

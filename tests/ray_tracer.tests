@@ -6,7 +6,7 @@ import vectors { Vec3, vec3 }
 
 type V = Vec3<F64>
 
-data Triangle { a: V, b: V, c: V, object: Int }
+data Triangle { a: V, b: V, c: V, object: Int, casts_shadow: Bool }
 
 // Ties are settled as if each mesh had moved down a little, and then less toward -x and -z.
 const nudge = vec3(-1e-9, -1e-6, -1e-12)
@@ -16,8 +16,9 @@ fn triangles_of(scene: Scene) -> List<Triangle> {
   for n, object in scene.objects {
     points =
       object.mesh.points().map(p => object.turn.rotate(p.times(object.scale)) + object.at + nudge)
+    casts_shadow = object.casts_shadow and object.mesh.is_closed()
     for [a, b, c] in object.mesh.triangles() {
-      triangles.push(Triangle { a: points[a], b: points[b], c: points[c], object: n })
+      triangles.push(Triangle { a: points[a], b: points[b], c: points[c], object: n, casts_shadow })
     }
   }
 
@@ -35,6 +36,14 @@ fn Triangle.distance(self, start: V, direction: V) -> F64? {
   }
 
   distance
+}
+
+fn is_hidden(triangles: [Triangle], light: V, spot: V) -> Bool {
+  triangles.any(
+    triangle => triangle.casts_shadow
+      and triangle.distance(spot, light - spot) is some(d)
+      and d < 1.0
+  )
 }
 
 fn parts(color: Color) -> V { vec3(color.red, color.green, color.blue) }
@@ -60,6 +69,7 @@ fn trace_ray(scene: Scene, triangles: [Triangle], camera: Camera, x: F64, y: F64
     to_light = light.at - spot
     slant = outward.dot(to_light.normalize_or_zero())
     if slant <= 0.0 or to_light.length() >= light.reach { continue }
+    if is_hidden(triangles, light.at, camera.eye.mix(spot, 1.0 - 1e-7)) { continue }
     fade = 1.0 - (to_light.length() / light.reach).powi(2)
     total += parts(light.color) * (slant * fade * fade)
   }

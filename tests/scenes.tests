@@ -46,6 +46,7 @@ fn any_object(edit rng: Rng) -> Object {
     scale: vec3(between(edit rng, 0.3, 2.5) * mirror, between(edit rng, 0.3, 2.5), 1.0),
     color: any_color(edit rng),
     glow: if rng.chance(0.2) { rgb(0.1, 0.0, 0.2) } else { rgb(0.0, 0.0, 0.0) },
+    casts_shadow: rng.chance(0.9),
   }
 }
 
