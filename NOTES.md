@@ -14,3 +14,14 @@
 4. Limiting work to a light's screen rectangle never changes a pixel.
 5. The order of the lights makes no difference.
 6. A scene that can't be drawn is refused with the reason, and never crashes the game.
+
+## Other rules
+- Positions are snapped to a grid of 1/1,048,576 of a unit, and must be within 1,048,576 units of the
+  origin.
+- An eye or a light that's exactly on a face counts as just above it. On an upright face, it counts as
+  just toward +x, or else +z. So a light may lie on a floor, but should stand off a wall.
+- A spot is tested for shadow 1/65,536 of the way back to the eye. A face that touches the eye is in
+  the same shadows as the eye.
+- Of two faces in exactly the same plane, the later object's shows.
+- An edge is open if an odd number of triangles have it. Winding doesn't matter, points at the same
+  position are one point, and a triangle with two corners at one position is dropped.

@@ -4,6 +4,7 @@
 // each core can take bands of its own.
 
 import ./body { Body }
+import ./plane { Order, Plane }
 import ./raster { Face, Lanes, Tile, has_lane, tile_size }
 import ./view { Rectangle, View }
 
@@ -50,16 +51,26 @@ pub simd fn draw_band(
   empty = DepthTile { nearness: [0.0; 64], surfaces: [0; 64] }
   var tiles = List.filled(Int(view.width).ceil_div(tile_size), empty)
   var surfaces: List<Surface> = [Surface { normal: [0.0; 3], color: [0.0; 3], glow: background }]
+  var drawn = List<Entry>()  // The triangle of each surface but the background.
   for entry in entries {
     body = bodies[entry.body]
     (a, b, c) = body.corners(entry.triangle)
     face = Face.triangle(view, a, b, c) else continue
     (first, end) = face.tile_columns(entry.left, entry.right, y)
     number = u32(surfaces.size)
-    var is_seen = false
+    var is_seen = false, in_same_plane: u32 = 0
     for column in first..end {
       edit tile = tiles[column]
-      won = face.draw(view, Tile { x: column * tile_size, y }, edit tile.nearness)
+      won = face.draw(view, Tile { x: column * tile_size, y }, edit tile.nearness, (k, x, row) => {
+        // Of two triangles in one plane, the later one shows. They tie at every pixel, so that's
+        // worth remembering.
+        rival = tile.surfaces[k]
+        if rival == in_same_plane { return true }
+        order = compare(view, bodies, entry, drawn[rival - 1], x, row)
+        if order is :same_plane { in_same_plane = rival }
+        order is not :farther
+      })
+
       if won == 0 { continue }
       is_seen = true
       for k in 0..64 {
@@ -68,6 +79,7 @@ pub simd fn draw_band(
     }
 
     if is_seen {
+      drawn.push(entry)
       normal = face.normal().to_f32()
       surfaces.push(Surface {
         normal: [normal.x, normal.y, normal.z],
@@ -78,4 +90,14 @@ pub simd fn draw_band(
   }
 
   DepthBand { y, tiles, surfaces }
+}
+
+// Says which of two triangles that cover a pixel is nearer there.
+fn compare(view: View, bodies: [Body], one: Entry, other: Entry, x: Int, y: Int) -> Order {
+  plane_of(view, bodies, one).compare(plane_of(view, bodies, other), view.exact_ray(x, y))
+}
+
+fn plane_of(view: View, bodies: [Body], entry: Entry) -> Plane {
+  (a, b, c) = bodies[entry.body].corners(entry.triangle)
+  Plane.new(view.eye, a, b, c)
 }

@@ -36,6 +36,21 @@ pub fn Vector.reversed(self) -> Vector { Vector { x: -@x, y: -@y, z: -@z } }
 // Nothing is lost, since an F64 holds 53 bits.
 pub fn Vector.floats(self) -> Vec3<F64> { vec3(F64(@x), F64(@y), F64(@z)) }
 
+type Area = i128 where -(1 << 83) <= it <= 1 << 83
+pub type Normal = [Area; 3]
+
+pub fn cross(u: Vector, v: Vector) -> Normal {
+  [
+    i128(u.y) * v.z - i128(u.z) * v.y,
+    i128(u.z) * v.x - i128(u.x) * v.z,
+    i128(u.x) * v.y - i128(u.y) * v.x,
+  ]
+}
+
+pub fn dot(normal: Normal, v: Vector) -> i128 {
+  normal[0] * v.x + normal[1] * v.y + normal[2] * v.z
+}
+
 // A signed volume. If it would be 0 but for the nudge, `fineness` says which hair decided it.
 data Volume { amount: i128, fineness: Int where 0 <= it <= 3 }
 
@@ -44,10 +59,8 @@ fn nudged_volume(offset: Vector, u: Vector, v: Vector) -> Volume {
   claim (result.amount == 0)
     == (u.y * v.z == u.z * v.y and u.z * v.x == u.x * v.z and u.x * v.y == u.y * v.x)
 
-  x = i128(u.y) * v.z - i128(u.z) * v.y
-  y = i128(u.z) * v.x - i128(u.x) * v.z
-  z = i128(u.x) * v.y - i128(u.y) * v.x
-  amount = x * offset.x + y * offset.y + z * offset.z
+  [x, y, z] = cross(u, v)
+  amount = dot([x, y, z], offset)
   if amount != 0 { return Volume { amount, fineness: 0 } }
   if y != 0 { return Volume { amount: -y, fineness: 1 } }
   if x != 0 { return Volume { amount: -x, fineness: 2 } }

@@ -157,6 +157,9 @@ inline fn Face.new(
 // light, a and b.
 pub fn Face.is_eye_behind(self) -> Bool { @height > 0.0 }
 
+// Whether only the nudge keeps the eye off the face's plane.
+fn Face.is_at_eye(self) -> Bool { @height.abs() < 0.5 }
+
 // Returns the unit normal on the side that the eye is on.
 pub fn Face.normal(self) -> Vec3<F64> {
   @plane.through.floats().cross(@plane.along.floats()).normalize_or_zero() * -@height.sign()
@@ -232,37 +235,48 @@ pub inline fn has_lane(mask: u64, k: masks.Lane64) -> Bool { ((mask >> k) & 1) !
 // A nearness in a depth buffer is off by at most this part of itself.
 pub const depth_tolerance = 1.0 / 262_144.0
 
+// One nearness has to be this many times another to be surely nearer.
+pub const clearance = 1.0 + 4.0 * depth_tolerance
+
 // Draws the face into a tile of a depth buffer, and returns the pixels where it's now the nearest.
-pub inline fn Face.draw(self, view: View, tile: Tile, edit depths: Lanes) -> u64 {
+// Where that's too close to call, it asks `wins_tie`, with the pixel's lane, x and y.
+pub inline fn Face.draw(
+  self,
+  view: View,
+  tile: Tile,
+  edit depths: Lanes,
+  wins_tie: fn(Int, Int, Int) -> Bool,
+) -> u64 {
   var nearness = @nearness.lanes(tile), covered: u64 = 0
   least_trusted = @nearness.lane_error(tile) * (1.0 / depth_tolerance)
-  if @nearness.at(tile) - @nearness.spread() >= least_trusted {
-    nearer = masks.bitmask_x64(k => nearness[k] > depths[k])
-    if nearer == 0 { return 0 }
-    covered = @covered(view, tile, nearer)
+  if @nearness.at(tile) - @nearness.spread() >= least_trusted and not @is_at_eye() {
+    maybe = masks.bitmask_x64(k => nearness[k] * F32(clearance) > depths[k])
+    if maybe == 0 { return 0 }
+    covered = @covered(view, tile, maybe)
   } else {
     // The face is nearly edge-on, so its smaller values have lost too many bits.
     covered = @covered(view, tile, u64.max_value())
     for k in 0..64 {
-      if not has_lane(covered, k) or F64(nearness[k]) >= least_trusted { continue }
+      if not has_lane(covered, k) { continue }
+      if F64(nearness[k]) >= least_trusted and not @is_at_eye() { continue }
       nearness[k] = F32(@nearness_at(view, tile.x + k % tile_size, tile.y + k / tile_size))
     }
 
-    covered &= masks.bitmask_x64(k => nearness[k] > depths[k])
+    covered &= masks.bitmask_x64(k => nearness[k] * F32(clearance) > depths[k])
   }
 
+  if covered == 0 { return 0 }
+  sure = covered & masks.bitmask_x64(k => nearness[k] > depths[k] * F32(clearance))
+  won = sure | keep_pixels(tile, covered & ~sure, wins_tie)
   for k in 0..64 {
-    depths[k] = if has_lane(covered, k) { nearness[k] } else { depths[k] }
+    depths[k] = if has_lane(won, k) { nearness[k] } else { depths[k] }
   }
 
-  covered
+  won
 }
 
-// A wall has to be this many times as near as a surface to be in front of it. That's more than a
-// depth can be off, so a surface is never shadowed by a wall that only starts at its edge.
-pub const clearance = 1.0 + 4.0 * depth_tolerance
-
-// Returns the pixels of a tile where the face is in front of the surface in a depth buffer.
+// Returns the pixels of a tile where the face is in front of the surface in a depth buffer. It has
+// to be clear of it, so that a surface is never shadowed by a wall that only starts at its edge.
 pub inline fn Face.in_front_of(self, view: View, tile: Tile, depths: Lanes) -> u64 {
   var gaps = @nearness.lanes(tile)
   for k in 0..64 { gaps[k] -= depths[k] * F32(clearance) }

@@ -27,7 +27,7 @@ fn drawn(face: Face, view: View) -> Map<(Int, Int), F32> {
     (first, end) = face.tile_columns(0, view.width, y)
     for column in first..end {
       var depths = [F32(0); 64]
-      mask = face.draw(view, Tile { x: column * tile_size, y }, edit depths)
+      mask = face.draw(view, Tile { x: column * tile_size, y }, edit depths, (_, _, _) => true)
       for k in 0..64 {
         if has_lane(mask, k) { pixels[(column * tile_size + k % 8, y + k / 8)] = depths[k] }
       }
@@ -64,7 +64,6 @@ test "tiles agree with exact geometry at every pixel" (
       expect pixels.has((x, y)) == face.covers(view, x, y)
       nearness = pixels.get((x, y)) else continue
       expect bounds is some(rectangle) and rectangle.has(x, y)
-      if face.height.abs() < 0.5 { continue }  // The eye is on it, so it's at no distance at all.
       expect (F64(nearness) / face.nearness_at(view, x, y) - 1.0).abs() <= depth_tolerance
     }
   }

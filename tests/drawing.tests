@@ -53,3 +53,32 @@ test "a jumble of shapes looks as it does to a ray tracer" (seed: Int) {
   (scene, lens) = scenes.jumble(seed, 29, 19)
   expect wrong_pixels(render(scene, lens), scene, lens) == []
 }
+
+test "of two faces in one plane, the later object's shows" {
+  rug = Object { mesh: scenes.sheet(), scale: vec3(9.0, 1.0, 7.0), glow: rgb(1.0, 0.0, 0.0) }
+  lens = Camera { ..camera, eye: vec3(0.3, 3.0, 1.0) }
+  expect render(Scene { objects: [scenes.ground(), rug] }, lens).pixels
+    .all(pixel => pixel == 0xff0000)
+  expect render(Scene { objects: [rug, scenes.ground()] }, lens).pixels.all(pixel => pixel == 0)
+}
+
+test "no side of a block shows through a seam that runs exactly through pixels" {
+  cube = shadows.cube()
+  var objects = List.filled_by(4, n => Object {
+    mesh: cube,
+    at: vec3(F64(n) - 1.5, -0.5, 0.0),
+    scale: vec3(1.0, 1.0, 99.0),
+  })
+
+  if each(false, true) { objects.reverse() }
+  lights = [shadows.Light { at: vec3(0.0, 1e5, 0.0), reach: F64.infinity() }]
+  lens = Camera {
+    eye: vec3(each(-0.5, 0.5), 0.5, 0.0),
+    target: vec3(0.0, 0.0, 0.0),
+    width: 9,
+    height: 9,
+    field_of_view: 20.0,
+  }
+
+  expect render(Scene { objects, lights }, lens).pixels.all(pixel => pixel == 0xffffff)
+}

@@ -9,7 +9,7 @@ type V = Vec3<F64>
 data Triangle { a: V, b: V, c: V, object: Int, casts_shadow: Bool }
 
 // Ties are settled as if each mesh had moved down a little, and then less toward -x and -z.
-const nudge = vec3(-1e-9, -1e-6, -1e-12)
+const nudge = vec3(-1e-10, -1e-6, -1e-14)
 
 fn triangles_of(scene: Scene) -> List<Triangle> {
   var triangles = List<Triangle>()
@@ -38,6 +38,9 @@ fn Triangle.distance(self, start: V, direction: V) -> F64? {
   distance
 }
 
+// NOTES.md says that a spot is tested for shadow this part of the way back to the eye.
+const lift = 1.0 / 65_536.0
+
 fn is_hidden(triangles: [Triangle], light: V, spot: V) -> Bool {
   triangles.any(
     triangle => triangle.casts_shadow
@@ -64,12 +67,16 @@ fn trace_ray(scene: Scene, triangles: [Triangle], camera: Camera, x: F64, y: F64
   spot = camera.eye + ray * distance
   normal = (triangle.b - triangle.a).cross(triangle.c - triangle.a).normalize_or_zero()
   outward = if normal.dot(ray) < 0.0 { normal } else { -normal }
+
+  // A surface that only the nudge keeps off the eye is in the same shadows as the eye.
+  lifted = if distance < 1e-4 { camera.eye } else { camera.eye.mix(spot, 1.0 - lift) }
   var total = parts(scene.ambient)
   for light in scene.lights {
     to_light = light.at - spot
+    if to_light.length() < 1e-4 { continue }  // A light doesn't shine on the face that it lies on.
     slant = outward.dot(to_light.normalize_or_zero())
     if slant <= 0.0 or to_light.length() >= light.reach { continue }
-    if is_hidden(triangles, light.at, camera.eye.mix(spot, 1.0 - 1e-7)) { continue }
+    if is_hidden(triangles, light.at, lifted) { continue }
     fade = 1.0 - (to_light.length() / light.reach).powi(2)
     total += parts(light.color) * (slant * fade * fade)
   }
@@ -83,12 +90,18 @@ fn shows(pixel: u32, light: V) -> Bool {
 }
 
 // Where an edge is within a hundredth of a pixel of a pixel's middle, either side of it is right.
+// The last four find what's on an edge that runs exactly through the middle, and is lifted out of a
+// shadow that ends at that same edge.
 const offsets = [
   (0.000_31, 0.000_17),
   (0.01, 0.003),
   (-0.003, 0.01),
   (-0.01, -0.003),
   (0.003, -0.01),
+  (1e-5, 3e-6),
+  (-3e-6, 1e-5),
+  (-1e-5, -3e-6),
+  (3e-6, -1e-5),
 ]
 
 // Returns the pixels of a frame that the ray tracer doesn't agree with.

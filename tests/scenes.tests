@@ -74,3 +74,29 @@ pub fn jumble(seed: Int, width: Int, height: Int) -> (Scene, Camera) {
 
   (scene, camera)
 }
+
+fn grid_spot(edit rng: Rng, span: Int) -> Vec3<F64> {
+  vec3(F64(rng.between(-span, span)), F64(rng.between(-span, span)), F64(rng.between(-span, span)))
+}
+
+// Blocks that may touch or coincide, in a room, with the eye and a light on the same grid.
+pub fn blocks(seed: Int) -> (Scene, Camera) {
+  var rng = random.new(seed)
+  var objects: List<Object> = [Object { mesh: shadows.cube(), scale: vec3(12.0, 12.0, 12.0) }]
+  for _ in 0..rng.between(1, 3) {
+    objects.push(Object { mesh: shadows.cube(), at: grid_spot(edit rng, 1) + vec3(0.5, 0.5, 0.5) })
+  }
+
+  light = Light { at: grid_spot(edit rng, 2), reach: 30.0 }
+  eye = grid_spot(edit rng, 2)
+  heading = [vec3(1.0, 0.0, 0.0), vec3(0.0, 0.0, -1.0), vec3(-1.0, 0.0, 1.0), vec3(-1.0, -1.0, 0.0)]
+  camera = Camera {
+    eye,
+    target: eye + heading[rng.below(4)],
+    width: 17,
+    height: 15,
+    field_of_view: 120.0,
+  }
+
+  (Scene { objects, lights: [light], ambient: rgb(0.0, 0.0, 0.1) }, camera)
+}

@@ -80,3 +80,10 @@ test "a light at the corner of a box is kept from what's behind the box" {
   frame = checked([box], Light { ..lamp, at: vec3(0.0, 2.0, 0.0) }, outside, vec3(0.0, 0.0, -3.0))
   expect frame.pixel(8, 5) == 0 and frame.pixel(8, 10) != 0
 }
+
+// Games line things up, so here the eye and the light are often exactly in the plane of a face or a
+// wall, on the line of an edge, or at a corner, and the middle pixels look exactly along those.
+test "blocks on a grid look as they do to a ray tracer" (seed: Int) {
+  (scene, camera) = scenes.blocks(seed)
+  expect wrong_pixels(render(scene, camera), scene, camera) == []
+}

@@ -1,0 +1,26 @@
+fn at(x: Int, y: Int, z: Int) -> Point { Point { x, y, z } }
+
+const eye = at(0, 2, 0)
+
+test "at a seam, the plane that a ray meets first is the nearer" {
+  top = Plane.new(eye, at(0, 0, 0), at(2, 0, 0), at(2, 0, 1))
+  side = Plane.new(eye, at(2, 0, 0), at(2, -1, 0), at(2, 0, 1))
+  expect top.compare(side, Vector { x: 9, y: -10, z: 0 }) == :nearer
+  expect top.compare(side, Vector { x: 11, y: -10, z: 0 }) == :farther
+
+  // The nudge takes the top down, so a ray that's aimed at the seam meets the side's plane first.
+  expect side.compare(top, Vector { x: 10, y: -10, z: 0 }) == :nearer
+}
+
+test "triangles in one plane are known to be, however they wind" {
+  one = Plane.new(eye, at(0, 0, 0), at(3, 3, 0), at(0, 0, 1))
+  other = Plane.new(eye, at(5, 5, 0), at(5, 5, 9), at(7, 7, 0))
+  expect one.compare(other, Vector { x: 1, y: -1, z: 3 }) == :same_plane
+}
+
+test "products are compared to the last of their 250 bits" {
+  n = i128(1) << 124
+  expect compare_products(n + 1, n - 1, n, n) == -1
+  expect compare_products(-n - 1, n - 1, n, -n) == 1
+  expect compare_products(n, 6, 2 * n, 3) == 0
+}
