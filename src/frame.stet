@@ -24,6 +24,13 @@ pub fn Frame.pixel(self, x: Int, y: Int) -> u32 {
   @pixels[y * @width + x]
 }
 
+// Returns the frame as a picture file, in the binary PPM format.
+pub fn Frame.ppm(self) -> List<u8> {
+  var file = concat(["P6\n{@width} {@height}\n255\n"])
+  for pixel in @pixels { file.extend(pixel.be_bytes()[1..]) }
+  file
+}
+
 pub fn render(scene: Scene, camera: Camera, coverage: Coverage) -> Frame fails SceneProblem {
   view = View.new(camera) catch problem { fail SceneProblem.bad_camera(problem) }
   scene.check()

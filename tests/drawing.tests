@@ -82,3 +82,11 @@ test "no side of a block shows through a seam that runs exactly through pixels" 
 
   expect render(Scene { objects, lights }, lens).pixels.all(pixel => pixel == 0xffffff)
 }
+
+test "a frame can be saved as a PPM file" {
+  frame = render(
+    Scene { objects: [], background: rgb(1.0, 0.25, 0.0) },
+    Camera { ..camera, width: 2, height: 1 },
+  )
+  expect frame.ppm() == concat(["P6\n2 1\n255\n", [255, 128, 0, 255, 128, 0]])
+}
