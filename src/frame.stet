@@ -2,6 +2,7 @@
 
 import parallel
 import ./body { Body }
+import ./bounds
 import ./depth
 import ./raster { tile_size }
 import ./scene { Light, Scene, SceneProblem }
@@ -50,7 +51,8 @@ pub fn render(scene: Scene, camera: Camera, coverage: Coverage) -> Frame fails S
   pixels.parallel_chunks(width * tile_size, (start, edit rows) => {
     y = start / width
     band = depth.draw_band(view, y, entries[y / tile_size], bodies, background)
-    exposures = sources.filter_map(source => source.expose(view, band))
+    runs = bounds.runs_of(band, view.rays())
+    exposures = sources.filter_map(source => source.expose(view, band, runs))
     shading.shade_band(view, band, exposures, ambient, edit rows)
   })
 

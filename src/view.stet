@@ -38,6 +38,18 @@ internal fn Rectangle.meets_rows(self, top: Int, bottom: Int) -> Bool {
   @top < bottom and top < @bottom
 }
 
+internal fn Rectangle.empty() -> Rectangle { Rectangle { left: 0, top: 0, right: 0, bottom: 0 } }
+
+internal fn Rectangle.join(self, other: Rectangle) -> Rectangle {
+  if @is_empty() { return other }
+  Rectangle {
+    left: min(@left, other.left),
+    top: min(@top, other.top),
+    right: max(@right, other.right),
+    bottom: max(@bottom, other.bottom),
+  }
+}
+
 internal fn Rectangle.overlap(self, other: Rectangle) -> Rectangle {
   Rectangle {
     left: max(@left, other.left),

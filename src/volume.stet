@@ -7,6 +7,7 @@
 // cut it short. So a volume needs no caps, and it makes no difference whether the eye is inside it.
 
 import ./body { Body }
+import ./bounds { Fence }
 import ./exact { Point, orientation }
 import ./mesh { Border }
 import ./raster { Face }
@@ -15,8 +16,9 @@ import ./view { Rectangle, View }
 
 pub data Wall { face: Face, facing: Facing, bounds: Rectangle }
 
-// `around_eye` is the count at the eye.
-pub data Volume { around_eye: Int, walls: List<Wall> }
+// `around_eye` is the count at the eye. The count is 0 outside `fences`, and outside `bounds` on
+// the screen.
+pub data Volume { around_eye: Int, walls: List<Wall>, fences: List<Fence>, bounds: Rectangle }
 
 // Returns the walls that show in `rectangle`. If the mesh shuts the light away from the eye, by
 // enclosing just one of them, it returns none, since nothing that the eye can see is lit.
@@ -49,7 +51,10 @@ pub fn Volume.cast(body: Body, light: Point, view: View, rectangle: Rectangle) -
     if Wall.stretch(a, b, side, light, view, rectangle) is some(wall) { walls.push(wall) }
   }
 
-  Volume { around_eye: crossings / 2, walls }
+  var bounds = if crossings > 0 { rectangle } else { Rectangle.empty() }
+  for wall in walls { bounds = bounds.join(wall.bounds) }
+  fences = body.crate.fences(light.minus(view.eye).floats())
+  Volume { around_eye: crossings / 2, walls, fences, bounds }
 }
 
 // Whether the line through the eye and the light passes through a triangle.
