@@ -169,7 +169,7 @@ pub fn Face.normal(self) -> Vec3<F64> {
 // that starts at pixel row `y`. Only the pixels from `from_x` up to `to_x` are of interest.
 pub inline fn Face.tile_columns(self, from_x: Int, to_x: Int, y: Int) -> (Int, Int) {
   var left = from_x, right = to_x
-  if right - left > 2 * tile_size {
+  if left / tile_size < (right - 1) / tile_size {
     for ramp in @edge_ramps {
       best_y = F64(if ramp.per_y > 0.0 { y + tile_size - 1 } else { y })
       room = ramp.at_origin + ramp.per_y * best_y + 2.0
@@ -207,10 +207,11 @@ inline fn Face.covered(self, view: View, tile: Tile, among: u64) -> u64 {
   (a, b, c) = (@edge_ramps[0].lanes(tile), @edge_ramps[1].lanes(tile), @edge_ramps[2].lanes(tile))
   var least = [F32(0); 64]
   for k in 0..64 { least[k] = lesser(lesser(a[k], b[k]), c[k]) }
+  maybe = among & masks.bitmask_x64(k => least[k] >= -1.0)
+  if maybe == 0 { return 0 }
   sure = among & masks.bitmask_x64(k => least[k] > 1.0)
-  unsure = among & ~sure & masks.bitmask_x64(k => least[k] >= -1.0)
-  if unsure == 0 { return sure }
-  sure | keep_pixels(tile, unsure, (_, x, y) => @covers(view, x, y))
+  if sure == maybe { return sure }
+  sure | keep_pixels(tile, maybe & ~sure, (_, x, y) => @covers(view, x, y))
 }
 
 // This is one instruction, where `min` takes care over NaNs.

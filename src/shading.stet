@@ -1,5 +1,6 @@
 // The last pass, which turns surfaces and the light on them into pixels.
 
+import masks
 import ./depth { DepthBand, DepthTile, Surface }
 import ./lighting { Beam, Lamp, Patch }
 import ./raster { Lanes, Tile, lane_x, lane_y, lesser, tile_size }
@@ -41,7 +42,13 @@ pub simd fn shade_band(
 
     count = min(tile_size, width - x)
     for row in 0..pixels.size / width {
-      pixels[row * width + x..][..count].copy_from(colors[row * tile_size..][..count])
+      (to, from) = (row * width + x, row * tile_size)
+      if count == tile_size {
+        // With a known size, this is one store and not a call.
+        pixels[to..][..tile_size].copy_from(colors[from..][..tile_size])
+      } else {
+        pixels[to..][..count].copy_from(colors[from..][..count])
+      }
     }
   }
 }
@@ -50,17 +57,36 @@ pub simd fn shade_band(
 data SurfaceLanes { normal: [Lanes; 3], color: [Lanes; 3], glow: [Lanes; 3] }
 
 inline fn spread_surfaces(tile: DepthTile, surfaces: [Surface]) -> SurfaceLanes {
-  var lanes = SurfaceLanes { normal: [[0.0; 64]; 3], color: [[0.0; 64]; 3], glow: [[0.0; 64]; 3] }
-  for k in 0..64 {
-    surface = surfaces[tile.surfaces[k]]
+  // A tile seldom shows more than a few surfaces, so each is spread over all of its pixels at once.
+  first = surfaces[tile.surfaces[0]]
+  var lanes = SurfaceLanes {
+    normal: everywhere(first.normal),
+    color: everywhere(first.color),
+    glow: everywhere(first.glow),
+  }
+
+  var left = masks.bitmask_x64(k => tile.surfaces[k] != tile.surfaces[0])
+  while left != 0 {
+    number = tile.surfaces[masks.first_set_bit(left)]
+    surface = surfaces[number]
     for part in 0..3 {
-      lanes.normal[part][k] = surface.normal[part]
-      lanes.color[part][k] = surface.color[part]
-      lanes.glow[part][k] = surface.glow[part]
+      (normal, color, glow) = (surface.normal[part], surface.color[part], surface.glow[part])
+      for k in 0..64 {
+        is_here = tile.surfaces[k] == number
+        lanes.normal[part][k] = if is_here { normal } else { lanes.normal[part][k] }
+        lanes.color[part][k] = if is_here { color } else { lanes.color[part][k] }
+        lanes.glow[part][k] = if is_here { glow } else { lanes.glow[part][k] }
+      }
     }
+
+    left &= masks.bitmask_x64(k => tile.surfaces[k] != number)
   }
 
   lanes
+}
+
+inline fn everywhere(parts: [F32; 3]) -> [Lanes; 3] {
+  [[parts[0]; 64], [parts[1]; 64], [parts[2]; 64]]
 }
 
 // Returns the x, y and z of the spot that each pixel shows, from the eye. The background's are 0.
