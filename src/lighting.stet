@@ -53,22 +53,57 @@ inline fn Beam.amount(self, patch: Patch, part: Part, k: Lane64) -> Amount {
   if has_lane(@lit, k) { amount } else { 0 }
 }
 
+inline fn Beam.add_to(self, edit totals: [[Amount; 64]; 3], patch: Patch) {
+  claim every part in 0..3 {
+    every k in 0..64 {
+      totals[part][k] == min((old totals)[part][k] + @amount(patch, part, k), most)
+    }
+  }
+
+  for k in 0..64 {
+    invariant every part in 0..3 {
+      every lane in 0..64 {
+        totals[part][lane]
+          == if lane < k {
+            min((old totals)[part][lane] + @amount(patch, part, lane), most)
+          } else {
+            (old totals)[part][lane]
+          }
+      }
+    }
+
+    totals[0][k] = min(totals[0][k] + @amount(patch, 0, k), most)
+    totals[1][k] = min(totals[1][k] + @amount(patch, 1, k), most)
+    totals[2][k] = min(totals[2][k] + @amount(patch, 2, k), most)
+  }
+}
+
 // Returns the red, green and blue light on each pixel.
 pub inline fn total_light(patch: Patch, beams: [Beam]) -> [[Amount; 64]; 3] {
-  tested claim every part in 0..3 {
+  claim every part in 0..3 {
     every k in 0..64 {
       result[part][k] == min(beams.sum(beam => beam.amount(patch, part, k)), most)
     }
   }
 
   var totals: [[Amount; 64]; 3] = [[0; 64]; 3]
-  for beam in beams {
-    for k in 0..64 {
-      for part in 0..3 {
-        totals[part][k] = min(totals[part][k] + beam.amount(patch, part, k), most)
+  for done, beam in beams {
+    invariant every part in 0..3 {
+      every k in 0..64 {
+        totals[part][k] == min(beams[..done].sum(each => each.amount(patch, part, k)), most)
       }
     }
+
+    beam.add_to(edit totals, patch)
   }
 
   totals
+}
+
+pub proof fn order_makes_no_difference(patch: Patch, a: [Beam], b: [Beam], part: Part, k: Lane64) {
+  require is_permutation(a, b)
+
+  claim total_light(patch, a)[part][k] == total_light(patch, b)[part][k]
+
+  permutation_sum(a, b, beam => beam.amount(patch, part, k))
 }
