@@ -1,0 +1,74 @@
+// Checks the rules on frames of real size, with the threads and vector code that tests don't use.
+
+import math { pi }
+import shadows { Camera, Light, Object, Scene, render, rgb }
+import vectors { vec2, vec3 }
+import extra/space { Quat }
+import /demo/crypt { Crypt }
+
+type Broken { rule: Text }
+
+Broken is Shown {
+  fn text(self) -> Text { "broken: {@rule}" }
+}
+
+fn check_lights(scene: Scene, camera: Camera) {
+  frame = render(scene, camera)
+  if frame.pixels != render(scene, camera, :whole_frame).pixels {
+    fail Broken { rule: "rectangles" }
+  }
+
+  reversed = Scene { ..scene, lights: scene.lights.reversed() }
+  if frame.pixels != render(reversed, camera).pixels { fail Broken { rule: "the order of lights" } }
+}
+
+// The camera looks into the shadow of a ball of 200,000 triangles, and then right through it to lit
+// floor. So any crack or miscount shows as one odd pixel.
+fn check_for_cracks() {
+  outline = List.filled_by(201, n => {
+    angle = pi * F64(n) / 200.0
+    vec2(if n == 200 { 0.0 } else { angle.sin() }, angle.cos())
+  })
+
+  turn = Quat.from_rotation_vector(vec3(0.3, 0.5, 0.7))
+  ball = Object { mesh: shadows.lathe(outline, 500), at: vec3(0.0, 8.0, 0.0), turn }
+  floor = Object { mesh: shadows.cube(), at: vec3(0.0, -0.5, 0.0), scale: vec3(99.0, 1.0, 99.0) }
+  scene = Scene {
+    objects: [floor, ball],
+    lights: [Light { at: vec3(0.0, 10.0, 0.0), reach: 99.0 }],
+  }
+
+  camera = Camera {
+    eye: vec3(-9.0, 6.0, 0.0),
+    target: vec3(0.0, 0.0, 0.0),
+    width: 1920,
+    height: 1080,
+    field_of_view: 10.0,
+  }
+
+  if render(scene, camera).pixels.any(pixel => pixel != 0) {
+    fail Broken { rule: "no light in a shadow" }
+  }
+
+  beyond = Camera { ..camera, target: vec3(12.0, 0.0, 0.0) }
+  if render(scene, beyond).pixels.has(0) { fail Broken { rule: "no shadow in the light" } }
+}
+
+fn main() {
+  world = Crypt.new(32)
+  for second in 0..8 {
+    check_lights(world.scene(F64(second)), crypt.camera(F64(second), 1920, 1080))
+  }
+
+  for (width, height) in [(65_535, 9), (9, 65_535)] {
+    check_lights(world.scene(0.0), crypt.camera(0.0, width, height))
+  }
+
+  candles = List.filled_by(200, n => {
+    at = vec3(0.55 * F64(n % 20) - 5.2, 0.3, 1.1 * F64(n / 20) - 5.0)
+    Light { at, reach: 2.0, color: rgb(0.3, 0.2, 0.1) }
+  })
+
+  check_lights(Scene { ..world.scene(0.0), lights: candles }, crypt.camera(0.0, 640, 360))
+  check_for_cracks()
+}

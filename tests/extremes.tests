@@ -1,0 +1,109 @@
+import random
+import shadows { Camera, Light, Mesh, Object, Scene, render }
+import vectors { Vec3, vec3 }
+import extra/space { Quat }
+import ./ray_tracer { wrong_pixels }
+import ./scenes
+
+fn moved(scene: Scene, camera: Camera, scale: F64, offset: Vec3<F64>) -> (Scene, Camera) {
+  objects = scene.objects.map(object => Object {
+    ..object,
+    at: object.at * scale + offset,
+    scale: object.scale * scale,
+  })
+
+  lights = scene.lights.map(light => Light {
+    ..light,
+    at: light.at * scale + offset,
+    reach: light.reach * scale,
+  })
+
+  lens = Camera {
+    ..camera,
+    eye: camera.eye * scale + offset,
+    target: camera.target * scale + offset,
+  }
+
+  (Scene { ..scene, objects, lights }, lens)
+}
+
+test "a scene looks the same in a corner of the world, or blown up to fill it" (seed: Int) {
+  (scene, camera) = scenes.jumble(seed, 17, 11)
+  for (scale, offset) in [(1.0, vec3(1e6, -1e6, 1e6)), (50_000.0, vec3(0.0, 0.0, 0.0))] {
+    (far_scene, lens) = moved(scene, camera, scale, offset)
+    expect wrong_pixels(render(far_scene, lens), scene, camera) == []
+  }
+}
+
+test "a mesh that's squashed flat still casts a shadow, and one with no area casts none" {
+  camera = Camera { eye: vec3(0.0, 1.0, 3.0), target: vec3(0.0, 0.0, 0.0), width: 17, height: 11 }
+  (scale, is_dark) =
+    each((vec3(2.0, 0.0, 2.0), true), (vec3(2.0, 0.0, 0.0), false), (vec3(0.0, 0.0, 0.0), false))
+  objects = [scenes.ground(), Object { mesh: shadows.cube(), at: vec3(0.0, 2.0, 0.0), scale }]
+  frame = render(Scene { objects, lights: [Light { at: vec3(0.0, 4.0, 0.0), reach: 9.0 }] }, camera)
+  expect (frame.pixel(8, 5) == 0) == is_dark
+}
+
+test "one mesh whose edges each have four triangles casts the shadow of two" {
+  cube = shadows.cube()
+  doubled = Mesh.new(cube.points(), cube.triangles() + cube.triangles())
+  objects = [scenes.ground(), Object { mesh: doubled, at: vec3(0.0, 2.0, 0.0) }]
+  scene = Scene { objects, lights: [Light { at: vec3(0.1, 4.0, 0.2), reach: 9.0 }] }
+  camera = Camera {
+    eye: vec3(0.0, 1.0, each(0.3, 3.0)),
+    target: vec3(0.0, 0.0, 0.0),
+    width: 17,
+    height: 11,
+  }
+
+  expect wrong_pixels(render(scene, camera), scene, camera) == []
+}
+
+test "a mesh with nothing in it draws nothing" {
+  scene = Scene {
+    objects: [Object { mesh: Mesh.new([], []) }],
+    lights: [Light { at: vec3(0.0, 0.0, 0.0), reach: 9.0 }],
+  }
+
+  camera = Camera { eye: vec3(0.0, 1.0, 3.0), target: vec3(0.0, 0.0, 0.0), width: 2, height: 1 }
+  expect render(scene, camera).pixels == [0, 0]
+}
+
+const odd_numbers = [
+  0.0,
+  1.0,
+  -1.0,
+  1e-6,
+  1e-300,
+  0.1,
+  179.0,
+  524_288.0,
+  -1_048_576.0,
+  1e300,
+  F64.infinity(),
+  F64.nan(),
+]
+
+test "any numbers at all are drawn or refused, and the light's rectangle changes nothing" (
+  seed: Int,
+) {
+  var (scene, camera) = scenes.jumble(seed, 17, 9), rng = random.new(seed)
+  for _ in 0..4 {
+    odd = odd_numbers[rng.below(odd_numbers.size)]
+    match rng.below(10) {
+      0 => camera.eye.x = odd
+      1 => camera.target.y = odd
+      2 => camera.up.x = odd
+      3 => camera.field_of_view = odd
+      4 => scene.lights[0].at.y = odd
+      5 => scene.lights[0].reach = odd
+      6 => scene.objects[1].at.z = odd
+      7 => scene.objects[1].scale.y = odd
+      8 => scene.objects[1].scale = vec3(odd, odd, odd)
+      else => scene.objects[1].turn = Quat { parts: [odd, 0.0, odd, 1.0] }
+    }
+
+    frame = render(scene, camera) catch _ { return }
+    expect frame.pixels == render(scene, camera, :whole_frame).pixels
+  }
+}
