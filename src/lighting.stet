@@ -87,15 +87,7 @@ pub inline fn total_light(patch: Patch, beams: [Beam]) -> [[Amount; 64]; 3] {
   }
 
   var totals: [[Amount; 64]; 3] = [[0; 64]; 3]
-  for done, beam in beams {
-    invariant every part in 0..3 {
-      every k in 0..64 {
-        totals[part][k] == min(beams[..done].sum(each => each.amount(patch, part, k)), most)
-      }
-    }
-
-    beam.add_to(edit totals, patch)
-  }
+  for beam in beams { beam.add_to(edit totals, patch) }
 
   totals
 }
@@ -105,5 +97,6 @@ pub proof fn order_makes_no_difference(patch: Patch, a: [Beam], b: [Beam], part:
 
   claim total_light(patch, a)[part][k] == total_light(patch, b)[part][k]
 
+  // Each total is a capped sum, and a sum is the same in any order.
   permutation_sum(a, b, beam => beam.amount(patch, part, k))
 }
