@@ -1,6 +1,5 @@
 // The camera, and the ray that it sends through each pixel.
 
-import arrays
 import vectors { Vec3, vec3 }
 import ./exact { Point, Vector }
 
@@ -99,7 +98,8 @@ pub fn View.new(camera: Camera) -> View fails CameraProblem {
 
   (first, per_x, per_y) = (first_ray.floats(), ray_per_x.floats(), ray_per_y.floats())
   (x, y, depth) = (per_y.cross(first), first.cross(per_x), per_x.cross(per_y))
-  fences = [depth, x + depth, y + depth, depth * F64(width) - x, depth * F64(height) - y]
+  var fences = [depth, x + depth, y + depth, depth * F64(width) - x, depth * F64(height) - y]
+  for edit normal in fences { normal = normal.normalize_or_zero() }
   View {
     eye,
     width: u16(width),
@@ -108,14 +108,13 @@ pub fn View.new(camera: Camera) -> View fails CameraProblem {
     ray_per_x,
     ray_per_y,
     to_screen: [x, y, depth],
-    fences: arrays.map(fences, normal => normal.normalize_or_zero()),
+    fences,
   }
 }
 
-fn whole(v: Vec3<F64>) -> Vector {
-  [x, y, z] = arrays.map([v.x, v.y, v.z], n => n.round().to_int() else panic("a ray is finite"))
-  Vector { x, y, z }
-}
+fn whole(v: Vec3<F64>) -> Vector { Vector { x: rounded(v.x), y: rounded(v.y), z: rounded(v.z) } }
+
+fn rounded(n: F64) -> Int { n.round().to_int() else panic("a ray is finite") }
 
 fn doubled(v: Vector) -> Vector { Vector { x: 2 * v.x, y: 2 * v.y, z: 2 * v.z } }
 
