@@ -1,3 +1,89 @@
 # shadows
 
-Casts sharp shadows from moving meshes, with no graphics card. SPEC.md says what it will do.
+Casts sharp shadows from moving meshes, with no graphics card. Give it triangle meshes, point lights
+and a camera, and it returns the finished frame.
+
+It draws the depths first. For each light it then stretches the silhouette edges away into shadow
+volumes, counts their front and back faces in a byte for each pixel, and adds light where the count
+is zero.
+
+## Using it
+
+Add it to your project with `stet add PATH/TO/THIS/FOLDER game/shadows`. This program writes a
+picture of a crate and its shadow:
+
+```stet
+import game/shadows { Camera, Light, Object, Scene, rgb }
+import vectors { vec3 }
+
+fn main() {
+  cube = shadows.cube()  // Make each mesh once, and place it again in every frame.
+  floor = Object { mesh: cube, at: vec3(0.0, -0.5, 0.0), scale: vec3(20.0, 1.0, 20.0) }
+  crate = Object { mesh: cube, at: vec3(0.0, 0.5, 0.0), color: rgb(0.8, 0.5, 0.2) }
+  lantern = Light { at: vec3(-2.0, 2.0, 1.5), reach: 9.0, color: rgb(1.5, 1.1, 0.6) }
+  scene = Scene { objects: [floor, crate], lights: [lantern], ambient: rgb(0.02, 0.02, 0.04) }
+  camera = Camera { eye: vec3(1.0, 3.0, 4.0), target: crate.at, width: 640, height: 360 }
+
+  frame = shadows.render(scene, camera)
+  for n in frame.open_objects { Log.line("object {n} has open edges, so it casts no shadow") }
+  Stdout.write(frame.ppm())
+}
+```
+
+| Name | What it is |
+|-|-|
+| `Mesh.new(points, triangles)` | A mesh of your own. `is_closed()` says whether it casts a shadow, and `open_edges()` says where it leaks. A mesh that bends has to be made again for each pose. |
+| `cube()`, `lathe(outline, sides)` | Ready-made meshes. A lathe makes balls, pillars, urns and rings. |
+| `Object` | A mesh with `at`, `turn` (a `Quat` from extra/space), `scale`, `color`, `glow` and `casts_shadow`. |
+| `Light` | A point `at` which light of some `color` starts, fading to nothing at its `reach`, which may be infinite. |
+| `Scene` | `objects`, `lights`, and the `ambient` and `background` colors. |
+| `Camera` | `eye`, `target`, `width` and `height`, and if you like `up` (+y) and an upright `field_of_view` (60 degrees). There's no near or far plane. |
+| `render(scene, camera)` | Returns a `Frame`, or fails with a `SceneProblem` that names what's wrong. Pass `:whole_frame` as well to turn off the lights' rectangles. |
+| `Frame` | `pixels` as 0xRRGGBB, row by row, `pixel(x, y)`, `ppm()`, and `open_objects`, which lists the objects with open meshes. |
+| `light_rectangle(light, camera)` | The part of the frame that a light can change. |
+
+Faces are matte and flat-shaded. Colors are amounts of light, with 1 for white, and pixels have a
+gamma of 2. A light that's inside a closed mesh is shut in, so give a flame or a lantern's glass
+`casts_shadow: false`. NOTES.md has the finer rules.
+
+## The demo
+
+A caged lantern is carried around a tomb. With a number, it writes that many frames, one after
+another, and 240 make a lap.
+
+    stet build demo/main.stet -o tmp/demo
+    tmp/demo > tmp/crypt.ppm
+
+## Speed
+
+These are the times for a frame on a shared 4-core Xeon, from bench/main.stet.
+
+| Scene | Triangles | Lights | Frame | 4 cores | 1 core |
+|-|-:|-:|-|-:|-:|
+| The demo | 6,396 | 3 | 640 × 360 | 3 ms | 12 ms |
+| The demo | 6,396 | 3 | 1280 × 720 | 6 ms | 25 ms |
+| The demo | 6,396 | 3 | 1920 × 1080 | 10 ms | 41 ms |
+| A field of 2,500 blocks | 30,012 | 16 | 1280 × 720 | 10 ms | 40 ms |
+| The demo, cut into slivers | 108,540 | 3 | 1280 × 720 | 48 ms | 190 ms |
+
+Short reaches and many small meshes are the quickest, since each mesh is only counted where its
+shadow may fall.
+
+## What's proved
+
+- The stencil's counts never wrap, however many shadows overlap. Each face changes a pixel's count by
+  exactly one, and the pixels that it calls clear are just those whose count is zero.
+- The light that's added up at a pixel is the same in any order of the lights, and a light adds
+  nothing where it was found to be hidden. Finding those pixels is only tested.
+- Of the edges that a mesh's triangles were found to have, those that are used an odd number of times
+  are reported as open, and no others. Listing the edges, and joining split points, are only tested.
+- The exact test of which side of an edge a ray passes never overflows, and gives opposite answers for
+  the edge's two directions. The float shortcuts in front of it are only tested.
+
+## What's only tested
+
+- Frames match a plain ray tracer, on random scenes and on blocks that line up exactly with the eye
+  and the light. That includes a camera inside a shadow or a mesh, and open meshes casting no shadow.
+- Whole frames are the same with and without the lights' rectangles, and in any order of the lights.
+- Bad numbers are refused with a reason, and odd ones don't crash. Outside the exact test, indexes and
+  sums that aren't proved safe are checked at run time.
