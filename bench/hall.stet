@@ -74,7 +74,10 @@ fn stores() -> List<Object> {
   List.filled_by(200, n => {
     x = (2.4 + 8.6 * rng.float()) * if n % 2 == 0 { -1.0 } else { 1.0 }
     z = 58.0 * rng.float() - 29.0
-    if n < 80 { return Object { mesh: barrel, at: vec3(x, 0.0, z), color: rgb(0.5, 0.3, 0.16) } }
+    if n < 80 {
+      return Object { mesh: barrel, at: vec3(x, 0.0, z), color: rgb(0.5, 0.3, 0.16) }
+    }
+
     size = 0.5 + 0.6 * rng.float()
     crate = block(cube, vec3(x, size / 2.0, z), vec3(size, size, size), rgb(0.7, 0.52, 0.3))
     Object { ..crate, turn: about_y(tau * rng.float()) }

@@ -1,36 +1,14 @@
 import random
 import shadows { Camera, Light, Mesh, Object, Scene, render }
-import vectors { Vec3, vec3 }
+import vectors { vec3 }
 import extra/space { Quat }
 import ./ray_tracer { wrong_pixels }
 import ./scenes
 
-fn moved(scene: Scene, camera: Camera, scale: F64, offset: Vec3<F64>) -> (Scene, Camera) {
-  objects = scene.objects.map(object => Object {
-    ..object,
-    at: object.at * scale + offset,
-    scale: object.scale * scale,
-  })
-
-  lights = scene.lights.map(light => Light {
-    ..light,
-    at: light.at * scale + offset,
-    reach: light.reach * scale,
-  })
-
-  lens = Camera {
-    ..camera,
-    eye: camera.eye * scale + offset,
-    target: camera.target * scale + offset,
-  }
-
-  (Scene { ..scene, objects, lights }, lens)
-}
-
 test "a scene looks the same in a corner of the world, or blown up to fill it" (seed: Int) {
   (scene, camera) = scenes.jumble(seed, 17, 11)
   for (scale, offset) in [(1.0, vec3(1e6, -1e6, 1e6)), (50_000.0, vec3(0.0, 0.0, 0.0))] {
-    (far_scene, lens) = moved(scene, camera, scale, offset)
+    (far_scene, lens) = scenes.moved(scene, camera, scale, offset)
     expect wrong_pixels(render(far_scene, lens), scene, camera) == []
   }
 }

@@ -100,3 +100,76 @@ pub fn blocks(seed: Int) -> (Scene, Camera) {
 
   (Scene { objects, lights: [light], ambient: rgb(0.0, 0.0, 0.1) }, camera)
 }
+
+// A turned shape whose outline may cross itself, so that part of it is inside out. Its triangles
+// may be in any order, and wind either way.
+fn any_vase(edit rng: Rng) -> Mesh {
+  outline = List.filled_by(rng.between(1, 5), n => {
+    vec2(between(edit rng, 0.2, 0.7), 0.3 * F64(n) + between(edit rng, -0.25, 0.25))
+  })
+
+  ends = (vec2(0.0, between(edit rng, -0.5, 0.3)), vec2(0.0, between(edit rng, 0.5, 1.8)))
+  vase = shadows.lathe([ends.0] + outline + [ends.1], u16(rng.between(3, 14)))
+  var triangles = copy vase.triangles()
+  if rng.chance(0.3) { rng.shuffle(edit triangles) }
+  flips = [0.0, 0.0, 0.5, 1.0][rng.below(4)]
+  for edit corners in triangles {
+    if rng.chance(flips) { corners.swap(0, 1) }
+  }
+
+  Mesh.new(vase.points(), triangles)
+}
+
+pub fn moved(scene: Scene, camera: Camera, scale: F64, offset: Vec3<F64>) -> (Scene, Camera) {
+  objects = scene.objects.map(object => Object {
+    ..object,
+    at: object.at * scale + offset,
+    scale: object.scale * scale,
+  })
+
+  lights = scene.lights.map(light => Light {
+    ..light,
+    at: light.at * scale + offset,
+    reach: light.reach * scale,
+  })
+
+  lens = Camera {
+    ..camera,
+    eye: camera.eye * scale + offset,
+    target: camera.target * scale + offset,
+  }
+
+  (Scene { ..scene, objects, lights }, lens)
+}
+
+// A jumble or some blocks, often with something unusual about its meshes, lights, lens or scale.
+pub fn medley(seed: Int, width: Int, height: Int) -> (Scene, Camera) {
+  var rng = random.new(seed ^ 1)
+  var (scene, camera) = if rng.chance(0.3) { blocks(seed) } else { jumble(seed, width, height) }
+  (camera.width, camera.height) = (width, height)
+  for _ in 0..rng.below(7) {
+    (object, light) = (rng.below(scene.objects.size), rng.below(scene.lights.size))
+    match rng.below(16) {
+      0 => scene.objects.push(Object { ..scene.objects[object], color: any_color(edit rng) })
+      1 => scene.objects[object].scale.y = [0.0, 1e-6, 1e-3][rng.below(3)]
+      2 => scene.objects[object].turn = Quat { parts: [0.5, 0.0, rng.float(), 0.5] }
+      3 => scene.lights[light].reach = F64.infinity()
+      4 => scene.lights[light].color = rgb(10_000.0, 300.0, 0.001)
+      5 => scene.lights[light].at = camera.eye
+      6 => camera.field_of_view = [0.1, 5.0, 170.0, 179.0][rng.below(4)]
+      7 => {
+        for _ in 0..rng.below(40) {
+          scene.lights.push(Light { ..any_light(edit rng), color: rgb(0.1, 0.05, 0.02) })
+        }
+      }
+      else => scene.objects.push(Object { ..any_object(edit rng), mesh: any_vase(edit rng) })
+    }
+  }
+
+  match rng.below(10) {
+    0 => moved(scene, camera, 1.0, vec3(1e6, -1e6, 1e6))
+    1 => moved(scene, camera, 8_192.0, vec3(0.0, 0.0, 0.0))
+    2 => moved(scene, camera, 1.0 / F64(1 << rng.between(8, 20)), vec3(0.0, 0.0, 0.0))
+    else => (scene, camera)
+  }
+}

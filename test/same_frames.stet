@@ -1,0 +1,29 @@
+// Compares the built package with the plain version, on frames that are too large for a test.
+
+import parallel
+import shadows { Camera, Scene }
+import /bench/hall { Hall }
+import /demo/crypt { Crypt }
+import /tests/plain
+import /tests/scenes
+
+fn main() -> u8 {
+  (level, tomb) = (Hall.new(), Crypt.new(16))
+  var shots = List<(Scene, Camera)>()
+  for seconds in [0.5, 8.0, 14.5, 18.0] {
+    shots.push((level.scene(seconds), hall.camera(seconds, 48, 27)))
+    shots.push((tomb.scene(seconds), crypt.camera(seconds, 160, 90)))
+  }
+
+  for seed in 0..300 {
+    shots.push(scenes.medley(seed, 120 + seed % 170, 40 + seed % 70))
+  }
+
+  verdicts = parallel.map(shots, ((scene, camera)) => {
+    shadows.render(scene, camera).pixels == plain.render(scene, camera)
+  })
+
+  wrong = verdicts.find(false) else return 0
+  Log.line("shot {wrong} differs from the plain version's")
+  1
+}

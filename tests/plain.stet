@@ -1,0 +1,199 @@
+// The package's method, written plainly: every face is tried at every pixel, and nothing is
+// skipped. The package has to give the same frame to the last bit.
+
+import shadows { Camera, Color, Edge, Light, Object, Scene }
+import vectors { Vec3 }
+import extra/space { Affine }
+import /src/exact { Point, Vector, orientation }
+import /src/plane { Plane }
+import /src/view { View, ray_length }
+
+data Span { through: Vector, along: Vector }
+
+// A ray is inside an edge if their volume has the sign `inside`.
+data Face { edges: [Span; 3], inside: Int, plane: Span, height: F64 }
+
+fn Face.covers(self, ray: Vector) -> Bool {
+  @edges.all(edge => orientation(edge.through, edge.along, ray) == @inside)
+}
+
+fn Face.nearness(self, ray: Vector) -> F64 {
+  min(exact.volume(@plane.through, @plane.along, ray) / (@height * ray_length), 1e35)
+}
+
+// A depth buffer's nearness is stepped in F32s from the corner of a tile of 8 by 8, unless that
+// would lose too many bits.
+fn Face.depth(self, view: View, x: Int, y: Int) -> F32 {
+  (through, along, rays) = (@plane.through.floats(), @plane.along.floats(), view.rays())
+  (normal, scale) = (through.cross(along), 1.0 / @height)
+  (per_x, per_y) = (normal.dot(rays.per_x) * scale, normal.dot(rays.per_y) * scale)
+  corner = normal.dot(rays.first) * scale + per_x * F64(x - x % 8) + per_y * F64(y - y % 8)
+  stepped = F32(corner) + (F32(per_x) * F32(x % 8) + F32(per_y) * F32(y % 8))
+
+  spread = 8.0 * (per_x.abs() + per_y.abs())
+  error = 8.0 * exact.rounding * exact.size(through) * exact.size(along) * scale.abs()
+  least = (error + (corner.abs() + spread) / 4_194_304.0) * 262_144.0
+  is_trusted = @height.abs() >= 0.5 and (corner - spread >= least or F64(stepped) >= least)
+  if is_trusted { stepped } else { F32(@nearness(view.exact_ray(x, y))) }
+}
+
+data Triangle { face: Face, plane: Plane, object: Int }
+
+fn points_of(object: Object) -> List<Point> {
+  transform = Affine.from_scale_rotation_translation(object.scale, object.turn, object.at)
+  object.mesh.points().map(point => {
+    Point.nearest(transform.transform_point(point)) else panic("the scene was drawn")
+  })
+}
+
+fn edges_of(a: Point, b: Point, c: Point, eye: Point) -> [Span; 3] {
+  [
+    Span { through: a.minus(eye), along: b.minus(a) },
+    Span { through: b.minus(eye), along: c.minus(b) },
+    Span { through: c.minus(eye), along: a.minus(c) },
+  ]
+}
+
+fn triangles_of(scene: Scene, eye: Point) -> List<Triangle> {
+  var triangles = List<Triangle>()
+  for n, object in scene.objects {
+    points = points_of(object)
+    for [i, j, k] in object.mesh.triangles() {
+      (a, b, c) = (points[i], points[j], points[k])
+      plane = Span { through: b.minus(a), along: c.minus(a) }
+      height = exact.close_volume(a.minus(eye), plane.through, plane.along)
+      if height == 0.0 { continue }
+      inside = if height > 0.0 { 1 } else { -1 }
+      face = Face { edges: edges_of(a, b, c, eye), inside, plane, height }
+      triangles.push(Triangle { face, plane: Plane.new(eye, a, b, c), object: n })
+    }
+  }
+
+  triangles
+}
+
+// `step` is what a ray's count gains as it crosses the wall.
+data Wall { face: Face, step: Int }
+
+data Source { light: Light, offset: Vec3<F32>, around_eye: Int, walls: List<Wall> }
+
+// Returns none if a mesh shuts the light away from the eye.
+fn source_of(light: Light, scene: Scene, eye: Point) -> Source? {
+  at = Point.nearest(light.at) else panic("the scene was drawn")
+  line = at.minus(eye)
+  var source = Source { light, offset: line.floats().to_f32(), around_eye: 0, walls: [] }
+  for object in scene.objects {
+    if not (object.casts_shadow and object.mesh.is_closed()) { continue }
+    points = points_of(object)
+
+    // For each edge, how many more of its triangles are on the positive side of its wall.
+    var balances = Map<Edge, Int>(), crossings = 0
+    for [i, j, k] in object.mesh.triangles() {
+      (a, b, c) = (points[i], points[j], points[k])
+      side = orientation(a.minus(at), b.minus(a), c.minus(a))
+      for (start, end) in [(i, j), (j, k), (k, i)] {
+        edge = Edge { low: min(start, end), high: max(start, end) }
+        balances.get_or_insert(edge, 0) += if (side > 0) == (start < end) { 1 } else { -1 }
+      }
+
+      turns = edges_of(a, b, c, eye).sum(edge => orientation(edge.through, edge.along, line))
+      is_between = orientation(a.minus(eye), b.minus(a), c.minus(a)) != side
+      crossings += Int(is_between and turns.abs() == 3)
+    }
+
+    if crossings % 2 == 1 { return none }
+    source.around_eye += crossings / 2
+    for edge, balance in balances {
+      if balance == 0 { continue }
+      face = stretch(points[edge.low], points[edge.high], at, eye) else continue
+      source.walls.push(Wall { face, step: -face.inside * balance / 2 })
+    }
+  }
+
+  source
+}
+
+fn stretch(a: Point, b: Point, light: Point, eye: Point) -> Face? {
+  plane = Span { through: a.minus(light), along: b.minus(a) }
+  height = exact.close_volume(plane.through, plane.along, light.minus(eye))
+  if height == 0.0 { return none }
+  edges = [
+    Span { through: a.minus(eye), along: b.minus(a) },
+    Span { through: b.minus(eye), along: eye.minus(light) },
+    Span { through: a.minus(eye), along: light.minus(eye) },
+  ]
+
+  Face { edges, inside: if height > 0.0 { -1 } else { 1 }, plane, height }
+}
+
+fn Source.count(self, ray: Vector, depth: F32) -> Int {
+  lifted = F64(depth * (1.0 + 1.0 / 65_536.0))
+  @around_eye + @walls.sum(wall => {
+    if wall.face.covers(ray) and wall.face.nearness(ray) > lifted { wall.step } else { 0 }
+  })
+}
+
+fn Source.strength(self, spot: Vec3<F32>, normal: Vec3<F32>) -> F32 {
+  (to, reach) = (@offset - spot, @light.reach * exact.steps_per_unit)
+  distance_squared = to.x * to.x + to.y * to.y + to.z * to.z + 1.0
+  height = to.x * normal.x + to.y * normal.y + to.z * normal.z
+  fade = 1.0 - distance_squared * F32(1.0 / max(reach * reach, 1.0))
+  if height > 0.0 and fade > 0.0 { height / distance_squared.sqrt() * fade * fade } else { 0.0 }
+}
+
+fn parts(color: Color) -> [F32; 3] { [F32(color.red), F32(color.green), F32(color.blue)] }
+
+fn encode(light: fn(Int) -> F32) -> u32 {
+  var pixel: u32 = 0
+  for part in 0..3 {
+    pixel = (pixel << 8) | u32((min(light(part), 1.0).sqrt() * 255.0 + 0.5).to_int_clamped(0, 255))
+  }
+
+  pixel
+}
+
+data World { scene: read Scene, view: View, triangles: List<Triangle>, sources: List<Source> }
+
+fn World.nearest(self, ray: Vector) -> Triangle? {
+  var best: Triangle? = none
+  for triangle in @triangles {
+    if not triangle.face.covers(ray) { continue }
+    if best is some(rival) and triangle.plane.compare(rival.plane, ray) is :farther { continue }
+    best = triangle
+  }
+
+  best
+}
+
+fn World.pixel(self, x: Int, y: Int) -> u32 {
+  (ray, rays) = (@view.exact_ray(x, y), @view.rays())
+  triangle = @nearest(ray) else return encode(part => parts(@scene.background)[part])
+  (face, object) = (triangle.face, @scene.objects[triangle.object])
+  depth = face.depth(@view, x, y)
+  corner = rays.at(F64(x - x % 8), F64(y - y % 8)).to_f32()
+  heading = corner + rays.per_x.to_f32() * F32(x % 8) + rays.per_y.to_f32() * F32(y % 8)
+  across = face.plane.through.floats().cross(face.plane.along.floats())
+  normal = (across.normalize_or_zero() * -face.height.sign()).to_f32()
+
+  var totals = [0; 3]
+  for source in @sources {
+    strength = source.strength(heading * (1.0 / depth), normal)
+    if strength == 0.0 or source.count(ray, depth) != 0 { continue }
+    for part, color in parts(source.light.color) {
+      totals[part] += (strength * (color * 65_536.0)).to_int_clamped(0, 1 << 30)
+    }
+  }
+
+  encode(part => {
+    light = F32(min(totals[part], 1 << 30)) / 65_536.0 + parts(@scene.ambient)[part]
+    parts(object.color)[part] * light + parts(object.glow)[part]
+  })
+}
+
+// Returns the pixels of a scene that the package doesn't refuse.
+pub fn render(scene: Scene, camera: Camera) -> List<u32> {
+  view = View.new(camera) catch _ { panic("the scene was drawn") }
+  sources = scene.lights.filter_map(light => source_of(light, scene, view.eye))
+  world = World { scene, view, triangles: triangles_of(scene, view.eye), sources }
+  List.filled_by(camera.width * camera.height, n => world.pixel(n % camera.width, n / camera.width))
+}
