@@ -1,3 +1,4 @@
+import random
 import vectors { vec2, vec3 }
 import ./solids
 
@@ -52,4 +53,35 @@ test "an edge is open just when an odd number of triangles have it" (picks: List
   }
 
   expect 2 * mesh.shape.hinges.size + mesh.open_edges().size == 3 * whole.size
+}
+
+// Either of a hinge's triangles may be its first.
+fn described(hinges: [Hinge], triangles: [[Int; 3]]) -> List<(Int, Int, u32, u32, Bool)> {
+  hinges
+    .map(hinge => {
+      edge = border_of(triangles, hinge.second, hinge.corner).edge
+      (one, other) = (min(hinge.first, hinge.second), max(hinge.first, hinge.second))
+      (edge.low, edge.high, one, other, hinge.is_twisted)
+    })
+    .sorted()
+}
+
+test "the quick pairing finds the same hinges as `join`, in any order of the triangles" (
+  seed: Int,
+) {
+  var rng = random.new(seed)
+  outline = [vec2(0.0, 0.0), vec2(1.0, 0.0), vec2(2.0, 1.0), vec2(1.0, 2.0), vec2(0.0, 2.0)]
+  urn = solids.lathe(outline, u16(rng.between(3, 40)))
+  var triangles = copy urn.triangles()
+  rng.shuffle(edit triangles)
+  triangles[0].swap(0, 1)
+  hinges = pair_up(triangles, urn.points().size) else panic("an urn is closed")
+  expect described(hinges, triangles) == described(join(borders_of(triangles)).0, triangles)
+  expect pair_up(triangles[rng.between(1, 2)..], urn.points().size) is none
+}
+
+test "each point is given the first number at its position" (picks: List<[Corner; 3]>) {
+  places = [0.0, -0.0, 1.0, -1e300]
+  points = picks.map(pick => vec3(places[pick[0]], places[pick[1]], places[pick[2]]))
+  for n, first in first_at_each_position(points) { expect points.find(points[n]) == Int(first) }
 }

@@ -9,7 +9,6 @@
 import ./body { Body }
 import ./bounds { Fence }
 import ./exact { Point, orientation }
-import ./mesh { Border }
 import ./raster { Face }
 import ./stencil { Facing }
 import ./view { Rectangle, View }
@@ -45,9 +44,11 @@ pub fn Volume.cast(body: Body, light: Point, view: View, rectangle: Rectangle) -
   // light.
   var walls = List<Wall>()
   for hinge in mesh.shape.hinges {
-    side = side_of_edge(hinge.first, sides)
-    if side != side_of_edge(hinge.second, sides) { continue }
-    (a, b) = (body.points[hinge.first.edge.low], body.points[hinge.first.edge.high])
+    if (sides[hinge.first] == sides[hinge.second]) != hinge.is_twisted { continue }
+    corners = mesh.triangles()[hinge.second]
+    (start, end) = (corners[hinge.corner], corners[(hinge.corner + 1) % 3])
+    side = sides[hinge.second] == (start < end)
+    (a, b) = (body.points[min(start, end)], body.points[max(start, end)])
     if Wall.stretch(a, b, side, light, view, rectangle) is some(wall) { walls.push(wall) }
   }
 
@@ -63,11 +64,6 @@ fn is_on_line(a: Point, b: Point, c: Point, eye: Point, light: Point) -> Bool {
   side = orientation(a.minus(eye), b.minus(a), line)
   orientation(b.minus(eye), c.minus(b), line) == side
     and orientation(c.minus(eye), a.minus(c), line) == side
-}
-
-// Whether a triangle is on the positive side of the plane through the light, `low` and `high`.
-fn side_of_edge(border: Border, sides: [Bool]) -> Bool {
-  sides[border.triangle] == border.is_rising
 }
 
 // Returns the wall from an edge, with the shadow on its positive side or not, if any of it shows.
