@@ -6,7 +6,7 @@
 import masks
 import vectors { Vec3, vec3 }
 import ./depth { DepthBand }
-import ./raster { Lanes, lesser, tile_size }
+import ./lanes { Lanes, lesser, tile_size }
 import ./view { Ball, Rays }
 
 // A box around a mesh, along three unit axes that are at right angles.
@@ -81,11 +81,12 @@ pub const margin = 1e-3
 
 pub simd fn runs_of(band: DepthBand, rays: Rays) -> List<Run> {
   empty = Run { x: [0.0; 16], y: [0.0; 16], z: [0.0; 16], radius: [0.0; 16], has_spots: 0 }
-  var runs = List.filled(band.tiles.size.ceil_div(run_size), empty)
+  var runs = List.filled(band.runs.size, empty)
   half = F64(tile_size - 1) / 2.0
   half_diagonal = half * (rays.per_x + rays.per_y).length()
-  for column, tile in band.tiles {
-    (least, most) = nearness_range(tile.nearness) else continue
+  for column in 0..band.runs.size * run_size {
+    (least, most) =
+      nearness_range(band.nearness(band.runs[column / run_size], column % run_size)) else continue
     (near, far) = (1.0 / F64(most), 1.0 / F64(least))
     ray = rays.at(F64(column * tile_size) + half, F64(band.y) + half)
     center = (ray * ((near + far) / 2.0)).to_f32()

@@ -1,103 +1,360 @@
 // The first pass, which finds the nearest surface at each pixel.
 //
 // The frame is drawn in bands that are one tile high, so a band's buffers stay in the cache, and
-// each core can take bands of its own.
+// each core can take bands of its own. Ties are settled exactly, so the triangles may be drawn in
+// any order.
 
-import ./body { Body }
-import ./plane { Order, Plane }
-import ./raster { Face, Lanes, Tile, has_lane, tile_size }
-import ./view { Rectangle, View }
+import hint
+import masks { Lane16 }
+import ./batch { Batch }
+import ./body { Body, Skin }
+import ./lanes {
+  Lanes, Row, each_bit, greater, has_bit, has_lane, keep_lanes, lane_number, lane_x, lane_y, lesser,
+  row_by, tile_size,
+}
+import ./plane { Plane }
+import ./raster { Face, clearance }
+import ./view { View }
 
-// A triangle that may show in a band, from pixel column `left` up to `right`.
-pub data Entry { body: u32, triangle: u32, left: u16, right: u16 }
+// A skin, and the lines of pixels from `top` up to `bottom` that it may show in.
+pub data Entry { top: Int, bottom: Int, body: Int, skin: read Skin }
 
-// Returns each band's triangles, in the scene's order.
-pub fn sort_into_bands(bodies: [Body], view: View) -> List<List<Entry>> {
-  var bands = List.filled(Int(view.height).ceil_div(tile_size), List<Entry>())
+// Returns the skins in the order to draw them. What looks largest comes first, and the backs come
+// last, so that most hidden triangles are passed over.
+pub fn entries_of(bodies: [Body]) -> List<Entry> {
+  var order = List<(Int, Int)>(), entries = List<Entry>()
   for n, body in bodies {
-    for sighting in body.sightings {
-      Rectangle { left, top, right, bottom } = sighting.bounds
-      entry = Entry {
-        body: u32(n),
-        triangle: u32(sighting.triangle),
-        left: u16(left),
-        right: u16(right),
-      }
-
-      for band in top / tile_size..=(bottom - 1) / tile_size { bands[band].push(entry) }
+    whole = body.fronts.whole.join(body.backs.whole)
+    if not whole.is_empty() {
+      order.push(((whole.left - whole.right) * (whole.bottom - whole.top), n))
     }
   }
 
-  bands
+  order.sort_by_int(place => place.0)
+  for is_front in [true, false] {
+    for (_, n) in order {
+      skin = if is_front { bodies[n].fronts } else { bodies[n].backs }
+      if skin.whole.is_empty() { continue }
+      entries.push(Entry { top: skin.whole.top, bottom: skin.whole.bottom, body: n, skin })
+    }
+  }
+
+  entries
 }
 
-// What shading needs to know of a triangle.
-pub data Surface { normal: [F32; 3], color: [F32; 3], glow: [F32; 3] }
+// A flat surface's nearness at the first pixel of a tile, and how it changes from there.
+pub data Slope { start: F32, per_x: F32, per_y: F32 }
 
+pub inline fn Slope.at(self, x: F32, y: F32) -> F32 { @start + (@per_x * x + @per_y * y) }
+
+pub inline fn Slope.lanes(self) -> Lanes {
+  across = row_by(k => @per_x * lane_x[k])
+  var nearness = [F32(0); 64]
+  for row in 0..4 {
+    for k in 0..16 {
+      nearness[16 * row + k] = @start + (across[k] + @per_y * lane_y[16 * row + k])
+    }
+  }
+
+  nearness
+}
+
+inline fn Slope.least(self) -> F32 {
+  @start + (lesser(@per_x * 7.0, 0.0) + lesser(@per_y * 7.0, 0.0))
+}
+
+inline fn Slope.most(self) -> F32 {
+  @start + (greater(@per_x * 7.0, 0.0) + greater(@per_y * 7.0, 0.0))
+}
+
+// A surface's number is 16 times its batch's place in the band, counting from 1, plus its lane.
 // Where nothing was drawn, the nearness is 0, and so is the surface's number.
-pub data DepthTile { nearness: Lanes, surfaces: [u32; 64] }
+pub data MixedTile { nearness: Lanes, surfaces: [u32; 64] }
 
-pub data DepthBand { y: Int, tiles: List<DepthTile>, surfaces: List<Surface> }
+pub const run_size = 16
 
-// Draws a band's triangles. It draws both sides of each, since the counting of shadows relies on
-// there being no mesh at all between the eye and what it sees.
-pub simd fn draw_band(
-  view: View,
-  y: Int,
-  entries: [Entry],
-  bodies: [Body],
-  background: [F32; 3],
-) -> DepthBand {
-  empty = DepthTile { nearness: [0.0; 64], surfaces: [0; 64] }
-  var tiles = List.filled(Int(view.width).ceil_div(tile_size), empty)
-  var surfaces: List<Surface> = [Surface { normal: [0.0; 3], color: [0.0; 3], glow: background }]
-  var drawn = List<Entry>()  // The triangle of each surface but the background.
+// A run of 16 tiles. Most tiles are *plain*: they show one surface, and are kept as just its number
+// and its slope. The rest are `mixed`, and their number is their place in the band's list of those.
+pub data Run {
+  numbers: [u32; 16] = [0; 16],
+  start: Row = [0.0; 16],
+  per_x: Row = [0.0; 16],
+  per_y: Row = [0.0; 16],
+  least: Row = [0.0; 16],  // No pixel of the tile has less nearness than this,
+  most: Row = [0.0; 16],   // or more than this.
+  mixed: u16 = 0,
+}
+
+pub inline fn Run.slope(self, k: Lane16) -> Slope {
+  Slope { start: @start[k], per_x: @per_x[k], per_y: @per_y[k] }
+}
+
+pub data Drawn { body: Int, batch: read Batch }
+
+pub type DepthBand {
+  pub readonly y: u16,
+  pub readonly runs: List<Run>,
+  pub readonly tiles: List<MixedTile>,
+  drawn: List<Drawn>,
+  // Two surfaces in one plane tie at every pixel, so the last such pair is worth remembering.
+  in_one_plane: (u32, u32),
+}
+
+// Returns the batch of a surface that isn't the background.
+pub inline fn DepthBand.source_of(self, surface: u32) -> Drawn { @drawn[Int(surface / 16) - 1] }
+
+pub inline fn DepthBand.nearness(self, run: Run, k: Lane16) -> Lanes {
+  if has_bit(run.mixed, k) { @tiles[run.numbers[k]].nearness } else { run.slope(k).lanes() }
+}
+
+// Draws the band whose first line of pixels is `y`.
+pub simd fn draw_band(view: View, y: u16, entries: [Entry], bodies: [Body]) -> DepthBand {
+  runs = List.filled(Int(view.width).ceil_div(tile_size * run_size), Run {})
+  var band = DepthBand { y, runs, tiles: [], drawn: [], in_one_plane: (0, 0) }
+  band.tiles.reserve_exact(Int(view.width).ceil_div(tile_size))
+  (top, bottom) = (Int(y), Int(y) + tile_size)
   for entry in entries {
-    body = bodies[entry.body]
-    (a, b, c) = body.corners(entry.triangle)
-    face = Face.triangle(view, a, b, c) else continue
-    (first, end) = face.tile_columns(entry.left, entry.right, y)
-    number = u32(surfaces.size)
-    var is_seen = false, in_same_plane: u32 = 0
-    for column in first..end {
-      edit tile = tiles[column]
-      won = face.draw(view, Tile { x: column * tile_size, y }, edit tile.nearness, (k, x, row) => {
-        // Of two triangles in one plane, the later one shows. They tie at every pixel, so that's
-        // worth remembering.
-        rival = tile.surfaces[k]
-        if rival == in_same_plane { return true }
-        order = compare(view, bodies, entry, drawn[rival - 1], x, row)
-        if order is :same_plane { in_same_plane = rival }
-        order is not :farther
-      })
-
-      if won == 0 { continue }
-      is_seen = true
-      for k in 0..64 {
-        tile.surfaces[k] = if has_lane(won, k) { number } else { tile.surfaces[k] }
-      }
-    }
-
-    if is_seen {
-      drawn.push(entry)
-      normal = face.normal().to_f32()
-      surfaces.push(Surface {
-        normal: [normal.x, normal.y, normal.z],
-        color: body.object.color.parts(),
-        glow: body.object.glow.parts(),
-      })
+    if (entry.top >= bottom) | (entry.bottom <= top) { continue }
+    for n, bounds in entry.skin.bounds {
+      if not bounds.meets_rows(top, bottom) { continue }
+      batch = entry.skin.batches[n]
+      band.drawn.push(Drawn { body: entry.body, batch })
+      band.draw(batch, u32(16 * band.drawn.size), view, bodies)
     }
   }
 
-  DepthBand { y, tiles, surfaces }
+  band
 }
 
-// Says which of two triangles that cover a pixel is nearer there.
-fn compare(view: View, bodies: [Body], one: Entry, other: Entry, x: Int, y: Int) -> Order {
-  plane_of(view, bodies, one).compare(plane_of(view, bodies, other), view.exact_ray(x, y))
+inline fn DepthBand.draw(edit self, batch: Batch, first_surface: u32, view: View, bodies: [Body]) {
+  (seen, origin, top) = (batch.seen, batch.edges.origin, u32(@y))
+  shift = F32(origin.column)
+  reaches = batch.edges.reaches(
+    origin.y_of(@y),
+    row_by(k => F32(seen.left[k] / tile_size) - shift),
+    row_by(k => F32((u32(seen.right[k]) + (tile_size - 1)) / tile_size) - (shift + 1.0)),
+  )
+
+  faces = masks.bitmask_x16(k => {
+    (u32(seen.top[k]) < top + tile_size)
+      & (u32(seen.bottom[k]) > top)
+      & (reaches.first[k] <= reaches.last[k])
+  })
+
+  if faces == 0 { return }
+  wide = faces & masks.bitmask_x16(k => reaches.first_whole[k] <= reaches.last_whole[k])
+  first =
+    lanes.least(row_by(k => if has_bit(faces, k) { reaches.first[k] } else { F32.infinity() }))
+  last = lanes.most(row_by(k => if has_bit(faces, k) { reaches.last[k] } else { -F32.infinity() }))
+  for run in column_at(first + shift) / run_size..=column_at(last + shift) / run_size {
+    // For each face, the run's tiles that it has to be drawn in pixel by pixel.
+    offset = F32(run * run_size) - shift
+    var wanted = [u32(0); 16]
+    for k in 0..16 {
+      touched = tiles_between(reaches.first[k] - offset, reaches.last[k] - offset)
+      wanted[k] = if has_bit(faces, k) { touched } else { 0 }
+    }
+
+    if wide != 0 {
+      var wholes = [u32(0); 16]
+      for k in 0..16 {
+        wholes[k] = tiles_between(reaches.first_whole[k] - offset, reaches.last_whole[k] - offset)
+      }
+
+      each_bit(wide & masks.bitmask_x16(k => wholes[k] != 0), face => {
+        settled = @runs[run].cover(u16(wholes[face]), run, @y, batch, face, first_surface)
+        for k in 0..16 {
+          wanted[k] &= ~if has_bit(1 << face, k) { u32(settled) } else { 0 }
+        }
+      })
+    }
+
+    var tiles: u32 = 0
+    for k in 0..16 { tiles |= wanted[k] }
+    each_bit(u16(tiles), tile => {
+      here = masks.bitmask_x16(k => wanted[k] & (1 << tile) != 0)
+      each_bit(@draw_tile(run, tile, batch, here, first_surface), face => {
+        @draw_with_care(run * run_size + tile, first_surface | u32(face), view, bodies)
+      })
+    })
+  }
 }
 
-fn plane_of(view: View, bodies: [Body], entry: Entry) -> Plane {
-  (a, b, c) = bodies[entry.body].corners(entry.triangle)
+inline fn column_at(place: F32) -> Int { place.to_int_clamped(0, 65_535) }
+
+// Returns a mask of the tiles of a run from `first` to `last`, either of which may be outside it.
+inline fn tiles_between(first: F32, last: F32) -> u32 {
+  (start, end) = (first.to_int_clamped(0, run_size), (last + 1.0).to_int_clamped(0, run_size))
+  (u32.max_value() <<% start) & ~(u32.max_value() <<% end)
+}
+
+// Draws a face that covers all of some tiles. Returns those where it's surely in front of all that
+// was there, or surely behind, and leaves the others as they were.
+inline fn Run.cover(
+  edit self,
+  tiles: u16,
+  run: Int,
+  y: u16,
+  batch: Batch,
+  face: Lane16,
+  first_surface: u32,
+) -> u16 {
+  (depths, left) = (batch.depths, F64(run * run_size * tile_size))
+  (per_x, per_y) = (F32(depths.per_x[face]), F32(depths.per_y[face]))
+  starts = row_by(k => F32(depths.at(face, left + F64(tile_size * k), F64(y))))
+  least = row_by(k => Slope { start: starts[k], per_x, per_y }.least())
+  most = row_by(k => Slope { start: starts[k], per_x, per_y }.most())
+  trusted = tiles & masks.bitmask_x16(k => starts[k] > depths.least_trusted[face])
+  won = trusted & masks.bitmask_x16(k => least[k] > @most[k] * F32(clearance))
+  lost = trusted & masks.bitmask_x16(k => most[k] * F32(clearance) < @least[k])
+  for k in 0..16 {
+    is_won = has_bit(won, k)
+    @numbers[k] = if is_won { first_surface | u32(face) } else { @numbers[k] }
+    @start[k] = if is_won { starts[k] } else { @start[k] }
+    @per_x[k] = if is_won { per_x } else { @per_x[k] }
+    @per_y[k] = if is_won { per_y } else { @per_y[k] }
+    @least[k] = if is_won { least[k] } else { @least[k] }
+    @most[k] = if is_won { most[k] } else { @most[k] }
+  }
+
+  won | lost
+}
+
+// Draws some faces at the pixels of a tile that they surely win. Returns the faces that may win
+// others too, in which case the tile is left mixed.
+inline fn DepthBand.draw_tile(
+  edit self,
+  run: Int,
+  place: Lane16,
+  batch: Batch,
+  faces: u16,
+  first_surface: u32,
+) -> u16 {
+  (depths, column) = (batch.depths, run * run_size + place)
+  starts = row_by(k => F32(depths.at(k, F64(column * tile_size), F64(@y))))
+  (per_x, per_y) = (row_by(k => F32(depths.per_x[k])), row_by(k => F32(depths.per_y[k])))
+  trusted = masks.bitmask_x16(k => starts[k] > depths.least_trusted[k])
+  most = row_by(k => {
+    in_tile = Slope { start: starts[k], per_x: per_x[k], per_y: per_y[k] }.most()
+    if has_bit(trusted, k) { lesser(in_tile, depths.most[k]) } else { depths.most[k] }
+  })
+
+  edit tiles = @runs[run]
+  farthest = tiles.least[place]
+  showing = faces & masks.bitmask_x16(k => most[k] * F32(clearance) >= farthest)
+  if showing == 0 { return 0 }
+  if not has_bit(tiles.mixed, place) {
+    surface = replace(edit tiles.numbers[place], u32(@tiles.size))
+    @tiles.push(MixedTile { nearness: tiles.slope(place).lanes(), surfaces: [surface; 64] })
+    tiles.most[place] = F32.infinity()
+    tiles.mixed |= 1 << place
+  }
+
+  edit tile = @tiles[tiles.numbers[place]]
+  (x, y) = (batch.edges.origin.x_of(column), batch.edges.origin.y_of(@y))
+  keenness = row_by(k => F32(1.0 / (clearance - 1.0)) / most[k])
+  var nearest = tile.nearness, surfaces = tile.surfaces, doubtful = showing & ~trusted
+  each_bit(showing & trusted, face => {
+    nearness = Slope { start: starts[face], per_x: per_x[face], per_y: per_y[face] }.lanes()
+    (insides, scale) = (batch.edges.insides(face, x, y), keenness[face])
+
+    // A lead of over 1 is a sure win, and one under -1 is a sure loss.
+    var leads = [F32(0); 64]
+    for k in 0..64 {
+      lead = lesser(insides[k], (nearness[k] - nearest[k]) * scale)
+      nearest[k] = if lead > 1.0 { nearness[k] } else { nearest[k] }
+      surfaces[k] = if lead > 1.0 { first_surface | u32(face) } else { surfaces[k] }
+      leads[k] = lead.abs()
+    }
+
+    closest = least_by_lane(leads)
+    if masks.bitmask_x16(k => closest[k] <= 1.0) != 0 { doubtful |= 1 << face }
+  })
+
+  (tile.nearness, tile.surfaces) = (nearest, surfaces)
+  tiles.least[place] = lanes.least(least_by_lane(nearest))
+  doubtful
+}
+
+inline fn least_by_lane(values: Lanes) -> Row {
+  row_by(k => lesser(lesser(values[k], values[16 + k]), lesser(values[32 + k], values[48 + k])))
+}
+
+// Draws a face in a mixed tile, with exact geometry wherever F32s can't decide.
+simd fn DepthBand.draw_with_care(edit self, column: Int, surface: u32, view: View, bodies: [Body]) {
+  hint.no_inline()
+  Drawn { body, batch } = @source_of(surface)
+  (lane, origin, x, y) = (Int(surface % 16), batch.edges.origin, column * tile_size, Int(@y))
+  slot = @runs[column / run_size].numbers[column % run_size]
+  var tile = @tiles[slot]
+  insides = batch.edges.insides(lane, origin.x_of(column), origin.y_of(y))
+  maybe = masks.bitmask_x64(k => (insides[k] >= -1.0) & (tile.surfaces[k] != surface))
+  if maybe == 0 { return }
+
+  (a, b, c) = bodies[body].exact_corners(view, batch.seen.triangles[lane])
+  face = Face.triangle(view, a, b, c) else panic("a triangle with no area isn't drawn")
+  inside = maybe & masks.bitmask_x64(k => insides[k] > 1.0)
+  covered = inside | keep_lanes(maybe & ~inside, k => face.covers(view, x + k % 8, y + k / 8))
+
+  // If the face is nearly edge-on, its smaller values have lost too many bits.
+  (start, per_x, per_y) =
+    (batch.depths.at(lane, F64(x), F64(y)), batch.depths.per_x[lane], batch.depths.per_y[lane])
+  var nearness = Slope { start: F32(start), per_x: F32(per_x), per_y: F32(per_y) }.lanes()
+  spread = F64(tile_size) * (per_x.abs() + per_y.abs())
+  least = face.least_trusted(start.abs() + spread)
+  if start - spread < least {
+    _ = keep_lanes(covered, k => {
+      if F64(nearness[k]) < least {
+        nearness[k] = F32(face.nearness_at(view, x + k % 8, y + k / 8))
+      }
+
+      true
+    })
+  }
+
+  close = covered & masks.bitmask_x64(k => nearness[k] * F32(clearance) > tile.nearness[k])
+  clear = close & masks.bitmask_x64(k => nearness[k] > tile.nearness[k] * F32(clearance))
+  won = clear | keep_lanes(close & ~clear, k => {
+    @wins_tie(surface, tile.surfaces[k], x + k % 8, y + k / 8, view, bodies)
+  })
+
+  for k in 0..64 {
+    tile.nearness[k] = if has_lane(won, k) { nearness[k] } else { tile.nearness[k] }
+    tile.surfaces[k] = if has_lane(won, k) { surface } else { tile.surfaces[k] }
+  }
+
+  @tiles[slot] = tile
+}
+
+// Whether a surface shows in front of another that covers the same pixel. Of two in one plane, the
+// later one does.
+fn DepthBand.wins_tie(
+  edit self,
+  one: u32,
+  other: u32,
+  x: Int,
+  y: Int,
+  view: View,
+  bodies: [Body],
+) -> Bool {
+  (mine, theirs) = (@triangle_of(one), @triangle_of(other))
+  if @in_one_plane != (one, other) {
+    order =
+      plane_of(view, bodies, mine).compare(plane_of(view, bodies, theirs), view.exact_ray(x, y))
+    if order is not :same_plane { return order is :nearer }
+    @in_one_plane = (one, other)
+  }
+
+  mine > theirs
+}
+
+// Returns the numbers of a surface's body and triangle.
+fn DepthBand.triangle_of(self, surface: u32) -> (Int, Int) {
+  source = @source_of(surface)
+  (source.body, source.batch.seen.triangles[surface % 16])
+}
+
+fn plane_of(view: View, bodies: [Body], triangle: (Int, Int)) -> Plane {
+  (a, b, c) = bodies[triangle.0].exact_corners(view, triangle.1)
   Plane.new(view.eye, a, b, c)
 }

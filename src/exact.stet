@@ -36,6 +36,13 @@ pub fn Vector.reversed(self) -> Vector { Vector { x: -@x, y: -@y, z: -@z } }
 // Nothing is lost, since an F64 holds 53 bits.
 pub fn Vector.floats(self) -> Vec3<F64> { vec3(F64(@x), F64(@y), F64(@z)) }
 
+// Returns the vector whose `floats` these are.
+pub fn Vector.of(floats: Vec3<F64>) -> Vector {
+  Vector { x: steps(floats.x), y: steps(floats.y), z: steps(floats.z) }
+}
+
+fn steps(float: F64) -> Difference { float.to_int_clamped(-(1 << 41), 1 << 41) }
+
 type Area = i128 where -(1 << 83) <= it <= 1 << 83
 pub type Normal = [Area; 3]
 
@@ -80,15 +87,17 @@ pub fn volume(offset: Vector, u: Vector, v: Vector) -> F64 {
 
 // Returns `volume` with its exact sign, and its size to 28 bits, which floats can usually manage.
 pub inline fn close_volume(offset: Vector, u: Vector, v: Vector) -> F64 {
-  (estimate, error) = estimate_volume(offset, u, v)
-  if estimate.abs() > error * 268_435_456.0 { estimate } else { volume(offset, u, v) }
+  (estimate, error) = estimate_volume(offset.floats(), u.floats(), v.floats())
+  if is_close(estimate, error) { estimate } else { volume(offset, u, v) }
 }
+
+pub inline fn is_close(estimate: F64, error: F64) -> Bool { estimate.abs() > error * 268_435_456.0 }
 
 // Returns the sign of `volume`, which floats can nearly always tell.
 pub inline fn orientation(offset: Vector, u: Vector, v: Vector) -> Int {
   tested claim result == nudged_volume(offset, u, v).amount.sign()
 
-  (estimate, error) = estimate_volume(offset, u, v)
+  (estimate, error) = estimate_volume(offset.floats(), u.floats(), v.floats())
   if estimate.abs() > error {
     return if estimate > 0.0 { 1 } else { -1 }
   }
@@ -97,8 +106,7 @@ pub inline fn orientation(offset: Vector, u: Vector, v: Vector) -> Int {
 }
 
 // Returns a volume that's worked out in floats, and a bound on its error.
-inline fn estimate_volume(offset: Vector, u: Vector, v: Vector) -> (F64, F64) {
-  (a, b, c) = (offset.floats(), u.floats(), v.floats())
+pub inline fn estimate_volume(a: Vec3<F64>, b: Vec3<F64>, c: Vec3<F64>) -> (F64, F64) {
   (a.dot(b.cross(c)), rounding * size(a) * size(b) * size(c))
 }
 
@@ -106,7 +114,11 @@ inline fn estimate_volume(offset: Vector, u: Vector, v: Vector) -> (F64, F64) {
 // vectors. That's about 32 roundings, and the longest such sum in the package has 12.
 pub const rounding = 4e-15
 
-pub fn size(v: Vec3<F64>) -> F64 { v.x.abs() + v.y.abs() + v.z.abs() }
+pub inline fn size(v: Vec3<F64>) -> F64 { v.x.abs() + v.y.abs() + v.z.abs() }
+
+pub inline fn fused_dot(a: Vec3<F64>, b: Vec3<F64>) -> F64 {
+  a.x.mul_add(b.x, a.y.mul_add(b.y, a.z * b.z))
+}
 
 // The faces on the two sides of an edge run along it in opposite directions, and always get
 // opposite answers about a ray. So no pixel falls between them, and none is counted by both.

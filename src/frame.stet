@@ -4,7 +4,7 @@ import parallel
 import ./body { Body }
 import ./bounds
 import ./depth
-import ./raster { tile_size }
+import ./lanes { tile_size }
 import ./scene { Light, Scene, SceneProblem }
 import ./shading
 import ./source { Coverage, Source }
@@ -44,16 +44,16 @@ pub fn render(scene: Scene, camera: Camera, coverage: Coverage) -> Frame fails S
       else fail SceneProblem.light_off_the_grid(n)
   })
 
-  entries = depth.sort_into_bands(bodies, view)
+  entries = depth.entries_of(bodies)
   (ambient, background) = (scene.ambient.parts(), scene.background.parts())
   width = Int(view.width)
   var pixels = List.filled(width * view.height, u32(0))
   pixels.parallel_chunks(width * tile_size, (start, edit rows) => {
     y = start / width
-    band = depth.draw_band(view, y, entries[y / tile_size], bodies, background)
+    band = depth.draw_band(view, u16(y), entries, bodies)
     runs = bounds.runs_of(band, view.rays())
     exposures = sources.filter_map(source => source.expose(view, band, runs))
-    shading.shade_band(view, band, exposures, ambient, edit rows)
+    shading.shade_band(view, band, bodies, exposures, ambient, background, edit rows)
   })
 
   open_objects =

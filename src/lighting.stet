@@ -5,7 +5,7 @@
 
 import masks { Lane64 }
 import vectors { Vec3 }
-import ./raster { Lanes, has_lane }
+import ./lanes { Lanes, has_lane }
 
 // The amount of light that makes a white surface white.
 pub const white = 65_536.0

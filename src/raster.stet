@@ -5,23 +5,9 @@
 // and the few that are within rounding of an edge go to exact geometry.
 
 import masks
-import vectors { Vec3 }
 import ./exact { Point, Vector }
+import ./lanes { Lanes, lane_x, lane_y, lesser, tile_size }
 import ./view { Rays, View, ray_length }
-
-pub const tile_size = 8
-
-// A value for each pixel of a tile, row by row. In a mask, bit k stands for pixel k.
-pub type Lanes = [F32; 64]
-
-pub const lane_x: Lanes = lanes_by(k => k % tile_size)
-pub const lane_y: Lanes = lanes_by(k => k / tile_size)
-
-fn lanes_by(value: fn(Int) -> Int) -> Lanes {
-  var lanes = [F32(0); 64]
-  for k in 0..64 { lanes[k] = F32(value(k)) }
-  lanes
-}
 
 // A tile's top left pixel.
 pub data Tile { x: Int, y: Int }
@@ -66,9 +52,9 @@ const lane_rounding = 1.0 / 4_194_304.0
 
 inline fn Ramp.lanes(self, tile: Tile) -> Lanes {
   (start, per_x, per_y) = (F32(@at(tile)), F32(@per_x), F32(@per_y))
-  var lanes = [F32(0); 64]
-  for k in 0..64 { lanes[k] = start + (per_x * lane_x[k] + per_y * lane_y[k]) }
-  lanes
+  var values = [F32(0); 64]
+  for k in 0..64 { values[k] = start + (per_x * lane_x[k] + per_y * lane_y[k]) }
+  values
 }
 
 inline fn Ramp.lane_error(self, tile: Tile) -> F64 {
@@ -160,11 +146,6 @@ pub fn Face.is_eye_behind(self) -> Bool { @height > 0.0 }
 // Whether only the nudge keeps the eye off the face's plane.
 fn Face.is_at_eye(self) -> Bool { @height.abs() < 0.5 }
 
-// Returns the unit normal on the side that the eye is on.
-pub fn Face.normal(self) -> Vec3<F64> {
-  @plane.through.floats().cross(@plane.along.floats()).normalize_or_zero() * -@height.sign()
-}
-
 // Returns the first and last-plus-one columns of tiles that the face may cover, in the row of tiles
 // that starts at pixel row `y`. Only the pixels from `from_x` up to `to_x` are of interest.
 pub inline fn Face.tile_columns(self, from_x: Int, to_x: Int, y: Int) -> (Int, Int) {
@@ -214,11 +195,6 @@ inline fn Face.covered(self, view: View, tile: Tile, among: u64) -> u64 {
   sure | keep_pixels(tile, maybe & ~sure, (_, x, y) => @covers(view, x, y))
 }
 
-// This is one instruction, where `min` takes care over NaNs.
-pub inline fn lesser(a: F32, b: F32) -> F32 {
-  if a < b { a } else { b }
-}
-
 // Returns the pixels of a mask that pass a test, which gets each one's lane, x and y.
 inline fn keep_pixels(tile: Tile, mask: u64, test: fn(Int, Int, Int) -> Bool) -> u64 {
   var kept: u64 = 0, left = mask
@@ -231,49 +207,17 @@ inline fn keep_pixels(tile: Tile, mask: u64, test: fn(Int, Int, Int) -> Bool) ->
   kept
 }
 
-pub inline fn has_lane(mask: u64, k: masks.Lane64) -> Bool { ((mask >> k) & 1) != 0 }
-
 // A nearness in a depth buffer is off by at most this part of itself.
 pub const depth_tolerance = 1.0 / 262_144.0
 
 // One nearness has to be this many times another to be surely nearer.
 pub const clearance = 1.0 + 4.0 * depth_tolerance
 
-// Draws the face into a tile of a depth buffer, and returns the pixels where it's now the nearest.
-// Where that's too close to call, it asks `wins_tie`, with the pixel's lane, x and y.
-pub inline fn Face.draw(
-  self,
-  view: View,
-  tile: Tile,
-  edit depths: Lanes,
-  wins_tie: fn(Int, Int, Int) -> Bool,
-) -> u64 {
-  var nearness = @nearness.lanes(tile), covered: u64 = 0
-  least_trusted = @nearness.lane_error(tile) * (1.0 / depth_tolerance)
-  if @nearness.at(tile) - @nearness.spread() >= least_trusted and not @is_at_eye() {
-    maybe = masks.bitmask_x64(k => nearness[k] * F32(clearance) > depths[k])
-    if maybe == 0 { return 0 }
-    covered = @covered(view, tile, maybe)
-  } else {
-    // The face is nearly edge-on, so its smaller values have lost too many bits.
-    covered = @covered(view, tile, u64.max_value())
-    for k in 0..64 {
-      if not has_lane(covered, k) { continue }
-      if F64(nearness[k]) >= least_trusted and not @is_at_eye() { continue }
-      nearness[k] = F32(@nearness_at(view, tile.x + k % tile_size, tile.y + k / tile_size))
-    }
-
-    covered &= masks.bitmask_x64(k => nearness[k] * F32(clearance) > depths[k])
-  }
-
-  if covered == 0 { return 0 }
-  sure = covered & masks.bitmask_x64(k => nearness[k] > depths[k] * F32(clearance))
-  won = sure | keep_pixels(tile, covered & ~sure, wins_tie)
-  for k in 0..64 {
-    depths[k] = if has_lane(won, k) { nearness[k] } else { depths[k] }
-  }
-
-  won
+// Returns the least nearness that's within `depth_tolerance`, if it's stepped in F32s across a tile
+// where none is larger than `largest`.
+pub fn Face.least_trusted(self, largest: F64) -> F64 {
+  if @is_at_eye() { return F64.infinity() }
+  (@nearness.error + lane_rounding * largest) * (1.0 / depth_tolerance)
 }
 
 // Returns the pixels of a tile where the face is in front of the surface in a depth buffer. It has

@@ -1,9 +1,11 @@
 // The last pass, which turns surfaces and the light on them into pixels.
 
 import masks
-import ./depth { DepthBand, DepthTile, Surface }
+import ./body { Body }
+import ./depth { DepthBand, MixedTile }
 import ./lighting { Beam, Lamp, Patch }
-import ./raster { Lanes, Tile, lane_x, lane_y, lesser, tile_size }
+import ./raster { Tile }
+import ./lanes { Lanes, has_bit, lane_x, lane_y, lesser, tile_size }
 import ./view { Rays, View }
 
 // A light, and for each tile of a band, the pixels that it isn't hidden from.
@@ -13,13 +15,22 @@ pub data Exposure { lamp: Lamp, lit: List<u64> }
 pub simd fn shade_band(
   view: View,
   band: DepthBand,
+  bodies: [Body],
   exposures: [Exposure],
   ambient: [F32; 3],
+  background: [F32; 3],
   edit pixels: [u32],
 ) {
   width = Int(view.width)
   var beams = List<Beam>()
-  for column, tile in band.tiles {
+  for column in 0..width.ceil_div(tile_size) {
+    (run, place) = (band.runs[column / 16], column % 16)
+    tile = if has_bit(run.mixed, place) {
+      band.tiles[run.numbers[place]]
+    } else {
+      MixedTile { nearness: run.slope(place).lanes(), surfaces: [run.numbers[place]; 64] }
+    }
+
     beams.clear()
     for exposure in exposures {
       if exposure.lit[column] != 0 {
@@ -28,7 +39,20 @@ pub simd fn shade_band(
     }
 
     x = column * tile_size
-    surfaces = spread_surfaces(tile, band.surfaces)
+    surfaces = spread_surfaces(tile, number => {
+      if number == 0 {
+        return Surface { normal: [0.0; 3], color: [0.0; 3], glow: background }
+      }
+
+      (source, k) = (band.source_of(number), number % 16)
+      (normals, object) = (source.batch.normals, bodies[source.body].object)
+      Surface {
+        normal: [normals[0][k], normals[1][k], normals[2][k]],
+        color: object.color.parts(),
+        glow: object.glow.parts(),
+      }
+    })
+
     spots = spots_of(view.rays(), Tile { x, y: band.y }, tile.nearness)
     totals = lighting.total_light(Patch { spots, normals: surfaces.normal }, beams)
     var colors = [u32(0); 64]
@@ -53,13 +77,16 @@ pub simd fn shade_band(
   }
 }
 
+// What shading needs to know of a triangle.
+data Surface { normal: [F32; 3], color: [F32; 3], glow: [F32; 3] }
+
 // Each pixel's Surface, laid out for vector code.
 data SurfaceLanes { normal: [Lanes; 3], color: [Lanes; 3], glow: [Lanes; 3] }
 
-inline fn spread_surfaces(tile: DepthTile, surfaces: [Surface]) -> SurfaceLanes {
+inline fn spread_surfaces(tile: MixedTile, surface_of: fn(u32) -> Surface) -> SurfaceLanes {
   // A tile seldom shows more than a few surfaces, so each is spread over all of its pixels at once.
-  first = surfaces[tile.surfaces[0]]
-  var lanes = SurfaceLanes {
+  first = surface_of(tile.surfaces[0])
+  var spread = SurfaceLanes {
     normal: everywhere(first.normal),
     color: everywhere(first.color),
     glow: everywhere(first.glow),
@@ -68,21 +95,21 @@ inline fn spread_surfaces(tile: DepthTile, surfaces: [Surface]) -> SurfaceLanes 
   var left = masks.bitmask_x64(k => tile.surfaces[k] != tile.surfaces[0])
   while left != 0 {
     number = tile.surfaces[masks.first_set_bit(left)]
-    surface = surfaces[number]
+    surface = surface_of(number)
     for part in 0..3 {
       (normal, color, glow) = (surface.normal[part], surface.color[part], surface.glow[part])
       for k in 0..64 {
         is_here = tile.surfaces[k] == number
-        lanes.normal[part][k] = if is_here { normal } else { lanes.normal[part][k] }
-        lanes.color[part][k] = if is_here { color } else { lanes.color[part][k] }
-        lanes.glow[part][k] = if is_here { glow } else { lanes.glow[part][k] }
+        spread.normal[part][k] = if is_here { normal } else { spread.normal[part][k] }
+        spread.color[part][k] = if is_here { color } else { spread.color[part][k] }
+        spread.glow[part][k] = if is_here { glow } else { spread.glow[part][k] }
       }
     }
 
     left &= masks.bitmask_x64(k => tile.surfaces[k] != number)
   }
 
-  lanes
+  spread
 }
 
 inline fn everywhere(parts: [F32; 3]) -> [Lanes; 3] {

@@ -6,7 +6,8 @@ import ./bounds { Run, margin, run_size }
 import ./depth { DepthBand }
 import ./exact { Point }
 import ./lighting { Lamp }
-import ./raster { Tile, tile_size }
+import ./lanes { tile_size }
+import ./raster { Tile }
 import ./scene { Light }
 import ./shading { Exposure }
 import ./stencil { Stencil }
@@ -77,13 +78,17 @@ pub simd fn Source.expose(self, view: View, band: DepthBand, runs: [Run]) -> Exp
       (first, end) = wall.face.tile_columns(left, right, band.y)
       shaded.each(first, end, column => {
         tile = Tile { x: column * tile_size, y: band.y }
-        crossed = wall.face.in_front_of(view, tile, band.tiles[column].nearness)
+        crossed = wall.face.in_front_of(
+          view,
+          tile,
+          band.nearness(band.runs[column / run_size], column % run_size),
+        )
         if crossed != 0 { stencils[column - reached.first].cross(crossed, wall.facing) }
       })
     }
   }
 
-  var lit = List.filled(band.tiles.size, u64(0))
+  var lit = List.filled(runs.size * run_size, u64(0))
   reached.each(reached.first, reached.end, column => {
     lit[column] = stencils[column - reached.first].zeros()
   })

@@ -5,7 +5,7 @@
 // wide numbers.
 
 import masks { Lane64 }
-import ./raster { has_lane }
+import ./lanes { has_lane }
 
 const byte_limit = 127
 

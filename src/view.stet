@@ -1,7 +1,8 @@
 // The camera, and the ray that it sends through each pixel.
 
 import vectors { Vec3, vec3 }
-import ./exact { Point, Vector }
+import ./exact { Point, Vector, fused_dot }
+import ./lanes { greater, lesser }
 
 pub data Camera {
   eye: Vec3<F64>,
@@ -34,13 +35,14 @@ pub fn Rectangle.is_empty(self) -> Bool { @left >= @right or @top >= @bottom }
 pub fn Rectangle.has(self, x: Int, y: Int) -> Bool { @left <= x < @right and @top <= y < @bottom }
 
 internal fn Rectangle.meets_rows(self, top: Int, bottom: Int) -> Bool {
-  @top < bottom and top < @bottom
+  (@top < bottom) & (top < @bottom)
 }
 
 internal fn Rectangle.empty() -> Rectangle { Rectangle { left: 0, top: 0, right: 0, bottom: 0 } }
 
 internal fn Rectangle.join(self, other: Rectangle) -> Rectangle {
   if @is_empty() { return other }
+  if other.is_empty() { return self }
   Rectangle {
     left: min(@left, other.left),
     top: min(@top, other.top),
@@ -132,6 +134,12 @@ pub fn View.exact_ray(self, x: Int, y: Int) -> Vector {
   sum(@first_ray, @ray_per_x, x, @ray_per_y, y)
 }
 
+// Returns the point at an offset from the eye, which is in whole steps.
+pub fn View.point_at(self, offset: Vec3<F64>) -> Point {
+  steps = Vector.of(offset)
+  Point { x: @eye.x + steps.x, y: @eye.y + steps.y, z: @eye.z + steps.z }
+}
+
 // The same rays as floats, scaled so that none is longer than 1. A point's *nearness* is the number
 // that its pixel's ray is divided by to reach it, in steps of the grid.
 pub data Rays { first: Vec3<F64>, per_x: Vec3<F64>, per_y: Vec3<F64> }
@@ -148,15 +156,14 @@ pub inline fn Rays.at(self, x: F64, y: F64) -> Vec3<F64> { @first + @per_x * x +
 
 // Where some corners are on the screen. The shape between them covers no pixel outside it.
 // `behind_fences` has a bit for each fence that all of them are behind.
-pub type Footprint { left: u16, top: u16, right: u16, bottom: u16, behind_fences: u8 }
+pub data Footprint { left: u16, top: u16, right: u16, bottom: u16, behind_fences: u8 }
 
 // This is in pixels, and is far more than the rounding in `View.footprint`.
 const slack = 1.0 / 64.0
 
 // Returns the footprint of a point at this offset from the eye, or infinitely far in that
 // direction.
-pub fn View.footprint(self, offset: Vector) -> Footprint {
-  point = offset.floats()
+pub fn View.footprint(self, point: Vec3<F64>) -> Footprint {
   size = exact.size(point)
   var behind_fences: u8 = 0
   for k in 0..5 {
@@ -177,6 +184,46 @@ pub fn View.footprint(self, offset: Vector) -> Footprint {
     bottom: u16((y + (1.0 + slack)).to_int_clamped(0, @height)),
     behind_fences,
   }
+}
+
+// Returns a triangle's footprint, and whether it's well in front of the eye. If not, the footprint
+// means nothing. This has no branches, so it suits vector code.
+pub inline fn View.footprint_ahead(
+  self,
+  a: Vec3<F64>,
+  b: Vec3<F64>,
+  c: Vec3<F64>,
+) -> (Footprint, Bool) {
+  [to_x, to_y, to_depth] = @to_screen
+  (p, q, r) = (fused_dot(to_depth, a), fused_dot(to_depth, b), fused_dot(to_depth, c))
+  size = greater(greater(exact.size(a), exact.size(b)), exact.size(c))
+  is_ahead = lesser(lesser(p, q), r) > 1e-4 * exact.size(to_depth) * size
+
+  // One division serves all three corners.
+  per_all = 1.0 / (p * q * r)
+  (per_a, per_b, per_c) = (q * r * per_all, p * r * per_all, p * q * per_all)
+  xs = (fused_dot(to_x, a) * per_a, fused_dot(to_x, b) * per_b, fused_dot(to_x, c) * per_c)
+  ys = (fused_dot(to_y, a) * per_a, fused_dot(to_y, b) * per_b, fused_dot(to_y, c) * per_c)
+  (left, right) = pixels_between(xs, @width)
+  (top, bottom) = pixels_between(ys, @height)
+  (Footprint { left, top, right, bottom, behind_fences: 0 }, is_ahead)
+}
+
+inline fn pixels_between(places: (F64, F64, F64), count: u16) -> (u16, u16) {
+  (a, b, c) = places
+  (low, high) = (lesser(lesser(a, b), c) + (1.0 - slack), greater(greater(a, b), c) + (1.0 + slack))
+  (
+    u16(lesser(low, F64(count)).to_int_clamped(0, 65_535)),
+    u16(lesser(high, F64(count)).to_int_clamped(0, 65_535)),
+  )
+}
+
+// Returns the nearness of a triangle's nearest corner, or infinity if one isn't well ahead.
+pub inline fn View.most_nearness(self, a: Vec3<F64>, b: Vec3<F64>, c: Vec3<F64>) -> F32 {
+  forward = @fences[0]
+  depth = lesser(lesser(fused_dot(forward, a), fused_dot(forward, b)), fused_dot(forward, c))
+  size = exact.size(a) + exact.size(b) + exact.size(c)
+  if depth > 1e-4 * size { F32(forward.dot(@rays().first)) / F32(depth) } else { F32.infinity() }
 }
 
 pub inline fn Footprint.join(self, other: Footprint) -> Footprint {

@@ -33,7 +33,8 @@ test "a point on a pixel's ray has that pixel in its footprint, with any lens an
   field_of_view = each(0.1, 60.0, 179.0)
   view = View.new(Camera { ..ahead, target: vec3(3.0, -2.0, 7.0), width, height, field_of_view })
   for (x, y) in [(0, 0), (width - 1, height - 1), (width / 2, height / 3)] {
-    expect view.footprint(view.exact_ray(x, y)).pixels() is some(pixels) and pixels.has(x, y)
+    expect view.footprint(view.exact_ray(x, y).floats()).pixels() is some(pixels)
+      and pixels.has(x, y)
   }
 
   expect view.exact_ray(width + overhang - 1, height + overhang - 1).floats().length()
@@ -48,5 +49,5 @@ test "a shape that's behind the eye, off to one side or between pixels covers no
     (Vector { x: -1, y: 9, z: -9 }, Vector { x: 1, y: -9, z: -9 }),
   )
 
-  expect view.footprint(a).join(view.footprint(b)).pixels() is none
+  expect view.footprint(a.floats()).join(view.footprint(b.floats())).pixels() is none
 }

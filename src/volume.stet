@@ -30,7 +30,7 @@ pub fn Volume.cast(body: Body, light: Point, view: View, rectangle: Rectangle) -
   // walls cancel out.
   var sides = List<Bool>(), crossings = 0
   for triangle in 0..mesh.triangles().size {
-    (a, b, c) = body.corners(triangle)
+    (a, b, c) = body.exact_corners(view, triangle)
     side = orientation(a.minus(light), b.minus(a), c.minus(a))
     sides.push(side > 0)
     if orientation(a.minus(view.eye), b.minus(a), c.minus(a)) != side {
@@ -48,7 +48,8 @@ pub fn Volume.cast(body: Body, light: Point, view: View, rectangle: Rectangle) -
     corners = mesh.triangles()[hinge.second]
     (start, end) = (corners[hinge.corner], corners[(hinge.corner + 1) % 3])
     side = sides[hinge.second] == (start < end)
-    (a, b) = (body.points[min(start, end)], body.points[max(start, end)])
+    (a, b) =
+      (view.point_at(body.points[min(start, end)]), view.point_at(body.points[max(start, end)]))
     if Wall.stretch(a, b, side, light, view, rectangle) is some(wall) { walls.push(wall) }
   }
 
@@ -75,8 +76,9 @@ fn Wall.stretch(
   view: View,
   rectangle: Rectangle,
 ) -> Wall? {
-  near_end = view.footprint(a.minus(view.eye)).join(view.footprint(b.minus(view.eye)))
-  far_end = view.footprint(a.minus(light)).join(view.footprint(b.minus(light)))
+  near_end =
+    view.footprint(a.minus(view.eye).floats()).join(view.footprint(b.minus(view.eye).floats()))
+  far_end = view.footprint(a.minus(light).floats()).join(view.footprint(b.minus(light).floats()))
   bounds = (try near_end.join(far_end).pixels()).overlap(rectangle)
   if bounds.is_empty() { return none }
   face = try Face.wall(view, a, b, light)

@@ -1,4 +1,8 @@
 import vectors { vec3 }
+import ./exact { Point }
+import ./mesh { Mesh }
+import ./raster { depth_tolerance }
+import ./scene { Object }
 import ./view { Camera }
 
 // The frame has a middle row and column, so that rays run exactly along the grid's planes.
@@ -20,16 +24,21 @@ fn point(at: [Coarse; 3], magnitude: Magnitude = 20) -> Point {
   Point { x: at[0] * (1 << magnitude), y: at[1] * (1 << magnitude), z: at[2] * (1 << magnitude) }
 }
 
-// Draws a face into an empty depth buffer, and returns the nearness at each pixel that it covers.
-fn drawn(face: Face, view: View) -> Map<(Int, Int), F32> {
+fn object_of(view: View, a: Point, b: Point, c: Point) -> Object {
+  points = [a, b, c].map(corner => corner.minus(view.eye).floats() * (1.0 / exact.steps_per_unit))
+  Object { mesh: Mesh.new(points, [[0, 1, 2]]) }
+}
+
+// Draws a triangle by itself, and returns the nearness at each pixel that it covers.
+fn drawn(view: View, a: Point, b: Point, c: Point) -> Map<(Int, Int), F32> {
+  object = object_of(view, a, b, c)
+  bodies = [Body.place(object, view) else panic("it's on the grid")]
   var pixels = Map<(Int, Int), F32>()
   for y in 0..Int(view.height) by tile_size {
-    (first, end) = face.tile_columns(0, view.width, y)
-    for column in first..end {
-      var depths = [F32(0); 64]
-      mask = face.draw(view, Tile { x: column * tile_size, y }, edit depths, (_, _, _) => true)
-      for k in 0..64 {
-        if has_lane(mask, k) { pixels[(column * tile_size + k % 8, y + k / 8)] = depths[k] }
+    band = draw_band(view, u16(y), entries_of(bodies), bodies)
+    for column in 0..4 {
+      for k, nearness in band.nearness(band.runs[0], column) {
+        if nearness > 0.0 { pixels[(column * tile_size + k % 8, y + k / 8)] = nearness }
       }
     }
   }
@@ -39,11 +48,12 @@ fn drawn(face: Face, view: View) -> Map<(Int, Int), F32> {
 
 test "a triangle is drawn where it is" {
   view = small_view()
-  face =
-    Face.triangle(view, point([0, 0, -2]), point([2, 0, -2]), point([0, 2, -2])) else panic("flat")
-  pixels = drawn(face, view)
+  (a, b, c) = (point([0, 0, -2]), point([2, 0, -2]), point([0, 2, -2]))
+  pixels = drawn(view, a, b, c)
   expect pixels.has((16, 5)) and not pixels.has((14, 5)) and not pixels.has((22, 1))
-  expect face.normal() == vec3(0.0, 0.0, 1.0)
+  object = object_of(view, a, b, c)
+  bodies = [Body.place(object, view) else panic("it's on the grid")]
+  expect entries_of(bodies)[0].skin.batches[0].normals.map(row => row[0]) == [0.0, 0.0, 1.0]
   position = view.rays().at(16.0, 5.0) * (1.0 / F64(pixels.get((16, 5)) else 0.0))
   expect (position.z / exact.steps_per_unit).is_near(-2.0, 1e-5)
 }
@@ -56,9 +66,10 @@ test "tiles agree with exact geometry at every pixel" (
   (a, b, c) =
     (point(corners[0], sizes[0]), point(corners[1], sizes[1]), point(corners[2], sizes[2]))
   face = Face.triangle(view, a, b, c) else return
-  footprint = view.footprint(a.minus(view.eye)).join(view.footprint(b.minus(view.eye)))
-  bounds = footprint.join(view.footprint(c.minus(view.eye))).pixels()
-  pixels = drawn(face, view)
+  footprint =
+    view.footprint(a.minus(view.eye).floats()).join(view.footprint(b.minus(view.eye).floats()))
+  bounds = footprint.join(view.footprint(c.minus(view.eye).floats())).pixels()
+  pixels = drawn(view, a, b, c)
   for y in 0..15 {
     for x in 0..31 {
       expect pixels.has((x, y)) == face.covers(view, x, y)
@@ -75,8 +86,9 @@ test "every ray crosses a closed surface as often as the others, give or take pa
   view = small_view()
   var crossings = Map<(Int, Int), Int>()
   for [a, b, c] in [[0, 1, 2], [0, 1, 3], [0, 2, 3], [1, 2, 3]] {
-    face = Face.triangle(view, point(at[a]), point(at[b]), point(at[c])) else continue
-    for pixel, _ in drawn(face, view) { crossings.increment(pixel) }
+    for pixel, _ in drawn(view, point(at[a]), point(at[b]), point(at[c])) {
+      crossings.increment(pixel)
+    }
   }
 
   parity = (crossings.get((0, 0)) else 0) % 2

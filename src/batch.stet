@@ -1,0 +1,162 @@
+// Gets triangles ready to be drawn, 16 at a time.
+
+import masks { Lane16 }
+import vectors { Vec3, vec3 }
+import ./edges { Edges, Window, ray_error }
+import ./exact { Vector }
+import ./lanes { Row, each_bit, first_bits, lesser, row_by, tile_size }
+import ./view { Rectangle, View }
+
+// The corners of 16 triangles, as offsets from the eye.
+pub data Corners { a: [Vec3<F64>; 16], b: [Vec3<F64>; 16], c: [Vec3<F64>; 16] }
+
+pub inline fn Corners.new() -> Corners {
+  nowhere = [vec3(0.0, 0.0, 0.0); 16]
+  Corners { a: nowhere, b: nowhere, c: nowhere }
+}
+
+pub inline fn Corners.put(edit self, k: Lane16, points: [Vec3<F64>], triangle: [Int; 3]) {
+  @a[k] = points[triangle[0]]
+  @b[k] = points[triangle[1]]
+  @c[k] = points[triangle[2]]
+}
+
+// Up to 16 of a mesh's triangles, and the pixels that each may cover. A spare lane covers none.
+pub data Sightings {
+  triangles: [u32; 16] = [0; 16],
+  left: [u16; 16] = [65_535; 16],
+  top: [u16; 16] = [65_535; 16],
+  right: [u16; 16] = [0; 16],
+  bottom: [u16; 16] = [0; 16],
+}
+
+pub inline fn Sightings.bounds(self) -> Rectangle {
+  var left = u16.max_value(), top = u16.max_value(), right = u16(0), bottom = u16(0)
+  for k in 0..16 {
+    (left, top) = (min(left, @left[k]), min(top, @top[k]))
+    (right, bottom) = (max(right, @right[k]), max(bottom, @bottom[k]))
+  }
+
+  Rectangle { left, top, right, bottom }
+}
+
+// Returns those of the `chosen` triangles that may cover a pixel.
+pub simd fn sight(
+  view: View,
+  points: [Vec3<F64>],
+  triangles: [[Int; 3]],
+  chosen: [u32],
+) -> List<Sightings> {
+  var found = List<Sightings>(), count = 0, corners = Corners.new(), seen = Sightings {}
+  found.reserve_exact(chosen.size.ceil_div(16))
+  for numbers in chosen.chunks(16) {
+    for k, number in numbers { corners.put(k, points, triangles[number]) }
+    var is_ahead = [u16(0); 16]
+    for k in 0..16 {
+      (footprint, is_sure) = view.footprint_ahead(corners.a[k], corners.b[k], corners.c[k])
+      (seen.left[k], seen.top[k]) = (footprint.left, footprint.top)
+      (seen.right[k], seen.bottom[k]) = (footprint.right, footprint.bottom)
+      is_ahead[k] = u16(is_sure)
+    }
+
+    each_bit(first_bits(numbers.size) & masks.bitmask_x16(k => is_ahead[k] == 0), k => {
+      ends = view.footprint(corners.a[k]).join(view.footprint(corners.b[k]))
+      pixels = ends.join(view.footprint(corners.c[k])).pixels() else Rectangle.empty()
+      (seen.left[k], seen.top[k]) = (u16(pixels.left), u16(pixels.top))
+      (seen.right[k], seen.bottom[k]) = (u16(pixels.right), u16(pixels.bottom))
+    })
+
+    showing =
+      masks.bitmask_x16(k => (seen.left[k] < seen.right[k]) & (seen.top[k] < seen.bottom[k]))
+    each_bit(first_bits(numbers.size) & showing, k => {
+      lane = count & 15
+      if lane == 0 { found.push(Sightings {}) }
+      edit last = found[count >> 4]
+      last.triangles[lane] = numbers[k]
+      (last.left[lane], last.top[lane]) = (seen.left[k], seen.top[k])
+      (last.right[lane], last.bottom[lane]) = (seen.right[k], seen.bottom[k])
+      count += 1
+    })
+  }
+
+  found
+}
+
+// Each triangle's nearness across the screen, from the top left pixel. Within a tile, it's stepped
+// from the tile's first pixel in F32s, which is close enough if it starts above `least_trusted`.
+pub data Depths {
+  at_origin: [F64; 16] = [0.0; 16],
+  per_x: [F64; 16] = [0.0; 16],
+  per_y: [F64; 16] = [0.0; 16],
+  least_trusted: Row = [0.0; 16],
+  most: Row = [0.0; 16],  // No part of the triangle is nearer than this.
+}
+
+// Returns a triangle's nearness at a pixel.
+pub inline fn Depths.at(self, face: Lane16, x: F64, y: F64) -> F64 {
+  @at_origin[face] + @per_x[face] * x + @per_y[face] * y
+}
+
+// `normals` has the x, y and z of each triangle's unit normal, on the side that the eye is on.
+pub data Batch { edges: Edges, depths: Depths, normals: [Row; 3], seen: Sightings }
+
+pub simd fn batches_of(
+  view: View,
+  points: [Vec3<F64>],
+  triangles: [[Int; 3]],
+  sightings: [Sightings],
+) -> List<Batch> {
+  var batches = List<Batch>(), corners = Corners.new()
+  batches.reserve_exact(sightings.size)
+  for seen in sightings {
+    for k in 0..16 { corners.put(k, points, triangles[seen.triangles[k]]) }
+    batches.push(Batch.new(view, corners, seen))
+  }
+
+  batches
+}
+
+inline fn Batch.new(view: View, corners: Corners, sightings: Sightings) -> Batch {
+  (heights, rays) = (corners.heights(), view.rays())
+  signs = row_by(k => if heights[k] < 0.0 { -1.0 } else { 1.0 })
+  sides = Edges.new(Window.around(sightings.bounds(), rays), signs, (edge, k) => {
+    (a, b, c) = (corners.a[k], corners.b[k], corners.c[k])
+    if edge == 0 { (a, b - a) } else if edge == 1 { (b, c - b) } else { (c, a - c) }
+  })
+
+  var depths = Depths {}, normals = [[F32(0); 16]; 3], seen = sightings
+  for k in 0..16 {
+    (a, b, c) = (corners.a[k], corners.b[k], corners.c[k])
+    (normal, is_at_eye) = ((b - a).cross(c - a), heights[k].abs() < 0.5)
+    scale = 1.0 / if is_at_eye { 1.0 } else { heights[k] }
+    (per_x, per_y) = (normal.dot(rays.per_x) * scale, normal.dot(rays.per_y) * scale)
+    depths.at_origin[k] = normal.dot(rays.first) * scale
+    (depths.per_x[k], depths.per_y[k]) = (per_x, per_y)
+
+    // This is a little more than the least start that `raster.least_trusted` allows.
+    spread = F64(tile_size) * (per_x.abs() + per_y.abs())
+    least = F32(1.14 * (spread + ray_error(b - a, c - a) * scale.abs() * 262_144.0))
+    depths.least_trusted[k] = if is_at_eye { F32.infinity() } else { least }
+    depths.most[k] = view.most_nearness(a, b, c)
+
+    unit = normal.normalize_or_zero().to_f32() * -signs[k]
+    (normals[0][k], normals[1][k], normals[2][k]) = (unit.x, unit.y, unit.z)
+    seen.bottom[k] = if heights[k] == 0.0 { 0 } else { seen.bottom[k] }
+  }
+
+  Batch { edges: sides, depths, normals, seen }
+}
+
+// Returns `exact.close_volume` of each triangle and the eye, which is 0 if it has no area.
+inline fn Corners.heights(self) -> [F64; 16] {
+  var heights = [0.0; 16], errors = [0.0; 16]
+  for k in 0..16 {
+    (heights[k], errors[k]) = exact.estimate_volume(@a[k], @b[k] - @a[k], @c[k] - @a[k])
+  }
+
+  each_bit(~masks.bitmask_x16(k => exact.is_close(heights[k], errors[k])), k => {
+    heights[k] = exact.volume(Vector.of(@a[k]), Vector.of(@b[k] - @a[k]), Vector.of(@c[k] - @a[k]))
+  })
+
+  heights
+}

@@ -1,0 +1,77 @@
+// Small arrays that stand for vectors, and masks that pick some of their lanes.
+
+import masks { Lane16, Lane64 }
+
+// A value for each of 16 faces, 16 tiles, or the pixels in two lines of a tile.
+pub type Row = [F32; 16]
+
+pub const tile_size = 8
+
+// How far a tile's outer pixels are from its middle, across or down.
+pub const half_tile = 3.5
+
+// A value for each pixel of a tile, line by line. In a mask, bit k stands for pixel k.
+pub type Lanes = [F32; 64]
+
+pub const lane_x: Lanes = lanes_by(k => k % tile_size)
+pub const lane_y: Lanes = lanes_by(k => k / tile_size)
+pub const lane_number: Lanes = lanes_by(k => k)
+
+fn lanes_by(value: fn(Int) -> Int) -> Lanes {
+  var lanes = [F32(0); 64]
+  for k in 0..64 { lanes[k] = F32(value(k)) }
+  lanes
+}
+
+pub inline fn row_by(value: fn(Lane16) -> F32) -> Row {
+  var row = [F32(0); 16]
+  for k in 0..16 { row[k] = value(k) }
+  row
+}
+
+// These are one instruction each, where `min` and `max` take care over NaNs.
+pub inline fn lesser<T: Ordered + Plain>(a: T, b: T) -> T {
+  if a < b { a } else { b }
+}
+
+pub inline fn greater<T: Ordered + Plain>(a: T, b: T) -> T {
+  if a > b { a } else { b }
+}
+
+pub inline fn least(row: Row) -> F32 { fold(row, (a, b) => lesser(a, b)) }
+
+pub inline fn most(row: Row) -> F32 { fold(row, (a, b) => greater(a, b)) }
+
+inline fn fold(row: Row, join: fn(F32, F32) -> F32) -> F32 {
+  halves = row_by(k => join(row[k], row[k ^ 8]))
+  quarters = row_by(k => join(halves[k], halves[k ^ 4]))
+  eighths = row_by(k => join(quarters[k], quarters[k ^ 2]))
+  join(eighths[0], eighths[1])
+}
+
+pub inline fn has_lane(mask: u64, k: Lane64) -> Bool { ((mask >> k) & 1) != 0 }
+
+pub inline fn has_bit(mask: u16, k: Lane16) -> Bool { ((mask >> k) & 1) != 0 }
+
+// Returns a mask of a row's first lanes.
+pub inline fn first_bits(count: Int) -> u16 { u16((u32(1) << count) - 1) }
+
+pub inline fn each_bit(mask: u16, visit: fn(Lane16)) {
+  var left = mask
+  while left != 0 {
+    visit(left.trailing_zeros())
+    left &= left - 1
+  }
+}
+
+// Returns the lanes of a mask that pass a test.
+pub inline fn keep_lanes(mask: u64, test: fn(Lane64) -> Bool) -> u64 {
+  var kept: u64 = 0, left = mask
+  while left != 0 {
+    k = masks.first_set_bit(left)
+    if test(k) { kept |= u64(1) << k }
+    left = masks.clear_first_set_bit(left)
+  }
+
+  kept
+}
