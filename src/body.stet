@@ -1,12 +1,15 @@
 // An object as it stands in one frame.
 
-import vectors { Vec3 }
+import vectors { Vec3, vec3 }
 import extra/space { Affine, Mat3, Quat }
 import ./batch { Batch }
 import ./bounds { Crate }
 import ./exact { Point }
 import ./scene { Object }
+import ./sides { most_viewpoints, sides_of }
+import ./source { Source }
 import ./view { Rectangle, View }
+import ./volume { Cast, Volume }
 
 // Some of a body's triangles, and the pixels that each batch, and all of them, may cover.
 pub data Skin {
@@ -26,38 +29,100 @@ fn Skin.new(view: View, points: [Vec3<F64>], triangles: [[Int; 3]], chosen: [u32
   skin
 }
 
-// `points` are offsets from the eye, in whole steps of the grid. `backs` are the triangles that
-// seem to face away. They're usually hidden, but a mesh may be open or pass through itself.
+// `points` are offsets from the eye, in whole steps of the grid. They're left out if neither the
+// body nor its shadows can be seen.
 pub data Body {
   object: read Object,
-  points: List<Vec3<F64>>,
-  crate: Crate,
-  fronts: Skin,
-  backs: Skin,
+  points: List<Vec3<F64>> = [],
+  fronts: Skin = Skin {},
+  // The triangles that face away. They're usually hidden, but a mesh may be open or pass through
+  // itself.
+  backs: Skin = Skin {},
+  volumes: List<Volume> = [],
+  shut_away: List<Int> = [],  // The lights that it keeps from all that the eye can see.
 }
 
 // Returns none if one of the object's points is off the grid.
-pub fn Body.place(object: Object, view: View) -> Body? {
-  transform = Affine.from_scale_rotation_translation(object.scale, object.turn, object.at)
-  var points = List<Vec3<F64>>()
-  for point in object.mesh.points() {
-    points.push((try Point.nearest(transform.transform_point(point))).minus(view.eye).floats())
-  }
-
-  triangles = object.mesh.triangles()
-  var halves = [List<u32>(), List<u32>()], volume = 0.0
-  for n, [a, b, c] in triangles {
-    height = points[a].dot(points[b].cross(points[c]))
-    halves[Int(height > 0.0)].push(u32(n))
-    volume += height
-  }
+pub fn Body.place(object: Object, view: View, sources: [Source]) -> Body? {
+  points = try snap_points(object, view)
+  if object.mesh.triangles().is_empty() { return Body { object } }
 
   // Any axes would do, and the object's own usually fit it best.
   axes = Mat3.from_quat(object.turn.normalize() else Quat<F64>.identity())
   crate = Crate.around([axes.x, axes.y, axes.z], points)
-  fronts = Skin.new(view, points, triangles, halves[Int(volume < 0.0)])
-  backs = Skin.new(view, points, triangles, halves[Int(volume >= 0.0)])
-  Body { object, points, crate, fronts, backs }
+  is_in_view = not crate.rectangle(view).is_empty()
+  casts = if object.is_caster() { volume.casts_of(crate, view, sources) } else { List<Cast>() }
+  if casts.is_empty() and not is_in_view { return Body { object } }
+
+  var body = Body { object, points }
+  per_pass = most_viewpoints - volume.first_light
+  for first in 0..max(casts.size, 1) by per_pass {
+    some_casts = casts[first..].first_items(per_pass)
+    var viewpoints: List<Vec3<F64>> = [vec3(0.0, 0.0, 0.0), crate.center().map(n => n.floor())]
+    for cast in some_casts { viewpoints.push(cast.light) }
+    (sides, size) = sides_of(body.points, object.mesh.triangles(), viewpoints)
+    if first == 0 and is_in_view { body.add_skins(view, sides, size < 0.0, crate) }
+    body.add_volumes(view, sides, some_casts, crate)
+  }
+
+  body
+}
+
+simd fn snap_points(object: Object, view: View) -> List<Vec3<F64>>? {
+  transform = Affine.from_scale_rotation_translation(object.scale, object.turn, object.at)
+  eye = vec3(F64(view.eye.x), F64(view.eye.y), F64(view.eye.z))
+  var points = List<Vec3<F64>>(), faults = 0
+  points.reserve_exact(object.mesh.points().size)
+  for point in object.mesh.points() {
+    steps = exact.nearest_steps(transform.transform_point(point))
+    faults |= Int(not exact.is_on_grid(steps))
+    points.push(steps - eye)
+  }
+
+  if faults == 0 { points } else { none }
+}
+
+// Bit 0 of `sides` is for the eye, and bit 1 for the middle of the crate.
+simd fn Body.add_skins(edit self, view: View, sides: [u8], is_inside_out: Bool, crate: Crate) {
+  (mesh, front) = (@object.mesh, u8(is_inside_out))
+  @fronts = Skin.new(view, @points, mesh.triangles(), triangles_on(sides, front))
+
+  // If a closed mesh winds one way, and all of it faces away from one point, then no part of it is
+  // inside out. So any ray from outside meets a front first.
+  var strays: u8 = 0
+  for side in sides { strays |= u8(((side >> 1) & 1) == front) }
+  is_outside = crate.distance_to(vec3(0.0, 0.0, 0.0)) > 0.0
+  if strays == 0
+      and is_outside
+      and mesh.is_closed()
+      and not mesh.shape.hinges.any(hinge => hinge.is_twisted) {
+    return
+  }
+
+  @backs = Skin.new(view, @points, mesh.triangles(), triangles_on(sides, front ^ 1))
+}
+
+// Returns the triangles that have the eye on one side.
+inline fn triangles_on(sides: [u8], wanted: u8) -> List<u32> {
+  var chosen = List.filled(sides.size, u32(0)), count = 0
+  for n, side in sides {
+    chosen[count] = u32(n)
+    count += Int((side & 1) == wanted)
+  }
+
+  chosen.truncate(count)
+  chosen
+}
+
+fn Body.add_volumes(edit self, view: View, sides: [u8], casts: [Cast], crate: Crate) {
+  if casts.is_empty() { return }
+  outlines = volume.Outlines.new(@points, @object.mesh, sides)
+  for n, cast in casts {
+    match outlines.stretch(n, cast, crate, view) {
+      some(made) => @volumes.push(made)
+      none => @shut_away.push(cast.source)
+    }
+  }
 }
 
 pub inline fn Body.corners(self, triangle: Int) -> (Vec3<F64>, Vec3<F64>, Vec3<F64>) {
@@ -68,4 +133,19 @@ pub inline fn Body.corners(self, triangle: Int) -> (Vec3<F64>, Vec3<F64>, Vec3<F
 pub fn Body.exact_corners(self, view: View, triangle: Int) -> (Point, Point, Point) {
   (a, b, c) = @corners(triangle)
   (view.point_at(a), view.point_at(b), view.point_at(c))
+}
+
+pub data Shadow { volume: read Volume, body: read Body }
+
+// Returns the shadows from each light, or none for a light that's shut away.
+pub fn shadows_of(bodies: [Body], lights: Size) -> List<List<Shadow>?> {
+  var found = List<List<Shadow>?>.filled_by(lights, _ => List<Shadow>())
+  for body in bodies {
+    for source in body.shut_away { found[source] = none }
+    for made in body.volumes {
+      if edit found[made.source] is some(list) { list.push(Shadow { volume: made, body }) }
+    }
+  }
+
+  found
 }

@@ -6,19 +6,34 @@
 import masks
 import vectors { Vec3, vec3 }
 import ./depth { DepthBand }
-import ./lanes { Lanes, lesser, tile_size }
-import ./view { Ball, Rays }
+import ./lanes { Lanes, greater, lesser, tile_size }
+import ./view { Ball, Rays, Rectangle, View }
+import ./exact
 
 // A box around a mesh, along three unit axes that are at right angles.
 pub type Crate { axes: [Vec3<F64>; 3], middle: [F64; 3], half_size: [F64; 3] }
 
-pub fn Crate.around(axes: [Vec3<F64>; 3], points: [Vec3<F64>]) -> Crate {
+pub simd fn Crate.around(axes: [Vec3<F64>; 3], points: [Vec3<F64>]) -> Crate {
+  require not points.is_empty()
+
+  var lows = [[F64.infinity(); 8]; 3], highs = [[-F64.infinity(); 8]; 3], rest = [points[0]; 8]
+  whole = points.size - points.size % 8
+  for k, point in points[whole..] { rest[k] = point }
+  for first in 0..points.size by 8 {
+    group = if first < whole { points[first..][..8] } else { rest[..] }
+    for i in 0..3 {
+      for k in 0..8 {
+        along = exact.fused_dot(axes[i], group[k])
+        (lows[i][k], highs[i][k]) = (lesser(lows[i][k], along), greater(highs[i][k], along))
+      }
+    }
+  }
+
   var crate = Crate { axes, middle: [0.0; 3], half_size: [0.0; 3] }
-  first = points.first() else return crate
-  for i, axis in axes {
-    var low = axis.dot(first), high = low
-    for point in points {
-      (low, high) = (min(low, axis.dot(point)), max(high, axis.dot(point)))
+  for i in 0..3 {
+    var low = lows[i][0], high = highs[i][0]
+    for k in 1..8 {
+      (low, high) = (lesser(low, lows[i][k]), greater(high, highs[i][k]))
     }
 
     crate.middle[i] = (low + high) / 2.0
@@ -28,20 +43,49 @@ pub fn Crate.around(axes: [Vec3<F64>; 3], points: [Vec3<F64>]) -> Crate {
   crate
 }
 
+pub inline fn Crate.center(self) -> Vec3<F64> {
+  @axes[0] * @middle[0] + @axes[1] * @middle[1] + @axes[2] * @middle[2]
+}
+
+// Returns the pixels that the crate may cover.
+pub fn Crate.rectangle(self, view: View) -> Rectangle { @swept(view, vec3(0.0, 0.0, 0.0), 1.0) }
+
+// Returns the pixels that may show a spot in the crate's shadow, within a light's reach.
+pub fn Crate.shadow_rectangle(self, view: View, reach: Ball) -> Rectangle {
+  @swept(view, reach.center, @distance_to(reach.center) / max(reach.radius, 1.0))
+}
+
+// Returns the pixels that the crate may pass over as it's enlarged about a point, until its first
+// size is `part` of its last. That may be 0, since a far corner only has to be in the right
+// direction.
+simd fn Crate.swept(self, view: View, from: Vec3<F64>, part: F64) -> Rectangle {
+  (center, shift) = (@center(), from * (part - 1.0))
+  (x, y, z) = (@axes[0] * @half_size[0], @axes[1] * @half_size[1], @axes[2] * @half_size[2])
+  view.rectangle_of(k => {
+    center + x * end_of(k, 1) + y * end_of(k, 2) + z * end_of(k, 4) + shift * F64(k / 8)
+  })
+}
+
+inline fn end_of(corner: Int, axis_bit: Int) -> F64 {
+  if corner & axis_bit == 0 { -1.0 } else { 1.0 }
+}
+
 // How far a point is past the face at one end of an axis, where `end` is 1 or -1.
 fn Crate.past(self, point: Vec3<F64>, axis: Int, end: F64) -> F64 {
   end * (@axes[axis].dot(point) - @middle[axis]) - @half_size[axis]
 }
 
-pub fn Crate.meets(self, ball: Ball) -> Bool {
-  var distance_squared = 0.0
+pub inline fn Crate.distance_to(self, point: Vec3<F64>) -> F64 {
+  var squared = 0.0
   for i in 0..3 {
-    gap = max(@past(ball.center, i, 1.0), @past(ball.center, i, -1.0))
-    if gap > 0.0 { distance_squared += gap * gap }
+    gap = greater((exact.fused_dot(@axes[i], point) - @middle[i]).abs() - @half_size[i], 0.0)
+    squared += gap * gap
   }
 
-  distance_squared <= ball.radius * ball.radius
+  squared.sqrt()
 }
+
+pub inline fn Crate.meets(self, ball: Ball) -> Bool { @distance_to(ball.center) <= ball.radius }
 
 // A plane with a unit normal. A shadow is all where normal · point <= limit.
 pub data Fence { normal: Vec3<F32>, limit: F32 }

@@ -32,7 +32,7 @@ fn object_of(view: View, a: Point, b: Point, c: Point) -> Object {
 // Draws a triangle by itself, and returns the nearness at each pixel that it covers.
 fn drawn(view: View, a: Point, b: Point, c: Point) -> Map<(Int, Int), F32> {
   object = object_of(view, a, b, c)
-  bodies = [Body.place(object, view) else panic("it's on the grid")]
+  bodies = [Body.place(object, view, []) else panic("it's on the grid")]
   var pixels = Map<(Int, Int), F32>()
   for y in 0..Int(view.height) by tile_size {
     band = draw_band(view, u16(y), entries_of(bodies), bodies)
@@ -52,7 +52,7 @@ test "a triangle is drawn where it is" {
   pixels = drawn(view, a, b, c)
   expect pixels.has((16, 5)) and not pixels.has((14, 5)) and not pixels.has((22, 1))
   object = object_of(view, a, b, c)
-  bodies = [Body.place(object, view) else panic("it's on the grid")]
+  bodies = [Body.place(object, view, []) else panic("it's on the grid")]
   expect entries_of(bodies)[0].skin.batches[0].normals.map(row => row[0]) == [0.0, 0.0, 1.0]
   position = view.rays().at(16.0, 5.0) * (1.0 / F64(pixels.get((16, 5)) else 0.0))
   expect (position.z / exact.steps_per_unit).is_near(-2.0, 1e-5)

@@ -27,6 +27,16 @@ fn snap(units: F64) -> Coordinate? {
   (units * steps_per_unit).round_half_even().to_int(-(1 << 40), 1 << 40)
 }
 
+// These two do what `Point.nearest` does, in floats and with no branches.
+pub inline fn nearest_steps(position: Vec3<F64>) -> Vec3<F64> {
+  position.map(units => (units * steps_per_unit).round_half_even())
+}
+
+pub inline fn is_on_grid(at: Vec3<F64>) -> Bool {
+  limit = F64(1 << 40)
+  (at.x.abs() <= limit) & (at.y.abs() <= limit) & (at.z.abs() <= limit)
+}
+
 pub fn Point.minus(self, other: Point) -> Vector {
   Vector { x: @x - other.x, y: @y - other.y, z: @z - other.z }
 }
@@ -97,12 +107,17 @@ pub inline fn is_close(estimate: F64, error: F64) -> Bool { estimate.abs() > err
 pub inline fn orientation(offset: Vector, u: Vector, v: Vector) -> Int {
   tested claim result == nudged_volume(offset, u, v).amount.sign()
 
-  (estimate, error) = estimate_volume(offset.floats(), u.floats(), v.floats())
+  orientation_of(offset.floats(), u.floats(), v.floats())
+}
+
+// Returns `orientation` of the vectors whose `floats` these are.
+pub inline fn orientation_of(offset: Vec3<F64>, u: Vec3<F64>, v: Vec3<F64>) -> Int {
+  (estimate, error) = estimate_volume(offset, u, v)
   if estimate.abs() > error {
     return if estimate > 0.0 { 1 } else { -1 }
   }
 
-  Int(nudged_volume(offset, u, v).amount.sign())
+  Int(nudged_volume(Vector.of(offset), Vector.of(u), Vector.of(v)).amount.sign())
 }
 
 // Returns a volume that's worked out in floats, and a bound on its error.

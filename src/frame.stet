@@ -6,7 +6,7 @@ import ./bounds
 import ./depth
 import ./lanes { tile_size }
 import ./scene { Light, Scene, SceneProblem }
-import ./shading
+import ./shading { Exposure }
 import ./source { Coverage, Source }
 import ./view { Camera, Rectangle, View }
 
@@ -35,15 +35,14 @@ pub fn Frame.ppm(self) -> List<u8> {
 pub fn render(scene: Scene, camera: Camera, coverage: Coverage) -> Frame fails SceneProblem {
   view = View.new(camera) catch problem { fail SceneProblem.bad_camera(problem) }
   scene.check()
+  placed = scene.lights.map(light => Source.place(light, view, coverage))
+  sources = placed.filter_map(source => source)
   bodies = parallel.filled_by(scene.objects.size, n => {
-    Body.place(scene.objects[n], view) else fail SceneProblem.object_off_the_grid(n)
+    Body.place(scene.objects[n], view, sources) else fail SceneProblem.object_off_the_grid(n)
   })
 
-  sources = parallel.filled_by(scene.lights.size, n => {
-    Source.place(scene.lights[n], bodies, view, coverage)
-      else fail SceneProblem.light_off_the_grid(n)
-  })
-
+  if placed.find_where(source => source is none) is some(n) { fail :light_off_the_grid(n) }
+  shadows = body.shadows_of(bodies, sources.size)
   entries = depth.entries_of(bodies)
   (ambient, background) = (scene.ambient.parts(), scene.background.parts())
   width = Int(view.width)
@@ -52,7 +51,12 @@ pub fn render(scene: Scene, camera: Camera, coverage: Coverage) -> Frame fails S
     y = start / width
     band = depth.draw_band(view, u16(y), entries, bodies)
     runs = bounds.runs_of(band, view.rays())
-    exposures = sources.filter_map(source => source.expose(view, band, runs))
+    var exposures = List<Exposure>()
+    for n, source in sources {
+      volumes = shadows[n] else continue
+      if source.expose(volumes, view, band, runs) is some(exposure) { exposures.push(exposure) }
+    }
+
     shading.shade_band(view, band, bodies, exposures, ambient, background, edit rows)
   })
 
@@ -64,6 +68,6 @@ pub fn render(scene: Scene, camera: Camera, coverage: Coverage) -> Frame fails S
 pub fn light_rectangle(light: Light, camera: Camera) -> Rectangle fails SceneProblem {
   view = View.new(camera) catch problem { fail SceneProblem.bad_camera(problem) }
   Scene { objects: [], lights: [light] }.check()
-  source = Source.place(light, [], view, :light_rectangles) else fail :light_off_the_grid(0)
+  source = Source.place(light, view, :light_rectangles) else fail :light_off_the_grid(0)
   source.rectangle
 }

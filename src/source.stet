@@ -1,7 +1,6 @@
 // A light as it stands in one frame, and the pass that counts its shadows.
 
-import parallel
-import ./body { Body }
+import ./body { Shadow }
 import ./bounds { Run, margin, run_size }
 import ./depth { DepthBand }
 import ./exact { Point }
@@ -17,49 +16,41 @@ import ./volume { Volume }
 // Whether to skip the pixels that a light can't reach. The frame is the same either way.
 pub type Coverage = light_rectangles | whole_frame
 
-pub type Source {
-  lamp: Lamp,
-  reach: Ball,
-  pub readonly rectangle: Rectangle,
-  volumes: List<Volume>,
-}
+pub data Source { lamp: Lamp, reach: Ball, rectangle: Rectangle }
 
 // Returns none if the light is off the grid.
-pub fn Source.place(light: Light, bodies: [Body], view: View, coverage: Coverage) -> Source? {
+pub fn Source.place(light: Light, view: View, coverage: Coverage) -> Source? {
   position = try Point.nearest(light.at)
   (center, steps) = (position.minus(view.eye).floats(), light.reach * exact.steps_per_unit)
-  lamp = Lamp.new(center, steps, light.color.parts())
   radius = match coverage {
     :light_rectangles => steps + margin * (steps + center.length())
     :whole_frame => F64.infinity()
   }
 
   reach = Ball { center, radius }
-  rectangle = view.rectangle_around(reach)
-  unseen = Source { lamp, reach, rectangle: Rectangle.empty(), volumes: [] }
-  if rectangle.is_empty() { return unseen }
-  var casters = List<Int>(), volumes = List<Volume>()
-  for n, body in bodies {
-    if body.object.is_caster() and body.crate.meets(reach) { casters.push(n) }
+  Source {
+    lamp: Lamp.new(center, steps, light.color.parts()),
+    reach,
+    rectangle: view.rectangle_around(reach),
   }
-
-  for cast in take parallel.map(casters, n => Volume.cast(bodies[n], position, view, rectangle)) {
-    volume = cast else return unseen
-    if not volume.bounds.is_empty() { volumes.push(volume) }
-  }
-
-  Source { lamp, reach, rectangle, volumes }
 }
 
 // Finds the pixels of a band that the light isn't hidden from, or none if it's nowhere near.
-pub simd fn Source.expose(self, view: View, band: DepthBand, runs: [Run]) -> Exposure? {
+pub simd fn Source.expose(
+  self,
+  volumes: [Shadow],
+  view: View,
+  band: DepthBand,
+  runs: [Run],
+) -> Exposure? {
   if not @rectangle.meets_rows(band.y, band.y + tile_size) { return none }
   var reached = TileSet.new(runs.size), shaded = TileSet.new(runs.size)
   reached.choose(@rectangle, run => runs[run].meeting(@reach))
   if reached.is_empty() { return none }
 
   var stencils = List.filled_by(reached.end - reached.first, _ => Stencil.new())
-  for volume in @volumes {
+  for shadow in volumes {
+    volume = shadow.volume
     if not volume.bounds.meets_rows(band.y, band.y + tile_size) { continue }
     shaded.choose(volume.bounds, run => runs[run].inside(volume.fences, reached.runs[run]))
     if shaded.is_empty() { continue }

@@ -1,8 +1,9 @@
 // The camera, and the ray that it sends through each pixel.
 
+import masks { Lane16 }
 import vectors { Vec3, vec3 }
 import ./exact { Point, Vector, fused_dot }
-import ./lanes { greater, lesser }
+import ./lanes { Row, greater, lesser, row_by, tile_size }
 
 pub data Camera {
   eye: Vec3<F64>,
@@ -57,6 +58,15 @@ internal fn Rectangle.overlap(self, other: Rectangle) -> Rectangle {
     top: max(@top, other.top),
     right: min(@right, other.right),
     bottom: min(@bottom, other.bottom),
+  }
+}
+
+internal fn Rectangle.in_whole_tiles(self) -> Rectangle {
+  Rectangle {
+    left: @left - @left % tile_size,
+    top: @top - @top % tile_size,
+    right: @right.round_up(tile_size),
+    bottom: @bottom.round_up(tile_size),
   }
 }
 
@@ -241,6 +251,44 @@ pub inline fn Footprint.pixels(self) -> Rectangle? {
   pixels = Rectangle { left: @left, top: @top, right: @right, bottom: @bottom }
   if @behind_fences != 0 or pixels.is_empty() { none } else { pixels }
 }
+
+// Returns the pixels that the shape between 16 corners may cover, with a pixel to spare.
+pub inline fn View.rectangle_of(self, corner: fn(Lane16) -> Vec3<F64>) -> Rectangle {
+  // These are in units where the corner's size is 1, and so is that of `to_depth`.
+  [to_x, to_y, to_depth] = @to_screen
+  var xs = [F32(0); 16], ys = [F32(0); 16], depths = [F32(0); 16]
+  for k in 0..16 {
+    point = corner(k)
+    scale = 1.0 / ((exact.size(point) + 1e-9) * exact.size(to_depth))
+    (xs[k], ys[k]) = (F32(fused_dot(to_x, point) * scale), F32(fused_dot(to_y, point) * scale))
+    depths[k] = F32(fused_dot(to_depth, point) * scale)
+  }
+
+  if masks.bitmask_x16(k => depths[k] >= -1e-9) == 0 { return Rectangle.empty() }
+  (left, right) = lines_between(xs, depths, @width)
+  (top, bottom) = lines_between(ys, depths, @height)
+  Rectangle { left, top, right, bottom }
+}
+
+// Returns the first and last-plus-one of `count` rows or columns that some corners lie between.
+// Each place has been multiplied by its depth.
+inline fn lines_between(places: Row, depths: Row, count: u16) -> (Int, Int) {
+  // The corners that are ahead suggest two lines, and each only stands if all of the corners are on
+  // one side of its plane.
+  (before, after) = (F32(-1), F32(count) + 1.0)
+  low = lanes.least(row_by(k => if depths[k] > 1e-9 { places[k] / depths[k] } else { after }))
+  high = lanes.most(row_by(k => if depths[k] > 1e-9 { places[k] / depths[k] } else { before }))
+  (first, last) = (low.clamp(before, after) - 1.0, high.clamp(before, after) + 1.0)
+  has_first = masks.bitmask_x16(k => places[k] - first * depths[k] <= blur(depths[k])) == 0
+  has_last = masks.bitmask_x16(k => last * depths[k] - places[k] <= blur(depths[k])) == 0
+  (
+    if has_first { first.to_int_clamped(0, count) } else { 0 },
+    if has_last { last.ceil().to_int_clamped(0, count) } else { Int(count) },
+  )
+}
+
+// This is more than the rounding in a place near the frame, at that depth.
+inline fn blur(depth: F32) -> F32 { 0.1 * depth.abs() + 1e-6 }
 
 // A sphere, in steps of the grid from the eye.
 pub data Ball { center: Vec3<F64>, radius: F64 }

@@ -1,3 +1,5 @@
+import random
+
 const ahead = Camera {
   eye: vec3(0.0, 0.0, 0.0),
   target: vec3(0.0, 0.0, -1.0),
@@ -50,4 +52,18 @@ test "a shape that's behind the eye, off to one side or between pixels covers no
   )
 
   expect view.footprint(a.floats()).join(view.footprint(b.floats())).pixels() is none
+}
+
+test "a shape's rectangle has each pixel that it covers, even if it passes behind the eye" (
+  seed: Int,
+) {
+  var rng = random.new(seed)
+  (width, height) = ([1, 640, 65_535][rng.below(3)], [1, 360, 65_535][rng.below(3)])
+  field_of_view = [0.1, 60.0, 179.0][rng.below(3)]
+  view = View.new(Camera { ..ahead, target: vec3(3.0, -2.0, 7.0), width, height, field_of_view })
+  (x, y) = (rng.below(width), rng.below(height))
+  middle = view.exact_ray(x, y).floats()
+  size = middle.length() * (10.0).powi(rng.between(-6, 3))
+  arm = vec3(rng.float() - 0.5, rng.float() - 0.5, rng.float() - 0.5) * size
+  expect view.rectangle_of(k => if k < 8 { middle + arm } else { middle - arm }).has(x, y)
 }
