@@ -1,10 +1,13 @@
 // An object as it stands in one frame.
 
+import masks { Lane16 }
 import vectors { Vec3, vec3 }
 import extra/space { Affine, Mat3, Quat }
 import ./batch { Batch }
 import ./bounds { Crate }
 import ./exact { Point }
+import ./raster { Face }
+import ./walls { Walls }
 import ./scene { Object }
 import ./sides { most_viewpoints, sides_of }
 import ./source { Source }
@@ -135,7 +138,14 @@ pub fn Body.exact_corners(self, view: View, triangle: Int) -> (Point, Point, Poi
   (view.point_at(a), view.point_at(b), view.point_at(c))
 }
 
-pub data Shadow { volume: read Volume, body: read Body }
+pub data Shadow { bounds: Rectangle, volume: read Volume, points: [Vec3<F64>] }
+
+// Returns one of its walls, for exact geometry.
+pub fn Shadow.face(self, view: View, some_walls: Walls, wall: Lane16) -> Face {
+  (a, b) = (@points[some_walls.rims.low[wall]], @points[some_walls.rims.high[wall]])
+  Face.wall(view, view.point_at(a), view.point_at(b), view.point_at(@volume.cast.light))
+    else panic("a wall that's edge-on isn't counted")
+}
 
 // Returns the shadows from each light, or none for a light that's shut away.
 pub fn shadows_of(bodies: [Body], lights: Size) -> List<List<Shadow>?> {
@@ -143,7 +153,9 @@ pub fn shadows_of(bodies: [Body], lights: Size) -> List<List<Shadow>?> {
   for body in bodies {
     for source in body.shut_away { found[source] = none }
     for made in body.volumes {
-      if edit found[made.source] is some(list) { list.push(Shadow { volume: made, body }) }
+      if edit found[made.cast.source] is some(list) {
+        list.push(Shadow { bounds: made.cast.bounds, volume: made, points: body.points })
+      }
     }
   }
 

@@ -3,11 +3,10 @@
 // Each volume's count stands alone, so where a mesh can't shadow a tile, leaving out its walls and
 // its count at the eye changes nothing. All lengths are in steps of the grid, from the eye.
 
-import masks
 import vectors { Vec3, vec3 }
-import ./depth { DepthBand }
-import ./lanes { Lanes, greater, lesser, tile_size }
-import ./view { Ball, Rays, Rectangle, View }
+import ./lanes { greater, half_tile, lane_number, lesser, row_by, tile_size }
+import ./layers { Layer, Layers, Picks }
+import ./view { Ball, Rectangle, View }
 import ./exact
 
 // A box around a mesh, along three unit axes that are at right angles.
@@ -87,104 +86,82 @@ pub inline fn Crate.distance_to(self, point: Vec3<F64>) -> F64 {
 
 pub inline fn Crate.meets(self, ball: Ball) -> Bool { @distance_to(ball.center) <= ball.radius }
 
-// A plane with a unit normal. A shadow is all where normal · point <= limit.
-pub data Fence { normal: Vec3<F32>, limit: F32 }
+// A plane. A shadow is all where normal · point <= limit, with a step or so to spare.
+pub data Fence { normal: Vec3<F64>, limit: F64 }
 
-// Returns the planes around the crate's shadow. There are none if the light is inside it.
-pub fn Crate.fences(self, light: Vec3<F64>) -> List<Fence> {
-  var fences = List<Fence>()
+// Visits the planes around the crate's shadow. There are none if the light is inside it.
+pub inline fn Crate.each_fence(self, light: Vec3<F64>, visit: fn(Fence)) {
   for i in 0..3 {
     for end in [-1.0, 1.0] {
       (outward, past) = (@axes[i] * end, @past(light, i, end))
       if past <= 0.0 { continue }
-      fences.push(Fence { normal: outward.to_f32(), limit: F32(outward.dot(light) - past) })
+      visit(Fence { normal: outward, limit: outward.dot(light) - past })
 
       // The light is in front of this face, so its edge with any that it's behind is a silhouette.
       for j in [(i + 1) % 3, (i + 2) % 3] {
         for other_end in [-1.0, 1.0] {
           behind = -@past(light, j, other_end)
           if behind < 0.0 { continue }
-          normal = (outward * behind + @axes[j] * (other_end * past)).normalize_or_zero()
-          fences.push(Fence { normal: normal.to_f32(), limit: F32(normal.dot(light)) })
+          normal = (outward * behind + @axes[j] * (other_end * past)) * (1.0 / (behind + past))
+          visit(Fence { normal, limit: normal.dot(light) })
         }
       }
     }
   }
+}
+
+// A fence as the eye sees it. It's a bound on the nearness of a shadow in the tile whose first
+// pixel is at x and y.
+data Bound { at_origin: F32, per_x: F32, per_y: F32 }
+
+// A shadow has at least the nearness of each fence behind it, and at most that of each in front.
+pub type Fences { behind: List<Bound>, in_front: List<Bound> }
+
+pub inline fn Fences.new(crate: Crate, light: Vec3<F64>, view: View) -> Fences {
+  var fences = Fences { behind: [], in_front: [] }
+  rays = view.rays()
+  crate.each_fence(light, fence => {
+    // A fence that's within a step of the eye is moved out past it.
+    scale = 1.0 / if fence.limit.abs() < 1.0 { 1.0 } else { fence.limit }
+    middle = fence.normal.dot(rays.at(half_tile, half_tile)) * scale
+    (per_x, per_y) = (fence.normal.dot(rays.per_x) * scale, fence.normal.dot(rays.per_y) * scale)
+    largest = middle.abs() + per_x.abs() * F64(view.width) + per_y.abs() * F64(view.height)
+    slack = half_tile * (per_x.abs() + per_y.abs()) + 4e-6 * largest + 1e-14 * scale.abs()
+    bound = Bound {
+      at_origin: F32(middle - slack.copysign(scale)),
+      per_x: F32(per_x),
+      per_y: F32(per_y),
+    }
+
+    if scale > 0.0 { fences.behind.push(bound) } else { fences.in_front.push(bound) }
+  })
 
   fences
 }
 
-pub const run_size = 16
+pub fn Fences.may_hold_eye(self) -> Bool { @in_front.is_empty() }
 
-// For each of 16 tiles in a row, a ball around the spots that it shows.
-pub type Run { x: [F32; 16], y: [F32; 16], z: [F32; 16], radius: [F32; 16], has_spots: u16 }
-
-// A spot that's worked out in F32s can be off by a small part of its distance from the eye. This
-// part is larger, even with the widest lens.
-pub const margin = 1e-3
-
-pub simd fn runs_of(band: DepthBand, rays: Rays) -> List<Run> {
-  empty = Run { x: [0.0; 16], y: [0.0; 16], z: [0.0; 16], radius: [0.0; 16], has_spots: 0 }
-  var runs = List.filled(band.runs.size, empty)
-  half = F64(tile_size - 1) / 2.0
-  half_diagonal = half * (rays.per_x + rays.per_y).length()
-  for column in 0..band.runs.size * run_size {
-    (least, most) =
-      nearness_range(band.nearness(band.runs[column / run_size], column % run_size)) else continue
-    (near, far) = (1.0 / F64(most), 1.0 / F64(least))
-    ray = rays.at(F64(column * tile_size) + half, F64(band.y) + half)
-    center = (ray * ((near + far) / 2.0)).to_f32()
-    length = ray.length_squared().sqrt()
-    radius = length * (far - near) / 2.0 + far * half_diagonal
-
-    edit run = runs[column / run_size]
-    k = column % run_size
-    (run.x[k], run.y[k], run.z[k]) = (center.x, center.y, center.z)
-    run.radius[k] = F32(radius + margin * far * (length + half_diagonal))
-    run.has_spots |= u16(1) << k
-  }
-
-  runs
-}
-
-// Returns the least and the most nearness in a tile, apart from the background's.
-inline fn nearness_range(nearness: Lanes) -> (F32, F32)? {
-  var least = [F32.infinity(); 8], most = [F32(0); 8]
-  for row in 0..8 {
-    for k in 0..8 {
-      value = nearness[row * 8 + k]
-      least[k] = lesser(least[k], if value > 0.0 { value } else { F32.infinity() })
-      most[k] = if most[k] > value { most[k] } else { value }
+// Returns those of some layers that may have a spot inside all the fences. Their run's first pixel
+// is at `x` and `y`.
+pub inline fn Fences.holding(self, spots: Layers, among: Picks, x: Int, y: Int) -> Picks {
+  xs = row_by(k => lane_number[k].mul_add(F32(tile_size), F32(x)))
+  var inside = Layer { least: [0.0; 16], most: [F32.infinity(); 16] }
+  for bound in @behind {
+    start = bound.per_y.mul_add(F32(y), bound.at_origin)
+    for k in 0..16 {
+      inside.least[k] = greater(bound.per_x.mul_add(xs[k], start), inside.least[k])
     }
   }
 
-  var low = least[0], high = most[0]
-  for k in 1..8 {
-    (low, high) = (lesser(low, least[k]), if high > most[k] { high } else { most[k] })
+  for bound in @in_front {
+    start = bound.per_y.mul_add(F32(y), bound.at_origin)
+    for k in 0..16 {
+      inside.most[k] = lesser(bound.per_x.mul_add(xs[k], start), inside.most[k])
+    }
   }
 
-  if high > 0.0 { (low, high) } else { none }
-}
-
-// Returns the tiles that may show a spot inside a ball.
-pub inline fn Run.meeting(self, ball: Ball) -> u16 {
-  (center, radius) = (ball.center.to_f32(), F32(ball.radius))
-  @has_spots & masks.bitmask_x16(k => {
-    (x, y, z) = (@x[k] - center.x, @y[k] - center.y, @z[k] - center.z)
-    x * x + y * y + z * z <= (@radius[k] + radius) * (@radius[k] + radius)
-  })
-}
-
-// Returns those of the tiles in `among` that may show a spot inside all the fences.
-pub inline fn Run.inside(self, fences: [Fence], among: u16) -> u16 {
-  var inside = among
-  for fence in fences {
-    if inside == 0 { break }
-    normal = fence.normal
-    inside &= masks.bitmask_x16(k => {
-      normal.x * @x[k] + normal.y * @y[k] + normal.z * @z[k] - @radius[k] <= fence.limit
-    })
+  Picks {
+    near: among.near & spots.near.overlaps(inside),
+    far: among.far & spots.far.overlaps(inside),
   }
-
-  inside
 }

@@ -6,8 +6,14 @@ fn any_point(edit rng: random.Rng, span: F64) -> Vec3<F64> {
 
 const axes = [vec3(0.6, 0.8, 0.0), vec3(-0.8, 0.6, 0.0), vec3(0.0, 0.0, 1.0)]
 
+fn Crate.fences(self, light: Vec3<F64>) -> List<Fence> {
+  var found = List<Fence>()
+  @each_fence(light, fence => found.push(fence))
+  found
+}
+
 fn is_inside(fences: [Fence], point: Vec3<F64>) -> Bool {
-  fences.all(fence => fence.normal.to_f64().dot(point) <= F64(fence.limit))
+  fences.all(fence => fence.normal.dot(point) <= fence.limit)
 }
 
 test "the fences hold all of a mesh's shadow" (seed: Int) {

@@ -72,6 +72,7 @@ inline fn Slope.most(self) -> F32 {
 pub data MixedTile { nearness: Lanes, surfaces: [u32; 64] }
 
 pub const run_size = 16
+pub const run_width = run_size * tile_size
 
 // A run of 16 tiles. Most tiles are *plain*: they show one surface, and are kept as just its number
 // and its slope. The rest are `mixed`, and their number is their place in the band's list of those.

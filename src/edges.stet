@@ -18,6 +18,11 @@ pub inline fn Ramps.at(self, face: Lane16, x: F32, y: F32) -> F32 {
   @per_x[face].mul_add(x, @per_y[face].mul_add(y, @at_origin[face]))
 }
 
+// Returns a face's largest value between two places on a line.
+pub inline fn Ramps.most(self, face: Lane16, left: F32, right: F32, y: F32) -> F32 {
+  @at(face, if @per_x[face] > 0.0 { right } else { left }, y)
+}
+
 // Returns a face's value at each pixel of the tile whose middle is at `x` and `y`.
 pub inline fn Ramps.lanes(self, face: Lane16, x: F32, y: F32) -> Lanes {
   (at_origin, per_x, per_y) = (@at_origin[face], @per_x[face], @per_y[face])

@@ -2,11 +2,11 @@
 
 import parallel
 import ./body { Body }
-import ./bounds
+import ./counting
 import ./depth
 import ./lanes { tile_size }
 import ./scene { Light, Scene, SceneProblem }
-import ./shading { Exposure }
+import ./shading
 import ./source { Coverage, Source }
 import ./view { Camera, Rectangle, View }
 
@@ -50,13 +50,7 @@ pub fn render(scene: Scene, camera: Camera, coverage: Coverage) -> Frame fails S
   pixels.parallel_chunks(width * tile_size, (start, edit rows) => {
     y = start / width
     band = depth.draw_band(view, u16(y), entries, bodies)
-    runs = bounds.runs_of(band, view.rays())
-    var exposures = List<Exposure>()
-    for n, source in sources {
-      volumes = shadows[n] else continue
-      if source.expose(volumes, view, band, runs) is some(exposure) { exposures.push(exposure) }
-    }
-
+    exposures = counting.expose(view, band, sources, shadows)
     shading.shade_band(view, band, bodies, exposures, ambient, background, edit rows)
   })
 

@@ -42,6 +42,16 @@ pub inline fn least(row: Row) -> F32 { fold(row, (a, b) => lesser(a, b)) }
 
 pub inline fn most(row: Row) -> F32 { fold(row, (a, b) => greater(a, b)) }
 
+pub inline fn least_of(value: fn(Lane64) -> F32) -> F32 {
+  least(row_by(k => lesser(lesser(value(k), value(16 + k)), lesser(value(32 + k), value(48 + k)))))
+}
+
+pub inline fn most_of(value: fn(Lane64) -> F32) -> F32 {
+  most(
+    row_by(k => greater(greater(value(k), value(16 + k)), greater(value(32 + k), value(48 + k))))
+  )
+}
+
 inline fn fold(row: Row, join: fn(F32, F32) -> F32) -> F32 {
   halves = row_by(k => join(row[k], row[k ^ 8]))
   quarters = row_by(k => join(halves[k], halves[k ^ 4]))

@@ -4,12 +4,9 @@ import masks
 import ./body { Body }
 import ./depth { DepthBand, MixedTile }
 import ./lighting { Beam, Lamp, Patch }
-import ./raster { Tile }
+import ./counting { Exposure }
 import ./lanes { Lanes, has_bit, lane_x, lane_y, lesser, tile_size }
 import ./view { Rays, View }
-
-// A light, and for each tile of a band, the pixels that it isn't hidden from.
-pub data Exposure { lamp: Lamp, lit: List<u64> }
 
 // Shades a band into `pixels`, which holds its rows of the frame.
 pub simd fn shade_band(
@@ -33,8 +30,8 @@ pub simd fn shade_band(
 
     beams.clear()
     for exposure in exposures {
-      if exposure.lit[column] != 0 {
-        beams.push(Beam { lamp: exposure.lamp, lit: exposure.lit[column] })
+      if exposure.runs[column / 16].pixels[place] != 0 {
+        beams.push(Beam { lamp: exposure.lamp, lit: exposure.runs[column / 16].pixels[place] })
       }
     }
 
@@ -53,7 +50,7 @@ pub simd fn shade_band(
       }
     })
 
-    spots = spots_of(view.rays(), Tile { x, y: band.y }, tile.nearness)
+    spots = spots_of(view.rays(), x, band.y, tile.nearness)
     totals = lighting.total_light(Patch { spots, normals: surfaces.normal }, beams)
     var colors = [u32(0); 64]
     for part in 0..3 {
@@ -117,8 +114,8 @@ inline fn everywhere(parts: [F32; 3]) -> [Lanes; 3] {
 }
 
 // Returns the x, y and z of the spot that each pixel shows, from the eye. The background's are 0.
-inline fn spots_of(rays: Rays, tile: Tile, nearness: Lanes) -> [Lanes; 3] {
-  first = rays.at(F64(tile.x), F64(tile.y)).to_f32()
+inline fn spots_of(rays: Rays, x: Int, y: Int, nearness: Lanes) -> [Lanes; 3] {
+  first = rays.at(F64(x), F64(y)).to_f32()
   (per_x, per_y) = (rays.per_x.to_f32(), rays.per_y.to_f32())
   var spots = [[F32(0); 64]; 3]
   for k in 0..64 {

@@ -3,7 +3,7 @@
 import masks { Lane16 }
 import vectors { Vec3, vec3 }
 import ./exact { Point, Vector, fused_dot }
-import ./lanes { Row, greater, lesser, row_by, tile_size }
+import ./lanes { Row, greater, lesser, row_by }
 
 pub data Camera {
   eye: Vec3<F64>,
@@ -58,15 +58,6 @@ internal fn Rectangle.overlap(self, other: Rectangle) -> Rectangle {
     top: max(@top, other.top),
     right: min(@right, other.right),
     bottom: min(@bottom, other.bottom),
-  }
-}
-
-internal fn Rectangle.in_whole_tiles(self) -> Rectangle {
-  Rectangle {
-    left: @left - @left % tile_size,
-    top: @top - @top % tile_size,
-    right: @right.round_up(tile_size),
-    bottom: @bottom.round_up(tile_size),
   }
 }
 

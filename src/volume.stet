@@ -7,24 +7,23 @@
 // cut it short. So a volume needs no caps, and it makes no difference whether the eye is inside it.
 
 import vectors { Vec3 }
-import ./bounds { Crate, Fence }
-import ./exact { Point, Vector, orientation }
+import ./bounds { Crate, Fences }
+import ./depth { run_width }
+import ./edges { Origin, Window }
+import ./exact
+import ./lanes
 import ./mesh { Mesh }
-import ./raster { Face }
 import ./source { Source }
-import ./stencil { Facing }
 import ./view { Rectangle, View }
+import ./walls { Rims, Walls }
 
-pub data Wall { face: Face, facing: Facing, bounds: Rectangle }
-
-// `around_eye` is the count at the eye. The count is 0 outside `fences`, and outside `bounds` on
-// the screen.
 pub data Volume {
-  source: Int,
-  around_eye: Int,
-  walls: List<Wall>,
-  fences: List<Fence>,
-  bounds: Rectangle,
+  cast: Cast,
+  around_eye: Int,  // The count at the eye.
+  fences: Fences,   // The count is 0 outside these.
+  origin: Origin,
+  walls: List<Walls>,
+  has_gaps: Bool,  // Whether a wall is left out for being edge-on.
 }
 
 // A light that a mesh may block, and the pixels where that may show.
@@ -36,7 +35,7 @@ pub simd fn casts_of(crate: Crate, view: View, sources: [Source]) -> List<Cast> 
     if source.rectangle.is_empty() or not crate.meets(source.reach) { continue }
     bounds = crate.shadow_rectangle(view, source.reach).overlap(source.rectangle)
     if not bounds.is_empty() {
-      casts.push(Cast { source: n, light: source.reach.center, bounds: bounds.in_whole_tiles() })
+      casts.push(Cast { source: n, light: source.reach.center, bounds })
     }
   }
 
@@ -48,7 +47,7 @@ pub const first_light = 2
 
 // An edge that's on the silhouettes from the `lights` that have a bit set. From those in
 // `positive`, the shadow is on the positive side of the plane through the light, `low` and `high`.
-data Rim { low: Int, high: Int, lights: u8, positive: u8 }
+data Rim { low: u32, high: u32, lights: u8, positive: u8 }
 
 // A closed mesh's silhouettes from several lights.
 pub type Outlines { points: [Vec3<F64>], triangles: [[Int; 3]], sides: [u8], rims: List<Rim> }
@@ -67,7 +66,7 @@ pub fn Outlines.new(points: [Vec3<F64>], mesh: Mesh, sides: [u8]) -> Outlines {
     corners = mesh.triangles()[hinge.second]
     (start, end) = (corners[hinge.corner], corners[(hinge.corner + 1) % 3])
     positive = (side ^ all_if(start > end)) >> first_light
-    rims.push(Rim { low: min(start, end), high: max(start, end), lights, positive })
+    rims.push(Rim { low: u32(min(start, end)), high: u32(max(start, end)), lights, positive })
   }
 
   Outlines { points, triangles: mesh.triangles(), sides, rims }
@@ -77,22 +76,41 @@ inline fn all_if(is_so: Bool) -> u8 { 0 -% u8(is_so) }
 
 // Returns the volume from the nth light. If the mesh shuts the light away from the eye, by
 // enclosing just one of them, it returns none, since nothing that the eye can see is lit.
-pub fn Outlines.stretch(self, n: Int, cast: Cast, crate: Crate, view: View) -> Volume? {
-  fences = crate.fences(cast.light)
-  crossings = if fences.any(fence => fence.limit < -1.0) { 0 } else { @crossings(n, cast.light) }
+pub simd fn Outlines.stretch(self, n: Int, cast: Cast, crate: Crate, view: View) -> Volume? {
+  fences = Fences.new(crate, cast.light, view)
+  crossings = if fences.may_hold_eye() { @crossings(n, cast.light) } else { 0 }
   if crossings % 2 == 1 { return none }
 
-  var walls = List<Wall>()
-  for rim in @rims {
-    if (rim.lights >> n) & 1 == 0 { continue }
-    (a, b) = (view.point_at(@points[rim.low]), view.point_at(@points[rim.high]))
-    side = (rim.positive >> n) & 1 != 0
-    if Wall.stretch(a, b, side, view.point_at(cast.light), view, cast.bounds) is some(wall) {
-      walls.push(wall)
-    }
+  var chosen = List.filled(@rims.size, u32(0)), count = 0
+  for number, rim in @rims {
+    chosen[count] = u32(number)
+    count += (rim.lights >> n) & 1
   }
 
-  Volume { source: cast.source, around_eye: crossings / 2, walls, fences, bounds: cast.bounds }
+  // Walls are tried on whole runs of tiles, which may reach past the bounds.
+  wider = Rectangle {
+    ..cast.bounds,
+    left: cast.bounds.left - run_width,
+    right: cast.bounds.right + run_width,
+  }
+
+  window = Window.around(wider, view.rays())
+  var made = List<Walls>(), has_gaps = false
+  made.reserve_exact(count.ceil_div(16))
+  for numbers in chosen[..count].chunks(16) {
+    var rims = Rims { count: numbers.size }
+    for k, number in numbers {
+      rim = @rims[number]
+      (rims.low[k], rims.high[k]) = (rim.low, rim.high)
+      rims.positive |= u16((rim.positive >> n) & 1) << k
+    }
+
+    some_walls = Walls.new(rims, @points, cast.light, window)
+    if some_walls.showing != lanes.first_bits(rims.count) { has_gaps = true }
+    made.push(some_walls)
+  }
+
+  Volume { cast, around_eye: crossings / 2, fences, origin: window.origin, walls: made, has_gaps }
 }
 
 // Counts the triangles between the eye and the nth light.
@@ -110,26 +128,4 @@ fn Outlines.crossings(self, n: Int, light: Vec3<F64>) -> Int {
   }
 
   count
-}
-
-// Returns the wall from an edge, with the shadow on its positive side or not, if any of it shows.
-fn Wall.stretch(
-  a: Point,
-  b: Point,
-  is_shadow_positive: Bool,
-  light: Point,
-  view: View,
-  rectangle: Rectangle,
-) -> Wall? {
-  near_end =
-    view.footprint(a.minus(view.eye).floats()).join(view.footprint(b.minus(view.eye).floats()))
-  far_end = view.footprint(a.minus(light).floats()).join(view.footprint(b.minus(light).floats()))
-  bounds = (try near_end.join(far_end).pixels()).overlap(rectangle)
-  if bounds.is_empty() { return none }
-  face = try Face.wall(view, a, b, light)
-  Wall {
-    face,
-    facing: if face.is_eye_behind() == is_shadow_positive { :front } else { :back },
-    bounds,
-  }
 }

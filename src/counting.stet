@@ -1,0 +1,279 @@
+// The second pass, which counts the walls in front of each pixel, to find where each light is
+// hidden.
+//
+// A volume's count is never negative, so the counts of all volumes add up to zero just where each
+// is zero. That lets each be counted by itself, and only at pixels that are still lit.
+
+import hint
+import masks { Lane16 }
+import ./body { Shadow }
+import ./depth { DepthBand, run_size, run_width }
+import ./lanes {
+  Lanes, Row, each_bit, greater, has_bit, has_lane, keep_lanes, lane_number, lesser, row_by,
+  tile_size,
+}
+import ./layers { Layer, Layers, Picks }
+import ./lighting { Lamp }
+import ./raster { Face, clearance }
+import ./source { Source }
+import ./stencil { Facing, Stencil }
+import ./view { Rays, View }
+import ./walls { Walls }
+
+// The pixels of a run of tiles that a light isn't hidden from, and the layers that have any.
+pub data LitRun { pixels: [u64; 16] = [0; 16], open: Picks = Picks { near: 0, far: 0 } }
+
+pub data Exposure { lamp: Lamp, runs: List<LitRun> }
+
+// Returns an exposure for each light that reaches some of a band.
+pub simd fn expose(
+  view: View,
+  band: DepthBand,
+  sources: [Source],
+  shadows: [List<Shadow>?],
+) -> List<Exposure> {
+  (top, bottom, spots) = (Int(band.y), Int(band.y) + tile_size, layers.layers_of(band))
+  rays = Rays { ..view.rays(), first: view.rays().at(0.0, F64(top)) }
+  var exposures = List<Exposure>(), counter = Counter.new()
+  for n, source in sources {
+    cast = shadows[n] else continue
+    if not source.rectangle.meets_rows(top, bottom) { continue }
+    var lit = List.filled(spots.size, LitRun {}), first = spots.size, end = 0
+    for run in source.rectangle.left / run_width..source.rectangle.right.ceil_div(run_width) {
+      open = spots[run].meeting(source.reach, rays, run)
+      if open.tiles() == 0 { continue }
+      (first, end) = (min(first, run), run + 1)
+      edit here = lit[run]
+      here.open = open
+      for k in 0..16 { here.pixels[k] = spots[run].pixels(open, k) }
+    }
+
+    if first >= end { continue }
+    for shadow in cast {
+      if not shadow.bounds.meets_rows(top, bottom) { continue }
+      for run in max(shadow.bounds.left / run_width, first)..min(
+        shadow.bounds.right.ceil_div(run_width),
+        end,
+      ) {
+        picks = shadow.volume.fences.holding(spots[run], lit[run].open, run * run_width, top)
+        if picks.tiles() == 0 { continue }
+        counter.darken(edit lit[run], Place { band, run, layers: spots[run], picks }, shadow, view)
+      }
+    }
+
+    exposures.push(Exposure { lamp: source.lamp, runs: lit })
+  }
+
+  exposures
+}
+
+// The layers of a run that a volume may hold.
+data Place { band: read DepthBand, run: Int, layers: read Layers, picks: Picks }
+
+// A wall that's in front of only part of each of some tiles.
+data Part { batch: Int, wall: Lane16, tiles: u16 }
+
+// What a volume's walls do to each tile of a run, taken whole.
+data Survey {
+  whole: [i32; 16] = [0; 16],   // The count of the walls that are in front of all of it.
+  middle: [i32; 16] = [0; 16],  // The count at its middle, which is every pixel's unless it's cut.
+  cut: u16 = 0,
+}
+
+// Scratch space for counting one volume in one run.
+type Counter { parts: List<Part>, stencils: List<Stencil>, depths: [Lanes; 16] }
+
+inline fn Counter.new() -> Counter {
+  Counter {
+    parts: [],
+    stencils: List.filled_by(run_size, _ => Stencil.new()),
+    depths: [[0.0; 64]; 16],
+  }
+}
+
+// Takes the pixels that are in a shadow out of `lit`.
+simd fn Counter.darken(edit self, edit lit: LitRun, place: Place, shadow: Shadow, view: View) {
+  hint.no_inline()
+  (volume, spots, picks) = (shadow.volume, place.layers, place.picks)
+  survey = @survey(place, shadow)
+  dark =
+    picks.tiles() & ~survey.cut & masks.bitmask_x16(k => survey.middle[k] != -volume.around_eye)
+  if dark | survey.cut == 0 { return }
+
+  var hidden = [u64(0); 16]
+  for k in 0..16 {
+    hidden[k] = if has_bit(dark | survey.cut, k) {
+      lit.pixels[k] & spots.pixels(picks, k)
+    } else {
+      0
+    }
+  }
+
+  if survey.cut != 0 {
+    each_bit(survey.cut, tile => {
+      nearness = place.band.nearness(place.band.runs[place.run], tile)
+      for k in 0..64 {
+        @depths[tile][k] = if has_lane(hidden[tile], k) {
+          nearness[k] * F32(clearance)
+        } else {
+          1e38
+        }
+      }
+
+      @stencils[tile] = Stencil.new()
+      @stencils[tile].start_inside(volume.around_eye + survey.whole[tile])
+    })
+
+    for part in @parts {
+      some_walls = volume.walls[part.batch]
+      facing: Facing = if has_bit(some_walls.fronts, part.wall) { :front } else { :back }
+      each_bit(part.tiles & survey.cut, tile => {
+        (column, y) = (place.run * run_size + tile, Int(place.band.y))
+        var (crossed, unsure) = crossings(some_walls, part.wall, column, y, @depths[tile])
+        if unsure != 0 {
+          crossed |= exact_crossings(
+            shadow.face(view, some_walls, part.wall),
+            view,
+            column,
+            y,
+            @depths[tile],
+            unsure & hidden[tile],
+          )
+        }
+
+        @stencils[tile].cross(crossed, facing)
+      })
+    }
+
+    each_bit(survey.cut, tile => { hidden[tile] &= ~@stencils[tile].zeros() })
+  }
+
+  for k in 0..16 { lit.pixels[k] &= ~hidden[k] }
+  lit.open = Picks {
+    near: masks.bitmask_x16(k => lit.pixels[k] & spots.near_pixels[k] != 0),
+    far: masks.bitmask_x16(k => lit.pixels[k] & spots.far_pixels[k] != 0),
+  }
+}
+
+// Tries a volume's walls on whole tiles, and lists those that cover part of one.
+inline fn Counter.survey(edit self, place: Place, shadow: Shadow) -> Survey {
+  (volume, spots, picks, tiles) = (shadow.volume, place.layers, place.picks, place.picks.tiles())
+  depths = Layer {
+    least: row_by(k => {
+      if has_bit(picks.far, k) {
+        spots.far.least[k]
+      } else if has_bit(picks.near, k) {
+        spots.near.least[k]
+      } else {
+        F32.infinity()
+      }
+    }),
+    most: row_by(k => if has_bit(picks.near, k) { spots.near.most[k] } else { spots.far.most[k] }),
+  }
+
+  (left, y) = (volume.origin.x_of(place.run * run_size), volume.origin.y_of(place.band.y))
+  xs = row_by(k => lane_number[k].mul_add(F32(tile_size), left))
+  first = left + F32(tile_size * tiles.trailing_zeros())
+  last = left + F32(tile_size * (15 - tiles.leading_zeros()))
+  farthest = lanes.least(depths.least)
+
+  var survey = Survey {}
+  @parts.clear()
+  for batch, some_walls in volume.walls {
+    each_bit(walls_between(some_walls, first, last, y, farthest), wall => {
+      partly = survey.add(some_walls, wall, xs, y, depths, tiles)
+      if partly != 0 { @parts.push(Part { batch, wall, tiles: partly }) }
+    })
+  }
+
+  if volume.has_gaps { survey.cut = tiles }
+  survey
+}
+
+// Returns the walls that may be nearer than `farthest` in a tile from `first` to `last`.
+inline fn walls_between(some_walls: Walls, first: F32, last: F32, y: F32, farthest: F32) -> u16 {
+  [a, b, c] = some_walls.edges.ramps
+  some_walls.showing & masks.bitmask_x16(k => {
+    inside = lesser(
+      lesser(a.most(k, first, last, y), b.most(k, first, last, y)),
+      c.most(k, first, last, y),
+    )
+    (inside >= -1.0)
+      & (some_walls.nearness.most(k, first, last, y) + some_walls.slack[k] >= farthest)
+  })
+}
+
+// Adds a wall, and returns the tiles that it may be in front of only part of.
+//
+// Where one wall ends at its side, another always starts. So if the walls are each clear in front
+// of a tile or clear behind it, and none ends there at the mesh, the count is the same all over it.
+inline fn Survey.add(
+  edit self,
+  some_walls: Walls,
+  wall: Lane16,
+  xs: Row,
+  y: F32,
+  depths: Layer,
+  tiles: u16,
+) -> u16 {
+  [rim, one_side, other_side] = some_walls.edges.ramps
+  (slack, sharpness) = (some_walls.slack[wall], some_walls.edges.sharpness[wall])
+  past_rim = row_by(k => rim.at(wall, xs[k], y))
+  inside = row_by(
+    k => lesser(lesser(one_side.at(wall, xs[k], y), other_side.at(wall, xs[k], y)), past_rim[k])
+  )
+  nearness = row_by(k => some_walls.nearness.at(wall, xs[k], y))
+  touched =
+    tiles & masks.bitmask_x16(k => (inside[k] >= -1.0) & (nearness[k] + slack >= depths.least[k]))
+  clear = masks.bitmask_x16(k => {
+    (nearness[k] - slack > depths.most[k])
+      & (lesser(past_rim[k], inside[k].abs() * sharpness) > 1.0)
+  })
+
+  whole = clear & masks.bitmask_x16(k => inside[k] > 1.0)
+  at_middle = clear & masks.bitmask_x16(k => inside[k] > 0.0)
+  step: i32 = if has_bit(some_walls.fronts, wall) { 1 } else { -1 }
+  for k in 0..16 {
+    @whole[k] = if has_bit(whole, k) { @whole[k] +% step } else { @whole[k] }
+    @middle[k] = if has_bit(at_middle, k) { @middle[k] +% step } else { @middle[k] }
+  }
+
+  @cut |= touched & ~clear
+  touched & ~whole
+}
+
+// Returns the pixels of a tile where a wall is surely in front of the depths, and those where F32s
+// can't tell.
+inline fn crossings(
+  some_walls: Walls,
+  wall: Lane16,
+  column: Int,
+  top: Int,
+  depths: Lanes,
+) -> (u64, u64) {
+  (x, y) = (some_walls.edges.origin.x_of(column), some_walls.edges.origin.y_of(top))
+  (insides, nearness) =
+    (some_walls.edges.insides(wall, x, y), some_walls.nearness.lanes(wall, x, y))
+  var leads = [F32(0); 64]
+  for k in 0..64 {
+    leads[k] = lesser(insides[k], (nearness[k] - depths[k]) * some_walls.keenness[wall])
+  }
+
+  sure = masks.bitmask_x64(k => leads[k] > 1.0)
+  (sure, masks.bitmask_x64(k => leads[k] >= -1.0) ^ sure)
+}
+
+fn exact_crossings(
+  face: Face,
+  view: View,
+  column: Int,
+  top: Int,
+  depths: Lanes,
+  among: u64,
+) -> u64 {
+  hint.no_inline()
+  keep_lanes(among, k => {
+    (x, y) = (column * tile_size + k % tile_size, top + k / tile_size)
+    face.covers(view, x, y) and face.nearness_at(view, x, y) > F64(depths[k])
+  })
+}

@@ -1,0 +1,119 @@
+// Bounds on the spots that each tile shows.
+//
+// A tile at the rim of an object shows spots at very different depths, with many shadows between
+// them that fall on neither. So each tile is split into a near layer and a far one.
+
+import masks { Lane16 }
+import vectors { Vec3 }
+import ./depth { DepthBand, Run, run_size }
+import ./lanes { Lanes, Row, each_bit, greater, half_tile, lane_number, lesser, row_by, tile_size }
+import ./raster { clearance }
+import ./view { Ball, Rays }
+
+// For each tile of a run, the least and the most nearness at which a layer is tested for shadow.
+pub data Layer { least: Row, most: Row }
+
+pub inline fn Layer.overlaps(self, other: Layer) -> u16 {
+  masks.bitmask_x16(k => greater(@least[k], other.least[k]) <= lesser(@most[k], other.most[k]))
+}
+
+// The tiles of a run whose near layer is of interest, and those whose far layer is.
+pub data Picks { near: u16, far: u16 }
+
+pub inline fn Picks.tiles(self) -> u16 { @near | @far }
+
+// A plain tile has only a near layer, and the background is in neither.
+pub data Layers {
+  near: Layer,
+  far: Layer,
+  near_pixels: [u64; 16],
+  far_pixels: [u64; 16],
+  present: Picks,
+}
+
+pub inline fn Layers.pixels(self, picks: Picks, tile: Lane16) -> u64 {
+  (if lanes.has_bit(picks.near, tile) { @near_pixels[tile] } else { 0 })
+    | (if lanes.has_bit(picks.far, tile) { @far_pixels[tile] } else { 0 })
+}
+
+pub simd fn layers_of(band: DepthBand) -> List<Layers> {
+  var found = List<Layers>()
+  found.reserve_exact(band.runs.size)
+  for n, run in band.runs {
+    near = Layer {
+      least: row_by(k => run.least[k] * F32(clearance)),
+      most: row_by(k => run.most[k] * F32(clearance)),
+    }
+
+    present = Picks { near: ~run.mixed & masks.bitmask_x16(k => run.numbers[k] != 0), far: 0 }
+    found.push(Layers {
+      near,
+      far: near,
+      near_pixels: [u64.max_value(); 16],
+      far_pixels: [0; 16],
+      present,
+    })
+
+    edit made = found[n]
+    each_bit(run.mixed, tile => made.split(tile, band.tiles[run.numbers[tile]].nearness))
+  }
+
+  found
+}
+
+inline fn Layers.split(edit self, tile: Lane16, nearness: Lanes) {
+  most = lanes.most_of(k => nearness[k])
+  least = lanes.least_of(k => if nearness[k] > 0.0 { nearness[k] } else { most })
+  middle = 0.5 * (least + most)
+  @near.most[tile] = most * F32(clearance)
+  @near.least[tile] =
+    lanes.least_of(k => if nearness[k] > middle { nearness[k] } else { most }) * F32(clearance)
+  @far.most[tile] =
+    lanes.most_of(k => if nearness[k] > middle { least } else { nearness[k] }) * F32(clearance)
+  @far.least[tile] = least * F32(clearance)
+
+  near = masks.bitmask_x64(k => nearness[k] > middle)
+  far = masks.bitmask_x64(k => nearness[k] > 0.0) & ~near
+  (@near_pixels[tile], @far_pixels[tile]) = (near, far)
+  @present.near |= u16(near != 0) << tile
+  @present.far |= u16(far != 0) << tile
+}
+
+// A spot that's worked out in F32s can be off by a small part of its distance from the eye. This
+// part is larger, even with the widest lens.
+pub const margin = 1e-3
+
+// Returns the layers that may have a spot inside a ball. `rays` start at the band's first pixel.
+pub inline fn Layers.meeting(self, ball: Ball, rays: Rays, run: Int) -> Picks {
+  first = rays.at(F64(run * run_size * tile_size) + half_tile, half_tile).to_f32()
+  step = (rays.per_x * F64(tile_size)).to_f32()
+  half_diagonal = F32(half_tile * (rays.per_x + rays.per_y).length_squared().sqrt())
+  (center, radius) = (ball.center.to_f32(), F32(ball.radius))
+  closest = row_by(k => {
+    ray = first + step * lane_number[k]
+    ray.dot(center) / ray.length_squared()
+  })
+
+  Picks {
+    near: @present.near & @near.meeting(center, radius, first, step, closest, half_diagonal),
+    far: @present.far & @far.meeting(center, radius, first, step, closest, half_diagonal),
+  }
+}
+
+// A layer's spots are all close to a stretch of the ray through its tile's middle.
+inline fn Layer.meeting(
+  self,
+  center: Vec3<F32>,
+  radius: F32,
+  first: Vec3<F32>,
+  step: Vec3<F32>,
+  closest: Row,
+  half_diagonal: F32,
+) -> u16 {
+  masks.bitmask_x16(k => {
+    (start, end) = (1.0 / @most[k], 1.0 / @least[k])
+    spot = (first + step * lane_number[k]) * lesser(greater(closest[k], start), end)
+    room = radius + end * half_diagonal * 1.01
+    (spot - center).length_squared() <= room * room
+  })
+}

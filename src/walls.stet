@@ -1,0 +1,78 @@
+// Gets the walls of a shadow volume ready to be counted, 16 at a time.
+
+import masks
+import vectors { Vec3, vec3 }
+import ./edges { Edges, Ramps, Window }
+import ./exact { Vector }
+import ./lanes { Row, each_bit, first_bits, half_tile, row_by }
+
+// Up to 16 silhouette edges. For those in `positive`, the shadow is on the positive side of the
+// plane through the light, `low` and `high`.
+pub data Rims {
+  low: [u32; 16] = [0; 16],
+  high: [u32; 16] = [0; 16],
+  positive: u16 = 0,
+  count: Int where 0 <= it <= 16 = 0,
+}
+
+// What some edges sweep out as they're stretched away from a light forever.
+pub data Walls {
+  edges: Edges,  // The first of the three is the mesh's own.
+  nearness: Ramps,
+  keenness: Row,  // This is 1 over the most that a nearness is out by.
+  slack: Row,     // The most that a pixel's true nearness is from the value at its tile's middle.
+  showing: u16,   // The walls that aren't edge-on.
+  fronts: u16,    // The walls that a ray enters the shadow by.
+  rims: Rims,
+}
+
+pub inline fn Walls.new(
+  rims: Rims,
+  points: [Vec3<F64>],
+  light: Vec3<F64>,
+  window: Window,
+) -> Walls {
+  var a = [vec3(0.0, 0.0, 0.0); 16], b = copy a, heights = [0.0; 16], errors = [0.0; 16]
+  for k in 0..16 { (a[k], b[k]) = (points[rims.low[k]], points[rims.high[k]]) }
+  for k in 0..16 {
+    (heights[k], errors[k]) = exact.estimate_volume(a[k] - light, b[k] - a[k], light)
+  }
+
+  used = first_bits(rims.count)
+  each_bit(used & ~masks.bitmask_x16(k => exact.is_close(heights[k], errors[k])), k => {
+    heights[k] = exact.volume(Vector.of(a[k] - light), Vector.of(b[k] - a[k]), Vector.of(light))
+  })
+
+  signs = row_by(k => if heights[k] > 0.0 { -1.0 } else { 1.0 })
+  sides = Edges.new(window, signs, (edge, k) => {
+    if edge == 0 { (a[k], b[k] - a[k]) } else if edge == 1 { (b[k], -light) } else { (a[k], light) }
+  })
+
+  // If only the nudge keeps the eye off a wall's plane, floats can say nothing of its nearness.
+  is_at_eye = masks.bitmask_x16(k => heights[k].abs() < 0.5)
+  (volumes, rounding) = window.volumes(k => (a[k] - light, b[k] - a[k]))
+  scale = row_by(k => if lanes.has_bit(is_at_eye, k) { 0.0 } else { 1.0 / F32(heights[k]) })
+  error = row_by(k => if lanes.has_bit(is_at_eye, k) {
+    F32.infinity()
+  } else {
+    rounding[k] * scale[k].abs()
+  })
+
+  nearness = Ramps {
+    at_origin: row_by(k => volumes.at_origin[k] * scale[k]),
+    per_x: row_by(k => volumes.per_x[k] * scale[k]),
+    per_y: row_by(k => volumes.per_y[k] * scale[k]),
+  }
+
+  Walls {
+    edges: sides,
+    nearness,
+    keenness: row_by(k => 1.0 / error[k]),
+    slack: row_by(
+      k => (nearness.per_x[k].abs() + nearness.per_y[k].abs()).mul_add(half_tile, error[k])
+    ),
+    showing: used & masks.bitmask_x16(k => heights[k] != 0.0),
+    fronts: ~(rims.positive ^ masks.bitmask_x16(k => heights[k] > 0.0)),
+    rims,
+  }
+}
