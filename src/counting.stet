@@ -259,8 +259,8 @@ inline fn crossings(
     leads[k] = lesser(insides[k], (nearness[k] - depths[k]) * some_walls.keenness[wall])
   }
 
-  sure = masks.bitmask_x64(k => leads[k] > 1.0)
-  (sure, masks.bitmask_x64(k => leads[k] >= -1.0) ^ sure)
+  sure = lanes.mask_of(k => leads[k] > 1.0)
+  (sure, lanes.mask_of(k => leads[k] >= -1.0) ^ sure)
 }
 
 fn exact_crossings(

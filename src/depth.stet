@@ -14,10 +14,11 @@ import ./lanes {
 }
 import ./plane { Plane }
 import ./raster { Face, clearance }
+import ./scene { Paint }
 import ./view { View }
 
 // A skin, and the lines of pixels from `top` up to `bottom` that it may show in.
-pub data Entry { top: Int, bottom: Int, body: Int, skin: read Skin }
+pub data Entry { top: Int, bottom: Int, body: Int, paint: Paint, skin: read Skin }
 
 // Returns the skins in the order to draw them. What looks largest comes first, and the backs come
 // last, so that most hidden triangles are passed over.
@@ -35,7 +36,13 @@ pub fn entries_of(bodies: [Body]) -> List<Entry> {
     for (_, n) in order {
       skin = if is_front { bodies[n].fronts } else { bodies[n].backs }
       if skin.whole.is_empty() { continue }
-      entries.push(Entry { top: skin.whole.top, bottom: skin.whole.bottom, body: n, skin })
+      entries.push(Entry {
+        top: skin.whole.top,
+        bottom: skin.whole.bottom,
+        body: n,
+        paint: bodies[n].object.paint(),
+        skin,
+      })
     }
   }
 
@@ -90,7 +97,7 @@ pub inline fn Run.slope(self, k: Lane16) -> Slope {
   Slope { start: @start[k], per_x: @per_x[k], per_y: @per_y[k] }
 }
 
-pub data Drawn { body: Int, batch: read Batch }
+pub data Drawn { body: Int, paint: Paint, batch: read Batch }
 
 pub type DepthBand {
   pub readonly y: u16,
@@ -102,7 +109,9 @@ pub type DepthBand {
 }
 
 // Returns the batch of a surface that isn't the background.
-pub inline fn DepthBand.source_of(self, surface: u32) -> Drawn { @drawn[Int(surface / 16) - 1] }
+pub inline fn DepthBand.source_of(self, surface: u32) -> read Drawn {
+  @drawn[Int(surface / 16) - 1]
+}
 
 pub inline fn DepthBand.nearness(self, run: Run, k: Lane16) -> Lanes {
   if has_bit(run.mixed, k) { @tiles[run.numbers[k]].nearness } else { run.slope(k).lanes() }
@@ -119,7 +128,7 @@ pub simd fn draw_band(view: View, y: u16, entries: [Entry], bodies: [Body]) -> D
     for n, bounds in entry.skin.bounds {
       if not bounds.meets_rows(top, bottom) { continue }
       batch = entry.skin.batches[n]
-      band.drawn.push(Drawn { body: entry.body, batch })
+      band.drawn.push(Drawn { body: entry.body, paint: entry.paint, batch })
       band.draw(batch, u32(16 * band.drawn.size), view, bodies)
     }
   }
@@ -284,17 +293,17 @@ inline fn least_by_lane(values: Lanes) -> Row {
 // Draws a face in a mixed tile, with exact geometry wherever F32s can't decide.
 simd fn DepthBand.draw_with_care(edit self, column: Int, surface: u32, view: View, bodies: [Body]) {
   hint.no_inline()
-  Drawn { body, batch } = @source_of(surface)
+  Drawn { body, batch, .. } = @source_of(surface)
   (lane, origin, x, y) = (Int(surface % 16), batch.edges.origin, column * tile_size, Int(@y))
   slot = @runs[column / run_size].numbers[column % run_size]
   var tile = @tiles[slot]
   insides = batch.edges.insides(lane, origin.x_of(column), origin.y_of(y))
-  maybe = masks.bitmask_x64(k => (insides[k] >= -1.0) & (tile.surfaces[k] != surface))
+  maybe = lanes.mask_of(k => (insides[k] >= -1.0) & (tile.surfaces[k] != surface))
   if maybe == 0 { return }
 
   (a, b, c) = bodies[body].exact_corners(view, batch.seen.triangles[lane])
   face = Face.triangle(view, a, b, c) else panic("a triangle with no area isn't drawn")
-  inside = maybe & masks.bitmask_x64(k => insides[k] > 1.0)
+  inside = maybe & lanes.mask_of(k => insides[k] > 1.0)
   covered = inside | keep_lanes(maybe & ~inside, k => face.covers(view, x + k % 8, y + k / 8))
 
   // If the face is nearly edge-on, its smaller values have lost too many bits.
@@ -313,8 +322,8 @@ simd fn DepthBand.draw_with_care(edit self, column: Int, surface: u32, view: Vie
     })
   }
 
-  close = covered & masks.bitmask_x64(k => nearness[k] * F32(clearance) > tile.nearness[k])
-  clear = close & masks.bitmask_x64(k => nearness[k] > tile.nearness[k] * F32(clearance))
+  close = covered & lanes.mask_of(k => nearness[k] * F32(clearance) > tile.nearness[k])
+  clear = close & lanes.mask_of(k => nearness[k] > tile.nearness[k] * F32(clearance))
   won = clear | keep_lanes(close & ~clear, k => {
     @wins_tie(surface, tile.surfaces[k], x + k % 8, y + k / 8, view, bodies)
   })

@@ -5,7 +5,7 @@ import ./body { Body }
 import ./counting
 import ./depth
 import ./lanes { tile_size }
-import ./scene { Light, Scene, SceneProblem }
+import ./scene { Light, Paint, Scene, SceneProblem }
 import ./shading
 import ./source { Coverage, Source }
 import ./view { Camera, Rectangle, View }
@@ -44,14 +44,15 @@ pub fn render(scene: Scene, camera: Camera, coverage: Coverage) -> Frame fails S
   if placed.find_where(source => source is none) is some(n) { fail :light_off_the_grid(n) }
   shadows = body.shadows_of(bodies, sources.size)
   entries = depth.entries_of(bodies)
-  (ambient, background) = (scene.ambient.parts(), scene.background.parts())
+  (ambient, background) =
+    (scene.ambient.parts(), Paint { color: [0.0; 3], glow: scene.background.parts() })
   width = Int(view.width)
   var pixels = List.filled(width * view.height, u32(0))
   pixels.parallel_chunks(width * tile_size, (start, edit rows) => {
     y = start / width
     band = depth.draw_band(view, u16(y), entries, bodies)
     exposures = counting.expose(view, band, sources, shadows)
-    shading.shade_band(view, band, bodies, exposures, ambient, background, edit rows)
+    shading.shade_band(view, band, exposures, ambient, background, edit rows)
   })
 
   open_objects =

@@ -59,6 +59,13 @@ inline fn fold(row: Row, join: fn(F32, F32) -> F32) -> F32 {
   join(eighths[0], eighths[1])
 }
 
+// Returns a mask of a tile's pixels. Four small masks compile to far less than one large one.
+pub inline fn mask_of(is_set: fn(Lane64) -> Bool) -> u64 {
+  (a, b) = (masks.bitmask_x16(k => is_set(k)), masks.bitmask_x16(k => is_set(16 + k)))
+  (c, d) = (masks.bitmask_x16(k => is_set(32 + k)), masks.bitmask_x16(k => is_set(48 + k)))
+  (u64(a) | (u64(b) << 16)) | ((u64(c) << 32) | (u64(d) << 48))
+}
+
 pub inline fn has_lane(mask: u64, k: Lane64) -> Bool { ((mask >> k) & 1) != 0 }
 
 pub inline fn has_bit(mask: u16, k: Lane16) -> Bool { ((mask >> k) & 1) != 0 }

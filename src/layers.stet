@@ -72,8 +72,8 @@ inline fn Layers.split(edit self, tile: Lane16, nearness: Lanes) {
     lanes.most_of(k => if nearness[k] > middle { least } else { nearness[k] }) * F32(clearance)
   @far.least[tile] = least * F32(clearance)
 
-  near = masks.bitmask_x64(k => nearness[k] > middle)
-  far = masks.bitmask_x64(k => nearness[k] > 0.0) & ~near
+  near = lanes.mask_of(k => nearness[k] > middle)
+  far = lanes.mask_of(k => nearness[k] > 0.0) & ~near
   (@near_pixels[tile], @far_pixels[tile]) = (near, far)
   @present.near |= u16(near != 0) << tile
   @present.far |= u16(far != 0) << tile

@@ -14,6 +14,7 @@ pub const white = 65_536.0
 const most = 1 << 30
 
 type Amount = u32 where it <= most
+pub type Totals = [[[Amount; 16]; 4]; 3]
 type Part = Int where 0 <= it < 3
 
 // A light's position from the eye and its falloff, in steps of the grid, and its color in amounts.
@@ -36,57 +37,76 @@ pub data Patch { spots: [Lanes; 3], normals: [Lanes; 3] }
 // A light, and the pixels of a tile that it isn't hidden from.
 pub data Beam { lamp: Lamp, lit: u64 }
 
-// Returns the part of a lamp's color that falls on pixel k. It fades smoothly to 0 at its reach.
-inline fn Lamp.strength(self, patch: Patch, k: Lane64) -> F32 {
+// Returns a lamp's height over the surface at pixel k, its distance, and how much of it has yet to
+// fade there.
+inline fn Lamp.bearing(self, patch: Patch, k: Lane64) -> (F32, F32, F32) {
   (x, y, z) = (@x - patch.spots[0][k], @y - patch.spots[1][k], @z - patch.spots[2][k])
   distance_squared = x * x + y * y + z * z + 1.0
+  distance = distance_squared.sqrt()
   height = x * patch.normals[0][k] + y * patch.normals[1][k] + z * patch.normals[2][k]
-  fade = 1.0 - distance_squared * @per_reach_squared
-  strength = height / distance_squared.sqrt() * fade * fade
-  if (height > 0.0) & (fade > 0.0) { strength } else { 0.0 }
+  (height, distance, 1.0 - distance_squared * @per_reach_squared)
+}
+
+// Returns the part of a lamp's color that falls on a spot. It fades smoothly to 0 at its reach.
+inline fn strength(height: F32, distance: F32, fade: F32, is_lit: Bool) -> F32 {
+  unhidden = height / distance * fade * fade
+  if is_lit & (height > 0.0) & (fade > 0.0) { unhidden } else { 0.0 }
+}
+
+inline fn amount_of(strength: F32, color: F32) -> Amount {
+  u32((strength * color).to_int_clamped(0, most))
 }
 
 inline fn Beam.amount(self, patch: Patch, part: Part, k: Lane64) -> Amount {
-  claim if not has_lane(@lit, k) { result == 0 }
+  tested claim if not has_lane(@lit, k) { result == 0 }
 
-  amount = u32((@lamp.strength(patch, k) * @lamp.color[part]).to_int_clamped(0, most))
-  if has_lane(@lit, k) { amount } else { 0 }
+  (height, distance, fade) = @lamp.bearing(patch, k)
+  amount_of(strength(height, distance, fade, has_lane(@lit, k)), @lamp.color[part])
 }
 
-inline fn Beam.add_to(self, edit totals: [[Amount; 64]; 3], patch: Patch) {
-  claim every part in 0..3 {
+inline fn Beam.add_to(self, edit totals: Totals, patch: Patch) {
+  tested claim every part in 0..3 {
     every k in 0..64 {
-      totals[part][k] == min((old totals)[part][k] + @amount(patch, part, k), most)
+      totals[part][k / 16][k % 16]
+        == min((old totals)[part][k / 16][k % 16] + @amount(patch, part, k), most)
     }
   }
 
-  for k in 0..64 {
-    invariant every part in 0..3 {
-      every lane in 0..64 {
-        totals[part][lane]
-          == if lane < k {
-            min((old totals)[part][lane] + @amount(patch, part, lane), most)
-          } else {
-            (old totals)[part][lane]
-          }
+  // Each step is taken for all four rows before the next, so that none waits for a slow root.
+  var heights = [[F32(0); 16]; 4], distances = [[F32(0); 16]; 4], fades = [[F32(0); 16]; 4]
+  for row in 0..4 {
+    for k in 0..16 {
+      (heights[row][k], distances[row][k], fades[row][k]) = @lamp.bearing(patch, 16 * row + k)
+    }
+  }
+
+  var strengths = [[F32(0); 16]; 4]
+  for row in 0..4 {
+    for k in 0..16 {
+      strengths[row][k] =
+        strength(heights[row][k], distances[row][k], fades[row][k], has_lane(@lit, 16 * row + k))
+    }
+  }
+
+  for row in 0..4 {
+    for part in 0..3 {
+      color = @lamp.color[part]
+      for k in 0..16 {
+        totals[part][row][k] = min(totals[part][row][k] + amount_of(strengths[row][k], color), most)
       }
     }
-
-    totals[0][k] = min(totals[0][k] + @amount(patch, 0, k), most)
-    totals[1][k] = min(totals[1][k] + @amount(patch, 1, k), most)
-    totals[2][k] = min(totals[2][k] + @amount(patch, 2, k), most)
   }
 }
 
 // Returns the red, green and blue light on each pixel.
-pub inline fn total_light(patch: Patch, beams: [Beam]) -> [[Amount; 64]; 3] {
-  claim every part in 0..3 {
+pub inline fn total_light(patch: Patch, beams: [Beam]) -> Totals {
+  tested claim every part in 0..3 {
     every k in 0..64 {
-      result[part][k] == min(beams.sum(beam => beam.amount(patch, part, k)), most)
+      result[part][k / 16][k % 16] == min(beams.sum(beam => beam.amount(patch, part, k)), most)
     }
   }
 
-  var totals: [[Amount; 64]; 3] = [[0; 64]; 3]
+  var totals: Totals = [[[0; 16]; 4]; 3]
   for beam in beams { beam.add_to(edit totals, patch) }
 
   totals
@@ -95,7 +115,7 @@ pub inline fn total_light(patch: Patch, beams: [Beam]) -> [[Amount; 64]; 3] {
 pub proof fn order_makes_no_difference(patch: Patch, a: [Beam], b: [Beam], part: Part, k: Lane64) {
   require is_permutation(a, b)
 
-  claim total_light(patch, a)[part][k] == total_light(patch, b)[part][k]
+  claim total_light(patch, a)[part][k / 16][k % 16] == total_light(patch, b)[part][k / 16][k % 16]
 
   // Each total is a capped sum, and a sum is the same in any order.
   permutation_sum(a, b, beam => beam.amount(patch, part, k))

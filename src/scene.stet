@@ -79,3 +79,8 @@ internal fn Scene.check(self) fails SceneProblem {
 }
 
 internal fn Color.parts(self) -> [F32; 3] { [F32(@red), F32(@green), F32(@blue)] }
+
+// A surface's colors, as shading uses them.
+pub data Paint { color: [F32; 3], glow: [F32; 3] }
+
+internal fn Object.paint(self) -> Paint { Paint { color: @color.parts(), glow: @glow.parts() } }

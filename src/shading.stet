@@ -1,134 +1,189 @@
 // The last pass, which turns surfaces and the light on them into pixels.
 
-import masks
-import ./body { Body }
-import ./depth { DepthBand, MixedTile }
-import ./lighting { Beam, Lamp, Patch }
+import masks { Lane64 }
 import ./counting { Exposure }
-import ./lanes { Lanes, has_bit, lane_x, lane_y, lesser, tile_size }
+import ./depth { DepthBand, MixedTile, run_size }
+import ./lanes { Lanes, has_bit, lane_x, lane_y, lesser, row_by, tile_size }
+import ./lighting { Beam, Patch, Totals }
+import ./scene { Paint }
 import ./view { Rays, View }
 
 // Shades a band into `pixels`, which holds its rows of the frame.
 pub simd fn shade_band(
   view: View,
   band: DepthBand,
-  bodies: [Body],
   exposures: [Exposure],
   ambient: [F32; 3],
-  background: [F32; 3],
+  background: read Paint,
   edit pixels: [u32],
 ) {
-  width = Int(view.width)
-  var beams = List<Beam>()
+  (width, rays) = (Int(view.width), view.rays())
+  var beams = List<Beam>(), easel = Box.of(Easel {})
   for column in 0..width.ceil_div(tile_size) {
-    (run, place) = (band.runs[column / 16], column % 16)
-    tile = if has_bit(run.mixed, place) {
-      band.tiles[run.numbers[place]]
-    } else {
-      MixedTile { nearness: run.slope(place).lanes(), surfaces: [run.numbers[place]; 64] }
-    }
-
+    (run, place, x) = (band.runs[column / run_size], column % run_size, column * tile_size)
     beams.clear()
     for exposure in exposures {
-      if exposure.runs[column / 16].pixels[place] != 0 {
-        beams.push(Beam { lamp: exposure.lamp, lit: exposure.runs[column / 16].pixels[place] })
-      }
+      lit = exposure.runs[column / run_size].pixels[place]
+      if lit != 0 { beams.push(Beam { lamp: exposure.lamp, lit }) }
     }
 
-    x = column * tile_size
-    surfaces = spread_surfaces(tile, number => {
-      if number == 0 {
-        return Surface { normal: [0.0; 3], color: [0.0; 3], glow: background }
-      }
+    if has_bit(run.mixed, place) {
+      tile = band.tiles[run.numbers[place]]
+      if not beams.is_empty() { easel.place_spots(rays, x, band.y, tile.nearness) }
+      easel.spread_surfaces(band, tile, background)
+    } else {
+      if not beams.is_empty() { easel.place_spots(rays, x, band.y, run.slope(place).lanes()) }
+      easel.cover_with(band, run.numbers[place], background)
+    }
 
-      (source, k) = (band.source_of(number), number % 16)
-      (normals, object) = (source.batch.normals, bodies[source.body].object)
-      Surface {
-        normal: [normals[0][k], normals[1][k], normals[2][k]],
-        color: object.color.parts(),
-        glow: object.glow.parts(),
-      }
-    })
+    store(easel.encode(lighting.total_light(easel.patch, beams), ambient), x, width, edit pixels)
+  }
+}
 
-    spots = spots_of(view.rays(), x, band.y, tile.nearness)
-    totals = lighting.total_light(Patch { spots, normals: surfaces.normal }, beams)
-    var colors = [u32(0); 64]
-    for part in 0..3 {
-      for k in 0..64 {
-        light = F32(i32(totals[part][k])) * F32(1.0 / lighting.white) + ambient[part]
-        colors[k] =
-          (colors[k] << 8) | level(surfaces.color[part][k] * light + surfaces.glow[part][k])
+inline fn store(colors: [[u32; 16]; 4], x: Int, width: Int, edit pixels: [u32]) {
+  if x + tile_size <= width and pixels.size == tile_size * width {
+    // With a known size, each line is one store and not a call.
+    for line in 0..tile_size {
+      for k in 0..tile_size {
+        pixels[line * width + x + k] = colors[line / 2][line % 2 * tile_size + k]
       }
+    }
+  } else {
+    var all = [u32(0); 64]
+    for row in 0..4 {
+      for k in 0..16 { all[16 * row + k] = colors[row][k] }
     }
 
     count = min(tile_size, width - x)
-    for row in 0..pixels.size / width {
-      (to, from) = (row * width + x, row * tile_size)
-      if count == tile_size {
-        // With a known size, this is one store and not a call.
-        pixels[to..][..tile_size].copy_from(colors[from..][..tile_size])
-      } else {
-        pixels[to..][..count].copy_from(colors[from..][..count])
-      }
+    for line in 0..pixels.size / width {
+      pixels[line * width + x..][..count].copy_from(all[line * tile_size..][..count])
     }
   }
 }
 
-// What shading needs to know of a triangle.
-data Surface { normal: [F32; 3], color: [F32; 3], glow: [F32; 3] }
+// What shading needs to know of a triangle. The background's body is -1.
+data Surface { normal: [F32; 3], body: Int, paint: read Paint }
 
-// Each pixel's Surface, laid out for vector code.
-data SurfaceLanes { normal: [Lanes; 3], color: [Lanes; 3], glow: [Lanes; 3] }
-
-inline fn spread_surfaces(tile: MixedTile, surface_of: fn(u32) -> Surface) -> SurfaceLanes {
-  // A tile seldom shows more than a few surfaces, so each is spread over all of its pixels at once.
-  first = surface_of(tile.surfaces[0])
-  var spread = SurfaceLanes {
-    normal: everywhere(first.normal),
-    color: everywhere(first.color),
-    glow: everywhere(first.glow),
+inline fn surface_of(band: DepthBand, number: u32, background: read Paint) -> Surface {
+  if number == 0 {
+    return Surface { normal: [0.0; 3], body: -1, paint: background }
   }
 
-  var left = masks.bitmask_x64(k => tile.surfaces[k] != tile.surfaces[0])
+  (source, k) = (band.source_of(number), number % 16)
+  normals = source.batch.normals
+  Surface {
+    normal: [normals[0][k], normals[1][k], normals[2][k]],
+    body: source.body,
+    paint: source.paint,
+  }
+}
+
+// What each pixel of the tile that's being shaded shows. Neighboring tiles mostly show the same, so
+// it notes when all of its pixels have one surface, or one paint.
+data Easel {
+  patch: Patch = Patch { spots: [[0.0; 64]; 3], normals: [[0.0; 64]; 3] },
+  color: [Lanes; 3] = [[0.0; 64]; 3],
+  glow: [Lanes; 3] = [[0.0; 64]; 3],
+  only_surface: u32? = none,
+  only_body: Int? = none,
+}
+
+inline fn Easel.cover_with(edit self, band: DepthBand, number: u32, background: read Paint) {
+  if @only_surface == number { return }
+  surface = surface_of(band, number, background)
+  fill(edit @patch.normals, surface.normal)
+  @only_surface = number
+  if @only_body == surface.body { return }
+  fill(edit @color, surface.paint.color)
+  fill(edit @glow, surface.paint.glow)
+  @only_body = surface.body
+}
+
+inline fn fill(edit values: [Lanes; 3], parts: [F32; 3]) {
+  for part in 0..3 {
+    for k in 0..64 { values[part][k] = parts[part] }
+  }
+}
+
+// A tile seldom shows more than a few surfaces, so each is spread over all of its pixels at once.
+inline fn Easel.spread_surfaces(
+  edit self,
+  band: DepthBand,
+  tile: MixedTile,
+  background: read Paint,
+) {
+  @cover_with(band, tile.surfaces[0], background)
+  @only_surface = none
+  first_body = @only_body
+  var left = lanes.mask_of(k => tile.surfaces[k] != tile.surfaces[0])
+  var x = @patch.normals[0], y = @patch.normals[1], z = @patch.normals[2]
   while left != 0 {
     number = tile.surfaces[masks.first_set_bit(left)]
-    surface = surface_of(number)
+    surface = surface_of(band, number, background)
+    left &= lanes.mask_of(k => tile.surfaces[k] != number)
+    spread(edit x, surface.normal[0], tile, number)
+    spread(edit y, surface.normal[1], tile, number)
+    spread(edit z, surface.normal[2], tile, number)
+    if first_body == surface.body { continue }
+    @only_body = none
     for part in 0..3 {
-      (normal, color, glow) = (surface.normal[part], surface.color[part], surface.glow[part])
-      for k in 0..64 {
-        is_here = tile.surfaces[k] == number
-        spread.normal[part][k] = if is_here { normal } else { spread.normal[part][k] }
-        spread.color[part][k] = if is_here { color } else { spread.color[part][k] }
-        spread.glow[part][k] = if is_here { glow } else { spread.glow[part][k] }
-      }
+      spread(edit @color[part], surface.paint.color[part], tile, number)
+      spread(edit @glow[part], surface.paint.glow[part], tile, number)
     }
-
-    left &= masks.bitmask_x64(k => tile.surfaces[k] != number)
   }
 
-  spread
+  (@patch.normals[0], @patch.normals[1], @patch.normals[2]) = (x, y, z)
 }
 
-inline fn everywhere(parts: [F32; 3]) -> [Lanes; 3] {
-  [[parts[0]; 64], [parts[1]; 64], [parts[2]; 64]]
+inline fn spread(edit values: Lanes, value: F32, tile: MixedTile, number: u32) {
+  for k in 0..64 {
+    values[k] = if tile.surfaces[k] == number { value } else { values[k] }
+  }
 }
 
-// Returns the x, y and z of the spot that each pixel shows, from the eye. The background's are 0.
-inline fn spots_of(rays: Rays, x: Int, y: Int, nearness: Lanes) -> [Lanes; 3] {
+// Works out the spot that each pixel shows, from the eye. No light falls on the background's.
+inline fn Easel.place_spots(edit self, rays: Rays, x: Int, y: Int, nearness: Lanes) {
   first = rays.at(F64(x), F64(y)).to_f32()
   (per_x, per_y) = (rays.per_x.to_f32(), rays.per_y.to_f32())
-  var spots = [[F32(0); 64]; 3]
-  for k in 0..64 {
-    distance = if nearness[k] > 0.0 { 1.0 / nearness[k] } else { 0.0 }
-    spots[0][k] = (first.x + per_x.x * lane_x[k] + per_y.x * lane_y[k]) * distance
-    spots[1][k] = (first.y + per_x.y * lane_x[k] + per_y.y * lane_y[k]) * distance
-    spots[2][k] = (first.z + per_x.z * lane_x[k] + per_y.z * lane_y[k]) * distance
+  var distances = [F32(0); 64]
+  for k in 0..64 { distances[k] = 1.0 / nearness[k] }
+  along_rays(edit @patch.spots[0], first.x, per_x.x, per_y.x, distances)
+  along_rays(edit @patch.spots[1], first.y, per_x.y, per_y.y, distances)
+  along_rays(edit @patch.spots[2], first.z, per_x.z, per_y.z, distances)
+}
+
+inline fn along_rays(edit places: Lanes, first: F32, per_x: F32, per_y: F32, distances: Lanes) {
+  across = row_by(k => first + per_x * lane_x[k])
+  for row in 0..4 {
+    for k in 0..16 {
+      places[16 * row + k] = (across[k] + per_y * lane_y[16 * row + k]) * distances[16 * row + k]
+    }
+  }
+}
+
+// Returns the tile's pixels.
+inline fn Easel.encode(self, totals: Totals, ambient: [F32; 3]) -> [[u32; 16]; 4] {
+  // With a gamma of 2, a level is a root. They're all started before any is used, since they're
+  // slow.
+  var roots = [[[F32(0); 16]; 3]; 4], colors = [[u32(0); 16]; 4]
+  for row in 0..4 {
+    for part in 0..3 {
+      for k in 0..16 {
+        light = F32(i32(totals[part][row][k])).mul_add(F32(1.0 / lighting.white), ambient[part])
+        roots[row][part][k] =
+          (@color[part][16 * row + k] * light + @glow[part][16 * row + k]).sqrt()
+      }
+    }
   }
 
-  spots
+  for row in 0..4 {
+    [red, green, blue] = roots[row]
+    for k in 0..16 {
+      colors[row][k] = (level(red[k]) << 16) | (level(green[k]) << 8) | level(blue[k])
+    }
+  }
+
+  colors
 }
 
-// Encodes an amount of light for a screen, with a gamma of 2.
-inline fn level(light: F32) -> u32 {
-  u32((lesser(light, 1.0).sqrt() * 255.0 + 0.5).to_int_clamped(0, 255))
-}
+inline fn level(root: F32) -> u32 { u32((root * 255.0 + 0.5).to_int_clamped(0, 255)) }
