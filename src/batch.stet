@@ -1,5 +1,6 @@
 // Gets triangles ready to be drawn, 16 at a time.
 
+import hint
 import masks { Lane16 }
 import vectors { Vec3, vec3 }
 import ./edges { Edges, Window, ray_error }
@@ -15,10 +16,21 @@ pub inline fn Corners.new() -> Corners {
   Corners { a: nowhere, b: nowhere, c: nowhere }
 }
 
-pub inline fn Corners.put(edit self, k: Lane16, points: [Vec3<F64>], triangle: [Int; 3]) {
-  @a[k] = points[triangle[0]]
-  @b[k] = points[triangle[1]]
-  @c[k] = points[triangle[2]]
+// Fetches the corners of the first `count` triangles. It's kept out of line, since scalar code
+// would cost its callers their AVX-512 versions.
+pub simd fn Corners.fetch(
+  edit self,
+  points: [Vec3<F64>],
+  count: Int,
+  triangle: fn(Lane16) -> [Int; 3],
+) {
+  hint.no_inline()
+  for k in 0..count {
+    [a, b, c] = triangle(k)
+    @a[k] = points[a]
+    @b[k] = points[b]
+    @c[k] = points[c]
+  }
 }
 
 // Up to 16 of a mesh's triangles, and the pixels that each may cover. A spare lane covers none.
@@ -50,7 +62,7 @@ pub simd fn sight(
   var found = List<Sightings>(), count = 0, corners = Corners.new(), seen = Sightings {}
   found.reserve_exact(chosen.size.ceil_div(16))
   for numbers in chosen.chunks(16) {
-    for k, number in numbers { corners.put(k, points, triangles[number]) }
+    corners.fetch(points, numbers.size, k => triangles[numbers[k]])
     var is_ahead = [u16(0); 16]
     for k in 0..16 {
       (footprint, is_sure) = view.footprint_ahead(corners.a[k], corners.b[k], corners.c[k])
@@ -109,7 +121,7 @@ pub simd fn batches_of(
   var batches = List<Batch>(), corners = Corners.new()
   batches.reserve_exact(sightings.size)
   for seen in sightings {
-    for k in 0..16 { corners.put(k, points, triangles[seen.triangles[k]]) }
+    corners.fetch(points, 16, k => triangles[seen.triangles[k]])
     batches.push(Batch.new(view, corners, seen))
   }
 

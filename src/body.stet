@@ -64,7 +64,10 @@ pub fn Body.place(object: Object, view: View, sources: [Source]) -> Body? {
     var viewpoints: List<Vec3<F64>> = [vec3(0.0, 0.0, 0.0), crate.center().map(n => n.floor())]
     for cast in some_casts { viewpoints.push(cast.light) }
     (sides, size) = sides_of(body.points, object.mesh.triangles(), viewpoints)
-    if first == 0 and is_in_view { body.add_skins(view, sides, size < 0.0, crate) }
+    if first == 0 and is_in_view {
+      body.add_skins(view, sides[..object.mesh.triangles().size], size < 0.0, crate)
+    }
+
     body.add_volumes(view, sides, some_casts, crate)
   }
 
@@ -98,7 +101,7 @@ simd fn Body.add_skins(edit self, view: View, sides: [u8], is_inside_out: Bool, 
   if strays == 0
       and is_outside
       and mesh.is_closed()
-      and not mesh.shape.hinges.any(hinge => hinge.is_twisted) {
+      and not mesh.shape.hinges.any(group => group.twisted != [0; 3]) {
     return
   }
 

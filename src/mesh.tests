@@ -52,7 +52,7 @@ test "an edge is open just when an odd number of triangles have it" (picks: List
     }
   }
 
-  expect 2 * mesh.shape.hinges.size + mesh.open_edges().size == 3 * whole.size
+  expect 2 * join(borders_of(mesh.triangles())).0.size + mesh.open_edges().size == 3 * whole.size
 }
 
 // Either of a hinge's triangles may be its first.
@@ -66,6 +66,31 @@ fn described(hinges: [Hinge], triangles: [[Int; 3]]) -> List<(Int, Int, u32, u32
     .sorted()
 }
 
+fn quick_hinges(triangles: [[Int; 3]], points: Size) -> List<Hinge>? {
+  groups = try (try Pairing.start(triangles, points)).complete(triangles)
+  borders_of(triangles).filter_map(border => {
+    (group, k, corner) = (groups[border.triangle / 16], border.triangle % 16, border.corner)
+    (first, is_twisted) = (group.partners[corner][k], lanes.has_bit(group.twisted[corner], k))
+    if first == border.triangle {
+      none
+    } else {
+      Hinge { first, second: border.triangle, corner, is_twisted }
+    }
+  })
+}
+
+test "a large mesh is checked and welded as a small one is" {
+  ball = solids.lathe([vec2(0.0, 0.0), vec2(1.0, 0.0), vec2(1.0, 1.0), vec2(0.0, 1.0)], 300)
+  (points, triangles) = (ball.points(), ball.triangles())
+  expect triangles.size > least_shared and Mesh.new(points, triangles).is_closed()
+  expect Mesh.new(points, triangles[1..]).open_edges().size == 3
+  expect Mesh.new(points, triangles + [[0, 1, each(-1, 1 << 32)]]) fails :no_such_point(1200)
+
+  split = triangles.flat_map(triangle => triangle.map(n => points[n]))
+  expect Mesh.new(split, List.filled_by(triangles.size, n => [3 * n, 3 * n + 1, 3 * n + 2]))
+    .is_closed()
+}
+
 test "the quick pairing finds the same hinges as `join`, in any order of the triangles" (
   seed: Int,
 ) {
@@ -75,13 +100,15 @@ test "the quick pairing finds the same hinges as `join`, in any order of the tri
   var triangles = copy urn.triangles()
   rng.shuffle(edit triangles)
   triangles[0].swap(0, 1)
-  hinges = pair_up(triangles, urn.points().size) else panic("an urn is closed")
+  hinges = quick_hinges(triangles, urn.points().size) else panic("an urn is closed")
   expect described(hinges, triangles) == described(join(borders_of(triangles)).0, triangles)
-  expect pair_up(triangles[rng.between(1, 2)..], urn.points().size) is none
+  expect quick_hinges(triangles[rng.between(1, 2)..], urn.points().size) is none
 }
 
 test "each point is given the first number at its position" (picks: List<[Corner; 3]>) {
   places = [0.0, -0.0, 1.0, -1e300]
   points = picks.map(pick => vec3(places[pick[0]], places[pick[1]], places[pick[2]]))
-  for n, first in first_at_each_position(points) { expect points.find(points[n]) == Int(first) }
+  for n, first in first_at_each_position(points).numbers {
+    expect points.find(points[n]) == Int(first)
+  }
 }

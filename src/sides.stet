@@ -1,5 +1,6 @@
 // Finds which side of each of a mesh's triangles the eye and the lights are on.
 
+import hint
 import masks
 import vectors { Vec3 }
 import ./batch { Corners }
@@ -10,19 +11,19 @@ import ./lanes { each_bit, first_bits }
 pub const most_viewpoints = 8
 
 // Returns a byte for each triangle, with bit n set if `exact.orientation` is positive from
-// viewpoint n. It also returns the mesh's volume, roughly, which is negative if it's wound inside
-// out.
+// viewpoint n. There are spare bytes up to a multiple of 16. It also returns the mesh's volume,
+// roughly, which is negative if it's wound inside out.
 pub simd fn sides_of(
   points: [Vec3<F64>],
   triangles: [[Int; 3]],
   viewpoints: [Vec3<F64>],
-) -> (List<u8>, F64) {
+) -> (List<u8>, F32) {
   require viewpoints.size <= most_viewpoints
 
-  var sides = List<u8>(), corners = Corners.new(), volumes = [0.0; 16]
+  var sides = List<u8>(), corners = Corners.new(), volumes = [F32(0); 16]
   sides.reserve_exact(triangles.size + 16)
   for group in triangles.chunks(16) {
-    for k, triangle in group { corners.put(k, points, triangle) }
+    corners.fetch(points, group.size, k => group[k])
     var normals = [[0.0; 16]; 3], heights = [0.0; 16], errors = [0.0; 16], sizes = [0.0; 16]
     for k in 0..16 {
       (a, u, v) = (corners.a[k], corners.b[k] - corners.a[k], corners.c[k] - corners.a[k])
@@ -30,7 +31,11 @@ pub simd fn sides_of(
       (normals[0][k], normals[1][k], normals[2][k]) = (normal.x, normal.y, normal.z)
       heights[k] = fused_dot(normal, a)
       (errors[k], sizes[k]) = (exact.rounding * exact.size(u) * exact.size(v), exact.size(a))
-      volumes[k] += if k < group.size { heights[k] } else { 0.0 }
+    }
+
+    used = first_bits(group.size)
+    for k in 0..16 {
+      volumes[k] += if lanes.has_bit(used, k) { F32(heights[k]) } else { 0.0 }
     }
 
     var bytes = [u8(0); 16]
@@ -43,9 +48,8 @@ pub simd fn sides_of(
 
       var positive = masks.bitmask_x16(k => gaps[k] > 0.0)
       unsure = masks.bitmask_x16(k => gaps[k].abs() <= errors[k] * (sizes[k] + exact.size(from)))
-      if unsure & first_bits(group.size) != 0 {
-        positive =
-          (positive & ~unsure) | exact_sides(corners, from, unsure & first_bits(group.size))
+      if unsure & used != 0 {
+        positive = (positive & ~unsure) | exact_sides(corners, from, unsure & used)
       }
 
       for k in 0..16 {
@@ -56,11 +60,11 @@ pub simd fn sides_of(
     sides.extend(bytes)
   }
 
-  sides.truncate(triangles.size)
   (sides, volumes.sum())
 }
 
 fn exact_sides(corners: Corners, from: Vec3<F64>, among: u16) -> u16 {
+  hint.no_inline()
   var positive: u16 = 0
   each_bit(among, k => {
     (a, b, c) = (corners.a[k], corners.b[k], corners.c[k])

@@ -1,5 +1,6 @@
 // The camera, and the ray that it sends through each pixel.
 
+import hint
 import masks { Lane16 }
 import vectors { Vec3, vec3 }
 import ./exact { Point, Vector, fused_dot }
@@ -165,6 +166,7 @@ const slack = 1.0 / 64.0
 // Returns the footprint of a point at this offset from the eye, or infinitely far in that
 // direction.
 pub fn View.footprint(self, point: Vec3<F64>) -> Footprint {
+  hint.no_inline()
   size = exact.size(point)
   var behind_fences: u8 = 0
   for k in 0..5 {
@@ -295,7 +297,7 @@ pub fn View.rectangle_around(self, ball: Ball) -> Rectangle {
 
 // Returns the first and last-plus-one of `count` rows or columns that look into a ball. Seen from
 // `along`, the direction that they run in, each is a single ray and the ball is a circle.
-fn lines_through(
+simd fn lines_through(
   ball: Ball,
   count: Int,
   first: Vec3<F64>,
@@ -305,20 +307,21 @@ fn lines_through(
   axis = along.normalize_or_zero()
   center = ball.center.cross(axis)
   if center.length() <= ball.radius { return (0, count) }
-  var start = 0, end = count
-  while start < end and misses((first + step * F64(start)).cross(axis), center, ball.radius) {
-    start += 1
-  }
+  var start = count, end = count
+  for from in 0..count by 16 {
+    seeing = lanes.first_bits(min(count - from, 16)) & masks.bitmask_x16(k => {
+      not misses((first + step * (F64(from) + F64(k))).cross(axis), center, ball.radius)
+    })
 
-  while start < end and misses((first + step * F64(end - 1)).cross(axis), center, ball.radius) {
-    end -= 1
+    if seeing == 0 { continue }
+    (start, end) = (min(start, from + seeing.trailing_zeros()), from + 16 - seeing.leading_zeros())
   }
 
   (start, end)
 }
 
 // Whether a ray from the eye misses a ball that the eye is outside.
-fn misses(ray: Vec3<F64>, center: Vec3<F64>, radius: F64) -> Bool {
-  ray.dot(center) <= 0.0
-    or ray.cross(center).length_squared() > radius * radius * ray.length_squared()
+inline fn misses(ray: Vec3<F64>, center: Vec3<F64>, radius: F64) -> Bool {
+  (ray.dot(center) <= 0.0)
+    | (ray.cross(center).length_squared() > radius * radius * ray.length_squared())
 }

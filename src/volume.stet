@@ -6,6 +6,7 @@
 // can't cross the mesh itself, as the spot is the nearest thing on it and there's no near plane to
 // cut it short. So a volume needs no caps, and it makes no difference whether the eye is inside it.
 
+import masks
 import vectors { Vec3 }
 import ./bounds { Crate, Fences }
 import ./depth { run_width }
@@ -53,26 +54,43 @@ data Rim { low: u32, high: u32, lights: u8, positive: u8 }
 pub type Outlines { points: [Vec3<F64>], triangles: [[Int; 3]], sides: [u8], rims: List<Rim> }
 
 // A triangle with no area may take either side, since its walls cancel out.
-pub fn Outlines.new(points: [Vec3<F64>], mesh: Mesh, sides: [u8]) -> Outlines {
+pub simd fn Outlines.new(points: [Vec3<F64>], mesh: Mesh, sides: [u8]) -> Outlines {
   require mesh.is_closed()
 
   var rims = List<Rim>()
-  for hinge in mesh.shape.hinges {
-    // At a silhouette, both triangles are on the same side of the plane through the edge and the
-    // light.
-    side = sides[hinge.second]
-    lights = (sides[hinge.first] ^ side ^ all_if(hinge.is_twisted)) >> first_light
-    if lights == 0 { continue }
-    corners = mesh.triangles()[hinge.second]
-    (start, end) = (corners[hinge.corner], corners[(hinge.corner + 1) % 3])
-    positive = (side ^ all_if(start > end)) >> first_light
-    rims.push(Rim { low: u32(min(start, end)), high: u32(max(start, end)), lights, positive })
+  rims.reserve(sides.size / 2)
+  for n, group in mesh.shape.hinges {
+    own = sides[16 * n..][..16]
+    var others = [[u8(0); 16]; 3]
+    for k in 0..16 {
+      (others[0][k], others[1][k], others[2][k]) =
+        (sides[group.partners[0][k]], sides[group.partners[1][k]], sides[group.partners[2][k]])
+    }
+
+    for corner in 0..3 {
+      // At a silhouette, both triangles are on the same side of the plane through the edge and the
+      // light.
+      var lights = [u8(0); 16]
+      for k in 0..16 {
+        lights[k] = (own[k] ^ others[corner][k] ^ all_if(lanes.has_bit(group.twisted[corner], k)))
+          >> first_light
+      }
+
+      lanes.each_bit(masks.bitmask_x16(k => lights[k] != 0), k => {
+        corners = mesh.triangles()[16 * n + k]
+        (start, end) = (u32(corners[corner]), u32(corners[(corner + 1) % 3]))
+        positive = (own[k] ^ all_if(start > end)) >> first_light
+        rims.push(Rim { low: min(start, end), high: max(start, end), lights: lights[k], positive })
+      })
+    }
   }
 
   Outlines { points, triangles: mesh.triangles(), sides, rims }
 }
 
-inline fn all_if(is_so: Bool) -> u8 { 0 -% u8(is_so) }
+inline fn all_if(is_so: Bool) -> u8 {
+  if is_so { 255 } else { 0 }
+}
 
 // Returns the volume from the nth light. If the mesh shuts the light away from the eye, by
 // enclosing just one of them, it returns none, since nothing that the eye can see is lit.
@@ -114,11 +132,21 @@ pub simd fn Outlines.stretch(self, n: Int, cast: Cast, crate: Crate, view: View)
 }
 
 // Counts the triangles between the eye and the nth light.
-fn Outlines.crossings(self, n: Int, light: Vec3<F64>) -> Int {
-  var count = 0
-  for triangle, side in @sides {
-    if (side ^ (side >> (first_light + n))) & 1 == 0 { continue }
-    [i, j, k] = @triangles[triangle]
+simd fn Outlines.crossings(self, n: Int, light: Vec3<F64>) -> Int {
+  // Two planes meet along the line to the light, and a triangle that's all on one side of either
+  // isn't on that line.
+  across = light.unit_perpendicular() else return 0
+  up = light.normalize_or_zero().cross(across)
+  var quarters = List<u8>(), count = 0
+  quarters.reserve_exact(@points.size)
+  for point in @points {
+    (x, y) = (exact.fused_dot(across, point), exact.fused_dot(up, point))
+    quarters.push(u8(x > 1.0) | (u8(x < -1.0) << 1) | (u8(y > 1.0) << 2) | (u8(y < -1.0) << 3))
+  }
+
+  for triangle, [i, j, k] in @triangles {
+    if quarters[i] & quarters[j] & quarters[k] != 0 { continue }
+    if (@sides[triangle] ^ (@sides[triangle] >> (first_light + n))) & 1 == 0 { continue }
     (a, b, c) = (@points[i], @points[j], @points[k])
     turn = exact.orientation_of(a, b - a, light)
     count += Int(
