@@ -16,8 +16,8 @@ import ./layers { Layer, Layers, Picks }
 import ./lighting { Lamp }
 import ./raster { Face, clearance }
 import ./source { Source }
-import ./stencil { Facing, Stencil }
-import ./view { Rays, View }
+import ./stencil { Stencil }
+import ./view { View }
 import ./walls { Walls }
 
 // The pixels of a run of tiles that a light isn't hidden from, and the layers that have any.
@@ -32,15 +32,15 @@ pub simd fn expose(
   sources: [Source],
   shadows: [List<Shadow>?],
 ) -> List<Exposure> {
-  (top, bottom, spots) = (Int(band.y), Int(band.y) + tile_size, layers.layers_of(band))
-  rays = Rays { ..view.rays(), first: view.rays().at(0.0, F64(top)) }
-  var exposures = List<Exposure>(), counter = Counter.new()
+  (top, bottom, spots) = (Int(band.y), Int(band.y) + tile_size, layers.layers_of(band, view.rays()))
+  var exposures = List<Exposure>(), counter = Counter {}
   for n, source in sources {
     cast = shadows[n] else continue
     if not source.rectangle.meets_rows(top, bottom) { continue }
+    (center, radius) = (source.reach.center.to_f32(), F32(source.reach.radius))
     var lit = List.filled(spots.size, LitRun {}), first = spots.size, end = 0
     for run in source.rectangle.left / run_width..source.rectangle.right.ceil_div(run_width) {
-      open = spots[run].meeting(source.reach, rays, run)
+      open = spots[run].meeting(center, radius)
       if open.tiles() == 0 { continue }
       (first, end) = (min(first, run), run + 1)
       edit here = lit[run]
@@ -70,8 +70,8 @@ pub simd fn expose(
 // The layers of a run that a volume may hold.
 data Place { band: read DepthBand, run: Int, layers: read Layers, picks: Picks }
 
-// A wall that's in front of only part of each of some tiles.
-data Part { batch: Int, wall: Lane16, tiles: u16 }
+// For each tile of a run, the walls of a batch that may be in front of only part of it.
+data Part { batch: Int, walls: [u16; 16] }
 
 // What a volume's walls do to each tile of a run, taken whole.
 data Survey {
@@ -81,15 +81,7 @@ data Survey {
 }
 
 // Scratch space for counting one volume in one run.
-type Counter { parts: List<Part>, stencils: List<Stencil>, depths: [Lanes; 16] }
-
-inline fn Counter.new() -> Counter {
-  Counter {
-    parts: [],
-    stencils: List.filled_by(run_size, _ => Stencil.new()),
-    depths: [[0.0; 64]; 16],
-  }
-}
+type Counter { parts: List<Part> = [] }
 
 // Takes the pixels that are in a shadow out of `lit`.
 simd fn Counter.darken(edit self, edit lit: LitRun, place: Place, shadow: Shadow, view: View) {
@@ -109,51 +101,59 @@ simd fn Counter.darken(edit self, edit lit: LitRun, place: Place, shadow: Shadow
     }
   }
 
-  if survey.cut != 0 {
-    each_bit(survey.cut, tile => {
-      nearness = place.band.nearness(place.band.runs[place.run], tile)
-      for k in 0..64 {
-        @depths[tile][k] = if has_lane(hidden[tile], k) {
-          nearness[k] * F32(clearance)
-        } else {
-          1e38
-        }
-      }
-
-      @stencils[tile] = Stencil.new()
-      @stencils[tile].start_inside(volume.around_eye + survey.whole[tile])
-    })
-
-    for part in @parts {
-      some_walls = volume.walls[part.batch]
-      facing: Facing = if has_bit(some_walls.fronts, part.wall) { :front } else { :back }
-      each_bit(part.tiles & survey.cut, tile => {
-        (column, y) = (place.run * run_size + tile, Int(place.band.y))
-        var (crossed, unsure) = crossings(some_walls, part.wall, column, y, @depths[tile])
-        if unsure != 0 {
-          crossed |= exact_crossings(
-            shadow.face(view, some_walls, part.wall),
-            view,
-            column,
-            y,
-            @depths[tile],
-            unsure & hidden[tile],
-          )
-        }
-
-        @stencils[tile].cross(crossed, facing)
-      })
-    }
-
-    each_bit(survey.cut, tile => { hidden[tile] &= ~@stencils[tile].zeros() })
-  }
-
+  if survey.cut != 0 { @count_pixels(edit hidden, survey, place, shadow, view) }
   for k in 0..16 { lit.pixels[k] &= ~hidden[k] }
   lit.open = Picks {
     near: masks.bitmask_x16(k => lit.pixels[k] & spots.near_pixels[k] != 0),
     far: masks.bitmask_x16(k => lit.pixels[k] & spots.far_pixels[k] != 0),
   }
 }
+
+// Counts the walls at each `hidden` pixel of the tiles that are cut, and drops those where it's 0.
+inline fn Counter.count_pixels(
+  edit self,
+  edit hidden: [u64; 16],
+  survey: Survey,
+  place: Place,
+  shadow: Shadow,
+  view: View,
+) {
+  each_bit(survey.cut, tile => {
+    (column, y) = (place.run * run_size + tile, Int(place.band.y))
+    var depths = place.band.nearness(place.band.runs[place.run], tile), counts = Stencil.new()
+    for k in 0..64 {
+      depths[k] = if has_lane(hidden[tile], k) { depths[k] * F32(clearance) } else { out_of_reach }
+    }
+
+    counts.start_inside(shadow.volume.around_eye + survey.whole[tile])
+    (middle_x, middle_y) = (shadow.volume.origin.x_of(column), shadow.volume.origin.y_of(y))
+    for part in @parts {
+      some_walls = shadow.volume.walls[part.batch]
+      each_bit(part.walls[tile], wall => {
+        var (crossed, unsure) = crossings(some_walls, wall, middle_x, middle_y, depths)
+        if unsure != 0 {
+          hint.cold_path()
+          crossed |= exact_crossings(
+            shadow,
+            some_walls,
+            wall,
+            place,
+            tile,
+            view,
+            unsure & hidden[tile],
+          )
+        }
+
+        counts.cross(crossed, if has_bit(some_walls.fronts, wall) { :front } else { :back })
+      })
+    }
+
+    hidden[tile] &= ~counts.zeros()
+  })
+}
+
+// No wall is in front of a pixel that's given this nearness.
+const out_of_reach: F32 = 1e38
 
 // Tries a volume's walls on whole tiles, and lists those that cover part of one.
 inline fn Counter.survey(edit self, place: Place, shadow: Shadow) -> Survey {
@@ -180,10 +180,17 @@ inline fn Counter.survey(edit self, place: Place, shadow: Shadow) -> Survey {
   var survey = Survey {}
   @parts.clear()
   for batch, some_walls in volume.walls {
-    each_bit(walls_between(some_walls, first, last, y, farthest), wall => {
+    nearby = walls_between(some_walls, first, last, y, farthest)
+    if nearby == 0 { continue }
+    var part = Part { batch, walls: [0; 16] }
+    each_bit(nearby, wall => {
       partly = survey.add(some_walls, wall, xs, y, depths, tiles)
-      if partly != 0 { @parts.push(Part { batch, wall, tiles: partly }) }
+      for k in 0..16 {
+        part.walls[k] |= if has_bit(partly, k) { u16(1) << wall } else { 0 }
+      }
     })
+
+    @parts.push(part)
   }
 
   if volume.has_gaps { survey.cut = tiles }
@@ -244,14 +251,7 @@ inline fn Survey.add(
 
 // Returns the pixels of a tile where a wall is surely in front of the depths, and those where F32s
 // can't tell.
-inline fn crossings(
-  some_walls: Walls,
-  wall: Lane16,
-  column: Int,
-  top: Int,
-  depths: Lanes,
-) -> (u64, u64) {
-  (x, y) = (some_walls.edges.origin.x_of(column), some_walls.edges.origin.y_of(top))
+inline fn crossings(some_walls: Walls, wall: Lane16, x: F32, y: F32, depths: Lanes) -> (u64, u64) {
   (insides, nearness) =
     (some_walls.edges.insides(wall, x, y), some_walls.nearness.lanes(wall, x, y))
   var leads = [F32(0); 64]
@@ -264,16 +264,20 @@ inline fn crossings(
 }
 
 fn exact_crossings(
-  face: Face,
+  shadow: Shadow,
+  some_walls: Walls,
+  wall: Lane16,
+  place: Place,
+  tile: Lane16,
   view: View,
-  column: Int,
-  top: Int,
-  depths: Lanes,
   among: u64,
 ) -> u64 {
   hint.no_inline()
+  face = shadow.face(view, some_walls, wall)
+  depths = place.band.nearness(place.band.runs[place.run], tile)
   keep_lanes(among, k => {
-    (x, y) = (column * tile_size + k % tile_size, top + k / tile_size)
-    face.covers(view, x, y) and face.nearness_at(view, x, y) > F64(depths[k])
+    (x, y) =
+      (place.run * run_width + tile * tile_size + k % tile_size, place.band.y + k / tile_size)
+    face.covers(view, x, y) and face.nearness_at(view, x, y) > F64(depths[k] * F32(clearance))
   })
 }

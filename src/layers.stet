@@ -5,10 +5,10 @@
 
 import masks { Lane16 }
 import vectors { Vec3 }
-import ./depth { DepthBand, Run, run_size }
+import ./depth { DepthBand, run_width }
 import ./lanes { Lanes, Row, each_bit, greater, half_tile, lane_number, lesser, row_by, tile_size }
 import ./raster { clearance }
-import ./view { Ball, Rays }
+import ./view { Rays }
 
 // For each tile of a run, the least and the most nearness at which a layer is tested for shadow.
 pub data Layer { least: Row, most: Row }
@@ -22,6 +22,9 @@ pub data Picks { near: u16, far: u16 }
 
 pub inline fn Picks.tiles(self) -> u16 { @near | @far }
 
+// For each tile, the distances along a ray from `start` to `end`, and all within `radius` of them.
+pub data Stretch { start: Row, end: Row, radius: Row }
+
 // A plain tile has only a near layer, and the background is in neither.
 pub data Layers {
   near: Layer,
@@ -29,6 +32,9 @@ pub data Layers {
   near_pixels: [u64; 16],
   far_pixels: [u64; 16],
   present: Picks,
+  // A layer's spots are all close to a stretch of the ray through its tile's middle.
+  headings: [Row; 3],
+  stretches: [Stretch; 2],
 }
 
 pub inline fn Layers.pixels(self, picks: Picks, tile: Lane16) -> u64 {
@@ -36,7 +42,7 @@ pub inline fn Layers.pixels(self, picks: Picks, tile: Lane16) -> u64 {
     | (if lanes.has_bit(picks.far, tile) { @far_pixels[tile] } else { 0 })
 }
 
-pub simd fn layers_of(band: DepthBand) -> List<Layers> {
+pub simd fn layers_of(band: DepthBand, rays: Rays) -> List<Layers> {
   var found = List<Layers>()
   found.reserve_exact(band.runs.size)
   for n, run in band.runs {
@@ -45,20 +51,45 @@ pub simd fn layers_of(band: DepthBand) -> List<Layers> {
       most: row_by(k => run.most[k] * F32(clearance)),
     }
 
-    present = Picks { near: ~run.mixed & masks.bitmask_x16(k => run.numbers[k] != 0), far: 0 }
     found.push(Layers {
       near,
       far: near,
       near_pixels: [u64.max_value(); 16],
       far_pixels: [0; 16],
-      present,
+      present: Picks { near: ~run.mixed & masks.bitmask_x16(k => run.numbers[k] != 0), far: 0 },
+      headings: [[0.0; 16]; 3],
+      stretches: [Stretch { start: [0.0; 16], end: [0.0; 16], radius: [0.0; 16] }; 2],
     })
 
     edit made = found[n]
     each_bit(run.mixed, tile => made.split(tile, band.tiles[run.numbers[tile]].nearness))
   }
 
+  for n, edit made in found { made.aim(rays, n * run_width, band.y) }
   found
+}
+
+// Works out the headings and the stretches, for the run whose first pixel is at `x` and `y`.
+inline fn Layers.aim(edit self, rays: Rays, x: Int, y: Int) {
+  first = rays.at(F64(x) + half_tile, F64(y) + half_tile).to_f32()
+  step = (rays.per_x * F64(tile_size)).to_f32()
+  widening = F32(1.01 * half_tile * (rays.per_x + rays.per_y).length_squared().sqrt())
+  lengths = row_by(k => (first + step * lane_number[k]).length_squared().sqrt())
+  for k in 0..16 {
+    heading = (first + step * lane_number[k]) * (1.0 / lengths[k])
+    (@headings[0][k], @headings[1][k], @headings[2][k]) = (heading.x, heading.y, heading.z)
+  }
+
+  @stretches = [@near.stretch(lengths, widening), @far.stretch(lengths, widening)]
+}
+
+inline fn Layer.stretch(self, lengths: Row, widening: F32) -> Stretch {
+  farthest = row_by(k => 1.0 / @least[k])
+  Stretch {
+    start: row_by(k => lengths[k] / @most[k]),
+    end: row_by(k => lengths[k] * farthest[k]),
+    radius: row_by(k => widening * farthest[k]),
+  }
 }
 
 inline fn Layers.split(edit self, tile: Lane16, nearness: Lanes) {
@@ -83,37 +114,18 @@ inline fn Layers.split(edit self, tile: Lane16, nearness: Lanes) {
 // part is larger, even with the widest lens.
 pub const margin = 1e-3
 
-// Returns the layers that may have a spot inside a ball. `rays` start at the band's first pixel.
-pub inline fn Layers.meeting(self, ball: Ball, rays: Rays, run: Int) -> Picks {
-  first = rays.at(F64(run * run_size * tile_size) + half_tile, half_tile).to_f32()
-  step = (rays.per_x * F64(tile_size)).to_f32()
-  half_diagonal = F32(half_tile * (rays.per_x + rays.per_y).length_squared().sqrt())
-  (center, radius) = (ball.center.to_f32(), F32(ball.radius))
-  closest = row_by(k => {
-    ray = first + step * lane_number[k]
-    ray.dot(center) / ray.length_squared()
-  })
-
+// Returns the layers that may have a spot inside a ball.
+pub inline fn Layers.meeting(self, center: Vec3<F32>, radius: F32) -> Picks {
   Picks {
-    near: @present.near & @near.meeting(center, radius, first, step, closest, half_diagonal),
-    far: @present.far & @far.meeting(center, radius, first, step, closest, half_diagonal),
+    near: @present.near & @stretches[0].meeting(@headings, center, radius),
+    far: @present.far & @stretches[1].meeting(@headings, center, radius),
   }
 }
 
-// A layer's spots are all close to a stretch of the ray through its tile's middle.
-inline fn Layer.meeting(
-  self,
-  center: Vec3<F32>,
-  radius: F32,
-  first: Vec3<F32>,
-  step: Vec3<F32>,
-  closest: Row,
-  half_diagonal: F32,
-) -> u16 {
+inline fn Stretch.meeting(self, headings: [Row; 3], center: Vec3<F32>, radius: F32) -> u16 {
   masks.bitmask_x16(k => {
-    (start, end) = (1.0 / @most[k], 1.0 / @least[k])
-    spot = (first + step * lane_number[k]) * lesser(greater(closest[k], start), end)
-    room = radius + end * half_diagonal * 1.01
-    (spot - center).length_squared() <= room * room
+    heading = Vec3 { x: headings[0][k], y: headings[1][k], z: headings[2][k] }
+    closest = heading * lesser(greater(heading.dot(center), @start[k]), @end[k])
+    (closest - center).length_squared() <= (radius + @radius[k]) * (radius + @radius[k])
   })
 }

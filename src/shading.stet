@@ -21,6 +21,12 @@ pub simd fn shade_band(
   var beams = List<Beam>(), easel = Box.of(Easel {})
   for column in 0..width.ceil_div(tile_size) {
     (run, place, x) = (band.runs[column / run_size], column % run_size, column * tile_size)
+
+    // The frame is too large for the cache, and two tiles share each of its cache lines.
+    for line in 0..4 {
+      pixels.prefetch((line + 4 * (column % 2)) * width + x + 4 * tile_size)
+    }
+
     beams.clear()
     for exposure in exposures {
       lit = exposure.runs[column / run_size].pixels[place]
