@@ -88,24 +88,24 @@ simd fn snap_points(object: Object, view: View) -> List<Vec3<F64>>? {
   if faults == 0 { points } else { none }
 }
 
-// Bit 0 of `sides` is for the eye, and bit 1 for the middle of the crate.
-simd fn Body.add_skins(edit self, view: View, sides: [u8], is_inside_out: Bool, crate: Crate) {
-  (mesh, front) = (@object.mesh, u8(is_inside_out))
-  @fronts = Skin.new(view, @points, mesh.triangles(), triangles_on(sides, front))
+fn Body.add_skins(edit self, view: View, sides: [u8], is_inside_out: Bool, crate: Crate) {
+  (triangles, front) = (@object.mesh.triangles(), u8(is_inside_out))
+  @fronts = Skin.new(view, @points, triangles, triangles_on(sides, front))
+  if @hides_backs(sides, front, crate) { return }
+  @backs = Skin.new(view, @points, triangles, triangles_on(sides, front ^ 1))
+}
 
-  // If a closed mesh winds one way, and all of it faces away from one point, then no part of it is
-  // inside out. So any ray from outside meets a front first.
+// Whether every ray surely meets a front first. It does if it comes from outside a closed mesh that
+// winds one way, and isn't inside out anywhere.
+simd fn Body.hides_backs(self, sides: [u8], front: u8, crate: Crate) -> Bool {
+  mesh = @object.mesh
+  if not mesh.is_closed() or crate.distance_to(vec3(0.0, 0.0, 0.0)) == 0.0 { return false }
+  if mesh.shape.hinges.any(group => group.twisted != [0; 3]) { return false }
+
+  // It's enough that all of it faces away from the middle of the crate, which has bit 1.
   var strays: u8 = 0
   for side in sides { strays |= u8(((side >> 1) & 1) == front) }
-  is_outside = crate.distance_to(vec3(0.0, 0.0, 0.0)) > 0.0
-  if strays == 0
-      and is_outside
-      and mesh.is_closed()
-      and not mesh.shape.hinges.any(group => group.twisted != [0; 3]) {
-    return
-  }
-
-  @backs = Skin.new(view, @points, mesh.triangles(), triangles_on(sides, front ^ 1))
+  strays == 0 or crate.spine().fills(@points, mesh.triangles(), if front == 0 { 1.0 } else { -1.0 })
 }
 
 // Returns the triangles that have the eye on one side.

@@ -6,6 +6,7 @@
 import vectors { Vec3, vec3 }
 import ./lanes { greater, half_tile, lane_number, lesser, row_by, tile_size }
 import ./layers { Layer, Layers, Picks }
+import ./spine { Spine }
 import ./view { Ball, Rectangle, View }
 import ./exact
 
@@ -44,6 +45,10 @@ pub simd fn Crate.around(axes: [Vec3<F64>; 3], points: [Vec3<F64>]) -> Crate {
 
 pub inline fn Crate.center(self) -> Vec3<F64> {
   @axes[0] * @middle[0] + @axes[1] * @middle[1] + @axes[2] * @middle[2]
+}
+
+pub fn Crate.spine(self) -> Spine {
+  Spine { middle: @center(), axis: @axes[1], half_length: @half_size[1] }
 }
 
 // Returns the pixels that the crate may cover.

@@ -1,0 +1,21 @@
+import vectors { vec2, vec3 }
+import ./solids
+
+// Tries a shape that's turned from (radius, height) points, and is 4 units high.
+fn is_filled(outline: [(F64, F64)]) -> Bool {
+  mesh = solids.lathe(outline.map(((radius, height)) => vec2(radius, height)), 12)
+  points = mesh.points().map(point => exact.nearest_steps(point))
+  half_length = 2.0 * exact.steps_per_unit
+  upright = Spine { middle: vec3(0.0, half_length, 0.0), axis: vec3(0.0, 1.0, 0.0), half_length }
+  [-1.0, 1.0].any(outward => upright.fills(points, mesh.triangles(), outward))
+}
+
+test "a pillar is filled from its spine, even with a square plinth and capital" {
+  foot = [(0.0, 0.0), (0.6, 0.0), (0.6, 0.5), (0.4, each(0.5, 0.7))]
+  expect is_filled(foot + [(0.4, 3.5), (0.6, 3.5), (0.6, 4.0), (0.0, 4.0)])
+}
+
+test "a shape whose outline crosses itself, or its axis, isn't" {
+  expect not is_filled([(0.0, 0.0), (1.0, 0.0), (2.0, 2.0), (2.0, 1.0), (0.5, 4.0), (0.0, 4.0)])
+  expect not is_filled([(0.0, 0.0), (1.0, 0.0), (-1.0, 3.0), (1.0, 4.0), (0.0, 4.0)])
+}
