@@ -11,24 +11,26 @@ import ./walls { Walls }
 import ./scene { Object }
 import ./sides { most_viewpoints, sides_of }
 import ./source { Source }
-import ./view { Rectangle, View }
+import ./view { Lines, Rectangle, View }
 import ./volume { Cast, Volume }
 
 // Some of a body's triangles, and the pixels that each batch, and all of them, may cover.
 pub data Skin {
   batches: List<Batch> = [],
-  bounds: List<Rectangle> = [],
+  lines: List<Lines> = [],
   whole: Rectangle = Rectangle.empty(),
 }
 
-fn Skin.new(view: View, points: [Vec3<F64>], triangles: [[Int; 3]], chosen: [u32]) -> Skin {
+simd fn Skin.new(view: View, points: [Vec3<F64>], triangles: [[Int; 3]], chosen: [u32]) -> Skin {
   sightings = batch.sight(view, points, triangles, chosen)
-  var skin = Skin {
-    batches: batch.batches_of(view, points, triangles, sightings),
-    bounds: sightings.map(seen => seen.bounds()),
+  var skin = Skin { batches: batch.batches_of(view, points, triangles, sightings) }
+  skin.lines.reserve_exact(sightings.size)
+  for seen in sightings {
+    pixels = seen.bounds()
+    skin.lines.push(pixels.lines())
+    skin.whole = skin.whole.join(pixels)
   }
 
-  for rectangle in skin.bounds { skin.whole = skin.whole.join(rectangle) }
   skin
 }
 
@@ -58,12 +60,18 @@ pub fn Body.place(object: Object, view: View, sources: [Source]) -> Body? {
   if casts.is_empty() and not is_in_view { return Body { object } }
 
   var body = Body { object, points }
+  body.volumes.reserve_exact(casts.size)
   per_pass = most_viewpoints - volume.first_light
   for first in 0..max(casts.size, 1) by per_pass {
     some_casts = casts[first..].first_items(per_pass)
-    var viewpoints: List<Vec3<F64>> = [vec3(0.0, 0.0, 0.0), crate.center().map(n => n.floor())]
-    for cast in some_casts { viewpoints.push(cast.light) }
-    (sides, size) = sides_of(body.points, object.mesh.triangles(), viewpoints)
+    var viewpoints = [vec3(0.0, 0.0, 0.0); most_viewpoints]
+    viewpoints[1] = crate.center().map(n => n.floor())
+    for n, cast in some_casts { viewpoints[volume.first_light + n] = cast.light }
+    (sides, size) = sides_of(
+      body.points,
+      object.mesh.triangles(),
+      viewpoints[..volume.first_light + some_casts.size],
+    )
     if first == 0 and is_in_view {
       body.add_skins(view, sides[..object.mesh.triangles().size], size < 0.0, crate)
     }
@@ -150,14 +158,18 @@ pub fn Shadow.face(self, view: View, some_walls: Walls, wall: Lane16) -> Face {
     else panic("a wall that's edge-on isn't counted")
 }
 
+// A light's shadows, and the lines of pixels that each may fall in.
+pub data Shadows { all: List<Shadow> = [], lines: List<Lines> = [] }
+
 // Returns the shadows from each light, or none for a light that's shut away.
-pub fn shadows_of(bodies: [Body], lights: Size) -> List<List<Shadow>?> {
-  var found = List<List<Shadow>?>.filled_by(lights, _ => List<Shadow>())
+pub fn shadows_of(bodies: [Body], lights: Size) -> List<Shadows?> {
+  var found = List<Shadows?>.filled_by(lights, _ => Shadows {})
   for body in bodies {
     for source in body.shut_away { found[source] = none }
     for made in body.volumes {
       if edit found[made.cast.source] is some(list) {
-        list.push(Shadow { bounds: made.cast.bounds, volume: made, points: body.points })
+        list.lines.push(made.cast.bounds.lines())
+        list.all.push(Shadow { bounds: made.cast.bounds, volume: made, points: body.points })
       }
     }
   }

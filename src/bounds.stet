@@ -120,10 +120,21 @@ pub inline fn Crate.each_fence(self, light: Vec3<F64>, visit: fn(Fence)) {
 data Bound { at_origin: F32, per_x: F32, per_y: F32 }
 
 // A shadow has at least the nearness of each fence behind it, and at most that of each in front.
-pub type Fences { behind: List<Bound>, in_front: List<Bound> }
+// `bounds` has the first kind up to `behind`, and the second from `in_front` on.
+pub type Fences { bounds: [Bound; most_fences], behind: Count, in_front: Count }
+
+// A light faces at most three sides of a crate, which have six silhouette edges.
+const most_fences = 9
+
+type Count = u8 where it <= most_fences
 
 pub inline fn Fences.new(crate: Crate, light: Vec3<F64>, view: View) -> Fences {
-  var fences = Fences { behind: [], in_front: [] }
+  var fences = Fences {
+    bounds: [Bound { at_origin: 0.0, per_x: 0.0, per_y: 0.0 }; most_fences],
+    behind: 0,
+    in_front: most_fences,
+  }
+
   rays = view.rays()
   crate.each_fence(light, fence => {
     // A fence that's within a step of the eye is moved out past it.
@@ -138,27 +149,33 @@ pub inline fn Fences.new(crate: Crate, light: Vec3<F64>, view: View) -> Fences {
       per_y: F32(per_y),
     }
 
-    if scale > 0.0 { fences.behind.push(bound) } else { fences.in_front.push(bound) }
+    if scale > 0.0 {
+      fences.bounds[fences.behind] = bound
+      fences.behind += 1
+    } else {
+      fences.in_front -= 1
+      fences.bounds[fences.in_front] = bound
+    }
   })
 
   fences
 }
 
-pub fn Fences.may_hold_eye(self) -> Bool { @in_front.is_empty() }
+pub fn Fences.may_hold_eye(self) -> Bool { @in_front == most_fences }
 
 // Returns those of some layers that may have a spot inside all the fences. Their run's first pixel
 // is at `x` and `y`.
 pub inline fn Fences.holding(self, spots: Layers, among: Picks, x: Int, y: Int) -> Picks {
   xs = row_by(k => lane_number[k].mul_add(F32(tile_size), F32(x)))
   var inside = Layer { least: [0.0; 16], most: [F32.infinity(); 16] }
-  for bound in @behind {
+  for bound in @bounds[..@behind] {
     start = bound.per_y.mul_add(F32(y), bound.at_origin)
     for k in 0..16 {
       inside.least[k] = greater(bound.per_x.mul_add(xs[k], start), inside.least[k])
     }
   }
 
-  for bound in @in_front {
+  for bound in @bounds[@in_front..] {
     start = bound.per_y.mul_add(F32(y), bound.at_origin)
     for k in 0..16 {
       inside.most[k] = lesser(bound.per_x.mul_add(xs[k], start), inside.most[k])

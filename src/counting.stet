@@ -6,7 +6,7 @@
 
 import hint
 import masks { Lane16 }
-import ./body { Shadow }
+import ./body { Shadow, Shadows }
 import ./depth { DepthBand, run_size, run_width }
 import ./lanes {
   Lanes, Row, each_bit, greater, has_bit, has_lane, keep_lanes, lane_number, lesser, row_by,
@@ -17,7 +17,7 @@ import ./lighting { Lamp }
 import ./raster { Face, clearance }
 import ./source { Source }
 import ./stencil { Stencil }
-import ./view { View }
+import ./view { View, each_in_band }
 import ./walls { Walls }
 
 // The pixels of a run of tiles that a light isn't hidden from, and the layers that have any.
@@ -30,7 +30,7 @@ pub simd fn expose(
   view: View,
   band: DepthBand,
   sources: [Source],
-  shadows: [List<Shadow>?],
+  shadows: [Shadows?],
 ) -> List<Exposure> {
   (top, bottom, spots) = (Int(band.y), Int(band.y) + tile_size, layers.layers_of(band, view.rays()))
   var exposures = List<Exposure>(), counter = Counter {}
@@ -49,17 +49,15 @@ pub simd fn expose(
     }
 
     if first >= end { continue }
-    for shadow in cast {
-      if not shadow.bounds.meets_rows(top, bottom) { continue }
-      for run in max(shadow.bounds.left / run_width, first)..min(
-        shadow.bounds.right.ceil_div(run_width),
-        end,
-      ) {
+    each_in_band(cast.lines, band.y, number => {
+      shadow = cast.all[number]
+      (left, right) = (shadow.bounds.left / run_width, shadow.bounds.right.ceil_div(run_width))
+      for run in max(left, first)..min(right, end) {
         picks = shadow.volume.fences.holding(spots[run], lit[run].open, run * run_width, top)
         if picks.tiles() == 0 { continue }
         counter.darken(edit lit[run], Place { band, run, layers: spots[run], picks }, shadow, view)
       }
-    }
+    })
 
     exposures.push(Exposure { lamp: source.lamp, runs: lit })
   }

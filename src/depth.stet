@@ -15,15 +15,17 @@ import ./lanes {
 import ./plane { Plane }
 import ./raster { Face, clearance }
 import ./scene { Paint }
-import ./view { View }
+import ./view { Lines, View, each_in_band }
 
-// A skin, and the lines of pixels from `top` up to `bottom` that it may show in.
-pub data Entry { top: Int, bottom: Int, body: Int, paint: Paint, skin: read Skin }
+pub data Entry { body: Int, paint: Paint, skin: read Skin }
+
+// Skins, and the lines of pixels that each may show in.
+pub data Entries { skins: List<Entry> = [], lines: List<Lines> = [] }
 
 // Returns the skins in the order to draw them. What looks largest comes first, and the backs come
 // last, so that most hidden triangles are passed over.
-pub fn entries_of(bodies: [Body]) -> List<Entry> {
-  var order = List<(Int, Int)>(), entries = List<Entry>()
+pub fn entries_of(bodies: [Body]) -> Entries {
+  var order = List<(Int, Int)>(), entries = Entries {}
   for n, body in bodies {
     whole = body.fronts.whole.join(body.backs.whole)
     if not whole.is_empty() {
@@ -36,13 +38,8 @@ pub fn entries_of(bodies: [Body]) -> List<Entry> {
     for (_, n) in order {
       skin = if is_front { bodies[n].fronts } else { bodies[n].backs }
       if skin.whole.is_empty() { continue }
-      entries.push(Entry {
-        top: skin.whole.top,
-        bottom: skin.whole.bottom,
-        body: n,
-        paint: bodies[n].object.paint(),
-        skin,
-      })
+      entries.skins.push(Entry { body: n, paint: bodies[n].object.paint(), skin })
+      entries.lines.push(skin.whole.lines())
     }
   }
 
@@ -118,19 +115,22 @@ pub inline fn DepthBand.nearness(self, run: Run, k: Lane16) -> Lanes {
 }
 
 // Draws the band whose first line of pixels is `y`.
-pub simd fn draw_band(view: View, y: u16, entries: [Entry], bodies: [Body]) -> DepthBand {
+pub simd fn draw_band(view: View, y: u16, entries: Entries, bodies: [Body]) -> DepthBand {
   runs = List.filled(Int(view.width).ceil_div(tile_size * run_size), Run {})
   var band = DepthBand { y, runs, tiles: [], drawn: [], in_one_plane: (0, 0) }
   band.tiles.reserve_exact(Int(view.width).ceil_div(tile_size))
-  (top, bottom) = (Int(y), Int(y) + tile_size)
-  for entry in entries {
-    if (entry.top >= bottom) | (entry.bottom <= top) { continue }
-    for n, bounds in entry.skin.bounds {
-      if not bounds.meets_rows(top, bottom) { continue }
-      batch = entry.skin.batches[n]
-      band.drawn.push(Drawn { body: entry.body, paint: entry.paint, batch })
-      band.draw(batch, u32(16 * band.drawn.size), view, bodies)
-    }
+  band.drawn.reserve(64)
+  each_in_band(entries.lines, y, number => {
+    entry = entries.skins[number]
+    each_in_band(entry.skin.lines, y, n => {
+      band.drawn.push(Drawn { body: entry.body, paint: entry.paint, batch: entry.skin.batches[n] })
+    })
+  })
+
+  for n in 0..band.drawn.size {
+    // Another core may have made the batches.
+    if band.drawn.get(n + 2) is some(later) { later.batch.prefetch() }
+    band.draw(band.drawn[n].batch, u32(16 * (n + 1)), view, bodies)
   }
 
   band

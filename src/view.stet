@@ -40,6 +40,29 @@ internal fn Rectangle.meets_rows(self, top: Int, bottom: Int) -> Bool {
   (@top < bottom) & (top < @bottom)
 }
 
+// A rectangle's lines of pixels, which are small enough to be scanned in bulk.
+pub data Lines { top: u16, bottom: u16 }
+
+internal fn Rectangle.lines(self) -> Lines { Lines { top: u16(@top), bottom: u16(@bottom) } }
+
+// Visits the positions of those that meet the band whose first line is `y`.
+pub inline fn each_in_band(all: [Lines], y: u16, visit: fn(Int)) {
+  last = y | (lanes.tile_size - 1)
+  for first in 0..all.size by 16 {
+    group = all[first..].first_items(16)
+    var meeting: u16 = 0
+    if group.size == 16 {
+      meeting = masks.bitmask_x16(k => (group[k].top <= last) & (y < group[k].bottom))
+    } else {
+      for k, lines in group {
+        meeting |= u16((lines.top <= last) & (y < lines.bottom)) << k
+      }
+    }
+
+    lanes.each_bit(meeting, k => visit(first + k))
+  }
+}
+
 internal fn Rectangle.empty() -> Rectangle { Rectangle { left: 0, top: 0, right: 0, bottom: 0 } }
 
 internal fn Rectangle.join(self, other: Rectangle) -> Rectangle {
