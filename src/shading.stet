@@ -1,9 +1,14 @@
 // The last pass, which turns surfaces and the light on them into pixels.
 
-import masks { Lane64 }
+part smooth
+
+import hint
+import masks
+import vectors { Vec3 }
 import ./counting { Exposure }
-import ./depth { DepthBand, MixedTile, run_size }
-import ./lanes { Lanes, has_bit, lane_x, lane_y, lesser, row_by, tile_size }
+import ./depth { DepthBand, MixedTile, Run, Slope, run_size, run_width }
+import ./gradient { Curve, Ground }
+import ./lanes { Lanes, each_bit, has_bit, lane_x, lane_y, lesser, row_by, tile_size }
 import ./lighting { Beam, Patch, Totals }
 import ./scene { Paint }
 import ./view { Rays, View }
@@ -17,36 +22,83 @@ pub simd fn shade_band(
   background: read Paint,
   edit pixels: [u32],
 ) {
-  (width, rays) = (Int(view.width), view.rays())
-  var beams = List<Beam>(), easel = Box.of(Easel {})
-  for column in 0..width.ceil_div(tile_size) {
-    (run, place, x) = (band.runs[column / run_size], column % run_size, column * tile_size)
+  stage = Stage { band, exposures, rays: view.rays(), width: view.width, ambient, background }
+  var easel = Box.of(Easel {})
+  for run in 0..band.runs.size {
+    room = min(stage.width - run * run_width, run_width)
+    tiles = lanes.first_bits(room.ceil_div(tile_size))
 
-    // The frame is too large for the cache, and two tiles share each of its cache lines.
-    for line in 0..4 {
-      pixels.prefetch((line + 4 * (column % 2)) * width + x + 4 * tile_size)
-    }
-
-    beams.clear()
-    for exposure in exposures {
-      lit = exposure.runs[column / run_size].pixels[place]
-      if lit != 0 { beams.push(Beam { lamp: exposure.lamp, lit }) }
-    }
-
-    if has_bit(run.mixed, place) {
-      tile = band.tiles[run.numbers[place]]
-      if not beams.is_empty() { easel.place_spots(rays, x, band.y, tile.nearness) }
-      easel.spread_surfaces(band, tile, background)
+    // Gradients are only used for tiles that are all inside the frame.
+    whole = if pixels.size == tile_size * Int(stage.width) {
+      lanes.first_bits(room / tile_size)
     } else {
-      if not beams.is_empty() { easel.place_spots(rays, x, band.y, run.slope(place).lanes()) }
-      easel.cover_with(band, run.numbers[place], background)
+      0
     }
 
-    store(easel.encode(lighting.total_light(easel.patch, beams), ambient), x, width, edit pixels)
+    smooth = stage.smooth_tiles(run) & whole
+    done = if smooth.count_ones() < fewest_smooth {
+      0
+    } else {
+      easel.shade_smoothly(stage, run, smooth, edit pixels)
+    }
+
+    if tiles != done { easel.shade_in_full(stage, run, tiles & ~done, edit pixels) }
   }
 }
 
-inline fn store(colors: [[u32; 16]; 4], x: Int, width: Int, edit pixels: [u32]) {
+data Stage {
+  band: read DepthBand,
+  exposures: [Exposure],
+  rays: Rays,
+  width: u16,
+  ambient: [F32; 3],
+  background: read Paint,
+}
+
+simd fn Easel.shade_in_full(edit self, stage: Stage, number: Int, tiles: u16, edit pixels: [u32]) {
+  hint.no_inline()
+  (band, run) = (stage.band, stage.band.runs[number])
+  each_bit(tiles, place => {
+    @beams.clear()
+    for exposure in stage.exposures {
+      lit = exposure.runs[number].pixels[place]
+      if lit != 0 { @beams.push(Beam { lamp: exposure.lamp, lit }) }
+    }
+
+    x = number * run_width + place * tile_size
+    if has_bit(run.mixed, place) {
+      tile = band.tiles[run.numbers[place]]
+      if not @beams.is_empty() { @place_spots(stage.rays, x, band.y, tile.nearness) }
+      @spread_surfaces(band, tile, stage.background)
+    } else {
+      if not @beams.is_empty() {
+        @place_spots(stage.rays, x, band.y, run.slope(place).lanes())
+      }
+
+      @cover_with(band, run.numbers[place], stage.background)
+    }
+
+    store(@encode(lighting.total_light(@patch, @beams), stage.ambient), x, stage.width, edit pixels)
+  })
+}
+
+inline fn flattened(colors: [[u32; 16]; 4]) -> [u32; 64] {
+  var all = [u32(0); 64]
+  for row in 0..4 {
+    for k in 0..16 { all[16 * row + k] = colors[row][k] }
+  }
+
+  all
+}
+
+inline fn store(colors: [[u32; 16]; 4], x: Int, frame_width: u16, edit pixels: [u32]) {
+  width = Int(frame_width)
+
+  // The frame is too large for the cache, and two tiles share each of its cache lines.
+  for line in 0..4 {
+    pixels.prefetch((line + (x & tile_size) / 2) * width + x + 4 * tile_size)
+  }
+
   if x + tile_size <= width and pixels.size == tile_size * width {
     // With a known size, each line is one store and not a call.
     for line in 0..tile_size {
@@ -55,11 +107,7 @@ inline fn store(colors: [[u32; 16]; 4], x: Int, width: Int, edit pixels: [u32]) 
       }
     }
   } else {
-    var all = [u32(0); 64]
-    for row in 0..4 {
-      for k in 0..16 { all[16 * row + k] = colors[row][k] }
-    }
-
+    all = flattened(colors)
     count = min(tile_size, width - x)
     for line in 0..pixels.size / width {
       pixels[line * width + x..][..count].copy_from(all[line * tile_size..][..count])
@@ -92,6 +140,9 @@ data Easel {
   glow: [Lanes; 3] = [[0.0; 64]; 3],
   only_surface: u32? = none,
   only_body: Int? = none,
+  beams: List<Beam> = [],
+  // The pixels of a run that its gradients leave unsettled, as 64 times the tile plus the lane.
+  leftovers: [u16; 1_088] = [0; 1_088],
 }
 
 inline fn Easel.cover_with(edit self, band: DepthBand, number: u32, background: read Paint) {

@@ -19,6 +19,8 @@ fn main() -> u8 {
     shots.push(scenes.medley(seed, 120 + seed % 170, 40 + seed % 70))
   }
 
+  for seed in 0..200 { shots.push(scenes.close_up(seed, 500, 100)) }
+
   verdicts = parallel.map(shots, ((scene, camera)) => {
     shadows.render(scene, camera).pixels == plain.render(scene, camera)
   })

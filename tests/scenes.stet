@@ -173,3 +173,30 @@ pub fn medley(seed: Int, width: Int, height: Int) -> (Scene, Camera) {
     else => (scene, camera)
   }
 }
+
+fn any_brightness(edit rng: Rng) -> F64 {
+  if rng.chance(0.15) { 0.0 } else { (10.0).pow(between(edit rng, -2.0, 0.5)) }
+}
+
+// A close view of a floor, over which the light changes slowly. Its colors may be very unequal.
+pub fn close_up(seed: Int, width: Int, height: Int) -> (Scene, Camera) {
+  var rng = random.new(seed)
+  glare = [1.0, 1.0, 0.01, 3_000.0][rng.below(4)]
+  lights = List.filled_by(rng.between(0, 5), _ => {
+    parts = List.filled_by(3, _ => glare * any_brightness(edit rng))
+    Light { ..any_light(edit rng), color: rgb(parts[0], parts[1], parts[2]) }
+  })
+
+  color = rgb(any_brightness(edit rng) / glare, any_brightness(edit rng) / glare, 0.5 / glare)
+  floor = Object { ..ground(), color, glow: rgb(0.0, 0.1 * any_brightness(edit rng), 0.0) }
+  ambient = rgb(0.02 * glare, 0.0, 0.1 * any_brightness(edit rng))
+  camera = Camera {
+    eye: any_spot(edit rng, 8.0),
+    target: any_spot(edit rng, 3.0).times(vec3(1.0, 0.0, 1.0)),
+    width,
+    height,
+    field_of_view: F64(height) * between(edit rng, 0.02, 0.1),
+  }
+
+  (Scene { objects: [floor], lights, ambient }, camera)
+}

@@ -1,0 +1,165 @@
+// Shades runs of smooth tiles by their gradients, and then the pixels that those leave unsettled.
+
+part of shading
+
+// Fewer tiles than this are sooner shaded in full than by a gradient.
+const fewest_smooth = 6
+
+// Returns the tiles of a run that show one same surface, with no edge of a shadow. It's that of the
+// first or the last such tile, whichever has more.
+inline fn Stage.smooth_tiles(self, number: Int) -> u16 {
+  run = @band.runs[number]
+  var tiles = ~run.mixed
+  for exposure in @exposures {
+    lit = exposure.runs[number].pixels
+    tiles &= masks.bitmask_x16(k => (lit[k] == 0) | (lit[k] == u64.max_value()))
+  }
+
+  if tiles == 0 { return 0 }
+  first = tiles & masks.bitmask_x16(k => run.numbers[k] == run.numbers[tiles.trailing_zeros()])
+  last = tiles & masks.bitmask_x16(k => run.numbers[k] == run.numbers[15 - tiles.leading_zeros()])
+  if first.count_ones() >= last.count_ones() { first } else { last }
+}
+
+// Shades those of some smooth tiles that a gradient suits, and returns them.
+simd fn Easel.shade_smoothly(
+  edit self,
+  stage: Stage,
+  number: Int,
+  tiles: u16,
+  edit pixels: [u32],
+) -> u16 {
+  hint.no_inline()
+  (run, left) = (stage.band.runs[number], number * run_width)
+  surface_number = run.numbers[tiles.trailing_zeros()]
+  var curves = [Curve {}; 3]
+  suited =
+    stage.fit(edit curves, number, tiles, surface_of(stage.band, surface_number, stage.background))
+  if suited.count_ones() < fewest_smooth / 2 { return 0 }
+
+  var count = 0
+  each_bit(suited, tile => {
+    var (colors, unsettled) = gradient.pixels_of(curves, tile)
+    store(colors, left + tile * tile_size, stage.width, edit pixels)
+
+    // They're listed four at a time, since a branch for each would be hard to predict.
+    var at = count
+    count += unsettled.count_ones()
+    loop {
+      for edit place in @leftovers[at..][..4] {
+        place = u16(64 * tile + unsettled.trailing_zeros() % 64)
+        unsettled &= unsettled -% 1
+      }
+
+      at += 4
+      if unsettled == 0 { break }
+    }
+  })
+
+  for first in 0..count by 64 {
+    @cover_with(stage.band, surface_number, stage.background)
+    @shade_leftovers(stage, number, first, min(count - first, 64), edit pixels)
+  }
+
+  suited
+}
+
+// Fits the red, green and blue levels of some smooth tiles, and returns those that fit well.
+inline fn Stage.fit(
+  self,
+  edit curves: [Curve; 3],
+  number: Int,
+  tiles: u16,
+  surface: Surface,
+) -> u16 {
+  ground = Ground.new(@band.runs[number], @rays, number * run_width, @band.y)
+  normal = Vec3 { x: surface.normal[0], y: surface.normal[1], z: surface.normal[2] }
+  var suited = tiles
+  for exposure in @exposures {
+    lit = suited & exposure.runs[number].open.near
+    if lit == 0 { continue }
+    (strength, gentle) = ground.strength(exposure.lamp, normal)
+    suited &= gentle | ~lit
+    for part in 0..3 { curves[part].add(strength, exposure.lamp.color[part], lit) }
+  }
+
+  if suited == 0 { return 0 }
+  for part in 0..3 {
+    suited &= curves[part].reflect(@ambient[part], surface.paint, part)
+  }
+
+  suited
+}
+
+// Shades up to 64 of a run's leftover pixels in full, as if they were one tile.
+simd fn Easel.shade_leftovers(
+  edit self,
+  stage: Stage,
+  number: Int,
+  first: Int,
+  count: Int,
+  edit pixels: [u32],
+) {
+  hint.no_inline()
+  places = @leftovers[first..][..64]
+  var tiles = [u32(0); 64], xs = [F32(0); 64], ys = [F32(0); 64], offsets = [u32(0); 64]
+  for k in 0..64 {
+    (tile, x, y) = (u32(places[k] / 64 % 16), u32(places[k] % 8), u32(places[k] / 8 % 8))
+    (tiles[k], xs[k], ys[k]) = (tile, F32(x), F32(y))
+    offsets[k] = y * stage.width + tile * tile_size + x
+  }
+
+  @scatter_spots(stage, number, tiles, xs, ys)
+  @beams.clear()
+  for exposure in stage.exposures {
+    open = u32(exposure.runs[number].open.near)
+    if open == 0 { continue }
+    @beams.push(Beam {
+      lamp: exposure.lamp,
+      lit: lanes.mask_of(k => (open >> (tiles[k] % 16)) & 1 != 0),
+    })
+  }
+
+  colors = flattened(@encode(lighting.total_light(@patch, @beams), stage.ambient))
+  edit part = pixels[number * run_width..]
+  for k, offset in offsets[..count] { part[offset] = colors[k] }
+}
+
+// Does what `place_spots` does, for pixels that are each at an x and y in some plain tile of a run.
+inline fn Easel.scatter_spots(
+  edit self,
+  stage: Stage,
+  number: Int,
+  tiles: [u32; 64],
+  xs: Lanes,
+  ys: Lanes,
+) {
+  (run, rays) = (stage.band.runs[number], stage.rays)
+  (per_x, per_y) = (rays.per_x.to_f32(), rays.per_y.to_f32())
+  (starts, slope) = (row_by(k => run.start[k]), run.slope(tiles[0]))
+  var first_x = [F32(0); 16], first_y = [F32(0); 16], first_z = [F32(0); 16]
+  for k in 0..16 {
+    first = rays.at(F64(number * run_width) + F64(k * tile_size), F64(stage.band.y)).to_f32()
+    (first_x[k], first_y[k], first_z[k]) = (first.x, first.y, first.z)
+  }
+
+  for row in 0..4 {
+    (x, y) = (row_by(k => xs[16 * row + k]), row_by(k => ys[16 * row + k]))
+    distances =
+      row_by(k => 1.0 / Slope { ..slope, start: starts[tiles[16 * row + k] % 16] }.at(x[k], y[k]))
+    for k in 0..16 {
+      @patch.spots[0][16 * row + k] =
+        (first_x[tiles[16 * row + k] % 16] + per_x.x * x[k] + per_y.x * y[k]) * distances[k]
+    }
+
+    for k in 0..16 {
+      @patch.spots[1][16 * row + k] =
+        (first_y[tiles[16 * row + k] % 16] + per_x.y * x[k] + per_y.y * y[k]) * distances[k]
+    }
+
+    for k in 0..16 {
+      @patch.spots[2][16 * row + k] =
+        (first_z[tiles[16 * row + k] % 16] + per_x.z * x[k] + per_y.z * y[k]) * distances[k]
+    }
+  }
+}
