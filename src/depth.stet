@@ -12,7 +12,7 @@ import ./lanes {
   Lanes, Row, each_bit, greater, has_bit, has_lane, keep_lanes, lane_number, lane_x, lane_y, lesser,
   row_by, tile_size,
 }
-import ./plane { Plane }
+import ./plane { Order, Plane }
 import ./raster { Face, clearance }
 import ./scene { Paint }
 import ./view { Lines, View, each_in_band }
@@ -324,9 +324,27 @@ simd fn DepthBand.draw_with_care(edit self, column: Int, surface: u32, view: Vie
 
   close = covered & lanes.mask_of(k => nearness[k] * F32(clearance) > tile.nearness[k])
   clear = close & lanes.mask_of(k => nearness[k] > tile.nearness[k] * F32(clearance))
-  won = clear | keep_lanes(close & ~clear, k => {
-    @wins_tie(surface, tile.surfaces[k], x + k % 8, y + k / 8, view, bodies)
-  })
+  var won = clear, tied = close & ~clear
+  while tied != 0 {
+    // Of two triangles in one plane, the later one shows, at all of their pixels.
+    k = masks.first_set_bit(tied)
+    rival = tile.surfaces[k]
+    order = @compare(surface, rival, x + k % 8, y + k / 8, view, bodies)
+    settled = if order is :same_plane {
+      tied & lanes.mask_of(n => tile.surfaces[n] == rival)
+    } else {
+      u64(1) << k
+    }
+
+    is_won = if order is :same_plane {
+      @triangle_of(surface) > @triangle_of(rival)
+    } else {
+      order is :nearer
+    }
+
+    if is_won { won |= settled }
+    tied &= ~settled
+  }
 
   for k in 0..64 {
     tile.nearness[k] = if has_lane(won, k) { nearness[k] } else { tile.nearness[k] }
@@ -336,9 +354,8 @@ simd fn DepthBand.draw_with_care(edit self, column: Int, surface: u32, view: Vie
   @tiles[slot] = tile
 }
 
-// Whether a surface shows in front of another that covers the same pixel. Of two in one plane, the
-// later one does.
-fn DepthBand.wins_tie(
+// Says which of two surfaces that cover a pixel is nearer there.
+fn DepthBand.compare(
   edit self,
   one: u32,
   other: u32,
@@ -346,16 +363,13 @@ fn DepthBand.wins_tie(
   y: Int,
   view: View,
   bodies: [Body],
-) -> Bool {
-  (mine, theirs) = (@triangle_of(one), @triangle_of(other))
-  if @in_one_plane != (one, other) {
-    order =
-      plane_of(view, bodies, mine).compare(plane_of(view, bodies, theirs), view.exact_ray(x, y))
-    if order is not :same_plane { return order is :nearer }
-    @in_one_plane = (one, other)
-  }
-
-  mine > theirs
+) -> Order {
+  if @in_one_plane == (one, other) { return :same_plane }
+  (mine, theirs) =
+    (plane_of(view, bodies, @triangle_of(one)), plane_of(view, bodies, @triangle_of(other)))
+  order = mine.compare(theirs, view.exact_ray(x, y))
+  if order is :same_plane { @in_one_plane = (one, other) }
+  order
 }
 
 // Returns the numbers of a surface's body and triangle.

@@ -107,17 +107,18 @@ pub inline fn is_close(estimate: F64, error: F64) -> Bool { estimate.abs() > err
 pub inline fn orientation(offset: Vector, u: Vector, v: Vector) -> Int {
   tested claim result == nudged_volume(offset, u, v).amount.sign()
 
-  orientation_of(offset.floats(), u.floats(), v.floats())
+  estimate_sign(offset.floats(), u.floats(), v.floats())
+    else Int(nudged_volume(offset, u, v).amount.sign())
 }
 
 // Returns `orientation` of the vectors whose `floats` these are.
 pub inline fn orientation_of(offset: Vec3<F64>, u: Vec3<F64>, v: Vec3<F64>) -> Int {
-  (estimate, error) = estimate_volume(offset, u, v)
-  if estimate.abs() > error {
-    return if estimate > 0.0 { 1 } else { -1 }
-  }
+  estimate_sign(offset, u, v) else orientation(Vector.of(offset), Vector.of(u), Vector.of(v))
+}
 
-  Int(nudged_volume(Vector.of(offset), Vector.of(u), Vector.of(v)).amount.sign())
+inline fn estimate_sign(offset: Vec3<F64>, u: Vec3<F64>, v: Vec3<F64>) -> Int? {
+  (estimate, error) = estimate_volume(offset, u, v)
+  if estimate.abs() <= error { none } else if estimate > 0.0 { 1 } else { -1 }
 }
 
 // Returns a volume that's worked out in floats, and a bound on its error.

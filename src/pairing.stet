@@ -107,6 +107,8 @@ fn Pairing.complete(take self, triangles: [[Int; 3]]) -> List<Hinges>? {
     if waiting != 0 { rest.push(unpacked(waiting, triangles)) }
   }
 
+  // A border that's still waiting has no partner.
+  if 2 * @pairs + rest.size < 3 * triangles.size { return none }
   (hinges, _) = join(rest)
   attach(edit @groups, hinges)
   if 2 * (@pairs + hinges.size) == 3 * triangles.size { take @groups } else { none }

@@ -61,7 +61,7 @@ pub fn Face.nearness_at(self, view: View, x: Int, y: Int) -> F64 {
 }
 
 // Anything nearer is as good as at the eye. This leaves some room below the largest F32.
-const nearest = 1e35
+pub const nearest = 1e35
 
 // A nearness in a depth buffer is off by at most this part of itself.
 pub const depth_tolerance = 1.0 / 262_144.0

@@ -4,6 +4,7 @@ import masks
 import vectors { Vec3, vec3 }
 import ./edges { Edges, Ramps, Window }
 import ./exact { Vector }
+import ./raster
 import ./lanes { Row, each_bit, first_bits, half_tile, row_by }
 
 // Up to 16 silhouette edges. For those in `positive`, the shadow is on the positive side of the
@@ -48,12 +49,13 @@ pub inline fn Walls.new(
     if edge == 0 { (a[k], b[k] - a[k]) } else if edge == 1 { (b[k], -light) } else { (a[k], light) }
   })
 
-  // If only the nudge keeps the eye off a wall's plane, floats can say nothing of its nearness.
+  // If only the nudge keeps the eye off a wall's plane, all that floats know of its nearness is
+  // the most that any can be.
   is_at_eye = masks.bitmask_x16(k => heights[k].abs() < 0.5)
   (volumes, rounding) = window.volumes(k => (a[k] - light, b[k] - a[k]))
   scale = row_by(k => if lanes.has_bit(is_at_eye, k) { 0.0 } else { 1.0 / F32(heights[k]) })
   error = row_by(k => if lanes.has_bit(is_at_eye, k) {
-    F32.infinity()
+    F32(raster.nearest)
   } else {
     rounding[k] * scale[k].abs()
   })
