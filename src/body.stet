@@ -6,6 +6,7 @@ import extra/space { Affine, Mat3, Quat }
 import ./batch { Batch }
 import ./bounds { Crate }
 import ./exact { Point }
+import ./mesh { Mesh }
 import ./raster { Face }
 import ./walls { Walls }
 import ./scene { Object }
@@ -34,11 +35,8 @@ simd fn Skin.new(view: View, points: [Vec3<F64>], triangles: [[Int; 3]], chosen:
   skin
 }
 
-// `points` are offsets from the eye, in whole steps of the grid. They're left out if neither the
-// body nor its shadows can be seen.
 pub data Body {
   object: read Object,
-  points: List<Vec3<F64>> = [],
   fronts: Skin = Skin {},
   // The triangles that face away. They're usually hidden, but a mesh may be open or pass through
   // itself.
@@ -46,6 +44,10 @@ pub data Body {
   volumes: List<Volume> = [],
   shut_away: List<Int> = [],  // The lights that it keeps from all that the eye can see.
 }
+
+// A body's mesh while it's being placed. `points` are offsets from the eye, in whole steps of the
+// grid.
+data Pose { mesh: read Mesh, points: [Vec3<F64>], crate: Crate }
 
 // Returns none if one of the object's points is off the grid.
 pub fn Body.place(object: Object, view: View, sources: [Source]) -> Body? {
@@ -59,7 +61,8 @@ pub fn Body.place(object: Object, view: View, sources: [Source]) -> Body? {
   casts = if object.is_caster() { volume.casts_of(crate, view, sources) } else { List<Cast>() }
   if casts.is_empty() and not is_in_view { return Body { object } }
 
-  var body = Body { object, points }
+  pose = Pose { mesh: object.mesh, points, crate }
+  var body = Body { object }
   body.volumes.reserve_exact(casts.size)
   per_pass = most_viewpoints - volume.first_light
   for first in 0..max(casts.size, 1) by per_pass {
@@ -67,23 +70,24 @@ pub fn Body.place(object: Object, view: View, sources: [Source]) -> Body? {
     var viewpoints = [vec3(0.0, 0.0, 0.0); most_viewpoints]
     viewpoints[1] = crate.center().map(n => n.floor())
     for n, cast in some_casts { viewpoints[volume.first_light + n] = cast.light }
-    (sides, size) = sides_of(
-      body.points,
-      object.mesh.triangles(),
-      viewpoints[..volume.first_light + some_casts.size],
-    )
+    (sides, size) =
+      sides_of(points, object.mesh.triangles(), viewpoints[..volume.first_light + some_casts.size])
     if first == 0 and is_in_view {
-      body.add_skins(view, sides[..object.mesh.triangles().size], size < 0.0, crate)
+      body.add_skins(pose, view, sides[..object.mesh.triangles().size], size < 0.0)
     }
 
-    body.add_volumes(view, sides, some_casts, crate)
+    body.add_volumes(pose, view, sides, some_casts)
   }
 
   body
 }
 
+inline fn transform_of(object: Object) -> Affine<F64> {
+  Affine.from_scale_rotation_translation(object.scale, object.turn, object.at)
+}
+
 simd fn snap_points(object: Object, view: View) -> List<Vec3<F64>>? {
-  transform = Affine.from_scale_rotation_translation(object.scale, object.turn, object.at)
+  transform = transform_of(object)
   eye = vec3(F64(view.eye.x), F64(view.eye.y), F64(view.eye.z))
   var points = List<Vec3<F64>>(), faults = 0
   points.reserve_exact(object.mesh.points().size)
@@ -96,17 +100,17 @@ simd fn snap_points(object: Object, view: View) -> List<Vec3<F64>>? {
   if faults == 0 { points } else { none }
 }
 
-fn Body.add_skins(edit self, view: View, sides: [u8], is_inside_out: Bool, crate: Crate) {
+fn Body.add_skins(edit self, pose: Pose, view: View, sides: [u8], is_inside_out: Bool) {
   (triangles, front) = (@object.mesh.triangles(), u8(is_inside_out))
-  @fronts = Skin.new(view, @points, triangles, triangles_on(sides, front))
-  if @hides_backs(sides, front, crate) { return }
-  @backs = Skin.new(view, @points, triangles, triangles_on(sides, front ^ 1))
+  @fronts = Skin.new(view, pose.points, triangles, triangles_on(sides, front))
+  if pose.hides_backs(sides, front) { return }
+  @backs = Skin.new(view, pose.points, triangles, triangles_on(sides, front ^ 1))
 }
 
 // Whether every ray surely meets a front first. It does if it comes from outside a closed mesh that
 // winds one way, and isn't inside out anywhere.
-simd fn Body.hides_backs(self, sides: [u8], front: u8, crate: Crate) -> Bool {
-  mesh = @object.mesh
+simd fn Pose.hides_backs(self, sides: [u8], front: u8) -> Bool {
+  (mesh, crate) = (@mesh, @crate)
   if not mesh.is_closed() or crate.distance_to(vec3(0.0, 0.0, 0.0)) == 0.0 { return false }
   if mesh.shape.hinges.any(group => group.twisted != [0; 3]) { return false }
 
@@ -128,33 +132,35 @@ inline fn triangles_on(sides: [u8], wanted: u8) -> List<u32> {
   chosen
 }
 
-fn Body.add_volumes(edit self, view: View, sides: [u8], casts: [Cast], crate: Crate) {
+fn Body.add_volumes(edit self, pose: Pose, view: View, sides: [u8], casts: [Cast]) {
   if casts.is_empty() { return }
-  outlines = volume.Outlines.new(@points, @object.mesh, sides)
+  outlines = volume.Outlines.new(pose.points, pose.mesh, sides)
   for n, cast in casts {
-    match outlines.stretch(n, cast, crate, view) {
+    match outlines.stretch(n, cast, pose.crate, view) {
       some(made) => @volumes.push(made)
       none => @shut_away.push(cast.source)
     }
   }
 }
 
-pub inline fn Body.corners(self, triangle: Int) -> (Vec3<F64>, Vec3<F64>, Vec3<F64>) {
+// So few points are needed for exact geometry that they're placed again, and not kept.
+inline fn Body.exact_point(self, number: Int) -> Point {
+  Point.nearest(transform_of(@object).transform_point(@object.mesh.points()[number]))
+    else panic("a body's points are on the grid")
+}
+
+pub simd fn Body.exact_corners(self, triangle: Int) -> (Point, Point, Point) {
   [a, b, c] = @object.mesh.triangles()[triangle]
-  (@points[a], @points[b], @points[c])
+  (@exact_point(a), @exact_point(b), @exact_point(c))
 }
 
-pub fn Body.exact_corners(self, view: View, triangle: Int) -> (Point, Point, Point) {
-  (a, b, c) = @corners(triangle)
-  (view.point_at(a), view.point_at(b), view.point_at(c))
-}
-
-pub data Shadow { bounds: Rectangle, volume: read Volume, points: [Vec3<F64>] }
+pub data Shadow { bounds: Rectangle, volume: read Volume, body: read Body }
 
 // Returns one of its walls, for exact geometry.
-pub fn Shadow.face(self, view: View, some_walls: Walls, wall: Lane16) -> Face {
-  (a, b) = (@points[some_walls.rims.low[wall]], @points[some_walls.rims.high[wall]])
-  Face.wall(view, view.point_at(a), view.point_at(b), view.point_at(@volume.cast.light))
+pub simd fn Shadow.face(self, view: View, some_walls: Walls, wall: Lane16) -> Face {
+  (a, b) =
+    (@body.exact_point(some_walls.rims.low[wall]), @body.exact_point(some_walls.rims.high[wall]))
+  Face.wall(view, a, b, view.point_at(@volume.cast.light))
     else panic("a wall that's edge-on isn't counted")
 }
 
@@ -169,7 +175,7 @@ pub fn shadows_of(bodies: [Body], lights: Size) -> List<Shadows?> {
     for made in body.volumes {
       if edit found[made.cast.source] is some(list) {
         list.lines.push(made.cast.bounds.lines())
-        list.all.push(Shadow { bounds: made.cast.bounds, volume: made, points: body.points })
+        list.all.push(Shadow { bounds: made.cast.bounds, volume: made, body })
       }
     }
   }

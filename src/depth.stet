@@ -301,7 +301,7 @@ simd fn DepthBand.draw_with_care(edit self, column: Int, surface: u32, view: Vie
   maybe = lanes.mask_of(k => (insides[k] >= -1.0) & (tile.surfaces[k] != surface))
   if maybe == 0 { return }
 
-  (a, b, c) = bodies[body].exact_corners(view, batch.seen.triangles[lane])
+  (a, b, c) = bodies[body].exact_corners(batch.seen.triangles[lane])
   face = Face.triangle(view, a, b, c) else panic("a triangle with no area isn't drawn")
   inside = maybe & lanes.mask_of(k => insides[k] > 1.0)
   covered = inside | keep_lanes(maybe & ~inside, k => face.covers(view, x + k % 8, y + k / 8))
@@ -379,6 +379,6 @@ fn DepthBand.triangle_of(self, surface: u32) -> (Int, Int) {
 }
 
 fn plane_of(view: View, bodies: [Body], triangle: (Int, Int)) -> Plane {
-  (a, b, c) = bodies[triangle.0].exact_corners(view, triangle.1)
+  (a, b, c) = bodies[triangle.0].exact_corners(triangle.1)
   Plane.new(view.eye, a, b, c)
 }

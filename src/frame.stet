@@ -1,6 +1,5 @@
 // Runs the passes that make a frame.
 
-import parallel
 import ./body { Body }
 import ./counting
 import ./depth
@@ -37,8 +36,9 @@ pub fn render(scene: Scene, camera: Camera, coverage: Coverage) -> Frame fails S
   scene.check()
   placed = scene.lights.map(light => Source.place(light, view, coverage))
   sources = placed.filter_map(source => source)
-  bodies = parallel.filled_by(scene.objects.size, n => {
-    Body.place(scene.objects[n], view, sources) else fail SceneProblem.object_off_the_grid(n)
+  var bodies = scene.objects.map(object => Body { object })
+  bodies.parallel_each((n, edit made) => {
+    made = Body.place(scene.objects[n], view, sources) else fail SceneProblem.object_off_the_grid(n)
   })
 
   if placed.find_where(source => source is none) is some(n) { fail :light_off_the_grid(n) }
