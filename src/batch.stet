@@ -112,32 +112,18 @@ pub inline fn Depths.at(self, face: Lane16, x: F64, y: F64) -> F64 {
 // `normals` has the x, y and z of each triangle's unit normal, on the side that the eye is on.
 pub data Batch { edges: Edges, depths: Depths, normals: [Row; 3], seen: Sightings }
 
-pub inline fn Batch.prefetch(self) {
-  for edge in 0..3 { @edges.ramps.prefetch(edge) }
-  for part in 0..3 { @normals.prefetch(part) }
-  for k in [0, 8] {
-    @depths.at_origin.prefetch(k)
-    @depths.per_x.prefetch(k)
-    @depths.per_y.prefetch(k)
-  }
-
-  @depths.least_trusted.prefetch(0)
-  @depths.most.prefetch(0)
-  @seen.left.prefetch(0)
-  @seen.right.prefetch(0)
-}
-
+// Each batch has a box of its own, since the allocator reuses blocks of one size best.
 pub simd fn batches_of(
   view: View,
   points: [Vec3<F64>],
   triangles: [[Int; 3]],
   sightings: [Sightings],
-) -> List<Batch> {
-  var batches = List<Batch>(), corners = Corners.new()
+) -> List<Box<Batch>> {
+  var batches = List<Box<Batch>>(), corners = Corners.new()
   batches.reserve_exact(sightings.size)
   for seen in sightings {
     corners.fetch(points, 16, k => triangles[seen.triangles[k]])
-    batches.push(Batch.new(view, corners, seen))
+    batches.push(Box.of(Batch.new(view, corners, seen)))
   }
 
   batches

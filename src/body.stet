@@ -17,7 +17,7 @@ import ./volume { Cast, Volume }
 
 // Some of a body's triangles, and the pixels that each batch, and all of them, may cover.
 pub data Skin {
-  batches: List<Batch> = [],
+  batches: List<Box<Batch>> = [],
   lines: List<Lines> = [],
   whole: Rectangle = Rectangle.empty(),
 }

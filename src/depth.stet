@@ -123,13 +123,15 @@ pub simd fn draw_band(view: View, y: u16, entries: Entries, bodies: [Body]) -> D
   each_in_band(entries.lines, y, number => {
     entry = entries.skins[number]
     each_in_band(entry.skin.lines, y, n => {
-      band.drawn.push(Drawn { body: entry.body, paint: entry.paint, batch: entry.skin.batches[n] })
+      band.drawn.push(Drawn {
+        body: entry.body,
+        paint: entry.paint,
+        batch: entry.skin.batches[n].value,
+      })
     })
   })
 
   for n in 0..band.drawn.size {
-    // Another core may have made the batches.
-    if band.drawn.get(n + 2) is some(later) { later.batch.prefetch() }
     band.draw(band.drawn[n].batch, u32(16 * (n + 1)), view, bodies)
   }
 

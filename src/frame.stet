@@ -48,22 +48,10 @@ pub fn render(scene: Scene, camera: Camera, coverage: Coverage) -> Frame fails S
     (scene.ambient.parts(), Paint { color: [0.0; 3], glow: scene.background.parts() })
   width = Int(view.width)
   var pixels = List.filled(width * view.height, u32(0))
-
-  // A core takes a few bands in a row if there are plenty, since they share most of their faces.
-  (band_size, bands_at_once) = (width * tile_size, (Int(view.height) / 360).clamp(1, 3))
-  pixels.parallel_chunks(bands_at_once * band_size, (start, edit rows) => {
-    for first in 0..rows.size by band_size {
-      band = depth.draw_band(view, u16((start + first) / width), entries, bodies)
-      exposures = counting.expose(view, band, sources, shadows)
-      shading.shade_band(
-        view,
-        band,
-        exposures,
-        ambient,
-        background,
-        edit rows[first..].first_items(band_size),
-      )
-    }
+  pixels.parallel_chunks(width * tile_size, (start, edit rows) => {
+    band = depth.draw_band(view, u16(start / width), entries, bodies)
+    exposures = counting.expose(view, band, sources, shadows)
+    shading.shade_band(view, band, exposures, ambient, background, edit rows)
   })
 
   open_objects =
