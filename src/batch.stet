@@ -4,8 +4,9 @@ import hint
 import masks { Lane16 }
 import vectors { Vec3, vec3 }
 import ./edges { Edges, Window, ray_error }
-import ./exact { Vector }
+import ./exact
 import ./lanes { Row, each_bit, first_bits, lesser, row_by, tile_size }
+import ./steps
 import ./view { Rectangle, View }
 
 // The corners of 16 triangles, as offsets from the eye.
@@ -168,7 +169,7 @@ inline fn Corners.heights(self) -> [F64; 16] {
   }
 
   each_bit(~masks.bitmask_x16(k => exact.is_close(heights[k], errors[k])), k => {
-    heights[k] = exact.volume(Vector.of(@a[k]), Vector.of(@b[k] - @a[k]), Vector.of(@c[k] - @a[k]))
+    heights[k] = steps.volume(@a[k], @b[k] - @a[k], @c[k] - @a[k])
   })
 
   heights

@@ -68,7 +68,7 @@ pub fn Body.place(object: Object, view: View, sources: [Source]) -> Body? {
   for first in 0..max(casts.size, 1) by per_pass {
     some_casts = casts[first..].first_items(per_pass)
     var viewpoints = [vec3(0.0, 0.0, 0.0); most_viewpoints]
-    viewpoints[1] = crate.center().map(n => n.floor())
+    viewpoints[1] = view.onto_grid(crate.center())
     for n, cast in some_casts { viewpoints[volume.first_light + n] = cast.light }
     (sides, size) =
       sides_of(points, object.mesh.triangles(), viewpoints[..volume.first_light + some_casts.size])
@@ -88,7 +88,7 @@ inline fn transform_of(object: Object) -> Affine<F64> {
 
 simd fn snap_points(object: Object, view: View) -> List<Vec3<F64>>? {
   transform = transform_of(object)
-  eye = vec3(F64(view.eye.x), F64(view.eye.y), F64(view.eye.z))
+  eye = view.eye.floats()
   var points = List<Vec3<F64>>(), faults = 0
   points.reserve_exact(object.mesh.points().size)
   for point in object.mesh.points() {

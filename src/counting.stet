@@ -237,6 +237,8 @@ inline fn Survey.add(
 
   whole = clear & masks.bitmask_x16(k => inside[k] > 1.0)
   at_middle = clear & masks.bitmask_x16(k => inside[k] > 0.0)
+
+  // A count can't wrap, since it's no larger than the number of walls, which is an i32 too.
   step: i32 = if has_bit(some_walls.fronts, wall) { 1 } else { -1 }
   for k in 0..16 {
     @whole[k] = if has_bit(whole, k) { @whole[k] +% step } else { @whole[k] }

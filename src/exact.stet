@@ -37,6 +37,8 @@ pub inline fn is_on_grid(at: Vec3<F64>) -> Bool {
   (at.x.abs() <= limit) & (at.y.abs() <= limit) & (at.z.abs() <= limit)
 }
 
+pub inline fn Point.floats(self) -> Vec3<F64> { vec3(F64(@x), F64(@y), F64(@z)) }
+
 pub fn Point.minus(self, other: Point) -> Vector {
   Vector { x: @x - other.x, y: @y - other.y, z: @z - other.z }
 }
@@ -45,13 +47,6 @@ pub fn Vector.reversed(self) -> Vector { Vector { x: -@x, y: -@y, z: -@z } }
 
 // Nothing is lost, since an F64 holds 53 bits.
 pub fn Vector.floats(self) -> Vec3<F64> { vec3(F64(@x), F64(@y), F64(@z)) }
-
-// Returns the vector whose `floats` these are.
-pub fn Vector.of(floats: Vec3<F64>) -> Vector {
-  Vector { x: steps(floats.x), y: steps(floats.y), z: steps(floats.z) }
-}
-
-fn steps(float: F64) -> Difference { float.to_int_clamped(-(1 << 41), 1 << 41) }
 
 type Area = i128 where -(1 << 83) <= it <= 1 << 83
 pub type Normal = [Area; 3]
@@ -107,18 +102,12 @@ pub inline fn is_close(estimate: F64, error: F64) -> Bool { estimate.abs() > err
 pub inline fn orientation(offset: Vector, u: Vector, v: Vector) -> Int {
   tested claim result == nudged_volume(offset, u, v).amount.sign()
 
-  estimate_sign(offset.floats(), u.floats(), v.floats())
-    else Int(nudged_volume(offset, u, v).amount.sign())
-}
+  (estimate, error) = estimate_volume(offset.floats(), u.floats(), v.floats())
+  if estimate.abs() > error {
+    return if estimate > 0.0 { 1 } else { -1 }
+  }
 
-// Returns `orientation` of the vectors whose `floats` these are.
-pub inline fn orientation_of(offset: Vec3<F64>, u: Vec3<F64>, v: Vec3<F64>) -> Int {
-  estimate_sign(offset, u, v) else orientation(Vector.of(offset), Vector.of(u), Vector.of(v))
-}
-
-inline fn estimate_sign(offset: Vec3<F64>, u: Vec3<F64>, v: Vec3<F64>) -> Int? {
-  (estimate, error) = estimate_volume(offset, u, v)
-  if estimate.abs() <= error { none } else if estimate > 0.0 { 1 } else { -1 }
+  Int(nudged_volume(offset, u, v).amount.sign())
 }
 
 // Returns a volume that's worked out in floats, and a bound on its error.

@@ -58,14 +58,14 @@ inline fn amount_of(strength: F32, color: F32) -> Amount {
 }
 
 inline fn Beam.amount(self, patch: Patch, part: Part, k: Lane64) -> Amount {
-  tested claim if not has_lane(@lit, k) { result == 0 }
+  claim if not has_lane(@lit, k) { result == 0 }
 
   (height, distance, fade) = @lamp.bearing(patch, k)
   amount_of(strength(height, distance, fade, has_lane(@lit, k)), @lamp.color[part])
 }
 
 inline fn Beam.add_to(self, edit totals: Totals, patch: Patch) {
-  tested claim every part in 0..3 {
+  claim every part in 0..3 {
     every k in 0..64 {
       totals[part][k / 16][k % 16]
         == min((old totals)[part][k / 16][k % 16] + @amount(patch, part, k), most)
@@ -100,7 +100,7 @@ inline fn Beam.add_to(self, edit totals: Totals, patch: Patch) {
 
 // Returns the red, green and blue light on each pixel.
 pub inline fn total_light(patch: Patch, beams: [Beam]) -> Totals {
-  tested claim every part in 0..3 {
+  claim every part in 0..3 {
     every k in 0..64 {
       result[part][k / 16][k % 16] == min(beams.sum(beam => beam.amount(patch, part, k)), most)
     }

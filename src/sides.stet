@@ -4,8 +4,9 @@ import hint
 import masks
 import vectors { Vec3 }
 import ./batch { Corners }
-import ./exact { Vector, fused_dot }
+import ./exact { fused_dot }
 import ./lanes { each_bit, first_bits }
+import ./steps
 
 // One pass over a mesh serves this many viewpoints.
 pub const most_viewpoints = 8
@@ -68,7 +69,7 @@ fn exact_sides(corners: Corners, from: Vec3<F64>, among: u16) -> u16 {
   var positive: u16 = 0
   each_bit(among, k => {
     (a, b, c) = (corners.a[k], corners.b[k], corners.c[k])
-    positive |= u16(exact.orientation_of(a - from, b - a, c - a) > 0) << k
+    positive |= u16(steps.orientation(a - from, b - a, c - a) > 0) << k
   })
 
   positive

@@ -5,6 +5,7 @@ import masks { Lane16 }
 import vectors { Vec3, vec3 }
 import ./exact { Point, Vector, fused_dot }
 import ./lanes { Row, greater, lesser, row_by }
+import ./steps
 
 pub data Camera {
   eye: Vec3<F64>,
@@ -161,8 +162,14 @@ pub fn View.exact_ray(self, x: Int, y: Int) -> Vector {
 
 // Returns the point at an offset from the eye, which is in whole steps.
 pub fn View.point_at(self, offset: Vec3<F64>) -> Point {
-  steps = Vector.of(offset)
-  Point { x: @eye.x + steps.x, y: @eye.y + steps.y, z: @eye.z + steps.z }
+  step = steps.vector_of(offset)
+  Point { x: @eye.x + step.x, y: @eye.y + step.y, z: @eye.z + step.z }
+}
+
+// Rounds an offset down to whole steps. If that's outside the world, it returns the eye's own.
+pub fn View.onto_grid(self, offset: Vec3<F64>) -> Vec3<F64> {
+  below = offset.map(n => n.floor())
+  if exact.is_on_grid(@eye.floats() + below) { below } else { vec3(0.0, 0.0, 0.0) }
 }
 
 // The same rays as floats, scaled so that none is longer than 1. A point's *nearness* is the number
@@ -315,7 +322,11 @@ pub fn View.rectangle_around(self, ball: Ball) -> Rectangle {
   rays = @rays()
   (left, right) = lines_through(ball, @width, rays.first, rays.per_x, rays.per_y)
   (top, bottom) = lines_through(ball, @height, rays.first, rays.per_y, rays.per_x)
-  Rectangle { left, top, right, bottom }
+  if left < right and top < bottom {
+    Rectangle { left, top, right, bottom }
+  } else {
+    Rectangle.empty()
+  }
 }
 
 // Returns the first and last-plus-one of `count` rows or columns that look into a ball. Seen from

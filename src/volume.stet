@@ -13,6 +13,7 @@ import ./depth { run_width }
 import ./edges { Origin, Window }
 import ./exact
 import ./lanes
+import ./steps
 import ./mesh { Mesh }
 import ./source { Source }
 import ./view { Rectangle, View }
@@ -99,7 +100,7 @@ pub simd fn Outlines.stretch(self, n: Int, cast: Cast, crate: Crate, view: View)
   crossings = if fences.may_hold_eye() { @crossings(n, cast.light) } else { 0 }
   if crossings % 2 == 1 { return none }
 
-  var chosen = List.filled(@rims.size, u32(0)), count = 0
+  var chosen = List.filled(@rims.size, u32(0)), count: i32 = 0
   for number, rim in @rims {
     chosen[count] = u32(number)
     count += (rim.lights >> n) & 1
@@ -148,10 +149,9 @@ simd fn Outlines.crossings(self, n: Int, light: Vec3<F64>) -> Int {
     if quarters[i] & quarters[j] & quarters[k] != 0 { continue }
     if (@sides[triangle] ^ (@sides[triangle] >> (first_light + n))) & 1 == 0 { continue }
     (a, b, c) = (@points[i], @points[j], @points[k])
-    turn = exact.orientation_of(a, b - a, light)
+    turn = steps.orientation(a, b - a, light)
     count += Int(
-      exact.orientation_of(b, c - b, light) == turn
-        and exact.orientation_of(c, a - c, light) == turn
+      steps.orientation(b, c - b, light) == turn and steps.orientation(c, a - c, light) == turn
     )
   }
 

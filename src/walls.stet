@@ -3,9 +3,10 @@
 import masks
 import vectors { Vec3, vec3 }
 import ./edges { Edges, Ramps, Window }
-import ./exact { Vector }
+import ./exact
 import ./raster
 import ./lanes { Row, each_bit, first_bits, half_tile, row_by }
+import ./steps
 
 // Up to 16 silhouette edges. For those in `positive`, the shadow is on the positive side of the
 // plane through the light, `low` and `high`.
@@ -41,7 +42,7 @@ pub inline fn Walls.new(
 
   used = first_bits(rims.count)
   each_bit(used & ~masks.bitmask_x16(k => exact.is_close(heights[k], errors[k])), k => {
-    heights[k] = exact.volume(Vector.of(a[k] - light), Vector.of(b[k] - a[k]), Vector.of(light))
+    heights[k] = steps.volume(a[k] - light, b[k] - a[k], light)
   })
 
   signs = row_by(k => if heights[k] > 0.0 { -1.0 } else { 1.0 })

@@ -63,7 +63,7 @@ test "a light's rectangle fits its reach closely" {
   expect light_rectangle(
     Light { ..light, at: each(vec3(0.0, 0.0, 9.0), vec3(30.0, 0.0, 0.0)) },
     lens,
-  ).is_empty()
+  ) == Rectangle { left: 0, top: 0, right: 0, bottom: 0 }
 }
 
 // The light is so bright that it shows right up to its reach.
