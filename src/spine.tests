@@ -19,3 +19,9 @@ test "a shape whose outline crosses itself, or its axis, isn't" {
   expect not is_filled([(0.0, 0.0), (1.0, 0.0), (2.0, 2.0), (2.0, 1.0), (0.5, 4.0), (0.0, 4.0)])
   expect not is_filled([(0.0, 0.0), (1.0, 0.0), (-1.0, 3.0), (1.0, 4.0), (0.0, 4.0)])
 }
+
+test "a triangle that leans across the spine has one tetrahedron of each sign" {
+  upright = Spine { middle: vec3(0.0, 0.0, 0.0), axis: vec3(0.0, 1.0, 0.0), half_length: 2_000.0 }
+  points = [vec3(900.0, 0.0, -200.0), vec3(900.0, 0.0, 200.0), vec3(-500.0, 900.0, 0.0)]
+  expect not upright.fills(points, [[0, 1, 2]], each(-1.0, 1.0))
+}

@@ -4,6 +4,7 @@ import math { pi }
 import shadows { Camera, Light, Object, Scene, render, rgb }
 import vectors { vec2, vec3 }
 import extra/space { Quat }
+import /bench/hall { Hall }
 import /demo/crypt { Crypt }
 
 type Broken { rule: Text }
@@ -54,6 +55,19 @@ fn check_for_cracks() {
   if render(scene, beyond).pixels.has(0) { fail Broken { rule: "no shadow in the light" } }
 }
 
+// The plain version is too slow for these frames, so the checksum is from the package before it was
+// tuned.
+fn check_the_walk() {
+  level = Hall.new()
+  var checksum: u32 = 0
+  for second in 0..20 {
+    frame = render(level.scene(F64(second)), hall.camera(F64(second), 1920, 1080))
+    for pixel in frame.pixels { checksum = checksum *% 31 +% pixel }
+  }
+
+  if checksum != 0xe130_013c { fail Broken { rule: "the walk's pixels" } }
+}
+
 fn main() {
   world = Crypt.new(32)
   for second in 0..8 {
@@ -71,4 +85,5 @@ fn main() {
 
   check_lights(Scene { ..world.scene(0.0), lights: candles }, crypt.camera(0.0, 640, 360))
   check_for_cracks()
+  check_the_walk()
 }

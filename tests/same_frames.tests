@@ -1,4 +1,5 @@
-import shadows { render }
+import shadows { Camera, Light, Object, Scene, render }
+import vectors { vec3 }
 import ./plain
 import ./scenes
 
@@ -12,4 +13,26 @@ test "so is one that's mostly shaded by gradients" (seed: Int) {
   set_time_limit(120s)
   (scene, camera) = scenes.close_up(seed, 69, 9)
   expect render(scene, camera).pixels == plain.render(scene, camera)
+}
+
+test "so is one where the rim of a shadow comes from a wall that's exactly edge-on" {
+  cube = shadows.cube()
+  beam = Object { mesh: cube, at: vec3(0.375, 0.375, -6.0), scale: vec3(0.25, 0.25, 8.0) }
+  screen = Object { mesh: cube, at: vec3(0.0, 0.0, -6.5), scale: vec3(30.0, 30.0, 1.0) }
+  scene = Scene {
+    objects: [beam, screen],
+    lights: [Light { at: vec3(0.0, 0.0, -1.5), reach: 30.0 }],
+  }
+
+  camera = Camera {
+    eye: vec3(0.0, 0.0, 0.0),
+    target: vec3(3.0, 1.5, -6.0),
+    width: 24,
+    height: 16,
+    field_of_view: 5.0,
+  }
+
+  frame = render(scene, camera)
+  expect frame.pixel(0, 0) == 0 and frame.pixel(23, 15) != 0
+  expect frame.pixels == plain.render(scene, camera)
 }
