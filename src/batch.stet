@@ -1,6 +1,5 @@
 // Gets triangles ready to be drawn, 16 at a time.
 
-import hint
 import masks { Lane16 }
 import vectors { Vec3, vec3 }
 import ./edges { Edges, Window, ray_error }
@@ -17,15 +16,13 @@ pub inline fn Corners.new() -> Corners {
   Corners { a: nowhere, b: nowhere, c: nowhere }
 }
 
-// Fetches the corners of the first `count` triangles. It's kept out of line, since scalar code
-// would cost its callers their AVX-512 versions.
+// Fetches the corners of the first `count` triangles.
 pub simd fn Corners.fetch(
   edit self,
   points: [Vec3<F64>],
   count: Int,
   triangle: fn(Lane16) -> [Int; 3],
 ) {
-  hint.no_inline()
   for k in 0..count {
     [a, b, c] = triangle(k)
     @a[k] = points[a]

@@ -4,7 +4,6 @@
 // A volume's count is never negative, so the counts of all volumes add up to zero just where each
 // is zero. That lets each be counted by itself, and only at pixels that are still lit.
 
-import hint
 import masks { Lane16 }
 import ./body { Shadow, Shadows }
 import ./depth { DepthBand, run_size, run_width }
@@ -83,7 +82,6 @@ type Counter { parts: List<Part> = [] }
 
 // Takes the pixels that are in a shadow out of `lit`.
 simd fn Counter.darken(edit self, edit lit: LitRun, place: Place, shadow: Shadow, view: View) {
-  hint.no_inline()
   (volume, spots, picks) = (shadow.volume, place.layers, place.picks)
   survey = @survey(place, shadow)
   dark =
@@ -130,7 +128,6 @@ inline fn Counter.count_pixels(
       each_bit(part.walls[tile], wall => {
         var (crossed, unsure) = crossings(some_walls, wall, middle_x, middle_y, depths)
         if unsure != 0 {
-          hint.cold_path()
           crossed |= exact_crossings(
             shadow,
             some_walls,
@@ -272,7 +269,6 @@ fn exact_crossings(
   view: View,
   among: u64,
 ) -> u64 {
-  hint.no_inline()
   face = shadow.face(view, some_walls, wall)
   depths = place.band.nearness(place.band.runs[place.run], tile)
   keep_lanes(among, k => {

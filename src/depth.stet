@@ -4,7 +4,6 @@
 // each core can take bands of its own. Ties are settled exactly, so the triangles may be drawn in
 // any order.
 
-import hint
 import masks { Lane16 }
 import ./batch { Batch }
 import ./body { Body, Skin }
@@ -294,7 +293,6 @@ inline fn least_by_lane(values: Lanes) -> Row {
 
 // Draws a face in a mixed tile, with exact geometry wherever F32s can't decide.
 simd fn DepthBand.draw_with_care(edit self, column: Int, surface: u32, view: View, bodies: [Body]) {
-  hint.no_inline()
   Drawn { body, batch, .. } = @source_of(surface)
   (lane, origin, x, y) = (Int(surface % 16), batch.edges.origin, column * tile_size, Int(@y))
   slot = @runs[column / run_size].numbers[column % run_size]

@@ -2,11 +2,10 @@
 
 part welding, pairing
 
-import hint
 import masks
 import parallel
 import vectors { Vec3 }
-import ./lanes { each_bit }
+import ./lanes
 
 pub type MeshProblem = point_not_finite(Int) | no_such_point(Int)
 

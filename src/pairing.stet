@@ -45,55 +45,90 @@ type Pairing { groups: List<Hinges>, pairs: Int, table: List<u64>, aside: List<u
 
 // Returns none if the mesh is too large for its borders to be packed. The triangles may be unsound,
 // though the result is then of no use.
-simd fn Pairing.start(triangles: [[Int; 3]], points: Size) -> Pairing? {
+fn Pairing.start(triangles: [[Int; 3]], points: Size) -> Pairing? {
   if points > 1 << 29 { return none }
-  var table = List.filled(2 << u64(points).bit_width(), u64(0)), aside = List<u64>()
-  var groups = List<Hinges>(), pairs = 0, tail = [[0; 3]; 16]
-  groups.reserve_exact(triangles.size.ceil_div(16))
-  (last, whole) = (u32(table.size - 1), triangles.size - triangles.size % 16)
-  for k, corners in triangles[whole..] { tail[k] = corners }
-  for first in 0..triangles.size by 16 {
-    sixteen = if first < whole { triangles[first..][..16] } else { tail[..] }
-    var group = Hinges.unjoined(first), ends = [[u32(0); 16]; 3]
+  table = List.filled(2 << u64(points).bit_width(), u64(0))
+  var pairing = Pairing { groups: [], pairs: 0, table, aside: [] }, arrivals = List<Arrivals>()
+  pairing.groups.reserve_exact(triangles.size.ceil_div(16))
+  arrivals.reserve_exact(min(triangles.size, 128).ceil_div(16))
+  for first in 0..triangles.size by 128 {
+    stretch = triangles[first..].first_items(128)
+    pack(stretch, first, u32(pairing.table.size - 1), edit arrivals)
+    for n, edit group in arrivals {
+      group.meet(min(stretch.size - 16 * n, 16), edit pairing.table)
+    }
+
+    pairing.add(arrivals)
+  }
+
+  pairing
+}
+
+// The packed borders from each corner of 16 triangles, their slots, and what they `met` there.
+data Arrivals { borders: [[u64; 16]; 3], slots: [[u32; 16]; 3], met: [[u64; 16]; 3] }
+
+// Makes `arrivals` those of some triangles, whose numbers start at `first`.
+simd fn pack(triangles: [[Int; 3]], first: Int, last_slot: u32, edit arrivals: List<Arrivals>) {
+  arrivals.clear()
+  whole = triangles.size - triangles.size % 16
+  var tail = [[0; 3]; 16]
+  tail[..triangles.size - whole].copy_from(triangles[whole..])
+  for at in 0..triangles.size by 16 {
+    sixteen = if at < whole { triangles[at..][..16] } else { tail[..] }
+    var ends = [[u32(0); 16]; 3], borders = [[u64(0); 16]; 3], slots = [[u32(0); 16]; 3]
     for k in 0..16 {
+      // Only an unsound triangle's corners can wrap.
       [a, b, c] = sixteen[k]
       (ends[0][k], ends[1][k], ends[2][k]) = (u32.wrap(a), u32.wrap(b), u32.wrap(c))
     }
 
-    var borders = [[u64(0); 16]; 3], slots = [[u32(0); 16]; 3], met = [[u64(0); 16]; 3]
+    number = u32(first + at)
     for corner in 0..3 {
       for k in 0..16 {
         (start, end) = (ends[corner][k], ends[(corner + 1) % 3][k])
-        borders[corner][k] = packed(group.partners[corner][k], u32(corner), start, end)
-        slots[corner][k] = slot_of(start, end) & last
+        borders[corner][k] = packed(number | u32(k), u32(corner), start, end)
+        slots[corner][k] = slot_of(start, end) & last_slot
       }
     }
 
-    meet_all(borders, slots, min(triangles.size - first, 16), edit table, edit met)
+    arrivals.push(Arrivals { borders, slots, met: [[0; 16]; 3] })
+  }
+}
+
+fn Arrivals.meet(edit self, count: Int, edit table: [u64]) {
+  for k in 0..count {
+    @met[0][k] = meet(@borders[0][k], edit table[@slots[0][k]])
+    @met[1][k] = meet(@borders[1][k], edit table[@slots[1][k]])
+    @met[2][k] = meet(@borders[2][k], edit table[@slots[2][k]])
+  }
+}
+
+// Makes hinges of the borders that met their partners, and puts aside those that met strangers.
+simd fn Pairing.add(edit self, arrivals: [Arrivals]) {
+  for arrived in arrivals {
+    var group = Hinges.unjoined(16 * @groups.size), strangers: u64 = 0
     for corner in 0..3 {
-      (mine, theirs) = (borders[corner], met[corner])
-      paired = masks.bitmask_x16(k => (theirs[k] != 0) & ((mine[k] ^ theirs[k]) >> 35 == 0))
+      (mine, theirs) = (arrived.borders[corner], arrived.met[corner])
+      meetings = masks.bitmask_x16(k => theirs[k] != 0)
+      paired = meetings & masks.bitmask_x16(k => (mine[k] ^ theirs[k]) >> 35 == 0)
       for k in 0..16 {
-        group.partners[corner][k] = if lanes.has_bit(paired, k) {
-          u32.wrap(theirs[k])
-        } else {
-          group.partners[corner][k]
-        }
+        group.partners[corner][k] =
+          u32.wrap(if lanes.has_bit(paired, k) { theirs[k] } else { mine[k] })
       }
 
       group.twisted[corner] =
         paired & masks.bitmask_x16(k => (mine[k] ^ theirs[k]) & (1 << 32) == 0)
-      pairs += paired.count_ones()
-      each_bit(~paired & masks.bitmask_x16(k => theirs[k] != 0), k => aside.extend([
-        mine[k],
-        theirs[k],
-      ]))
+      @pairs += paired.count_ones()
+      strangers |= u64(meetings & ~paired) << (16 * corner)
     }
 
-    groups.push(group)
+    @groups.push(group)
+    while strangers != 0 {
+      n = masks.first_set_bit(strangers)
+      @aside.extend([arrived.borders[n / 16][n % 16], arrived.met[n / 16][n % 16]])
+      strangers = masks.clear_first_set_bit(strangers)
+    }
   }
-
-  Pairing { groups, pairs, table, aside }
 }
 
 // Pairs up what was put aside. Returns none if the mesh is open.
@@ -112,24 +147,6 @@ fn Pairing.complete(take self, triangles: [[Int; 3]]) -> List<Hinges>? {
   (hinges, _) = join(rest)
   attach(edit @groups, hinges)
   if 2 * (@pairs + hinges.size) == 3 * triangles.size { take @groups } else { none }
-}
-
-// This is kept out of line, since scalar code would cost its caller its AVX-512 version.
-fn meet_all(
-  borders: [[u64; 16]; 3],
-  slots: [[u32; 16]; 3],
-  count: Int,
-  edit table: [u64],
-  edit met: [[u64; 16]; 3],
-) {
-  require count <= 16
-
-  hint.no_inline()
-  for k in 0..count {
-    met[0][k] = meet(borders[0][k], edit table[slots[0][k]])
-    met[1][k] = meet(borders[1][k], edit table[slots[1][k]])
-    met[2][k] = meet(borders[2][k], edit table[slots[2][k]])
-  }
 }
 
 // Takes the border that's waiting in a slot, or returns 0 and leaves this one there.

@@ -2,7 +2,6 @@
 
 part smooth
 
-import hint
 import masks
 import vectors { Vec3 }
 import ./counting { Exposure }
@@ -56,7 +55,6 @@ data Stage {
 }
 
 simd fn Easel.shade_in_full(edit self, stage: Stage, number: Int, tiles: u16, edit pixels: [u32]) {
-  hint.no_inline()
   (band, run) = (stage.band, stage.band.runs[number])
   each_bit(tiles, place => {
     @beams.clear()

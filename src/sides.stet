@@ -1,6 +1,5 @@
 // Finds which side of each of a mesh's triangles the eye and the lights are on.
 
-import hint
 import masks
 import vectors { Vec3 }
 import ./batch { Corners }
@@ -65,7 +64,6 @@ pub simd fn sides_of(
 }
 
 fn exact_sides(corners: Corners, from: Vec3<F64>, among: u16) -> u16 {
-  hint.no_inline()
   var positive: u16 = 0
   each_bit(among, k => {
     (a, b, c) = (corners.a[k], corners.b[k], corners.c[k])

@@ -29,7 +29,6 @@ simd fn Easel.shade_smoothly(
   tiles: u16,
   edit pixels: [u32],
 ) -> u16 {
-  hint.no_inline()
   (run, left) = (stage.band.runs[number], number * run_width)
   surface_number = run.numbers[tiles.trailing_zeros()]
   var curves = [Curve {}; 3]
@@ -100,7 +99,6 @@ simd fn Easel.shade_leftovers(
   count: Int,
   edit pixels: [u32],
 ) {
-  hint.no_inline()
   places = @leftovers[first..][..64]
   var tiles = [u32(0); 64], xs = [F32(0); 64], ys = [F32(0); 64], offsets = [u32(0); 64]
   for k in 0..64 {

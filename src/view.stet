@@ -1,6 +1,5 @@
 // The camera, and the ray that it sends through each pixel.
 
-import hint
 import masks { Lane16 }
 import vectors { Vec3, vec3 }
 import ./exact { Point, Vector, fused_dot }
@@ -196,7 +195,6 @@ const slack = 1.0 / 64.0
 // Returns the footprint of a point at this offset from the eye, or infinitely far in that
 // direction.
 pub fn View.footprint(self, point: Vec3<F64>) -> Footprint {
-  hint.no_inline()
   size = exact.size(point)
   var behind_fences: u8 = 0
   for k in 0..5 {
