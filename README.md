@@ -5,7 +5,7 @@ and a camera, and it returns the finished frame.
 
 It draws the depths first. For each light it then stretches the silhouette edges away into shadow
 volumes, counts their front and back faces in a byte for each pixel, and adds light where the count
-is zero.
+is zero. Where a count is the same all over a tile of 8 by 8 pixels, it's only made once.
 
 ## Using it
 
@@ -56,27 +56,37 @@ another, and 240 make a lap.
 
 ## Speed
 
-These are the times for a frame on a shared 4-core Xeon, from bench/main.stet.
+These are the times for a frame on a shared 4-core Xeon with AVX-512, whose speed varies by a third
+from hour to hour. With only AVX2, the walk takes about 40% longer.
 
 | Scene | Triangles | Lights | Frame | 4 cores | 1 core |
 |-|-:|-:|-|-:|-:|
-| The demo | 6,396 | 3 | 640 × 360 | 3 ms | 12 ms |
-| The demo | 6,396 | 3 | 1280 × 720 | 6 ms | 25 ms |
-| The demo | 6,396 | 3 | 1920 × 1080 | 10 ms | 41 ms |
-| A field of 2,500 blocks | 30,012 | 16 | 1280 × 720 | 10 ms | 40 ms |
-| The demo, cut into slivers | 108,540 | 3 | 1280 × 720 | 48 ms | 190 ms |
+| A walk through a hall | 80,004 | 13 | 1920 × 1080 | 6 ms | 20 ms |
+| The demo | 6,396 | 3 | 640 × 360 | 2 ms | 4 ms |
+| The demo | 6,396 | 3 | 1280 × 720 | 3 ms | 10 ms |
+| The demo | 6,396 | 3 | 1920 × 1080 | 5 ms | 17 ms |
+| A field of 2,500 blocks | 30,012 | 16 | 1280 × 720 | 7 ms | 20 ms |
+| The demo, cut into slivers | 108,540 | 3 | 1280 × 720 | 13 ms | 41 ms |
+
+The walk is bench/walk.stet, and the rest are bench/main.stet. The walk's time includes making 12
+bending meshes of 3,000 triangles again for each frame. Its memory peaks at about 25 MB, of which the
+frame is 8.
 
 Short reaches and many small meshes are the quickest, since each mesh is only counted where its
-shadow may fall.
+shadow may fall. It also helps if a mesh is closed, winds one way, and lists neighboring triangles
+together.
 
 ## What's proved
 
-- The stencil's counts never wrap, however many shadows overlap. Each face changes a pixel's count by
-  exactly one, and the pixels that it calls clear are just those whose count is zero.
-- The light that's added up at a pixel is the same in any order of the lights, and a light adds
-  nothing where it was found to be hidden. Finding those pixels is only tested.
-- Of the edges that a mesh's triangles were found to have, those that are used an odd number of times
-  are reported as open, and no others. Listing the edges, and joining split points, are only tested.
+- The stencil's counts never wrap, however many faces it's given. Each changes a pixel's count by
+  exactly one, and the pixels that it calls clear are just those whose count is zero. Counting the
+  faces for a whole tile at once is only tested.
+- Where a pixel is shaded in full, the light that's added up is the same in any order of the lights,
+  and a light adds nothing where it was found to be hidden. Finding those pixels is only tested, and
+  so is the shortcut that shades most pixels of a large, evenly lit face.
+- If a mesh is reported as open, the edges that are named are just those that its triangles were found
+  to use an odd number of times. Listing the edges, joining split points, and the quick pass that
+  finds a mesh to be closed are only tested.
 - The exact test of which side of an edge a ray passes never overflows, and gives opposite answers for
   the edge's two directions. The float shortcuts in front of it are only tested.
 
@@ -84,6 +94,7 @@ shadow may fall.
 
 - Frames match a plain ray tracer, on random scenes and on blocks that line up exactly with the eye
   and the light. That includes a camera inside a shadow or a mesh, and open meshes casting no shadow.
+- Frames match tests/plain.stet to the last bit. That's the same method with none of the shortcuts.
 - Whole frames are the same with and without the lights' rectangles, and in any order of the lights.
 - Bad numbers are refused with a reason, and odd ones don't crash. Outside the exact test, indexes and
   sums that aren't proved safe are checked at run time.
