@@ -1,7 +1,8 @@
 // A slow, plain ray tracer, which says what a frame should be. It uses none of the package's
 // geometry.
 
-import shadows { Camera, Color, Frame, Scene }
+import arrays
+import shadows { Camera, Color, Frame, Mesh, Scene }
 import vectors { Vec3, vec3 }
 
 type V = Vec3<F64>
@@ -11,14 +12,28 @@ data Triangle { a: V, b: V, c: V, object: Int, casts_shadow: Bool }
 // Ties are settled as if each mesh had moved down a little, and then less toward -x and -z.
 const nudge = vec3(-1e-10, -1e-6, -1e-14)
 
-fn triangles_of(scene: Scene) -> List<Triangle> {
+// The corners of each of a mesh's triangles.
+pub type Model = List<[V; 3]>
+
+// A model is closed if each line between two different corners is the side of an even number of
+// triangles.
+pub fn is_closed(model: Model) -> Bool {
+  var sides = List<(V, V)>()
+  for [a, b, c] in model {
+    if a != b and b != c and c != a { sides.extend([(a, b), (b, c), (c, a)]) }
+  }
+
+  sides.all(((a, b)) => sides.count(side => side == (a, b) or side == (b, a)) % 2 == 0)
+}
+
+fn triangles_of(scene: Scene, models: [Model]) -> List<Triangle> {
   var triangles = List<Triangle>()
   for n, object in scene.objects {
-    points =
-      object.mesh.points().map(p => object.turn.rotate(p.times(object.scale)) + object.at + nudge)
-    casts_shadow = object.casts_shadow and object.mesh.is_closed()
-    for [a, b, c] in object.mesh.triangles() {
-      triangles.push(Triangle { a: points[a], b: points[b], c: points[c], object: n, casts_shadow })
+    casts_shadow = object.casts_shadow and is_closed(models[n])
+    for corners in models[n] {
+      [a, b, c] =
+        arrays.map(corners, p => object.turn.rotate(p.times(object.scale)) + object.at + nudge)
+      triangles.push(Triangle { a, b, c, object: n, casts_shadow })
     }
   }
 
@@ -104,9 +119,23 @@ const offsets = [
   (3e-6, -1e-5),
 ]
 
+pub fn model_of(mesh: Mesh) -> Model {
+  mesh.triangles().map(corners => arrays.map(corners, n => mesh.points()[n]))
+}
+
 // Returns the pixels of a frame that the ray tracer doesn't agree with.
 pub fn wrong_pixels(frame: Frame, scene: Scene, camera: Camera) -> List<(Int, Int)> {
-  triangles = triangles_of(scene)
+  wrong_pixels_for(scene.objects.map(object => model_of(object.mesh)), frame, scene, camera)
+}
+
+// The same, with a model in place of each object's mesh, which it never looks at.
+pub fn wrong_pixels_for(
+  models: [Model],
+  frame: Frame,
+  scene: Scene,
+  camera: Camera,
+) -> List<(Int, Int)> {
+  triangles = triangles_of(scene, models)
   var wrong = List<(Int, Int)>()
   for y in 0..camera.height {
     for x in 0..camera.width {
