@@ -98,16 +98,19 @@ pub inline fn close_volume(offset: Vector, u: Vector, v: Vector) -> F64 {
 
 pub inline fn is_close(estimate: F64, error: F64) -> Bool { estimate.abs() > error * 268_435_456.0 }
 
-// Returns the sign of `volume`, which floats can nearly always tell.
+// Returns the sign of `volume`. Its callers have mostly tried floats already.
 pub inline fn orientation(offset: Vector, u: Vector, v: Vector) -> Int {
-  tested claim result == nudged_volume(offset, u, v).amount.sign()
-
-  (estimate, error) = estimate_volume(offset.floats(), u.floats(), v.floats())
-  if estimate.abs() > error {
-    return if estimate > 0.0 { 1 } else { -1 }
-  }
+  claim result == true_volume(offset, u, v).sign()
 
   Int(nudged_volume(offset, u, v).amount.sign())
+}
+
+// The nudge, carried out. Each step of the grid is cut into so many parts that the hairs are whole.
+pub spec fn true_volume(offset: Vector, u: Vector, v: Vector) -> Int {
+  (step, x_hair, y_hair, z_hair) = (1 << 270, 1 << 90, 1 << 180, 1)
+  (offset.x * step - x_hair) * (u.y * v.z - u.z * v.y)
+    + (offset.y * step - y_hair) * (u.z * v.x - u.x * v.z)
+    + (offset.z * step - z_hair) * (u.x * v.y - u.y * v.x)
 }
 
 // Returns a volume that's worked out in floats, and a bound on its error.

@@ -1,3 +1,5 @@
+import random
+
 const far = 1 << 41
 
 fn vector(x: Difference, y: Difference, z: Difference) -> Vector { Vector { x, y, z } }
@@ -33,5 +35,25 @@ test "the float shortcut agrees with whole numbers near a plane" (
 ) {
   (u, v) = (vector(a[0], a[1], a[2]), vector(b[0], b[1], b[2]))
   offset = vector(u.x + v.x + slip[0], u.y + v.y + slip[1], u.z + v.z + slip[2])
-  expect F64(orientation(offset, u, v)) == volume(offset, u, v).sign()
+  exactly = volume(offset, u, v)
+  expect F64(orientation(offset, u, v)) == exactly.sign()
+  expect (close_volume(offset, u, v) - exactly).abs() <= exactly.abs() / 268_435_456.0
+}
+
+test "a volume in floats is within its error, and to 28 bits if it's called close" (seed: Int) {
+  var rng = random.new(seed)
+  for _ in 0..100 {
+    (u, v) = (any_vector(edit rng, 39), any_vector(edit rng, 39))
+    slip = any_vector(edit rng, rng.between(0, 39))
+    offset = vector(u.x + v.x + slip.x, u.y + v.y + slip.y, u.z + v.z + slip.z)
+    exactly = F64(dot(cross(u, v), offset))
+    (estimate, error) = estimate_volume(offset.floats(), u.floats(), v.floats())
+    expect (estimate - exactly).abs() <= error
+    expect not is_close(estimate, error) or (estimate / exactly - 1.0).abs() <= 1.0 / 268_435_456.0
+  }
+}
+
+fn any_vector(edit rng: random.Rng, bits: Int) -> Vector {
+  most = 1 << bits
+  vector(rng.between(-most, most), rng.between(-most, most), rng.between(-most, most))
 }
