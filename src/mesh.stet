@@ -35,6 +35,13 @@ pub type Mesh { internal shape: Frozen<Shape> }
 // Makes a mesh from its points, and the three point numbers of each triangle, which may wind either
 // way. Points at the same position are treated as one, since exporters split them along seams.
 pub fn Mesh.new(points: [Vec3<F64>], triangles: [[Int; 3]]) -> Mesh fails MeshProblem {
+  claim succeeds
+    == (points.all(point => point.is_finite())
+      and triangles.all(corners => has_corners_below(corners, points.size)))
+  claim if succeeds {
+    identical(result.points(), points) and result.triangles() == after_welding(points, triangles)
+  }
+
   tested claim if succeeds {
     result.open_edges() == join(borders_of(result.triangles())).1
   }
