@@ -25,6 +25,7 @@
 - Of two faces in exactly the same plane, the later object's shows.
 - An edge is open if an odd number of triangles have it. Winding doesn't matter, points at the same
   position are one point, and a triangle with two corners at one position is dropped.
+- A mesh has at most 536,870,912 points, and as many triangles. Its open edges are in no set order.
 - A frame is 1 to 65,535 pixels each way, with a field of view from 0.1 to 179 degrees. A camera can't
   look along its own `up`.
 - Each part of a color is from 0 to 10,000, and the light on a spot stops adding up at 16,384.

@@ -7,16 +7,21 @@ import parallel
 import vectors { Vec3 }
 import ./lanes
 
-pub type MeshProblem = point_not_finite(Int) | no_such_point(Int)
+pub type MeshProblem = point_not_finite(Int) | no_such_point(Int) | too_large
 
 pub MeshProblem is Shown {
   fn text(self) -> Text {
     match self {
       :point_not_finite(point) => "point {point} isn't finite"
       :no_such_point(triangle) => "triangle {triangle} names a point that the mesh doesn't have"
+      :too_large => "the mesh has more than 536,870,912 points or triangles"
     }
   }
 }
+
+// A point's number has to fit in the 29 bits that a packed border has for it, and the count of a
+// mesh's hinges in an i32.
+pub const most_parts = 1 << 29
 
 // An edge, as the numbers of its two points.
 pub data Edge { low: Int, high: Int }
@@ -36,16 +41,20 @@ pub type Mesh { internal shape: Frozen<Shape> }
 // way. Points at the same position are treated as one, since exporters split them along seams.
 pub fn Mesh.new(points: [Vec3<F64>], triangles: [[Int; 3]]) -> Mesh fails MeshProblem {
   claim succeeds
-    == (points.all(point => point.is_finite())
+    == (points.size <= most_parts
+      and triangles.size <= most_parts
+      and points.all(point => point.is_finite())
       and triangles.all(corners => has_corners_below(corners, points.size)))
   claim if succeeds {
     identical(result.points(), points) and result.triangles() == after_welding(points, triangles)
   }
 
   tested claim if succeeds {
-    result.open_edges() == join(borders_of(result.triangles())).1
+    Set.of(result.open_edges())
+      == Set.of(join(result.triangles(), List.filled_by(3 * result.triangles().size, n => n)).1)
   }
 
+  if points.size > most_parts or triangles.size > most_parts { fail :too_large }
   if not are_finite(points) and points.find_where(point => not point.is_finite()) is some(bad) {
     fail :point_not_finite(bad)
   }
@@ -57,17 +66,17 @@ pub fn Mesh.new(points: [Vec3<F64>], triangles: [[Int; 3]]) -> Mesh fails MeshPr
   } else {
     parallel.both_complete(
       () => (copy points, weld(points, triangles)),
-      () => Pairing.start(triangles, points.size),
+      () => some(Pairing.start(triangles, points.size)),
     )
   }
 
-  pairing = if early is not none and not welded.is_changed {
-    early
+  pairing = if take early is some(started) and not welded.is_changed {
+    started
   } else {
     Pairing.start(welded.triangles, points.size)
   }
 
-  (hinges, open_edges) = finish(pairing, welded.triangles)
+  (hinges, open_edges) = pairing.finish(welded.triangles)
   Mesh {
     shape: Frozen.of(Shape { points: kept, triangles: take welded.triangles, hinges, open_edges }),
   }

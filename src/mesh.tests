@@ -52,30 +52,31 @@ test "an edge is open just when an odd number of triangles have it" (picks: List
     }
   }
 
-  expect 2 * join(borders_of(mesh.triangles())).0.size + mesh.open_edges().size == 3 * whole.size
+  expect 2 * join_all(mesh.triangles()).0.size + mesh.open_edges().size == 3 * whole.size
 }
 
-// Either of a hinge's triangles may be its first.
-fn described(hinges: [Hinge], triangles: [[Int; 3]]) -> List<(Int, Int, u32, u32, Bool)> {
+fn join_all(triangles: [[Int; 3]]) -> (List<Hinge>, List<Edge>) {
+  join(triangles, List.filled_by(3 * triangles.size, n => n))
+}
+
+// A hinge may be kept at either of its borders.
+fn described(hinges: [Hinge], triangles: [[Int; 3]]) -> List<(Int, Int, Int, Int, Bool)> {
   hinges
     .map(hinge => {
-      edge = border_of(triangles, hinge.second, hinge.corner).edge
-      (one, other) = (min(hinge.first, hinge.second), max(hinge.first, hinge.second))
-      (edge.low, edge.high, one, other, hinge.is_twisted)
+      Border { edge, triangle, .. } = border_of(triangles, hinge.border)
+      partner = Int(hinge.partner)
+      (edge.low, edge.high, min(triangle, partner), max(triangle, partner), hinge.is_twisted)
     })
     .sorted()
 }
 
 fn quick_hinges(triangles: [[Int; 3]], points: Size) -> List<Hinge>? {
-  groups = try (try Pairing.start(triangles, points)).complete(triangles)
-  borders_of(triangles).filter_map(border => {
-    (group, k, corner) = (groups[border.triangle / 16], border.triangle % 16, border.corner)
-    (first, is_twisted) = (group.partners[corner][k], lanes.has_bit(group.twisted[corner], k))
-    if first == border.triangle {
-      none
-    } else {
-      Hinge { first, second: border.triangle, corner, is_twisted }
-    }
+  (groups, open_edges) = Pairing.start(triangles, points).finish(triangles)
+  if not open_edges.is_empty() { return none }
+  List.filled_by(3 * triangles.size, n => n).filter_map(border => {
+    (group, k, corner) = (groups[border / 48], border / 3 % 16, border % 3)
+    (partner, is_twisted) = (group.partners[corner][k], lanes.has_bit(group.twisted[corner], k))
+    if partner == border / 3 { none } else { Hinge { border, partner, is_twisted } }
   })
 }
 
@@ -101,7 +102,7 @@ test "the quick pairing finds the same hinges as `join`, in any order of the tri
   rng.shuffle(edit triangles)
   triangles[0].swap(0, 1)
   hinges = quick_hinges(triangles, urn.points().size) else panic("an urn is closed")
-  expect described(hinges, triangles) == described(join(borders_of(triangles)).0, triangles)
+  expect described(hinges, triangles) == described(join_all(triangles).0, triangles)
   expect quick_hinges(triangles[rng.between(1, 2)..], urn.points().size) is none
 }
 

@@ -2,16 +2,26 @@
 
 part of mesh
 
-// One triangle's use of an edge, which it runs along from one `corner` to the next. It's rising if
-// that's from `low` to `high`.
-data Border { edge: Edge, triangle: u32, corner: u8, is_rising: Bool }
+// One triangle's use of an edge. It's rising if the triangle runs along it from `low` to `high`.
+data Border { edge: Edge, triangle: Int, is_rising: Bool }
 
-// Two triangles that meet at an edge, which starts at this `corner` of the second. Only a hinge can
-// be part of a silhouette. It's twisted if both run along the edge in the same direction.
-data Hinge { first: u32, second: u32, corner: u8, is_twisted: Bool }
+// Borders are numbered from 0, three to a triangle. Each runs from one corner to the next.
+fn border_of(triangles: [[Int; 3]], number: Int) -> Border {
+  (triangle, corner) = (number / 3, number % 3)
+  (start, end) = (triangles[triangle][corner], triangles[triangle][(corner + 1) % 3])
+  Border {
+    edge: Edge { low: min(start, end), high: max(start, end) },
+    triangle,
+    is_rising: start < end,
+  }
+}
 
-// The hinges of 16 triangles in a row. For each corner, a triangle that's a hinge's second has the
-// first as its partner, and any other has itself.
+// Two triangles that meet at an edge: one's `border`, and its `partner`. Only a hinge can be part
+// of a silhouette. It's twisted if both run along the edge in the same direction.
+data Hinge { border: Int, partner: u32, is_twisted: Bool }
+
+// The hinges of 16 triangles in a row. A hinge is kept at just one of its two borders, and the
+// other has its own triangle as its partner.
 pub data Hinges { partners: [[u32; 16]; 3], twisted: [u16; 3] }
 
 inline fn Hinges.unjoined(first: Int) -> Hinges {
@@ -20,12 +30,11 @@ inline fn Hinges.unjoined(first: Int) -> Hinges {
   Hinges { partners: [themselves; 3], twisted: [0; 3] }
 }
 
-fn attach(edit groups: [Hinges], hinges: [Hinge]) {
-  for hinge in hinges {
-    edit group = groups[hinge.second / 16]
-    group.partners[hinge.corner][hinge.second % 16] = hinge.first
-    group.twisted[hinge.corner] |= u16(hinge.is_twisted) << (hinge.second % 16)
-  }
+fn attach(edit groups: [Hinges], hinge: Hinge) {
+  (triangle, corner) = (hinge.border / 3, hinge.border % 3)
+  edit group = groups[triangle / 16]
+  group.partners[corner][triangle % 16] = hinge.partner
+  group.twisted[corner] |= u16(hinge.is_twisted) << (triangle % 16)
 }
 
 // A border in one word. From the top, it has 29 bits for its edge's `high`, 2 for its corner, 1 for
@@ -34,34 +43,43 @@ inline fn packed(triangle: u32, corner: u32, start: u32, end: u32) -> u64 {
   (u64((max(start, end) <<% 3) | (corner << 1) | u32(start < end)) << 32) | triangle
 }
 
+inline fn number_in(word: u64) -> Int { 3 * Int(u32.wrap(word)) + Int((word >> 33) & 3) }
+
 // In a table with a slot for each point, edges with the same `high` never share a slot.
 inline fn slot_of(start: u32, end: u32) -> u32 {
   min(start, end) +% (max(start, end) *% scatter).rotate_left(13)
 }
 
 // A quick pass that pairs up nearly all of a closed mesh's borders. Each waits in its edge's slot
-// of `table` until another comes. That's usually its partner, and if not, both are put `aside`.
-type Pairing { groups: List<Hinges>, pairs: Int, table: List<u64>, aside: List<u64> }
+// of a table until another comes. That's usually its partner. If not, both are put `aside`, and so
+// is any that's still waiting at the end.
+type Pairing { groups: List<Hinges>, aside: List<u64> }
 
-// Returns none if the mesh is too large for its borders to be packed. The triangles may be unsound,
-// though the result is then of no use.
-fn Pairing.start(triangles: [[Int; 3]], points: Size) -> Pairing? {
-  if points > 1 << 29 { return none }
-  table = List.filled(2 << u64(points).bit_width(), u64(0))
-  var pairing = Pairing { groups: [], pairs: 0, table, aside: [] }, arrivals = List<Arrivals>()
+// The triangles may be unsound, though the result is then of no use.
+fn Pairing.start(triangles: [[Int; 3]], points: Size) -> Pairing {
+  require triangles.size <= most_parts, points <= most_parts
+
+  var table = List.filled(16 << u64(points / 8).bit_width(), u64(0))
+  var pairing = Pairing { groups: [], aside: [] }, arrivals = List<Arrivals>()
   pairing.groups.reserve_exact(triangles.size.ceil_div(16))
   arrivals.reserve_exact(min(triangles.size, 128).ceil_div(16))
   for first in 0..triangles.size by 128 {
     stretch = triangles[first..].first_items(128)
-    pack(stretch, first, u32(pairing.table.size - 1), edit arrivals)
-    for n, edit group in arrivals {
-      group.meet(min(stretch.size - 16 * n, 16), edit pairing.table)
-    }
+    pack(stretch, first, u32(table.size - 1), edit arrivals)
+    for n, edit group in arrivals { group.meet(min(stretch.size - 16 * n, 16), edit table) }
 
     pairing.add(arrivals)
   }
 
+  add_waiting(edit pairing.aside, table)
   pairing
+}
+
+simd fn add_waiting(edit aside: List<u64>, table: [u64]) {
+  for first in 0..table.size by 16 {
+    words = table[first..][..16]
+    lanes.each_bit(masks.bitmask_x16(k => words[k] != 0), k => aside.push(words[k]))
+  }
 }
 
 // The packed borders from each corner of 16 triangles, their slots, and what they `met` there.
@@ -106,7 +124,7 @@ fn Arrivals.meet(edit self, count: Int, edit table: [u64]) {
 // Makes hinges of the borders that met their partners, and puts aside those that met strangers.
 simd fn Pairing.add(edit self, arrivals: [Arrivals]) {
   for arrived in arrivals {
-    var group = Hinges.unjoined(16 * @groups.size), strangers: u64 = 0
+    var group = Hinges.unjoined(16 * @groups.size), strangers = [u16(0); 3]
     for corner in 0..3 {
       (mine, theirs) = (arrived.borders[corner], arrived.met[corner])
       meetings = masks.bitmask_x16(k => theirs[k] != 0)
@@ -118,35 +136,18 @@ simd fn Pairing.add(edit self, arrivals: [Arrivals]) {
 
       group.twisted[corner] =
         paired & masks.bitmask_x16(k => (mine[k] ^ theirs[k]) & (1 << 32) == 0)
-      @pairs += paired.count_ones()
-      strangers |= u64(meetings & ~paired) << (16 * corner)
+      strangers[corner] = meetings & ~paired
     }
 
     @groups.push(group)
-    while strangers != 0 {
-      n = masks.first_set_bit(strangers)
-      @aside.extend([arrived.borders[n / 16][n % 16], arrived.met[n / 16][n % 16]])
-      strangers = masks.clear_first_set_bit(strangers)
-    }
+    lanes.each_bit(strangers[0] | strangers[1] | strangers[2], k => {
+      for corner in 0..3 {
+        if lanes.has_bit(strangers[corner], k) {
+          @aside.extend([arrived.borders[corner][k], arrived.met[corner][k]])
+        }
+      }
+    })
   }
-}
-
-// Pairs up what was put aside. Returns none if the mesh is open.
-fn Pairing.complete(take self, triangles: [[Int; 3]]) -> List<Hinges>? {
-  var rest = List<Border>()
-  for word in @aside {
-    border = unpacked(word, triangles)
-    rest.push(border)
-    slot = Int(slot_of(u32(border.edge.low), u32(border.edge.high))) % @table.size
-    waiting = replace(edit @table[slot], 0)
-    if waiting != 0 { rest.push(unpacked(waiting, triangles)) }
-  }
-
-  // A border that's still waiting has no partner.
-  if 2 * @pairs + rest.size < 3 * triangles.size { return none }
-  (hinges, _) = join(rest)
-  attach(edit @groups, hinges)
-  if 2 * (@pairs + hinges.size) == 3 * triangles.size { take @groups } else { none }
 }
 
 // Takes the border that's waiting in a slot, or returns 0 and leaves this one there.
@@ -156,53 +157,33 @@ inline fn meet(border: u64, edit slot: u64) -> u64 {
   waiting
 }
 
-// Returns a mesh's hinges if it's closed, and otherwise its open edges.
-fn finish(take pairing: Pairing?, triangles: [[Int; 3]]) -> (List<Hinges>, List<Edge>) {
-  if take pairing is some(quick) and take quick.complete(triangles) is some(all) {
-    return (all, [])
-  }
-
-  (hinges, open_edges) = join(borders_of(triangles))
+// Pairs up the borders that were put aside. Returns the mesh's hinges if it's
+// closed, and otherwise its open edges.
+fn Pairing.finish(take self, triangles: [[Int; 3]]) -> (List<Hinges>, List<Edge>) {
+  (hinges, open_edges) = join(triangles, @aside.map(word => number_in(word)))
   if not open_edges.is_empty() { return ([], open_edges) }
-  var groups = List.filled_by(triangles.size.ceil_div(16), n => Hinges.unjoined(16 * n))
-  attach(edit groups, hinges)
-  (groups, [])
+  for hinge in hinges { attach(edit @groups, hinge) }
+  (take @groups, [])
 }
 
-fn unpacked(word: u64, triangles: [[Int; 3]]) -> Border {
-  border_of(triangles, u32.wrap(word), u8((word >> 33) & 3))
-}
-
-fn border_of(triangles: [[Int; 3]], triangle: u32, corner: u8) -> Border {
-  (start, end) = (triangles[triangle][corner], triangles[triangle][(corner + 1) % 3])
-  edge = Edge { low: min(start, end), high: max(start, end) }
-  Border { edge, triangle, corner, is_rising: start < end }
-}
-
-fn borders_of(triangles: [[Int; 3]]) -> List<Border> {
-  List.filled_by(3 * triangles.size, n => border_of(triangles, u32(n / 3), u8(n % 3)))
-}
-
-// Pairs up the borders along each edge, and returns the edges that have one left over. Where four
+// Pairs up some borders along each edge, and returns the edges that have one left over. Where four
 // triangles meet, any pairing gives the same shadow.
-fn join(borders: [Border]) -> (List<Hinge>, List<Edge>) {
+fn join(triangles: [[Int; 3]], numbers: [Int]) -> (List<Hinge>, List<Edge>) {
   claim every edge: Edge {
-    result.1.has(edge) == (borders.count(border => border.edge == edge) % 2 == 1)
+    result.1.has(edge) == (numbers.count(n => border_of(triangles, n).edge == edge) % 2 == 1)
   }
 
   var unpaired = Map<Edge, Border>(), hinges = List<Hinge>()
-  for done, border in borders {
+  for done, number in numbers {
     invariant every edge: Edge {
-      unpaired.has(edge) == (borders[..done].count(each => each.edge == edge) % 2 == 1)
+      unpaired.has(edge)
+        == (numbers[..done].count(n => border_of(triangles, n).edge == edge) % 2 == 1)
     }
 
+    border = border_of(triangles, number)
     if unpaired.swap_remove(border.edge) is some(first) {
-      hinges.push(Hinge {
-        first: first.triangle,
-        second: border.triangle,
-        corner: border.corner,
-        is_twisted: first.is_rising == border.is_rising,
-      })
+      is_twisted = first.is_rising == border.is_rising
+      hinges.push(Hinge { border: number, partner: u32(first.triangle), is_twisted })
     } else {
       unpaired[border.edge] = border
     }
