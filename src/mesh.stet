@@ -1,6 +1,6 @@
 // Triangle meshes, and how their triangles are joined.
 
-part welding, pairing
+part joints, welding, pairing, proofs/joining
 
 import masks
 import parallel
@@ -47,11 +47,6 @@ pub fn Mesh.new(points: [Vec3<F64>], triangles: [[Int; 3]]) -> Mesh fails MeshPr
       and triangles.all(corners => has_corners_below(corners, points.size)))
   claim if succeeds {
     identical(result.points(), points) and result.triangles() == after_welding(points, triangles)
-  }
-
-  tested claim if succeeds {
-    Set.of(result.open_edges())
-      == Set.of(join(result.triangles(), List.filled_by(3 * result.triangles().size, n => n)).1)
   }
 
   if points.size > most_parts or triangles.size > most_parts { fail :too_large }

@@ -31,6 +31,11 @@ inline fn Hinges.unjoined(first: Int) -> Hinges {
 }
 
 fn attach(edit groups: [Hinges], hinge: Hinge) {
+  proved require 0 <= hinge.border < 48 * groups.size and not is_twisted_at(groups, hinge.border)
+  claim partner_at(groups, hinge.border) == hinge.partner
+  claim is_twisted_at(groups, hinge.border) == hinge.is_twisted
+  claim differ_only_at(old groups, groups, hinge.border)
+
   (triangle, corner) = (hinge.border / 3, hinge.border % 3)
   edit group = groups[triangle / 16]
   group.partners[corner][triangle % 16] = hinge.partner
@@ -58,6 +63,7 @@ type Pairing { groups: List<Hinges>, aside: List<u64> }
 // The triangles may be unsound, though the result is then of no use.
 fn Pairing.start(triangles: [[Int; 3]], points: Size) -> Pairing {
   require triangles.size <= most_parts, points <= most_parts
+  tested claim if are_sound(triangles, points) { result.is_of(triangles) }
 
   var table = List.filled(16 << u64(points / 8).bit_width(), u64(0))
   var pairing = Pairing { groups: [], aside: [] }, arrivals = List<Arrivals>()
@@ -160,30 +166,131 @@ inline fn meet(border: u64, edit slot: u64) -> u64 {
 // Pairs up the borders that were put aside. Returns the mesh's hinges if it's
 // closed, and otherwise its open edges.
 fn Pairing.finish(take self, triangles: [[Int; 3]]) -> (List<Hinges>, List<Edge>) {
-  (hinges, open_edges) = join(triangles, @aside.map(word => number_in(word)))
+  proved require are_sound(triangles, most_parts) and @is_of(triangles)
+  claim every edge: Edge { result.1.has(edge) == is_open(triangles, edge) }
+  claim if result.1.is_empty() { join_every_side(triangles, result.0) }
+
+  rest = @aside.map(word => number_in(word))
+  (hinges, open_edges) = join(triangles, rest)
+  prove every edge: Edge { open_edges.has(edge) == is_open(triangles, edge) } by {
+    left_tell_what_is_open(triangles, @groups, sides_at(triangles, rest), edge)
+  }
+
   if not open_edges.is_empty() { return ([], open_edges) }
-  for hinge in hinges { attach(edit @groups, hinge) }
+  attach_all(edit @groups, hinges, triangles)
   (take @groups, [])
+}
+
+spec fn Pairing.is_of(self, triangles: [[Int; 3]]) -> Bool {
+  are_tidy(triangles, @groups)
+    and (every word in @aside { number_in(word) < 3 * triangles.size })
+    and account_for(triangles, @groups, sides_at(triangles, @aside.map(word => number_in(word))))
+}
+
+fn attach_all(edit groups: [Hinges], hinges: [Hinge], triangles: [[Int; 3]]) {
+  proved require are_sound(triangles, most_parts) and are_tidy(triangles, groups)
+  proved require every hinge in hinges {
+    0 <= hinge.border < 3 * triangles.size and hinge.partner < triangles.size
+  }
+
+  proved require account_for(triangles, groups, sides_joined(triangles, hinges))
+  claim join_every_side(triangles, groups)
+
+  spec all = 3 * triangles.size
+  for done, hinge in hinges {
+    invariant are_tidy(triangles, groups)
+    invariant every side: Side {
+      hinged_before(triangles, groups, all).count_of(side)
+        == hinged_before(triangles, old groups, all).count_of(side)
+          + sides_joined(triangles, hinges[..done]).count_of(side)
+    }
+
+    // No side comes twice, so this border has no hinge yet, and isn't its own partner.
+    spec before = groups
+    spec own = side_at(triangles, hinge.border)
+    prove hinges[..done + 1][..done] == hinges[..done]
+    prove sides_joined(triangles, hinges[..done + 1])
+      == sides_joined(triangles, hinges[..done]) + hinge.sides(triangles)
+    prove every side: Side {
+      hinged_before(triangles, groups, all).count_of(side) + hinge.sides(triangles).count_of(side)
+        <= sides_before(triangles, all).count_of(side)
+    } by {
+      later_hinges_add(triangles, hinges, done + 1, side)
+    }
+
+    prove partner_at(groups, hinge.border) == hinge.border / 3 by {
+      sides_differ(triangles, all, own)
+      hinge_is_counted(triangles, groups, hinge.border, all, own)
+    }
+
+    prove hinge.partner != hinge.border / 3 by {
+      sides_differ(triangles, all, own)
+      sides_differ(triangles, all, hinge.sides(triangles)[1])
+    }
+
+    attach(edit groups, hinge)
+    prove every side: Side {
+      hinged_before(triangles, groups, all).count_of(side)
+        == hinged_before(triangles, before, all).count_of(side)
+          + hinge.sides(triangles).count_of(side)
+    } by {
+      one_hinge_changes(triangles, before, groups, hinge.border, all, side)
+    }
+  }
 }
 
 // Pairs up some borders along each edge, and returns the edges that have one left over. Where four
 // triangles meet, any pairing gives the same shadow.
 fn join(triangles: [[Int; 3]], numbers: [Int]) -> (List<Hinge>, List<Edge>) {
+  proved require are_sound(triangles, most_parts)
+  proved require every n in numbers { 0 <= n < 3 * triangles.size }
   claim every edge: Edge {
-    result.1.has(edge) == (numbers.count(n => border_of(triangles, n).edge == edge) % 2 == 1)
+    result.1.has(edge) == (sides_at(triangles, numbers).count(side => side.is_along(edge)) % 2 == 1)
+  }
+
+  claim every hinge in result.0 {
+    0 <= hinge.border < 3 * triangles.size and hinge.partner < triangles.size
+  }
+
+  claim if result.1.is_empty() {
+    every side: Side {
+      sides_joined(triangles, result.0).count_of(side)
+        == sides_at(triangles, numbers).count_of(side)
+    }
   }
 
   var unpaired = Map<Edge, Border>(), hinges = List<Hinge>()
   for done, number in numbers {
     invariant every edge: Edge {
       unpaired.has(edge)
-        == (numbers[..done].count(n => border_of(triangles, n).edge == edge) % 2 == 1)
+        == (sides_at(triangles, numbers[..done]).count(side => side.is_along(edge)) % 2 == 1)
+    }
+
+    invariant every edge, waiting in unpaired {
+      waiting.edge == edge and edge.low < edge.high and 0 <= waiting.triangle < triangles.size
+    }
+
+    invariant every hinge in hinges {
+      0 <= hinge.border < 3 * triangles.size and hinge.partner < triangles.size
+    }
+
+    invariant every side: Side {
+      sides_joined(triangles, hinges).count_of(side)
+          + unpaired.values().count(waiting => waiting.side() == side)
+        == sides_at(triangles, numbers[..done]).count_of(side)
     }
 
     border = border_of(triangles, number)
+    prove border.side() == side_at(triangles, number)
+    prove sides_at(triangles, numbers[..done + 1])
+      == sides_at(triangles, numbers[..done]) + [border.side()]
     if unpaired.swap_remove(border.edge) is some(first) {
       is_twisted = first.is_rising == border.is_rising
+      spec before = hinges
       hinges.push(Hinge { border: number, partner: u32(first.triangle), is_twisted })
+      prove hinges[..hinges.size - 1] == before
+      prove sides_joined(triangles, hinges)
+        == sides_joined(triangles, before) + [border.side(), first.side()]
     } else {
       unpaired[border.edge] = border
     }
