@@ -1,6 +1,6 @@
 // Triangle meshes, and how their triangles are joined.
 
-part joints, welding, pairing, proofs/joining
+part joints, welding, pairing, proofs/joining, proofs/meeting
 
 import masks
 import parallel

@@ -24,12 +24,6 @@ data Hinge { border: Int, partner: u32, is_twisted: Bool }
 // other has its own triangle as its partner.
 pub data Hinges { partners: [[u32; 16]; 3], twisted: [u16; 3] }
 
-inline fn Hinges.unjoined(first: Int) -> Hinges {
-  var themselves = [u32(0); 16]
-  for k in 0..16 { themselves[k] = u32(first) | u32(k) }
-  Hinges { partners: [themselves; 3], twisted: [0; 3] }
-}
-
 fn attach(edit groups: [Hinges], hinge: Hinge) {
   proved require 0 <= hinge.border < 48 * groups.size and not is_twisted_at(groups, hinge.border)
   claim partner_at(groups, hinge.border) == hinge.partner
@@ -63,96 +57,244 @@ type Pairing { groups: List<Hinges>, aside: List<u64> }
 // The triangles may be unsound, though the result is then of no use.
 fn Pairing.start(triangles: [[Int; 3]], points: Size) -> Pairing {
   require triangles.size <= most_parts, points <= most_parts
-  tested claim if are_sound(triangles, points) { result.is_of(triangles) }
+  claim if are_sound(triangles, points) { result.is_of(triangles) }
 
   var table = List.filled(16 << u64(points / 8).bit_width(), u64(0))
+  last_slot = u32(table.size - 1)
+  prove has_room(last_slot, points) and table.size % 16 == 0
   var pairing = Pairing { groups: [], aside: [] }, arrivals = List<Arrivals>()
   pairing.groups.reserve_exact(triangles.size.ceil_div(16))
   arrivals.reserve_exact(min(triangles.size, 128).ceil_div(16))
   for first in 0..triangles.size by 128 {
-    stretch = triangles[first..].first_items(128)
-    pack(stretch, first, u32(table.size - 1), edit arrivals)
-    for n, edit group in arrivals { group.meet(min(stretch.size - 16 * n, 16), edit table) }
+    invariant 16 * pairing.groups.size == first and pairing.keeps_up(triangles, last_slot)
+    invariant table == table_after(triangles, last_slot, 3 * first)
 
-    pairing.add(arrivals)
+    pack(triangles, first, last_slot, edit arrivals)
+    meet_all(edit arrivals, edit table, triangles, first)
+    pairing.add(arrivals, proof_only(triangles), proof_only(last_slot))
   }
 
+  prove pairing.groups.size == (triangles.size + 15) / 16 and pairing.keeps_up(triangles, last_slot)
+  prove table == table_after(triangles, last_slot, 3 * triangles.size)
   add_waiting(edit pairing.aside, table)
+  prove if are_sound(triangles, points) { pairing.is_of(triangles) } by {
+    replay_is_sound(triangles, last_slot, points, pairing)
+  }
+
   pairing
 }
 
 simd fn add_waiting(edit aside: List<u64>, table: [u64]) {
+  proved require table.size % 16 == 0
+  claim aside == old aside + table.filter(word => word != 0)
+
   for first in 0..table.size by 16 {
+    invariant aside == old aside + table[..first].filter(word => word != 0)
+
     words = table[first..][..16]
-    lanes.each_bit(masks.bitmask_x16(k => words[k] != 0), k => aside.push(words[k]))
+    prove table[..first + 16] == table[..first] + words
+    if masks.bitmask_x16(k => words[k] != 0) == 0 {
+      prove every word in words { word == 0 }
+      continue
+    }
+
+    spec before = aside
+    for k, word in words {
+      invariant aside == before + words[..k].filter(each => each != 0)
+
+      if word != 0 { aside.push(word) }
+    }
   }
 }
 
 // The packed borders from each corner of 16 triangles, their slots, and what they `met` there.
 data Arrivals { borders: [[u64; 16]; 3], slots: [[u32; 16]; 3], met: [[u64; 16]; 3] }
 
-// Makes `arrivals` those of some triangles, whose numbers start at `first`.
-simd fn pack(triangles: [[Int; 3]], first: Int, last_slot: u32, edit arrivals: List<Arrivals>) {
+// Makes `arrivals` those of the 128 triangles from `first`, or as many as are left.
+simd fn pack(triangles: [[Int; 3]], first: Size, last_slot: u32, edit arrivals: List<Arrivals>) {
+  require first <= triangles.size <= most_parts
+  proved require first % 16 == 0
+  claim arrivals.size == (min(triangles.size - first, 128) + 15) / 16
+  claim every n, arrived in arrivals {
+    arrived.are_from(triangles, last_slot, first + 16 * n)
+      and arrived.have_met(triangles, last_slot, first + 16 * n, 0)
+  }
+
   arrivals.clear()
-  whole = triangles.size - triangles.size % 16
+  stretch = triangles[first..].first_items(128)
+  whole = stretch.size - stretch.size % 16
   var tail = [[0; 3]; 16]
-  tail[..triangles.size - whole].copy_from(triangles[whole..])
-  for at in 0..triangles.size by 16 {
-    sixteen = if at < whole { triangles[at..][..16] } else { tail[..] }
-    var ends = [[u32(0); 16]; 3], borders = [[u64(0); 16]; 3], slots = [[u32(0); 16]; 3]
-    for k in 0..16 {
-      // Only an unsound triangle's corners can wrap.
-      [a, b, c] = sixteen[k]
-      (ends[0][k], ends[1][k], ends[2][k]) = (u32.wrap(a), u32.wrap(b), u32.wrap(c))
+  tail[..stretch.size - whole].copy_from(stretch[whole..])
+  for at in 0..stretch.size by 16 {
+    invariant 16 * arrivals.size == at
+    invariant every n, arrived in arrivals {
+      arrived.are_from(triangles, last_slot, first + 16 * n)
+        and arrived.have_met(triangles, last_slot, first + 16 * n, 0)
     }
 
-    number = u32(first + at)
-    for corner in 0..3 {
-      for k in 0..16 {
-        (start, end) = (ends[corner][k], ends[(corner + 1) % 3][k])
-        borders[corner][k] = packed(number | u32(k), u32(corner), start, end)
-        slots[corner][k] = slot_of(start, end) & last_slot
+    sixteen = if at < whole { stretch[at..][..16] } else { tail[..] }
+    prove every k in 0..16 {
+      every corner in 0..3 {
+        u32.wrap(sixteen[k][corner]) == end_at(triangles, first + at + k, corner)
       }
     }
 
-    arrivals.push(Arrivals { borders, slots, met: [[0; 16]; 3] })
+    arrived = Arrivals.new(sixteen, u32(first + at), last_slot)
+    proof arrivals_are_from(arrived, sixteen, triangles, last_slot, first + at)
+    arrivals.push(arrived)
   }
 }
 
-fn Arrivals.meet(edit self, count: Int, edit table: [u64]) {
-  for k in 0..count {
+inline fn Arrivals.new(sixteen: [[Int; 3]], first: u32, last_slot: u32) -> Arrivals {
+  require sixteen.size == 16
+  claim result.are_packed(sixteen, first, last_slot)
+
+  var ends = [[u32(0); 16]; 3], borders = [[u64(0); 16]; 3], slots = [[u32(0); 16]; 3]
+  for k in 0..16 {
+    invariant every j in 0..k {
+      every corner in 0..3 { ends[corner][j] == u32.wrap(sixteen[j][corner]) }
+    }
+
+    // Only an unsound triangle's corners can wrap.
+    [a, b, c] = sixteen[k]
+    (ends[0][k], ends[1][k], ends[2][k]) = (u32.wrap(a), u32.wrap(b), u32.wrap(c))
+  }
+
+  for corner in 0..3 {
+    for k in 0..16 {
+      (start, end) = (ends[corner][k], ends[(corner + 1) % 3][k])
+      borders[corner][k] = packed(first | u32(k), u32(corner), start, end)
+      slots[corner][k] = slot_of(start, end) & last_slot
+    }
+  }
+
+  Arrivals { borders, slots, met: [[0; 16]; 3] }
+}
+
+inline fn meet_all(
+  edit arrivals: [Arrivals],
+  edit table: [u64],
+  triangles: [[Int; 3]],
+  first: Size,
+) {
+  proved require 1 <= table.size <= 1 << 32
+  spec last_slot = u32(table.size - 1)
+  proved require first <= triangles.size
+    and arrivals.size == (min(triangles.size - first, 128) + 15) / 16
+  proved require table == table_after(triangles, last_slot, 3 * first)
+  proved require every n, arrived in arrivals {
+    arrived.are_from(triangles, last_slot, first + 16 * n)
+      and arrived.have_met(triangles, last_slot, first + 16 * n, 0)
+  }
+
+  claim table == table_after(triangles, last_slot, 3 * min(first + 128, triangles.size))
+  claim every n, arrived in arrivals {
+    arrived.are_from(triangles, last_slot, first + 16 * n)
+      and arrived.have_met(triangles, last_slot, first + 16 * n, 16)
+  }
+
+  for n in 0..arrivals.size {
+    invariant table == table_after(triangles, last_slot, 3 * min(first + 16 * n, triangles.size))
+    invariant every m, arrived in arrivals {
+      arrived.are_from(triangles, last_slot, first + 16 * m)
+        and arrived.have_met(triangles, last_slot, first + 16 * m, if m < n { 16 } else { 0 })
+    }
+
+    arrivals[n].meet(edit table, triangles, first + 16 * n)
+  }
+}
+
+fn Arrivals.meet(edit self, edit table: [u64], triangles: [[Int; 3]], first: Size) {
+  proved require 1 <= table.size <= 1 << 32 and first <= triangles.size
+  spec last_slot = u32(table.size - 1)
+  proved require table == table_after(triangles, last_slot, 3 * first)
+  proved require @are_from(triangles, last_slot, first)
+    and @have_met(triangles, last_slot, first, 0)
+  claim table == table_after(triangles, last_slot, 3 * min(first + 16, triangles.size))
+  claim @are_from(triangles, last_slot, first) and @have_met(triangles, last_slot, first, 16)
+
+  for k in 0..min(triangles.size - first, 16) {
+    invariant table == table_after(triangles, last_slot, 3 * (first + k))
+    invariant @have_met(triangles, last_slot, first, k)
+
     @met[0][k] = meet(@borders[0][k], edit table[@slots[0][k]])
+    prove table == table_after(triangles, last_slot, 3 * (first + k) + 1)
     @met[1][k] = meet(@borders[1][k], edit table[@slots[1][k]])
+    prove table == table_after(triangles, last_slot, 3 * (first + k) + 2)
     @met[2][k] = meet(@borders[2][k], edit table[@slots[2][k]])
   }
 }
 
 // Makes hinges of the borders that met their partners, and puts aside those that met strangers.
-simd fn Pairing.add(edit self, arrivals: [Arrivals]) {
-  for arrived in arrivals {
-    var group = Hinges.unjoined(16 * @groups.size), strangers = [u16(0); 3]
-    for corner in 0..3 {
-      (mine, theirs) = (arrived.borders[corner], arrived.met[corner])
-      meetings = masks.bitmask_x16(k => theirs[k] != 0)
-      paired = meetings & masks.bitmask_x16(k => (mine[k] ^ theirs[k]) >> 35 == 0)
-      for k in 0..16 {
-        group.partners[corner][k] =
-          u32.wrap(if lanes.has_bit(paired, k) { theirs[k] } else { mine[k] })
-      }
+simd fn Pairing.add(
+  edit self,
+  arrivals: [Arrivals],
+  triangles: ProofOnly<[[Int; 3]]>,
+  last_slot: ProofOnly<u32>,
+) {
+  proved require @keeps_up(triangles, last_slot)
+  proved require every n, arrived in arrivals {
+    arrived.are_from(triangles, last_slot, 16 * (@groups.size + n))
+      and arrived.have_met(triangles, last_slot, 16 * (@groups.size + n), 16)
+  }
 
-      group.twisted[corner] =
-        paired & masks.bitmask_x16(k => (mine[k] ^ theirs[k]) & (1 << 32) == 0)
-      strangers[corner] = meetings & ~paired
+  claim @keeps_up(triangles, last_slot) and @groups.size == old @groups.size + arrivals.size
+
+  for n, arrived in arrivals {
+    invariant @keeps_up(triangles, last_slot) and @groups.size == old @groups.size + n
+
+    spec before = self
+    (group, strangers) = arrived.hinges()
+    @groups.push(group)
+    if strangers != 0 { arrived.put_aside(edit @aside) }
+    prove @aside == before.aside + arrived.strangers_before(48) by {
+      no_strangers(arrived, strangers, 48)
     }
 
-    @groups.push(group)
-    lanes.each_bit(strangers[0] | strangers[1] | strangers[2], k => {
-      for corner in 0..3 {
-        if lanes.has_bit(strangers[corner], k) {
-          @aside.extend([arrived.borders[corner][k], arrived.met[corner][k]])
-        }
-      }
-    })
+    proof one_more_group(before, self, arrived, group, triangles, last_slot)
+  }
+}
+
+// Returns the hinges, and the triangles that have a border which met a stranger.
+inline fn Arrivals.hinges(self) -> (Hinges, u16) {
+  claim every corner in 0..3 { @are_recorded(result.0, corner) }
+  claim every corner in 0..3 { @have_strangers_in(result.1, corner) }
+
+  var group = Hinges { partners: [[0; 16]; 3], twisted: [0; 3] }, strangers: u16 = 0
+  for corner in 0..3 {
+    invariant every earlier in 0..corner {
+      @are_recorded(group, earlier) and @have_strangers_in(strangers, earlier)
+    }
+
+    (mine, theirs) = (@borders[corner], @met[corner])
+    meetings = masks.bitmask_x16(k => theirs[k] != 0)
+    paired = meetings & masks.bitmask_x16(k => (mine[k] ^ theirs[k]) >> 35 == 0)
+    prove every k in 0..16 { lanes.has_bit(paired, k) == are_partners(mine[k], theirs[k]) }
+    var partners = [u32(0); 16]
+    for k in 0..16 {
+      partners[k] = u32.wrap(if lanes.has_bit(paired, k) { theirs[k] } else { mine[k] })
+    }
+
+    group.partners[corner] = partners
+    group.twisted[corner] = paired & masks.bitmask_x16(k => (mine[k] ^ theirs[k]) & (1 << 32) == 0)
+    strangers |= meetings & ~paired
+  }
+
+  (group, strangers)
+}
+
+fn Arrivals.put_aside(self, edit aside: List<u64>) {
+  claim aside == old aside + @strangers_before(48)
+
+  for k in 0..16 {
+    invariant aside == old aside + @strangers_before(3 * k)
+
+    for corner in 0..3 {
+      invariant aside == old aside + @strangers_before(3 * k + corner)
+
+      (mine, theirs) = (@borders[corner][k], @met[corner][k])
+      if (theirs != 0) & ((mine ^ theirs) >> 35 != 0) { aside.extend([mine, theirs]) }
+    }
   }
 }
 
