@@ -51,6 +51,11 @@ data Pose { mesh: read Mesh, points: [Vec3<F64>], crate: Crate }
 
 // Returns none if one of the object's points is off the grid.
 pub fn Body.place(object: Object, view: View, sources: [Source]) -> Body? {
+  // An open mesh casts no shadow.
+  claim if result is some(made) and not (object.casts_shadow and object.mesh.is_closed()) {
+    made.volumes.is_empty() and made.shut_away.is_empty()
+  }
+
   points = try snap_points(object, view)
   if object.mesh.triangles().is_empty() { return Body { object } }
 

@@ -32,6 +32,13 @@ pub fn Frame.ppm(self) -> List<u8> {
 }
 
 pub fn render(scene: Scene, camera: Camera, coverage: Coverage) -> Frame fails SceneProblem {
+  claim if succeeds {
+    every n: Int {
+      result.open_objects.has(n)
+        == (0 <= n < scene.objects.size and not scene.objects[n].mesh.is_closed())
+    }
+  }
+
   view = View.new(camera) catch problem { fail SceneProblem.bad_camera(problem) }
   scene.check()
   placed = scene.lights.map(light => Source.place(light, view, coverage))

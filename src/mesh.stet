@@ -2,6 +2,8 @@
 
 part joints, welding, pairing, proofs/joining, proofs/meeting
 
+must only panic explicitly
+
 import masks
 import parallel
 import vectors { Vec3 }
@@ -27,12 +29,17 @@ pub const most_parts = 1 << 29
 pub data Edge { low: Int, high: Int }
 
 // An open mesh has no hinges, since it casts no shadow.
-pub data Shape {
-  points: List<Vec3<F64>>,
-  triangles: List<[Int; 3]>,
-  hinges: List<Hinges>,
-  open_edges: List<Edge>,
+pub type Shape {
+  pub readonly points: List<Vec3<F64>>,
+  pub readonly triangles: List<[Int; 3]>,
+  pub readonly hinges: List<Hinges>,
+  pub readonly open_edges: List<Edge>,
 }
+  claim are_sound(@triangles, @points.size)
+  claim every edge: Edge { @open_edges.has(edge) == is_open(@triangles, edge) }
+
+  // A side that was missed or used twice would leave a crack in a shadow.
+  claim if @open_edges.is_empty() { join_every_side(@triangles, @hinges) }
 
 // A shape that any number of objects can share. Copying one doesn't copy its triangles.
 pub type Mesh { internal shape: Frozen<Shape> }
@@ -40,6 +47,7 @@ pub type Mesh { internal shape: Frozen<Shape> }
 // Makes a mesh from its points, and the three point numbers of each triangle, which may wind either
 // way. Points at the same position are treated as one, since exporters split them along seams.
 pub fn Mesh.new(points: [Vec3<F64>], triangles: [[Int; 3]]) -> Mesh fails MeshProblem {
+  claim never panics
   claim succeeds
     == (points.size <= most_parts
       and triangles.size <= most_parts
@@ -87,7 +95,16 @@ pub fn Mesh.triangles(self) -> [[Int; 3]] { @shape.triangles }
 
 // Returns the edges that have an odd number of triangles, which is one at the rim of a hole. Where
 // points share a position, an edge names the first of them.
-pub fn Mesh.open_edges(self) -> [Edge] { @shape.open_edges }
+pub fn Mesh.open_edges(self) -> [Edge] {
+  claim every edge: Edge { result.has(edge) == is_open(@triangles(), edge) }
+
+  @shape.open_edges
+}
 
 // Only a closed mesh casts a shadow.
-pub fn Mesh.is_closed(self) -> Bool { @shape.open_edges.is_empty() }
+pub fn Mesh.is_closed(self) -> Bool {
+  claim result == every edge: Edge { not is_open(@triangles(), edge) }
+
+  prove @shape.open_edges.is_empty() or is_open(@triangles(), @shape.open_edges[0])
+  @shape.open_edges.is_empty()
+}

@@ -7,6 +7,8 @@ data Border { edge: Edge, triangle: Int, is_rising: Bool }
 
 // Borders are numbered from 0, three to a triangle. Each runs from one corner to the next.
 fn border_of(triangles: [[Int; 3]], number: Int) -> Border {
+  proved require 0 <= number < 3 * triangles.size
+
   (triangle, corner) = (number / 3, number % 3)
   (start, end) = (triangles[triangle][corner], triangles[triangle][(corner + 1) % 3])
   Border {

@@ -54,6 +54,7 @@ spec fn leads_to(table: [u32], home: Int, slot: Int) -> Bool {
 }
 
 simd fn first_at_each_position(points: [Vec3<F64>]) -> Firsts {
+  proved require points.size <= most_parts
   claim result.numbers.size == points.size and result.lists_repeats(points.size)
   claim every n in 0..points.size { result.numbers[n] == first_at(points, n) }
 
@@ -71,6 +72,7 @@ simd fn first_at_each_position(points: [Vec3<F64>]) -> Firsts {
   spec var slots: [Int] = []
   for n in 0..Int(u32(numbers.size)) {
     invariant numbers.size == points.size and table.size == last + 1 and slots.size == n
+    invariant table.count(held => held != 0) <= n
     invariant every m in n..points.size { numbers[m] == hash(points[m]) }
     invariant every m in 0..n { numbers[m] == first_at(points, m) }
     invariant every j in 0..repeats.size {
@@ -84,7 +86,11 @@ simd fn first_at_each_position(points: [Vec3<F64>]) -> Firsts {
 
     var slot = Int(numbers[n]) & last
     spec home = slot
+    prove table.size > points.size
+    prove table.has(0)
+    spec gap = table.find(0) else 0
     while table[slot] != 0 and points[table[slot] - 1] != points[n] {
+      decreases if slot <= gap { gap - slot } else { gap - slot + table.size }
       invariant 0 <= slot <= last
       invariant every other in 0..table.size {
         if passes(home, other, slot) { table[other] != 0 and points[table[other] - 1] != points[n] }
@@ -145,8 +151,10 @@ data Welded { triangles: List<[Int; 3]>, is_changed: Bool }
 
 // Has each corner name the first point at its position, and drops the triangles that this folds up.
 simd fn weld(points: [Vec3<F64>], triangles: [[Int; 3]]) -> Welded fails MeshProblem {
+  proved require points.size <= most_parts
   claim succeeds == every corners in triangles { has_corners_below(corners, points.size) }
   claim if succeeds { result.triangles == after_welding(points, triangles) }
+  claim if succeeds { result.triangles.size <= triangles.size }
   claim if succeeds { result.is_changed or result.triangles == triangles }
 
   firsts = first_at_each_position(points)
