@@ -11,11 +11,12 @@ import ./lanes {
   Lanes, Row, each_bit, greater, has_bit, has_lane, keep_lanes, lane_number, lesser, row_by,
   tile_size,
 }
-import ./layers { Layer, Layers, Picks }
+import ./layers { Layers, Picks }
 import ./lighting { Lamp }
 import ./raster { Face, clearance }
 import ./source { Source }
 import ./stencil { Stencil }
+import ./survey { Part, Survey, Sweep }
 import ./view { View, each_in_band }
 import ./walls { Walls }
 
@@ -67,23 +68,19 @@ pub simd fn expose(
 // The layers of a run that a volume may hold.
 data Place { band: read DepthBand, run: Int, layers: read Layers, picks: Picks }
 
-// For each tile of a run, the walls of a batch that may be in front of only part of it.
-data Part { batch: Int, walls: [u16; 16] }
-
-// What a volume's walls do to each tile of a run, taken whole.
-data Survey {
-  whole: [i32; 16] = [0; 16],   // The count of the walls that are in front of all of it.
-  middle: [i32; 16] = [0; 16],  // The count at its middle, which is every pixel's unless it's cut.
-  cut: u16 = 0,
-}
-
 // Scratch space for counting one volume in one run.
 type Counter { parts: List<Part> = [] }
 
 // Takes the pixels that are in a shadow out of `lit`.
 simd fn Counter.darken(edit self, edit lit: LitRun, place: Place, shadow: Shadow, view: View) {
   (volume, spots, picks) = (shadow.volume, place.layers, place.picks)
-  survey = @survey(place, shadow)
+  sweep = Sweep.new(
+    spots,
+    picks,
+    volume.origin.x_of(place.run * run_size),
+    volume.origin.y_of(place.band.y),
+  )
+  survey = sweep.survey(volume, edit @parts)
   dark =
     picks.tiles() & ~survey.cut & masks.bitmask_x16(k => survey.middle[k] != -volume.around_eye)
   if dark | survey.cut == 0 { return }
@@ -149,102 +146,6 @@ inline fn Counter.count_pixels(
 
 // No wall is in front of a pixel that's given this nearness.
 const out_of_reach: F32 = 1e38
-
-// Tries a volume's walls on whole tiles, and lists those that cover part of one.
-inline fn Counter.survey(edit self, place: Place, shadow: Shadow) -> Survey {
-  (volume, spots, picks, tiles) = (shadow.volume, place.layers, place.picks, place.picks.tiles())
-  depths = Layer {
-    least: row_by(k => {
-      if has_bit(picks.far, k) {
-        spots.far.least[k]
-      } else if has_bit(picks.near, k) {
-        spots.near.least[k]
-      } else {
-        F32.infinity()
-      }
-    }),
-    most: row_by(k => if has_bit(picks.near, k) { spots.near.most[k] } else { spots.far.most[k] }),
-  }
-
-  (left, y) = (volume.origin.x_of(place.run * run_size), volume.origin.y_of(place.band.y))
-  xs = row_by(k => lane_number[k].mul_add(F32(tile_size), left))
-  first = left + F32(tile_size * tiles.trailing_zeros())
-  last = left + F32(tile_size * (15 - tiles.leading_zeros()))
-  farthest = lanes.least(depths.least)
-
-  var survey = Survey {}
-  @parts.clear()
-  for batch, some_walls in volume.walls {
-    nearby = walls_between(some_walls, first, last, y, farthest)
-    if nearby == 0 { continue }
-    var part = Part { batch, walls: [0; 16] }
-    each_bit(nearby, wall => {
-      partly = survey.add(some_walls, wall, xs, y, depths, tiles)
-      for k in 0..16 {
-        part.walls[k] |= if has_bit(partly, k) { u16(1) << wall } else { 0 }
-      }
-    })
-
-    @parts.push(part)
-  }
-
-  if volume.has_gaps { survey.cut = tiles }
-  survey
-}
-
-// Returns the walls that may be nearer than `farthest` in a tile from `first` to `last`.
-inline fn walls_between(some_walls: Walls, first: F32, last: F32, y: F32, farthest: F32) -> u16 {
-  [a, b, c] = some_walls.edges.ramps
-  some_walls.showing & masks.bitmask_x16(k => {
-    inside = lesser(
-      lesser(a.most(k, first, last, y), b.most(k, first, last, y)),
-      c.most(k, first, last, y),
-    )
-    (inside >= -1.0)
-      & (some_walls.nearness.most(k, first, last, y) + some_walls.slack[k] >= farthest)
-  })
-}
-
-// Adds a wall, and returns the tiles that it may be in front of only part of.
-//
-// Where one wall ends at its side, another always starts. So if the walls are each clear in front
-// of a tile or clear behind it, and none ends there at the mesh, the count is the same all over it.
-inline fn Survey.add(
-  edit self,
-  some_walls: Walls,
-  wall: Lane16,
-  xs: Row,
-  y: F32,
-  depths: Layer,
-  tiles: u16,
-) -> u16 {
-  [rim, one_side, other_side] = some_walls.edges.ramps
-  (slack, sharpness) = (some_walls.slack[wall], some_walls.edges.sharpness[wall])
-  past_rim = row_by(k => rim.at(wall, xs[k], y))
-  inside = row_by(
-    k => lesser(lesser(one_side.at(wall, xs[k], y), other_side.at(wall, xs[k], y)), past_rim[k])
-  )
-  nearness = row_by(k => some_walls.nearness.at(wall, xs[k], y))
-  touched =
-    tiles & masks.bitmask_x16(k => (inside[k] >= -1.0) & (nearness[k] + slack >= depths.least[k]))
-  clear = masks.bitmask_x16(k => {
-    (nearness[k] - slack > depths.most[k])
-      & (lesser(past_rim[k], inside[k].abs() * sharpness) > 1.0)
-  })
-
-  whole = clear & masks.bitmask_x16(k => inside[k] > 1.0)
-  at_middle = clear & masks.bitmask_x16(k => inside[k] > 0.0)
-
-  // A count can't wrap, since it's no larger than the number of walls, which is an i32 too.
-  step: i32 = if has_bit(some_walls.fronts, wall) { 1 } else { -1 }
-  for k in 0..16 {
-    @whole[k] = if has_bit(whole, k) { @whole[k] +% step } else { @whole[k] }
-    @middle[k] = if has_bit(at_middle, k) { @middle[k] +% step } else { @middle[k] }
-  }
-
-  @cut |= touched & ~clear
-  touched & ~whole
-}
 
 // Returns the pixels of a tile where a wall is surely in front of the depths, and those where F32s
 // can't tell.

@@ -73,12 +73,36 @@ pub inline fn has_bit(mask: u16, k: Lane16) -> Bool { ((mask >> k) & 1) != 0 }
 // Returns a mask of a row's first lanes.
 pub inline fn first_bits(count: Int) -> u16 { u16((u32(1) << count) - 1) }
 
-pub inline fn each_bit(mask: u16, visit: fn(Lane16)) {
-  var left = mask
-  while left != 0 {
-    visit(left.trailing_zeros())
-    left &= left - 1
+// Returns the lanes of a mask, from the lowest up.
+pub spec fn lanes_in(mask: u16) -> [Int] {
+  decreases mask
+  claim result.size <= 16 - mask.trailing_zeros()
+  claim every k in result { 0 <= k < 16 and has_bit(mask, k) }
+  claim every k in 0..16 { result.count_of(k) == Int(has_bit(mask, k)) }
+
+  if mask == 0 { [] } else { [Int(mask.trailing_zeros())] + lanes_in(mask & (mask - 1)) }
+}
+
+// Loops over the lanes of a mask, in a way that an invariant can follow.
+pub type Bits { left: u16 }
+
+pub inline fn bits_of(mask: u16) -> Bits { Bits { left: mask } }
+
+pub spec fn Bits.remaining(self) -> [Int] { lanes_in(@left) }
+
+pub Bits is Iterator {
+  inline fn next(edit self) -> Lane16? {
+    claim (old self).remaining() == if result is some(k) { [k] + @remaining() } else { [] }
+
+    if @left == 0 { return none }
+    k = @left.trailing_zeros()
+    @left &= @left - 1
+    k
   }
+}
+
+pub inline fn each_bit(mask: u16, visit: fn(Lane16)) {
+  for k in bits_of(mask) { visit(k) }
 }
 
 // Returns the lanes of a mask that pass a test.

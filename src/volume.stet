@@ -26,7 +26,10 @@ pub data Volume {
   origin: Origin,
   walls: List<Walls>,
   has_gaps: Bool,  // Whether a wall is left out for being edge-on.
-}
+} where walls.size <= most_batches
+
+// A mesh has no more hinges than fit in this many batches, so a count of walls fits in an i32.
+pub const most_batches = 3 * mesh.most_parts / 16
 
 // A light that a mesh may block, and the pixels where that may show.
 pub data Cast { source: Int, light: Vec3<F64>, bounds: Rectangle }
