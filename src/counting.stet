@@ -15,7 +15,6 @@ import ./layers { Layers, Picks }
 import ./lighting { Lamp }
 import ./raster { Face, clearance }
 import ./source { Source }
-import ./stencil { Stencil }
 import ./survey { Part, Survey, Sweep }
 import ./view { View, each_in_band }
 import ./walls { Walls }
@@ -111,36 +110,22 @@ inline fn Counter.count_pixels(
   shadow: Shadow,
   view: View,
 ) {
+  proved require every part in @parts { part.batch < shadow.volume.walls.size }
+
   each_bit(survey.cut, tile => {
     (column, y) = (place.run * run_size + tile, Int(place.band.y))
-    var depths = place.band.nearness(place.band.runs[place.run], tile), counts = Stencil.new()
+    var depths = place.band.nearness(place.band.runs[place.run], tile)
     for k in 0..64 {
       depths[k] = if has_lane(hidden[tile], k) { depths[k] * F32(clearance) } else { out_of_reach }
     }
 
-    counts.start_inside(shadow.volume.around_eye + survey.whole[tile])
     (middle_x, middle_y) = (shadow.volume.origin.x_of(column), shadow.volume.origin.y_of(y))
-    for part in @parts {
-      some_walls = shadow.volume.walls[part.batch]
-      each_bit(part.walls[tile], wall => {
-        var (crossed, unsure) = crossings(some_walls, wall, middle_x, middle_y, depths)
-        if unsure != 0 {
-          crossed |= exact_crossings(
-            shadow,
-            some_walls,
-            wall,
-            place,
-            tile,
-            view,
-            unsure & hidden[tile],
-          )
-        }
-
-        counts.cross(crossed, if has_bit(some_walls.fronts, wall) { :front } else { :back })
-      })
-    }
-
-    hidden[tile] &= ~counts.zeros()
+    among = hidden[tile]
+    hidden[tile] &= ~survey.zeros(shadow.volume, @parts, tile, (some_walls, wall) => {
+      (crossed, unsure) = crossings(some_walls, wall, middle_x, middle_y, depths)
+      if unsure == 0 { return crossed }
+      crossed | exact_crossings(shadow, some_walls, wall, place, tile, view, unsure & among)
+    })
   })
 }
 

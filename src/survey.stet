@@ -3,9 +3,10 @@
 // Where one wall ends at its side, another always starts. So if the walls are each clear in front
 // of a tile or clear behind it, and none ends there at the mesh, the count is the same all over it.
 
-import masks { Lane16 }
-import ./lanes { Row, bits_of, has_bit, lane_number, lanes_in, lesser, row_by, tile_size }
+import masks { Lane16, Lane64 }
+import ./lanes { Row, bits_of, has_bit, has_lane, lane_number, lanes_in, lesser, row_by, tile_size }
 import ./layers { Layer, Layers, Picks }
+import ./stencil { Stencil }
 import ./volume { Volume }
 import ./walls { Walls }
 
@@ -283,4 +284,71 @@ inline fn Part.add(edit self, wall: Lane16, tiles: u16) {
   for k in 0..16 {
     @walls[k] |= if has_bit(tiles, k) { u16(1) << wall } else { 0 }
   }
+}
+
+// Returns the pixels of a cut tile whose count is zero. `crossed` gives those that a wall is in
+// front of.
+pub inline fn Survey.zeros(
+  self,
+  volume: Volume,
+  parts: [Part],
+  tile: Lane16,
+  crossed: pure fn(Walls, Lane16) -> u64,
+) -> u64 {
+  proved require every part in parts { part.batch < volume.walls.size }
+  claim every k in 0..64 {
+    has_lane(result, k)
+      == (volume.around_eye
+          + @whole[tile]
+          + parts.sum(
+            part => pixel_count(volume.walls, part.batch, lanes_in(part.walls[tile]), k, crossed)
+          )
+        == 0)
+  }
+
+  var counts = Stencil.new()
+  counts.start_inside(volume.around_eye + @whole[tile])
+  for n, part in parts {
+    invariant every k in 0..64 {
+      counts.count(k)
+        == volume.around_eye
+          + @whole[tile]
+          + parts[..n].sum(
+            each => pixel_count(volume.walls, each.batch, lanes_in(each.walls[tile]), k, crossed)
+          )
+    }
+
+    some_walls = volume.walls[part.batch]
+    spec before = counts
+    spec among = lanes_in(part.walls[tile])
+    for done, wall in bits_of(part.walls[tile]) {
+      invariant done <= among.size and _rest.remaining() == among[done..]
+      invariant every k in 0..64 {
+        counts.count(k)
+          == before.count(k) + pixel_count(volume.walls, part.batch, among[..done], k, crossed)
+      }
+
+      prove among[..done + 1] == among[..done] + [wall]
+      counts.cross(
+        crossed(some_walls, wall),
+        if has_bit(some_walls.fronts, wall) { :front } else { :back },
+      )
+    }
+  }
+
+  counts.zeros()
+}
+
+// Returns what some of a batch's walls add to the count at a pixel.
+pub spec fn pixel_count(
+  all: [Walls],
+  batch: Int,
+  among: [Int],
+  pixel: Lane64,
+  crossed: pure fn(Walls, Lane16) -> u64,
+) -> Int {
+  if not (0 <= batch < all.size) { return 0 }
+  among.sum(
+    wall => step_at(all[batch], wall, 0 <= wall < 16 and has_lane(crossed(all[batch], wall), pixel))
+  )
 }
