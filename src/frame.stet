@@ -3,8 +3,9 @@
 import ./body { Body }
 import ./counting
 import ./depth
+import ./exact { Point }
 import ./lanes { tile_size }
-import ./scene { Light, Paint, Scene, SceneProblem }
+import ./scene { Color, Light, Object, Paint, Scene, SceneProblem }
 import ./shading
 import ./source { Coverage, Source }
 import ./view { Camera, Rectangle, View }
@@ -41,34 +42,69 @@ pub fn render(scene: Scene, camera: Camera, coverage: Coverage) -> Frame fails S
 
   view = View.new(camera) catch problem { fail SceneProblem.bad_camera(problem) }
   scene.check()
-  placed = scene.lights.map(light => Source.place(light, view, coverage))
-  sources = placed.filter_map(source => source)
-  var bodies = scene.objects.map(object => Body { object })
-  bodies.parallel_each((n, edit made) => {
-    made = Body.place(scene.objects[n], view, sources) else fail SceneProblem.object_off_the_grid(n)
-  })
+  sources = sources_of(source.in_fixed_order(scene.lights), view, coverage)
+  bodies = place_bodies(scene.objects, view, sources)
+  if scene.lights.find_where(light => Point.nearest(light.at) is none) is some(n) {
+    fail :light_off_the_grid(n)
+  }
 
-  if placed.find_where(source => source is none) is some(n) { fail :light_off_the_grid(n) }
-  shadows = body.shadows_of(bodies, sources.size)
-  entries = depth.entries_of(bodies)
-  (ambient, background) =
-    (scene.ambient.parts(), Paint { color: [0.0; 3], glow: scene.background.parts() })
-  width = Int(view.width)
-  var pixels = List.filled(width * view.height, u32(0))
-  pixels.parallel_chunks(width * tile_size, (start, edit rows) => {
-    band = depth.draw_band(view, u16(start / width), entries, bodies)
-    exposures = counting.expose(view, band, sources, shadows)
-    shading.shade_band(view, band, exposures, ambient, background, edit rows)
-  })
-
+  pixels = draw(view, bodies, sources, scene.ambient, scene.background)
   open_objects =
     List.filled_by(scene.objects.size, n => n).filter(n => not scene.objects[n].mesh.is_closed())
   Frame { width: view.width, height: view.height, pixels, open_objects }
 }
 
+fn sources_of(lights: [Light], view: View, coverage: Coverage) -> List<Source> {
+  lights.filter_map(light => Source.place(light, view, coverage))
+}
+
+fn place_bodies(objects: [Object], view: View, sources: [Source]) -> List<Body> fails SceneProblem {
+  var bodies = objects.map(object => Body { object })
+  bodies.parallel_each((n, edit made) => {
+    made = Body.place(objects[n], view, sources) else fail SceneProblem.object_off_the_grid(n)
+  })
+
+  bodies
+}
+
+fn draw(
+  view: View,
+  bodies: [Body],
+  sources: [Source],
+  ambient: Color,
+  background: Color,
+) -> List<u32> {
+  (shadows, entries) = (body.shadows_of(bodies, sources.size), depth.entries_of(bodies))
+  (width, backdrop) = (Int(view.width), Paint { color: [0.0; 3], glow: background.parts() })
+  var pixels = List.filled(width * view.height, u32(0))
+  pixels.parallel_chunks(width * tile_size, (start, edit rows) => {
+    band = depth.draw_band(view, u16(start / width), entries, bodies)
+    exposures = counting.expose(view, band, sources, shadows)
+    shading.shade_band(view, band, exposures, ambient.parts(), backdrop, edit rows)
+  })
+
+  pixels
+}
+
+// This holds of the whole frame, whichever shortcuts its pixels take.
+pub proof fn order_of_lights_makes_no_difference(
+  one: Scene,
+  other: Scene,
+  camera: Camera,
+  coverage: Coverage,
+) {
+  require is_permutation(one.lights, other.lights), identical(one.objects, other.objects)
+  require identical(one.ambient, other.ambient), identical(one.background, other.background)
+  claim if render(one, camera, coverage) returns a and render(other, camera, coverage) returns b {
+    a.pixels == b.pixels
+  }
+
+  source.only_one_order(one.lights, other.lights)
+}
+
 pub fn light_rectangle(light: Light, camera: Camera) -> Rectangle fails SceneProblem {
   view = View.new(camera) catch problem { fail SceneProblem.bad_camera(problem) }
   Scene { objects: [], lights: [light] }.check()
-  source = Source.place(light, view, :light_rectangles) else fail :light_off_the_grid(0)
-  source.rectangle
+  placed = Source.place(light, view, :light_rectangles) else fail :light_off_the_grid(0)
+  placed.rectangle
 }

@@ -27,3 +27,37 @@ pub fn Source.place(light: Light, view: View, coverage: Coverage) -> Source? {
     rectangle: view.rectangle_around(reach),
   }
 }
+
+// Gradients add up their lights in floats. Their error bounds are meant to hide that, and with the
+// lights in an order of their own, the caller's order can't show even if a bound is wrong.
+pub fn in_fixed_order(lights: [Light]) -> List<Light> {
+  claim is_permutation(result, lights) and result.sorted((a, b) => is_before(a, b))
+
+  var sorted = copy lights
+  sorted.sort_with((a, b) => is_before(a, b))
+  sorted
+}
+
+fn is_before(a: Light, b: Light) -> Bool { bits_of(a) < bits_of(b) }
+
+fn bits_of(light: Light) -> (u64, u64, u64, u64, u64, u64, u64) {
+  Light { at, reach, color } = light
+  (
+    at.x.bits(),
+    at.y.bits(),
+    at.z.bits(),
+    reach.bits(),
+    color.red.bits(),
+    color.green.bits(),
+    color.blue.bits(),
+  )
+}
+
+pub proof fn only_one_order(one: [Light], other: [Light]) {
+  require is_permutation(one, other)
+  claim identical(in_fixed_order(one), in_fixed_order(other))
+
+  (a, b) = (in_fixed_order(one), in_fixed_order(other))
+  prove every i in 1..b.size { is_before(b[i - 1], b[i]) or identical(b[i - 1], b[i]) }
+  permutation_sorted(a, b, (x, y) => is_before(x, y))
+}
