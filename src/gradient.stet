@@ -143,6 +143,9 @@ const fineness = 65_536
 // With a larger error than this, so many pixels would be left over that there'd be no gain.
 const most_error: F32 = 0.06 * F32(fineness)
 
+// A surface that sends less is taken to send this much, so all of its tiny level may be error.
+const least_sent: F32 = 1e-12
+
 // Turns the light on a surface into its level, plus a half for rounding. Returns the tiles where
 // it's worth using. If the surface sends (1 + u) times as much as at the middle, the root is a
 // series in u.
@@ -155,7 +158,7 @@ pub inline fn Curve.reflect(edit self, ambient: F32, paint: Paint, part: Int) ->
   })
 
   for k in 0..16 {
-    sent = greater(color * (@value[k] + ambient) + glow, 1e-12)
+    sent = greater(color * (@value[k] + ambient) + glow, least_sent)
     (level, scale) = (sent.sqrt() * F32(255 * fineness), color / sent)
     linear = most_linear(@x[k], @y[k]) * scale
     bent = (most_square(@xx[k], @xy[k], @yy[k]) + @error[k]) * scale
@@ -169,7 +172,7 @@ pub inline fn Curve.reflect(edit self, ambient: F32, paint: Paint, part: Int) ->
     @xx[k] = half * (@xx[k] * scale - 0.25 * x * x)
     @xy[k] = half * (@xy[k] * scale - 0.5 * x * y)
     @yy[k] = half * (@yy[k] * scale - 0.25 * y * y)
-    @error[k] = level * (cut_off + rounding) + 2.0
+    @error[k] = level * (if sent > least_sent { cut_off + rounding } else { 2.0 }) + 2.0
     strain[k] = whole
   }
 

@@ -1,4 +1,4 @@
-import shadows { Camera, Light, Object, Scene, render }
+import shadows { Camera, Light, Object, Scene, render, rgb }
 import vectors { vec3 }
 import ./plain
 import ./scenes
@@ -34,5 +34,27 @@ test "so is one where the rim of a shadow comes from a wall that's exactly edge-
 
   frame = render(scene, camera)
   expect frame.pixel(0, 0) == 0 and frame.pixel(23, 15) != 0
+  expect frame.pixels == plain.render(scene, camera)
+}
+
+test "so is one where the light on a dark floor stops adding up" {
+  sun = Light {
+    at: vec3(0.0, 9.0, 0.0),
+    reach: F64.infinity(),
+    color: rgb(10_000.0, 8_192.5, 10.0),
+  }
+
+  floor = Object { ..scenes.ground(), color: rgb(2e-5, 2e-5, 2e-5) }
+  scene = Scene { objects: [floor], lights: List.filled(each(2, 3), sun) }
+  camera = Camera {
+    eye: vec3(0.0, 5.0, 1.0),
+    target: vec3(0.0, 0.0, 0.0),
+    width: 64,
+    height: 8,
+    field_of_view: 1.0,
+  }
+
+  frame = render(scene, camera)
+  expect frame.pixel(0, 0) >> 16 == 146  // That's 255 × √(16,384 × 0.00002).
   expect frame.pixels == plain.render(scene, camera)
 }

@@ -1,0 +1,42 @@
+// Inputs that strain the error bounds: any lens and frame, and lengths of every magnitude.
+
+import random { Rng }
+import vectors { Vec3, vec3 }
+import ./exact { Point }
+import ./view { Camera, View }
+
+pub const origin = Point { x: 0, y: 0, z: 0 }
+
+// Each power of ten from `low` to `high` is as likely as another.
+pub fn any_size(edit rng: Rng, low: F64, high: F64) -> F64 { low * (high / low).pow(rng.float()) }
+
+pub fn any_direction(edit rng: Rng) -> Vec3<F64> {
+  vec3(rng.float() - 0.5, rng.float() - 0.5, rng.float() - 0.5).normalize_or_zero()
+}
+
+pub fn any_camera(edit rng: Rng) -> Camera {
+  sizes = [9, 640, 1_920, 65_535]
+  Camera {
+    eye: vec3(0.0, 0.0, 0.0),
+    target: if rng.chance(0.2) { vec3(0.0, 0.0, -1.0) } else { any_direction(edit rng) },
+    width: sizes[rng.below(4)],
+    height: sizes[rng.below(4)],
+    field_of_view: [0.1, 5.0, 60.0, 120.0, 179.0][rng.below(5)],
+  }
+}
+
+// Its eye is at the origin.
+pub fn any_view(edit rng: Rng) -> View { View.new(any_camera(edit rng)) }
+
+pub fn any_pixel(edit rng: Rng, view: View) -> (Int, Int) {
+  (rng.below(view.width), rng.below(view.height))
+}
+
+// Returns the spot on a pixel's ray that's this many steps from the eye.
+pub fn along(view: View, x: Int, y: Int, distance: F64) -> Vec3<F64> {
+  view.exact_ray(x, y).floats().normalize_or_zero() * distance
+}
+
+pub fn snapped(steps: Vec3<F64>) -> Point {
+  Point.nearest(steps * (1.0 / exact.steps_per_unit)) else panic("it's on the grid")
+}
