@@ -40,3 +40,28 @@ pub fn along(view: View, x: Int, y: Int, distance: F64) -> Vec3<F64> {
 pub fn snapped(steps: Vec3<F64>) -> Point {
   Point.nearest(steps * (1.0 / exact.steps_per_unit)) else panic("it's on the grid")
 }
+
+// Returns the corners of a triangle that's hard to draw at a pixel. An edge or a corner may be on
+// the pixel's ray, and it may be a sliver, nearly edge-on, or pass behind the eye.
+pub fn any_triangle(edit rng: Rng, view: View, x: Int, y: Int) -> [Point; 3] {
+  distance = any_size(edit rng, 1.0, 1e11)
+  (spot, size) = (along(view, x, y, distance), min(distance * any_size(edit rng, 1e-6, 1e3), 1e11))
+  arm = any_direction(edit rng) * size
+  (a, b) = (spot + arm * [0.0, 1.0, 1.0][rng.below(3)], spot - arm * rng.float())
+  near = [a.mix(b, rng.float()), spot * (2.0 * rng.float()), spot, spot][rng.below(4)]
+  c = near + any_direction(edit rng) * (
+    size * any_size(edit rng, 1e-11, 1.0).sqrt().powi(rng.between(0, 2))
+  )
+
+  // Now and then the pixel is well inside.
+  shift = if rng.chance(0.3) { spot - (a + b + c) * (1.0 / 3.0) } else { vec3(0.0, 0.0, 0.0) }
+  [snapped(a + shift), snapped(b + shift), snapped(c + shift)]
+}
+
+// The 64 pixels of the tile that has a pixel, less any that are outside the frame, with their
+// lanes.
+pub fn tile_around(view: View, x: Int, y: Int) -> List<(Int, Int, Int)> {
+  List
+    .filled_by(64, k => (k, x / 8 * 8 + k % 8, y / 8 * 8 + k / 8))
+    .filter(pixel => pixel.1 < view.width and pixel.2 < view.height)
+}

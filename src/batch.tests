@@ -1,0 +1,46 @@
+import random
+import ./lanes { lane_x, lane_y }
+import ./raster { Face, depth_tolerance }
+import ./depth { Slope }
+import ./trials { origin }
+
+test "all that floats are sure of about a triangle is so" (seed: Int) {
+  set_time_limit(120s)
+  var rng = random.new(seed)
+  lens = trials.any_view(edit rng)
+  for _ in 0..12 {
+    (x, y) = trials.any_pixel(edit rng, lens)
+    [a, b, c] = trials.any_triangle(edit rng, lens, x, y)
+    face = Face.triangle(lens, a, b, c) else continue
+    pixels = trials.tile_around(lens, x, y)
+    covered = pixels.filter(((_, at_x, at_y)) => face.covers(lens, at_x, at_y))
+
+    points = [a, b, c].map(corner => corner.minus(origin).floats())
+    sightings = sight(lens, points, [[0, 1, 2]], [0])
+    bounds = sightings.first()?.bounds() else Rectangle.empty()
+    expect covered.all(((_, at_x, at_y)) => bounds.has(at_x, at_y))
+    if not pixels.any(((_, at_x, at_y)) => bounds.has(at_x, at_y)) { continue }
+
+    Batch { edges, depths, .. } = batches_of(lens, points, [[0, 1, 2]], sightings)[0].value
+    (middle_x, middle_y) = (edges.origin.x_of(x / 8), edges.origin.y_of(y / 8 * 8))
+    insides = edges.insides(0, middle_x, middle_y)
+    for pixel in pixels {
+      expect insides[pixel.0].abs() <= 1.0 or (insides[pixel.0] > 0.0) == covered.has(pixel)
+    }
+
+    tile = middle_x / 8.0
+    reaches = edges.reaches(middle_y, [tile; 16], [tile; 16])
+    expect covered.is_empty() or reaches.first[0] <= tile <= reaches.last[0]
+    expect covered == pixels or not (reaches.first_whole[0] <= tile <= reaches.last_whole[0])
+
+    start = depths.at(0, F64(x / 8 * 8), F64(y / 8 * 8))
+    slope = Slope { start: F32(start), per_x: F32(depths.per_x[0]), per_y: F32(depths.per_y[0]) }
+    least = face.least_trusted(start.abs() + 8.0 * (depths.per_x[0].abs() + depths.per_y[0].abs()))
+    for (k, at_x, at_y) in covered {
+      (stepped, exactly) = (F64(slope.at(lane_x[k], lane_y[k])), face.nearness_at(lens, at_x, at_y))
+      expect exactly <= F64(depths.most[0]) * (1.0 + depth_tolerance)
+      expect slope.start <= depths.least_trusted[0] or stepped >= least
+      expect stepped < least or (stepped / exactly - 1.0).abs() <= depth_tolerance
+    }
+  }
+}
