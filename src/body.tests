@@ -9,7 +9,10 @@ fn Body.nearest(self, view: View, x: Int, y: Int) -> Int? {
     (a, b, c) = @exact_corners(triangle)
     if not (Face.triangle(view, a, b, c) is some(face) and face.covers(view, x, y)) { continue }
     flat = Plane.new(view.eye, a, b, c)
-    if best is some((_, rival)) and flat.compare(rival, view.exact_ray(x, y)) is :farther { continue }
+    if best is some((_, rival)) and flat.compare(rival, view.exact_ray(x, y)) is :farther {
+      continue
+    }
+
     best = (triangle, flat)
   }
 
@@ -19,7 +22,13 @@ fn Body.nearest(self, view: View, x: Int, y: Int) -> Int? {
 fn Skin.may_show(self, triangle: Int, x: Int, y: Int) -> Bool {
   @whole.has(x, y) and @batches.any(group => {
     seen = group.value.seen
-    List.filled_by(16, k => k).any(k => seen.triangles[k] == triangle and seen.left[k] <= x < seen.right[k] and seen.top[k] <= y < seen.bottom[k])
+    List
+      .filled_by(16, k => k)
+      .any(
+        k => seen.triangles[k] == triangle
+          and seen.left[k] <= x < seen.right[k]
+          and seen.top[k] <= y < seen.bottom[k]
+      )
   })
 }
 

@@ -10,8 +10,13 @@ import ./exact
 fn layers_with(nearness: Lanes, rays: Rays, x: Int, y: Int) -> Layers {
   empty = Layer { least: [1.0; 16], most: [1.0; 16] }
   var made = Layers {
-    near: empty, far: empty, near_pixels: [0; 16], far_pixels: [0; 16], present: Picks { near: 0, far: 0 },
-    headings: [[0.0; 16]; 3], stretches: [Stretch { start: [0.0; 16], end: [0.0; 16], radius: [0.0; 16] }; 2],
+    near: empty,
+    far: empty,
+    near_pixels: [0; 16],
+    far_pixels: [0; 16],
+    present: Picks { near: 0, far: 0 },
+    headings: [[0.0; 16]; 3],
+    stretches: [Stretch { start: [0.0; 16], end: [0.0; 16], radius: [0.0; 16] }; 2],
   }
 
   made.split(x / 8 % 16, nearness)
@@ -19,7 +24,9 @@ fn layers_with(nearness: Lanes, rays: Rays, x: Int, y: Int) -> Layers {
   made
 }
 
-test "a pixel that a light only just reaches is in its rectangle, and in a layer that it meets" (seed: Int) {
+test "a pixel that a light only just reaches is in its rectangle, and in a layer that it meets" (
+  seed: Int,
+) {
   set_time_limit(120s)
   var rng = random.new(seed)
   lens = trials.any_view(edit rng)
@@ -29,24 +36,44 @@ test "a pixel that a light only just reaches is in its rectangle, and in a layer
     (lane, ray) = (y % 8 * 8 + x % 8, rays.at(F64(x), F64(y)))
     (distance, spread) = (any_size(edit rng, 1.0, 1e11), [0.0, 1e-3, 0.9][rng.below(3)])
     var nearness = [F32(0); 64]
-    for edit one in nearness { one = F32(ray.length() / distance * (1.0 + spread * rng.float())) }
+    for edit one in nearness {
+      one = F32(ray.length() / distance * (1.0 + spread * rng.float()))
+    }
 
     // This is where full shading puts the spot. It's turned to face the light.
     corner = rays.at(F64(x - x % 8), F64(y - y % 8)).to_f32()
-    spot = (corner + rays.per_x.to_f32() * lane_x[lane] + rays.per_y.to_f32() * lane_y[lane]) * (1.0 / nearness[lane])
-    aside = ray.cross([rays.per_x, rays.per_y, any_direction(edit rng)][rng.below(3)]).normalize_or_zero()
-    way = [aside, ray.normalize_or_zero(), any_direction(edit rng)][rng.below(3)] * [-1.0, 1.0][rng.below(2)]
+    spot = (corner + rays.per_x.to_f32() * lane_x[lane] + rays.per_y.to_f32() * lane_y[lane])
+      * (1.0 / nearness[lane])
+    aside =
+      ray.cross([rays.per_x, rays.per_y, any_direction(edit rng)][rng.below(3)]).normalize_or_zero()
+    way = [aside, ray.normalize_or_zero(), any_direction(edit rng)][rng.below(3)]
+      * [-1.0, 1.0][rng.below(2)]
     reach = min(distance * any_size(edit rng, 1e-8, 1e3), 5e11)
     at = spot.to_f64() + way * (reach * (1.0 - any_size(edit rng, 1e-6, 0.5)))
     glare = Color { red: 10_000.0, green: 0.0, blue: 0.0 }
-    light = Light { at: at * (1.0 / exact.steps_per_unit), reach: reach / exact.steps_per_unit, color: glare }
+    light = Light {
+      at: at * (1.0 / exact.steps_per_unit),
+      reach: reach / exact.steps_per_unit,
+      color: glare,
+    }
+
     placed = Source.place(light, lens, :light_rectangles) else panic("it's on the grid")
     normal = way.to_f32()
-    patch = Patch { spots: [[spot.x; 64], [spot.y; 64], [spot.z; 64]], normals: [[normal.x; 64], [normal.y; 64], [normal.z; 64]] }
+    patch = Patch {
+      spots: [[spot.x; 64], [spot.y; 64], [spot.z; 64]],
+      normals: [[normal.x; 64], [normal.y; 64], [normal.z; 64]],
+    }
+
     if lighting.total_light(patch, [Beam { lamp: placed.lamp, lit: 1 }])[0][0][0] == 0 { continue }
 
     spots = layers_with(nearness, rays, x, y)
     expect placed.rectangle.has(x, y)
-    expect has_lane(spots.pixels(spots.meeting(placed.reach.center.to_f32(), F32(placed.reach.radius)), x / 8 % 16), lane)
+    expect has_lane(
+      spots.pixels(
+        spots.meeting(placed.reach.center.to_f32(), F32(placed.reach.radius)),
+        x / 8 % 16,
+      ),
+      lane,
+    )
   }
 }

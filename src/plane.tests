@@ -1,3 +1,5 @@
+import random
+
 fn at(x: Int, y: Int, z: Int) -> Point { Point { x, y, z } }
 
 const eye = at(0, 2, 0)
@@ -23,4 +25,12 @@ test "products are compared to the last of their 250 bits" {
   expect compare_products(n + 1, n - 1, n, n) == -1
   expect compare_products(-n - 1, n - 1, n, -n) == 1
   expect compare_products(n, 6, 2 * n, 3) == 0
+}
+
+test "products that floats round differently are still compared exactly" (seed: Int) {
+  var rng = random.new(seed)
+  [p, q, r, s] = List.filled_by(4, _ => i128(rng.between(1, 1 << 60))) else panic("there are four")
+  for slip in [-1, 0, 1] {
+    expect compare_products(p * q + slip, r * s, p * r, q * s) == slip
+  }
 }

@@ -8,15 +8,23 @@ import ./trials { any_direction, any_size, snapped }
 fn flat_layers(nearness: F32) -> Layers {
   layer = Layer { least: [nearness; 16], most: [nearness; 16] }
   Layers {
-    near: layer, far: layer, near_pixels: [0; 16], far_pixels: [0; 16], present: Picks { near: 0, far: 0 },
-    headings: [[0.0; 16]; 3], stretches: [Stretch { start: [0.0; 16], end: [0.0; 16], radius: [0.0; 16] }; 2],
+    near: layer,
+    far: layer,
+    near_pixels: [0; 16],
+    far_pixels: [0; 16],
+    present: Picks { near: 0, far: 0 },
+    headings: [[0.0; 16]; 3],
+    stretches: [Stretch { start: [0.0; 16], end: [0.0; 16], radius: [0.0; 16] }; 2],
   }
 }
 
 // A box is turned any way, and has a corner at `corner`.
 fn any_crate(edit rng: random.Rng, corner: Vec3<F64>, size: F64) -> Crate {
   axes = Mat3.from_quat(Quat.from_rotation_vector(any_direction(edit rng) * F64(rng.below(3))))
-  points = [corner, corner + any_direction(edit rng) * min(size * any_size(edit rng, 1e-6, 10.0), 1e11)]
+  points = [
+    corner,
+    corner + any_direction(edit rng) * min(size * any_size(edit rng, 1e-6, 10.0), 1e11),
+  ]
   Crate.around([axes.x, axes.y, axes.z], points.map(point => snapped(point).floats()))
 }
 
@@ -25,11 +33,15 @@ test "a mesh with just a corner on a pixel's ray isn't left out" (seed: Int) {
   lens = trials.any_view(edit rng)
   for _ in 0..20 {
     ((x, y), distance) = (trials.any_pixel(edit rng, lens), any_size(edit rng, 1.0, 5e11))
-    expect any_crate(edit rng, trials.along(lens, x, y, distance), distance).rectangle(lens).has(x, y)
+    expect any_crate(edit rng, trials.along(lens, x, y, distance), distance)
+      .rectangle(lens)
+      .has(x, y)
   }
 }
 
-test "a volume isn't left out at a spot that's only just in its shadow and its light's reach" (seed: Int) {
+test "a volume isn't left out at a spot that's only just in its shadow and its light's reach" (
+  seed: Int,
+) {
   set_time_limit(120s)
   var rng = random.new(seed)
   lens = trials.any_view(edit rng)
@@ -38,16 +50,28 @@ test "a volume isn't left out at a spot that's only just in its shadow and its l
     ray = lens.rays().at(F64(x), F64(y))
     nearness = F32(ray.length() / distance)
     spot = ray * (1.0 / F64(nearness))
-    light = snapped(spot + any_direction(edit rng) * min(distance * any_size(edit rng, 1e-4, 1e3), 5e11)).floats()
+    light = snapped(
+      spot + any_direction(edit rng) * min(distance * any_size(edit rng, 1e-4, 1e3), 5e11)
+    ).floats()
     reach = (light - spot).length()
-    crate = any_crate(edit rng, light.mix(spot, [1.0, rng.float(), any_size(edit rng, 1e-9, 1.0)][rng.below(3)]), reach)
+    crate = any_crate(
+      edit rng,
+      light.mix(spot, [1.0, rng.float(), any_size(edit rng, 1e-9, 1.0)][rng.below(3)]),
+      reach,
+    )
 
-    lamp = Light { at: light * (1.0 / exact.steps_per_unit), reach: if rng.chance(0.2) { F64.infinity() } else { reach / exact.steps_per_unit } }
+    lamp = Light {
+      at: light * (1.0 / exact.steps_per_unit),
+      reach: if rng.chance(0.2) { F64.infinity() } else { reach / exact.steps_per_unit },
+    }
+
     placed = Source.place(lamp, lens, :light_rectangles) else panic("it's on the grid")
     expect casts_of(crate, lens, [placed]) is [cast] and cast.bounds.has(x, y)
 
     tile = Picks { near: 1 << (x / 8 % 16), far: 0 }
-    expect Fences.new(crate, light, lens).holding(flat_layers(nearness), tile, x / run_width * run_width, y / 8 * 8) == tile
+    expect Fences.new(crate, light, lens)
+        .holding(flat_layers(nearness), tile, x / run_width * run_width, y / 8 * 8)
+      == tile
   }
 }
 
