@@ -59,8 +59,9 @@ pub fn Body.place(object: Object, view: View, sources: [Source]) -> Body? {
   points = try snap_points(object, view)
   if object.mesh.triangles().is_empty() { return Body { object } }
 
-  // Any axes would do, and the object's own usually fit it best.
-  axes = Mat3.from_quat(object.turn.normalize() else Quat<F64>.identity())
+  // Any axes would do, and the object's own usually fit it best. They have to be at right angles,
+  // and a turn that's nearly zero has to be normalized twice for that.
+  axes = Mat3.from_quat(object.turn.normalize()?.normalize() else Quat<F64>.identity())
   crate = Crate.around([axes.x, axes.y, axes.z], points)
   is_in_view = not crate.rectangle(view).is_empty()
   casts = if object.is_caster() { volume.casts_of(crate, view, sources) } else { List<Cast>() }

@@ -109,8 +109,8 @@ pub fn View.new(camera: Camera) -> View fails CameraProblem {
   (width, height) = (camera.width, camera.height)
   if not (1 <= width <= 65_535 and 1 <= height <= 65_535) { fail :bad_size }
   if not (0.1 <= camera.field_of_view <= 179.0) { fail :bad_field_of_view }
-  forward = (camera.target - camera.eye).normalize() else fail :no_direction
-  across = forward.cross(camera.up.normalize() else fail :no_direction)
+  forward = direction_of(camera.target - camera.eye) else fail :no_direction
+  across = forward.cross(direction_of(camera.up) else fail :no_direction)
 
   // Any shorter, and rounding would decide which way is up.
   if across.length() < 1e-9 { fail :no_direction }
@@ -137,6 +137,11 @@ pub fn View.new(camera: Camera) -> View fails CameraProblem {
     to_screen: [x, y, depth],
     fences,
   }
+}
+
+// If a vector's square is nearly too small for a float, normalizing it once leaves its length out.
+fn direction_of(v: Vec3<F64>) -> Vec3<F64>? {
+  if v.length_squared() < 1e-290 { (try v.normalize()).normalize() } else { v.normalize() }
 }
 
 fn whole(v: Vec3<F64>) -> Vector { Vector { x: rounded(v.x), y: rounded(v.y), z: rounded(v.z) } }

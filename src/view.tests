@@ -67,3 +67,10 @@ test "a shape's rectangle has each pixel that it covers, even if it passes behin
   arm = vec3(rng.float() - 0.5, rng.float() - 0.5, rng.float() - 0.5) * size
   expect view.rectangle_of(k => if k < 8 { middle + arm } else { middle - arm }).has(x, y)
 }
+
+test "a target or an `up` so close that its square is rounded gives the same view as any other" {
+  (target, up) = (vec3(1.0, 2.0, -2.0), vec3(0.0, 3.0, 1.0))
+  (usual, tiny) = (View.new(Camera { ..ahead, target, up }), each(1e-162, 2e-162, 1e-160))
+  view = View.new(Camera { ..ahead, target: target * tiny, up: up * tiny })
+  expect (view.rays().at(3.0, 1.0) - usual.rays().at(3.0, 1.0)).length() < 1e-9
+}

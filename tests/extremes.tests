@@ -1,7 +1,9 @@
+import arrays
 import random
 import shadows { Camera, Light, Mesh, Object, Scene, render }
 import vectors { vec3 }
 import extra/space { Quat }
+import ./plain
 import ./ray_tracer { wrong_pixels }
 import ./scenes
 
@@ -84,4 +86,58 @@ test "any numbers at all are drawn or refused, and the light's rectangle changes
     frame = render(scene, camera) catch _ { return }
     expect frame.pixels == render(scene, camera, :whole_frame).pixels
   }
+}
+
+// The squares of some of these are too small or too large for a float, or only just fit.
+const odd_scales = [
+  5e-324, 1e-310, 1e-162, 3e-162, 1e-160, 1e-155, 1e-40, 1e-20, 1e-7, 1e7, 1e20, 1e40, 1e154, 1e160,
+  1e308,
+]
+
+test "directions and turns of any length are drawn as the plain version does, or refused" (
+  seed: Int,
+) {
+  set_time_limit(120s)
+  var (scene, camera) = scenes.medley(seed, 13, 9), rng = random.new(seed)
+  for _ in 0..3 {
+    (scale, n) = (odd_scales[rng.below(odd_scales.size)], rng.below(scene.objects.size))
+    edit object = scene.objects[n]
+    match rng.below(7) {
+      0 => (camera.eye, camera.target) =
+        (vec3(0.0, 0.0, 0.0), scenes.any_spot(edit rng, 1.0) * scale)
+      1 => camera.up = scenes.any_spot(edit rng, 1.0) * scale
+      2 => camera.up = camera.target
+        - camera.eye
+        + scenes.any_spot(edit rng, 1.0) * [1e-9, 1e-8, 1e-6][rng.below(3)]
+      3 => object.turn = Quat { parts: arrays.map(object.turn.parts, part => part * scale) }
+      4 => object.scale = object.scale * scale
+      5 => scene.lights[0].reach = scale
+      else => {
+        object.mesh = Mesh.new(
+          object.mesh.points().map(point => point * scale),
+          object.mesh.triangles(),
+        ) catch _ {
+          return
+        }
+
+        object.scale = object.scale * (1.0 / scale)
+      }
+    }
+
+    frame = render(scene, camera) catch _ { return }
+    expect frame.pixels == plain.render(scene, camera)
+  }
+}
+
+// The length of such a turn is so coarsely rounded that dividing by it doesn't make it 1.
+test "an object whose turn is nearly zero still casts all of its shadow" {
+  turn = Quat { parts: [-8.6e-163, 4.2e-163, 1.4e-162, 2.5e-162] }
+  block = Object { mesh: shadows.cube(), at: vec3(0.0, 1.0, 0.0), turn }
+  scene = Scene {
+    objects: [scenes.ground(), block],
+    lights: [Light { at: vec3(each(-1.5, 1.5), 2.0, 0.0), reach: each(3.0, 4.0) }],
+  }
+
+  camera = Camera { eye: vec3(0.0, 9.0, 6.0), target: vec3(0.0, 0.0, 0.0), width: 33, height: 17 }
+  expect render(scene, camera).pixels == plain.render(scene, camera)
 }
