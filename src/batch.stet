@@ -41,6 +41,13 @@ pub data Sightings {
 }
 
 pub inline fn Sightings.bounds(self) -> Rectangle {
+  claim every k in 0..16 {
+    result.left <= @left[k]
+      and result.top <= @top[k]
+      and @right[k] <= result.right
+      and @bottom[k] <= result.bottom
+  }
+
   var left = u16.max_value(), top = u16.max_value(), right = u16(0), bottom = u16(0)
   for k in 0..16 {
     (left, top) = (min(left, @left[k]), min(top, @top[k]))

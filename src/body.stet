@@ -128,8 +128,14 @@ simd fn Pose.hides_backs(self, sides: [u8], front: u8) -> Bool {
 
 // Returns the triangles that have the eye on one side.
 inline fn triangles_on(sides: [u8], wanted: u8) -> List<u32> {
+  claim result.map(n => Int(n)) == range_list(0, sides.size).filter(n => sides[n] & 1 == wanted)
+
   var chosen = List.filled(sides.size, u32(0)), count = 0
   for n, side in sides {
+    invariant chosen.size == sides.size and 0 <= count <= n
+    invariant chosen[..count].map(m => Int(m))
+      == range_list(0, n).filter(m => sides[m] & 1 == wanted)
+
     chosen[count] = u32(n)
     count += Int((side & 1) == wanted)
   }

@@ -8,7 +8,7 @@ import ./lanes { greater, half_tile, lane_number, lesser, row_by, tile_size }
 import ./layers { Layer, Layers, Picks }
 import ./spine { Spine }
 import ./view { Ball, Rectangle, View }
-import ./exact
+import ./exact { fused_dot }
 
 // A box around a mesh, along three unit axes that are at right angles.
 pub type Crate { axes: [Vec3<F64>; 3], middle: [F64; 3], half_size: [F64; 3] }
@@ -16,19 +16,16 @@ pub type Crate { axes: [Vec3<F64>; 3], middle: [F64; 3], half_size: [F64; 3] }
 pub simd fn Crate.around(axes: [Vec3<F64>; 3], points: [Vec3<F64>]) -> Crate {
   require not points.is_empty()
 
-  var lows = [[F64.infinity(); 8]; 3], highs = [[-F64.infinity(); 8]; 3], rest = [points[0]; 8]
-  whole = points.size - points.size % 8
-  for k, point in points[whole..] { rest[k] = point }
-  for first in 0..points.size by 8 {
-    group = if first < whole { points[first..][..8] } else { rest[..] }
-    for i in 0..3 {
-      for k in 0..8 {
-        along = exact.fused_dot(axes[i], group[k])
-        (lows[i][k], highs[i][k]) = (lesser(lows[i][k], along), greater(highs[i][k], along))
+  // No rounding leaves a point outside.
+  claim if are_in_range(axes, points) {
+    every i in 0..3 {
+      every point in points {
+        (fused_dot(axes[i], point) - result.middle[i]).abs() <= result.half_size[i]
       }
     }
   }
 
+  (lows, highs) = extents(axes, points)
   var crate = Crate { axes, middle: [0.0; 3], half_size: [0.0; 3] }
   for i in 0..3 {
     var low = lows[i][0], high = highs[i][0]
@@ -38,9 +35,120 @@ pub simd fn Crate.around(axes: [Vec3<F64>; 3], points: [Vec3<F64>]) -> Crate {
 
     crate.middle[i] = (low + high) / 2.0
     crate.half_size[i] = (high - low) / 2.0 + 1.0  // A step is more than any rounding here.
+    prove if are_in_range(axes, points) {
+      every k in 0..8 { -1e14 <= low <= lows[i][k] and highs[i][k] <= high <= 1e14 }
+    }
+
+    prove if are_in_range(axes, points) {
+      every point in points {
+        (fused_dot(axes[i], point) - crate.middle[i]).abs() <= crate.half_size[i]
+      }
+    } by {
+      prove every n, point in points {
+        (fused_dot(axes[i], point) - crate.middle[i]).abs() <= crate.half_size[i]
+      } by {
+        prove low <= lows[i][n % 8] <= fused_dot(axes[i], point) <= highs[i][n % 8] <= high
+        step_to_spare(low, fused_dot(axes[i], point), high)
+      }
+    }
   }
 
   crate
+}
+
+proof fn step_to_spare(low: F64, along: F64, high: F64) {
+  require -1e14 <= low <= along <= high <= 1e14
+  claim (along - (low + high) / 2.0).abs() <= (high - low) / 2.0 + 1.0
+}
+
+// This is so of unit axes, and of any offsets on the grid.
+spec fn are_in_range(axes: [Vec3<F64>; 3], points: [Vec3<F64>]) -> Bool {
+  every i in 0..3 {
+    every point in points { -1e14 <= fused_dot(axes[i], point) <= 1e14 }
+  }
+}
+
+// Returns how far the points go each way along each axis. Each of 8 lanes has every 8th point.
+inline fn extents(axes: [Vec3<F64>; 3], points: [Vec3<F64>]) -> ([[F64; 8]; 3], [[F64; 8]; 3]) {
+  require not points.is_empty()
+  claim if are_in_range(axes, points) {
+    every i in 0..3 { hold(result.0[i], result.1[i], axes[i], points, points.size) }
+  }
+
+  var lows = [[F64.infinity(); 8]; 3], highs = [[-F64.infinity(); 8]; 3], rest = [points[0]; 8]
+  whole = points.size - points.size % 8
+  for k, point in points[whole..] {
+    invariant every j in 0..8 {
+      identical(rest[j], points[if j < k { whole + j } else { 0 }])
+    }
+
+    rest[k] = point
+  }
+
+  prove every j in 0..8 {
+    identical(rest[j], points[if whole + j < points.size { whole + j } else { 0 }])
+  }
+
+  for first in 0..points.size by 8 {
+    invariant if are_in_range(axes, points) {
+      every i in 0..3 { hold(lows[i], highs[i], axes[i], points, first) }
+    }
+
+    prove first % 8 == 0 and (first + 8 <= whole or first == whole)
+    group = if first < whole { points[first..][..8] } else { rest[..] }
+    prove every k in 0..8 {
+      identical(group[k], points[if first + k < points.size { first + k } else { 0 }])
+    }
+
+    spec next = min(first + 8, points.size)
+    for i in 0..3 {
+      invariant if are_in_range(axes, points) {
+        every j in 0..3 {
+          hold(lows[j], highs[j], axes[j], points, if j < i { next } else { first })
+        }
+      }
+
+      spec before = (lows[i], highs[i])
+      widen(edit lows[i], edit highs[i], axes[i], group)
+      prove if are_in_range(axes, points) { hold(lows[i], highs[i], axes[i], points, next) } by {
+        prove hold(before.0, before.1, axes[i], points, first)
+        prove every k in 0..8 { -1e14 <= fused_dot(axes[i], group[k]) <= 1e14 }
+        prove every k in 0..8 {
+          -1e14 <= lows[i][k] <= before.0[k] and before.1[k] <= highs[i][k] <= 1e14
+        }
+
+        prove every n in first..next { n % 8 == n - first and identical(points[n], group[n % 8]) }
+        prove every k in 0..8 { lows[i][k] <= fused_dot(axes[i], group[k]) <= highs[i][k] }
+      }
+    }
+  }
+
+  (lows, highs)
+}
+
+inline fn widen(edit lows: [F64; 8], edit highs: [F64; 8], axis: Vec3<F64>, group: [Vec3<F64>]) {
+  require group.size == 8
+  claim every k in 0..8 {
+    identical(lows[k], lesser((old lows)[k], fused_dot(axis, group[k])))
+      and identical(highs[k], greater((old highs)[k], fused_dot(axis, group[k])))
+  }
+
+  for k in 0..8 {
+    along = fused_dot(axis, group[k])
+    (lows[k], highs[k]) = (lesser(lows[k], along), greater(highs[k], along))
+  }
+}
+
+spec fn hold(
+  lows: [F64; 8],
+  highs: [F64; 8],
+  axis: Vec3<F64>,
+  points: [Vec3<F64>],
+  count: Int,
+) -> Bool {
+  count <= points.size
+    and (every k in 0..8 { lows[k] >= -1e14 and highs[k] <= 1e14 })
+    and every n in 0..count { lows[n % 8] <= fused_dot(axis, points[n]) <= highs[n % 8] }
 }
 
 pub inline fn Crate.center(self) -> Vec3<F64> {
@@ -82,7 +190,7 @@ fn Crate.past(self, point: Vec3<F64>, axis: Int, end: F64) -> F64 {
 pub inline fn Crate.distance_to(self, point: Vec3<F64>) -> F64 {
   var squared = 0.0
   for i in 0..3 {
-    gap = greater((exact.fused_dot(@axes[i], point) - @middle[i]).abs() - @half_size[i], 0.0)
+    gap = greater((fused_dot(@axes[i], point) - @middle[i]).abs() - @half_size[i], 0.0)
     squared += gap * gap
   }
 

@@ -62,6 +62,16 @@ pub inline fn Slope.lanes(self) -> Lanes {
   nearness
 }
 
+// A plain tile's spots are all within its bounds.
+pub proof fn slope_is_bounded(slope: Slope, x: F32, y: F32) {
+  require slope.start.abs() <= 1e36, slope.per_x.abs() <= 1e36, slope.per_y.abs() <= 1e36
+  require 0.0 <= x <= 7.0, 0.0 <= y <= 7.0
+  claim slope.least() <= slope.at(x, y) <= slope.most()
+
+  prove lesser(slope.per_x * 7.0, 0.0) <= slope.per_x * x <= greater(slope.per_x * 7.0, 0.0)
+  prove lesser(slope.per_y * 7.0, 0.0) <= slope.per_y * y <= greater(slope.per_y * 7.0, 0.0)
+}
+
 inline fn Slope.least(self) -> F32 {
   @start + (lesser(@per_x * 7.0, 0.0) + lesser(@per_y * 7.0, 0.0))
 }

@@ -38,18 +38,78 @@ pub inline fn greater<T: Ordered + Plain>(a: T, b: T) -> T {
   if a > b { a } else { b }
 }
 
-pub inline fn least(row: Row) -> F32 { fold(row, (a, b) => lesser(a, b)) }
+pub inline fn least(row: Row) -> F32 {
+  claim if every n in row { not n.is_nan() } {
+    (every n in row { result <= n }) and any n in row { result == n }
+  }
 
-pub inline fn most(row: Row) -> F32 { fold(row, (a, b) => greater(a, b)) }
+  fold(row, (a, b) => lesser(a, b))
+}
+
+pub inline fn most(row: Row) -> F32 {
+  claim if every n in row { not n.is_nan() } {
+    (every n in row { result >= n }) and any n in row { result == n }
+  }
+
+  fold(row, (a, b) => greater(a, b))
+}
 
 pub inline fn least_of(value: fn(Lane64) -> F32) -> F32 {
-  least(row_by(k => lesser(lesser(value(k), value(16 + k)), lesser(value(32 + k), value(48 + k)))))
+  spec are_numbers = every k in 0..64 { not value(k).is_nan() }
+  claim if are_numbers {
+    (every k in 0..64 { result <= value(k) }) and any k in 0..64 { result == value(k) }
+  }
+
+  row = row_by(k => lesser(lesser(value(k), value(16 + k)), lesser(value(32 + k), value(48 + k))))
+  prove if are_numbers {
+    (every k in 0..16 {
+      not row[k].is_nan() and any j in 0..64 { row[k] == value(j) }
+    })
+      and every k in 0..16 {
+        row[k] <= value(k)
+          and row[k] <= value(16 + k)
+          and row[k] <= value(32 + k)
+          and row[k] <= value(48 + k)
+      }
+  }
+
+  prove if are_numbers {
+    every k in 0..64 { row[k % 16] <= value(k) }
+  } by {
+    prove every k in 0..64 { row[k % 16] <= value(k) } by { cases k / 16 }
+  }
+
+  least(row)
 }
 
 pub inline fn most_of(value: fn(Lane64) -> F32) -> F32 {
-  most(
-    row_by(k => greater(greater(value(k), value(16 + k)), greater(value(32 + k), value(48 + k))))
+  spec are_numbers = every k in 0..64 { not value(k).is_nan() }
+  claim if are_numbers {
+    (every k in 0..64 { result >= value(k) }) and any k in 0..64 { result == value(k) }
+  }
+
+  row = row_by(
+    k => greater(greater(value(k), value(16 + k)), greater(value(32 + k), value(48 + k)))
   )
+  prove if are_numbers {
+    (every k in 0..16 {
+      not row[k].is_nan() and any j in 0..64 { row[k] == value(j) }
+    })
+      and every k in 0..16 {
+        row[k] >= value(k)
+          and row[k] >= value(16 + k)
+          and row[k] >= value(32 + k)
+          and row[k] >= value(48 + k)
+      }
+  }
+
+  prove if are_numbers {
+    every k in 0..64 { row[k % 16] >= value(k) }
+  } by {
+    prove every k in 0..64 { row[k % 16] >= value(k) } by { cases k / 16 }
+  }
+
+  most(row)
 }
 
 inline fn fold(row: Row, join: fn(F32, F32) -> F32) -> F32 {
@@ -61,6 +121,8 @@ inline fn fold(row: Row, join: fn(F32, F32) -> F32) -> F32 {
 
 // Returns a mask of a tile's pixels. Four small masks compile to far less than one large one.
 pub inline fn mask_of(is_set: fn(Lane64) -> Bool) -> u64 {
+  claim every k in 0..64 { has_lane(result, k) == is_set(k) }
+
   (a, b) = (masks.bitmask_x16(k => is_set(k)), masks.bitmask_x16(k => is_set(16 + k)))
   (c, d) = (masks.bitmask_x16(k => is_set(32 + k)), masks.bitmask_x16(k => is_set(48 + k)))
   (u64(a) | (u64(b) << 16)) | ((u64(c) << 32) | (u64(d) << 48))

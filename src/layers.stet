@@ -3,10 +3,12 @@
 // A tile at the rim of an object shows spots at very different depths, with many shadows between
 // them that fall on neither. So each tile is split into a near layer and a far one.
 
-import masks { Lane16 }
+import masks { Lane16, Lane64 }
 import vectors { Vec3 }
 import ./depth { DepthBand, run_width }
-import ./lanes { Lanes, Row, each_bit, greater, half_tile, lane_number, lesser, row_by, tile_size }
+import ./lanes {
+  Lanes, Row, each_bit, greater, half_tile, has_lane, lane_number, lesser, row_by, tile_size,
+}
 import ./raster { clearance }
 import ./view { Rays }
 
@@ -93,21 +95,65 @@ inline fn Layer.stretch(self, lengths: Row, widening: F32) -> Stretch {
 }
 
 inline fn Layers.split(edit self, tile: Lane16, nearness: Lanes) {
+  // Each spot is in one layer, and within its bounds.
+  claim if every n in nearness { 0.0 <= n <= 1e36 } {
+    every k in 0..64 { @hold(tile, k, nearness[k]) }
+  }
+
   most = lanes.most_of(k => nearness[k])
   least = lanes.least_of(k => if nearness[k] > 0.0 { nearness[k] } else { most })
   middle = 0.5 * (least + most)
-  @near.most[tile] = most * F32(clearance)
-  @near.least[tile] =
-    lanes.least_of(k => if nearness[k] > middle { nearness[k] } else { most }) * F32(clearance)
-  @far.most[tile] =
-    lanes.most_of(k => if nearness[k] > middle { least } else { nearness[k] }) * F32(clearance)
-  @far.least[tile] = least * F32(clearance)
+  near_least = lanes.least_of(k => if nearness[k] > middle { nearness[k] } else { most })
+  far_most = lanes.most_of(k => if nearness[k] > middle { least } else { nearness[k] })
+  (@near.least[tile], @near.most[tile]) = (near_least * F32(clearance), most * F32(clearance))
+  (@far.least[tile], @far.most[tile]) = (least * F32(clearance), far_most * F32(clearance))
 
   near = lanes.mask_of(k => nearness[k] > middle)
   far = lanes.mask_of(k => nearness[k] > 0.0) & ~near
   (@near_pixels[tile], @far_pixels[tile]) = (near, far)
   @present.near |= u16(near != 0) << tile
   @present.far |= u16(far != 0) << tile
+  spec is_usual = every n in nearness { 0.0 <= n <= 1e36 }
+  prove if is_usual { 0.0 <= most <= 1e36 and 0.0 <= least <= 1e36 }
+  prove if is_usual {
+    middle >= 0.0 and 0.0 <= near_least <= 1e36 and 0.0 <= far_most <= 1e36
+  }
+
+  prove if is_usual {
+    every k in 0..64 { @hold(tile, k, nearness[k]) }
+  } by {
+    prove every k in 0..64 {
+      has_lane(far, k) == (nearness[k] > 0.0 and not has_lane(near, k))
+    }
+
+    prove every k in 0..64 {
+      if has_lane(near, k) { near_least <= nearness[k] <= most }
+    }
+
+    prove every k in 0..64 {
+      if has_lane(far, k) { least <= nearness[k] <= far_most }
+    }
+
+    prove every k in 0..64 { @hold(tile, k, nearness[k]) } by {
+      if has_lane(near, k) { lifting_keeps_order(near_least, nearness[k], most) }
+      if has_lane(far, k) { lifting_keeps_order(least, nearness[k], far_most) }
+    }
+  }
+}
+
+proof fn lifting_keeps_order(a: F32, b: F32, c: F32) {
+  require 0.0 <= a <= b <= c <= 1e36
+  claim a * F32(clearance) <= b * F32(clearance) <= c * F32(clearance)
+}
+
+// Whether a pixel is in just one layer, whose bounds hold its spot. The background is in neither.
+spec fn Layers.hold(self, tile: Lane16, pixel: Lane64, nearness: F32) -> Bool {
+  (is_near, is_far) = (has_lane(@near_pixels[tile], pixel), has_lane(@far_pixels[tile], pixel))
+  (layer, present) = if is_near { (@near, @present.near) } else { (@far, @present.far) }
+  if nearness == 0.0 { return not is_near and not is_far }
+  is_near != is_far
+    and lanes.has_bit(present, tile)
+    and layer.least[tile] <= nearness * F32(clearance) <= layer.most[tile]
 }
 
 // A spot that's worked out in F32s can be off by a small part of its distance from the eye. This

@@ -60,6 +60,10 @@ inline fn amount_of(strength: F32, color: F32) -> Amount {
 inline fn Beam.amount(self, patch: Patch, part: Part, k: Lane64) -> Amount {
   claim if not has_lane(@lit, k) { result == 0 }
 
+  // Nor does a light add anything past its reach, or behind the surface.
+  spec bearing = @lamp.bearing(patch, k)
+  claim if bearing.0 <= 0.0 or bearing.2 <= 0.0 { result == 0 }
+
   (height, distance, fade) = @lamp.bearing(patch, k)
   amount_of(strength(height, distance, fade, has_lane(@lit, k)), @lamp.color[part])
 }

@@ -47,25 +47,44 @@ internal fn Rectangle.lines(self) -> Lines { Lines { top: u16(@top), bottom: u16
 
 // Visits the positions of those that meet the band whose first line is `y`.
 pub inline fn each_in_band(all: [Lines], y: u16, visit: fn(Int)) {
-  last = y | (lanes.tile_size - 1)
   for first in 0..all.size by 16 {
-    group = all[first..].first_items(16)
-    var meeting: u16 = 0
-    if group.size == 16 {
-      meeting = masks.bitmask_x16(k => (group[k].top <= last) & (y < group[k].bottom))
-    } else {
-      for k, lines in group {
-        meeting |= u16((lines.top <= last) & (y < lines.bottom)) << k
-      }
+    lanes.each_bit(meeting_band(all[first..].first_items(16), y), k => visit(first + k))
+  }
+}
+
+inline fn meeting_band(group: [Lines], y: u16) -> u16 {
+  require group.size <= 16
+
+  // Nothing that has a line in the band is passed over.
+  claim every k in 0..16 {
+    lanes.has_bit(result, k)
+      == (k < group.size and group[k].top < y / 8 * 8 + 8 and y < group[k].bottom)
+  }
+
+  last = y | (lanes.tile_size - 1)
+  if group.size == 16 {
+    return masks.bitmask_x16(k => (group[k].top <= last) & (y < group[k].bottom))
+  }
+
+  var meeting: u16 = 0
+  for k, lines in group {
+    invariant every j in 0..16 {
+      lanes.has_bit(meeting, j) == (j < k and group[j].top <= last and y < group[j].bottom)
     }
 
-    lanes.each_bit(meeting, k => visit(first + k))
+    meeting |= u16((lines.top <= last) & (y < lines.bottom)) << k
   }
+
+  meeting
 }
 
 internal fn Rectangle.empty() -> Rectangle { Rectangle { left: 0, top: 0, right: 0, bottom: 0 } }
 
 internal fn Rectangle.join(self, other: Rectangle) -> Rectangle {
+  claim every x: Int {
+    every y: Int { result.has(x, y) or not (@has(x, y) or other.has(x, y)) }
+  }
+
   if @is_empty() { return other }
   if other.is_empty() { return self }
   Rectangle {
@@ -77,6 +96,10 @@ internal fn Rectangle.join(self, other: Rectangle) -> Rectangle {
 }
 
 internal fn Rectangle.overlap(self, other: Rectangle) -> Rectangle {
+  claim every x: Int {
+    every y: Int { result.has(x, y) == (@has(x, y) and other.has(x, y)) }
+  }
+
   Rectangle {
     left: max(@left, other.left),
     top: max(@top, other.top),
@@ -322,6 +345,15 @@ pub data Ball { center: Vec3<F64>, radius: F64 }
 // Returns the smallest rectangle whose outer rows and columns all look into a ball. It's empty if
 // the ball is out of view.
 pub fn View.rectangle_around(self, ball: Ball) -> Rectangle {
+  // It has each pixel whose column and row both look into the ball.
+  claim every x in 0..Int(@width) {
+    every y in 0..Int(@height) {
+      result.has(x, y)
+        or not looks_into(ball, @rays().first, @rays().per_x, @rays().per_y, x)
+        or not looks_into(ball, @rays().first, @rays().per_y, @rays().per_x, y)
+    }
+  }
+
   rays = @rays()
   (left, right) = lines_through(ball, @width, rays.first, rays.per_x, rays.per_y)
   (top, bottom) = lines_through(ball, @height, rays.first, rays.per_y, rays.per_x)
@@ -336,25 +368,60 @@ pub fn View.rectangle_around(self, ball: Ball) -> Rectangle {
 // `along`, the direction that they run in, each is a single ray and the ball is a circle.
 simd fn lines_through(
   ball: Ball,
-  count: Int,
+  count: u16,
   first: Vec3<F64>,
   step: Vec3<F64>,
   along: Vec3<F64>,
 ) -> (Int, Int) {
+  claim 0 <= result.0 <= count and 0 <= result.1 <= count
+  claim every line in 0..Int(count) {
+    result.0 <= line < result.1 or not looks_into(ball, first, step, along, line)
+  }
+
   axis = along.normalize_or_zero()
   center = ball.center.cross(axis)
-  if center.length() <= ball.radius { return (0, count) }
-  var start = count, end = count
-  for from in 0..count by 16 {
+  if center.length() <= ball.radius { return (0, Int(count)) }
+  var start = Int(count), end = Int(count)
+  for from in 0..Int(count) by 16 {
+    invariant 0 <= start <= count and 0 <= end <= count
+    invariant every line in 0..min(from, count) {
+      start <= line < end or not looks_into(ball, first, step, along, line)
+    }
+
     seeing = lanes.first_bits(min(count - from, 16)) & masks.bitmask_x16(k => {
-      not misses((first + step * (F64(from) + F64(k))).cross(axis), center, ball.radius)
+      not misses((first + step * F64(from + k)).cross(axis), center, ball.radius)
     })
 
+    prove every line in from..min(from + 16, count) {
+      lanes.has_bit(seeing, line - from) == looks_into(ball, first, step, along, line)
+    }
+
     if seeing == 0 { continue }
+    prove every line in from..min(from + 16, count) {
+      if lanes.has_bit(seeing, line - from) {
+        from + seeing.trailing_zeros() <= line < from + 16 - seeing.leading_zeros()
+      }
+    }
+
     (start, end) = (min(start, from + seeing.trailing_zeros()), from + 16 - seeing.leading_zeros())
   }
 
   (start, end)
+}
+
+spec fn looks_into(
+  ball: Ball,
+  first: Vec3<F64>,
+  step: Vec3<F64>,
+  along: Vec3<F64>,
+  line: Int,
+) -> Bool {
+  opaque
+  axis = along.normalize_or_zero()
+  center = ball.center.cross(axis)
+  0 <= line < 65_536
+    and (center.length() <= ball.radius
+      or not misses((first + step * F64(line)).cross(axis), center, ball.radius))
 }
 
 // Whether a ray from the eye misses a ball that the eye is outside.
