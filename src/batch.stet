@@ -1,10 +1,13 @@
 // Gets triangles ready to be drawn, 16 at a time.
 
+must only panic explicitly
+
 import masks { Lane16 }
 import vectors { Vec3, vec3 }
 import ./edges { Edges, Window, ray_error }
 import ./exact
 import ./lanes { Row, each_bit, first_bits, lesser, row_by, tile_size }
+import ./mesh { are_sound, has_corners_below }
 import ./steps
 import ./view { Rectangle, View }
 
@@ -16,19 +19,27 @@ pub inline fn Corners.new() -> Corners {
   Corners { a: nowhere, b: nowhere, c: nowhere }
 }
 
-// Fetches the corners of the first `count` triangles.
-pub simd fn Corners.fetch(
-  edit self,
-  points: [Vec3<F64>],
-  count: Int,
-  triangle: fn(Lane16) -> [Int; 3],
-) {
-  for k in 0..count {
-    [a, b, c] = triangle(k)
-    @a[k] = points[a]
-    @b[k] = points[b]
-    @c[k] = points[c]
-  }
+// Fetches the corners of up to 16 triangles.
+pub simd fn Corners.fetch(edit self, points: [Vec3<F64>], group: [[Int; 3]]) {
+  proved require group.size <= 16
+    and every corners in group { has_corners_below(corners, points.size) }
+
+  for k, corners in group { @put(k, points, corners) }
+}
+
+// The same, for the triangles that have these numbers.
+simd fn Corners.fetch_some(edit self, points: [Vec3<F64>], triangles: [[Int; 3]], numbers: [u32]) {
+  proved require are_sound(triangles, points.size)
+  proved require numbers.size <= 16 and every n in numbers { n < triangles.size }
+
+  for k, n in numbers { @put(k, points, triangles[n]) }
+}
+
+inline fn Corners.put(edit self, k: Lane16, points: [Vec3<F64>], corners: [Int; 3]) {
+  [a, b, c] = corners
+  @a[k] = points[a]
+  @b[k] = points[b]
+  @c[k] = points[c]
 }
 
 // Up to 16 of a mesh's triangles, and the pixels that each may cover. A spare lane covers none.
@@ -38,6 +49,10 @@ pub data Sightings {
   top: [u16; 16] = [65_535; 16],
   right: [u16; 16] = [0; 16],
   bottom: [u16; 16] = [0; 16],
+}
+
+pub spec fn Sightings.are_among(self, triangles: Int) -> Bool {
+  every n in @triangles { n < triangles }
 }
 
 pub inline fn Sightings.bounds(self) -> Rectangle {
@@ -64,10 +79,17 @@ pub simd fn sight(
   triangles: [[Int; 3]],
   chosen: [u32],
 ) -> List<Sightings> {
+  proved require are_sound(triangles, points.size) and every n in chosen { n < triangles.size }
+  claim every seen in result { seen.are_among(triangles.size) }
+
   var found = List<Sightings>(), count = 0, corners = Corners.new(), seen = Sightings {}
   found.reserve_exact(chosen.size.ceil_div(16))
   for numbers in chosen.chunks(16) {
-    corners.fetch(points, numbers.size, k => triangles[numbers[k]])
+    invariant count >= 0 and found.size == (count + 15) / 16
+    invariant every made in found { made.are_among(triangles.size) }
+
+    prove every n in numbers { n < triangles.size }
+    corners.fetch_some(points, triangles, numbers)
     var is_ahead = [u16(0); 16]
     for k in 0..16 {
       (footprint, is_sure) = view.footprint_ahead(corners.a[k], corners.b[k], corners.c[k])
@@ -86,6 +108,10 @@ pub simd fn sight(
     showing =
       masks.bitmask_x16(k => (seen.left[k] < seen.right[k]) & (seen.top[k] < seen.bottom[k]))
     each_bit(first_bits(numbers.size) & showing, k => {
+      invariant count >= 0 and found.size == (count + 15) / 16
+      invariant every made in found { made.are_among(triangles.size) }
+
+      prove k < numbers.size
       lane = count & 15
       if lane == 0 { found.push(Sightings {}) }
       edit last = found[count >> 4]
@@ -124,10 +150,15 @@ pub simd fn batches_of(
   triangles: [[Int; 3]],
   sightings: [Sightings],
 ) -> List<Box<Batch>> {
+  proved require are_sound(triangles, points.size)
+  proved require every seen in sightings { seen.are_among(triangles.size) }
+  claim result.size == sightings.size
+    and every made in result { made.value.seen.are_among(triangles.size) }
+
   var batches = List<Box<Batch>>(), corners = Corners.new()
   batches.reserve_exact(sightings.size)
   for seen in sightings {
-    corners.fetch(points, 16, k => triangles[seen.triangles[k]])
+    corners.fetch_some(points, triangles, seen.triangles)
     batches.push(Box.of(Batch.new(view, corners, seen)))
   }
 
@@ -135,6 +166,8 @@ pub simd fn batches_of(
 }
 
 inline fn Batch.new(view: View, corners: Corners, sightings: Sightings) -> Batch {
+  claim result.seen.triangles == sightings.triangles
+
   (heights, rays) = (corners.heights(), view.rays())
   signs = row_by(k => if heights[k] < 0.0 { -1.0 } else { 1.0 })
   sides = Edges.new(Window.around(sightings.bounds(), rays), signs, (edge, k) => {

@@ -1,12 +1,14 @@
 // An object as it stands in one frame.
 
+must only panic explicitly
+
 import masks { Lane16 }
 import vectors { Vec3, vec3 }
 import extra/space { Affine, Mat3, Quat }
 import ./batch { Batch }
 import ./bounds { Crate }
 import ./exact { Point }
-import ./mesh { Mesh }
+import ./mesh { Mesh, are_sound }
 import ./raster { Face }
 import ./walls { Walls }
 import ./scene { Object }
@@ -22,7 +24,16 @@ pub data Skin {
   whole: Rectangle = Rectangle.empty(),
 }
 
+pub spec fn Skin.is_among(self, triangles: Int) -> Bool {
+  @lines.size == @batches.size
+    and @whole.fits()
+    and every made in @batches { made.value.seen.are_among(triangles) }
+}
+
 simd fn Skin.new(view: View, points: [Vec3<F64>], triangles: [[Int; 3]], chosen: [u32]) -> Skin {
+  proved require are_sound(triangles, points.size) and every n in chosen { n < triangles.size }
+  claim result.is_among(triangles.size)
+
   sightings = batch.sight(view, points, triangles, chosen)
   var skin = Skin { batches: batch.batches_of(view, points, triangles, sightings) }
   skin.lines.reserve_exact(sightings.size)
@@ -45,12 +56,28 @@ pub data Body {
   shut_away: List<Int> = [],  // The lights that it keeps from all that the eye can see.
 }
 
+// Whether each number in it names one of its mesh's triangles or points, or one of so many lights.
+pub spec fn Body.is_sound(self, lights: Int) -> Bool {
+  @fronts.is_among(@object.mesh.triangles().size)
+    and @backs.is_among(@object.mesh.triangles().size)
+    and (every n in @shut_away { 0 <= n < lights })
+    and every made in @volumes {
+      made.cast.source < lights
+        and made.cast.bounds.fits()
+        and made.is_among(@object.mesh.points().size)
+    }
+}
+
 // A body's mesh while it's being placed. `points` are offsets from the eye, in whole steps of the
 // grid.
 data Pose { mesh: read Mesh, points: [Vec3<F64>], crate: Crate }
+  where points.size == mesh.points().size
 
 // Returns none if one of the object's points is off the grid.
 pub fn Body.place(object: Object, view: View, sources: [Source]) -> Body? {
+  proved require every source in sources { source.rectangle.fits() }
+  claim if result is some(made) { made.is_sound(sources.size) }
+
   // An open mesh casts no shadow.
   claim if result is some(made) and not (object.casts_shadow and object.mesh.is_closed()) {
     made.volumes.is_empty() and made.shut_away.is_empty()
@@ -62,6 +89,7 @@ pub fn Body.place(object: Object, view: View, sources: [Source]) -> Body? {
   // Any axes would do, and the object's own usually fit it best. They have to be at right angles,
   // and a turn that's nearly zero has to be normalized twice for that.
   axes = Mat3.from_quat(object.turn.normalize()?.normalize() else Quat<F64>.identity())
+  prove mesh.has_corners_below(object.mesh.triangles()[0], points.size)
   crate = Crate.around([axes.x, axes.y, axes.z], points)
   is_in_view = not crate.rectangle(view).is_empty()
   casts = if object.is_caster() { volume.casts_of(crate, view, sources) } else { List<Cast>() }
@@ -70,8 +98,10 @@ pub fn Body.place(object: Object, view: View, sources: [Source]) -> Body? {
   pose = Pose { mesh: object.mesh, points, crate }
   var body = Body { object }
   body.volumes.reserve_exact(casts.size)
-  per_pass = most_viewpoints - volume.first_light
   for first in 0..max(casts.size, 1) by per_pass {
+    invariant body.is_sound(sources.size) and identical(body.object, object)
+    invariant not casts.is_empty() or (body.volumes.is_empty() and body.shut_away.is_empty())
+
     some_casts = casts[first..].first_items(per_pass)
     var viewpoints = [vec3(0.0, 0.0, 0.0); most_viewpoints]
     viewpoints[1] = view.onto_grid(crate.center())
@@ -82,17 +112,21 @@ pub fn Body.place(object: Object, view: View, sources: [Source]) -> Body? {
       body.add_skins(pose, view, sides[..object.mesh.triangles().size], size < 0.0)
     }
 
-    body.add_volumes(pose, view, sides, some_casts)
+    body.add_volumes(pose, view, sides, some_casts, proof_only(sources.size))
   }
 
   body
 }
+
+const per_pass = most_viewpoints - volume.first_light
 
 inline fn transform_of(object: Object) -> Affine<F64> {
   Affine.from_scale_rotation_translation(object.scale, object.turn, object.at)
 }
 
 simd fn snap_points(object: Object, view: View) -> List<Vec3<F64>>? {
+  claim if result is some(points) { points.size == object.mesh.points().size }
+
   transform = transform_of(object)
   eye = view.eye.floats()
   var points = List<Vec3<F64>>(), faults = 0
@@ -107,7 +141,10 @@ simd fn snap_points(object: Object, view: View) -> List<Vec3<F64>>? {
 }
 
 fn Body.add_skins(edit self, pose: Pose, view: View, sides: [u8], is_inside_out: Bool) {
-  (triangles, front) = (@object.mesh.triangles(), u8(is_inside_out))
+  proved require sides.size == pose.mesh.triangles().size and @backs.is_among(sides.size)
+  claim @fronts.is_among(sides.size) and @backs.is_among(sides.size)
+
+  (triangles, front) = (pose.mesh.triangles(), u8(is_inside_out))
   @fronts = Skin.new(view, pose.points, triangles, triangles_on(sides, front))
   if pose.hides_backs(sides, front) { return }
   @backs = Skin.new(view, pose.points, triangles, triangles_on(sides, front ^ 1))
@@ -128,10 +165,13 @@ simd fn Pose.hides_backs(self, sides: [u8], front: u8) -> Bool {
 
 // Returns the triangles that have the eye on one side.
 inline fn triangles_on(sides: [u8], wanted: u8) -> List<u32> {
+  proved require sides.size <= mesh.most_parts
+  claim every n in result { n < sides.size }
   claim result.map(n => Int(n)) == range_list(0, sides.size).filter(n => sides[n] & 1 == wanted)
 
   var chosen = List.filled(sides.size, u32(0)), count = 0
   for n, side in sides {
+    invariant every m in chosen { m < sides.size }
     invariant chosen.size == sides.size and 0 <= count <= n
     invariant chosen[..count].map(m => Int(m))
       == range_list(0, n).filter(m => sides[m] & 1 == wanted)
@@ -144,7 +184,21 @@ inline fn triangles_on(sides: [u8], wanted: u8) -> List<u32> {
   chosen
 }
 
-fn Body.add_volumes(edit self, pose: Pose, view: View, sides: [u8], casts: [Cast]) {
+fn Body.add_volumes(
+  edit self,
+  pose: Pose,
+  view: View,
+  sides: [u8],
+  casts: [Cast],
+  lights: ProofOnly<Int>,
+) {
+  proved require @is_sound(lights) and pose.points.size == @object.mesh.points().size
+  proved require sides.size == (pose.mesh.triangles().size + 15) / 16 * 16
+  proved require casts.size <= per_pass and (casts.is_empty() or pose.mesh.is_closed())
+  proved require every cast in casts { cast.source < lights and cast.bounds.fits() }
+  claim @is_sound(lights) and identical(@object, old @object)
+  claim if casts.is_empty() { identical(self, old self) }
+
   if casts.is_empty() { return }
   outlines = volume.Outlines.new(pose.points, pose.mesh, sides)
   for n, cast in casts {
@@ -162,6 +216,8 @@ inline fn Body.exact_point(self, number: Int) -> Point {
 }
 
 pub simd fn Body.exact_corners(self, triangle: Int) -> (Point, Point, Point) {
+  proved require 0 <= triangle < @object.mesh.triangles().size
+
   [a, b, c] = @object.mesh.triangles()[triangle]
   (@exact_point(a), @exact_point(b), @exact_point(c))
 }
@@ -170,17 +226,31 @@ pub data Shadow { bounds: Rectangle, volume: read Volume, body: read Body }
 
 // Returns one of its walls, for exact geometry.
 pub simd fn Shadow.face(self, view: View, some_walls: Walls, wall: Lane16) -> Face {
+  proved require some_walls.rims.are_among(@body.object.mesh.points().size)
+
   (a, b) =
     (@body.exact_point(some_walls.rims.low[wall]), @body.exact_point(some_walls.rims.high[wall]))
-  Face.wall(view, a, b, view.point_at(@volume.cast.light))
-    else panic("a wall that's edge-on isn't counted")
+  Face.wall(view, a, b, @volume.cast.position) else panic("a wall that's edge-on isn't counted")
 }
 
 // A light's shadows, and the lines of pixels that each may fall in.
 pub data Shadows { all: List<Shadow> = [], lines: List<Lines> = [] }
 
+pub spec fn Shadow.is_sound(self) -> Bool {
+  @bounds.fits() and @volume.is_among(@body.object.mesh.points().size)
+}
+
+pub spec fn Shadows.are_sound(self) -> Bool {
+  @lines.size == @all.size and every shadow in @all { shadow.is_sound() }
+}
+
 // Returns the shadows from each light, or none for a light that's shut away.
 pub fn shadows_of(bodies: [Body], lights: Size) -> List<Shadows?> {
+  proved require every body in bodies { body.is_sound(lights) }
+  claim result.size == lights and every cast in result {
+    if cast is some(list) { list.are_sound() }
+  }
+
   var found = List<Shadows?>.filled_by(lights, _ => Shadows {})
   for body in bodies {
     for source in body.shut_away { found[source] = none }

@@ -3,6 +3,8 @@
 // Each volume's count stands alone, so where a mesh can't shadow a tile, leaving out its walls and
 // its count at the eye changes nothing. All lengths are in steps of the grid, from the eye.
 
+must only panic explicitly
+
 import vectors { Vec3, vec3 }
 import ./lanes { greater, half_tile, lane_number, lesser, row_by, tile_size }
 import ./layers { Layer, Layers, Picks }
@@ -182,8 +184,10 @@ inline fn end_of(corner: Int, axis_bit: Int) -> F64 {
   if corner & axis_bit == 0 { -1.0 } else { 1.0 }
 }
 
+type Axis = Int where 0 <= it < 3
+
 // How far a point is past the face at one end of an axis, where `end` is 1 or -1.
-fn Crate.past(self, point: Vec3<F64>, axis: Int, end: F64) -> F64 {
+fn Crate.past(self, point: Vec3<F64>, axis: Axis, end: F64) -> F64 {
   end * (@axes[axis].dot(point) - @middle[axis]) - @half_size[axis]
 }
 
@@ -257,6 +261,7 @@ pub inline fn Fences.new(crate: Crate, light: Vec3<F64>, view: View) -> Fences {
       per_y: F32(per_y),
     }
 
+    if fences.behind >= fences.in_front { panic("a light faces at most three sides of a crate") }
     if scale > 0.0 {
       fences.bounds[fences.behind] = bound
       fences.behind += 1

@@ -80,8 +80,9 @@ simd fn Counter.darken(edit self, edit lit: LitRun, place: Place, shadow: Shadow
     volume.origin.y_of(place.band.y),
   )
   survey = sweep.survey(volume, edit @parts)
-  dark =
-    picks.tiles() & ~survey.cut & masks.bitmask_x16(k => survey.middle[k] != -volume.around_eye)
+  dark = picks.tiles()
+    & ~survey.cut
+    & masks.bitmask_x16(k => survey.middle[k] != -Int(volume.around_eye))
   if dark | survey.cut == 0 { return }
 
   var hidden = [u64(0); 16]

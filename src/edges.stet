@@ -39,22 +39,22 @@ pub inline fn Ramps.lanes(self, face: Lane16, x: F32, y: F32) -> Lanes {
 
 // The tile whose middle some ramps are measured from. It's close to their faces, to keep the
 // rounding small.
-pub data Origin { column: Int, line: Int }
+pub data Origin { column: i16, line: i16 }
 
-pub inline fn Origin.x_of(self, column: Int) -> F32 { F32((column - @column) * tile_size) }
+pub inline fn Origin.x_of(self, column: Int) -> F32 { F32((column - Int(@column)) * tile_size) }
 
-pub inline fn Origin.y_of(self, top: Int) -> F32 { F32(top - @line * tile_size) }
+pub inline fn Origin.y_of(self, top: Int) -> F32 { F32(top - Int(@line) * tile_size) }
 
 // The rays from an origin, which are only used up to `x` and `y` pixels from it.
 pub data Window { origin: Origin, rays: Rays, x: F32, y: F32 }
 
 pub inline fn Window.around(bounds: Rectangle, rays: Rays) -> Window {
   origin = Origin {
-    column: (bounds.left + bounds.right) / (2 * tile_size),
-    line: (bounds.top + bounds.bottom) / (2 * tile_size),
+    column: i16((bounds.left + bounds.right) / (2 * tile_size)),
+    line: i16((bounds.top + bounds.bottom) / (2 * tile_size)),
   }
 
-  (x, y) = (F64(origin.column * tile_size), F64(origin.line * tile_size))
+  (x, y) = (F64(Int(origin.column) * tile_size), F64(Int(origin.line) * tile_size))
   Window {
     origin,
     rays: Rays { ..rays, first: rays.at(x + half_tile, y + half_tile) },

@@ -13,7 +13,7 @@ pub const steps_per_unit = 1_048_576.0
 
 // A product of three differences has to fit in an i128, which is what limits the world's size.
 type Coordinate = Int where -(1 << 40) <= it <= 1 << 40
-type Difference = Int where -(1 << 41) <= it <= 1 << 41
+pub type Difference = Int where -(1 << 41) <= it <= 1 << 41
 
 pub data Point { x: Coordinate, y: Coordinate, z: Coordinate }
 pub data Vector { x: Difference, y: Difference, z: Difference }
@@ -41,6 +41,11 @@ pub inline fn Point.floats(self) -> Vec3<F64> { vec3(F64(@x), F64(@y), F64(@z)) 
 
 pub fn Point.minus(self, other: Point) -> Vector {
   Vector { x: @x - other.x, y: @y - other.y, z: @z - other.z }
+}
+
+// Returns none if it's too long to lead from one point of the grid to another.
+pub fn Vector.of(x: i128, y: i128, z: i128) -> Vector? {
+  Vector { x: try Difference.of(x), y: try Difference.of(y), z: try Difference.of(z) }
 }
 
 pub fn Vector.reversed(self) -> Vector { Vector { x: -@x, y: -@y, z: -@z } }

@@ -55,10 +55,19 @@ pub fn render(scene: Scene, camera: Camera, coverage: Coverage) -> Frame fails S
 }
 
 fn sources_of(lights: [Light], view: View, coverage: Coverage) -> List<Source> {
+  claim every placed in result {
+    placed.rectangle.fits() and placed.rectangle.right <= view.width
+  }
+
   lights.filter_map(light => Source.place(light, view, coverage))
 }
 
 fn place_bodies(objects: [Object], view: View, sources: [Source]) -> List<Body> fails SceneProblem {
+  proved require every placed in sources { placed.rectangle.fits() }
+  claim if succeeds {
+    every made in result { made.is_sound(sources.size) }
+  }
+
   var bodies = objects.map(object => Body { object })
   bodies.parallel_each((n, edit made) => {
     made = Body.place(objects[n], view, sources) else fail SceneProblem.object_off_the_grid(n)
@@ -74,6 +83,8 @@ fn draw(
   ambient: Color,
   background: Color,
 ) -> List<u32> {
+  proved require every made in bodies { made.is_sound(sources.size) }
+
   (shadows, entries) = (body.shadows_of(bodies, sources.size), depth.entries_of(bodies))
   (width, backdrop) = (Int(view.width), Paint { color: [0.0; 3], glow: background.parts() })
   var pixels = List.filled(width * view.height, u32(0))

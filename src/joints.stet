@@ -79,3 +79,26 @@ pub spec fn join_every_side(triangles: [[Int; 3]], groups: [Hinges]) -> Bool {
       sides_before(triangles, 3 * triangles.size),
     )
 }
+
+// The same as `are_tidy`, said of one group's lanes.
+pub proof fn lanes_are_tidy(triangles: [[Int; 3]], groups: [Hinges], n: Int) {
+  require are_tidy(triangles, groups), 0 <= n < groups.size
+  claim every corner in 0..3 {
+    every k in 0..16 {
+      if 16 * n + k < triangles.size {
+        groups[n].partners[corner][k] < triangles.size
+      } else {
+        groups[n].partners[corner][k] == 16 * n + k
+          and not lanes.has_bit(groups[n].twisted[corner], k)
+      }
+    }
+  }
+
+  prove every corner in 0..3 {
+    every k in 0..16 {
+      partner_at(groups, 48 * n + 3 * k + corner) == groups[n].partners[corner][k]
+        and is_twisted_at(groups, 48 * n + 3 * k + corner)
+          == lanes.has_bit(groups[n].twisted[corner], k)
+    }
+  }
+}

@@ -1,10 +1,13 @@
 // Finds which side of each of a mesh's triangles the eye and the lights are on.
 
+must only panic explicitly
+
 import masks
 import vectors { Vec3 }
 import ./batch { Corners }
 import ./exact { fused_dot }
 import ./lanes { each_bit, first_bits }
+import ./mesh { are_sound }
 import ./steps
 
 // One pass over a mesh serves this many viewpoints.
@@ -19,11 +22,13 @@ pub simd fn sides_of(
   viewpoints: [Vec3<F64>],
 ) -> (List<u8>, F32) {
   require viewpoints.size <= most_viewpoints
+  proved require are_sound(triangles, points.size)
+  claim result.0.size == (triangles.size + 15) / 16 * 16
 
   var sides = List<u8>(), corners = Corners.new(), volumes = [F32(0); 16]
   sides.reserve_exact(triangles.size + 16)
   for group in triangles.chunks(16) {
-    corners.fetch(points, group.size, k => group[k])
+    corners.fetch(points, group)
     var normals = [[0.0; 16]; 3], heights = [0.0; 16], errors = [0.0; 16], sizes = [0.0; 16]
     for k in 0..16 {
       (a, u, v) = (corners.a[k], corners.b[k] - corners.a[k], corners.c[k] - corners.a[k])

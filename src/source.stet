@@ -1,5 +1,7 @@
 // A light as it stands in one frame.
 
+must only panic explicitly
+
 import ./exact { Point }
 import ./layers { margin }
 import ./lighting { Lamp }
@@ -9,10 +11,14 @@ import ./view { Ball, Rectangle, View }
 // Whether to skip the pixels that a light can't reach. The frame is the same either way.
 pub type Coverage = light_rectangles | whole_frame
 
-pub data Source { lamp: Lamp, reach: Ball, rectangle: Rectangle }
+pub data Source { position: Point, lamp: Lamp, reach: Ball, rectangle: Rectangle }
 
 // Returns none if the light is off the grid.
 pub fn Source.place(light: Light, view: View, coverage: Coverage) -> Source? {
+  claim if result is some(placed) {
+    placed.rectangle.fits() and placed.rectangle.right <= view.width
+  }
+
   position = try Point.nearest(light.at)
   (center, steps) = (position.minus(view.eye).floats(), light.reach * exact.steps_per_unit)
   radius = match coverage {
@@ -22,6 +28,7 @@ pub fn Source.place(light: Light, view: View, coverage: Coverage) -> Source? {
 
   reach = Ball { center, radius }
   Source {
+    position,
     lamp: Lamp.new(center, steps, light.color.parts()),
     reach,
     rectangle: view.rectangle_around(reach),

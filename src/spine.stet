@@ -4,11 +4,14 @@
 // Between a triangle and the spine there are then at most two tetrahedra, and together they all
 // have the mesh as their surface. If none is inside out, no part of the mesh is.
 
+must only panic explicitly
+
 import masks
 import vectors { Vec3 }
 import ./batch { Corners }
 import ./exact { fused_dot }
 import ./lanes { greater, lesser }
+import ./mesh { are_sound }
 
 // It runs for `half_length` each way from `middle`, along the unit `axis`.
 pub data Spine { middle: Vec3<F64>, axis: Vec3<F64>, half_length: F64 }
@@ -27,6 +30,8 @@ inline fn Spine.place_of(self, point: Vec3<F64>) -> F64 {
 // Whether every tetrahedron surely has the sign `outward`. The mesh has to be closed, and wind one
 // way.
 pub simd fn Spine.fills(self, points: [Vec3<F64>], triangles: [[Int; 3]], outward: F64) -> Bool {
+  proved require are_sound(triangles, points.size)
+
   var corners = Corners.new()
   size = exact.size(@middle) + 2.0 * @half_length
 
@@ -34,7 +39,7 @@ pub simd fn Spine.fills(self, points: [Vec3<F64>], triangles: [[Int; 3]], outwar
   for phase in 0..8 {
     for first in 16 * phase..triangles.size by 128 {
       group = triangles[first..].first_items(16)
-      corners.fetch(points, group.size, k => group[k])
+      corners.fetch(points, group)
       sound =
         masks.bitmask_x16(k => @has_sign(corners.a[k], corners.b[k], corners.c[k], outward, size))
       if ~sound & lanes.first_bits(group.size) != 0 { return false }

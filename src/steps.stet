@@ -1,14 +1,18 @@
 // Exact geometry for offsets that are kept as floats, which suit vector code. Each has to lead from
 // one point of the grid to another.
 
+must only panic explicitly
+
 import vectors { Vec3 }
-import ./exact { Vector }
+import ./exact { Difference, Vector }
 
 pub fn vector_of(offset: Vec3<F64>) -> Vector {
   Vector { x: whole(offset.x), y: whole(offset.y), z: whole(offset.z) }
 }
 
-fn whole(steps: F64) -> Int { steps.to_int() else panic("an offset on the grid is finite") }
+fn whole(steps: F64) -> Difference {
+  steps.to_int(-(1 << 41), 1 << 41) else panic("an offset is no longer than the grid is wide")
+}
 
 pub fn volume(offset: Vec3<F64>, u: Vec3<F64>, v: Vec3<F64>) -> F64 {
   exact.volume(vector_of(offset), vector_of(u), vector_of(v))

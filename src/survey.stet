@@ -307,7 +307,7 @@ pub inline fn Survey.zeros(
   }
 
   var counts = Stencil.new()
-  counts.start_inside(volume.around_eye + @whole[tile])
+  counts.start_inside(Int(volume.around_eye) + @whole[tile])
   for n, part in parts {
     invariant every k in 0..64 {
       counts.count(k)

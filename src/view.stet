@@ -1,5 +1,7 @@
 // The camera, and the ray that it sends through each pixel.
 
+must only panic explicitly
+
 import masks { Lane16 }
 import vectors { Vec3, vec3 }
 import ./exact { Point, Vector, fused_dot }
@@ -36,6 +38,11 @@ pub fn Rectangle.is_empty(self) -> Bool { @left >= @right or @top >= @bottom }
 
 pub fn Rectangle.has(self, x: Int, y: Int) -> Bool { @left <= x < @right and @top <= y < @bottom }
 
+// Whether it's inside the largest frame.
+pub spec fn Rectangle.fits(self) -> Bool {
+  0 <= @left <= 65_535 and 0 <= @top <= 65_535 and 0 <= @right <= 65_535 and 0 <= @bottom <= 65_535
+}
+
 internal fn Rectangle.meets_rows(self, top: Int, bottom: Int) -> Bool {
   (@top < bottom) & (top < @bottom)
 }
@@ -43,7 +50,11 @@ internal fn Rectangle.meets_rows(self, top: Int, bottom: Int) -> Bool {
 // A rectangle's lines of pixels, which are small enough to be scanned in bulk.
 pub data Lines { top: u16, bottom: u16 }
 
-internal fn Rectangle.lines(self) -> Lines { Lines { top: u16(@top), bottom: u16(@bottom) } }
+internal fn Rectangle.lines(self) -> Lines {
+  proved require @fits()
+
+  Lines { top: u16(@top), bottom: u16(@bottom) }
+}
 
 // Visits the positions of those that meet the band whose first line is `y`.
 pub inline fn each_in_band(all: [Lines], y: u16, visit: fn(Int)) {
@@ -125,7 +136,7 @@ pub type View {
   to_screen: [Vec3<F64>; 3],
   // The unit normals of five planes through the eye. All that's in view is in front of each.
   fences: [Vec3<F64>; 5],
-}
+} where width > 0, height > 0
 
 pub fn View.new(camera: Camera) -> View fails CameraProblem {
   eye = Point.nearest(camera.eye) else fail :off_the_grid
@@ -144,7 +155,7 @@ pub fn View.new(camera: Camera) -> View fails CameraProblem {
   half_x = whole(right * (half_pixel * scale))
   half_y = whole(forward.cross(right) * (half_pixel * scale))
   first_ray = sum(whole(forward * scale), half_x, 1 - width, half_y, 1 - height)
-  (ray_per_x, ray_per_y) = (doubled(half_x), doubled(half_y))
+  (ray_per_x, ray_per_y) = (sum(half_x, half_x, 1, half_y, 0), sum(half_y, half_x, 0, half_y, 1))
 
   (first, per_x, per_y) = (first_ray.floats(), ray_per_x.floats(), ray_per_y.floats())
   (x, y, depth) = (per_y.cross(first), first.cross(per_x), per_x.cross(per_y))
@@ -167,30 +178,20 @@ fn direction_of(v: Vec3<F64>) -> Vec3<F64>? {
   if v.length_squared() < 1e-290 { (try v.normalize()).normalize() } else { v.normalize() }
 }
 
-fn whole(v: Vec3<F64>) -> Vector { Vector { x: rounded(v.x), y: rounded(v.y), z: rounded(v.z) } }
-
-fn rounded(n: F64) -> Int { n.round().to_int() else panic("a ray is finite") }
-
-fn doubled(v: Vector) -> Vector { Vector { x: 2 * v.x, y: 2 * v.y, z: 2 * v.z } }
+fn whole(v: Vec3<F64>) -> Vector { steps.vector_of(v.map(n => n.round())) }
 
 // Returns start + i × u + j × v.
 fn sum(start: Vector, u: Vector, i: Int, v: Vector, j: Int) -> Vector {
-  Vector {
-    x: start.x + i * u.x + j * v.x,
-    y: start.y + i * u.y + j * v.y,
-    z: start.z + i * u.z + j * v.z,
-  }
+  Vector.of(
+    i128(i) * u.x + i128(j) * v.x + start.x,
+    i128(i) * u.y + i128(j) * v.y + start.y,
+    i128(i) * u.z + i128(j) * v.z + start.z,
+  ) else panic("no ray through a tile of the frame is much longer than `ray_length`")
 }
 
 // Returns the direction from the eye through the middle of a pixel.
 pub fn View.exact_ray(self, x: Int, y: Int) -> Vector {
   sum(@first_ray, @ray_per_x, x, @ray_per_y, y)
-}
-
-// Returns the point at an offset from the eye, which is in whole steps.
-pub fn View.point_at(self, offset: Vec3<F64>) -> Point {
-  step = steps.vector_of(offset)
-  Point { x: @eye.x + step.x, y: @eye.y + step.y, z: @eye.z + step.z }
 }
 
 // Rounds an offset down to whole steps. If that's outside the world, it returns the eye's own.
@@ -303,6 +304,8 @@ pub inline fn Footprint.pixels(self) -> Rectangle? {
 
 // Returns the pixels that the shape between 16 corners may cover, with a pixel to spare.
 pub inline fn View.rectangle_of(self, corner: fn(Lane16) -> Vec3<F64>) -> Rectangle {
+  claim result.fits()
+
   // These are in units where the corner's size is 1, and so is that of `to_depth`.
   [to_x, to_y, to_depth] = @to_screen
   var xs = [F32(0); 16], ys = [F32(0); 16], depths = [F32(0); 16]
@@ -345,6 +348,8 @@ pub data Ball { center: Vec3<F64>, radius: F64 }
 // Returns the smallest rectangle whose outer rows and columns all look into a ball. It's empty if
 // the ball is out of view.
 pub fn View.rectangle_around(self, ball: Ball) -> Rectangle {
+  claim result.fits() and result.right <= @width
+
   // It has each pixel whose column and row both look into the ball.
   claim every x in 0..Int(@width) {
     every y in 0..Int(@height) {

@@ -1,5 +1,7 @@
 // Gets the walls of a shadow volume ready to be counted, 16 at a time.
 
+must only panic explicitly
+
 import masks
 import vectors { Vec3, vec3 }
 import ./edges { Edges, Ramps, Window }
@@ -15,6 +17,10 @@ pub data Rims {
   high: [u32; 16] = [0; 16],
   positive: u16 = 0,
   count: Int where 0 <= it <= 16 = 0,
+}
+
+pub spec fn Rims.are_among(self, points: Int) -> Bool {
+  every k in 0..16 { @low[k] < points and @high[k] < points }
 }
 
 // What some edges sweep out as they're stretched away from a light forever.
@@ -34,6 +40,9 @@ pub inline fn Walls.new(
   light: Vec3<F64>,
   window: Window,
 ) -> Walls {
+  proved require rims.are_among(points.size)
+  claim result.rims == rims
+
   var a = [vec3(0.0, 0.0, 0.0); 16], b = copy a, heights = [0.0; 16], errors = [0.0; 16]
   for k in 0..16 { (a[k], b[k]) = (points[rims.low[k]], points[rims.high[k]]) }
   for k in 0..16 {
