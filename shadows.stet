@@ -2,6 +2,9 @@
 
 pub module
 
+// Every index and sum is proved safe. The few `panic` calls say what is still assumed.
+must only panic explicitly
+
 import vectors { Vec2 }
 import ./src/frame
 import ./src/mesh

@@ -1,7 +1,5 @@
 // Gets triangles ready to be drawn, 16 at a time.
 
-must only panic explicitly
-
 import masks { Lane16 }
 import vectors { Vec3, vec3 }
 import ./edges { Edges, Window, ray_error }
@@ -56,6 +54,7 @@ pub spec fn Sightings.are_among(self, triangles: Int) -> Bool {
 }
 
 pub inline fn Sightings.bounds(self) -> Rectangle {
+  claim result.fits()
   claim every k in 0..16 {
     result.left <= @left[k]
       and result.top <= @top[k]

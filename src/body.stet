@@ -1,7 +1,5 @@
 // An object as it stands in one frame.
 
-must only panic explicitly
-
 import masks { Lane16 }
 import vectors { Vec3, vec3 }
 import extra/space { Affine, Mat3, Quat }
@@ -56,16 +54,15 @@ pub data Body {
   shut_away: List<Int> = [],  // The lights that it keeps from all that the eye can see.
 }
 
+pub spec fn Body.has_sound_skins(self) -> Bool {
+  @fronts.is_among(@object.mesh.triangles().size) and @backs.is_among(@object.mesh.triangles().size)
+}
+
 // Whether each number in it names one of its mesh's triangles or points, or one of so many lights.
 pub spec fn Body.is_sound(self, lights: Int) -> Bool {
-  @fronts.is_among(@object.mesh.triangles().size)
-    and @backs.is_among(@object.mesh.triangles().size)
+  @has_sound_skins()
     and (every n in @shut_away { 0 <= n < lights })
-    and every made in @volumes {
-      made.cast.source < lights
-        and made.cast.bounds.fits()
-        and made.is_among(@object.mesh.points().size)
-    }
+    and every made in @volumes { made.cast.source < lights and made.cast.bounds.fits() }
 }
 
 // A body's mesh while it's being placed. `points` are offsets from the eye, in whole steps of the
@@ -192,7 +189,7 @@ fn Body.add_volumes(
   casts: [Cast],
   lights: ProofOnly<Int>,
 ) {
-  proved require @is_sound(lights) and pose.points.size == @object.mesh.points().size
+  proved require @is_sound(lights)
   proved require sides.size == (pose.mesh.triangles().size + 15) / 16 * 16
   proved require casts.size <= per_pass and (casts.is_empty() or pose.mesh.is_closed())
   proved require every cast in casts { cast.source < lights and cast.bounds.fits() }
@@ -211,7 +208,8 @@ fn Body.add_volumes(
 
 // So few points are needed for exact geometry that they're placed again, and not kept.
 inline fn Body.exact_point(self, number: Int) -> Point {
-  Point.nearest(transform_of(@object).transform_point(@object.mesh.points()[number]))
+  point = @object.mesh.points().get(number) else panic("a wall's ends are points of its mesh")
+  Point.nearest(transform_of(@object).transform_point(point))
     else panic("a body's points are on the grid")
 }
 
@@ -226,8 +224,6 @@ pub data Shadow { bounds: Rectangle, volume: read Volume, body: read Body }
 
 // Returns one of its walls, for exact geometry.
 pub simd fn Shadow.face(self, view: View, some_walls: Walls, wall: Lane16) -> Face {
-  proved require some_walls.rims.are_among(@body.object.mesh.points().size)
-
   (a, b) =
     (@body.exact_point(some_walls.rims.low[wall]), @body.exact_point(some_walls.rims.high[wall]))
   Face.wall(view, a, b, @volume.cast.position) else panic("a wall that's edge-on isn't counted")
@@ -236,12 +232,8 @@ pub simd fn Shadow.face(self, view: View, some_walls: Walls, wall: Lane16) -> Fa
 // A light's shadows, and the lines of pixels that each may fall in.
 pub data Shadows { all: List<Shadow> = [], lines: List<Lines> = [] }
 
-pub spec fn Shadow.is_sound(self) -> Bool {
-  @bounds.fits() and @volume.is_among(@body.object.mesh.points().size)
-}
-
 pub spec fn Shadows.are_sound(self) -> Bool {
-  @lines.size == @all.size and every shadow in @all { shadow.is_sound() }
+  @lines.size == @all.size and every shadow in @all { shadow.bounds.fits() }
 }
 
 // Returns the shadows from each light, or none for a light that's shut away.

@@ -3,8 +3,6 @@
 // Each volume's count stands alone, so where a mesh can't shadow a tile, leaving out its walls and
 // its count at the eye changes nothing. All lengths are in steps of the grid, from the eye.
 
-must only panic explicitly
-
 import vectors { Vec3, vec3 }
 import ./lanes { greater, half_tile, lane_number, lesser, row_by, tile_size }
 import ./layers { Layer, Layers, Picks }

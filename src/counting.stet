@@ -16,7 +16,7 @@ import ./lighting { Lamp }
 import ./raster { Face, clearance }
 import ./source { Source }
 import ./survey { Part, Survey, Sweep }
-import ./view { View, each_in_band }
+import ./view { View, in_band }
 import ./walls { Walls }
 
 // The pixels of a run of tiles that a light isn't hidden from, and the layers that have any.
@@ -31,6 +31,17 @@ pub simd fn expose(
   sources: [Source],
   shadows: [Shadows?],
 ) -> List<Exposure> {
+  proved require shadows.size == sources.size
+  proved require every cast in shadows {
+    if cast is some(list) { list.are_sound() }
+  }
+
+  proved require every source in sources {
+    source.rectangle.fits() and source.rectangle.right <= run_width * band.runs.size
+  }
+
+  claim every exposure in result { exposure.runs.size == band.runs.size }
+
   (top, bottom, spots) = (Int(band.y), Int(band.y) + tile_size, layers.layers_of(band, view.rays()))
   var exposures = List<Exposure>(), counter = Counter {}
   for n, source in sources {
@@ -48,7 +59,9 @@ pub simd fn expose(
     }
 
     if first >= end { continue }
-    each_in_band(cast.lines, band.y, number => {
+    for number in in_band(cast.lines, band.y) {
+      invariant _rest.all.size == cast.all.size
+
       shadow = cast.all[number]
       (left, right) = (shadow.bounds.left / run_width, shadow.bounds.right.ceil_div(run_width))
       for run in max(left, first)..min(right, end) {
@@ -56,7 +69,7 @@ pub simd fn expose(
         if picks.tiles() == 0 { continue }
         counter.darken(edit lit[run], Place { band, run, layers: spots[run], picks }, shadow, view)
       }
-    })
+    }
 
     exposures.push(Exposure { lamp: source.lamp, runs: lit })
   }
@@ -66,6 +79,7 @@ pub simd fn expose(
 
 // The layers of a run that a volume may hold.
 data Place { band: read DepthBand, run: Int, layers: read Layers, picks: Picks }
+  where 0 <= run < band.runs.size
 
 // Scratch space for counting one volume in one run.
 type Counter { parts: List<Part> = [] }

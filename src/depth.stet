@@ -14,16 +14,26 @@ import ./lanes {
 import ./plane { Order, Plane }
 import ./raster { Face, clearance }
 import ./scene { Paint }
-import ./view { Lines, View, each_in_band }
+import ./view { Lines, View, in_band }
 
 pub data Entry { body: Int, paint: Paint, skin: read Skin }
 
 // Skins, and the lines of pixels that each may show in.
 pub data Entries { skins: List<Entry> = [], lines: List<Lines> = [] }
 
+pub spec fn Entries.are_of(self, bodies: [Body]) -> Bool {
+  @lines.size == @skins.size and every entry in @skins {
+    0 <= entry.body < bodies.size
+      and entry.skin.is_among(bodies[entry.body].object.mesh.triangles().size)
+  }
+}
+
 // Returns the skins in the order to draw them. What looks largest comes first, and the backs come
 // last, so that most hidden triangles are passed over.
 pub fn entries_of(bodies: [Body]) -> Entries {
+  proved require every body in bodies { body.has_sound_skins() }
+  claim result.are_of(bodies)
+
   var order = List<(Int, Int)>(), entries = Entries {}
   for n, body in bodies {
     whole = body.fronts.whole.join(body.backs.whole)
@@ -105,49 +115,111 @@ pub inline fn Run.slope(self, k: Lane16) -> Slope {
 
 pub data Drawn { body: Int, paint: Paint, batch: read Batch }
 
+spec fn Drawn.is_of(self, bodies: [Body]) -> Bool {
+  0 <= @body < bodies.size and @batch.seen.are_among(bodies[@body].object.mesh.triangles().size)
+}
+
+// Whether a number is the background's, or a surface's in one of so many batches.
+pub spec fn is_surface(number: u32, batches: Int) -> Bool {
+  number == 0 or 1 <= number / 16 <= batches
+}
+
+// Whether each number in a run names one of so many mixed tiles, or else a surface. Nothing can be
+// surely in front of all of a mixed tile.
+pub spec fn Run.is_among(self, tiles: Int, batches: Int) -> Bool {
+  every k in 0..16 {
+    if has_bit(@mixed, k) {
+      @numbers[k] < tiles and @most[k] == F32.infinity()
+    } else {
+      is_surface(@numbers[k], batches)
+    }
+  }
+}
+
+pub spec fn MixedTile.is_among(self, batches: Int) -> Bool {
+  every number in @surfaces { is_surface(number, batches) }
+}
+
 pub type DepthBand {
   pub readonly y: u16,
   pub readonly runs: List<Run>,
   pub readonly tiles: List<MixedTile>,
-  drawn: List<Drawn>,
+  pub readonly drawn: List<Drawn>,
   // Two surfaces in one plane tie at every pixel, so the last such pair is worth remembering.
   in_one_plane: (u32, u32),
+}
+  claim @runs.size <= 512
+  claim every run in @runs { run.is_among(@tiles.size, @drawn.size) }
+  claim every tile in @tiles { tile.is_among(@drawn.size) }
+
+spec fn DepthBand.is_of(self, bodies: [Body]) -> Bool {
+  every one in @drawn { one.is_of(bodies) }
 }
 
 // Returns the batch of a surface that isn't the background.
 pub inline fn DepthBand.source_of(self, surface: u32) -> read Drawn {
+  proved require 1 <= surface / 16 <= @drawn.size
+
   @drawn[Int(surface / 16) - 1]
 }
 
 pub inline fn DepthBand.nearness(self, run: Run, k: Lane16) -> Lanes {
+  proved require run.is_among(@tiles.size, @drawn.size)
+
   if has_bit(run.mixed, k) { @tiles[run.numbers[k]].nearness } else { run.slope(k).lanes() }
 }
 
 // Draws the band whose first line of pixels is `y`.
 pub simd fn draw_band(view: View, y: u16, entries: Entries, bodies: [Body]) -> DepthBand {
-  runs = List.filled(Int(view.width).ceil_div(tile_size * run_size), Run {})
-  var band = DepthBand { y, runs, tiles: [], drawn: [], in_one_plane: (0, 0) }
-  band.tiles.reserve_exact(Int(view.width).ceil_div(tile_size))
-  band.drawn.reserve(64)
-  each_in_band(entries.lines, y, number => {
-    entry = entries.skins[number]
-    each_in_band(entry.skin.lines, y, n => {
-      band.drawn.push(Drawn {
-        body: entry.body,
-        paint: entry.paint,
-        batch: entry.skin.batches[n].value,
-      })
-    })
-  })
+  proved require entries.are_of(bodies)
+  claim result.runs.size == (view.width + run_width - 1) / run_width and result.y == y
 
+  runs = List.filled(Int(view.width).ceil_div(run_width), Run {})
+  var band = DepthBand {
+    y,
+    runs,
+    tiles: [],
+    drawn: drawn_in(y, entries, proof_only(bodies)),
+    in_one_plane: (0, 0),
+  }
+
+  band.tiles.reserve_exact(Int(view.width).ceil_div(tile_size))
   for n in 0..band.drawn.size {
-    band.draw(band.drawn[n].batch, u32(16 * (n + 1)), view, bodies)
+    first_surface =
+      u32.of(16 * (n + 1)) else panic("memory runs out before a band has 2^28 batches")
+    band.draw(band.drawn[n].batch, first_surface, view, bodies)
   }
 
   band
 }
 
+inline fn drawn_in(y: u16, entries: Entries, bodies: ProofOnly<[Body]>) -> List<Drawn> {
+  proved require entries.are_of(bodies)
+  claim every one in result { one.is_of(bodies) }
+
+  var drawn = List<Drawn>()
+  drawn.reserve(64)
+  for number in in_band(entries.lines, y) {
+    invariant _rest.all.size == entries.skins.size and every one in drawn { one.is_of(bodies) }
+
+    entry = entries.skins[number]
+    for n in in_band(entry.skin.lines, y) {
+      invariant _rest.all.size == entry.skin.batches.size
+        and every one in drawn { one.is_of(bodies) }
+
+      drawn.push(Drawn { body: entry.body, paint: entry.paint, batch: entry.skin.batches[n].value })
+    }
+  }
+
+  drawn
+}
+
 inline fn DepthBand.draw(edit self, batch: Batch, first_surface: u32, view: View, bodies: [Body]) {
+  proved require @is_of(bodies)
+    and first_surface % 16 == 0
+    and 1 <= first_surface / 16 <= @drawn.size
+  claim @runs.size == old @runs.size
+
   (seen, origin, top) = (batch.seen, batch.edges.origin, u32(@y))
   shift = F32(origin.column)
   reaches = batch.edges.reaches(
@@ -167,7 +239,9 @@ inline fn DepthBand.draw(edit self, batch: Batch, first_surface: u32, view: View
   first =
     lanes.least(row_by(k => if has_bit(faces, k) { reaches.first[k] } else { F32.infinity() }))
   last = lanes.most(row_by(k => if has_bit(faces, k) { reaches.last[k] } else { -F32.infinity() }))
-  for run in column_at(first + shift) / run_size..=column_at(last + shift) / run_size {
+  last_run = column_at(last + shift) / run_size
+  if last_run >= @runs.size { panic("a face's tiles are inside the frame") }
+  for run in column_at(first + shift) / run_size..=last_run {
     // For each face, the run's tiles that it has to be drawn in pixel by pixel.
     offset = F32(run * run_size) - shift
     var wanted = [u32(0); 16]
@@ -179,10 +253,15 @@ inline fn DepthBand.draw(edit self, batch: Batch, first_surface: u32, view: View
     if wide != 0 {
       var wholes = [u32(0); 16]
       for k in 0..16 {
+        invariant every some_tiles in wholes { some_tiles <= u16.max_value() }
+
         wholes[k] = tiles_between(reaches.first_whole[k] - offset, reaches.last_whole[k] - offset)
       }
 
+      prove every some_tiles in wholes { some_tiles <= u16.max_value() }
       each_bit(wide & masks.bitmask_x16(k => wholes[k] != 0), face => {
+        invariant every some_tiles in wanted { some_tiles <= u16.max_value() }
+
         settled = @runs[run].cover(u16(wholes[face]), run, @y, batch, face, first_surface)
         for k in 0..16 {
           wanted[k] &= ~if has_bit(1 << face, k) { u32(settled) } else { 0 }
@@ -191,10 +270,22 @@ inline fn DepthBand.draw(edit self, batch: Batch, first_surface: u32, view: View
     }
 
     var tiles: u32 = 0
-    for k in 0..16 { tiles |= wanted[k] }
+    for k in 0..16 {
+      invariant tiles <= u16.max_value()
+
+      tiles |= wanted[k]
+    }
+
     each_bit(u16(tiles), tile => {
       here = masks.bitmask_x16(k => wanted[k] & (1 << tile) != 0)
-      each_bit(@draw_tile(run, tile, batch, here, first_surface), face => {
+      doubtful = @draw_tile(run, tile, batch, here, first_surface)
+      if doubtful == 0 { return }
+      each_bit(doubtful, face => {
+        invariant has_bit(@runs[run].mixed, tile)
+
+        prove (first_surface | u32(face)) / 16 == first_surface / 16
+        prove (run * run_size + tile) / run_size == run
+          and (run * run_size + tile) % run_size == tile
         @draw_with_care(run * run_size + tile, first_surface | u32(face), view, bodies)
       })
     })
@@ -205,6 +296,8 @@ inline fn column_at(place: F32) -> Int { place.to_int_clamped(0, 65_535) }
 
 // Returns a mask of the tiles of a run from `first` to `last`, either of which may be outside it.
 inline fn tiles_between(first: F32, last: F32) -> u32 {
+  claim result <= u16.max_value()
+
   (start, end) = (first.to_int_clamped(0, run_size), (last + 1.0).to_int_clamped(0, run_size))
   (u32.max_value() <<% start) & ~(u32.max_value() <<% end)
 }
@@ -220,6 +313,12 @@ inline fn Run.cover(
   face: Lane16,
   first_surface: u32,
 ) -> u16 {
+  claim @mixed == old @mixed
+  claim every k in 0..16 {
+    (@numbers[k] == (old self).numbers[k] and identical(@most[k], (old self).most[k]))
+      or (@numbers[k] == first_surface | u32(face) and (old self).most[k] != F32.infinity())
+  }
+
   (depths, left) = (batch.depths, F64(run * run_size * tile_size))
   (per_x, per_y) = (F32(depths.per_x[face]), F32(depths.per_y[face]))
   starts = row_by(k => F32(depths.at(face, left + F64(tile_size * k), F64(y))))
@@ -251,6 +350,11 @@ inline fn DepthBand.draw_tile(
   faces: u16,
   first_surface: u32,
 ) -> u16 {
+  proved require 0 <= run < @runs.size
+    and first_surface % 16 == 0
+    and 1 <= first_surface / 16 <= @drawn.size
+  claim @runs.size == old @runs.size and (result == 0 or has_bit(@runs[run].mixed, place))
+
   (depths, column) = (batch.depths, run * run_size + place)
   starts = row_by(k => F32(depths.at(k, F64(column * tile_size), F64(@y))))
   (per_x, per_y) = (row_by(k => F32(depths.per_x[k])), row_by(k => F32(depths.per_y[k])))
@@ -265,7 +369,8 @@ inline fn DepthBand.draw_tile(
   showing = faces & masks.bitmask_x16(k => most[k] * F32(clearance) >= farthest)
   if showing == 0 { return 0 }
   if not has_bit(tiles.mixed, place) {
-    surface = replace(edit tiles.numbers[place], u32(@tiles.size))
+    slot = u32.of(@tiles.size) else panic("a tile is only made mixed once")
+    surface = replace(edit tiles.numbers[place], slot)
     @tiles.push(MixedTile { nearness: tiles.slope(place).lanes(), surfaces: [surface; 64] })
     tiles.most[place] = F32.infinity()
     tiles.mixed |= 1 << place
@@ -276,6 +381,8 @@ inline fn DepthBand.draw_tile(
   keenness = row_by(k => F32(1.0 / (clearance - 1.0)) / most[k])
   var nearest = tile.nearness, surfaces = tile.surfaces, doubtful = showing & ~trusted
   each_bit(showing & trusted, face => {
+    invariant every number in surfaces { is_surface(number, @drawn.size) }
+
     nearness = Slope { start: starts[face], per_x: per_x[face], per_y: per_y[face] }.lanes()
     (insides, scale) = (batch.edges.insides(face, x, y), keenness[face])
 
@@ -303,6 +410,11 @@ inline fn least_by_lane(values: Lanes) -> Row {
 
 // Draws a face in a mixed tile, with exact geometry wherever F32s can't decide.
 simd fn DepthBand.draw_with_care(edit self, column: Int, surface: u32, view: View, bodies: [Body]) {
+  proved require @is_of(bodies) and 1 <= surface / 16 <= @drawn.size
+  proved require 0 <= column < run_size * @runs.size
+    and has_bit(@runs[column / run_size].mixed, column % run_size)
+  claim identical(@runs, old @runs)
+
   Drawn { body, batch, .. } = @source_of(surface)
   (lane, origin, x, y) = (Int(surface % 16), batch.edges.origin, column * tile_size, Int(@y))
   slot = @runs[column / run_size].numbers[column % run_size]
@@ -339,6 +451,7 @@ simd fn DepthBand.draw_with_care(edit self, column: Int, surface: u32, view: Vie
     // Of two triangles in one plane, the later one shows, at all of their pixels.
     k = masks.first_set_bit(tied)
     rival = tile.surfaces[k]
+    if rival == 0 { panic("the background ties with nothing") }
     order = @compare(surface, rival, x + k % 8, y + k / 8, view, bodies)
     settled = if order is :same_plane {
       tied & lanes.mask_of(n => tile.surfaces[n] == rival)
@@ -374,6 +487,8 @@ fn DepthBand.compare(
   view: View,
   bodies: [Body],
 ) -> Order {
+  proved require @is_of(bodies) and 1 <= one / 16 <= @drawn.size and 1 <= other / 16 <= @drawn.size
+
   if @in_one_plane == (one, other) { return :same_plane }
   (mine, theirs) =
     (plane_of(view, bodies, @triangle_of(one)), plane_of(view, bodies, @triangle_of(other)))
@@ -384,11 +499,16 @@ fn DepthBand.compare(
 
 // Returns the numbers of a surface's body and triangle.
 fn DepthBand.triangle_of(self, surface: u32) -> (Int, Int) {
+  proved require 1 <= surface / 16 <= @drawn.size
+
   source = @source_of(surface)
   (source.body, source.batch.seen.triangles[surface % 16])
 }
 
 fn plane_of(view: View, bodies: [Body], triangle: (Int, Int)) -> Plane {
+  proved require 0 <= triangle.0 < bodies.size
+    and 0 <= triangle.1 < bodies[triangle.0].object.mesh.triangles().size
+
   (a, b, c) = bodies[triangle.0].exact_corners(triangle.1)
   Plane.new(view.eye, a, b, c)
 }

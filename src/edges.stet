@@ -49,6 +49,9 @@ pub inline fn Origin.y_of(self, top: Int) -> F32 { F32(top - Int(@line) * tile_s
 pub data Window { origin: Origin, rays: Rays, x: F32, y: F32 }
 
 pub inline fn Window.around(bounds: Rectangle, rays: Rays) -> Window {
+  proved require max(bounds.left.abs(), bounds.right.abs()) <= 100_000
+  proved require max(bounds.top.abs(), bounds.bottom.abs()) <= 100_000
+
   origin = Origin {
     column: i16((bounds.left + bounds.right) / (2 * tile_size)),
     line: i16((bounds.top + bounds.bottom) / (2 * tile_size)),

@@ -84,6 +84,9 @@ fn draw(
   background: Color,
 ) -> List<u32> {
   proved require every made in bodies { made.is_sound(sources.size) }
+  proved require every placed in sources {
+    placed.rectangle.fits() and placed.rectangle.right <= view.width
+  }
 
   (shadows, entries) = (body.shadows_of(bodies, sources.size), depth.entries_of(bodies))
   (width, backdrop) = (Int(view.width), Paint { color: [0.0; 3], glow: background.parts() })

@@ -132,8 +132,10 @@ pub inline fn has_lane(mask: u64, k: Lane64) -> Bool { ((mask >> k) & 1) != 0 }
 
 pub inline fn has_bit(mask: u16, k: Lane16) -> Bool { ((mask >> k) & 1) != 0 }
 
+type Count = Int where 0 <= it <= 16
+
 // Returns a mask of a row's first lanes.
-pub inline fn first_bits(count: Int) -> u16 { u16((u32(1) << count) - 1) }
+pub inline fn first_bits(count: Count) -> u16 { u16((u32(1) << count) - 1) }
 
 // Returns the lanes of a mask, from the lowest up.
 pub spec fn lanes_in(mask: u16) -> [Int] {

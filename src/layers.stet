@@ -7,7 +7,7 @@ import masks { Lane16, Lane64 }
 import vectors { Vec3 }
 import ./depth { DepthBand, run_width }
 import ./lanes {
-  Lanes, Row, each_bit, greater, half_tile, has_lane, lane_number, lesser, row_by, tile_size,
+  Lanes, Row, bits_of, greater, half_tile, has_lane, lane_number, lesser, row_by, tile_size,
 }
 import ./raster { clearance }
 import ./view { Rays }
@@ -45,6 +45,8 @@ pub inline fn Layers.pixels(self, picks: Picks, tile: Lane16) -> u64 {
 }
 
 pub simd fn layers_of(band: DepthBand, rays: Rays) -> List<Layers> {
+  claim result.size == band.runs.size
+
   var found = List<Layers>()
   found.reserve_exact(band.runs.size)
   for n, run in band.runs {
@@ -63,8 +65,12 @@ pub simd fn layers_of(band: DepthBand, rays: Rays) -> List<Layers> {
       stretches: [Stretch { start: [0.0; 16], end: [0.0; 16], radius: [0.0; 16] }; 2],
     })
 
+    prove run.is_among(band.tiles.size, band.drawn.size)
     edit made = found[n]
-    each_bit(run.mixed, tile => made.split(tile, band.tiles[run.numbers[tile]].nearness))
+    for tile in bits_of(run.mixed) {
+      prove lanes.has_bit(run.mixed, tile)
+      made.split(tile, band.tiles[run.numbers[tile]].nearness)
+    }
   }
 
   for n, edit made in found { made.aim(rays, n * run_width, band.y) }

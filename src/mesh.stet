@@ -2,8 +2,6 @@
 
 part joints, welding, pairing, proofs/joining, proofs/meeting
 
-must only panic explicitly
-
 import masks
 import parallel
 import vectors { Vec3 }

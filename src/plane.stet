@@ -3,8 +3,6 @@
 // That happens wherever faces meet. Left to rounding, the hidden side of a block would show through
 // as specks along its seam with the next.
 
-must only panic explicitly
-
 import big { Integer }
 import ./exact { Normal, Point, Vector }
 

@@ -1,8 +1,6 @@
 // Says exactly whether a face covers a pixel, and how near it is there. It's asked about the few
 // pixels that F32s can't decide.
 
-must only panic explicitly
-
 import ./edges { ray_error }
 import ./exact { Point, Vector }
 import ./view { View, ray_length }

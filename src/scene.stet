@@ -1,7 +1,5 @@
 // What a caller asks to have drawn.
 
-must only panic explicitly
-
 import vectors { Vec3, vec3 }
 import extra/space { Quat }
 import ./mesh { Mesh }

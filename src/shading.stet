@@ -2,12 +2,12 @@
 
 part smooth
 
-import masks
+import masks { Lane16 }
 import vectors { Vec3 }
 import ./counting { Exposure }
-import ./depth { DepthBand, MixedTile, Run, Slope, run_size, run_width }
+import ./depth { DepthBand, MixedTile, Run, Slope, is_surface, run_size, run_width }
 import ./gradient { Curve, Ground }
-import ./lanes { Lanes, each_bit, has_bit, lane_x, lane_y, lesser, row_by, tile_size }
+import ./lanes { Lanes, bits_of, has_bit, lane_x, lane_y, lesser, row_by, tile_size }
 import ./lighting { Beam, Patch, Totals }
 import ./scene { Paint }
 import ./view { Rays, View }
@@ -21,6 +21,10 @@ pub simd fn shade_band(
   background: read Paint,
   edit pixels: [u32],
 ) {
+  proved require band.runs.size == (view.width + run_width - 1) / run_width
+  proved require every exposure in exposures { exposure.runs.size == band.runs.size }
+  proved require pixels.size <= tile_size * view.width
+
   stage = Stage { band, exposures, rays: view.rays(), width: view.width, ambient, background }
   var easel = Box.of(Easel {})
   for run in 0..band.runs.size {
@@ -54,9 +58,27 @@ data Stage {
   background: read Paint,
 }
 
+// Whether each list has a run of this number, which starts inside the frame.
+spec fn Stage.has_run(self, number: Int) -> Bool {
+  0 <= number < @band.runs.size
+    and number * run_width < @width
+    and every exposure in @exposures { number < exposure.runs.size }
+}
+
+// Whether some tiles of a run each have at least so many columns inside the frame.
+spec fn Stage.has_tiles(self, number: Int, tiles: u16, columns: Int) -> Bool {
+  every k in 0..16 {
+    not has_bit(tiles, k) or number * run_width + k * tile_size + columns <= @width
+  }
+}
+
 simd fn Easel.shade_in_full(edit self, stage: Stage, number: Int, tiles: u16, edit pixels: [u32]) {
+  proved require stage.has_run(number) and stage.has_tiles(number, tiles, 1)
+  proved require pixels.size <= tile_size * stage.width
+
   (band, run) = (stage.band, stage.band.runs[number])
-  each_bit(tiles, place => {
+  prove run.is_among(band.tiles.size, band.drawn.size)
+  for place in bits_of(tiles) {
     @beams.clear()
     for exposure in stage.exposures {
       lit = exposure.runs[number].pixels[place]
@@ -77,7 +99,7 @@ simd fn Easel.shade_in_full(edit self, stage: Stage, number: Int, tiles: u16, ed
     }
 
     store(@encode(lighting.total_light(@patch, @beams), stage.ambient), x, stage.width, edit pixels)
-  })
+  }
 }
 
 inline fn flattened(colors: [[u32; 16]; 4]) -> [u32; 64] {
@@ -90,6 +112,8 @@ inline fn flattened(colors: [[u32; 16]; 4]) -> [u32; 64] {
 }
 
 inline fn store(colors: [[u32; 16]; 4], x: Int, frame_width: u16, edit pixels: [u32]) {
+  proved require 0 <= x < frame_width and pixels.size <= tile_size * frame_width
+
   width = Int(frame_width)
 
   // The frame is too large for the cache, and two tiles share each of its cache lines.
@@ -117,6 +141,8 @@ inline fn store(colors: [[u32; 16]; 4], x: Int, frame_width: u16, edit pixels: [
 data Surface { normal: [F32; 3], body: Int, paint: read Paint }
 
 inline fn surface_of(band: DepthBand, number: u32, background: read Paint) -> Surface {
+  proved require is_surface(number, band.drawn.size)
+
   if number == 0 {
     return Surface { normal: [0.0; 3], body: -1, paint: background }
   }
@@ -144,6 +170,8 @@ data Easel {
 }
 
 inline fn Easel.cover_with(edit self, band: DepthBand, number: u32, background: read Paint) {
+  proved require is_surface(number, band.drawn.size)
+
   if @only_surface == number { return }
   surface = surface_of(band, number, background)
   fill(edit @patch.normals, surface.normal)
@@ -167,6 +195,8 @@ inline fn Easel.spread_surfaces(
   tile: MixedTile,
   background: read Paint,
 ) {
+  proved require tile.is_among(band.drawn.size)
+
   @cover_with(band, tile.surfaces[0], background)
   @only_surface = none
   first_body = @only_body

@@ -1,7 +1,5 @@
 // Finds which side of each of a mesh's triangles the eye and the lights are on.
 
-must only panic explicitly
-
 import masks
 import vectors { Vec3 }
 import ./batch { Corners }

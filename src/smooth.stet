@@ -8,9 +8,14 @@ const fewest_smooth = 6
 // Returns the tiles of a run that show one same surface, with no edge of a shadow. It's that of the
 // first or the last such tile, whichever has more.
 inline fn Stage.smooth_tiles(self, number: Int) -> u16 {
+  proved require @has_run(number)
+  claim result & @band.runs[number].mixed == 0
+
   run = @band.runs[number]
   var tiles = ~run.mixed
   for exposure in @exposures {
+    invariant tiles & run.mixed == 0
+
     lit = exposure.runs[number].pixels
     tiles &= masks.bitmask_x16(k => (lit[k] == 0) | (lit[k] == u64.max_value()))
   }
@@ -29,7 +34,13 @@ simd fn Easel.shade_smoothly(
   tiles: u16,
   edit pixels: [u32],
 ) -> u16 {
+  proved require stage.has_run(number) and stage.has_tiles(number, tiles, tile_size)
+  proved require tiles != 0 and tiles & stage.band.runs[number].mixed == 0
+  proved require pixels.size == tile_size * stage.width
+
   (run, left) = (stage.band.runs[number], number * run_width)
+  prove run.is_among(stage.band.tiles.size, stage.band.drawn.size)
+    and not has_bit(run.mixed, tiles.trailing_zeros())
   surface_number = run.numbers[tiles.trailing_zeros()]
   var curves = [Curve {}; 3]
   suited =
@@ -37,23 +48,19 @@ simd fn Easel.shade_smoothly(
   if suited.count_ones() < fewest_smooth / 2 { return 0 }
 
   var count = 0
-  each_bit(suited, tile => {
-    var (colors, unsettled) = gradient.pixels_of(curves, tile)
+  for done, tile in bits_of(suited) {
+    invariant done <= lanes.lanes_in(suited).size
+      and _rest.remaining() == lanes.lanes_in(suited)[done..]
+    invariant 0 <= count <= 64 * done
+      and every n in 0..count { stage.has_pixel(number, @leftovers[n]) }
+
+    prove has_bit(suited, tile)
+    prove has_bit(tiles, tile)
+    (colors, unsettled) = gradient.pixels_of(curves, tile)
     store(colors, left + tile * tile_size, stage.width, edit pixels)
-
-    // They're listed four at a time, since a branch for each would be hard to predict.
-    var at = count
+    list_places(edit @leftovers, count, tile, unsettled)
     count += unsettled.count_ones()
-    loop {
-      for edit place in @leftovers[at..][..4] {
-        place = u16(64 * tile + unsettled.trailing_zeros() % 64)
-        unsettled &= unsettled -% 1
-      }
-
-      at += 4
-      if unsettled == 0 { break }
-    }
-  })
+  }
 
   for first in 0..count by 64 {
     @cover_with(stage.band, surface_number, stage.background)
@@ -61,6 +68,32 @@ simd fn Easel.shade_smoothly(
   }
 
   suited
+}
+
+// Lists some of a tile's pixels from `start` on. They're written four at a time, since a branch for
+// each would be hard to predict, so a few spare ones may follow.
+inline fn list_places(edit places: [u16; 1_088], start: Int, tile: Lane16, pixels: u64) {
+  proved require 0 <= start <= 960
+  claim every n in 0..start { places[n] == (old places)[n] }
+  claim every n in start..start + pixels.count_ones() { places[n] / 64 == tile }
+
+  var at = start, left = pixels
+  loop {
+    invariant at >= start and at + left.count_ones() == start + pixels.count_ones()
+    invariant every n in 0..start { places[n] == (old places)[n] }
+    invariant every n in start..at { places[n] / 64 == tile }
+
+    spec before = left
+    for k, edit place in places[at..][..4] {
+      invariant left.count_ones() == max(before.count_ones() - k, 0)
+
+      place = u16(64 * tile + left.trailing_zeros() % 64)
+      left &= left -% 1
+    }
+
+    at += 4
+    if left == 0 { break }
+  }
 }
 
 // Fits the red, green and blue levels of some smooth tiles, and returns those that fit well.
@@ -71,10 +104,15 @@ inline fn Stage.fit(
   tiles: u16,
   surface: Surface,
 ) -> u16 {
+  proved require @has_run(number)
+  claim result & ~tiles == 0
+
   ground = Ground.new(@band.runs[number], @rays, number * run_width, @band.y)
   normal = Vec3 { x: surface.normal[0], y: surface.normal[1], z: surface.normal[2] }
   var suited = tiles
   for exposure in @exposures {
+    invariant suited & ~tiles == 0
+
     lit = suited & exposure.runs[number].open.near
     if lit == 0 { continue }
     (strength, gentle) = ground.strength(exposure.lamp, normal)
@@ -90,6 +128,10 @@ inline fn Stage.fit(
   suited
 }
 
+spec fn Stage.has_pixel(self, number: Int, place: u16) -> Bool {
+  place < 1_024 and number * run_width + (place / 64 + 1) * tile_size <= @width
+}
+
 // Shades up to 64 of a run's leftover pixels in full, as if they were one tile.
 simd fn Easel.shade_leftovers(
   edit self,
@@ -99,9 +141,17 @@ simd fn Easel.shade_leftovers(
   count: Int,
   edit pixels: [u32],
 ) {
+  proved require stage.has_run(number) and pixels.size == tile_size * stage.width
+  proved require 0 <= first <= 1_024 and 0 <= count <= 64
+  proved require every n in first..first + count { stage.has_pixel(number, @leftovers[n]) }
+
   places = @leftovers[first..][..64]
   var tiles = [u32(0); 64], xs = [F32(0); 64], ys = [F32(0); 64], offsets = [u32(0); 64]
   for k in 0..64 {
+    invariant every j in 0..min(k, count) {
+      number * run_width + offsets[j] < tile_size * stage.width
+    }
+
     (tile, x, y) = (u32(places[k] / 64 % 16), u32(places[k] % 8), u32(places[k] / 8 % 8))
     (tiles[k], xs[k], ys[k]) = (tile, F32(x), F32(y))
     offsets[k] = y * stage.width + tile * tile_size + x
@@ -120,6 +170,7 @@ simd fn Easel.shade_leftovers(
 
   colors = flattened(@encode(lighting.total_light(@patch, @beams), stage.ambient))
   edit part = pixels[number * run_width..]
+  prove every k in 0..count { number * run_width + offsets[k] < tile_size * stage.width }
   for k, offset in offsets[..count] { part[offset] = colors[k] }
 }
 
@@ -132,6 +183,8 @@ inline fn Easel.scatter_spots(
   xs: Lanes,
   ys: Lanes,
 ) {
+  proved require stage.has_run(number) and tiles[0] < 16
+
   (run, rays) = (stage.band.runs[number], stage.rays)
   (per_x, per_y) = (rays.per_x.to_f32(), rays.per_y.to_f32())
   (starts, slope) = (row_by(k => run.start[k]), run.slope(tiles[0]))

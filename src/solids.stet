@@ -1,7 +1,5 @@
 // Ready-made closed meshes.
 
-must only panic explicitly
-
 import math { tau }
 import vectors { Vec2, Vec3, vec3 }
 import ./mesh { Mesh, MeshProblem }

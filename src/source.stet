@@ -1,7 +1,5 @@
 // A light as it stands in one frame.
 
-must only panic explicitly
-
 import ./exact { Point }
 import ./layers { margin }
 import ./lighting { Lamp }

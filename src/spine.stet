@@ -4,8 +4,6 @@
 // Between a triangle and the spine there are then at most two tetrahedra, and together they all
 // have the mesh as their surface. If none is inside out, no part of the mesh is.
 
-must only panic explicitly
-
 import masks
 import vectors { Vec3 }
 import ./batch { Corners }

@@ -9,6 +9,10 @@ import ./lanes { has_lane }
 
 const byte_limit = 127
 
+// These are far more than memory has room for.
+const most_at_eye = 1 << 40
+const most_count = 1 << 62
+
 // A ray enters a shadow volume through a front face, and leaves it through a back face.
 pub table Facing | step: i8 {
   front          | 1
@@ -18,7 +22,8 @@ pub table Facing | step: i8 {
 pub type Stencil {
   bytes: [i8; 64],
   faces_since_carry: Int where 0 <= it <= byte_limit,
-  around_eye: Int,  // The part of the count that all pixels start with.
+  // The part of the count that all pixels start with.
+  around_eye: Int where -most_at_eye <= it <= most_at_eye,
   carried: Box<[Int; 64]>?,
 }
   claim every k in 0..64 { -@faces_since_carry <= @bytes[k] <= @faces_since_carry }
@@ -27,14 +32,19 @@ pub spec fn Stencil.count(self, k: Lane64) -> Int {
   @around_eye + @bytes[k] + if @carried is some(wide) { wide[k] } else { 0 }
 }
 
+spec fn Stencil.has_room(self) -> Bool {
+  every k in 0..64 { @count(k).abs() <= most_count }
+}
+
 pub fn Stencil.new() -> Stencil {
-  claim every k in 0..64 { result.count(k) == 0 }
+  claim result.around_eye == 0 and every k in 0..64 { result.count(k) == 0 }
 
   Stencil { bytes: [0; 64], faces_since_carry: 0, around_eye: 0, carried: none }
 }
 
 // Counts shadows that the eye is in, and so every ray starts in.
 pub fn Stencil.start_inside(edit self, shadows: Int) {
+  proved require (@around_eye + shadows).abs() <= most_at_eye
   claim every k in 0..64 { @count(k) == (old self).count(k) + shadows }
 
   @around_eye += shadows
@@ -42,6 +52,7 @@ pub fn Stencil.start_inside(edit self, shadows: Int) {
 
 // Counts a face at the pixels whose rays cross it.
 pub inline fn Stencil.cross(edit self, pixels: u64, facing: Facing) {
+  proved require @has_room()
   claim every k in 0..64 {
     @count(k) == (old self).count(k) + if has_lane(pixels, k) { facing.step } else { 0 }
   }
@@ -56,6 +67,7 @@ pub inline fn Stencil.cross(edit self, pixels: u64, facing: Facing) {
 }
 
 fn Stencil.carry(edit self) {
+  proved require @has_room()
   claim @faces_since_carry == 0
   claim every k in 0..64 { @count(k) == (old self).count(k) }
 
@@ -71,6 +83,7 @@ fn Stencil.carry(edit self) {
 
 // Returns the pixels that are in no shadow.
 pub inline fn Stencil.zeros(self) -> u64 {
+  proved require @has_room()
   claim every k in 0..64 { has_lane(result, k) == (@count(k) == 0) }
 
   if @carried is some(wide) {

@@ -1,8 +1,6 @@
 // Exact geometry for offsets that are kept as floats, which suit vector code. Each has to lead from
 // one point of the grid to another.
 
-must only panic explicitly
-
 import vectors { Vec3 }
 import ./exact { Difference, Vector }
 

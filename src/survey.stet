@@ -318,6 +318,8 @@ pub inline fn Survey.zeros(
           )
     }
 
+    invariant every k in 0..64 { counts.count(k).abs() <= (1 << 33) + 16 * n }
+
     some_walls = volume.walls[part.batch]
     spec before = counts
     spec among = lanes_in(part.walls[tile])
@@ -327,6 +329,8 @@ pub inline fn Survey.zeros(
         counts.count(k)
           == before.count(k) + pixel_count(volume.walls, part.batch, among[..done], k, crossed)
       }
+
+      invariant every k in 0..64 { counts.count(k).abs() <= (1 << 33) + 16 * n + done }
 
       prove among[..done + 1] == among[..done] + [wall]
       counts.cross(

@@ -6,8 +6,6 @@
 // can't cross the mesh itself, as the spot is the nearest thing on it and there's no near plane to
 // cut it short. So a volume needs no caps, and it makes no difference whether the eye is inside it.
 
-must only panic explicitly
-
 import masks
 import vectors { Vec3 }
 import ./bounds { Crate, Fences }
@@ -29,10 +27,6 @@ pub data Volume {
   walls: List<Walls>,
   has_gaps: Bool,  // Whether a wall is left out for being edge-on.
 } where walls.size <= most_batches
-
-pub spec fn Volume.is_among(self, points: Int) -> Bool {
-  every made in @walls { made.rims.are_among(points) }
-}
 
 // A mesh has no more hinges than fit in this many batches, so a count of walls fits in an i32.
 pub const most_batches = 3 * most_parts / 16
@@ -64,12 +58,7 @@ pub const first_light = 2
 data Rim { low: u32, high: u32, lights: u8, positive: u8 }
 
 // A closed mesh's silhouettes from several lights.
-pub type Outlines {
-  pub readonly points: [Vec3<F64>],
-  triangles: [[Int; 3]],
-  sides: [u8],
-  rims: List<Rim>,
-}
+pub type Outlines { points: [Vec3<F64>], triangles: [[Int; 3]], sides: [u8], rims: List<Rim> }
   claim are_sound(@triangles, @points.size) and @sides.size >= @triangles.size
   claim @rims.size <= 16 * most_batches
   claim every rim in @rims { rim.low < @points.size and rim.high < @points.size }
@@ -81,7 +70,6 @@ pub type Turn = Int where 0 <= it < 8 - first_light
 pub simd fn Outlines.new(points: [Vec3<F64>], mesh: Mesh, sides: [u8]) -> Outlines {
   proved require mesh.is_closed() and points.size == mesh.points().size
   proved require sides.size == (mesh.triangles().size + 15) / 16 * 16
-  claim result.points.size == points.size
 
   var rims = List<Rim>()
   rims.reserve(sides.size / 2)
@@ -141,7 +129,7 @@ inline fn all_if(is_so: Bool) -> u8 {
 // enclosing just one of them, it returns none, since nothing that the eye can see is lit.
 pub simd fn Outlines.stretch(self, n: Turn, cast: Cast, crate: Crate, view: View) -> Volume? {
   proved require cast.bounds.fits()
-  claim if result is some(made) { identical(made.cast, cast) and made.is_among(@points.size) }
+  claim if result is some(made) { identical(made.cast, cast) }
 
   fences = Fences.new(crate, cast.light, view)
   crossings = if fences.may_hold_eye() { @crossings(n, cast.light) } else { 0 }

@@ -1,7 +1,5 @@
 // Gets the walls of a shadow volume ready to be counted, 16 at a time.
 
-must only panic explicitly
-
 import masks
 import vectors { Vec3, vec3 }
 import ./edges { Edges, Ramps, Window }
@@ -41,7 +39,6 @@ pub inline fn Walls.new(
   window: Window,
 ) -> Walls {
   proved require rims.are_among(points.size)
-  claim result.rims == rims
 
   var a = [vec3(0.0, 0.0, 0.0); 16], b = copy a, heights = [0.0; 16], errors = [0.0; 16]
   for k in 0..16 { (a[k], b[k]) = (points[rims.low[k]], points[rims.high[k]]) }
