@@ -22,7 +22,7 @@ test "all that floats are sure of about a triangle is so" (seed: Int) {
     if not pixels.any(((_, at_x, at_y)) => bounds.has(at_x, at_y)) { continue }
 
     Batch { edges, depths, .. } = batches_of(lens, points, [[0, 1, 2]], sightings)[0].value
-    (middle_x, middle_y) = (edges.origin.x_of(x / 8), edges.origin.y_of(y / 8 * 8))
+    (middle_x, middle_y) = (edges.origin.x_of(x / 8), edges.origin.y_of(u16(y / 8 * 8)))
     insides = edges.insides(0, middle_x, middle_y)
     for pixel in pixels {
       expect insides[pixel.0].abs() <= 1.0 or (insides[pixel.0] > 0.0) == covered.has(pixel)

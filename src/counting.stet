@@ -128,13 +128,14 @@ inline fn Counter.count_pixels(
   proved require every part in @parts { part.batch < shadow.volume.walls.size }
 
   each_bit(survey.cut, tile => {
-    (column, y) = (place.run * run_size + tile, Int(place.band.y))
+    column = place.run * run_size + tile
     var depths = place.band.nearness(place.band.runs[place.run], tile)
     for k in 0..64 {
       depths[k] = if has_lane(hidden[tile], k) { depths[k] * F32(clearance) } else { out_of_reach }
     }
 
-    (middle_x, middle_y) = (shadow.volume.origin.x_of(column), shadow.volume.origin.y_of(y))
+    (middle_x, middle_y) =
+      (shadow.volume.origin.x_of(column), shadow.volume.origin.y_of(place.band.y))
     among = hidden[tile]
     hidden[tile] &= ~survey.zeros(shadow.volume, @parts, tile, (some_walls, wall) => {
       (crossed, unsure) = crossings(some_walls, wall, middle_x, middle_y, depths)

@@ -13,7 +13,7 @@ fn one_tile(window: Window, x: Int, y: Int, depth: F32) -> Sweep {
   Sweep {
     tiles: 1,
     xs: [middle; 16],
-    y: window.origin.y_of(y / 8 * 8),
+    y: window.origin.y_of(u16(y / 8 * 8)),
     depths: Layer { least: [depth; 16], most: [depth; 16] },
     first: middle,
     last: middle,
@@ -51,7 +51,7 @@ test "all that floats are sure of about a wall is so, for a pixel or a whole til
         and face.nearness_at(lens, at_x, at_y) > F64(depth)
     )
 
-    (middle_x, middle_y) = (window.origin.x_of(x / 8), window.origin.y_of(y / 8 * 8))
+    (middle_x, middle_y) = (window.origin.x_of(x / 8), window.origin.y_of(u16(y / 8 * 8)))
     (sure, unsure) = crossings(made, 0, middle_x, middle_y, [depth; 64])
     for pixel in pixels {
       expect has_lane(unsure, pixel.0) or has_lane(sure, pixel.0) == crossed.has(pixel)

@@ -419,7 +419,7 @@ simd fn DepthBand.draw_with_care(edit self, column: Int, surface: u32, view: Vie
   (lane, origin, x, y) = (Int(surface % 16), batch.edges.origin, column * tile_size, Int(@y))
   slot = @runs[column / run_size].numbers[column % run_size]
   var tile = @tiles[slot]
-  insides = batch.edges.insides(lane, origin.x_of(column), origin.y_of(y))
+  insides = batch.edges.insides(lane, origin.x_of(column), origin.y_of(@y))
   maybe = lanes.mask_of(k => (insides[k] >= -1.0) & (tile.surfaces[k] != surface))
   if maybe == 0 { return }
 

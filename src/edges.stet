@@ -41,9 +41,13 @@ pub inline fn Ramps.lanes(self, face: Lane16, x: F32, y: F32) -> Lanes {
 // rounding small.
 pub data Origin { column: i16, line: i16 }
 
-pub inline fn Origin.x_of(self, column: Int) -> F32 { F32((column - Int(@column)) * tile_size) }
+pub inline fn Origin.x_of(self, column: Int) -> F32 {
+  proved require 0 <= column <= 65_535
 
-pub inline fn Origin.y_of(self, top: Int) -> F32 { F32(top - Int(@line) * tile_size) }
+  F32((column - Int(@column)) * tile_size)
+}
+
+pub inline fn Origin.y_of(self, top: u16) -> F32 { F32(Int(top) - Int(@line) * tile_size) }
 
 // The rays from an origin, which are only used up to `x` and `y` pixels from it.
 pub data Window { origin: Origin, rays: Rays, x: F32, y: F32 }

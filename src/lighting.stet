@@ -15,7 +15,7 @@ const most = 1 << 30
 
 type Amount = u32 where it <= most
 pub type Totals = [[[Amount; 16]; 4]; 3]
-type Part = Int where 0 <= it < 3
+pub type Part = Int where 0 <= it < 3
 
 // A light's position from the eye and its falloff, in steps of the grid, and its color in amounts.
 pub data Lamp { x: F32, y: F32, z: F32, per_reach_squared: F32, color: [F32; 3] }
