@@ -86,7 +86,6 @@ pub fn Body.place(object: Object, view: View, sources: [Source]) -> Body? {
   // Any axes would do, and the object's own usually fit it best. They have to be at right angles,
   // and a turn that's nearly zero has to be normalized twice for that.
   axes = Mat3.from_quat(object.turn.normalize()?.normalize() else Quat<F64>.identity())
-  prove mesh.has_corners_below(object.mesh.triangles()[0], points.size)
   crate = Crate.around([axes.x, axes.y, axes.z], points)
   is_in_view = not crate.rectangle(view).is_empty()
   casts = if object.is_caster() { volume.casts_of(crate, view, sources) } else { List<Cast>() }
@@ -168,11 +167,6 @@ inline fn triangles_on(sides: [u8], wanted: u8) -> List<u32> {
 
   var chosen = List.filled(sides.size, u32(0)), count = 0
   for n, side in sides {
-    invariant every m in chosen { m < sides.size }
-    invariant chosen.size == sides.size and 0 <= count <= n
-    invariant chosen[..count].map(m => Int(m))
-      == range_list(0, n).filter(m => sides[m] & 1 == wanted)
-
     chosen[count] = u32(n)
     count += Int((side & 1) == wanted)
   }

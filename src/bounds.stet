@@ -90,10 +90,6 @@ inline fn extents(axes: [Vec3<F64>; 3], points: [Vec3<F64>]) -> ([[F64; 8]; 3], 
   }
 
   for first in 0..points.size by 8 {
-    invariant if are_in_range(axes, points) {
-      every i in 0..3 { hold(lows[i], highs[i], axes[i], points, first) }
-    }
-
     prove first % 8 == 0 and (first + 8 <= whole or first == whole)
     group = if first < whole { points[first..][..8] } else { rest[..] }
     prove every k in 0..8 {
@@ -117,7 +113,6 @@ inline fn extents(axes: [Vec3<F64>; 3], points: [Vec3<F64>]) -> ([[F64; 8]; 3], 
           -1e14 <= lows[i][k] <= before.0[k] and before.1[k] <= highs[i][k] <= 1e14
         }
 
-        prove every n in first..next { n % 8 == n - first and identical(points[n], group[n % 8]) }
         prove every k in 0..8 { lows[i][k] <= fused_dot(axes[i], group[k]) <= highs[i][k] }
       }
     }

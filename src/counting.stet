@@ -60,8 +60,6 @@ pub simd fn expose(
 
     if first >= end { continue }
     for number in in_band(cast.lines, band.y) {
-      invariant _rest.all.size == cast.all.size
-
       shadow = cast.all[number]
       (left, right) = (shadow.bounds.left / run_width, shadow.bounds.right.ceil_div(run_width))
       for run in max(left, first)..min(right, end) {

@@ -204,9 +204,6 @@ inline fn drawn_in(y: u16, entries: Entries, bodies: ProofOnly<[Body]>) -> List<
 
     entry = entries.skins[number]
     for n in in_band(entry.skin.lines, y) {
-      invariant _rest.all.size == entry.skin.batches.size
-        and every one in drawn { one.is_of(bodies) }
-
       drawn.push(Drawn { body: entry.body, paint: entry.paint, batch: entry.skin.batches[n].value })
     }
   }

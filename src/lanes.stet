@@ -73,12 +73,6 @@ pub inline fn least_of(value: fn(Lane64) -> F32) -> F32 {
       }
   }
 
-  prove if are_numbers {
-    every k in 0..64 { row[k % 16] <= value(k) }
-  } by {
-    prove every k in 0..64 { row[k % 16] <= value(k) } by { cases k / 16 }
-  }
-
   least(row)
 }
 
@@ -101,12 +95,6 @@ pub inline fn most_of(value: fn(Lane64) -> F32) -> F32 {
           and row[k] >= value(32 + k)
           and row[k] >= value(48 + k)
       }
-  }
-
-  prove if are_numbers {
-    every k in 0..64 { row[k % 16] >= value(k) }
-  } by {
-    prove every k in 0..64 { row[k % 16] >= value(k) } by { cases k / 16 }
   }
 
   most(row)

@@ -128,18 +128,6 @@ inline fn Layers.split(edit self, tile: Lane16, nearness: Lanes) {
   prove if is_usual {
     every k in 0..64 { @hold(tile, k, nearness[k]) }
   } by {
-    prove every k in 0..64 {
-      has_lane(far, k) == (nearness[k] > 0.0 and not has_lane(near, k))
-    }
-
-    prove every k in 0..64 {
-      if has_lane(near, k) { near_least <= nearness[k] <= most }
-    }
-
-    prove every k in 0..64 {
-      if has_lane(far, k) { least <= nearness[k] <= far_most }
-    }
-
     prove every k in 0..64 { @hold(tile, k, nearness[k]) } by {
       if has_lane(near, k) { lifting_keeps_order(near_least, nearness[k], most) }
       if has_lane(far, k) { lifting_keeps_order(least, nearness[k], far_most) }

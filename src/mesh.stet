@@ -103,6 +103,5 @@ pub fn Mesh.open_edges(self) -> [Edge] {
 pub fn Mesh.is_closed(self) -> Bool {
   claim result == every edge: Edge { not is_open(@triangles(), edge) }
 
-  prove @shape.open_edges.is_empty() or is_open(@triangles(), @shape.open_edges[0])
   @shape.open_edges.is_empty()
 }

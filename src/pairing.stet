@@ -63,12 +63,13 @@ fn Pairing.start(triangles: [[Int; 3]], points: Size) -> Pairing {
 
   var table = List.filled(16 << u64(points / 8).bit_width(), u64(0))
   last_slot = u32(table.size - 1)
-  prove has_room(last_slot, points) and table.size % 16 == 0
   var pairing = Pairing { groups: [], aside: [] }, arrivals = List<Arrivals>()
   pairing.groups.reserve_exact(triangles.size.ceil_div(16))
   arrivals.reserve_exact(min(triangles.size, 128).ceil_div(16))
   for first in 0..triangles.size by 128 {
     invariant 16 * pairing.groups.size == first and pairing.keeps_up(triangles, last_slot)
+
+    // The table is the one in the replay, which proofs/meeting.stet reasons about.
     invariant table == table_after(triangles, last_slot, 3 * first)
 
     pack(triangles, first, last_slot, edit arrivals)
@@ -76,8 +77,6 @@ fn Pairing.start(triangles: [[Int; 3]], points: Size) -> Pairing {
     pairing.add(arrivals, proof_only(triangles), proof_only(last_slot))
   }
 
-  prove pairing.groups.size == (triangles.size + 15) / 16 and pairing.keeps_up(triangles, last_slot)
-  prove table == table_after(triangles, last_slot, 3 * triangles.size)
   add_waiting(edit pairing.aside, table)
   prove if are_sound(triangles, points) { pairing.is_of(triangles) } by {
     replay_is_sound(triangles, last_slot, points, pairing)
@@ -91,14 +90,8 @@ simd fn add_waiting(edit aside: List<u64>, table: [u64]) {
   claim aside == old aside + table.filter(word => word != 0)
 
   for first in 0..table.size by 16 {
-    invariant aside == old aside + table[..first].filter(word => word != 0)
-
     words = table[first..][..16]
-    prove table[..first + 16] == table[..first] + words
-    if masks.bitmask_x16(k => words[k] != 0) == 0 {
-      prove every word in words { word == 0 }
-      continue
-    }
+    if masks.bitmask_x16(k => words[k] != 0) == 0 { continue }
 
     spec before = aside
     for k, word in words {
@@ -128,19 +121,7 @@ simd fn pack(triangles: [[Int; 3]], first: Size, last_slot: u32, edit arrivals: 
   var tail = [[0; 3]; 16]
   tail[..stretch.size - whole].copy_from(stretch[whole..])
   for at in 0..stretch.size by 16 {
-    invariant 16 * arrivals.size == at
-    invariant every n, arrived in arrivals {
-      arrived.are_from(triangles, last_slot, first + 16 * n)
-        and arrived.have_met(triangles, last_slot, first + 16 * n, 0)
-    }
-
     sixteen = if at < whole { stretch[at..][..16] } else { tail[..] }
-    prove every k in 0..16 {
-      every corner in 0..3 {
-        u32.wrap(sixteen[k][corner]) == end_at(triangles, first + at + k, corner)
-      }
-    }
-
     arrived = Arrivals.new(sixteen, u32(first + at), last_slot)
     proof arrivals_are_from(arrived, sixteen, triangles, last_slot, first + at)
     arrivals.push(arrived)
@@ -153,10 +134,6 @@ inline fn Arrivals.new(sixteen: [[Int; 3]], first: u32, last_slot: u32) -> Arriv
 
   var ends = [[u32(0); 16]; 3], borders = [[u64(0); 16]; 3], slots = [[u32(0); 16]; 3]
   for k in 0..16 {
-    invariant every j in 0..k {
-      every corner in 0..3 { ends[corner][j] == u32.wrap(sixteen[j][corner]) }
-    }
-
     // Only an unsound triangle's corners can wrap.
     [a, b, c] = sixteen[k]
     (ends[0][k], ends[1][k], ends[2][k]) = (u32.wrap(a), u32.wrap(b), u32.wrap(c))
@@ -197,10 +174,6 @@ inline fn meet_all(
 
   for n in 0..arrivals.size {
     invariant table == table_after(triangles, last_slot, 3 * min(first + 16 * n, triangles.size))
-    invariant every m, arrived in arrivals {
-      arrived.are_from(triangles, last_slot, first + 16 * m)
-        and arrived.have_met(triangles, last_slot, first + 16 * m, if m < n { 16 } else { 0 })
-    }
 
     arrivals[n].meet(edit table, triangles, first + 16 * n)
   }
@@ -242,9 +215,7 @@ simd fn Pairing.add(
 
   claim @keeps_up(triangles, last_slot) and @groups.size == old @groups.size + arrivals.size
 
-  for n, arrived in arrivals {
-    invariant @keeps_up(triangles, last_slot) and @groups.size == old @groups.size + n
-
+  for arrived in arrivals {
     spec before = self
     (group, strangers) = arrived.hinges()
     @groups.push(group)
@@ -264,14 +235,9 @@ inline fn Arrivals.hinges(self) -> (Hinges, u16) {
 
   var group = Hinges { partners: [[0; 16]; 3], twisted: [0; 3] }, strangers: u16 = 0
   for corner in 0..3 {
-    invariant every earlier in 0..corner {
-      @are_recorded(group, earlier) and @have_strangers_in(strangers, earlier)
-    }
-
     (mine, theirs) = (@borders[corner], @met[corner])
     meetings = masks.bitmask_x16(k => theirs[k] != 0)
     paired = meetings & masks.bitmask_x16(k => (mine[k] ^ theirs[k]) >> 35 == 0)
-    prove every k in 0..16 { lanes.has_bit(paired, k) == are_partners(mine[k], theirs[k]) }
     var partners = [u32(0); 16]
     for k in 0..16 {
       partners[k] = u32.wrap(if lanes.has_bit(paired, k) { theirs[k] } else { mine[k] })
@@ -289,8 +255,6 @@ fn Arrivals.put_aside(self, edit aside: List<u64>) {
   claim aside == old aside + @strangers_before(48)
 
   for k in 0..16 {
-    invariant aside == old aside + @strangers_before(3 * k)
-
     for corner in 0..3 {
       invariant aside == old aside + @strangers_before(3 * k + corner)
 
@@ -307,8 +271,8 @@ inline fn meet(border: u64, edit slot: u64) -> u64 {
   waiting
 }
 
-// Pairs up the borders that were put aside. Returns the mesh's hinges if it's
-// closed, and otherwise its open edges.
+// Pairs up the borders that were put aside. Returns the mesh's hinges if it's closed, and
+// otherwise its open edges.
 fn Pairing.finish(take self, triangles: [[Int; 3]]) -> (List<Hinges>, List<Edge>) {
   proved require are_sound(triangles, most_parts) and @is_of(triangles)
   claim every edge: Edge { result.1.has(edge) == is_open(triangles, edge) }

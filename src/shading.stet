@@ -77,7 +77,6 @@ simd fn Easel.shade_in_full(edit self, stage: Stage, number: Int, tiles: u16, ed
   proved require pixels.size <= tile_size * stage.width
 
   (band, run) = (stage.band, stage.band.runs[number])
-  prove run.is_among(band.tiles.size, band.drawn.size)
   for place in bits_of(tiles) {
     @beams.clear()
     for exposure in stage.exposures {

@@ -39,8 +39,6 @@ simd fn Easel.shade_smoothly(
   proved require pixels.size == tile_size * stage.width
 
   (run, left) = (stage.band.runs[number], number * run_width)
-  prove run.is_among(stage.band.tiles.size, stage.band.drawn.size)
-    and not has_bit(run.mixed, tiles.trailing_zeros())
   surface_number = run.numbers[tiles.trailing_zeros()]
   var curves = [Curve {}; 3]
   suited =
@@ -80,7 +78,6 @@ inline fn list_places(edit places: [u16; 1_088], start: Int, tile: Lane16, pixel
   var at = start, left = pixels
   loop {
     invariant at >= start and at + left.count_ones() == start + pixels.count_ones()
-    invariant every n in 0..start { places[n] == (old places)[n] }
     invariant every n in start..at { places[n] / 64 == tile }
 
     spec before = left
@@ -148,10 +145,6 @@ simd fn Easel.shade_leftovers(
   places = @leftovers[first..][..64]
   var tiles = [u32(0); 64], xs = [F32(0); 64], ys = [F32(0); 64], offsets = [u32(0); 64]
   for k in 0..64 {
-    invariant every j in 0..min(k, count) {
-      number * run_width + offsets[j] < tile_size * stage.width
-    }
-
     (tile, x, y) = (u32(places[k] / 64 % 16), u32(places[k] % 8), u32(places[k] / 8 % 8))
     (tiles[k], xs[k], ys[k]) = (tile, F32(x), F32(y))
     offsets[k] = y * stage.width + tile * tile_size + x
@@ -170,7 +163,6 @@ simd fn Easel.shade_leftovers(
 
   colors = flattened(@encode(lighting.total_light(@patch, @beams), stage.ambient))
   edit part = pixels[number * run_width..]
-  prove every k in 0..count { number * run_width + offsets[k] < tile_size * stage.width }
   for k, offset in offsets[..count] { part[offset] = colors[k] }
 }
 

@@ -62,7 +62,6 @@ pub proof fn only_one_order(one: [Light], other: [Light]) {
   require is_permutation(one, other)
   claim identical(in_fixed_order(one), in_fixed_order(other))
 
-  (a, b) = (in_fixed_order(one), in_fixed_order(other))
-  prove every i in 1..b.size { is_before(b[i - 1], b[i]) or identical(b[i - 1], b[i]) }
-  permutation_sorted(a, b, (x, y) => is_before(x, y))
+  // Lights only tie if they're the same to the last bit, so there's just one sorted order.
+  permutation_sorted(in_fixed_order(one), in_fixed_order(other), (a, b) => is_before(a, b))
 }

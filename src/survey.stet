@@ -170,6 +170,7 @@ pub inline fn Sweep.survey(self, volume: Volume, edit parts: List<Part>) -> Surv
   var survey = Survey {}
   parts.clear()
   for n, some_walls in volume.walls {
+    // A count is no larger than the number of walls so far, which is why it can't wrap.
     invariant survey.counts_at_most(16 * n)
     invariant every k in 0..16 {
       survey.whole[k] == volume.walls[..n].sum(batch => @whole_count(batch, @tried(batch), k))

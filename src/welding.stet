@@ -75,23 +75,18 @@ simd fn first_at_each_position(points: [Vec3<F64>]) -> Firsts {
     invariant table.count(held => held != 0) <= n
     invariant every m in n..points.size { numbers[m] == hash(points[m]) }
     invariant every m in 0..n { numbers[m] == first_at(points, m) }
-    invariant every j in 0..repeats.size {
-      0 <= repeats[j] < n and every i in 0..j { repeats[i] < repeats[j] }
-    }
-
-    invariant every m in 0..n { numbers[m] == m or repeats.has(m) }
     invariant every held in table { held <= n and (held == 0 or numbers[held - 1] == held - 1) }
     invariant every m in 0..n { 0 <= slots[m] <= last and table[slots[m]] == numbers[m] + 1 }
+
+    // Slots are never emptied, so a search finds each earlier point's first again.
     invariant every m in 0..n { leads_to(table, Int(hash(points[m])) & last, slots[m]) }
 
     var slot = Int(numbers[n]) & last
     spec home = slot
-    prove table.size > points.size
     prove table.has(0)
     spec gap = table.find(0) else 0
     while table[slot] != 0 and points[table[slot] - 1] != points[n] {
       decreases if slot <= gap { gap - slot } else { gap - slot + table.size }
-      invariant 0 <= slot <= last
       invariant every other in 0..table.size {
         if passes(home, other, slot) { table[other] != 0 and points[table[other] - 1] != points[n] }
       }
@@ -103,7 +98,6 @@ simd fn first_at_each_position(points: [Vec3<F64>]) -> Firsts {
     if table[slot] == 0 {
       // An earlier point at this position would have been on the way here.
       prove every m in 0..n { points[m] != points[n] } by { same_hash(points[m], points[n]) }
-      prove first_at(points, n) == n
       (table[slot], numbers[n]) = (u32(n + 1), u32(n))
     } else {
       prove first_at(points, n) == table[slot] - 1
@@ -208,7 +202,6 @@ inline fn Firsts.leaves_alone(self, triangles: [[Int; 3]]) -> Bool {
 
   var low = Int.max_value(), high = 0, folded = 0
   for n, [a, b, c] in triangles {
-    invariant 0 <= folded <= 1
     invariant every corners in triangles[..n] {
       low <= corners[0] <= high
         and low <= corners[1] <= high
@@ -221,6 +214,5 @@ inline fn Firsts.leaves_alone(self, triangles: [[Int; 3]]) -> Bool {
   }
 
   next_repeat = @repeats.get(@repeats.partition_point(n => n < low)) else @numbers.size
-  prove every n in @repeats { n < low or n >= next_repeat }
   folded == 0 and low >= 0 and high < next_repeat
 }

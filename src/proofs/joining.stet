@@ -55,8 +55,6 @@ proof fn left_tell_what_is_open(triangles: [[Int; 3]], groups: [Hinges], left: [
   hinged = hinged_before(triangles, groups, 3 * triangles.size)
   all = sides_before(triangles, 3 * triangles.size)
   prove is_permutation(hinged + left, all)
-  permutation_sum(hinged + left, all, side => Int(side.is_along(edge)))
-  prove (hinged + left).count(side => side.is_along(edge)) == all.count(side => side.is_along(edge))
   hinges_are_even(triangles, groups, 3 * triangles.size, edge)
 }
 
@@ -111,8 +109,5 @@ proof fn later_hinges_add(triangles: [[Int; 3]], hinges: [Hinge], n: Int, side: 
     <= sides_joined(triangles, hinges).count_of(side)
   decreases hinges.size - n
 
-  if n < hinges.size {
-    later_hinges_add(triangles, hinges, n + 1, side)
-    prove hinges[..n + 1][..n] == hinges[..n]
-  }
+  if n < hinges.size { later_hinges_add(triangles, hinges, n + 1, side) }
 }

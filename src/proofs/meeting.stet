@@ -209,7 +209,6 @@ proof fn more_strangers(
   if n > 0 {
     more_strangers(arrived, triangles, last_slot, first, n - 1)
     (corner, k) = ((n - 1) % 3, (n - 1) / 3)
-    prove 3 * (first + k) + corner == 3 * first + n - 1
     one_arrival(arrived, triangles, last_slot, first, k, corner)
   }
 }
@@ -234,10 +233,6 @@ proof fn one_more_group(
   claim after.keeps_up(triangles, last_slot)
 
   more_strangers(arrived, triangles, last_slot, first, 48)
-  prove every n in 0..3 * first {
-    partner_at(after.groups, n) == partner_at(before.groups, n)
-      and is_twisted_at(after.groups, n) == is_twisted_at(before.groups, n)
-  }
 
   prove every n in 3 * first..3 * first + 48 {
     records_meeting(
@@ -248,8 +243,6 @@ proof fn one_more_group(
     )
   } by {
     (corner, k) = (n % 3, n / 3 % 16)
-    prove n == 3 * (first + k) + corner and n / 48 == before.groups.size
-    prove arrived.are_recorded(group, corner)
     one_arrival(arrived, triangles, last_slot, first, k, corner)
   }
 }
@@ -311,10 +304,7 @@ proof fn partners_are_joined(
   word_names_its_side(triangles, other)
   (a, b) = (side_at(triangles, n), side_at(triangles, other))
   prove mine >> 35 == theirs >> 35
-  prove ((mine ^ theirs) & (1 << 32) == 0) == ((mine & (1 << 32) != 0) == (theirs & (1 << 32) != 0))
   offset = (u32(max(a.start, a.end)) *% scatter).rotate_left(13)
-  prove slot_at(triangles, last_slot, n) == (u32(min(a.start, a.end)) +% offset) & last_slot
-  prove slot_at(triangles, last_slot, other) == (u32(min(b.start, b.end)) +% offset) & last_slot
   slot_tells_low(u32(min(a.start, a.end)), u32(min(b.start, b.end)), offset, last_slot)
 }
 
@@ -361,12 +351,6 @@ proof fn meeting_is_sound(
     partner_at(groups, n) == n / 3 and not is_twisted_at(groups, n)
   }
 
-  prove records_meeting(
-    partner_at(groups, n),
-    is_twisted_at(groups, n),
-    word_at(triangles, n),
-    theirs,
-  )
   prove u32.wrap(word_at(triangles, n)) == n / 3
   if are_partners(word_at(triangles, n), theirs) {
     waiting_came_earlier(triangles, last_slot, n, slot_at(triangles, last_slot, n))
