@@ -78,23 +78,53 @@ together.
 
 ## What's proved
 
-- The stencil's counts never wrap, however many faces it's given. Each changes a pixel's count by
-  exactly one, and the pixels that it calls clear are just those whose count is zero. Counting the
-  faces for a whole tile at once is only tested.
-- Where a pixel is shaded in full, the light that's added up is the same in any order of the lights,
-  and a light adds nothing where it was found to be hidden. Finding those pixels is only tested, and
-  so is the shortcut that shades most pixels of a large, evenly lit face.
-- If a mesh is reported as open, the edges that are named are just those that its triangles were found
-  to use an odd number of times. Listing the edges, joining split points, and the quick pass that
-  finds a mesh to be closed are only tested.
-- The exact test of which side of an edge a ray passes never overflows, and gives opposite answers for
-  the edge's two directions. The float shortcuts in front of it are only tested.
+- **Meshes.** `Mesh.new` never panics, and refuses a mesh only if it's too large, a point isn't finite
+  or a corner names no point. It joins the points at each position, and keeps every triangle that this
+  doesn't fold up. The open edges are just those that an odd number of triangles have. In a closed
+  mesh, each side of each triangle is paired with exactly one other along the same edge. Making
+  silhouettes and walls from those pairs is only tested.
+- **Open meshes.** A frame lists just the objects whose meshes are open, and none of those is given a
+  shadow volume or shuts a light away.
+- **The order of the lights.** If a scene is drawn with its lights in two orders, every pixel is the
+  same, however it was shaded.
+- **Counts.** No count wraps, for a pixel or for a whole tile. A wall that's judged to be in front of
+  all of a tile is counted once for the tile. One that may be in front of part of it is left for its
+  pixels, where it's counted once, and the pixels that are called clear are just those whose count is
+  zero. Judging the walls, using one count for a tile that none cuts, and darkening the pixels are only
+  tested.
+- **Sides.** The exact test of which side of a plane a point is on never overflows, gives the true
+  sign, and settles ties as NOTES.md says. It gives opposite answers for an edge's two directions. The
+  float shortcuts in front of it are only tested.
+- **Bounds.** A light's rectangle has each pixel whose row and column were both found to look into its
+  reach. Where a pixel is shaded in full, a light adds nothing if it was found to be hidden or out of
+  reach. A mesh's box holds all of its points along the box's axes, and where a tile shows several
+  faces, the bounds on its depths hold all of them. The geometry that leads from these to "it can't
+  change a pixel" is only tested.
+- **Indexes and sums.** None is ever out of range, other than at the checks below.
+
+## What's checked at run time
+
+A failed check is a panic. No scene is known to fail one.
+
+- `Frame.pixel` has to be given a pixel of the frame.
+- There are 12 calls of `panic` in src/, and each names what it assumes. Most are facts about float
+  geometry, such as that a triangle with no area isn't drawn.
+
+Running out of memory isn't covered, and the largest frame takes 17 GB. Nor is it proved that drawing
+always ends.
 
 ## What's only tested
 
 - Frames match a plain ray tracer, on random scenes and on blocks that line up exactly with the eye
-  and the light. That includes a camera inside a shadow or a mesh, and open meshes casting no shadow.
+  and the light. That includes a camera inside a shadow or a mesh. The ray tracer works out for itself
+  which meshes are closed, and one test gives it the raw corners of untidy ones.
 - Frames match tests/plain.stet to the last bit. That's the same method with none of the shortcuts.
-- Whole frames are the same with and without the lights' rectangles, and in any order of the lights.
-- Bad numbers are refused with a reason, and odd ones don't crash. Outside the exact test, indexes and
-  sums that aren't proved safe are checked at run time.
+- Whole frames are the same with and without the lights' rectangles.
+- What's left out can't change a pixel: a mesh that's out of view, a back face, a volume, a wall, a
+  tile, or what's outside a light's rectangle. Most of these are tried on spots that only just count.
+- The error bounds on edges, depths, walls and gradients were worked out by hand. They're compared
+  with exact geometry or full shading, on inputs that strain them. A few margins can still be taken
+  out with no test failing, since no input has been found that needs them: those for corners beside
+  the eye and for a box's rectangle in src/view.stet, the smallest in `Fences.new`, and the smaller
+  terms in src/gradient.stet.
+- A scene with bad numbers is refused with the reason, and one with odd numbers is drawn.
