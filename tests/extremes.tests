@@ -1,4 +1,3 @@
-import arrays
 import random
 import shadows { Camera, Light, Mesh, Object, Scene, render }
 import vectors { vec3 }
@@ -109,7 +108,9 @@ test "directions and turns of any length are drawn as the plain version does, or
       2 => camera.up = camera.target
         - camera.eye
         + scenes.any_spot(edit rng, 1.0) * [1e-9, 1e-8, 1e-6][rng.below(3)]
-      3 => object.turn = Quat { parts: arrays.map(object.turn.parts, part => part * scale) }
+      3 => {
+        for edit part in object.turn.parts { part *= scale }
+      }
       4 => object.scale = object.scale * scale
       5 => scene.lights[0].reach = scale
       else => {

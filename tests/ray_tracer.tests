@@ -1,7 +1,6 @@
 // A slow, plain ray tracer, which says what a frame should be. It uses none of the package's
 // geometry.
 
-import arrays
 import shadows { Camera, Color, Frame, Mesh, Scene }
 import vectors { Vec3, vec3 }
 
@@ -31,9 +30,8 @@ fn triangles_of(scene: Scene, models: [Model]) -> List<Triangle> {
   for n, object in scene.objects {
     casts_shadow = object.casts_shadow and is_closed(models[n])
     for corners in models[n] {
-      [a, b, c] =
-        arrays.map(corners, p => object.turn.rotate(p.times(object.scale)) + object.at + nudge)
-      triangles.push(Triangle { a, b, c, object: n, casts_shadow })
+      placed = corners.map(p => object.turn.rotate(p.times(object.scale)) + object.at + nudge)
+      triangles.push(Triangle { a: placed[0], b: placed[1], c: placed[2], object: n, casts_shadow })
     }
   }
 
@@ -120,7 +118,7 @@ const offsets = [
 ]
 
 pub fn model_of(mesh: Mesh) -> Model {
-  mesh.triangles().map(corners => arrays.map(corners, n => mesh.points()[n]))
+  mesh.triangles().map(([a, b, c]) => [mesh.points()[a], mesh.points()[b], mesh.points()[c]])
 }
 
 // Returns the pixels of a frame that the ray tracer doesn't agree with.
