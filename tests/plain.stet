@@ -13,8 +13,17 @@ data Span { through: Vector, along: Vector }
 // A ray is inside an edge if their volume has the sign `inside`.
 data Face { edges: [Span; 3], inside: Int, plane: Span, height: F64 }
 
-fn Face.covers(self, ray: Vector) -> Bool {
-  @edges.all(edge => orientation(edge.through, edge.along, ray) == @inside)
+fn Face.covers(self, ray: Vector) -> Bool { @edges.all(edge => edge.side_of(ray) == @inside) }
+
+// Whole numbers are slow, so floats answer where they're clear by hundreds of times their rounding.
+fn Span.side_of(self, ray: Vector) -> Int {
+  (a, b, c) = (@through.floats(), @along.floats(), ray.floats())
+  volume = a.dot(b.cross(c))
+  if volume * volume > 1e-24 * a.length_squared() * b.length_squared() * c.length_squared() {
+    return if volume > 0.0 { 1 } else { -1 }
+  }
+
+  orientation(@through, @along, ray)
 }
 
 fn Face.nearness(self, ray: Vector) -> F64 {
