@@ -21,6 +21,14 @@ test "a surface is only lit on the light's side" {
   expect origin_under([Light { at: vec3(0.0, -1.0, 0.0), reach: 9.0 }]) == 0
 }
 
+test "a light that lies on a floor leaves no specks on it" {
+  (far, glare) = (each(1.0, 100.0), each(1.0, 10_000.0))
+  light = Light { at: vec3(0.0, 0.0, 0.0), reach: 9.0, color: rgb(glare, glare, glare) }
+  lens = Camera { ..camera, eye: vec3(1.0, 3.0, 4.0) * far, width: 65, field_of_view: 12.0 / far }
+  frame = render(Scene { objects: [scenes.ground()], lights: [light] }, lens)
+  expect frame.pixels.count(pixel => pixel != 0) == 0
+}
+
 test "lights add up, and too much light stays white" {
   lamp = Light { at: vec3(0.0, 1.0, 0.0), reach: F64.infinity(), color: rgb(0.09, 0.0, 0.02) }
   expect origin_under([lamp, lamp, lamp, lamp]) == 0x990048
