@@ -1,6 +1,9 @@
 import random
-import shadows { Camera, Light, Rectangle, Scene, light_rectangle, render, rgb }
+import shadows { Camera, Light, Object, Rectangle, Scene, light_rectangle, render, rgb }
 import vectors { vec3 }
+import extra/space { Quat }
+import /src/trials { any_direction, any_size }
+import ./ray_tracer
 import ./scenes
 
 // The middle pixel shows the origin.
@@ -27,6 +30,43 @@ test "a light that lies on a floor leaves no specks on it" {
   lens = Camera { ..camera, eye: vec3(1.0, 3.0, 4.0) * far, width: 65, field_of_view: 12.0 / far }
   frame = render(Scene { objects: [scenes.ground()], lights: [light] }, lens)
   expect frame.pixels.count(pixel => pixel != 0) == 0
+}
+
+fn level_of(light: F64) -> F64 { 255.0 * light.clamp(0.0, 1.0).sqrt() }
+
+// The face may be turned any way or be a sliver, and the light may be on it or behind it. Snapping
+// may move the light's height by 2e-6, and rounding may move a spot by a small part of its distance
+// from the eye.
+test "a face gets a light's true share, however close the light and however far the camera" (
+  seed: Int,
+) {
+  var rng = random.new(seed)
+  (at, turn) = (scenes.any_spot(edit rng, 9.0), Quat.from_rotation_vector(any_direction(edit rng)))
+  half_width = if rng.chance(0.3) { any_size(edit rng, 1e-3, 1.0) } else { 5e5 }
+  face = Object { mesh: scenes.sheet(), at, turn, scale: vec3(5e5, 1.0, half_width) }
+  (normal, across) = (turn.rotate(vec3(0.0, 1.0, 0.0)), turn.rotate(vec3(0.0, 0.0, 1.0)))
+  height = F64(rng.between(-1, 2).sign()) * any_size(edit rng, 5e-6, 1.0)
+  glare = any_size(edit rng, 0.01, 10_000.0)
+  light = Light { at: at + normal * height, reach: F64.infinity(), color: rgb(0.0, 0.0, glare) }
+  lens = Camera {
+    eye: light.at + (normal * 1.5 + any_direction(edit rng)) * any_size(edit rng, 3.0, 1e4),
+    target: light.at,
+    width: 65,
+    height: 9,
+    up: any_direction(edit rng),
+    field_of_view: any_size(edit rng, 0.1, 5.0),
+  }
+
+  frame = render(Scene { objects: [face], lights: [light] }, lens)
+  for n, pixel in frame.pixels {
+    ray = ray_tracer.ray_through(lens, F64(n % 65) + 0.5, F64(n / 65) + 0.5)
+    offset = ray * (normal.dot(at - lens.eye) / normal.dot(ray))
+    if across.dot(lens.eye + offset - at).abs() > 0.9 * half_width { continue }
+    (distance, blur) = ((lens.eye + offset - light.at).length(), 1e-5 * offset.length())
+    least = level_of(glare * (height - 2e-6) / (distance + blur) - 1.0 / 65_536.0)
+    most = level_of(glare * min((height + 2e-6) / max(distance - blur, height), 1.0))
+    expect if height > 0.0 { least - 0.51 <= F64(pixel) <= most + 0.51 } else { pixel == 0 }
+  }
 }
 
 test "lights add up, and too much light stays white" {

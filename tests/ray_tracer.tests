@@ -64,15 +64,19 @@ fn is_hidden(triangles: [Triangle], light: V, spot: V) -> Bool {
 
 fn parts(color: Color) -> V { vec3(color.red, color.green, color.blue) }
 
-// Returns the light that reaches the eye through a point of the frame.
-fn trace_ray(scene: Scene, triangles: [Triangle], camera: Camera, x: F64, y: F64) -> V {
+// Returns the direction from the eye through a point of the frame.
+pub fn ray_through(camera: Camera, x: F64, y: F64) -> V {
   forward = (camera.target - camera.eye).normalize_or_zero()
   right = forward.cross(camera.up).normalize_or_zero()
   pixel = 2.0 * (camera.field_of_view.to_radians() / 2.0).tan() / F64(camera.height)
-  ray = forward
+  forward
     + right * ((x - F64(camera.width) / 2.0) * pixel)
     + right.cross(forward) * ((F64(camera.height) / 2.0 - y) * pixel)
+}
 
+// Returns the light that reaches the eye through a point of the frame.
+fn trace_ray(scene: Scene, triangles: [Triangle], camera: Camera, x: F64, y: F64) -> V {
+  ray = ray_through(camera, x, y)
   hits =
     triangles.filter_map(triangle => triangle.distance(camera.eye, ray).map(d => (d, triangle)))
   (distance, triangle) = hits.min_by(hit => hit.0) else return parts(scene.background)
