@@ -30,3 +30,6 @@
   look along its own `up`.
 - Each part of a color is from 0 to 10,000, and the light on a spot stops adding up at 16,384.
 - A light's share is its color, times the cosine of its slant, times (1 - (distance / reach)²)².
+  It's rounded down to a multiple of 1/65,536. Distances are rounded too, by a few millionths of the
+  spot's distance from the eye, or more with the widest lenses.
+- A light adds nothing to a face if it's behind it, or less than two steps of the grid in front.

@@ -5,6 +5,7 @@ import vectors { Vec3, vec3 }
 import ./edges { Edges, Window, ray_error }
 import ./exact
 import ./lanes { Row, each_bit, first_bits, lesser, row_by, tile_size }
+import ./lighting { Facet }
 import ./mesh { are_sound, has_corners_below }
 import ./steps
 import ./view { Rectangle, View }
@@ -139,8 +140,17 @@ pub inline fn Depths.at(self, face: Lane16, x: F64, y: F64) -> F64 {
   @at_origin[face] + @per_x[face] * x + @per_y[face] * y
 }
 
-// `normals` has the x, y and z of each triangle's unit normal, on the side that the eye is on.
-pub data Batch { edges: Edges, depths: Depths, normals: [Row; 3], seen: Sightings }
+// The planes of 16 triangles. `normals` has their x, y and z.
+pub data Facets { normals: [[F64; 16]; 3] = [[0.0; 16]; 3], eye_heights: [F64; 16] = [0.0; 16] }
+
+pub inline fn Facets.at(self, face: Lane16) -> Facet {
+  Facet {
+    normal: vec3(@normals[0][face], @normals[1][face], @normals[2][face]),
+    eye_height: @eye_heights[face],
+  }
+}
+
+pub data Batch { edges: Edges, depths: Depths, facets: Facets, seen: Sightings }
 
 // Each batch has a box of its own, since the allocator reuses blocks of one size best.
 pub simd fn batches_of(
@@ -174,7 +184,7 @@ inline fn Batch.new(view: View, corners: Corners, sightings: Sightings) -> Batch
     if edge == 0 { (a, b - a) } else if edge == 1 { (b, c - b) } else { (c, a - c) }
   })
 
-  var depths = Depths {}, normals = [[F32(0); 16]; 3], seen = sightings
+  var depths = Depths {}, facets = Facets {}, seen = sightings
   for k in 0..16 {
     (a, b, c) = (corners.a[k], corners.b[k], corners.c[k])
     (normal, is_at_eye) = ((b - a).cross(c - a), heights[k].abs() < 0.5)
@@ -189,12 +199,13 @@ inline fn Batch.new(view: View, corners: Corners, sightings: Sightings) -> Batch
     depths.least_trusted[k] = if is_at_eye { F32.infinity() } else { least }
     depths.most[k] = view.most_nearness(a, b, c)
 
-    unit = normal.normalize_or_zero().to_f32() * -signs[k]
-    (normals[0][k], normals[1][k], normals[2][k]) = (unit.x, unit.y, unit.z)
+    unit = exact.close_cross(b - a, c - a).normalize_or_zero() * -F64(signs[k])
+    (facets.normals[0][k], facets.normals[1][k], facets.normals[2][k]) = (unit.x, unit.y, unit.z)
+    facets.eye_heights[k] = -exact.fused_dot(unit, a)
     seen.bottom[k] = if heights[k] == 0.0 { 0 } else { seen.bottom[k] }
   }
 
-  Batch { edges: sides, depths, normals, seen }
+  Batch { edges: sides, depths, facets, seen }
 }
 
 // Returns `exact.close_volume` of each triangle and the eye, which is 0 if it has no area.

@@ -53,7 +53,7 @@ test "a triangle is drawn where it is" {
   expect pixels.has((16, 5)) and not pixels.has((14, 5)) and not pixels.has((22, 1))
   object = object_of(view, a, b, c)
   bodies = [Body.place(object, view, []) else panic("it's on the grid")]
-  expect entries_of(bodies).skins[0].skin.batches[0].normals.map(row => row[0]) == [0.0, 0.0, 1.0]
+  expect entries_of(bodies).skins[0].skin.batches[0].facets.at(0).normal == vec3(0.0, 0.0, 1.0)
   position = view.rays().at(16.0, 5.0) * (1.0 / F64(pixels.get((16, 5)) else 0.0))
   expect (position.z / exact.steps_per_unit).is_near(-2.0, 1e-5)
 }

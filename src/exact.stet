@@ -133,6 +133,21 @@ pub inline fn fused_dot(a: Vec3<F64>, b: Vec3<F64>) -> F64 {
   a.x.mul_add(b.x, a.y.mul_add(b.y, a.z * b.z))
 }
 
+// Returns u × v to its last few bits, even for a sliver's sides, whose products nearly cancel.
+pub inline fn close_cross(u: Vec3<F64>, v: Vec3<F64>) -> Vec3<F64> {
+  vec3(
+    difference(u.y, v.z, u.z, v.y),
+    difference(u.z, v.x, u.x, v.z),
+    difference(u.x, v.y, u.y, v.x),
+  )
+}
+
+// Returns a × b - c × d. The second term puts back what was rounded off c × d.
+inline fn difference(a: F64, b: F64, c: F64, d: F64) -> F64 {
+  product = c * d
+  a.mul_add(b, -product) - c.mul_add(d, -product)
+}
+
 // The faces on the two sides of an edge run along it in opposite directions, and always get
 // opposite answers about a ray. So no pixel falls between them, and none is counted by both.
 pub proof fn neighbors_agree(eye: Point, a: Point, b: Point, ray: Vector) {

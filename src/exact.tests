@@ -57,3 +57,14 @@ fn any_vector(edit rng: random.Rng, bits: Int) -> Vector {
   most = 1 << bits
   vector(rng.between(-most, most), rng.between(-most, most), rng.between(-most, most))
 }
+
+test "the cross product of two sides that are nearly parallel keeps its last few bits" (seed: Int) {
+  var rng = random.new(seed)
+  (x, y, z) = (rng.between(-far, far - 9), rng.between(-far, far - 9), rng.between(-far, far - 9))
+  (u, v) = (vector(x, y, z), vector(x + rng.below(9), y + rng.below(9), z + rng.below(9)))
+  found = close_cross(u.floats(), v.floats())
+  for k, part in [found.x, found.y, found.z] {
+    truth = F64(cross(u, v)[k])
+    expect (part - truth).abs() <= 2.0 * F64.epsilon() * truth.abs()
+  }
+}

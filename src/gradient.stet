@@ -74,15 +74,16 @@ pub inline fn Ground.new(run: Run, rays: Rays, x: Int, y: Int) -> Ground {
   }
 }
 
-// Returns a lamp's strength on the ground, and the tiles where its error holds.
+// Returns the strength of a lamp that's `height` over the ground, and the tiles where its error
+// holds.
 //
 // If the squared distance is (1 + d) times the middle's, the strength is a series in d, and d is a
 // series in x and y. Both are cut off after their squares.
-pub inline fn Ground.strength(self, lamp: Lamp, normal: Vec3<F32>) -> (Curve, u16) {
+pub inline fn Ground.strength(self, lamp: Lamp, height: F32) -> (Curve, u16) {
   var curve = Curve {}, strain = [F32(0); 16]
   for k in 0..16 {
     (across, down, tilt_x, tilt_y) = (@across.at(k), @down.at(k), @tilt_x[k], @tilt_y[k])
-    away = @middle.at(k) - Vec3 { x: lamp.x, y: lamp.y, z: lamp.z }
+    away = @middle.at(k) - lamp.at.to_f32()
     squared = away.length_squared() + 1.0
     per_squared = 1.0 / squared
     per_distance = per_squared.sqrt()
@@ -90,7 +91,7 @@ pub inline fn Ground.strength(self, lamp: Lamp, normal: Vec3<F32>) -> (Curve, u1
     (xx, yy) = (across.length_squared() * per_squared, down.length_squared() * per_squared)
     xy = 2.0 * across.dot(down) * per_squared
 
-    (slant, t) = (greater(-away.dot(normal), 0.0) * per_distance, squared * lamp.per_reach_squared)
+    (slant, t) = (height * per_distance, squared * lamp.per_reach_squared)
     first = slant * ((1.5 * t - 1.0) * t - 0.5)
     second = slant * ((0.375 * t + 0.25) * t + 0.375)
     third = slant * ((0.0625 * t + 0.125) * t + 0.3125)
@@ -107,11 +108,14 @@ pub inline fn Ground.strength(self, lamp: Lamp, normal: Vec3<F32>) -> (Curve, u1
     bent = square + linear * tilt + cut_off
     whole = linear + bent
     past_reach = greater(t * (1.0 + whole) - 1.0, 0.0)
+
+    // Full shading holds the slant to 1, and within the tile it grows by less than this.
+    past_upright = greater(slant * (1.0 + 0.6 * whole) - 1.0, 0.0)
     curve.error[k] = first.abs() * cut_off
       + second * (linear + whole) * bent
       + third * whole * whole * whole * (1.0 + 5.0 * whole)
       + 1.1 * slant * past_reach * past_reach
-      + 3.0 * (@jitter[k] * per_distance + rounding) * greater(t * t, 1.0)
+      + (3.0 * (@jitter[k] * per_distance + rounding) + past_upright) * greater(t * t, 1.0)
     strain[k] = greater(tilt, whole)
   }
 

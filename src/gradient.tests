@@ -3,7 +3,7 @@
 import random
 import random { Rng }
 import ./depth { Slope }
-import ./lighting { Beam, Patch }
+import ./lighting { Beam, Facet, Spots }
 import ./trials { any_direction, any_size }
 
 // A run of tiles that show one plane, whose first pixel is at `x` and `y`.
@@ -12,7 +12,7 @@ data Floor {
   rays: Rays,
   x: Int,
   y: Int,
-  normal: Vec3<F32>,
+  facet: Facet,
   middle: Vec3<F64>,
   pixel_size: F64,
 }
@@ -34,7 +34,11 @@ fn any_floor(edit rng: Rng) -> Floor {
   }
 
   pixel_size = middle.length() * rays.per_x.length() / rays.at(F64(x + 64), F64(y + 4)).length()
-  Floor { run, rays, x, y, normal: normal.to_f32(), middle, pixel_size }
+
+  // A lamp's height is taken from the true plane, so it may be more than its distance from a spot.
+  slip = if rng.chance(0.2) { pixel_size * any_size(edit rng, 0.01, 500.0) } else { 0.0 }
+  facet = Facet { normal, eye_height: slip - normal.dot(middle) }
+  Floor { run, rays, x, y, facet, middle, pixel_size }
 }
 
 // The tiles that are well short of the horizon.
@@ -42,27 +46,27 @@ fn Floor.tiles(self) -> u16 {
   masks.bitmask_x16(k => @run.start[k] > 10.0 * (@run.per_x[k].abs() + @run.per_y[k].abs()))
 }
 
-fn Floor.patch(self, tile: Lane16) -> Patch {
-  var patch = Patch {
-    spots: [[0.0; 64]; 3],
-    normals: [[@normal.x; 64], [@normal.y; 64], [@normal.z; 64]],
-  }
-
+fn Floor.spots(self, tile: Lane16) -> Spots {
+  var spots = [[F32(0); 64]; 3]
   corner = @rays.at(F64(@x + 8 * tile), F64(@y)).to_f32()
   for k, nearness in @run.slope(tile).lanes() {
     spot = (corner + @rays.per_x.to_f32() * lane_x[k] + @rays.per_y.to_f32() * lane_y[k])
       * (1.0 / nearness)
-    (patch.spots[0][k], patch.spots[1][k], patch.spots[2][k]) = (spot.x, spot.y, spot.z)
+    (spots[0][k], spots[1][k], spots[2][k]) = (spot.x, spot.y, spot.z)
   }
 
-  patch
+  spots
+}
+
+fn Floor.beam(self, lamp: Lamp) -> Beam {
+  Beam { lamp, lit: u64.max_value(), heights: [lamp.height_over(@facet); 64] }
 }
 
 // It's from a few pixels to very far above the floor, and its reach often ends within the run.
 fn any_lamp(edit rng: Rng, floor: Floor, color: [F32; 3]) -> Lamp {
   distance = floor.pixel_size
     * if rng.chance(0.6) { any_size(edit rng, 50.0, 500.0) } else { any_size(edit rng, 500.0, 1e7) }
-  up = floor.normal.to_f64() * any_size(edit rng, 0.01, 10.0)
+  up = floor.facet.normal * any_size(edit rng, 0.01, 10.0)
   at = floor.middle + (up + any_direction(edit rng)).normalize_or_zero() * min(distance, 1e12)
   reach = [F64.infinity(), 1.0, 0.9 + 0.2 * rng.float(), any_size(edit rng, 0.5, 5.0)][rng.below(4)]
   Lamp.new(at, reach * (at - floor.middle).length(), color)
@@ -93,10 +97,10 @@ test "a lamp's strength is within its curve's error" (seed: Int) {
 
     // This is so bright that rounding its share to a whole amount loses nothing.
     lamp = any_lamp(edit rng, floor, [8_192.0; 3])
-    (curve, gentle) =
-      Ground.new(floor.run, floor.rays, floor.x, floor.y).strength(lamp, floor.normal)
+    (curve, gentle) = Ground.new(floor.run, floor.rays, floor.x, floor.y)
+      .strength(lamp, lamp.height_over(floor.facet))
     for tile in lanes.bits_of(gentle & floor.tiles() & 0x5555) {
-      totals = lighting.total_light(floor.patch(tile), [Beam { lamp, lit: u64.max_value() }])
+      totals = lighting.total_light(floor.spots(tile), [floor.beam(lamp)])
       expect curve.excess(tile, k => F64(totals[0][k / 16][k % 16]) / (8_192.0 * white)) <= 1.0
     }
   }
@@ -116,17 +120,14 @@ test "a level is within its curve's error, and a pixel that's settled is right" 
     ground = Ground.new(floor.run, floor.rays, floor.x, floor.y)
     var curve = Curve {}, tiles = floor.tiles() & 0x1111
     for lamp in lamps {
-      (strength, gentle) = ground.strength(lamp, floor.normal)
+      (strength, gentle) = ground.strength(lamp, lamp.height_over(floor.facet))
       curve.add(strength, lamp.color[0], tiles)
       tiles &= gentle
     }
 
     tiles &= curve.reflect(ambient, Paint { color: [color; 3], glow: [glow; 3] }, 0)
     for tile in lanes.bits_of(tiles) {
-      totals = lighting.total_light(
-        floor.patch(tile),
-        lamps.map(lamp => Beam { lamp, lit: u64.max_value() }),
-      )
+      totals = lighting.total_light(floor.spots(tile), lamps.map(lamp => floor.beam(lamp)))
       levels = List.filled_by(64, k => {
         light = F32(totals[0][k / 16][k % 16]) / F32(white) + ambient
         (color * light + glow).sqrt() * 255.0 + 0.5

@@ -1,6 +1,6 @@
 import random
 import ./lanes { has_lane, lane_x, lane_y }
-import ./lighting { Beam, Patch }
+import ./lighting { Beam }
 import ./scene { Color, Light }
 import ./source { Source }
 import ./trials { any_direction, any_size }
@@ -58,13 +58,9 @@ test "a pixel that a light only just reaches is in its rectangle, and in a layer
     }
 
     placed = Source.place(light, lens, :light_rectangles) else panic("it's on the grid")
-    normal = way.to_f32()
-    patch = Patch {
-      spots: [[spot.x; 64], [spot.y; 64], [spot.z; 64]],
-      normals: [[normal.x; 64], [normal.y; 64], [normal.z; 64]],
-    }
-
-    if lighting.total_light(patch, [Beam { lamp: placed.lamp, lit: 1 }])[0][0][0] == 0 { continue }
+    beam = Beam { lamp: placed.lamp, lit: 1, heights: [F32(reach); 64] }
+    totals = lighting.total_light([[spot.x; 64], [spot.y; 64], [spot.z; 64]], [beam])
+    if totals[0][0][0] == 0 { continue }
 
     spots = layers_with(nearness, rays, x, y)
     expect placed.rectangle.has(x, y)

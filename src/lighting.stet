@@ -5,7 +5,8 @@
 
 import masks { Lane64 }
 import vectors { Vec3 }
-import ./lanes { Lanes, has_lane }
+import ./exact { fused_dot }
+import ./lanes { Lanes, has_lane, lesser }
 
 // The amount of light that makes a white surface white.
 pub const white = 65_536.0
@@ -18,38 +19,47 @@ pub type Totals = [[[Amount; 16]; 4]; 3]
 pub type Part = Int where 0 <= it < 3
 
 // A light's position from the eye and its falloff, in steps of the grid, and its color in amounts.
-pub data Lamp { x: F32, y: F32, z: F32, per_reach_squared: F32, color: [F32; 3] }
+pub data Lamp { at: Vec3<F64>, per_reach_squared: F32, color: [F32; 3] }
 
 pub fn Lamp.new(offset: Vec3<F64>, reach: F64, color: [F32; 3]) -> Lamp {
   Lamp {
-    x: F32(offset.x),
-    y: F32(offset.y),
-    z: F32(offset.z),
+    at: offset,
     // Nothing counts as nearer than one step, so a shorter reach lights nothing.
     per_reach_squared: F32(1.0 / max(reach * reach, 1.0)),
     color: [color[0] * F32(white), color[1] * F32(white), color[2] * F32(white)],
   }
 }
 
-// The x, y and z of the spot that each pixel of a tile shows, and of the unit normal there.
-pub data Patch { spots: [Lanes; 3], normals: [Lanes; 3] }
+// A face's plane: its unit normal, on the side that the eye is on, and the eye's height over it.
+pub data Facet { normal: Vec3<F64>, eye_height: F64 }
 
-// A light, and the pixels of a tile that it isn't hidden from.
-pub data Beam { lamp: Lamp, lit: u64 }
+// Snapping a light and the face that it lies on can put them nearly this many steps apart.
+const least_height = 2.0
 
-// Returns a lamp's height over the surface at pixel k, its distance, and how much of it has yet to
-// fade there.
-inline fn Lamp.bearing(self, patch: Patch, k: Lane64) -> (F32, F32, F32) {
-  (x, y, z) = (@x - patch.spots[0][k], @y - patch.spots[1][k], @z - patch.spots[2][k])
+// Returns a lamp's height over a face, or 0 if it's on or behind it. This is taken from the plane
+// and not from a spot, whose rounding may be far more than the height.
+pub inline fn Lamp.height_over(self, facet: Facet) -> F32 {
+  height = fused_dot(facet.normal, @at) + facet.eye_height
+  if height >= least_height { F32(height) } else { 0.0 }
+}
+
+// The x, y and z of the spot that each pixel of a tile shows.
+pub type Spots = [Lanes; 3]
+
+// A light, the pixels of a tile that it isn't hidden from, and its height over each pixel's face.
+pub data Beam { lamp: Lamp, lit: u64, heights: Lanes }
+
+// Returns a lamp's distance from the spot at pixel k, and how much of it has yet to fade there.
+inline fn Lamp.bearing(self, spots: Spots, k: Lane64) -> (F32, F32) {
+  (x, y, z) = (F32(@at.x) - spots[0][k], F32(@at.y) - spots[1][k], F32(@at.z) - spots[2][k])
   distance_squared = x * x + y * y + z * z + 1.0
-  distance = distance_squared.sqrt()
-  height = x * patch.normals[0][k] + y * patch.normals[1][k] + z * patch.normals[2][k]
-  (height, distance, 1.0 - distance_squared * @per_reach_squared)
+  (distance_squared.sqrt(), 1.0 - distance_squared * @per_reach_squared)
 }
 
 // Returns the part of a lamp's color that falls on a spot. It fades smoothly to 0 at its reach.
+// Rounding may put a spot nearer to the lamp than its face is.
 inline fn strength(height: F32, distance: F32, fade: F32, is_lit: Bool) -> F32 {
-  unhidden = height / distance * fade * fade
+  unhidden = lesser(height / distance, 1.0) * fade * fade
   if is_lit & (height > 0.0) & (fade > 0.0) { unhidden } else { 0.0 }
 }
 
@@ -57,38 +67,41 @@ inline fn amount_of(strength: F32, color: F32) -> Amount {
   u32((strength * color).to_int_clamped(0, most))
 }
 
-inline fn Beam.amount(self, patch: Patch, part: Part, k: Lane64) -> Amount {
+inline fn Beam.amount(self, spots: Spots, part: Part, k: Lane64) -> Amount {
   claim if not has_lane(@lit, k) { result == 0 }
 
   // Nor does a light add anything past its reach, or behind the surface.
-  spec bearing = @lamp.bearing(patch, k)
-  claim if bearing.0 <= 0.0 or bearing.2 <= 0.0 { result == 0 }
+  claim if @heights[k] <= 0.0 or @lamp.bearing(spots, k).1 <= 0.0 { result == 0 }
 
-  (height, distance, fade) = @lamp.bearing(patch, k)
-  amount_of(strength(height, distance, fade, has_lane(@lit, k)), @lamp.color[part])
+  (distance, fade) = @lamp.bearing(spots, k)
+  amount_of(strength(@heights[k], distance, fade, has_lane(@lit, k)), @lamp.color[part])
 }
 
-inline fn Beam.add_to(self, edit totals: Totals, patch: Patch) {
+inline fn Beam.add_to(self, edit totals: Totals, spots: Spots) {
   claim every part in 0..3 {
     every k in 0..64 {
       totals[part][k / 16][k % 16]
-        == min((old totals)[part][k / 16][k % 16] + @amount(patch, part, k), most)
+        == min((old totals)[part][k / 16][k % 16] + @amount(spots, part, k), most)
     }
   }
 
   // Each step is taken for all four rows before the next, so that none waits for a slow root.
-  var heights = [[F32(0); 16]; 4], distances = [[F32(0); 16]; 4], fades = [[F32(0); 16]; 4]
+  var distances = [[F32(0); 16]; 4], fades = [[F32(0); 16]; 4]
   for row in 0..4 {
     for k in 0..16 {
-      (heights[row][k], distances[row][k], fades[row][k]) = @lamp.bearing(patch, 16 * row + k)
+      (distances[row][k], fades[row][k]) = @lamp.bearing(spots, 16 * row + k)
     }
   }
 
   var strengths = [[F32(0); 16]; 4]
   for row in 0..4 {
     for k in 0..16 {
-      strengths[row][k] =
-        strength(heights[row][k], distances[row][k], fades[row][k], has_lane(@lit, 16 * row + k))
+      strengths[row][k] = strength(
+        @heights[16 * row + k],
+        distances[row][k],
+        fades[row][k],
+        has_lane(@lit, 16 * row + k),
+      )
     }
   }
 
@@ -103,24 +116,24 @@ inline fn Beam.add_to(self, edit totals: Totals, patch: Patch) {
 }
 
 // Returns the red, green and blue light on each pixel.
-pub inline fn total_light(patch: Patch, beams: [Beam]) -> Totals {
+pub inline fn total_light(spots: Spots, beams: [Beam]) -> Totals {
   claim every part in 0..3 {
     every k in 0..64 {
-      result[part][k / 16][k % 16] == min(beams.sum(beam => beam.amount(patch, part, k)), most)
+      result[part][k / 16][k % 16] == min(beams.sum(beam => beam.amount(spots, part, k)), most)
     }
   }
 
   var totals: Totals = [[[0; 16]; 4]; 3]
-  for beam in beams { beam.add_to(edit totals, patch) }
+  for beam in beams { beam.add_to(edit totals, spots) }
 
   totals
 }
 
-pub proof fn order_makes_no_difference(patch: Patch, a: [Beam], b: [Beam], part: Part, k: Lane64) {
+pub proof fn order_makes_no_difference(spots: Spots, a: [Beam], b: [Beam], part: Part, k: Lane64) {
   require is_permutation(a, b)
 
-  claim total_light(patch, a)[part][k / 16][k % 16] == total_light(patch, b)[part][k / 16][k % 16]
+  claim total_light(spots, a)[part][k / 16][k % 16] == total_light(spots, b)[part][k / 16][k % 16]
 
   // Each total is a capped sum, and a sum is the same in any order.
-  permutation_sum(a, b, beam => beam.amount(patch, part, k))
+  permutation_sum(a, b, beam => beam.amount(spots, part, k))
 }

@@ -3,12 +3,12 @@
 part smooth
 
 import masks { Lane16 }
-import vectors { Vec3 }
+import vectors { vec3 }
 import ./counting { Exposure }
 import ./depth { DepthBand, MixedTile, Run, Slope, is_surface, run_size, run_width }
 import ./gradient { Curve, Ground }
 import ./lanes { Lanes, bits_of, has_bit, lane_x, lane_y, lesser, row_by, tile_size }
-import ./lighting { Beam, Patch, Totals }
+import ./lighting { Beam, Facet, Lamp, Spots, Totals }
 import ./scene { Paint }
 import ./view { Rays, View }
 
@@ -78,26 +78,26 @@ simd fn Easel.shade_in_full(edit self, stage: Stage, number: Int, tiles: u16, ed
 
   (band, run) = (stage.band, stage.band.runs[number])
   for place in bits_of(tiles) {
+    is_mixed = has_bit(run.mixed, place)
+    first = if is_mixed { band.tiles[run.numbers[place]].surfaces[0] } else { run.numbers[place] }
+    surface = surface_of(band, first, stage.background)
+    @cover_with(surface)
     @beams.clear()
     for exposure in stage.exposures {
       lit = exposure.runs[number].pixels[place]
-      if lit != 0 { @beams.push(Beam { lamp: exposure.lamp, lit }) }
+      if lit != 0 { @add_beam(exposure.lamp, lit, surface) }
     }
 
     x = number * run_width + place * tile_size
-    if has_bit(run.mixed, place) {
-      tile = band.tiles[run.numbers[place]]
-      if not @beams.is_empty() { @place_spots(stage.rays, x, band.y, tile.nearness) }
-      @spread_surfaces(band, tile, stage.background)
-    } else {
-      if not @beams.is_empty() {
-        @place_spots(stage.rays, x, band.y, run.slope(place).lanes())
-      }
-
-      @cover_with(band, run.numbers[place], stage.background)
+    if not @beams.is_empty() {
+      @place_spots(stage.rays, x, band.y, band.nearness(run, place))
     }
 
-    store(@encode(lighting.total_light(@patch, @beams), stage.ambient), x, stage.width, edit pixels)
+    if is_mixed {
+      @spread_surfaces(band, band.tiles[run.numbers[place]], stage.background)
+    }
+
+    store(@encode(lighting.total_light(@spots, @beams), stage.ambient), x, stage.width, edit pixels)
   }
 }
 
@@ -137,44 +137,37 @@ inline fn store(colors: [[u32; 16]; 4], x: Int, frame_width: u16, edit pixels: [
 }
 
 // What shading needs to know of a triangle. The background's body is -1.
-data Surface { normal: [F32; 3], body: Int, paint: read Paint }
+data Surface { facet: Facet, body: Int, paint: read Paint }
 
 inline fn surface_of(band: DepthBand, number: u32, background: read Paint) -> Surface {
   proved require is_surface(number, band.drawn.size)
 
   if number == 0 {
-    return Surface { normal: [0.0; 3], body: -1, paint: background }
+    facet = Facet { normal: vec3(0.0, 0.0, 0.0), eye_height: 0.0 }
+    return Surface { facet, body: -1, paint: background }
   }
 
-  (source, k) = (band.source_of(number), number % 16)
-  normals = source.batch.normals
-  Surface {
-    normal: [normals[0][k], normals[1][k], normals[2][k]],
-    body: source.body,
-    paint: source.paint,
-  }
+  source = band.source_of(number)
+  Surface { facet: source.batch.facets.at(number % 16), body: source.body, paint: source.paint }
 }
 
 // What each pixel of the tile that's being shaded shows. Neighboring tiles mostly show the same, so
-// it notes when all of its pixels have one surface, or one paint.
+// it notes when all of its pixels have one paint.
 data Easel {
-  patch: Patch = Patch { spots: [[0.0; 64]; 3], normals: [[0.0; 64]; 3] },
+  spots: Spots = [[0.0; 64]; 3],
   color: [Lanes; 3] = [[0.0; 64]; 3],
   glow: [Lanes; 3] = [[0.0; 64]; 3],
-  only_surface: u32? = none,
   only_body: Int? = none,
   beams: List<Beam> = [],
   // The pixels of a run that its gradients leave unsettled, as 64 times the tile plus the lane.
   leftovers: [u16; 1_088] = [0; 1_088],
 }
 
-inline fn Easel.cover_with(edit self, band: DepthBand, number: u32, background: read Paint) {
-  proved require is_surface(number, band.drawn.size)
+inline fn Easel.add_beam(edit self, lamp: Lamp, lit: u64, surface: Surface) {
+  @beams.push(Beam { lamp, lit, heights: [lamp.height_over(surface.facet); 64] })
+}
 
-  if @only_surface == number { return }
-  surface = surface_of(band, number, background)
-  fill(edit @patch.normals, surface.normal)
-  @only_surface = number
+inline fn Easel.cover_with(edit self, surface: Surface) {
   if @only_body == surface.body { return }
   fill(edit @color, surface.paint.color)
   fill(edit @glow, surface.paint.glow)
@@ -188,6 +181,7 @@ inline fn fill(edit values: [Lanes; 3], parts: [F32; 3]) {
 }
 
 // A tile seldom shows more than a few surfaces, so each is spread over all of its pixels at once.
+// The paint and the beams start as those of its first pixel.
 inline fn Easel.spread_surfaces(
   edit self,
   band: DepthBand,
@@ -196,18 +190,16 @@ inline fn Easel.spread_surfaces(
 ) {
   proved require tile.is_among(band.drawn.size)
 
-  @cover_with(band, tile.surfaces[0], background)
-  @only_surface = none
   first_body = @only_body
   var left = lanes.mask_of(k => tile.surfaces[k] != tile.surfaces[0])
-  var x = @patch.normals[0], y = @patch.normals[1], z = @patch.normals[2]
   while left != 0 {
     number = tile.surfaces[masks.first_set_bit(left)]
     surface = surface_of(band, number, background)
     left &= lanes.mask_of(k => tile.surfaces[k] != number)
-    spread(edit x, surface.normal[0], tile, number)
-    spread(edit y, surface.normal[1], tile, number)
-    spread(edit z, surface.normal[2], tile, number)
+    for edit beam in @beams {
+      spread(edit beam.heights, beam.lamp.height_over(surface.facet), tile, number)
+    }
+
     if first_body == surface.body { continue }
     @only_body = none
     for part in 0..3 {
@@ -215,8 +207,6 @@ inline fn Easel.spread_surfaces(
       spread(edit @glow[part], surface.paint.glow[part], tile, number)
     }
   }
-
-  (@patch.normals[0], @patch.normals[1], @patch.normals[2]) = (x, y, z)
 }
 
 inline fn spread(edit values: Lanes, value: F32, tile: MixedTile, number: u32) {
@@ -231,9 +221,9 @@ inline fn Easel.place_spots(edit self, rays: Rays, x: Int, y: Int, nearness: Lan
   (per_x, per_y) = (rays.per_x.to_f32(), rays.per_y.to_f32())
   var distances = [F32(0); 64]
   for k in 0..64 { distances[k] = 1.0 / nearness[k] }
-  along_rays(edit @patch.spots[0], first.x, per_x.x, per_y.x, distances)
-  along_rays(edit @patch.spots[1], first.y, per_x.y, per_y.y, distances)
-  along_rays(edit @patch.spots[2], first.z, per_x.z, per_y.z, distances)
+  along_rays(edit @spots[0], first.x, per_x.x, per_y.x, distances)
+  along_rays(edit @spots[1], first.y, per_x.y, per_y.y, distances)
+  along_rays(edit @spots[2], first.z, per_x.z, per_y.z, distances)
 }
 
 inline fn along_rays(edit places: Lanes, first: F32, per_x: F32, per_y: F32, distances: Lanes) {

@@ -39,10 +39,9 @@ simd fn Easel.shade_smoothly(
   proved require pixels.size == tile_size * stage.width
 
   (run, left) = (stage.band.runs[number], number * run_width)
-  surface_number = run.numbers[tiles.trailing_zeros()]
+  surface = surface_of(stage.band, run.numbers[tiles.trailing_zeros()], stage.background)
   var curves = [Curve {}; 3]
-  suited =
-    stage.fit(edit curves, number, tiles, surface_of(stage.band, surface_number, stage.background))
+  suited = stage.fit(edit curves, number, tiles, surface)
   if suited.count_ones() < fewest_smooth / 2 { return 0 }
 
   var count = 0
@@ -61,8 +60,7 @@ simd fn Easel.shade_smoothly(
   }
 
   for first in 0..count by 64 {
-    @cover_with(stage.band, surface_number, stage.background)
-    @shade_leftovers(stage, number, first, min(count - first, 64), edit pixels)
+    @shade_leftovers(stage, number, surface, first, min(count - first, 64), edit pixels)
   }
 
   suited
@@ -105,14 +103,13 @@ inline fn Stage.fit(
   claim result & ~tiles == 0
 
   ground = Ground.new(@band.runs[number], @rays, number * run_width, @band.y)
-  normal = Vec3 { x: surface.normal[0], y: surface.normal[1], z: surface.normal[2] }
   var suited = tiles
   for exposure in @exposures {
     invariant suited & ~tiles == 0
 
     lit = suited & exposure.runs[number].open.near
     if lit == 0 { continue }
-    (strength, gentle) = ground.strength(exposure.lamp, normal)
+    (strength, gentle) = ground.strength(exposure.lamp, exposure.lamp.height_over(surface.facet))
     suited &= gentle | ~lit
     for part in 0..3 { curves[part].add(strength, exposure.lamp.color[part], lit) }
   }
@@ -134,6 +131,7 @@ simd fn Easel.shade_leftovers(
   edit self,
   stage: Stage,
   number: Int,
+  surface: Surface,
   first: Int,
   count: Int,
   edit pixels: [u32],
@@ -151,17 +149,15 @@ simd fn Easel.shade_leftovers(
   }
 
   @scatter_spots(stage, number, tiles, xs, ys)
+  @cover_with(surface)
   @beams.clear()
   for exposure in stage.exposures {
     open = u32(exposure.runs[number].open.near)
     if open == 0 { continue }
-    @beams.push(Beam {
-      lamp: exposure.lamp,
-      lit: lanes.mask_of(k => (open >> (tiles[k] % 16)) & 1 != 0),
-    })
+    @add_beam(exposure.lamp, lanes.mask_of(k => (open >> (tiles[k] % 16)) & 1 != 0), surface)
   }
 
-  colors = flattened(@encode(lighting.total_light(@patch, @beams), stage.ambient))
+  colors = flattened(@encode(lighting.total_light(@spots, @beams), stage.ambient))
   edit part = pixels[number * run_width..]
   for k, offset in offsets[..count] { part[offset] = colors[k] }
 }
@@ -191,17 +187,17 @@ inline fn Easel.scatter_spots(
     distances =
       row_by(k => 1.0 / Slope { ..slope, start: starts[tiles[16 * row + k] % 16] }.at(x[k], y[k]))
     for k in 0..16 {
-      @patch.spots[0][16 * row + k] =
+      @spots[0][16 * row + k] =
         (first_x[tiles[16 * row + k] % 16] + per_x.x * x[k] + per_y.x * y[k]) * distances[k]
     }
 
     for k in 0..16 {
-      @patch.spots[1][16 * row + k] =
+      @spots[1][16 * row + k] =
         (first_y[tiles[16 * row + k] % 16] + per_x.y * x[k] + per_y.y * y[k]) * distances[k]
     }
 
     for k in 0..16 {
-      @patch.spots[2][16 * row + k] =
+      @spots[2][16 * row + k] =
         (first_z[tiles[16 * row + k] % 16] + per_x.z * x[k] + per_y.z * y[k]) * distances[k]
     }
   }

@@ -84,13 +84,13 @@ fn triangles_of(scene: Scene, eye: Point) -> List<Triangle> {
 // `step` is what a ray's count gains as it crosses the wall.
 data Wall { face: Face, step: Int }
 
-data Source { light: Light, offset: Vec3<F32>, around_eye: Int, walls: List<Wall> }
+data Source { light: Light, offset: Vec3<F64>, around_eye: Int, walls: List<Wall> }
 
 // Returns none if a mesh shuts the light away from the eye.
 fn source_of(light: Light, scene: Scene, eye: Point) -> Source? {
   at = Point.nearest(light.at) else panic("the scene was drawn")
   line = at.minus(eye)
-  var source = Source { light, offset: line.floats().to_f32(), around_eye: 0, walls: [] }
+  var source = Source { light, offset: line.floats(), around_eye: 0, walls: [] }
   for object in scene.objects {
     if not (object.casts_shadow and object.mesh.is_closed()) { continue }
     points = points_of(object)
@@ -142,12 +142,13 @@ fn Source.count(self, ray: Vector, depth: F32) -> Int {
   })
 }
 
-fn Source.strength(self, spot: Vec3<F32>, normal: Vec3<F32>) -> F32 {
-  (to, reach) = (@offset - spot, @light.reach * exact.steps_per_unit)
+fn Source.strength(self, spot: Vec3<F32>, corner: Vec3<F64>, normal: Vec3<F64>) -> F32 {
+  (to, reach) = (@offset.to_f32() - spot, @light.reach * exact.steps_per_unit)
   distance_squared = to.x * to.x + to.y * to.y + to.z * to.z + 1.0
-  height = to.x * normal.x + to.y * normal.y + to.z * normal.z
+  height = exact.fused_dot(normal, @offset) - exact.fused_dot(normal, corner)
   fade = 1.0 - distance_squared * F32(1.0 / max(reach * reach, 1.0))
-  if height > 0.0 and fade > 0.0 { height / distance_squared.sqrt() * fade * fade } else { 0.0 }
+  if height < 2.0 or fade <= 0.0 { return 0.0 }
+  min(F32(height) / distance_squared.sqrt(), 1.0) * fade * fade
 }
 
 fn parts(color: Color) -> [F32; 3] { [F32(color.red), F32(color.green), F32(color.blue)] }
@@ -181,12 +182,12 @@ fn World.pixel(self, x: Int, y: Int) -> u32 {
   depth = face.depth(@view, x, y)
   corner = rays.at(F64(x - x % 8), F64(y - y % 8)).to_f32()
   heading = corner + rays.per_x.to_f32() * F32(x % 8) + rays.per_y.to_f32() * F32(y % 8)
-  across = face.plane.through.floats().cross(face.plane.along.floats())
-  normal = (across.normalize_or_zero() * -face.height.sign()).to_f32()
+  across = exact.close_cross(face.plane.through.floats(), face.plane.along.floats())
+  normal = across.normalize_or_zero() * -face.height.sign()
 
   var totals = [0; 3]
   for source in @sources {
-    strength = source.strength(heading * (1.0 / depth), normal)
+    strength = source.strength(heading * (1.0 / depth), face.edges[0].through.floats(), normal)
     if strength == 0.0 or source.count(ray, depth) != 0 { continue }
     for part, color in parts(source.light.color) {
       totals[part] += (strength * (color * 65_536.0)).to_int_clamped(0, 1 << 30)
