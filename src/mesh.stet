@@ -46,6 +46,7 @@ pub type Mesh { internal shape: Frozen<Shape> }
 // way. Points at the same position are treated as one, since exporters split them along seams.
 pub fn Mesh.new(points: [Vec3<F64>], triangles: [[Int; 3]]) -> Mesh fails MeshProblem {
   claim never panics
+  claim terminates
   claim succeeds
     == (points.size <= most_parts
       and triangles.size <= most_parts
