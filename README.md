@@ -124,7 +124,7 @@ always ends.
   tile, or what's outside a light's rectangle. Most of these are tried on spots that only just count.
 - The error bounds on edges, depths, walls and gradients were worked out by hand. They're compared
   with exact geometry or full shading, on inputs that strain them. A few margins can still be taken
-  out with no test failing, since no input has been found that needs them: those for corners beside
-  the eye and for a box's rectangle in src/view.stet, the smallest in `Fences.new`, and the smaller
-  terms in src/gradient.stet.
+  out with no test failing, since no input has been found that needs them: most of those for corners
+  beside the eye and for a box's rectangle in src/view.stet, the smallest in `Fences.new`, and the
+  smaller terms in src/gradient.stet.
 - A scene with bad numbers is refused with the reason, and one with odd numbers is drawn.

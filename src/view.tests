@@ -1,4 +1,6 @@
 import random
+import ./raster { Face }
+import ./trials
 
 const ahead = Camera {
   eye: vec3(0.0, 0.0, 0.0),
@@ -52,6 +54,32 @@ test "a shape that's behind the eye, off to one side or between pixels covers no
   )
 
   expect view.footprint(a.floats()).join(view.footprint(b.floats())).pixels() is none
+}
+
+fn any_step(edit rng: random.Rng) -> Vec3<F64> {
+  vec3(F64(rng.between(-4, 4)), F64(rng.between(-4, 4)), F64(rng.between(-4, 4)))
+}
+
+// Such a corner's depth is all rounding, which may put it ahead by one sum and behind by another.
+test "a triangle's footprint has each pixel that it covers, if a corner is exactly beside the eye" (
+  seed: Int,
+) {
+  var rng = random.new(seed)
+  for _ in 0..60 {
+    target = any_step(edit rng)
+    view = View.new(Camera { ..ahead, target, height: 4, field_of_view: 175.0 }) catch _ {
+      continue
+    }
+
+    corners = [target.cross(any_step(edit rng)), any_step(edit rng), any_step(edit rng)]
+    [a, b, c] = corners.map(corner => trials.snapped(corner)) else panic("there are three")
+    face = Face.triangle(view, a, b, c) else continue
+    ends = view.footprint(corners[0]).join(view.footprint(corners[1]))
+    pixels = ends.join(view.footprint(corners[2])).pixels() else Rectangle.empty()
+    for n in 0..16 {
+      expect pixels.has(n % 4, n / 4) or not face.covers(view, n % 4, n / 4)
+    }
+  }
 }
 
 test "a shape's rectangle has each pixel that it covers, even if it passes behind the eye" (
