@@ -5,6 +5,19 @@
   real box would. A lantern's glass should be an object that casts no shadow.
 - **Is a mesh with open edges still drawn?** SPEC.md only says that it's reported and casts no shadow.
   Here it's drawn, is lit and receives shadows, so a floor can be two triangles.
+- **Should a light that's exactly on a closed mesh always shine out of it?** Here it does from a level
+  floor, but is shut in on a ceiling, on two of a room's four walls, and about half the time on a ramp.
+  The package could instead move such a light off the face.
+- **Does the game use very distant cameras?** Shadows are tested slightly toward the eye, which bends
+  rule 1. A curb 0.2 high loses three quarters of its shadow from 10,000 units above, and all of it
+  from 30,000. A smaller shift needs finer depths, which are slower.
+- **Should faces that are flush but tilted count as one plane?** Snapping parts them, so a rug on a ramp
+  usually shows only in part. They're also slow: two that fill a 1080p frame take 125 ms, not 1.
+- **Should a `turn` whose length isn't 1 be normalized or refused?** Here it stretches the object.
+- **Should there be a limit on memory?** The largest frame takes 17 GB, and running out ends the game,
+  against rule 6. A smaller largest frame would refuse some that can be drawn today.
+- **Can meshes come from strangers?** Points that are crafted to share a hash make `Mesh.new` take
+  quadratic time, which is 6 s for 80,000. Sorting them instead would be safe, but slower.
 
 ## Rules that must always hold
 1. A spot is lit by a light only if no closed mesh is between them, and is in shadow only if one is.
@@ -19,12 +32,12 @@
 - Positions are snapped to a grid of 1/1,048,576 of a unit, and must be within 1,048,576 units of the
   origin.
 - An eye or a light that's exactly on a face counts as just above it. On an upright face, it counts as
-  just toward +x, or else +z. So a light may lie on a floor, but should stand off a wall.
+  just toward +x, or else +z. So a light may lie on a level floor, but should stand off any other face.
 - A spot is tested for shadow 1/65,536 of the way back to the eye. A face that touches the eye is in
   the same shadows as the eye.
 - Of two faces in exactly the same plane, the later object's shows.
-- An edge is open if an odd number of triangles have it. Winding doesn't matter, points at the same
-  position are one point, and a triangle with two corners at one position is dropped.
+- An edge is open if an odd number of triangles have it. Winding doesn't matter, points at exactly the
+  same position before snapping are one point, and a triangle with two corners at one is dropped.
 - A mesh has at most 536,870,912 points, and as many triangles. Its open edges are in no set order.
 - A frame is 1 to 65,535 pixels each way, with a field of view from 0.1 to 179 degrees. A camera can't
   look along its own `up`.

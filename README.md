@@ -69,20 +69,23 @@ from hour to hour. With only AVX2, the walk takes about 40% longer.
 | The demo, cut into slivers | 108,540 | 3 | 1280 × 720 | 13 ms | 41 ms |
 
 The walk is bench/walk.stet, and the rest are bench/main.stet. The walk's time includes making 12
-bending meshes of 3,000 triangles again for each frame. Its memory peaks at about 25 MB, of which the
+bending meshes of 3,000 triangles again for each frame. Its memory peaks at about 27 MB, of which the
 frame is 8.
 
 Short reaches and many small meshes are the quickest, since each mesh is only counted where its
 shadow may fall. It also helps if a mesh is closed, winds one way, and lists neighboring triangles
-together.
+together. Avoid large faces that are tilted and lie flush on each other, which are very slow.
 
 ## What's proved
 
-- **Meshes.** `Mesh.new` never panics, and refuses a mesh only if it's too large, a point isn't finite
-  or a corner names no point. It joins the points at each position, and keeps every triangle that this
-  doesn't fold up. The open edges are just those that an odd number of triangles have. In a closed
-  mesh, each side of each triangle is paired with exactly one other along the same edge. Making
-  silhouettes and walls from those pairs is only tested.
+That shadows fall in the right places isn't proved, and nor is it that `render` accepts every good
+scene. Those are tested. These parts are proved:
+
+- **Meshes.** `Mesh.new` always ends, never panics, and refuses a mesh only if it's too large, a point
+  isn't finite or a corner names no point. It joins the points at each position, and keeps every
+  triangle that this doesn't fold up. The open edges are just those that an odd number of triangles
+  have. In a closed mesh, each side of each triangle is paired with exactly one other along the same
+  edge. Making silhouettes and walls from those pairs is only tested.
 - **Open meshes.** A frame lists just the objects whose meshes are open, and none of those is given a
   shadow volume or shuts a light away.
 - **The order of the lights.** If a scene is drawn with its lights in two orders, every pixel is the
@@ -98,8 +101,8 @@ together.
 - **Bounds.** A light's rectangle has each pixel whose row and column were both found to look into its
   reach. Where a pixel is shaded in full, a light adds nothing if it was found to be hidden or out of
   reach. A mesh's box holds all of its points along the box's axes, and where a tile shows several
-  faces, the bounds on its depths hold all of them. The geometry that leads from these to "it can't
-  change a pixel" is only tested.
+  faces, the bounds on its depths hold all of them. Those two take it that no number is huge or NaN.
+  That, and the geometry that leads from these to "it can't change a pixel", are only tested.
 - **Indexes and sums.** None is ever out of range, other than at the checks below.
 
 ## What's checked at run time
@@ -119,6 +122,7 @@ always ends.
   and the light. That includes a camera inside a shadow or a mesh. The ray tracer works out for itself
   which meshes are closed, and one test gives it the raw corners of untidy ones.
 - Frames match tests/plain.stet to the last bit. That's the same method with none of the shortcuts.
+- A face gets the share of a light that NOTES.md gives, even if the light is on it or nearly so.
 - Whole frames are the same with and without the lights' rectangles.
 - What's left out can't change a pixel: a mesh that's out of view, a back face, a volume, a wall, a
   tile, or what's outside a light's rectangle. Most of these are tried on spots that only just count.
