@@ -43,12 +43,28 @@ fn Triangle.distance(self, start: V, direction: V) -> F64? {
   normal = (@b - @a).cross(@c - @a)
   distance = normal.dot(@a - start) / normal.dot(direction)
   if not (distance > 0.0 and distance.is_finite()) { return none }
-  spot = start + direction * distance
-  for (p, q) in [(@a, @b), (@b, @c), (@c, @a)] {
-    if (q - p).cross(spot - p).dot(normal) < 0.0 { return none }
+  if @surrounds(start + direction * distance) { distance } else { none }
+}
+
+fn Triangle.sides(self) -> [(V, V); 3] { [(@a, @b), (@b, @c), (@c, @a)] }
+
+// Whether a point is in the triangle, or straight above or below it.
+fn Triangle.surrounds(self, point: V) -> Bool {
+  normal = (@b - @a).cross(@c - @a)
+  @sides().all(((p, q)) => (q - p).cross(point - p).dot(normal) >= 0.0)
+}
+
+// A light lies on a face if it's less than two steps of the grid from it.
+fn Triangle.bears(self, light: V) -> Bool {
+  (point, limit) = (light + nudge, 2.0 / 1_048_576.0)
+  if (@b - @a).cross(@c - @a).normalize() is some(normal) and @surrounds(point) {
+    return normal.dot(point - @a).abs() < limit
   }
 
-  distance
+  @sides().any(((p, q)) => {
+    part = (point - p).dot(q - p) / (q - p).length_squared()
+    (p.mix(q, part.clamp(0.0, 1.0)) - point).length() < limit
+  })
 }
 
 // NOTES.md says that a spot is tested for shadow this part of the way back to the eye.
@@ -59,6 +75,7 @@ fn is_hidden(triangles: [Triangle], light: V, spot: V) -> Bool {
     triangle => triangle.casts_shadow
       and triangle.distance(spot, light - spot) is some(d)
       and d < 1.0
+      and not triangle.bears(light)
   )
 }
 

@@ -75,6 +75,25 @@ pub fn jumble(seed: Int, width: Int, height: Int) -> (Scene, Camera) {
   (scene, camera)
 }
 
+// Returns a corner of one of an object's triangles, the middle of an edge, or any other spot on it.
+fn spot_on(object: Object, edit rng: Rng) -> Vec3<F64> {
+  (points, triangles) = (object.mesh.points(), object.mesh.triangles())
+  [a, b, c] = triangles[rng.below(triangles.size)]
+  on_edge = points[a].mix(points[b], [0.0, 0.5, between(edit rng, 0.1, 0.9)][rng.below(3)])
+  spot = on_edge.mix(points[c], [0.0, 1.0, between(edit rng, 0.1, 0.9)][rng.below(3)])
+  object.turn.rotate(spot.times(object.scale)) + object.at
+}
+
+// Moves each light onto one of the objects, other than the first.
+pub fn mounted(scene: Scene, seed: Int) -> Scene {
+  var rng = random.new(seed ^ 2)
+  lights = scene.lights.map(light => {
+    Light { ..light, at: spot_on(scene.objects[rng.between(1, scene.objects.size - 1)], edit rng) }
+  })
+
+  Scene { ..scene, lights }
+}
+
 fn grid_spot(edit rng: Rng, span: Int) -> Vec3<F64> {
   vec3(F64(rng.between(-span, span)), F64(rng.between(-span, span)), F64(rng.between(-span, span)))
 }

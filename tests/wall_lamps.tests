@@ -1,8 +1,13 @@
 // Lights that lie on faces.
 
+import random
+import random { Rng }
 import shadows { Camera, Frame, Light, Object, Scene, render }
 import vectors { Vec3, vec3 }
 import extra/space { Quat }
+import /src/trials { any_direction }
+import ./ray_tracer { wrong_pixels }
+import ./scenes
 
 // The middle pixel shows the origin.
 const camera = Camera {
@@ -60,4 +65,69 @@ test "a lamp on top of a ceiling, or inside it, leaves the room black" {
   above = each([ceiling()], split_ceiling())
   frame = lit_from(vec3(0.0, each(5.0, 4.001), 0.0), [floor()] + above)
   expect frame.pixels.all(pixel => pixel == 0)
+}
+
+test "a lamp shines both ways from a flat mesh, or from between blocks that meet at an edge" {
+  flat = [block(vec3(0.0, 2.0, 0.0), vec3(0.0, 2.0, 2.0))]
+  pair = [-0.5, 0.5].map(x => block(vec3(x, 2.0, x), vec3(1.0, 2.0, 1.0)))
+  (objects, side) = (each(flat, pair), each(-2.0, 2.0))
+  lens = Camera { ..camera, target: vec3(side, 0.0, -side), width: 1, height: 1 }
+  expect lit_from(vec3(0.0, 2.0, 0.0), [floor()] + objects, lens).pixels == [0xc2c2c2]
+}
+
+test "lights on any faces, edges and corners look as they do to a ray tracer" (seed: Int) {
+  set_time_limit(120s)
+  (jumble, lens) = scenes.jumble(seed, 21, 15)
+  scene = scenes.mounted(jumble, seed)
+  expect wrong_pixels(render(scene, lens), scene, lens) == []
+}
+
+fn any_turn(edit rng: Rng) -> Quat<F64> {
+  axis = [vec3(0.0, 0.0, 0.0), vec3(0.0, 1.0, 0.0), any_direction(edit rng)][rng.below(3)]
+  Quat.from_rotation_vector(axis * (6.0 * rng.float()))
+}
+
+fn turned(objects: [Object], turn: Quat<F64>) -> List<Object> {
+  objects.map(object => Object { ..object, at: turn.rotate(object.at), turn })
+}
+
+// Six blocks that overlap, and enclose the space from -2 to 2.
+fn sealed_room(thickness: F64) -> List<Object> {
+  [vec3(1.0, 0.0, 0.0), vec3(0.0, 1.0, 0.0), vec3(0.0, 0.0, 1.0)].flat_map(axis => {
+    scale = axis.map(part => if part == 0.0 { 6.0 } else { thickness })
+    [-1.0, 1.0].map(end => block(axis * (end * (2.0 + thickness / 2.0)), scale))
+  })
+}
+
+// Returns a spot on the box from -2 to 2, which is often at an edge or a corner.
+fn any_mount(edit rng: Rng) -> Vec3<F64> {
+  var parts = List.filled_by(3, _ => [-2.0, 0.0, 2.0, 3.8 * rng.float() - 1.9][rng.below(4)])
+  parts[rng.below(3)] = [-2.0, 2.0][rng.below(2)]
+  vec3(parts[0], parts[1], parts[2])
+}
+
+fn any_lens(edit rng: Rng, distance: F64) -> Camera {
+  eye = any_direction(edit rng) * distance
+  Camera { eye, target: any_direction(edit rng), width: 24, height: 16, field_of_view: 120.0 }
+}
+
+test "a lamp anywhere on a room's walls lights all of the room, and nothing outside" (seed: Int) {
+  set_time_limit(120s)
+  var rng = random.new(seed)
+  turn = any_turn(edit rng)
+  room = turned(sealed_room([1e-5, 0.01, 1.0][rng.below(3)]), turn)
+  (at, inside) = (turn.rotate(any_mount(edit rng)), any_lens(edit rng, 1.0))
+  unshadowed = lit_from(at, room.map(wall => Object { ..wall, casts_shadow: false }), inside)
+  expect lit_from(at, room, inside).pixels == unshadowed.pixels
+
+  yard = block(vec3(0.0, 0.0, 0.0), vec3(20.0, 20.0, 20.0))
+  expect lit_from(at, room + [yard], any_lens(edit rng, 6.0)).pixels.all(pixel => pixel == 0)
+}
+
+test "a lamp anywhere on a box lights all of its inside, to a camera that's there" (seed: Int) {
+  var rng = random.new(seed)
+  box = Object { ..block(vec3(0.0, 0.0, 0.0), vec3(4.0, 4.0, 4.0)), turn: any_turn(edit rng) }
+  (at, inside) = (box.turn.rotate(any_mount(edit rng)), any_lens(edit rng, 1.0))
+  unshadowed = lit_from(at, [Object { ..box, casts_shadow: false }], inside)
+  expect lit_from(at, [box], inside).pixels == unshadowed.pixels
 }
