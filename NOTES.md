@@ -5,9 +5,6 @@
   real box would. A lantern's glass should be an object that casts no shadow.
 - **Is a mesh with open edges still drawn?** SPEC.md only says that it's reported and casts no shadow.
   Here it's drawn, is lit and receives shadows, so a floor can be two triangles.
-- **Should a light that's exactly on a closed mesh always shine out of it?** Here it does from a level
-  floor, but is shut in on a ceiling, on two of a room's four walls, and about half the time on a ramp.
-  The package could instead move such a light off the face.
 - **Does the game use very distant cameras?** Shadows are tested slightly toward the eye, which bends
   rule 1. A curb 0.2 high loses three quarters of its shadow from 10,000 units above, and all of it
   from 30,000. A smaller shift needs finer depths, which are slower.
@@ -27,12 +24,16 @@
 4. Limiting work to a light's screen rectangle never changes a pixel.
 5. The order of the lights makes no difference.
 6. A scene that can't be drawn is refused with the reason, and never crashes the game.
+7. A light that lies on a mesh lights the open space beside it, whichever way the face is turned, and
+   never passes through the mesh.
 
 ## Other rules
 - Positions are snapped to a grid of 1/1,048,576 of a unit, and must be within 1,048,576 units of the
   origin.
-- An eye or a light that's exactly on a face counts as just above it. On an upright face, it counts as
-  just toward +x, or else +z. So a light may lie on a level floor, but should stand off any other face.
+- A light lies on a face if, once both are snapped, it's less than two steps from that triangle. No
+  face blocks a light that lies on it, and every other face does.
+- An eye that's exactly on a face counts as just above it. On an upright face, it counts as just toward
+  +x, or else +z. So does a light that's in a face's plane, but doesn't lie on it.
 - A spot is tested for shadow 1/65,536 of the way back to the eye. A face that touches the eye is in
   the same shadows as the eye.
 - Of two faces in exactly the same plane, the later object's shows.

@@ -34,7 +34,7 @@ pub fn Lamp.new(offset: Vec3<F64>, reach: F64, color: [F32; 3]) -> Lamp {
 pub data Facet { normal: Vec3<F64>, eye_height: F64 }
 
 // Snapping a light and the face that it lies on can put them nearly this many steps apart.
-const least_height = 2.0
+pub const least_height = 2.0
 
 // Returns a lamp's height over a face, or 0 if it's on or behind it. This is taken from the plane
 // and not from a spot, whose rounding may be far more than the height.

@@ -5,15 +5,18 @@
 // worked out exactly. From there to the spot, it only changes where the ray crosses a wall. The ray
 // can't cross the mesh itself, as the spot is the nearest thing on it and there's no near plane to
 // cut it short. So a volume needs no caps, and it makes no difference whether the eye is inside it.
+//
+// The faces that the light lies on are left out. The rest may be crossed an odd number of times, so
+// then the count isn't halved.
 
 import masks
-import vectors { Vec3 }
+import vectors { Vec3, vec3 }
 import ./bounds { Crate, Fences }
+import ./contact { Triangle }
 import ./depth { run_width }
 import ./edges { Origin, Window }
 import ./exact { Point }
 import ./lanes
-import ./steps
 import ./mesh { Mesh, are_sound, lanes_are_tidy, most_parts }
 import ./source { Source }
 import ./view { Rectangle, View }
@@ -56,6 +59,12 @@ pub const first_light = 2
 // An edge that's on the silhouettes from the `lights` that have a bit set. From those in
 // `positive`, the shadow is on the positive side of the plane through the light, `low` and `high`.
 data Rim { low: u32, high: u32, lights: u8, positive: u8 }
+
+// The edge runs from `start` to `end` in a triangle that has these `sides`.
+inline fn Rim.new(start: u32, end: u32, lights: u8, sides: u8) -> Rim {
+  positive = (sides ^ all_if(start > end)) >> first_light
+  Rim { low: min(start, end), high: max(start, end), lights, positive }
+}
 
 // A closed mesh's silhouettes from several lights.
 pub type Outlines { points: [Vec3<F64>], triangles: [[Int; 3]], sides: [u8], rims: List<Rim> }
@@ -112,8 +121,7 @@ pub simd fn Outlines.new(points: [Vec3<F64>], mesh: Mesh, sides: [u8]) -> Outlin
 
         corners = mesh.triangles()[16 * n + k]
         (start, end) = (u32(corners[corner]), u32(corners[(corner + 1) % 3]))
-        positive = (own[k] ^ all_if(start > end)) >> first_light
-        rims.push(Rim { low: min(start, end), high: max(start, end), lights: lights[k], positive })
+        rims.push(Rim.new(start, end, lights[k], own[k]))
       }
     }
   }
@@ -126,14 +134,40 @@ inline fn all_if(is_so: Bool) -> u8 {
 }
 
 // Returns the volume from the nth light. If the mesh shuts the light away from the eye, by
-// enclosing just one of them, it returns none, since nothing that the eye can see is lit.
+// enclosing just one of them, it returns none, since nothing that the eye can see is lit. A light
+// that lies on the mesh is never shut away.
 pub simd fn Outlines.stretch(self, n: Turn, cast: Cast, crate: Crate, view: View) -> Volume? {
   proved require cast.bounds.fits()
   claim if result is some(made) { identical(made.cast, cast) }
 
   fences = Fences.new(crate, cast.light, view)
-  crossings = if fences.may_hold_eye() { @crossings(n, cast.light) } else { 0 }
+  is_close = crate.distance_to(cast.light) <= contact.range
+  in_line = if is_close or fences.may_hold_eye() { @in_line(cast.light) } else { List<Int>() }
+  bearers = in_line.filter(number => @triangle(number).bears(cast.light))
+  crossings = in_line.count(number => {
+    (@sides[number] ^ (@sides[number] >> (first_light + n))) & 1 == 1
+      and @triangle(number).is_between(vec3(0.0, 0.0, 0.0), cast.light)
+      and not @triangle(number).bears(cast.light)
+  })
+
+  if not bearers.is_empty() {
+    return @without(bearers, n).volume(n, cast, fences, u32(crossings), view)
+  }
+
   if crossings % 2 == 1 { return none }
+  @volume(n, cast, fences, u32(crossings / 2), view)
+}
+
+simd fn Outlines.volume(
+  self,
+  n: Turn,
+  cast: Cast,
+  fences: Fences,
+  around_eye: u32,
+  view: View,
+) -> Volume {
+  proved require cast.bounds.fits()
+  claim identical(result.cast, cast)
 
   var chosen = List.filled(@rims.size, u32(0)), count: i32 = 0
   for number, rim in @rims {
@@ -164,40 +198,64 @@ pub simd fn Outlines.stretch(self, n: Turn, cast: Cast, crate: Crate, view: View
     made.push(some_walls)
   }
 
-  Volume {
-    cast,
-    around_eye: u32(crossings / 2),
-    fences,
-    origin: window.origin,
-    walls: made,
-    has_gaps,
-  }
+  Volume { cast, around_eye, fences, origin: window.origin, walls: made, has_gaps }
 }
 
-// Counts the triangles between the eye and the nth light.
-simd fn Outlines.crossings(self, n: Turn, light: Vec3<F64>) -> Int {
-  claim 0 <= result <= @triangles.size
+inline fn Outlines.triangle(self, number: Int) -> Triangle {
+  proved require 0 <= number < @triangles.size
 
-  // Two planes meet along the line to the light, and a triangle that's all on one side of either
-  // isn't on that line.
-  across = light.unit_perpendicular() else return 0
-  up = light.normalize_or_zero().cross(across)
-  var quarters = List<u8>(), count = 0
+  [i, j, k] = @triangles[number]
+  Triangle { a: @points[i], b: @points[j], c: @points[k] }
+}
+
+// Returns the triangles that may be within `contact.range` of the line from the eye to a light.
+simd fn Outlines.in_line(self, light: Vec3<F64>) -> List<Int> {
+  claim result.size <= @triangles.size and every number in result { 0 <= number < @triangles.size }
+
+  // Two planes meet along that line, and a triangle that's all well to one side of either isn't
+  // near it. If the light is at the eye, any line will do.
+  across = light.unit_perpendicular() else vec3(1.0, 0.0, 0.0)
+  up = (light.normalize() else vec3(0.0, 0.0, 1.0)).cross(across)
+  far = contact.range + 1.0
+  var quarters = List<u8>(), found = List<Int>()
   quarters.reserve_exact(@points.size)
   for point in @points {
     (x, y) = (exact.fused_dot(across, point), exact.fused_dot(up, point))
-    quarters.push(u8(x > 1.0) | (u8(x < -1.0) << 1) | (u8(y > 1.0) << 2) | (u8(y < -1.0) << 3))
+    quarters.push(u8(x > far) | (u8(x < -far) << 1) | (u8(y > far) << 2) | (u8(y < -far) << 3))
   }
 
-  for triangle, [i, j, k] in @triangles {
-    if quarters[i] & quarters[j] & quarters[k] != 0 { continue }
-    if (@sides[triangle] ^ (@sides[triangle] >> (first_light + n))) & 1 == 0 { continue }
-    (a, b, c) = (@points[i], @points[j], @points[k])
-    turn = steps.orientation(a, b - a, light)
-    count += Int(
-      steps.orientation(b, c - b, light) == turn and steps.orientation(c, a - c, light) == turn
-    )
+  for number, [i, j, k] in @triangles {
+    if quarters[i] & quarters[j] & quarters[k] == 0 { found.push(number) }
   }
 
-  count
+  found
+}
+
+// Returns the outline from the nth light of all but some triangles, for a count that isn't halved.
+// Each triangle that's kept gives each of its edges a wall, and those cancel in pairs except on the
+// silhouette and around the holes. So an edge is only given any if both of its ends are on those.
+fn Outlines.without(self, left_out: [Int], n: Turn) -> Outlines {
+  proved require every number in left_out { 0 <= number < @triangles.size }
+
+  var is_kept = List.filled(@triangles.size, true), is_outer = List.filled(@points.size, false)
+  for number in left_out {
+    is_kept[number] = false
+    for point in @triangles[number] { is_outer[point] = true }
+  }
+
+  for rim in @rims {
+    if (rim.lights >> n) & 1 == 1 { (is_outer[rim.low], is_outer[rim.high]) = (true, true) }
+  }
+
+  var rims = List<Rim>()
+  for number, corners in @triangles {
+    for corner in 0..3 {
+      (start, end) = (corners[corner], corners[(corner + 1) % 3])
+      if is_outer[start] and is_outer[end] and is_kept[number] {
+        rims.push(Rim.new(u32(start), u32(end), u8(1) << n, @sides[number]))
+      }
+    }
+  }
+
+  Outlines { points: @points, triangles: @triangles, sides: @sides, rims }
 }

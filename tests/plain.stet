@@ -1,6 +1,7 @@
 // The package's method, written plainly: every face is tried at every pixel, and nothing is
 // skipped. The package has to give the same frame to the last bit.
 
+import big { Integer }
 import shadows { Camera, Color, Edge, Light, Object, Scene }
 import vectors { Vec3 }
 import extra/space { Affine }
@@ -81,13 +82,41 @@ fn triangles_of(scene: Scene, eye: Point) -> List<Triangle> {
   triangles
 }
 
-// `step` is what a ray's count gains as it crosses the wall.
+fn dot(u: Vector, v: Vector) -> Integer {
+  Integer.from_i128(i128(u.x) * v.x + i128(u.y) * v.y + i128(u.z) * v.z)
+}
+
+// Whether a light is less than two steps from a triangle's corner, edge or inside, in whole
+// numbers.
+fn lies_on(light: Point, a: Point, b: Point, c: Point) -> Bool {
+  (u, v) = (b.minus(a), c.minus(a))
+  height = exact.dot(exact.cross(u, v), light.minus(a))
+  if F64(height).abs() > 3.0 * u.floats().length() * v.floats().length() { return false }
+
+  var is_over = true
+  for (start, end, other) in [(a, b, c), (b, c, a), (c, a, b)] {
+    (along, offset, inward) = (end.minus(start), light.minus(start), other.minus(start))
+    (length, passed) = (dot(along, along), dot(along, offset))
+    excess = dot(offset, offset).sub_int(4)
+    is_beside = passed.sign() > 0 and passed.compare(length) < 0
+    if excess.sign() < 0 or (is_beside and excess.mul(length).compare(passed.pow(2)) < 0) {
+      return true
+    }
+
+    is_over =
+      is_over and length.mul(dot(offset, inward)).compare(passed.mul(dot(along, inward))) > 0
+  }
+
+  area = dot(u, u).mul(dot(v, v)).sub(dot(u, v).pow(2))
+  is_over and Integer.from_i128(height).pow(2).compare(area.mul_int(4)) < 0
+}
+
+// `step` is what a ray's count of the faces between it and the light gains as it crosses the wall.
 data Wall { face: Face, step: Int }
 
 data Source { light: Light, offset: Vec3<F64>, around_eye: Int, walls: List<Wall> }
 
-// Returns none if a mesh shuts the light away from the eye.
-fn source_of(light: Light, scene: Scene, eye: Point) -> Source? {
+fn source_of(light: Light, scene: Scene, eye: Point) -> Source {
   at = Point.nearest(light.at) else panic("the scene was drawn")
   line = at.minus(eye)
   var source = Source { light, offset: line.floats(), around_eye: 0, walls: [] }
@@ -96,9 +125,10 @@ fn source_of(light: Light, scene: Scene, eye: Point) -> Source? {
     points = points_of(object)
 
     // For each edge, how many more of its triangles are on the positive side of its wall.
-    var balances = Map<Edge, Int>(), crossings = 0
+    var balances = Map<Edge, Int>()
     for [i, j, k] in object.mesh.triangles() {
       (a, b, c) = (points[i], points[j], points[k])
+      if lies_on(at, a, b, c) { continue }
       side = orientation(a.minus(at), b.minus(a), c.minus(a))
       for (start, end) in [(i, j), (j, k), (k, i)] {
         edge = Edge { low: min(start, end), high: max(start, end) }
@@ -107,15 +137,13 @@ fn source_of(light: Light, scene: Scene, eye: Point) -> Source? {
 
       turns = edges_of(a, b, c, eye).sum(edge => orientation(edge.through, edge.along, line))
       is_between = orientation(a.minus(eye), b.minus(a), c.minus(a)) != side
-      crossings += Int(is_between and turns.abs() == 3)
+      source.around_eye += Int(is_between and turns.abs() == 3)
     }
 
-    if crossings % 2 == 1 { return none }
-    source.around_eye += crossings / 2
     for edge, balance in balances {
       if balance == 0 { continue }
       face = stretch(points[edge.low], points[edge.high], at, eye) else continue
-      source.walls.push(Wall { face, step: -face.inside * balance / 2 })
+      source.walls.push(Wall { face, step: -face.inside * balance })
     }
   }
 
@@ -203,7 +231,7 @@ fn World.pixel(self, x: Int, y: Int) -> u32 {
 // Returns the pixels of a scene that the package doesn't refuse.
 pub fn render(scene: Scene, camera: Camera) -> List<u32> {
   view = View.new(camera) catch _ { panic("the scene was drawn") }
-  sources = scene.lights.filter_map(light => source_of(light, scene, view.eye))
+  sources = scene.lights.map(light => source_of(light, scene, view.eye))
   world = World { scene, view, triangles: triangles_of(scene, view.eye), sources }
   List.filled_by(camera.width * camera.height, n => world.pixel(n % camera.width, n / camera.width))
 }

@@ -54,16 +54,18 @@ fn Triangle.surrounds(self, point: V) -> Bool {
   @sides().all(((p, q)) => (q - p).cross(point - p).dot(normal) >= 0.0)
 }
 
-// A light lies on a face if it's less than two steps of the grid from it.
+// A light lies on a face if it's closer than this.
+const two_steps = 2.0 / 1_048_576.0
+
 fn Triangle.bears(self, light: V) -> Bool {
-  (point, limit) = (light + nudge, 2.0 / 1_048_576.0)
+  point = light + nudge
   if (@b - @a).cross(@c - @a).normalize() is some(normal) and @surrounds(point) {
-    return normal.dot(point - @a).abs() < limit
+    return normal.dot(point - @a).abs() < two_steps
   }
 
   @sides().any(((p, q)) => {
     part = (point - p).dot(q - p) / (q - p).length_squared()
-    (p.mix(q, part.clamp(0.0, 1.0)) - point).length() < limit
+    (p.mix(q, part.clamp(0.0, 1.0)) - point).length() < two_steps
   })
 }
 
@@ -107,9 +109,9 @@ fn trace_ray(scene: Scene, triangles: [Triangle], camera: Camera, x: F64, y: F64
   var total = parts(scene.ambient)
   for light in scene.lights {
     to_light = light.at - spot
-    if to_light.length() < 1e-4 { continue }  // A light doesn't shine on the face that it lies on.
+    if outward.dot(to_light + nudge) < two_steps { continue }  // It's on the face, or behind it.
     slant = outward.dot(to_light.normalize_or_zero())
-    if slant <= 0.0 or to_light.length() >= light.reach { continue }
+    if to_light.length() >= light.reach { continue }
     if is_hidden(triangles, light.at, lifted) { continue }
     fade = 1.0 - (to_light.length() / light.reach).powi(2)
     total += parts(light.color) * (slant * fade * fade)

@@ -168,7 +168,7 @@ pub fn medley(seed: Int, width: Int, height: Int) -> (Scene, Camera) {
   (camera.width, camera.height) = (width, height)
   for _ in 0..rng.below(7) {
     (object, light) = (rng.below(scene.objects.size), rng.below(scene.lights.size))
-    match rng.below(16) {
+    match rng.below(19) {
       0 => scene.objects.push(Object { ..scene.objects[object], color: any_color(edit rng) })
       1 => scene.objects[object].scale.y = [0.0, 1e-6, 1e-3][rng.below(3)]
       2 => scene.objects[object].turn = Quat { parts: [0.5, 0.0, rng.float(), 0.5] }
@@ -181,6 +181,7 @@ pub fn medley(seed: Int, width: Int, height: Int) -> (Scene, Camera) {
           scene.lights.push(Light { ..any_light(edit rng), color: rgb(0.1, 0.05, 0.02) })
         }
       }
+      8..=10 => scene.lights[light].at = spot_on(scene.objects[object], edit rng)
       else => scene.objects.push(Object { ..any_object(edit rng), mesh: any_vase(edit rng) })
     }
   }

@@ -76,9 +76,14 @@ test "a light that lies on a closed floor shines above it" {
 }
 
 test "a light at the corner of a box is kept from what's behind the box" {
-  box = Object { mesh: shadows.cube(), at: vec3(0.5, 2.5, -0.5) }
-  frame = checked([box], Light { ..lamp, at: vec3(0.0, 2.0, 0.0) }, outside, vec3(0.0, 0.0, -3.0))
+  box = Object { mesh: shadows.cube(), at: vec3(0.5, 1.5, -0.5) }
+  frame = checked([box], Light { ..lamp, at: vec3(0.0, 2.0, 0.0) }, outside, vec3(1.5, 0.0, -1.5))
   expect frame.pixel(8, 5) == 0 and frame.pixel(8, 10) != 0
+}
+
+test "a light adds nothing to a block that it lies on, even right beside it" {
+  (scene, camera) = scenes.blocks(-6_228_311_386_267_465)
+  expect wrong_pixels(render(scene, camera), scene, camera) == []
 }
 
 // Games line things up, so here the eye and the light are often exactly in the plane of a face or a

@@ -71,7 +71,8 @@ test "a lamp shines both ways from a flat mesh, or from between blocks that meet
   flat = [block(vec3(0.0, 2.0, 0.0), vec3(0.0, 2.0, 2.0))]
   pair = [-0.5, 0.5].map(x => block(vec3(x, 2.0, x), vec3(1.0, 2.0, 1.0)))
   (objects, side) = (each(flat, pair), each(-2.0, 2.0))
-  lens = Camera { ..camera, target: vec3(side, 0.0, -side), width: 1, height: 1 }
+  target = vec3(side, 0.0, -side)
+  lens = Camera { eye: target + vec3(0.0, 1.0, 0.1), target, width: 1, height: 1 }
   expect lit_from(vec3(0.0, 2.0, 0.0), [floor()] + objects, lens).pixels == [0xc2c2c2]
 }
 
@@ -130,4 +131,10 @@ test "a lamp anywhere on a box lights all of its inside, to a camera that's ther
   (at, inside) = (box.turn.rotate(any_mount(edit rng)), any_lens(edit rng, 1.0))
   unshadowed = lit_from(at, [Object { ..box, casts_shadow: false }], inside)
   expect lit_from(at, [box], inside).pixels == unshadowed.pixels
+}
+
+test "a lamp that's one step into a ceiling lies on it, and one that's two steps in doesn't" {
+  (steps, level) = each((-2.0, 255), (-1.0, 255), (1.0, 255), (2.0, 0))
+  at = vec3(0.0, 4.0 + steps / 1_048_576.0, each(0.0, 0.1))
+  expect has_level(lit_from(at, [floor(), ceiling()]), level)
 }
