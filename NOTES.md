@@ -32,6 +32,8 @@
   origin.
 - A light lies on a face if, once both are snapped, it's less than two steps from that triangle. No
   face blocks a light that lies on it, and every other face does.
+- Its shadows may be cast from up to 1/10,000 of a unit away, out in the open. They aren't if each face
+  that it lies on is square to an axis, with the light exactly in its plane.
 - An eye that's exactly on a face counts as just above it. On an upright face, it counts as just toward
   +x, or else +z. So does a light that's in a face's plane, but doesn't lie on it.
 - A spot is tested for shadow 1/65,536 of the way back to the eye. A face that touches the eye is in

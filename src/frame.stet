@@ -1,6 +1,7 @@
 // Runs the passes that make a frame.
 
 import ./body { Body }
+import ./contact { Nook }
 import ./counting
 import ./depth
 import ./exact { Point }
@@ -48,7 +49,13 @@ pub fn render(scene: Scene, camera: Camera, coverage: Coverage) -> Frame fails S
     fail :light_off_the_grid(n)
   }
 
-  pixels = draw(view, bodies, sources, scene.ambient, scene.background)
+  // Placing the bodies is what finds the lights that have to move, so then it's done again.
+  pixels = if moved_off_slopes(sources, bodies, view) is some(moved) {
+    draw(view, place_bodies(scene.objects, view, moved), moved, scene.ambient, scene.background)
+  } else {
+    draw(view, bodies, sources, scene.ambient, scene.background)
+  }
+
   open_objects =
     List.filled_by(scene.objects.size, n => n).filter(n => not scene.objects[n].mesh.is_closed())
   Frame { width: view.width, height: view.height, pixels, open_objects }
@@ -74,6 +81,28 @@ fn place_bodies(objects: [Object], view: View, sources: [Source]) -> List<Body> 
   })
 
   bodies
+}
+
+// Returns the sources with those that lie on slopes moved into the open, or none if none moves.
+fn moved_off_slopes(sources: [Source], bodies: [Body], view: View) -> List<Source>? {
+  proved require every made in bodies { made.is_sound(sources.size) }
+  claim if result is some(moved) {
+    moved.size == sources.size
+      and every n in 0..moved.size { moved[n].rectangle == sources[n].rectangle }
+  }
+
+  var nooks = List.filled(sources.size, List<Nook>())
+  for made in bodies {
+    for volume in made.volumes {
+      if not volume.nook.faces.is_empty() { nooks[volume.cast.source].push(volume.nook) }
+    }
+  }
+
+  spots = List.filled_by(sources.size, n => contact.way_out(sources[n].lamp.at, nooks[n], view.eye))
+  if spots.all(spot => spot is none) { return none }
+  List.filled_by(sources.size, n => {
+    if spots[n] is some(spot) { sources[n].cast_from(spot, view) } else { sources[n] }
+  })
 }
 
 fn draw(

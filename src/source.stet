@@ -9,6 +9,8 @@ import ./view { Ball, Rectangle, View }
 // Whether to skip the pixels that a light can't reach. The frame is the same either way.
 pub type Coverage = light_rectangles | whole_frame
 
+// Its shadows are cast from `position`, which is the center of `reach`. That's where the lamp is,
+// unless it has been moved.
 pub data Source { position: Point, lamp: Lamp, reach: Ball, rectangle: Rectangle }
 
 // Returns none if the light is off the grid.
@@ -31,6 +33,15 @@ pub fn Source.place(light: Light, view: View, coverage: Coverage) -> Source? {
     reach,
     rectangle: view.rectangle_around(reach),
   }
+}
+
+// Returns it with its shadows cast from another position.
+pub fn Source.cast_from(self, position: Point, view: View) -> Source {
+  claim result.rectangle == @rectangle
+
+  center = position.minus(view.eye).floats()
+  radius = @reach.radius + (center - @reach.center).length()
+  Source { ..self, position, reach: Ball { center, radius } }
 }
 
 // Gradients add up their lights in floats. Their error bounds are meant to hide that, and with the

@@ -12,14 +12,14 @@
 import masks
 import vectors { Vec3, vec3 }
 import ./bounds { Crate, Fences }
-import ./contact { Triangle }
+import ./contact { Nook, Triangle }
 import ./depth { run_width }
 import ./edges { Origin, Window }
 import ./exact { Point }
 import ./lanes
 import ./mesh { Mesh, are_sound, lanes_are_tidy, most_parts }
 import ./source { Source }
-import ./view { Rectangle, View }
+import ./view { Ball, Rectangle, View }
 import ./walls { Rims, Walls }
 
 pub data Volume {
@@ -29,13 +29,21 @@ pub data Volume {
   origin: Origin,
   walls: List<Walls>,
   has_gaps: Bool,  // Whether a wall is left out for being edge-on.
+  nook: Nook,
 } where walls.size <= most_batches
 
 // A mesh has no more hinges than fit in this many batches, so a count of walls fits in an i32.
 pub const most_batches = 3 * most_parts / 16
 
 // A light that a mesh may block, and the pixels where that may show.
-pub data Cast { source: Size, position: Point, light: Vec3<F64>, bounds: Rectangle }
+pub data Cast {
+  source: Size,
+  position: Point,
+  light: Vec3<F64>,  // Where the shadow is cast from.
+  lamp: Vec3<F64>,   // Where the light really is.
+  is_close: Bool,    // Whether the mesh may be within `contact.range`.
+  bounds: Rectangle,
+}
 
 pub simd fn casts_of(crate: Crate, view: View, sources: [Source]) -> List<Cast> {
   proved require every source in sources { source.rectangle.fits() }
@@ -43,10 +51,20 @@ pub simd fn casts_of(crate: Crate, view: View, sources: [Source]) -> List<Cast> 
 
   var casts = List<Cast>()
   for n, source in sources {
-    if source.rectangle.is_empty() or not crate.meets(source.reach) { continue }
-    bounds = crate.shadow_rectangle(view, source.reach).overlap(source.rectangle)
+    if source.rectangle.is_empty() { continue }
+    (position, light) = (source.position, source.reach.center)
+
+    // A close mesh may move all of the light's shadows, even if its own is out of view.
+    is_close = crate.meets(Ball { center: light, radius: contact.range })
+    if not (is_close or crate.meets(source.reach)) { continue }
+    bounds = if is_close {
+      source.rectangle
+    } else {
+      crate.shadow_rectangle(view, source.reach).overlap(source.rectangle)
+    }
+
     if not bounds.is_empty() {
-      casts.push(Cast { source: n, position: source.position, light: source.reach.center, bounds })
+      casts.push(Cast { source: n, position, light, lamp: source.lamp.at, is_close, bounds })
     }
   }
 
@@ -141,21 +159,22 @@ pub simd fn Outlines.stretch(self, n: Turn, cast: Cast, crate: Crate, view: View
   claim if result is some(made) { identical(made.cast, cast) }
 
   fences = Fences.new(crate, cast.light, view)
-  is_close = crate.distance_to(cast.light) <= contact.range
-  in_line = if is_close or fences.may_hold_eye() { @in_line(cast.light) } else { List<Int>() }
-  bearers = in_line.filter(number => @triangle(number).bears(cast.light))
-  crossings = in_line.count(number => {
+  in_line = if cast.is_close or fences.may_hold_eye() { @in_line(cast.light) } else { List<Int>() }
+  crossed = in_line.filter(number => {
     (@sides[number] ^ (@sides[number] >> (first_light + n))) & 1 == 1
       and @triangle(number).is_between(vec3(0.0, 0.0, 0.0), cast.light)
-      and not @triangle(number).bears(cast.light)
   })
 
-  if not bearers.is_empty() {
-    return @without(bearers, n).volume(n, cast, fences, u32(crossings), view)
+  near = in_line.filter(number => @triangle(number).may_be_near(cast.lamp))
+  nook = Nook { faces: near.map(number => @triangle(number)), is_across: crossed.size % 2 == 1 }
+  bearers = near.filter(number => @triangle(number).bears(cast.lamp))
+  if bearers.is_empty() {
+    if nook.is_across { return none }
+    return @volume(n, cast, fences, u32(crossed.size / 2), nook, view)
   }
 
-  if crossings % 2 == 1 { return none }
-  @volume(n, cast, fences, u32(crossings / 2), view)
+  blockers = crossed.count(number => not @triangle(number).bears(cast.lamp))
+  @without(bearers, n).volume(n, cast, fences, u32(blockers), nook, view)
 }
 
 simd fn Outlines.volume(
@@ -164,6 +183,7 @@ simd fn Outlines.volume(
   cast: Cast,
   fences: Fences,
   around_eye: u32,
+  take nook: Nook,
   view: View,
 ) -> Volume {
   proved require cast.bounds.fits()
@@ -198,7 +218,7 @@ simd fn Outlines.volume(
     made.push(some_walls)
   }
 
-  Volume { cast, around_eye, fences, origin: window.origin, walls: made, has_gaps }
+  Volume { cast, around_eye, fences, origin: window.origin, walls: made, has_gaps, nook }
 }
 
 inline fn Outlines.triangle(self, number: Int) -> Triangle {

@@ -111,15 +111,71 @@ fn lies_on(light: Point, a: Point, b: Point, c: Point) -> Bool {
   is_over and Integer.from_i128(height).pow(2).compare(area.mul_int(4)) < 0
 }
 
+fn is_between(from: Point, to: Point, a: Point, b: Point, c: Point) -> Bool {
+  plane = Span { through: b.minus(a), along: c.minus(a) }
+  orientation(a.minus(from), plane.through, plane.along)
+      != orientation(a.minus(to), plane.through, plane.along)
+    and edges_of(a, b, c, from).sum(edge => edge.side_of(to.minus(from))).abs() == 3
+}
+
+fn casters_of(scene: Scene) -> List<List<(Point, Point, Point)>> {
+  scene.objects.filter(object => object.casts_shadow and object.mesh.is_closed()).map(object => {
+    points = points_of(object)
+    object.mesh.triangles().map(([i, j, k]) => (points[i], points[j], points[k]))
+  })
+}
+
+// Returns where a light's shadows are cast from. If it lies on a face, other than exactly on one
+// that's square to an axis, that's the middle of the spots around it that are in the open.
+fn origin_of(light: Point, scene: Scene, eye: Point) -> Point {
+  meshes = casters_of(scene)
+  is_askew = meshes.any(mesh => mesh.any(((a, b, c)) => {
+    is_flush =
+      a.x == b.x == c.x == light.x or a.y == b.y == c.y == light.y or a.z == b.z == c.z == light.z
+    not is_flush and lies_on(light, a, b, c)
+  }))
+
+  if not is_askew { return light }
+  var open = List<Vec3<F64>>()
+  for x in -54..=54 by 36 {
+    for y in -54..=54 by 36 {
+      for z in -54..=54 by 36 {
+        offset = Vector { x, y, z }.floats()
+        if open_spot(light, offset, meshes, eye) is not none { open.push(offset) }
+      }
+    }
+  }
+
+  total = Vec3 { x: open.sum(v => v.x), y: open.sum(v => v.y), z: open.sum(v => v.z) }
+  open_spot(light, total.map(part => (part / F64(open.size)).round()), meshes, eye) else light
+}
+
+fn open_spot(
+  light: Point,
+  offset: Vec3<F64>,
+  meshes: [List<(Point, Point, Point)>],
+  eye: Point,
+) -> Point? {
+  spot = try Point.nearest((light.floats() + offset) * (1.0 / exact.steps_per_unit))
+  for mesh in meshes {
+    if mesh.count(((a, b, c)) => is_between(eye, spot, a, b, c)) % 2 == 1 { return none }
+    if mesh.any(((a, b, c)) => is_between(light, spot, a, b, c) and not lies_on(light, a, b, c)) {
+      return none
+    }
+  }
+
+  spot
+}
+
 // `step` is what a ray's count of the faces between it and the light gains as it crosses the wall.
 data Wall { face: Face, step: Int }
 
 data Source { light: Light, offset: Vec3<F64>, around_eye: Int, walls: List<Wall> }
 
 fn source_of(light: Light, scene: Scene, eye: Point) -> Source {
-  at = Point.nearest(light.at) else panic("the scene was drawn")
-  line = at.minus(eye)
-  var source = Source { light, offset: line.floats(), around_eye: 0, walls: [] }
+  lamp = Point.nearest(light.at) else panic("the scene was drawn")
+  at = origin_of(lamp, scene, eye)
+  var source = Source { light, offset: lamp.minus(eye).floats(), around_eye: 0, walls: [] }
   for object in scene.objects {
     if not (object.casts_shadow and object.mesh.is_closed()) { continue }
     points = points_of(object)
@@ -128,16 +184,14 @@ fn source_of(light: Light, scene: Scene, eye: Point) -> Source {
     var balances = Map<Edge, Int>()
     for [i, j, k] in object.mesh.triangles() {
       (a, b, c) = (points[i], points[j], points[k])
-      if lies_on(at, a, b, c) { continue }
+      if lies_on(lamp, a, b, c) { continue }
       side = orientation(a.minus(at), b.minus(a), c.minus(a))
       for (start, end) in [(i, j), (j, k), (k, i)] {
         edge = Edge { low: min(start, end), high: max(start, end) }
         balances.get_or_insert(edge, 0) += if (side > 0) == (start < end) { 1 } else { -1 }
       }
 
-      turns = edges_of(a, b, c, eye).sum(edge => orientation(edge.through, edge.along, line))
-      is_between = orientation(a.minus(eye), b.minus(a), c.minus(a)) != side
-      source.around_eye += Int(is_between and turns.abs() == 3)
+      source.around_eye += Int(is_between(eye, at, a, b, c))
     }
 
     for edge, balance in balances {

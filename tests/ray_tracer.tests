@@ -72,10 +72,11 @@ fn Triangle.bears(self, light: V) -> Bool {
 // NOTES.md says that a spot is tested for shadow this part of the way back to the eye.
 const lift = 1.0 / 65_536.0
 
-fn is_hidden(triangles: [Triangle], light: V, spot: V) -> Bool {
+// The shadow is cast as if the light had moved by `shift`.
+fn is_hidden(triangles: [Triangle], light: V, shift: V, spot: V) -> Bool {
   triangles.any(
     triangle => triangle.casts_shadow
-      and triangle.distance(spot, light - spot) is some(d)
+      and triangle.distance(spot, light + shift - spot) is some(d)
       and d < 1.0
       and not triangle.bears(light)
   )
@@ -93,12 +94,25 @@ pub fn ray_through(camera: Camera, x: F64, y: F64) -> V {
     + right.cross(forward) * ((F64(camera.height) / 2.0 - y) * pixel)
 }
 
-// Returns the light that reaches the eye through a point of the frame.
-fn trace_ray(scene: Scene, triangles: [Triangle], camera: Camera, x: F64, y: F64) -> V {
+// The shadows of a light that lies on a face may be off by as much as one of these would cause.
+const small_moves = List.filled_by(27, n => {
+  vec3(F64(n % 3 - 1), F64(n / 3 % 3 - 1), F64(n / 9 - 1)).normalize_or_zero() * 1e-4
+})
+
+// Returns the light that may reach the eye through a point of the frame. There's only one answer,
+// unless `may_move` lets in `small_moves`.
+fn trace_ray(
+  scene: Scene,
+  triangles: [Triangle],
+  camera: Camera,
+  x: F64,
+  y: F64,
+  may_move: Bool,
+) -> List<V> {
   ray = ray_through(camera, x, y)
   hits =
     triangles.filter_map(triangle => triangle.distance(camera.eye, ray).map(d => (d, triangle)))
-  (distance, triangle) = hits.min_by(hit => hit.0) else return parts(scene.background)
+  (distance, triangle) = hits.min_by(hit => hit.0) else return [parts(scene.background)]
   object = scene.objects[triangle.object]
   spot = camera.eye + ray * distance
   normal = (triangle.b - triangle.a).cross(triangle.c - triangle.a).normalize_or_zero()
@@ -106,18 +120,26 @@ fn trace_ray(scene: Scene, triangles: [Triangle], camera: Camera, x: F64, y: F64
 
   // A surface that only the nudge keeps off the eye is in the same shadows as the eye.
   lifted = if distance < 1e-4 { camera.eye } else { camera.eye.mix(spot, 1.0 - lift) }
-  var total = parts(scene.ambient)
+  var totals: List<V> = [parts(scene.ambient)]
   for light in scene.lights {
     to_light = light.at - spot
     if outward.dot(to_light + nudge) < two_steps { continue }  // It's on the face, or behind it.
     slant = outward.dot(to_light.normalize_or_zero())
     if to_light.length() >= light.reach { continue }
-    if is_hidden(triangles, light.at, lifted) { continue }
+    shifts: List<V> = if may_move and triangles.any(face => face.bears(light.at)) {
+      small_moves
+    } else {
+      [vec3(0.0, 0.0, 0.0)]
+    }
+
+    hidden = shifts.count(shift => is_hidden(triangles, light.at, shift, lifted))
+    if hidden == shifts.size { continue }
     fade = 1.0 - (to_light.length() / light.reach).powi(2)
-    total += parts(light.color) * (slant * fade * fade)
+    lit = totals.map(total => total + parts(light.color) * (slant * fade * fade))
+    totals = if hidden == 0 { lit } else { totals + lit }
   }
 
-  parts(object.color).times(total) + parts(object.glow)
+  totals.map(total => parts(object.color).times(total) + parts(object.glow))
 }
 
 fn shows(pixel: u32, light: V) -> Bool {
@@ -145,8 +167,19 @@ pub fn model_of(mesh: Mesh) -> Model {
 }
 
 // Returns the pixels of a frame that the ray tracer doesn't agree with.
-pub fn wrong_pixels(frame: Frame, scene: Scene, camera: Camera) -> List<(Int, Int)> {
-  wrong_pixels_for(scene.objects.map(object => model_of(object.mesh)), frame, scene, camera)
+pub fn wrong_pixels(
+  frame: Frame,
+  scene: Scene,
+  camera: Camera,
+  may_move: Bool = false,
+) -> List<(Int, Int)> {
+  wrong_pixels_for(
+    scene.objects.map(object => model_of(object.mesh)),
+    frame,
+    scene,
+    camera,
+    may_move,
+  )
 }
 
 // The same, with a model in place of each object's mesh, which it never looks at.
@@ -155,17 +188,17 @@ pub fn wrong_pixels_for(
   frame: Frame,
   scene: Scene,
   camera: Camera,
+  may_move: Bool = false,
 ) -> List<(Int, Int)> {
   triangles = triangles_of(scene, models)
   var wrong = List<(Int, Int)>()
   for y in 0..camera.height {
     for x in 0..camera.width {
-      is_right = offsets.any(((right, down)) => {
-        shows(
-          frame.pixel(x, y),
-          trace_ray(scene, triangles, camera, F64(x) + 0.5 + right, F64(y) + 0.5 + down),
-        )
-      })
+      // The lights are first tried where they are, which is much quicker.
+      is_right = [false, may_move].any(is_moved => offsets.any(((right, down)) => {
+        trace_ray(scene, triangles, camera, F64(x) + 0.5 + right, F64(y) + 0.5 + down, is_moved)
+          .any(light => shows(frame.pixel(x, y), light))
+      }))
 
       if not is_right { wrong.push((x, y)) }
     }

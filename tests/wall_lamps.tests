@@ -6,6 +6,7 @@ import shadows { Camera, Frame, Light, Object, Scene, render }
 import vectors { Vec3, vec3 }
 import extra/space { Quat }
 import /src/trials { any_direction }
+import ./plain
 import ./ray_tracer { wrong_pixels }
 import ./scenes
 
@@ -80,7 +81,7 @@ test "lights on any faces, edges and corners look as they do to a ray tracer" (s
   set_time_limit(120s)
   (jumble, lens) = scenes.jumble(seed, 21, 15)
   scene = scenes.mounted(jumble, seed)
-  expect wrong_pixels(render(scene, lens), scene, lens) == []
+  expect wrong_pixels(render(scene, lens), scene, lens, may_move: true) == []
 }
 
 fn any_turn(edit rng: Rng) -> Quat<F64> {
@@ -137,4 +138,47 @@ test "a lamp that's one step into a ceiling lies on it, and one that's two steps
   (steps, level) = each((-2.0, 255), (-1.0, 255), (1.0, 255), (2.0, 0))
   at = vec3(0.0, 4.0 + steps / 1_048_576.0, each(0.0, 0.1))
   expect has_level(lit_from(at, [floor(), ceiling()]), level)
+}
+
+// Snapping may sink the lamp into the wall, or part the partition from it, by a step or so. The
+// camera looks closely at where the wall's plane meets a screen, past the end of the wall.
+test "no thread of light gets along a lamp's wall, and past a partition that abuts it" (seed: Int) {
+  var rng = random.new(seed)
+  turn = any_turn(edit rng)
+  wall = block(vec3(0.0, 0.0, -0.5), vec3(8.0, 4.0, 1.0))
+  partition = block(vec3(1.0, 0.0, 1.0), vec3(0.2, 2.0, 2.0))
+  screen = block(vec3(9.5, 0.0, 0.0), vec3(1.0, 4.0, 4.0))
+  at = turn.rotate(vec3(-rng.float(), rng.float() - 0.5, 0.0))
+  lens = Camera {
+    eye: turn.rotate(vec3(8.99, 0.0, 0.0)),
+    target: turn.rotate(vec3(9.0, 0.0, 0.0)),
+    width: 40,
+    height: 40,
+    field_of_view: 0.2,
+  }
+
+  expect lit_from(at, turned([wall, partition, screen], turn), lens).pixels.count(p => p != 0) == 0
+}
+
+test "a lamp on a slope at the very end of the world is drawn" {
+  wedge = shadows.Mesh.new(
+    [vec3(-1.0, -1.0, -1.0), vec3(1.0, 1.0, -1.0), vec3(1.0, -1.0, 1.0), vec3(-1.0, 1.0, 1.0)],
+    [[0, 1, 2], [0, 1, 3], [0, 2, 3], [1, 2, 3]],
+  )
+
+  far = vec3(1.0, 1.0, 1.0) * 1_048_576.0
+  scene = Scene {
+    objects: [Object { mesh: wedge, scale: far }],
+    lights: [Light { at: each(-far, far.times(vec3(1.0, 0.0, 0.0))), reach: F64.infinity() }],
+  }
+
+  lens = Camera { ..camera, eye: far * each(0.1, 1.0), width: 9, height: 9 }
+  expect render(scene, lens).pixels == plain.render(scene, lens)
+}
+
+test "a shadow whose rim is very sensitive to where the light is stays within what's allowed" {
+  seed = each(2_162_688, 303_307, 353_960)
+  (jumble, lens) = scenes.jumble(seed, 21, 15)
+  scene = scenes.mounted(jumble, seed)
+  expect wrong_pixels(render(scene, lens), scene, lens, may_move: true) == []
 }
