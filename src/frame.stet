@@ -41,6 +41,13 @@ pub fn render(scene: Scene, camera: Camera, coverage: Coverage) -> Frame fails S
     }
   }
 
+  // No object is drawn by a turn that has no direction.
+  claim if succeeds {
+    every object in scene.objects {
+      object.turn.parts.all(part => part.is_finite()) and object.turn.parts.any(part => part != 0.0)
+    }
+  }
+
   view = View.new(camera) catch problem { fail SceneProblem.bad_camera(problem) }
   scene.check()
   sources = sources_of(source.in_fixed_order(scene.lights), view, coverage)

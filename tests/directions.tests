@@ -1,9 +1,14 @@
 // Turns, targets and `up`s, of which only the direction counts.
 
 import math { pi }
+import random
+import random { Rng }
 import shadows { Camera, Object, Scene, render, rgb }
 import vectors { vec3 }
 import extra/space { Quat }
+import /src/trials { any_size }
+import ./ray_tracer { wrong_pixels }
+import ./scenes
 
 const camera = Camera {
   eye: vec3(0.0, 0.0, 5.0),
@@ -28,4 +33,23 @@ test "a turn doesn't stretch a cube, however long or short it is" {
   usual = glowing_cube(quarter_turn())
   expect usual.count(pixel => pixel == 0xffffff) == 324
   expect glowing_cube(times(quarter_turn(), each(2.0, 0.5, 1e-200, 1e200))) == usual
+}
+
+// A length that has drifted a little from 1, or one of any magnitude.
+fn any_length(edit rng: Rng) -> F64 {
+  if rng.chance(0.3) {
+    1.0 + any_size(edit rng, 1e-16, 1.0)
+  } else {
+    (10.0).pow(608.0 * rng.float() - 300.0)
+  }
+}
+
+test "a scene looks the same to a ray tracer whatever the lengths of its turns" (seed: Int) {
+  (scene, lens) = scenes.jumble(seed, 17, 11)
+  var rng = random.new(seed)
+  objects = scene.objects.map(object => {
+    Object { ..object, turn: times(object.turn, any_length(edit rng) * [1.0, -1.0][rng.below(2)]) }
+  })
+
+  expect wrong_pixels(render(Scene { ..scene, objects }, lens), scene, lens) == []
 }
