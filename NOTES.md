@@ -10,7 +10,6 @@
   from 30,000. A smaller shift needs finer depths, which are slower.
 - **Should faces that are flush but tilted count as one plane?** Snapping parts them, so a rug on a ramp
   usually shows only in part. They're also slow: two that fill a 1080p frame take 125 ms, not 1.
-- **Should a `turn` whose length isn't 1 be normalized or refused?** Here it stretches the object.
 - **Should there be a limit on memory?** The largest frame takes 17 GB, and running out ends the game,
   against rule 6. A smaller largest frame would refuse some that can be drawn today.
 - **Can meshes come from strangers?** Points that are crafted to share a hash make `Mesh.new` take
@@ -44,6 +43,7 @@
 - A mesh has at most 536,870,912 points, and as many triangles. Its open edges are in no set order.
 - A frame is 1 to 65,535 pixels each way, with a field of view from 0.1 to 179 degrees. A camera can't
   look along its own `up`.
+- Only a turn's direction counts. One that's all zeros, or has a part that isn't finite, is refused.
 - Each part of a color is from 0 to 10,000, and the light on a spot stops adding up at 16,384.
 - A light's share is its color, times the cosine of its slant, times (1 - (distance / reach)²)².
   It's rounded down to a multiple of 1/65,536. Distances are rounded too, by a few millionths of the

@@ -46,6 +46,7 @@ simd fn Skin.new(view: View, points: [Vec3<F64>], triangles: [[Int; 3]], chosen:
 
 pub data Body {
   object: read Object,
+  turn: Quat<F64> = Quat<F64>.identity(),  // The object's, with a length of 1.
   fronts: Skin = Skin {},
   // The triangles that face away. They're usually hidden, but a mesh may be open or pass through
   // itself.
@@ -80,19 +81,19 @@ pub fn Body.place(object: Object, view: View, sources: [Source]) -> Body? {
     made.volumes.is_empty() and made.shut_away.is_empty()
   }
 
-  points = try snap_points(object, view)
+  turn = object.unit_turn()
+  points = try snap_points(object, turn, view)
   if object.mesh.triangles().is_empty() { return Body { object } }
 
-  // Any axes would do, and the object's own usually fit it best. They have to be at right angles,
-  // and a turn that's nearly zero has to be normalized twice for that.
-  axes = Mat3.from_quat(object.turn.normalize()?.normalize() else Quat<F64>.identity())
+  // Any axes at right angles would do, and the object's own usually fit it best.
+  axes = Mat3.from_quat(turn)
   crate = Crate.around([axes.x, axes.y, axes.z], points)
   is_in_view = not crate.rectangle(view).is_empty()
   casts = if object.is_caster() { volume.casts_of(crate, view, sources) } else { List<Cast>() }
   if casts.is_empty() and not is_in_view { return Body { object } }
 
   pose = Pose { mesh: object.mesh, points, crate }
-  var body = Body { object }
+  var body = Body { object, turn }
   body.volumes.reserve_exact(casts.size)
   for first in 0..max(casts.size, 1) by per_pass {
     invariant body.is_sound(sources.size) and identical(body.object, object)
@@ -116,14 +117,14 @@ pub fn Body.place(object: Object, view: View, sources: [Source]) -> Body? {
 
 const per_pass = most_viewpoints - volume.first_light
 
-inline fn transform_of(object: Object) -> Affine<F64> {
-  Affine.from_scale_rotation_translation(object.scale, object.turn, object.at)
+inline fn transform_of(object: Object, turn: Quat<F64>) -> Affine<F64> {
+  Affine.from_scale_rotation_translation(object.scale, turn, object.at)
 }
 
-simd fn snap_points(object: Object, view: View) -> List<Vec3<F64>>? {
+simd fn snap_points(object: Object, turn: Quat<F64>, view: View) -> List<Vec3<F64>>? {
   claim if result is some(points) { points.size == object.mesh.points().size }
 
-  transform = transform_of(object)
+  transform = transform_of(object, turn)
   eye = view.eye.floats()
   var points = List<Vec3<F64>>(), faults = 0
   points.reserve_exact(object.mesh.points().size)
@@ -203,7 +204,7 @@ fn Body.add_volumes(
 // So few points are needed for exact geometry that they're placed again, and not kept.
 inline fn Body.exact_point(self, number: Int) -> Point {
   point = @object.mesh.points().get(number) else panic("a wall's ends are points of its mesh")
-  Point.nearest(transform_of(@object).transform_point(point))
+  Point.nearest(transform_of(@object, @turn).transform_point(point))
     else panic("a body's points are on the grid")
 }
 

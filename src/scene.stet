@@ -20,7 +20,7 @@ fn Color.is_valid(self) -> Bool { [@red, @green, @blue].all(part => 0.0 <= part 
 pub data Object {
   mesh: Mesh,
   at: Vec3<F64> = vec3(0.0, 0.0, 0.0),
-  turn: Quat<F64> = Quat<F64>.identity(),
+  turn: Quat<F64> = Quat<F64>.identity(),  // Only its direction counts.
   scale: Vec3<F64> = vec3(1.0, 1.0, 1.0),
   color: Color = white,
   glow: Color = black,  // What it shows even in the dark, as a flame does. It lights nothing else.
@@ -28,6 +28,27 @@ pub data Object {
 }
 
 internal fn Object.is_caster(self) -> Bool { @casts_shadow and @mesh.is_closed() }
+
+fn has_direction(turn: Quat<F64>) -> Bool {
+  turn.parts.all(part => part.is_finite()) and turn.parts.any(part => part != 0.0)
+}
+
+// Returns its turn with a length of 1. One that's already within rounding of that is left alone.
+internal fn Object.unit_turn(self) -> Quat<F64> {
+  if (length_squared(@turn) - 1.0).abs() < 2e-15 { return @turn }
+
+  // Its own square may be too large or too small for a float.
+  [x, y, z, w] = @turn.parts
+  scaled = divided(@turn, max(max(x.abs(), y.abs()), max(z.abs(), w.abs())))
+  divided(scaled, length_squared(scaled).sqrt())
+}
+
+fn length_squared(turn: Quat<F64>) -> F64 { turn.parts.sum(part => part * part) }
+
+fn divided(turn: Quat<F64>, divisor: F64) -> Quat<F64> {
+  [x, y, z, w] = turn.parts
+  Quat { parts: [x / divisor, y / divisor, z / divisor, w / divisor] }
+}
 
 // A point light, which fades smoothly to nothing at a distance of `reach`. That may be infinite.
 pub data Light { at: Vec3<F64>, reach: F64, color: Color = white }
@@ -44,6 +65,7 @@ pub type SceneProblem =
   | bad_camera(CameraProblem)
   | bad_ambient_or_background
   | bad_object_color(Int)
+  | bad_object_turn(Int)
   | object_off_the_grid(Int)
   | bad_light_color(Int)
   | bad_light_reach(Int)
@@ -57,6 +79,7 @@ pub SceneProblem is Shown {
       :bad_camera(problem) => "{problem}"
       :bad_ambient_or_background => "the ambient light or the background {bad_color}"
       :bad_object_color(n) => "object {n} {bad_color}"
+      :bad_object_turn(n) => "the turn of object {n} is all zeros, or has a part that isn't finite"
       :object_off_the_grid(n) => "a point of object {n} {off_the_grid}"
       :bad_light_color(n) => "light {n} {bad_color}"
       :bad_light_reach(n) => "the reach of light {n} isn't 0 or more"
@@ -67,9 +90,14 @@ pub SceneProblem is Shown {
 
 // Checks all but the positions, which are checked as they are snapped to the grid.
 internal fn Scene.check(self) fails SceneProblem {
+  claim if succeeds {
+    every object in @objects { has_direction(object.turn) }
+  }
+
   if not (@ambient.is_valid() and @background.is_valid()) { fail :bad_ambient_or_background }
   for n, object in @objects {
     if not (object.color.is_valid() and object.glow.is_valid()) { fail :bad_object_color(n) }
+    if not has_direction(object.turn) { fail :bad_object_turn(n) }
   }
 
   for n, light in @lights {

@@ -4,7 +4,7 @@
 import big { Integer }
 import shadows { Camera, Color, Edge, Light, Object, Scene }
 import vectors { Vec3 }
-import extra/space { Affine }
+import extra/space { Affine, Quat }
 import /src/exact { Point, Vector, orientation }
 import /src/plane { Plane }
 import /src/view { View, ray_length }
@@ -49,8 +49,20 @@ fn Face.depth(self, view: View, x: Int, y: Int) -> F32 {
 
 data Triangle { face: Face, plane: Plane, object: Int }
 
+// Only a turn's direction counts. This rounds just as the package does.
+fn direction_of(turn: Quat<F64>) -> Quat<F64> {
+  var parts = turn.parts
+  if (parts.sum(part => part * part) - 1.0).abs() < 2e-15 { return turn }
+  largest = parts.map(part => part.abs()).max() else panic("there are four")
+  for edit part in parts { part /= largest }
+  length = parts.sum(part => part * part).sqrt()
+  for edit part in parts { part /= length }
+  Quat { parts }
+}
+
 fn points_of(object: Object) -> List<Point> {
-  transform = Affine.from_scale_rotation_translation(object.scale, object.turn, object.at)
+  transform =
+    Affine.from_scale_rotation_translation(object.scale, direction_of(object.turn), object.at)
   object.mesh.points().map(point => {
     Point.nearest(transform.transform_point(point)) else panic("the scene was drawn")
   })

@@ -81,7 +81,8 @@ fn spot_on(object: Object, edit rng: Rng) -> Vec3<F64> {
   [a, b, c] = triangles[rng.below(triangles.size)]
   on_edge = points[a].mix(points[b], [0.0, 0.5, between(edit rng, 0.1, 0.9)][rng.below(3)])
   spot = on_edge.mix(points[c], [0.0, 1.0, between(edit rng, 0.1, 0.9)][rng.below(3)])
-  object.turn.rotate(spot.times(object.scale)) + object.at
+  turn = object.turn.normalize() else panic("no scene here has a turn of zero")
+  turn.rotate(spot.times(object.scale)) + object.at
 }
 
 // Moves each light onto one of the objects, other than the first.
