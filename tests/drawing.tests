@@ -90,3 +90,18 @@ test "a frame can be saved as a PPM file" {
   )
   expect frame.ppm() == concat(["P6\n2 1\n255\n", [255, 128, 0, 255, 128, 0]])
 }
+
+test "a frame of more than 268,435,456 pixels is refused, with that limit as the reason" {
+  (width, height) = each((16_384, 16_385), (65_535, 65_535))
+  lens = Camera { ..camera, width, height }
+  reason = ("drawn {render(Scene { objects: [] }, lens).width} wide") catch problem { "{problem}" }
+  expect reason == "the frame has more than 268,435,456 pixels"
+}
+
+test "each side may still be 65,535, and a light's rectangle is found in a frame of any size" {
+  (width, height) = each((65_535, 1), (1, 65_535))
+  expect render(Scene { objects: [] }, Camera { ..camera, width, height }).pixels.size == 65_535
+  light = shadows.Light { at: camera.eye, reach: 1.0 }
+  expect shadows.light_rectangle(light, Camera { ..camera, width: 65_535, height: 65_535 })
+    == shadows.Rectangle { left: 0, top: 0, right: 65_535, bottom: 65_535 }
+}
