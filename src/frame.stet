@@ -41,6 +41,8 @@ pub fn render(scene: Scene, camera: Camera, coverage: Coverage) -> Frame fails S
     }
   }
 
+  claim if succeeds { result.pixels.size <= 268_435_456 }
+
   // No object is drawn by a turn that has no direction.
   claim if succeeds {
     every object in scene.objects {
@@ -119,6 +121,8 @@ fn draw(
   ambient: Color,
   background: Color,
 ) -> List<u32> {
+  // This is where the frame's memory is taken.
+  proved require Int(view.width) * view.height <= 268_435_456
   proved require every made in bodies { made.is_sound(sources.size) }
   proved require every placed in sources {
     placed.rectangle.fits() and placed.rectangle.right <= view.width
