@@ -10,8 +10,6 @@
   from 30,000. A smaller shift needs finer depths, which are slower.
 - **Should faces that are flush but tilted count as one plane?** Snapping parts them, so a rug on a ramp
   usually shows only in part. They're also slow: two that fill a 1080p frame take 125 ms, not 1.
-- **Should there be a limit on memory?** The largest frame takes 17 GB, and running out ends the game,
-  against rule 6. A smaller largest frame would refuse some that can be drawn today.
 - **Can meshes come from strangers?** Points that are crafted to share a hash make `Mesh.new` take
   quadratic time, which is 6 s for 80,000. Sorting them instead would be safe, but slower.
 
@@ -22,7 +20,8 @@
 3. A mesh with open edges is reported, and casts no shadow.
 4. Limiting work to a light's screen rectangle never changes a pixel.
 5. The order of the lights makes no difference.
-6. A scene that can't be drawn is refused with the reason, and never crashes the game.
+6. A scene that can't be drawn is refused with the reason, and never crashes the game. Running out of
+   memory is outside this rule, other than by a frame that's over the limit below.
 7. A light that lies on a mesh lights the open space beside it, whichever way the face is turned, and
    never passes through the mesh.
 
@@ -41,8 +40,9 @@
 - An edge is open if an odd number of triangles have it. Winding doesn't matter, points at exactly the
   same position before snapping are one point, and a triangle with two corners at one is dropped.
 - A mesh has at most 536,870,912 points, and as many triangles. Its open edges are in no set order.
-- A frame is 1 to 65,535 pixels each way, with a field of view from 0.1 to 179 degrees. A camera can't
-  look along its own `up`.
+- A frame is 1 to 65,535 pixels each way, and `render` refuses one of more than 268,435,456 in all.
+  `light_rectangle` has only the first limit.
+- A field of view is from 0.1 to 179 degrees. A camera can't look along its own `up`.
 - Only a turn's direction counts. One that's all zeros, or has a part that isn't finite, is refused.
 - Each part of a color is from 0 to 10,000, and the light on a spot stops adding up at 16,384.
 - A light's share is its color, times the cosine of its slant, times (1 - (distance / reach)²)².

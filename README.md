@@ -113,7 +113,7 @@ A failed check is a panic. No scene is known to fail one.
 - There are 12 calls of `panic` in src/, and each names what it assumes. Most are facts about float
   geometry, such as that a triangle with no area isn't drawn.
 
-Running out of memory isn't covered, and the largest frame takes 17 GB. Nor is it proved that drawing
+Running out of memory isn't covered, and the largest frame takes 1 GB. Nor is it proved that drawing
 always ends.
 
 ## What's only tested

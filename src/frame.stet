@@ -11,6 +11,9 @@ import ./shading
 import ./source { Coverage, Source }
 import ./view { Camera, Rectangle, View }
 
+// This many take 1 GB.
+const most_pixels = 268_435_456
+
 pub type Frame {
   pub readonly width: u16,
   pub readonly height: u16,
@@ -42,6 +45,7 @@ pub fn render(scene: Scene, camera: Camera, coverage: Coverage) -> Frame fails S
   }
 
   claim if succeeds { result.pixels.size <= 268_435_456 }
+  claim if fails :too_many_pixels { camera.width * camera.height > 268_435_456 }
 
   // No object is drawn by a turn that has no direction.
   claim if succeeds {
@@ -51,6 +55,7 @@ pub fn render(scene: Scene, camera: Camera, coverage: Coverage) -> Frame fails S
   }
 
   view = View.new(camera) catch problem { fail SceneProblem.bad_camera(problem) }
+  if Int(view.width) * view.height > most_pixels { fail :too_many_pixels }
   scene.check()
   sources = sources_of(source.in_fixed_order(scene.lights), view, coverage)
   bodies = place_bodies(scene.objects, view, sources)
@@ -122,7 +127,7 @@ fn draw(
   background: Color,
 ) -> List<u32> {
   // This is where the frame's memory is taken.
-  proved require Int(view.width) * view.height <= 268_435_456
+  proved require Int(view.width) * view.height <= most_pixels
   proved require every made in bodies { made.is_sound(sources.size) }
   proved require every placed in sources {
     placed.rectangle.fits() and placed.rectangle.right <= view.width

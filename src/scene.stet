@@ -63,6 +63,7 @@ pub data Scene {
 // Each number is a position in the scene's list.
 pub type SceneProblem =
   | bad_camera(CameraProblem)
+  | too_many_pixels
   | bad_ambient_or_background
   | bad_object_color(Int)
   | bad_object_turn(Int)
@@ -77,6 +78,7 @@ pub SceneProblem is Shown {
     off_the_grid = "isn't within 1,048,576 units of the origin"
     match self {
       :bad_camera(problem) => "{problem}"
+      :too_many_pixels => "the frame has more than 268,435,456 pixels"
       :bad_ambient_or_background => "the ambient light or the background {bad_color}"
       :bad_object_color(n) => "object {n} {bad_color}"
       :bad_object_turn(n) => "the turn of object {n} is all zeros, or has a part that isn't finite"

@@ -173,6 +173,10 @@ pub type View {
 } where width > 0, height > 0
 
 pub fn View.new(camera: Camera) -> View fails CameraProblem {
+  claim if succeeds {
+    result.width == camera.width and result.height == camera.height
+  }
+
   eye = Point.nearest(camera.eye) else fail :off_the_grid
   (width, height) = (camera.width, camera.height)
   if not (1 <= width <= 65_535 and 1 <= height <= 65_535) { fail :bad_size }
