@@ -39,6 +39,11 @@ test "a tube is open at both ends" {
   expect solids.lathe([vec2(1.0, 0.0), vec2(1.0, 2.0)], 7).open_edges().size == 14
 }
 
+test "a lathe names a bad point by its place in the outline" {
+  outline = [vec2(0.0, 0.0), vec2(1.0, 0.0), vec2(F64.nan(), 1.0), vec2(0.0, 1.0)]
+  expect solids.lathe(outline, 8) fails :point_not_finite(2)
+}
+
 type Corner = Int where 0 <= it < 4
 
 test "an edge is open just when an odd number of triangles have it" (picks: List<[Corner; 3]>) {
