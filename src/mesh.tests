@@ -44,6 +44,16 @@ test "a lathe names a bad point by its place in the outline" {
   expect solids.lathe(outline, 8) fails :point_not_finite(2)
 }
 
+test "a lathe is refused just for the first bad point of any outline" (seed: Int, sides: u8) {
+  var rng = random.new(seed)
+  numbers = [0.0, 1.0, -2.5, 1e-320, F64.max_value(), F64.infinity(), -F64.infinity(), F64.nan()]
+  outline = List.filled_by(rng.below(6), _ => vec2(numbers[rng.below(8)], numbers[rng.below(6)]))
+  match outline.find_where(point => not (point.x.is_finite() and point.y.is_finite())) {
+    some(bad) => expect solids.lathe(outline, sides) fails :point_not_finite(n) and n == bad
+    none => expect solids.lathe(outline, sides).points().size == outline.size * sides
+  }
+}
+
 type Corner = Int where 0 <= it < 4
 
 test "an edge is open just when an odd number of triangles have it" (picks: List<[Corner; 3]>) {
