@@ -40,6 +40,7 @@
 - An edge is open if an odd number of triangles have it. Winding doesn't matter, points at exactly the
   same position before snapping are one point, and a triangle with two corners at one is dropped.
 - A mesh has at most 536,870,912 points, and as many triangles. Its open edges are in no set order.
+- `lathe` names the first point that isn't finite by its place in the outline, from 0.
 - A frame is 1 to 65,535 pixels each way, and `render` refuses one of more than 268,435,456 in all.
   `light_rectangle` has only the first limit.
 - A field of view is from 0.1 to 179 degrees. A camera can't look along its own `up`.

@@ -15,6 +15,8 @@ pub fn cube() -> Mesh {
 // closed if the outline starts and ends on the axis, as a vase's does, or ends where it started, as
 // a ring's does.
 pub fn lathe(outline: [Vec2<F64>], sides: u16) -> Mesh fails MeshProblem {
+  if outline.find_where(point => not point.is_finite()) is some(bad) { fail :point_not_finite(bad) }
+
   var points = List<Vec3<F64>>(), faces = List<[Int; 4]>()
   for ring, point in outline {
     for side in 0..Int(sides) {
