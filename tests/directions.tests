@@ -59,3 +59,13 @@ test "a scene looks the same to a ray tracer whatever the lengths of its turns" 
 
   expect wrong_pixels(render(Scene { ..scene, objects }, lens), scene, lens) == []
 }
+
+test "a camera is the same however far its target is, and however long its `up` is" {
+  lens = each(
+    Camera { ..camera, target: vec3(0.0, 0.0, -1e200) },
+    Camera { ..camera, up: vec3(0.0, 1e-200, 0.0) },
+    Camera { ..camera, up: vec3(0.0, 1e200, 0.0) },
+  )
+
+  expect glowing_cube(quarter_turn(), lens) == glowing_cube(quarter_turn())
+}
