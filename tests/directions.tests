@@ -69,3 +69,15 @@ test "a camera is the same however far its target is, and however long its `up` 
 
   expect glowing_cube(quarter_turn(), lens) == glowing_cube(quarter_turn())
 }
+
+test "a scene looks the same to a ray tracer whatever the lengths of its camera's directions" (
+  seed: Int,
+) {
+  (jumble, camera_in_it) = scenes.jumble(seed, 17, 11)
+
+  // A very short way to the target can only be given from the origin.
+  (scene, lens) = scenes.moved(jumble, camera_in_it, 1.0, -camera_in_it.eye)
+  var rng = random.new(seed)
+  (target, up) = (lens.target * (any_length(edit rng) / 8.0), lens.up * any_length(edit rng))
+  expect wrong_pixels(render(scene, Camera { ..lens, target, up }), scene, lens) == []
+}
