@@ -24,6 +24,7 @@
    memory is outside this rule, other than by a frame that's over the limit below.
 7. A light that lies on a mesh lights the open space beside it, whichever way the face is turned, and
    never passes through the mesh.
+8. A scene is refused only for a reason that's true of it.
 
 ## Other rules
 - Positions are snapped to a grid of 1/1,048,576 of a unit, and must be within 1,048,576 units of the
@@ -43,7 +44,8 @@
 - `lathe` names the first point that isn't finite by its place in the outline, from 0.
 - A frame is 1 to 65,535 pixels each way, and `render` refuses one of more than 268,435,456 in all.
   `light_rectangle` has only the first limit.
-- A field of view is from 0.1 to 179 degrees. A camera can't look along its own `up`.
+- A field of view is from 0.1 to 179 degrees. Only the directions of a camera's target and `up` count,
+  and they have to be at least a billionth of a radian out of line.
 - Only a turn's direction counts. One that's all zeros, or has a part that isn't finite, is refused.
 - Each part of a color is from 0 to 10,000, and the light on a spot stops adding up at 16,384.
 - A light's share is its color, times the cosine of its slant, times (1 - (distance / reach)²)².

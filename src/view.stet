@@ -22,7 +22,8 @@ pub CameraProblem is Shown {
     match self {
       :off_the_grid => "the camera's eye isn't within 1,048,576 units of the origin"
       :no_direction =>
-        "the camera's target is at its eye, or in line with its `up`, or isn't finite"
+        "the camera's target is at its eye, isn't finite, or is all but in line with its `up`, "
+          + "or that `up` is zero or isn't finite"
       :bad_field_of_view => "the camera's field of view isn't from 0.1 to 179 degrees"
       :bad_size => "the frame's width or height isn't from 1 to 65,535"
     }
@@ -211,9 +212,10 @@ pub fn View.new(camera: Camera) -> View fails CameraProblem {
   }
 }
 
-// If a vector's square is nearly too small for a float, normalizing it once leaves its length out.
+// A vector whose square doesn't fit well in a float is first divided by its largest part.
 fn direction_of(v: Vec3<F64>) -> Vec3<F64>? {
-  if v.length_squared() < 1e-290 { (try v.normalize()).normalize() } else { v.normalize() }
+  if 1e-290 <= v.length_squared() <= F64.max_value() { return v.normalize() }
+  v.map(part => part / v.max_abs_component()).normalize()
 }
 
 fn whole(v: Vec3<F64>) -> Vector { steps.vector_of(v.map(n => n.round())) }
