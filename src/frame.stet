@@ -89,6 +89,8 @@ fn place_bodies(objects: [Object], view: View, sources: [Source]) -> List<Body> 
     every made in result { made.is_sound(sources.size) }
   }
 
+  claim succeeds or fails :object_off_the_grid(_)
+
   var bodies = objects.map(object => Body { object })
   bodies.parallel_each((n, edit made) => {
     made = Body.place(objects[n], view, sources) else fail SceneProblem.object_off_the_grid(n)

@@ -269,7 +269,13 @@ fn Outlines.without(self, left_out: [Int], n: Turn) -> Outlines {
 
   var rims = List<Rim>()
   for number, corners in @triangles {
+    invariant rims.size <= 3 * number
+    invariant every rim in rims { rim.low < @points.size and rim.high < @points.size }
+
     for corner in 0..3 {
+      invariant rims.size <= 3 * number + corner
+      invariant every rim in rims { rim.low < @points.size and rim.high < @points.size }
+
       (start, end) = (corners[corner], corners[(corner + 1) % 3])
       if is_outer[start] and is_outer[end] and is_kept[number] {
         rims.push(Rim.new(u32(start), u32(end), u8(1) << n, @sides[number]))
