@@ -109,6 +109,8 @@ fn moved_off_slopes(sources: [Source], bodies: [Body], view: View) -> List<Sourc
 
   var nooks = List.filled(sources.size, List<Nook>())
   for made in bodies {
+    // No spot is in the open for a light that's shut away.
+    for n in made.shut_away { nooks[n].push(Nook { faces: [], is_across: true }) }
     for volume in made.volumes {
       if not volume.nook.faces.is_empty() { nooks[volume.cast.source].push(volume.nook) }
     }

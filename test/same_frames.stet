@@ -19,6 +19,12 @@ fn main() -> u8 {
     shots.push(scenes.medley(seed, 120 + seed % 170, 40 + seed % 70))
   }
 
+  // Now and then a scene is so small that each light is close to many meshes.
+  for seed in 3_500..4_000 {
+    (scene, camera) = scenes.medley(seed, 40, 24)
+    shots.push((scenes.mounted(scene, seed), camera))
+  }
+
   for seed in 0..200 { shots.push(scenes.close_up(seed, 500, 100)) }
 
   verdicts = parallel.map(shots, ((scene, camera)) => {

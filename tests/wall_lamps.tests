@@ -52,14 +52,22 @@ test "a lamp lights a room that's one mesh around the camera" {
   expect has_level(lit_from(vec3(0.0, 4.0, 0.0), [room]), 255)
 }
 
-test "a lamp shines from a sloping ceiling" {
-  a = each(0.1, 0.2, 0.3, 0.4, 0.5, 0.6)
-  slope = Object {
-    ..block(vec3(-0.5 * a.sin(), 4.0 + 0.5 * a.cos(), 0.0), vec3(4.0, 1.0, 4.0)),
+// A slab that's turned by `a` about z, with the middle of its underside at `at`.
+fn slope(a: F64, at: Vec3<F64>) -> Object {
+  Object {
+    ..block(at + vec3(-0.5 * a.sin(), 0.5 * a.cos(), 0.0), vec3(4.0, 1.0, 4.0)),
     turn: Quat.from_rotation_vector(vec3(0.0, 0.0, a)),
   }
+}
 
-  expect has_level(lit_from(vec3(0.0, 4.0, 0.0), [floor(), slope]), 255)
+test "a lamp shines from a sloping ceiling" {
+  (a, at) = (each(0.1, 0.2, 0.3, 0.4, 0.5, 0.6), vec3(0.0, 4.0, 0.0))
+  expect has_level(lit_from(at, [floor(), slope(a, at)]), 255)
+}
+
+test "a lamp on a slope isn't moved out of a ceiling that it's only just inside" {
+  at = vec3(0.0, 4.0 + each(2.0, 10.0, 30.0, 90.0) / 1_048_576.0, 0.0)
+  expect lit_from(at, [floor(), ceiling(), slope(0.1, at)]).pixels.all(pixel => pixel == 0)
 }
 
 test "a lamp on top of a ceiling, or inside it, leaves the room black" {
