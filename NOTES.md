@@ -1,27 +1,20 @@
 # Notes
 
 ## Open questions
-- **What does a light inside a closed mesh do?** SPEC.md doesn't say. Here the mesh shuts it in, as a
-  real box would. A lantern's glass should be an object that casts no shadow.
-- **Is a mesh with open edges still drawn?** SPEC.md only says that it's reported and casts no shadow.
-  Here it's drawn, is lit and receives shadows, so a floor can be two triangles.
-- **Does the game use very distant cameras?** Shadows are tested slightly toward the eye, which bends
-  rule 1. A curb 0.2 high loses three quarters of its shadow from 10,000 units above, and all of it
-  from 30,000. A smaller shift needs finer depths, which are slower.
-- **Should faces that are flush but tilted count as one plane?** Snapping parts them, so a rug on a ramp
-  usually shows only in part. They're also slow: two that fill a 1080p frame take 125 ms, not 1.
-- **Can meshes come from strangers?** Points that are crafted to share a hash make `Mesh.new` take
-  quadratic time, which is 6 s for 80,000. Sorting them instead would be safe, but slower.
+- **Should a gap that snapping opens between two meshes let light through?** Tilted blocks that only
+  abut, and don't share their corners, may be parted by a step. Here that's a real gap, so a lamp that's
+  on their seam or in line with it can send a thread of light through. Overlapping them closes it.
 
 ## Rules that must always hold
 1. A spot is lit by a light only if no closed mesh is between them, and is in shadow only if one is.
-   No cracks or specks show, however many shadows overlap.
+   No cracks or specks show, however many shadows overlap. This is judged at a point that's 1/65,536
+   of the way from the spot to the eye, and leaves out the faces that the light lies on.
 2. Shadows stay correct when the camera is inside one.
 3. A mesh with open edges is reported, and casts no shadow.
 4. Limiting work to a light's screen rectangle never changes a pixel.
 5. The order of the lights makes no difference.
-6. A scene that can't be drawn is refused with the reason, and never crashes the game. Running out of
-   memory is outside this rule, other than by a frame that's over the limit below.
+6. A scene that can't be drawn is refused with the reason, and never crashes the game. A frame that's
+   too large is refused, and running out of memory otherwise is outside this rule.
 7. A light that lies on a mesh lights the open space beside it, whichever way the face is turned, and
    never passes through the mesh.
 8. A scene is refused only for a reason that's true of it.
@@ -31,16 +24,20 @@
   origin.
 - A light lies on a face if, once both are snapped, it's less than two steps from that triangle. No
   face blocks a light that lies on it, and every other face does.
-- Its shadows may be cast from up to 1/10,000 of a unit away, out in the open. They aren't if each face
-  that it lies on is square to an axis, with the light exactly in its plane.
+- Such a light's shadows may be cast from up to 1/10,000 of a unit away, out in the open. They aren't if
+  each face that it lies on is square to an axis, with the light exactly in its plane.
+- A light that's inside a closed mesh is shut in, unless it lies on one of that mesh's faces.
 - An eye that's exactly on a face counts as just above it. On an upright face, it counts as just toward
   +x, or else +z. So does a light that's in a face's plane, but doesn't lie on it.
-- A spot is tested for shadow 1/65,536 of the way back to the eye. A face that touches the eye is in
-  the same shadows as the eye.
-- Of two faces in exactly the same plane, the later object's shows.
+- Cameras are taken to be within a few hundred units of what they show, so that rule 1's shift toward
+  the eye is small. A face that touches the eye is in the same shadows as the eye.
+- Of two faces in exactly the same plane, the later object's shows. Snapping parts faces that are
+  flush but tilted, so those may show through each other, and be slow.
+- An open mesh is drawn, is lit and receives shadows.
 - An edge is open if an odd number of triangles have it. Winding doesn't matter, points at exactly the
   same position before snapping are one point, and a triangle with two corners at one is dropped.
 - A mesh has at most 536,870,912 points, and as many triangles. Its open edges are in no set order.
+- Meshes are the game's own, so `Mesh.new` may be slow on points that are crafted to share a hash.
 - `lathe` names the first point that isn't finite by its place in the outline, from 0.
 - A frame is 1 to 65,535 pixels each way, and `render` refuses one of more than 268,435,456 in all.
   `light_rectangle` has only the first limit.

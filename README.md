@@ -9,8 +9,8 @@ is zero. Where a count is the same all over a tile of 8 by 8 pixels, it's only m
 
 ## Using it
 
-Add it to your project with `stet add PATH/TO/THIS/FOLDER game/shadows`. This program writes a
-picture of a crate and its shadow:
+Add it to your project with `stet add PATH/TO/THIS/FOLDER game/shadows`. A game's first build
+against it takes a couple of minutes. This program writes a picture of a crate and its shadow:
 
 ```stet
 import game/shadows { Camera, Light, Object, Scene, rgb }
@@ -34,7 +34,7 @@ fn main() {
 |-|-|
 | `Mesh.new(points, triangles)` | A mesh of your own. `is_closed()` says whether it casts a shadow, and `open_edges()` says where it leaks. A mesh that bends has to be made again for each pose. |
 | `cube()`, `lathe(outline, sides)` | Ready-made meshes. A lathe makes balls, pillars, urns and rings. |
-| `Object` | A mesh with `at`, `turn` (a `Quat` from extra/space), `scale`, `color`, `glow` and `casts_shadow`. |
+| `Object` | A mesh with `at`, `turn` (a `Quat` from extra/space, of any length but 0), `scale`, `color`, `glow` and `casts_shadow`. |
 | `Light` | A point `at` which light of some `color` starts, fading to nothing at its `reach`, which may be infinite. |
 | `Scene` | `objects`, `lights`, and the `ambient` and `background` colors. |
 | `Camera` | `eye`, `target`, `width` and `height`, and if you like `up` (+y) and an upright `field_of_view` (60 degrees). There's no near or far plane. |
@@ -43,8 +43,27 @@ fn main() {
 | `light_rectangle(light, camera)` | The part of the frame that a light can change. |
 
 Faces are matte and flat-shaded. Colors are amounts of light, with 1 for white, and pixels have a
-gamma of 2. A light that's inside a closed mesh is shut in, so give a flame or a lantern's glass
-`casts_shadow: false`. NOTES.md has the finer rules.
+gamma of 2. A lamp may be put right on a floor, a wall or a ceiling, at any slope. It lights the open
+space beside it, adds nothing to the faces that it lies on, and doesn't shine through the wall.
+NOTES.md has the finer rules.
+
+## Limits
+
+- **A light that's inside a closed mesh is shut in,** unless it lies on a face, which means less than
+  two steps of the grid from it, or about 0.000002. So give a flame or a lantern's glass
+  `casts_shadow: false`.
+- **An open mesh casts no shadow.** It's still drawn, is lit and receives shadows, so a floor can be two
+  triangles.
+- **Keep the camera within a few hundred units of what it shows.** A spot is tested for shadow 1/65,536
+  of the way back to the eye. So a curb 0.2 high loses three quarters of its shadow from 10,000 units
+  above, and all of it from 30,000.
+- **Lift a rug off a ramp.** Faces that are flush and tilted may show through each other, and two that
+  fill a 1080p frame take about 100 ms. Lift one by 1/5,000 of the camera's distance, which is 0.001
+  from 5 units away, and 0.06 from 300.
+- **Let tilted walls overlap.** If they only abut, snapping may leave a gap for a thread of light.
+- **Use only meshes that you trust.** Points that are crafted to share a hash make `Mesh.new` take
+  quadratic time, which is 6 s for 80,000.
+- **A frame has at most 268,435,456 pixels,** which take 1 GB, and at most 65,535 each way.
 
 ## The demo
 
@@ -74,7 +93,8 @@ frame is 8.
 
 Short reaches and many small meshes are the quickest, since each mesh is only counted where its
 shadow may fall. It also helps if a mesh is closed, winds one way, and lists neighboring triangles
-together. Avoid large faces that are tilted and lie flush on each other, which are very slow.
+together. A lamp on a face that isn't square to the axes has the meshes placed twice, which adds about
+1 ms to the walk.
 
 ## What's proved
 
@@ -88,6 +108,9 @@ scene. Those are tested. These parts are proved:
   edge. Making silhouettes and walls from those pairs is only tested.
 - **Open meshes.** A frame lists just the objects whose meshes are open, and none of those is given a
   shadow volume or shuts a light away.
+- **Refusals.** No frame of more than 268,435,456 pixels is drawn or given memory, and no smaller one is
+  refused for that. No scene is drawn that has a turn that's all zeros or isn't finite. That the other
+  reasons are true is only tested.
 - **The order of the lights.** If a scene is drawn with its lights in two orders, every pixel is the
   same, however it was shaded.
 - **Counts.** No count wraps, for a pixel or for a whole tile. A wall that's judged to be in front of
@@ -113,14 +136,16 @@ A failed check is a panic. No scene is known to fail one.
 - There are 12 calls of `panic` in src/, and each names what it assumes. Most are facts about float
   geometry, such as that a triangle with no area isn't drawn.
 
-Running out of memory isn't covered, and the largest frame takes 1 GB. Nor is it proved that drawing
-always ends.
+Running out of memory isn't covered. Nor is it proved that drawing always ends.
 
 ## What's only tested
 
 - Frames match a plain ray tracer, on random scenes and on blocks that line up exactly with the eye
   and the light. That includes a camera inside a shadow or a mesh. The ray tracer works out for itself
   which meshes are closed, and one test gives it the raw corners of untidy ones.
+- A lamp on any face, edge or corner matches the ray tracer too, which lets its shadows be cast from
+  1/10,000 of a unit away. In a room that's turned any way, it lights all of the room and nothing
+  outside.
 - Frames match tests/plain.stet to the last bit. That's the same method with none of the shortcuts.
 - A face gets the share of a light that NOTES.md gives, even if the light is on it or nearly so.
 - Whole frames are the same with and without the lights' rectangles.
@@ -131,4 +156,6 @@ always ends.
   out with no test failing, since no input has been found that needs them: most of those for corners
   beside the eye and for a box's rectangle in src/view.stet, the smallest in `Fences.new`, and the
   smaller terms in src/gradient.stet.
-- A scene with bad numbers is refused with the reason, and one with odd numbers is drawn.
+- A scene with bad numbers is refused for a reason that's true of it, and one with odd numbers is drawn.
+  The lengths of a turn, of `up` and of the way to the target make no difference.
+- `lathe` names the first bad point of its outline.

@@ -1,4 +1,4 @@
-// Lights that lie on faces. No face blocks such a light, so it's left out of the light's volume.
+// Lights that lie on faces. No face blocks a light that lies on it.
 //
 // On a slope, snapping leaves the light a step or so into its wall or out of it, and does the same
 // to whatever abuts that wall. A thread of light would get along the seam, so there the shadows are
@@ -61,7 +61,7 @@ pub fn Triangle.is_between(self, from: Vec3<F64>, to: Vec3<F64>) -> Bool {
     and steps.orientation(c - from, a - c, to - from) == turn
 }
 
-// Whether the triangle is level or square to an axis, and a point is exactly in its plane. Snapping
+// Whether the triangle is square to an axis, and a point is exactly in its plane. Snapping
 // keeps whatever else is in such a plane exactly in it too.
 fn Triangle.is_flush_with(self, point: Vec3<F64>) -> Bool {
   gaps = (@a - point).abs() + (@b - point).abs() + (@c - point).abs()
