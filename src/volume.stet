@@ -160,21 +160,28 @@ pub simd fn Outlines.stretch(self, n: Turn, cast: Cast, crate: Crate, view: View
 
   fences = Fences.new(crate, cast.light, view)
   in_line = if cast.is_close or fences.may_hold_eye() { @in_line(cast.light) } else { List<Int>() }
-  crossed = in_line.filter(number => {
-    (@sides[number] ^ (@sides[number] >> (first_light + n))) & 1 == 1
-      and @triangle(number).is_between(vec3(0.0, 0.0, 0.0), cast.light)
-  })
+  var nook = Nook { faces: [], is_across: false }, bearers = List<Int>(), blockers = 0
+  for done, number in in_line {
+    invariant 0 <= blockers <= done and every bearer in bearers { 0 <= bearer < @triangles.size }
 
-  near = in_line.filter(number => @triangle(number).may_be_near(cast.lamp))
-  nook = Nook { faces: near.map(number => @triangle(number)), is_across: crossed.size % 2 == 1 }
-  bearers = near.filter(number => @triangle(number).bears(cast.lamp))
-  if bearers.is_empty() {
-    if nook.is_across { return none }
-    return @volume(n, cast, fences, u32(crossed.size / 2), nook, view)
+    face = @triangle(number)
+    is_near = face.may_be_near(cast.lamp)
+    is_bearer = is_near and face.bears(cast.lamp)
+    if is_near { nook.faces.push(face) }
+    if is_bearer { bearers.push(number) }
+    if (@sides[number] ^ (@sides[number] >> (first_light + n))) & 1 == 0 { continue }
+    if face.is_between(vec3(0.0, 0.0, 0.0), cast.light) {
+      nook.is_across = not nook.is_across
+      blockers += Int(not is_bearer)
+    }
   }
 
-  blockers = crossed.count(number => not @triangle(number).bears(cast.lamp))
-  @without(bearers, n).volume(n, cast, fences, u32(blockers), nook, view)
+  if not bearers.is_empty() {
+    return @without(bearers, n).volume(n, cast, fences, u32(blockers), nook, view)
+  }
+
+  if nook.is_across { return none }
+  @volume(n, cast, fences, u32(blockers / 2), nook, view)
 }
 
 simd fn Outlines.volume(
