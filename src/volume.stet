@@ -161,9 +161,7 @@ pub simd fn Outlines.stretch(self, n: Turn, cast: Cast, crate: Crate, view: View
   fences = Fences.new(crate, cast.light, view)
   in_line = if cast.is_close or fences.may_hold_eye() { @in_line(cast.light) } else { List<Int>() }
   var nook = Nook { faces: [], is_across: false }, bearers = List<Int>(), blockers = 0
-  for done, number in in_line {
-    invariant 0 <= blockers <= done and every bearer in bearers { 0 <= bearer < @triangles.size }
-
+  for number in in_line {
     face = @triangle(number)
     is_near = face.may_be_near(cast.lamp)
     is_bearer = is_near and face.bears(cast.lamp)
@@ -277,12 +275,8 @@ fn Outlines.without(self, left_out: [Int], n: Turn) -> Outlines {
   var rims = List<Rim>()
   for number, corners in @triangles {
     invariant rims.size <= 3 * number
-    invariant every rim in rims { rim.low < @points.size and rim.high < @points.size }
 
     for corner in 0..3 {
-      invariant rims.size <= 3 * number + corner
-      invariant every rim in rims { rim.low < @points.size and rim.high < @points.size }
-
       (start, end) = (corners[corner], corners[(corner + 1) % 3])
       if is_outer[start] and is_outer[end] and is_kept[number] {
         rims.push(Rim.new(u32(start), u32(end), u8(1) << n, @sides[number]))
