@@ -1,9 +1,10 @@
 # Notes
 
 ## Open questions
-- **Should a gap that snapping opens between two meshes let light through?** Tilted blocks that only
-  abut, and don't share their corners, may be parted by a step. Here that's a real gap, so a lamp that's
-  on their seam or in line with it can send a thread of light through. Overlapping them closes it.
+- **Which level is "nearest" to a block's average amount?** Here it's the amount's root that's rounded,
+  with a half going up, as for a frame's pixels. Comparing amounts would now and then give one less.
+- **What is u on a lathe whose outline crosses the axis?** One face then lies on both sides of it. Here u
+  is right where the radius is positive, and half a turn out on the rest of that face.
 
 ## Rules that must always hold
 1. A spot is lit by a light only if no closed mesh is between them, and is in shadow only if one is.
@@ -17,11 +18,16 @@
    too large is refused, and running out of memory otherwise is outside this rule.
 7. A light that lies on a mesh lights the open space beside it, whichever way the face is turned, and
    never passes through the mesh.
-8. A scene is refused only for a reason that's true of it.
+8. A scene, a mesh or a texture is refused only for a reason that's true of it.
+9. Textures change only color: never what's in front, where shadows fall, or which meshes are open.
+   With all-white textures, a frame is exactly the untextured one.
+10. Games without textures build as they did before there were any, except for matching new refusals,
+    and draw the same frames as fast.
 
 ## Other rules
 - Positions are snapped to a grid of 1/1,048,576 of a unit, and must be within 1,048,576 units of the
   origin.
+- A gap that snapping opens between two meshes is real, and lets light through.
 - A light lies on a face if, once both are snapped, it's less than two steps from that triangle. No
   face blocks a light that lies on it, and every other face does.
 - Such a light's shadows may be cast from up to 1/10,000 of a unit away, out in the open. They aren't if
@@ -49,3 +55,19 @@
   It's rounded down to a multiple of 1/65,536. Distances are rounded too, by a few millionths of the
   spot's distance from the eye, or more with the widest lenses.
 - A light adds nothing to a face if it's behind it, or less than two steps of the grid in front.
+- A pixel's place is the coordinates of the spot at its center, times the repeat, plus the shift.
+  Coordinates run evenly over the snapped triangle, and a texture shows on both of its sides.
+- A pixel's span is how fast its place moves, in texels per pixel, across or down the frame, whichever
+  is faster. An object's two textures each have their own.
+- A pixel shows the block of texels that holds its place, with no blending. A block's side is the
+  largest power of two that's at most 1.5 times the span, or 1 if that's more. Blocks are cut from the
+  texture's top left, and cut short at its right and bottom edges. A block shows the average amount of
+  its texels, rounded to the nearest level.
+- Within 1/100 of a pixel of a block's border, or 1% of a change of side, either answer is right.
+- Each part of a coordinate, a repeat or a shift is from -65,536 to 65,536. That goes for a triangle
+  that's dropped too, and for an object with no texture.
+- Each triangle keeps its own coordinates when others are dropped, and a seam never opens a mesh.
+- Each face of the cube shows the whole texture, upright and unmirrored from outside. Up is -z on its
+  top, and +z on its bottom.
+- On a lathe, u is 0 at +x, 1/4 at -z, and 1 back at +x, even where the radius is negative. v falls from
+  1 at the outline's first point to 0 at its last, in step with the length along it.
