@@ -92,3 +92,30 @@ test "blocks on a grid look as they do to a ray tracer" (seed: Int) {
   (scene, camera) = scenes.blocks(seed)
   expect wrong_pixels(render(scene, camera), scene, camera) == []
 }
+
+// The slabs are a fifth of a step apart. Snapping either parts them by a whole step, or joins them.
+test "a gap that snapping opens between two meshes lets light through" {
+  (seam, is_open) = each((0.5, true), (0.25, false))
+  slabs = [-1.0, 1.0].map(side => Object {
+    mesh: shadows.cube(),
+    at: vec3(0.5 * side + (seam + 0.1 * side) / 1_048_576.0, 4.0, 0.0),
+    scale: vec3(1.0, 0.001, 1.0),
+  })
+
+  scene = Scene {
+    objects: [scenes.ground(), slabs[0], slabs[1]],
+    lights: [Light { at: vec3(0.0, 4.001, 0.0), reach: F64.infinity() }],
+  }
+
+  // The thread of light is about 0.0025 wide on the ground, and a pixel is 0.002.
+  lens = Camera {
+    eye: vec3(0.0, 1.0, 0.0),
+    target: vec3(0.0, 0.0, 0.0),
+    up: vec3(0.0, 0.0, -1.0),
+    width: 4,
+    height: 1,
+    field_of_view: 0.115,
+  }
+
+  expect render(scene, lens).pixels == [0, 0, if is_open { 0xffffff } else { 0 }, 0]
+}
