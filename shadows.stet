@@ -10,12 +10,15 @@ import ./src/frame
 import ./src/mesh
 import ./src/scene
 import ./src/source
+import ./src/texture
 import ./src/view
 import ./src/solids
 
 pub type Mesh = mesh.Mesh
 pub type MeshProblem = mesh.MeshProblem
 pub type Edge = mesh.Edge
+pub type Texture = texture.Texture
+pub type TextureProblem = texture.TextureProblem
 pub type Color = scene.Color
 pub type Object = scene.Object
 pub type Light = scene.Light

@@ -1,0 +1,84 @@
+// Textures, and the blocks of texels that stand in for them from far away.
+
+pub type TextureProblem = bad_size | wrong_number_of_texels | bad_texel(Int)
+
+pub TextureProblem is Shown {
+  fn text(self) -> Text {
+    match self {
+      :bad_size => "the texture's width or height isn't from 1 to 4,096"
+      :wrong_number_of_texels => "the number of texels isn't the texture's width times its height"
+      :bad_texel(n) => "texel {n} is over 0xFFFFFF"
+    }
+  }
+}
+
+type Side = Int where 1 <= it <= 4_096
+
+// A block's side is 2 to this power. The largest holds all of any texture.
+type Power = Int where 0 <= it <= most_power
+const most_power = 12
+
+// Returns how many blocks it takes to cover a side.
+inline fn blocks_along(side: Side, power: Power) -> Side { ((side - 1) >> power) + 1 }
+
+// The colors of a texture's blocks. Those of each power are row by row from its place in `starts`,
+// and the first are the texels themselves.
+type Blocks { width: Side, height: Side, starts: [u32; 16], colors: List<u32> }
+
+// A picture that any number of objects can share. Copying one doesn't copy its texels.
+pub type Texture { blocks: Frozen<Blocks> }
+
+// Makes a texture from its texels, which are 0xRRGGBB, row by row from the top left.
+pub fn Texture.new(width: Int, height: Int, texels: [u32]) -> Texture fails TextureProblem {
+  if not (1 <= width <= 4_096 and 1 <= height <= 4_096) { fail :bad_size }
+  if texels.size != width * height { fail :wrong_number_of_texels }
+  if texels.find_where(texel => texel > 0xff_ffff) is some(bad) { fail :bad_texel(bad) }
+
+  var starts = [u32(0); 16], colors = copy texels
+  for power in 1..=most_power {
+    starts[power] = u32(colors.size)
+    colors.append(averages(width, height, texels, power))
+  }
+
+  Texture { blocks: Frozen.of(Blocks { width, height, starts, colors }) }
+}
+
+pub fn Texture.width(self) -> Int { @blocks.width }
+
+pub fn Texture.height(self) -> Int { @blocks.height }
+
+pub fn Texture.texels(self) -> [u32] { @blocks.colors[..@blocks.width * @blocks.height] }
+
+// Returns the colors of the blocks of one power. They're taken from the texels and not from smaller
+// blocks, which have been rounded, and may have been cut short.
+fn averages(width: Side, height: Side, texels: [u32], power: Power) -> List<u32> {
+  (columns, side) = (blocks_along(width, power), 1 << power)
+  List.filled_by(columns * blocks_along(height, power), n => {
+    (left, top) = (n % columns * side, n / columns * side)
+    average(texels[top * width + left..], width, min(side, width - left), min(side, height - top))
+  })
+}
+
+// Returns the color of a block that starts at the first of some texels, whose rows are `width`
+// long.
+fn average(texels: [u32], width: Side, across: Side, down: Side) -> u32 {
+  var red = 0, green = 0, blue = 0
+  for y in 0..down {
+    for texel in texels[y * width..][..across] {
+      red += square(texel >> 16)
+      green += square(texel >> 8)
+      blue += square(texel)
+    }
+  }
+
+  count = across * down
+  (nearest_level(red, count) << 16)
+    | (nearest_level(green, count) << 8)
+    | nearest_level(blue, count)
+}
+
+// Returns the square of the level that's in the lowest byte.
+inline fn square(levels: u32) -> u32 { (levels & 255) * (levels & 255) }
+
+// Returns the root of the average of some squares, to the nearest whole number.
+fn nearest_level(total: Int, count: Int) -> u32 { u32(((4 * total / count).isqrt() + 1) / 2) }
