@@ -1,13 +1,18 @@
 // Triangle meshes, and how their triangles are joined.
 
-part joints, welding, pairing, proofs/joining, proofs/meeting
+part coordinates, joints, welding, pairing, proofs/joining, proofs/meeting
 
 import masks
 import parallel
-import vectors { Vec3 }
+import vectors { Vec2, Vec3 }
 import ./lanes
 
-pub type MeshProblem = point_not_finite(Int) | no_such_point(Int) | too_large
+pub type MeshProblem =
+  | point_not_finite(Int)
+  | no_such_point(Int)
+  | too_large
+  | wrong_number_of_coordinates
+  | bad_coordinates(Int)
 
 pub MeshProblem is Shown {
   fn text(self) -> Text {
@@ -15,6 +20,9 @@ pub MeshProblem is Shown {
       :point_not_finite(point) => "point {point} isn't finite"
       :no_such_point(triangle) => "triangle {triangle} names a point that the mesh doesn't have"
       :too_large => "the mesh has more than 536,870,912 points or triangles"
+      :wrong_number_of_coordinates => "the coordinates are for the wrong number of triangles"
+      :bad_coordinates(triangle) =>
+        "triangle {triangle} has a coordinate that isn't from -65,536 to 65,536"
     }
   }
 }
@@ -32,6 +40,7 @@ pub type Shape {
   pub readonly triangles: List<[Int; 3]>,
   pub readonly hinges: List<Hinges>,
   pub readonly open_edges: List<Edge>,
+  pub readonly coordinates: List<Coordinates>? = none,
 }
   claim are_sound(@triangles, @points.size)
   claim every edge: Edge { @open_edges.has(edge) == is_open(@triangles, edge) }

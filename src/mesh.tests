@@ -128,3 +128,57 @@ test "each point is given the first number at its position" (picks: List<[Corner
     expect points.find(points[n]) == Int(first)
   }
 }
+
+// Its first triangle is dropped, since points 0 and 4 are at one position.
+const pane_points = [
+  vec3(-1.0, -1.0, 1.0),
+  vec3(1.0, -1.0, 1.0),
+  vec3(1.0, 1.0, 1.0),
+  vec3(-1.0, 1.0, 1.0),
+  vec3(-1.0, -1.0, 1.0),
+]
+
+const pane_triangles = [[0, 4, 1], [0, 1, 2], [4, 2, 3]]
+
+const pane_coordinates = [
+  [vec2(0.0, 0.0), vec2(0.0, 0.0), vec2(0.0, 0.0)],
+  [vec2(0.0, 1.0), vec2(1.0, 1.0), vec2(1.0, 0.0)],
+  [vec2(0.0, 1.0), vec2(1.0, 0.0), vec2(0.0, 0.0)],
+]
+
+test "coordinates for the wrong number of triangles are refused" {
+  coordinates = List.filled(each(0, 2, 4), pane_coordinates[1])
+  expect Mesh.with_coordinates(
+    pane_points, pane_triangles, coordinates,
+  ) fails :wrong_number_of_coordinates
+}
+
+test "the first triangle with a bad coordinate is named as it was given, even if it's dropped" {
+  var coordinates = pane_coordinates
+  coordinates[2][2].y = each(F64.nan(), 65_537.0, -65_536.001, F64.infinity())
+  expect Mesh.with_coordinates(pane_points, pane_triangles, coordinates) fails :bad_coordinates(2)
+  coordinates[0][each(0..3)].x = coordinates[2][2].y
+  expect Mesh.with_coordinates(pane_points, pane_triangles, coordinates) fails :bad_coordinates(0)
+}
+
+test "coordinates may be as large as 65,536" {
+  coordinates = [[vec2(65_536.0, -65_536.0), vec2(-65_536.0, 65_536.0), vec2(0.0, 0.0)]]
+  expect Mesh.with_coordinates(corners, [[0, 1, 2]], coordinates).coordinates() == coordinates[..]
+}
+
+test "a mesh has coordinates just if it was made with them, even if it has no triangles" {
+  expect Mesh.new(corners, tetrahedron).coordinates() is none
+  expect Mesh.with_coordinates([], [], []).coordinates() is some([])
+}
+
+test "each triangle keeps its own coordinates, and they never change the mesh" (
+  picks: List<[Corner; 3]>,
+) {
+  points = picks.flat_map(pick => pick.map(n => corners[n]))
+  triangles = List.filled_by(picks.size, n => [3 * n, 3 * n + 1, 3 * n + 2])
+  given = triangles.map(([a, b, c]) => [vec2(F64(a), 0.0), vec2(F64(b), 1.0), vec2(F64(c), 2.0)])
+  (mesh, bare) = (Mesh.with_coordinates(points, triangles, given), Mesh.new(points, triangles))
+  expect mesh.triangles() == bare.triangles() and mesh.open_edges() == bare.open_edges()
+  kept = given.filter(pairs => Set.of(picks[pairs[0].x.to_int_clamped() / 3]).size == 3)
+  expect mesh.coordinates() == kept[..]
+}
