@@ -44,11 +44,12 @@ pub fn light_rectangle(light: Light, camera: Camera) -> Rectangle fails ScenePro
 
 pub fn rgb(red: F64, green: F64, blue: F64) -> Color { Color { red, green, blue } }
 
-// Returns a cube with sides of 1, centered on the origin.
+// Returns a cube with sides of 1, centered on the origin. Each face shows the whole of a texture.
 pub fn cube() -> Mesh { solids.cube() }
 
 // Turns an outline of (radius, height) points about the y axis, in `sides` steps. The mesh is
 // closed if the outline starts and ends at a radius of exactly 0, or ends exactly where it started.
+// A texture wraps once around it from +x, with its bottom edge at the outline's first point.
 pub fn lathe(outline: [Vec2<F64>], sides: u16) -> Mesh fails MeshProblem {
   solids.lathe(outline, sides)
 }
