@@ -1,8 +1,9 @@
 // What a caller asks to have drawn.
 
-import vectors { Vec3, vec3 }
+import vectors { Vec2, Vec3, vec2, vec3 }
 import extra/space { Quat }
-import ./mesh { Mesh }
+import ./mesh { Mesh, is_in_range }
+import ./texture { Texture }
 import ./view { CameraProblem }
 
 // An amount of light, or the part of it that a surface reflects. White is 1 in each.
@@ -25,7 +26,15 @@ pub data Object {
   color: Color = white,
   glow: Color = black,  // What it shows even in the dark, as a flame does. It lights nothing else.
   casts_shadow: Bool = true,  // An open mesh casts none, whatever this says.
+  texture: Texture? = none,  // It multiplies `color`,
+  glow_texture: Texture? = none,  // and this multiplies `glow`.
+  // For both textures, the mesh's coordinates are multiplied by `repeat`, and then `shift` is
+  // added.
+  repeat: Vec2<F64> = vec2(1.0, 1.0),
+  shift: Vec2<F64> = vec2(0.0, 0.0),
 }
+
+internal fn Object.is_textured(self) -> Bool { @texture is not none or @glow_texture is not none }
 
 internal fn Object.is_caster(self) -> Bool { @casts_shadow and @mesh.is_closed() }
 
@@ -71,11 +80,15 @@ pub type SceneProblem =
   | bad_light_color(Int)
   | bad_light_reach(Int)
   | light_off_the_grid(Int)
+  | object_without_coordinates(Int)
+  | bad_object_repeat(Int)
+  | bad_object_shift(Int)
 
 pub SceneProblem is Shown {
   fn text(self) -> Text {
     bad_color = "has a color with a part that isn't from 0 to 10,000"
     off_the_grid = "isn't within 1,048,576 units of the origin"
+    out_of_range = "has a part that isn't from -65,536 to 65,536"
     match self {
       :bad_camera(problem) => "{problem}"
       :too_many_pixels => "the frame has more than 268,435,456 pixels"
@@ -86,6 +99,9 @@ pub SceneProblem is Shown {
       :bad_light_color(n) => "light {n} {bad_color}"
       :bad_light_reach(n) => "the reach of light {n} isn't 0 or more"
       :light_off_the_grid(n) => "light {n} {off_the_grid}"
+      :object_without_coordinates(n) => "object {n} has a texture, but its mesh has no coordinates"
+      :bad_object_repeat(n) => "the repeat of object {n} {out_of_range}"
+      :bad_object_shift(n) => "the shift of object {n} {out_of_range}"
     }
   }
 }
@@ -100,6 +116,12 @@ internal fn Scene.check(self) fails SceneProblem {
   for n, object in @objects {
     if not (object.color.is_valid() and object.glow.is_valid()) { fail :bad_object_color(n) }
     if not has_direction(object.turn) { fail :bad_object_turn(n) }
+    if object.is_textured() and object.mesh.coordinates() is none {
+      fail :object_without_coordinates(n)
+    }
+
+    if not is_in_range(object.repeat) { fail :bad_object_repeat(n) }
+    if not is_in_range(object.shift) { fail :bad_object_shift(n) }
   }
 
   for n, light in @lights {

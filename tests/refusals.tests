@@ -1,8 +1,8 @@
 // A scene is refused only for a reason that's true of it.
 
 import random
-import shadows { Camera, CameraProblem, Color, Object, Scene, SceneProblem, render }
-import vectors { Vec3, vec3 }
+import shadows { Camera, CameraProblem, Color, Object, Scene, SceneProblem, Texture, render }
+import vectors { Vec2, Vec3, vec2, vec3 }
 import extra/space { Quat }
 import ./scenes
 
@@ -25,6 +25,8 @@ fn is_in_world(at: Vec3<F64>) -> Bool { at.is_finite() and at.max_abs_component(
 fn is_color(color: Color) -> Bool {
   [color.red, color.green, color.blue].all(part => 0.0 <= part <= 10_000.0)
 }
+
+fn is_in_range(pair: Vec2<F64>) -> Bool { [pair.x, pair.y].all(n => -65_536.0 <= n <= 65_536.0) }
 
 fn leaves_world(object: Object) -> Bool {
   [x, y, z, w] = direction_of(object.turn.parts) else return false
@@ -57,6 +59,12 @@ fn is_true(problem: SceneProblem, scene: Scene, camera: Camera) -> Bool {
     :bad_light_color(n) => not is_color(scene.lights[n].color)
     :bad_light_reach(n) => not (scene.lights[n].reach >= 0.0)
     :light_off_the_grid(n) => not is_in_world(scene.lights[n].at)
+    :object_without_coordinates(n) => {
+      object = scene.objects[n]
+      object.mesh.coordinates() is none and (object.texture else object.glow_texture) is not none
+    }
+    :bad_object_repeat(n) => not is_in_range(scene.objects[n].repeat)
+    :bad_object_shift(n) => not is_in_range(scene.objects[n].shift)
   }
 }
 
@@ -83,7 +91,7 @@ test "a scene with any odd numbers is drawn, or refused for a reason that's true
   for _ in 0..4 {
     odd = odd_factors[rng.below(odd_factors.size)]
     (object, light) = (rng.below(scene.objects.size), rng.below(scene.lights.size))
-    match rng.below(14) {
+    match rng.below(18) {
       0 => camera.eye = camera.eye * odd
       1 => camera.target = camera.target * odd
       2 => (camera.eye, camera.target) = (vec3(0.0, 0.0, 0.0), camera.target * odd)
@@ -99,6 +107,10 @@ test "a scene with any odd numbers is drawn, or refused for a reason that's true
       }
       11 => scene.lights[light].color.green *= odd
       12 => scene.lights[light].reach *= odd
+      13 => scene.objects[object].repeat.x *= odd
+      14 => scene.objects[object].shift.y = odd
+      15 => scene.objects[object].texture = Texture.new(1, 1, [0])
+      16 => scene.objects[object].glow_texture = Texture.new(1, 1, [0])
       else => scene.lights[light].at = scene.lights[light].at * odd
     }
 
@@ -107,4 +119,29 @@ test "a scene with any odd numbers is drawn, or refused for a reason that's true
       return
     }
   }
+}
+
+test "an object is refused for a texture with no coordinates, or for a bad repeat or shift" {
+  camera = Camera { eye: vec3(0.0, 0.0, 2.0), target: vec3(0.0, 0.0, 0.0), width: 4, height: 4 }
+  texture = Texture.new(2, 2, [0xff0000, 0x00ff00, 0x0000ff, 0x808080])
+  good = Object {
+    mesh: shadows.cube(),
+    texture,
+    repeat: vec2(65_536.0, -65_536.0),
+    shift: vec2(-65_536.0, 65_536.0),
+  }
+
+  bare = Object { mesh: scenes.sheet() }
+  for object in [Object { ..bare, texture }, Object { ..bare, glow_texture: texture }] {
+    expect render(Scene { objects: [good, object] }, camera) fails :object_without_coordinates(1)
+  }
+
+  bad = each(vec2(65_537.0, 1.0), vec2(1.0, -65_536.001), vec2(1.0, F64.nan()))
+  for object in [good, bare] {
+    (repeated, shifted) = (Object { ..object, repeat: bad }, Object { ..object, shift: bad })
+    expect render(Scene { objects: [good, repeated] }, camera) fails :bad_object_repeat(1)
+    expect render(Scene { objects: [good, shifted] }, camera) fails :bad_object_shift(1)
+  }
+
+  expect render(Scene { objects: [good, bare] }, camera).open_objects == [1]
 }
