@@ -6,7 +6,7 @@ import extra/space { Affine, Mat3, Quat }
 import ./batch { Batch }
 import ./bounds { Crate }
 import ./exact { Point }
-import ./mesh { Mesh, are_sound }
+import ./mesh { Mesh }
 import ./raster { Face }
 import ./walls { Walls }
 import ./scene { Object }
@@ -28,12 +28,18 @@ pub spec fn Skin.is_among(self, triangles: Int) -> Bool {
     and every made in @batches { made.value.seen.are_among(triangles) }
 }
 
-simd fn Skin.new(view: View, points: [Vec3<F64>], triangles: [[Int; 3]], chosen: [u32]) -> Skin {
-  proved require are_sound(triangles, points.size) and every n in chosen { n < triangles.size }
-  claim result.is_among(triangles.size)
+simd fn Skin.new(view: View, points: [Vec3<F64>], object: Object, chosen: [u32]) -> Skin {
+  proved require points.size == object.mesh.points().size
+  proved require every n in chosen { n < object.mesh.triangles().size }
+  claim result.is_among(object.mesh.triangles().size)
 
+  triangles = object.mesh.triangles()
   sightings = batch.sight(view, points, triangles, chosen)
   var skin = Skin { batches: batch.batches_of(view, points, triangles, sightings) }
+  if object.is_textured() {
+    for edit made in skin.batches { made.value.add_charts(view, points, object) }
+  }
+
   skin.lines.reserve_exact(sightings.size)
   for seen in sightings {
     pixels = seen.bounds()
@@ -138,13 +144,14 @@ simd fn snap_points(object: Object, turn: Quat<F64>, view: View) -> List<Vec3<F6
 }
 
 fn Body.add_skins(edit self, pose: Pose, view: View, sides: [u8], is_inside_out: Bool) {
+  proved require identical(pose.mesh, @object.mesh)
   proved require sides.size == pose.mesh.triangles().size and @backs.is_among(sides.size)
   claim @fronts.is_among(sides.size) and @backs.is_among(sides.size)
 
-  (triangles, front) = (pose.mesh.triangles(), u8(is_inside_out))
-  @fronts = Skin.new(view, pose.points, triangles, triangles_on(sides, front))
+  front = u8(is_inside_out)
+  @fronts = Skin.new(view, pose.points, @object, triangles_on(sides, front))
   if pose.hides_backs(sides, front) { return }
-  @backs = Skin.new(view, pose.points, triangles, triangles_on(sides, front ^ 1))
+  @backs = Skin.new(view, pose.points, @object, triangles_on(sides, front ^ 1))
 }
 
 // Whether every ray surely meets a front first. It does if it comes from outside a closed mesh that

@@ -13,10 +13,10 @@ import ./lanes {
 }
 import ./plane { Order, Plane }
 import ./raster { Face, clearance }
-import ./scene { Paint }
+import ./scene { Object, Paint }
 import ./view { Lines, View, in_band }
 
-pub data Entry { body: Int, paint: Paint, skin: read Skin }
+pub data Entry { body: Int, object: read Object, paint: Paint, skin: read Skin }
 
 // Skins, and the lines of pixels that each may show in.
 pub data Entries { skins: List<Entry> = [], lines: List<Lines> = [] }
@@ -47,7 +47,8 @@ pub fn entries_of(bodies: [Body]) -> Entries {
     for (_, n) in order {
       skin = if is_front { bodies[n].fronts } else { bodies[n].backs }
       if skin.whole.is_empty() { continue }
-      entries.skins.push(Entry { body: n, paint: bodies[n].object.paint(), skin })
+      object = bodies[n].object
+      entries.skins.push(Entry { body: n, object, paint: object.paint(), skin })
       entries.lines.push(skin.whole.lines())
     }
   }
@@ -113,7 +114,7 @@ pub inline fn Run.slope(self, k: Lane16) -> Slope {
   Slope { start: @start[k], per_x: @per_x[k], per_y: @per_y[k] }
 }
 
-pub data Drawn { body: Int, paint: Paint, batch: read Batch }
+pub data Drawn { body: Int, object: read Object, paint: Paint, batch: read Batch }
 
 spec fn Drawn.is_of(self, bodies: [Body]) -> Bool {
   0 <= @body < bodies.size and @batch.seen.are_among(bodies[@body].object.mesh.triangles().size)
@@ -202,9 +203,9 @@ inline fn drawn_in(y: u16, entries: Entries, bodies: ProofOnly<[Body]>) -> List<
   for number in in_band(entries.lines, y) {
     invariant _rest.all.size == entries.skins.size and every one in drawn { one.is_of(bodies) }
 
-    entry = entries.skins[number]
-    for n in in_band(entry.skin.lines, y) {
-      drawn.push(Drawn { body: entry.body, paint: entry.paint, batch: entry.skin.batches[n].value })
+    Entry { body, object, paint, skin } = entries.skins[number]
+    for n in in_band(skin.lines, y) {
+      drawn.push(Drawn { body, object, paint, batch: skin.batches[n].value })
     }
   }
 

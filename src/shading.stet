@@ -1,15 +1,17 @@
 // The last pass, which turns surfaces and the light on them into pixels.
 
-part smooth
+part smooth, tinting
 
 import masks { Lane16 }
 import vectors { vec3 }
+import ./chart { Chart }
 import ./counting { Exposure }
 import ./depth { DepthBand, MixedTile, Run, Slope, is_surface, run_size, run_width }
 import ./gradient { Curve, Ground }
 import ./lanes { Lanes, bits_of, has_bit, lane_x, lane_y, lesser, row_by, tile_size }
 import ./lighting { Beam, Facet, Lamp, Spots, Totals }
-import ./scene { Paint }
+import ./scene { Object, Paint }
+import ./texture
 import ./view { Rays, View }
 
 // Shades a band into `pixels`, which holds its rows of the frame.
@@ -94,7 +96,9 @@ simd fn Easel.shade_in_full(edit self, stage: Stage, number: Int, tiles: u16, ed
     }
 
     if is_mixed {
-      @spread_surfaces(band, band.tiles[run.numbers[place]], stage.background)
+      @spread_surfaces(band, band.tiles[run.numbers[place]], stage.background, x)
+    } else {
+      @add_textures(band, first, u64.max_value(), x)
     }
 
     store(@encode(lighting.total_light(@spots, @beams), stage.ambient), x, stage.width, edit pixels)
@@ -187,25 +191,31 @@ inline fn Easel.spread_surfaces(
   band: DepthBand,
   tile: MixedTile,
   background: read Paint,
+  x: Int,
 ) {
   proved require tile.is_among(band.drawn.size)
 
   first_body = @only_body
   var left = lanes.mask_of(k => tile.surfaces[k] != tile.surfaces[0])
+  @add_textures(band, tile.surfaces[0], ~left, x)
   while left != 0 {
     number = tile.surfaces[masks.first_set_bit(left)]
     surface = surface_of(band, number, background)
-    left &= lanes.mask_of(k => tile.surfaces[k] != number)
+    own = lanes.mask_of(k => tile.surfaces[k] == number)
+    left &= ~own
     for edit beam in @beams {
       spread(edit beam.heights, beam.lamp.height_over(surface.facet), tile, number)
     }
 
-    if first_body == surface.body { continue }
-    @only_body = none
-    for part in 0..3 {
-      spread(edit @color[part], surface.paint.color[part], tile, number)
-      spread(edit @glow[part], surface.paint.glow[part], tile, number)
+    if first_body != surface.body {
+      @only_body = none
+      for part in 0..3 {
+        spread(edit @color[part], surface.paint.color[part], tile, number)
+        spread(edit @glow[part], surface.paint.glow[part], tile, number)
+      }
     }
+
+    @add_textures(band, number, own, x)
   }
 }
 

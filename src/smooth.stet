@@ -6,7 +6,7 @@ part of shading
 const fewest_smooth = 6
 
 // Returns the tiles of a run that show one same surface, with no edge of a shadow. It's that of the
-// first or the last such tile, whichever has more.
+// first or the last such tile, whichever has more. A textured surface isn't smooth.
 inline fn Stage.smooth_tiles(self, number: Int) -> u16 {
   proved require @has_run(number)
   claim result & @band.runs[number].mixed == 0
@@ -23,7 +23,8 @@ inline fn Stage.smooth_tiles(self, number: Int) -> u16 {
   if tiles == 0 { return 0 }
   first = tiles & masks.bitmask_x16(k => run.numbers[k] == run.numbers[tiles.trailing_zeros()])
   last = tiles & masks.bitmask_x16(k => run.numbers[k] == run.numbers[15 - tiles.leading_zeros()])
-  if first.count_ones() >= last.count_ones() { first } else { last }
+  chosen = if first.count_ones() >= last.count_ones() { first } else { last }
+  if is_textured(@band, run.numbers[chosen.trailing_zeros()]) { 0 } else { chosen }
 }
 
 // Shades those of some smooth tiles that a gradient suits, and returns them.

@@ -1,5 +1,8 @@
 // Textures, and the blocks of texels that stand in for them from far away.
 
+import cpu/simd
+import ./lanes { Row, greater }
+
 pub type TextureProblem = bad_size | wrong_number_of_texels | bad_texel(Int)
 
 pub TextureProblem is Shown {
@@ -82,3 +85,49 @@ inline fn square(levels: u32) -> u32 { (levels & 255) * (levels & 255) }
 
 // Returns the root of the average of some squares, to the nearest whole number.
 fn nearest_level(total: Int, count: Int) -> u32 { u32(((4 * total / count).isqrt() + 1) / 2) }
+
+// The places of 16 pixels, in whole textures, and how fast they move across and down the frame.
+pub data Places {
+  u: [F64; 16] = [0.0; 16],
+  v: [F64; 16] = [0.0; 16],
+  u_per_x: Row = [0.0; 16],
+  v_per_x: Row = [0.0; 16],
+  u_per_y: Row = [0.0; 16],
+  v_per_y: Row = [0.0; 16],
+}
+
+// Returns the color of the block that each pixel shows.
+internal inline fn Texture.colors_at(self, places: Places) -> [u32; 16] {
+  simd.enable_gathers()
+  Blocks { width, height, starts, colors } = @blocks.value
+  (wide, high) = (F32(width), F32(height))
+  var numbers = [u32(0); 16], found = [u32(0); 16]
+  for k in 0..16 {
+    across = length_squared(places.u_per_x[k] * wide, places.v_per_x[k] * high)
+    down = length_squared(places.u_per_y[k] * wide, places.v_per_y[k] * high)
+    power = power_for(greater(across, down))
+    (x, y) = (texel_at(places.u[k], width), texel_at(places.v[k], height))
+    numbers[k] = starts[power] + (y >> power) * u32(blocks_along(width, power)) + (x >> power)
+  }
+
+  for k in 0..16 { found[k] = colors[numbers[k]] }
+  found
+}
+
+inline fn length_squared(x: F32, y: F32) -> F32 { x * x + y * y }
+
+// Returns the largest power whose side is at most 1.5 times a span. That's half of the exponent of
+// the square. A larger block than the largest would hold the same texels.
+inline fn power_for(span_squared: F32) -> Power {
+  exponent = Int((2.25 * span_squared).bits() >> 23) - 127
+  (exponent >> 1).clamp(0, most_power)
+}
+
+// Returns the row or column that holds a place. Just before a whole number, the part that's left
+// may round up to 1.
+inline fn texel_at(place: F64, side: Side) -> u32 {
+  u32(((place - place.floor()) * F64(side)).to_int_clamped(0, side - 1))
+}
+
+// Returns the amount of the level that's in the lowest byte.
+pub inline fn amount_of(levels: u32) -> F32 { F32(i32(square(levels))) * F32(1.0 / 65_025.0) }

@@ -1,0 +1,152 @@
+import shadows { Camera, Frame, Light, Mesh, Object, Scene, Texture, render, rgb }
+import vectors { Vec3, vec2, vec3 }
+
+const red: u32 = 0xff0000
+const green: u32 = 0x00ff00
+const blue: u32 = 0x0000ff
+const gray: u32 = 0x808080
+const white: u32 = 0xffffff
+
+fn quarters() -> Texture { Texture.new(2, 2, [red, green, blue, gray]) }
+
+// One face of the box just fills this camera's frame.
+fn box() -> Object {
+  Object { mesh: shadows.cube(), scale: vec3(2.0, 2.0, 2.0), texture: quarters() }
+}
+
+const camera = Camera {
+  eye: vec3(0.0, 0.0, 2.0),
+  target: vec3(0.0, 0.0, 0.0),
+  width: 4,
+  height: 4,
+  field_of_view: 90.0,
+}
+
+fn shot(object: Object, lens: Camera = camera) -> Frame {
+  render(Scene { objects: [object], ambient: rgb(1.0, 1.0, 1.0) }, lens)
+}
+
+fn square(side: Int) -> Camera { Camera { ..camera, width: side, height: side } }
+
+fn in_quarters(a: u32, b: u32, c: u32, d: u32) -> List<u32> {
+  [a, a, b, b, a, a, b, b, c, c, d, d, c, c, d, d]
+}
+
+fn middle(frame: Frame) -> List<u32> {
+  [frame.pixel(49, 49), frame.pixel(50, 49), frame.pixel(49, 50), frame.pixel(50, 50)]
+}
+
+test "each face of the cube shows a texture upright" {
+  (eye, up) = each(
+    (vec3(0.0, 0.0, 2.0), camera.up),
+    (vec3(2.0, 0.0, 0.0), camera.up),
+    (vec3(-2.0, 0.0, 0.0), camera.up),
+    (vec3(0.0, 0.0, -2.0), camera.up),
+    (vec3(0.0, 2.0, 0.0), vec3(0.0, 0.0, -1.0)),
+    (vec3(0.0, -2.0, 0.0), vec3(0.0, 0.0, 1.0)),
+  )
+
+  expect shot(box(), Camera { ..camera, eye, up }).pixels == in_quarters(red, green, blue, gray)
+}
+
+test "a texture multiplies the color" {
+  expect shot(Object { ..box(), color: rgb(0.25, 0.25, 0.25) }).pixels
+    == in_quarters(0x800000, 0x008000, 0x000080, 0x404040)
+}
+
+test "a texture is repeated, and then shifted" {
+  frame = shot(Object { ..box(), repeat: vec2(2.0, 1.0), shift: vec2(-0.5, 0.0) })
+  (top, bottom) = ([green, red, green, red], [gray, blue, gray, blue])
+  expect frame.pixels == [top, top, bottom, bottom].flat_map(row => row)
+}
+
+test "a checkerboard shows its texels from near, and their average from far" {
+  texels = List.filled_by(64 * 64, n => if (n + n / 64) % 2 == 0 { white } else { 0 })
+  board = Object { ..box(), texture: Texture.new(64, 64, texels) }
+  expect shot(board, square(64)).pixels == texels
+  expect shot(board, square(49)).pixels.all(pixel => pixel == white or pixel == 0)
+  for side in [47, 7] {
+    expect shot(board, square(side)).pixels.all(pixel => pixel == 0xb4b4b4)
+  }
+}
+
+test "blocks are cut short at a texture's edge" {
+  stripes = Object { ..box(), texture: Texture.new(3, 1, [white, 0, white]) }
+  near = shot(Object { ..stripes, repeat: vec2(2.0, 1.0), shift: vec2(1.0 / 6.0, 0.0) }, square(3))
+  for row in near.pixels.chunks(3) { expect row == [0xb4b4b4, 0xb4b4b4, white] }
+  far = shot(Object { ..stripes, repeat: vec2(100.0, 1.0) }, square(3))
+  expect far.pixels.all(pixel => pixel == 0xd0d0d0)
+}
+
+test "a textured floor is lit and shadowed, and its glow has a texture of its own" {
+  floor = Object { ..box(), at: vec3(0.0, -0.5, 0.0), scale: vec3(10.0, 1.0, 10.0) }
+  var scene = Scene {
+    objects: [floor],
+    lights: [Light { at: vec3(0.0, 4.0, 0.0), reach: F64.infinity() }],
+  }
+
+  lens = Camera { ..square(100), eye: vec3(0.0, 2.0, 3.0), field_of_view: 60.0 }
+  expect middle(render(scene, lens)) == [red, green, blue, gray]
+  scene.objects.push(Object {
+    mesh: floor.mesh,
+    at: vec3(0.0, 2.0, 0.0),
+    scale: vec3(0.5, 0.5, 0.5),
+  })
+
+  expect middle(render(scene, lens)) == [0, 0, 0, 0]
+  scene.objects[0] = Object { ..floor, glow: rgb(1.0, 1.0, 1.0), glow_texture: quarters() }
+  expect middle(render(scene, lens)) == [red, green, blue, gray]
+}
+
+test "a mesh keeps its coordinates when a triangle is dropped, and shows them on both sides" {
+  corners = [(-1.0, -1.0), (1.0, -1.0), (1.0, 1.0), (-1.0, 1.0), (-1.0, -1.0)]
+  mesh = Mesh.with_coordinates(
+    corners.map(((x, y)) => vec3(x, y, 1.0)),
+    [[0, 4, 1], [0, 1, 2], [4, 2, 3]],
+    [
+      [vec2(0.0, 0.0), vec2(0.0, 0.0), vec2(0.0, 0.0)],
+      [vec2(0.0, 1.0), vec2(1.0, 1.0), vec2(1.0, 0.0)],
+      [vec2(0.0, 1.0), vec2(1.0, 0.0), vec2(0.0, 0.0)],
+    ],
+  )
+
+  pane = Object { mesh, texture: quarters() }
+  expect mesh.open_edges().size == 4
+  expect shot(pane).pixels == in_quarters(red, green, blue, gray)
+  behind = Camera { ..camera, eye: vec3(0.0, 0.0, 0.0), target: vec3(0.0, 0.0, 1.0) }
+  expect shot(pane, behind).pixels == in_quarters(green, red, gray, blue)
+}
+
+test "a texture wraps once around a lathe" {
+  (eye, colors) = each(
+    (vec3(-4.0, 0.0, 0.0), [red, green, blue, gray]),
+    (vec3(4.0, 0.0, 0.0), [green, red, gray, blue]),
+    (vec3(0.0, 0.0, 4.0), [green, green, gray, gray]),
+  )
+
+  mesh = shadows.lathe([vec2(1.0, -1.0), vec2(1.0, 0.5), vec2(1.0, 1.0)], 8)
+  expect middle(shot(Object { mesh, texture: quarters() }, Camera { ..square(100), eye })) == colors
+}
+
+test "a crate with a seam at every corner is closed, and white textures change no pixel" {
+  cube = shadows.cube()
+  points = cube.triangles().flat_map(corners => corners.map(n => cube.points()[n]))
+  triangles = List.filled_by(12, n => [3 * n, 3 * n + 1, 3 * n + 2])
+  coordinates =
+    triangles.map(([a, b, c]) => [vec2(F64(a), 0.1), vec2(0.2, F64(b)), vec2(F64(c), F64(c))])
+  split = Mesh.with_coordinates(points, triangles, coordinates)
+  expect points.size == 36 and split.is_closed()
+
+  floor = Object { mesh: cube, at: vec3(0.0, -0.5, 0.0), scale: vec3(20.0, 1.0, 20.0) }
+  crate = Object { mesh: cube, at: vec3(0.0, 0.5, 0.0), color: rgb(0.8, 0.5, 0.2) }
+  lantern = Light { at: vec3(-2.0, 2.0, 1.5), reach: 9.0, color: rgb(1.5, 1.1, 0.6) }
+  scene = Scene { objects: [floor, crate], lights: [lantern], ambient: rgb(0.02, 0.02, 0.04) }
+  lens = Camera { eye: vec3(1.0, 3.0, 4.0), target: crate.at, width: 640, height: 360 }
+
+  blank = Texture.new(5, 3, List.filled(15, white))
+  objects = [floor, Object { ..crate, mesh: split }].map(object => {
+    Object { ..object, texture: blank, glow_texture: blank, repeat: vec2(300.0, -7.0) }
+  })
+
+  expect render(Scene { ..scene, objects }, lens).pixels == render(scene, lens).pixels
+}
