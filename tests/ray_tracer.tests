@@ -1,12 +1,12 @@
 // A slow, plain ray tracer, which says what a frame should be. It uses none of the package's
 // geometry.
 
-import shadows { Camera, Color, Frame, Mesh, Scene }
-import vectors { Vec3, vec3 }
+import shadows { Camera, Color, Frame, Mesh, Object, Scene, Texture }
+import vectors { Vec2, Vec3, vec2, vec3 }
 
 type V = Vec3<F64>
 
-data Triangle { a: V, b: V, c: V, object: Int, casts_shadow: Bool }
+data Triangle { a: V, b: V, c: V, object: Int, number: Int, casts_shadow: Bool }
 
 // Ties are settled as if each mesh had moved down a little, and then less toward -x and -z.
 const nudge = vec3(-1e-10, -1e-6, -1e-14)
@@ -29,9 +29,16 @@ fn triangles_of(scene: Scene, models: [Model]) -> List<Triangle> {
   var triangles = List<Triangle>()
   for n, object in scene.objects {
     casts_shadow = object.casts_shadow and is_closed(models[n])
-    for corners in models[n] {
+    for number, corners in models[n] {
       placed = corners.map(p => object.turn.rotate(p.times(object.scale)) + object.at + nudge)
-      triangles.push(Triangle { a: placed[0], b: placed[1], c: placed[2], object: n, casts_shadow })
+      triangles.push(Triangle {
+        a: placed[0],
+        b: placed[1],
+        c: placed[2],
+        object: n,
+        number,
+        casts_shadow,
+      })
     }
   }
 
@@ -139,12 +146,66 @@ fn trace_ray(
     totals = if hidden == 0 { lit } else { totals + lit }
   }
 
-  totals.map(total => parts(object.color).times(total) + parts(object.glow))
+  colors = triangle.tinted(object.color, object.texture, object, camera, x, y)
+  glows = triangle.tinted(object.glow, object.glow_texture, object, camera, x, y)
+  totals.flat_map(total => colors.flat_map(color => glows.map(glow => color.times(total) + glow)))
+}
+
+// Returns the place that a point of the frame shows, if the triangle's plane went on forever.
+fn Triangle.place(self, object: Object, camera: Camera, x: F64, y: F64) -> Vec2<F64> {
+  (normal, ray) = ((@b - @a).cross(@c - @a), ray_through(camera, x, y))
+  spot = camera.eye + ray * (normal.dot(@a - camera.eye) / normal.dot(ray))
+  [first, second, third] = (object.mesh.coordinates() else panic("it was drawn"))[@number]
+  b_share = (spot - @a).cross(@c - @a).dot(normal) / normal.length_squared()
+  c_share = (@b - @a).cross(spot - @a).dot(normal) / normal.length_squared()
+  (first + (second - first) * b_share + (third - first) * c_share).times(object.repeat)
+    + object.shift
+}
+
+// Returns what a color may be at a point of the frame. Near a change of side, there are two
+// answers.
+fn Triangle.tinted(
+  self,
+  color: Color,
+  texture: Texture?,
+  object: Object,
+  camera: Camera,
+  x: F64,
+  y: F64,
+) -> List<V> {
+  image = texture else return [parts(color)]
+  size = vec2(F64(image.width()), F64(image.height()))
+  across = @place(object, camera, x + 5e-4, y) - @place(object, camera, x - 5e-4, y)
+  down = @place(object, camera, x, y + 5e-4) - @place(object, camera, x, y - 5e-4)
+  span = max(across.times(size).length(), down.times(size).length()) / 1e-3
+  texel = @place(object, camera, x, y).times(size).map(n => n.floor())
+  (column, row) =
+    (texel.x.floor_mod(size.x).to_int_clamped(), texel.y.floor_mod(size.y).to_int_clamped())
+  [0.99, 1.01].map(leeway => {
+    var side = 1
+    while F64(2 * side) <= 1.5 * span * leeway and side < 4_096 { side *= 2 }
+    parts(color).times(block_amounts(image, column / side * side, row / side * side, side))
+  })
+}
+
+fn block_amounts(texture: Texture, left: Int, top: Int, side: Int) -> V {
+  var total = vec3(0.0, 0.0, 0.0), count = 0.0
+  for y in top..min(top + side, texture.height()) {
+    for x in left..min(left + side, texture.width()) {
+      total = total + levels_of(texture.texels()[y * texture.width() + x]).map(n => n * n)
+      count += 1.0
+    }
+  }
+
+  total.map(part => ((part / count).sqrt().round() / 255.0).powi(2))
+}
+
+fn levels_of(pixel: u32) -> V {
+  vec3(F64(pixel >> 16), F64((pixel >> 8) & 255), F64(pixel & 255))
 }
 
 fn shows(pixel: u32, light: V) -> Bool {
-  levels = vec3(F64(pixel >> 16), F64((pixel >> 8) & 255), F64(pixel & 255))
-  (light.map(part => min(part, 1.0).sqrt() * 255.0) - levels).max_abs_component() <= 1.0
+  (light.map(part => min(part, 1.0).sqrt() * 255.0) - levels_of(pixel)).max_abs_component() <= 1.0
 }
 
 // Where an edge is within a hundredth of a pixel of a pixel's middle, either side of it is right.

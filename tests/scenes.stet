@@ -2,8 +2,8 @@
 
 import random
 import random { Rng }
-import shadows { Camera, Color, Light, Mesh, Object, Scene, rgb }
-import vectors { Vec3, vec2, vec3 }
+import shadows { Camera, Color, Light, Mesh, Object, Scene, Texture, rgb }
+import vectors { Vec2, Vec3, vec2, vec3 }
 import extra/space { Quat }
 
 // A square with sides of 2, which is open.
@@ -220,4 +220,51 @@ pub fn close_up(seed: Int, width: Int, height: Int) -> (Scene, Camera) {
   }
 
   (Scene { objects: [floor], lights, ambient }, camera)
+}
+
+fn any_texture(edit rng: Rng, is_white: Bool) -> Texture {
+  (width, height) = (rng.between(1, 13), rng.between(1, 13))
+  Texture.new(width, height, List.filled_by(width * height, _ => if is_white {
+    0xffffff
+  } else {
+    u32(rng.below(1 << 24))
+  }))
+}
+
+fn any_pair(edit rng: Rng, span: F64) -> Vec2<F64> {
+  vec2(between(edit rng, -span, span), between(edit rng, -span, span))
+}
+
+// Gives most objects a texture for their color, their glow or both. Each mesh keeps its shape, but
+// may get new coordinates.
+pub fn textured(scene: Scene, seed: Int, is_white: Bool = false) -> Scene {
+  var rng = random.new(seed ^ 3), objects = scene.objects
+  for edit object in objects {
+    if object.mesh.coordinates() is none or rng.chance(0.3) {
+      middle = any_pair(edit rng, [0.0, 65_000.0][rng.below(2)])
+      coordinates = object.mesh.triangles().map(_ => {
+        [middle + any_pair(edit rng, 1.0), middle + any_pair(edit rng, 1.0), middle]
+      })
+
+      object.mesh =
+        Mesh.with_coordinates(object.mesh.points(), object.mesh.triangles(), coordinates)
+    }
+
+    if rng.chance(0.7) { object.texture = any_texture(edit rng, is_white) }
+    if rng.chance(0.4) { object.glow_texture = any_texture(edit rng, is_white) }
+    object.repeat = any_pair(edit rng, [1.0, 3.0, 20.0][rng.below(3)])
+    object.shift = any_pair(edit rng, [1.0, 65_536.0][rng.below(2)])
+  }
+
+  Scene { ..scene, objects }
+}
+
+// Makes about half of the objects glow.
+pub fn glowing(scene: Scene, seed: Int) -> Scene {
+  var rng = random.new(seed ^ 4), objects = scene.objects
+  for edit object in objects {
+    if rng.chance(0.5) { object.glow = any_color(edit rng) }
+  }
+
+  Scene { ..scene, objects }
 }

@@ -1,5 +1,7 @@
 import shadows { Camera, Frame, Light, Mesh, Object, Scene, Texture, render, rgb }
 import vectors { Vec3, vec2, vec3 }
+import ./ray_tracer { wrong_pixels }
+import ./scenes
 
 const red: u32 = 0xff0000
 const green: u32 = 0x00ff00
@@ -149,4 +151,74 @@ test "a crate with a seam at every corner is closed, and white textures change n
   })
 
   expect render(Scene { ..scene, objects }, lens).pixels == render(scene, lens).pixels
+}
+
+test "a textured jumble looks as it does to a ray tracer" (seed: Int) {
+  set_time_limit(120s)
+  (bare, lens) = scenes.jumble(seed, 29, 19)
+  scene = scenes.textured(scenes.glowing(bare, seed), seed)
+  expect wrong_pixels(render(scene, lens), scene, lens) == []
+}
+
+test "so does a floor that passes behind the eye, and runs to the horizon" {
+  texels = List.filled_by(37 * 21, n => u32(n * 2_654_435_761 % (1 << 24)))
+  floor = Object {
+    mesh: shadows.cube(),
+    at: vec3(0.0, -0.5, 0.0),
+    scale: vec3(2e6, 1.0, 2e6),
+    texture: Texture.new(37, 21, texels),
+    repeat: vec2(65_536.0, -65_536.0),
+  }
+
+  scene = Scene { objects: [floor], ambient: rgb(1.0, 1.0, 1.0) }
+  lens = Camera {
+    ..square(41),
+    eye: vec3(3.0, each(0.05, 2.0, 30.0), 2.0),
+    up: vec3(0.3, 1.0, 0.0),
+  }
+
+  expect wrong_pixels(render(scene, lens), scene, lens) == []
+}
+
+// The place moves by a millionth of the texture across the frame, and is near 2^32.
+test "the largest coordinates and repeat still find the right texel, however near it is" {
+  (start, width) = (65_535.0 + 1.0 / F64(1 << 37), 1.0 / F64(1 << 36))
+  corners = [vec3(-1.0, -9.0, 1.0), vec3(-1.0, 9.0, 1.0), vec3(1.0, 0.0, 1.0)]
+  pairs = [vec2(start - width, 0.0), vec2(start - width, 0.0), vec2(start, 0.0)]
+  pane = Object {
+    mesh: Mesh.with_coordinates(corners, [[0, 1, 2]], [pairs]),
+    texture: quarters(),
+    repeat: vec2(65_535.0, 1.0),
+    shift: vec2(-65_536.0, 0.25),
+  }
+
+  expect shot(pane).pixels[4..8] == [green, green, red, red]
+}
+
+test "a triangle with one place all over it shows just that texel" {
+  (shift, color) = each((0.0, red), (0.5, gray), (0.499_999_999_999, red), (-1e-300, gray))
+  lens = Camera { ..square(9), eye: vec3(0.3, 0.2, 1.5) }
+  frame = shot(Object { ..box(), repeat: vec2(0.0, 0.0), shift: vec2(shift, shift) }, lens)
+  expect frame.pixels.all(pixel => pixel == color)
+}
+
+test "white textures change no pixel of any scene, or which meshes are open" (seed: Int) {
+  set_time_limit(120s)
+  (scene, lens) = if seed % 2 == 0 {
+    scenes.medley(seed, 27, 17)
+  } else {
+    scenes.close_up(seed, 69, 9)
+  }
+
+  (bare, frame) = (render(scene, lens), render(scenes.textured(scene, seed, is_white: true), lens))
+  expect frame.pixels == bare.pixels and frame.open_objects == bare.open_objects
+}
+
+test "the lights' rectangles and order change no textured pixel" (seed: Int) {
+  set_time_limit(120s)
+  (bare, lens) = scenes.medley(seed, 27, 17)
+  scene = scenes.textured(bare, seed)
+  pixels = render(scene, lens).pixels
+  expect render(scene, lens, :whole_frame).pixels == pixels
+  expect render(Scene { ..scene, lights: scene.lights.reversed() }, lens).pixels == pixels
 }
