@@ -2,7 +2,7 @@
 
 import math { pi, tau }
 import random
-import shadows { Camera, Color, Light, Mesh, Object, Scene, rgb }
+import shadows { Camera, Color, Light, Mesh, Object, Scene, Texture, rgb }
 import vectors { Vec2, Vec3, vec2, vec3 }
 import extra/space { Quat }
 
@@ -10,7 +10,7 @@ import extra/space { Quat }
 pub const duration = 20.0
 
 // `figure` is a person at rest, which is bent into a new mesh for each pose.
-pub type Hall { fixtures: List<Object>, torches: List<Light>, figure: Mesh }
+pub type Hall { fixtures: List<Object>, torches: List<Light>, figure: Mesh, cloth: Texture? = none }
 
 const stone = rgb(0.62, 0.58, 0.52)
 
@@ -28,6 +28,42 @@ pub fn Hall.new() -> Hall {
   })
 
   Hall { fixtures: building() + stores(), torches, figure: capped(outline, 30) }
+}
+
+// The same hall with every object textured, and with runes that glow on the pillars.
+pub fn Hall.textured() -> Hall {
+  bricks = painted(512, (x, y) => y % 64 < 6 or (x + y / 64 * 64) % 128 < 6)
+  planks = painted(256, (x, y) => x % 64 < 3 or y % 250 < 6)
+  runes = Texture.new(128, 128, List.filled_by(128 * 128, n => {
+    (x, y) = (n % 128, n / 128)
+    if 50 < y < 78 and (x * x / 16 + y) % 14 < 3 { 0xffffff } else { 0 }
+  }))
+
+  var level = Hall.new()
+  for edit object in level.fixtures {
+    (scale, is_pillar) = (object.scale, object.color == stone and object.scale.y == 1.0)
+    if is_pillar {
+      (object.texture, object.glow_texture, object.glow) = (bricks, runes, rgb(0.1, 0.4, 0.8))
+      object.repeat = vec2(1.0, 3.0)
+    } else if object.color == stone {
+      object.texture = bricks
+      object.repeat = 0.5
+        * if scale.y < 1.0 { scale.xz() } else { vec2(max(scale.x, scale.z), scale.y) }
+    } else {
+      object.texture = planks
+    }
+  }
+
+  level.cloth = painted(128, (x, y) => (x / 8 + y / 8) % 2 == 0)
+  level
+}
+
+// Returns a grainy gray texture with a pattern on it.
+fn painted(side: Int, is_dark: fn(Int, Int) -> Bool) -> Texture {
+  var rng = random.new(side)
+  Texture.new(side, side, List.filled_by(side * side, n => {
+    0x01_0101 * u32(rng.below(50) + if is_dark(n % side, n / side) { 100 } else { 205 })
+  }))
 }
 
 // Turns an outline into a closed mesh, by joining both of its ends to the axis.
@@ -95,6 +131,7 @@ pub fn Hall.scene(self, seconds: F64) -> Scene {
       at: vec3(1.9 * angle.cos(), 0.0, 4.5 * F64(n) - 26.0 + 2.0 * angle.sin()),
       turn: about_y(-angle),
       color: rgb(0.3 + 0.05 * F64(n), 0.4, 0.85 - 0.05 * F64(n)),
+      texture: @cloth,
     })
   }
 
@@ -109,6 +146,10 @@ fn Hall.pose(self, phase: F64) -> Mesh {
     legs = max(0.9 - point.y, 0.0)
     point + vec3(0.03 * sway * point.y * point.y, 0.0, 1.8 * stride * legs * point.x)
   })
+
+  if @cloth is not none and @figure.coordinates() is some(coordinates) {
+    return Mesh.with_coordinates(points, @figure.triangles(), coordinates)
+  }
 
   Mesh.new(points, @figure.triangles())
 }

@@ -1,5 +1,6 @@
 // Times a walk through a hall, as 600 frames of 1920 by 1080. With `check` as its argument, it also
-// prints a checksum of every pixel, which shows whether a change has moved one.
+// prints a checksum of every pixel, which shows whether a change has moved one. With
+// `textured`, every object has a texture.
 
 import shadows
 import ./hall { Hall }
@@ -8,7 +9,7 @@ const frames = 600
 
 fn main() {
   is_checking = Env.args().any(word => word == "check")
-  level = Hall.new()
+  level = if Env.args().any(word => word == "textured") { Hall.textured() } else { Hall.new() }
   var posing = 0s, drawing = 0s, checksum: u32 = 0
   for n in 0..frames {
     seconds = hall.duration * F64(n) / F64(frames)
