@@ -15,18 +15,24 @@ pub TextureProblem is Shown {
   }
 }
 
-type Side = Int where 1 <= it <= 4_096
+type Side = u32 where 1 <= it <= 4_096
+
+// A row or a column of texels.
+type Line = u32 where it < 4_096
 
 // A block's side is 2 to this power. The largest holds all of any texture.
-type Power = Int where 0 <= it <= most_power
+type Power = u32 where it <= most_power
 const most_power = 12
 
 // Returns how many blocks it takes to cover a side.
 inline fn blocks_along(side: Side, power: Power) -> Side { ((side - 1) >> power) + 1 }
 
+// No texture has so many blocks as this.
+type Start = u32 where it <= 1 << 28
+
 // The colors of a texture's blocks. Those of each power are row by row from its place in `starts`,
 // and the first are the texels themselves.
-type Blocks { width: Side, height: Side, starts: [u32; 16], colors: List<u32> }
+type Blocks { width: Side, height: Side, starts: [Start; 16], colors: List<u32> }
 
 // A picture that any number of objects can share. Copying one doesn't copy its texels.
 pub type Texture { blocks: Frozen<Blocks> }
@@ -37,13 +43,14 @@ pub fn Texture.new(width: Int, height: Int, texels: [u32]) -> Texture fails Text
   if texels.size != width * height { fail :wrong_number_of_texels }
   if texels.find_where(texel => texel > 0xff_ffff) is some(bad) { fail :bad_texel(bad) }
 
-  var starts = [u32(0); 16], colors = copy texels
+  (wide, high) = (u32(width), u32(height))
+  var starts: [Start; 16] = [0; 16], colors = copy texels
   for power in 1..=most_power {
     starts[power] = u32(colors.size)
-    colors.append(averages(width, height, texels, power))
+    colors.append(averages(wide, high, texels, u32(power)))
   }
 
-  Texture { blocks: Frozen.of(Blocks { width, height, starts, colors }) }
+  Texture { blocks: Frozen.of(Blocks { width: wide, height: high, starts, colors }) }
 }
 
 pub fn Texture.width(self) -> Int { @blocks.width }
@@ -55,9 +62,9 @@ pub fn Texture.texels(self) -> [u32] { @blocks.colors[..@blocks.width * @blocks.
 // Returns the colors of the blocks of one power. They're taken from the texels and not from smaller
 // blocks, which have been rounded, and may have been cut short.
 fn averages(width: Side, height: Side, texels: [u32], power: Power) -> List<u32> {
-  (columns, side) = (blocks_along(width, power), 1 << power)
+  (columns, side) = (blocks_along(width, power), u32(1) << power)
   List.filled_by(columns * blocks_along(height, power), n => {
-    (left, top) = (n % columns * side, n / columns * side)
+    (left, top) = (u32(n) % columns * side, u32(n) / columns * side)
     average(texels[top * width + left..], width, min(side, width - left), min(side, height - top))
   })
 }
@@ -99,19 +106,28 @@ pub data Places {
 // Returns the color of the block that each pixel shows.
 internal inline fn Texture.colors_at(self, places: Places) -> [u32; 16] {
   simd.enable_gathers()
-  Blocks { width, height, starts, colors } = @blocks.value
+  (width, height, colors) = (@blocks.width, @blocks.height, @blocks.colors[..])
   (wide, high) = (F32(width), F32(height))
-  var numbers = [u32(0); 16], found = [u32(0); 16]
+  var powers: [Power; 16] = [0; 16], xs: [Line; 16] = [0; 16], ys: [Line; 16] = [0; 16]
   for k in 0..16 {
     across = length_squared(places.u_per_x[k] * wide, places.v_per_x[k] * high)
     down = length_squared(places.u_per_y[k] * wide, places.v_per_y[k] * high)
-    power = power_for(greater(across, down))
-    (x, y) = (texel_at(places.u[k], width), texel_at(places.v[k], height))
-    numbers[k] = starts[power] + (y >> power) * u32(blocks_along(width, power)) + (x >> power)
+    powers[k] = power_for(greater(across, down))
   }
 
+  for k in 0..16 {
+    (xs[k], ys[k]) = (texel_at(places.u[k], width), texel_at(places.v[k], height))
+  }
+
+  var numbers = [u32(0); 16], found = [u32(0); 16]
+  for k in 0..16 { numbers[k] = @blocks.number_of(xs[k], ys[k], powers[k]) }
   for k in 0..16 { found[k] = colors[numbers[k]] }
   found
+}
+
+// Returns where in `colors` the block that holds a texel is.
+inline fn Blocks.number_of(self, x: Line, y: Line, power: Power) -> u32 {
+  @starts[power] + (y >> power) * blocks_along(@width, power) + (x >> power)
 }
 
 inline fn length_squared(x: F32, y: F32) -> F32 { x * x + y * y }
@@ -119,14 +135,14 @@ inline fn length_squared(x: F32, y: F32) -> F32 { x * x + y * y }
 // Returns the largest power whose side is at most 1.5 times a span. That's half of the exponent of
 // the square. A larger block than the largest would hold the same texels.
 inline fn power_for(span_squared: F32) -> Power {
-  exponent = Int((2.25 * span_squared).bits() >> 23) - 127
-  (exponent >> 1).clamp(0, most_power)
+  exponent = max((2.25 * span_squared).bits() >> 23, 127) - 127
+  min(exponent / 2, most_power)
 }
 
 // Returns the row or column that holds a place. Just before a whole number, the part that's left
 // may round up to 1.
-inline fn texel_at(place: F64, side: Side) -> u32 {
-  u32(((place - place.floor()) * F64(side)).to_int_clamped(0, side - 1))
+inline fn texel_at(place: F64, side: Side) -> Line {
+  min(u32(((place - place.floor()) * F64(side)).to_int_clamped(0, 4_095)), side - 1)
 }
 
 // Returns the amount of the level that's in the lowest byte.

@@ -1,6 +1,7 @@
 import random
 
-fn Texture.colors_of(self, power: Power) -> List<u32> {
+fn Texture.colors_of(self, number: Int) -> List<u32> {
+  power = u32(number)
   count = blocks_along(@blocks.width, power) * blocks_along(@blocks.height, power)
   copy @blocks.colors[@blocks.starts[power]..][..count]
 }
