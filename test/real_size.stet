@@ -1,7 +1,7 @@
 // Checks the rules on frames of real size, with the threads and vector code that tests don't use.
 
 import math { pi }
-import shadows { Camera, Light, Object, Scene, render, rgb }
+import shadows { Camera, Light, Object, Scene, Texture, render, rgb }
 import vectors { vec2, vec3 }
 import extra/space { Quat }
 import /bench/hall { Hall }
@@ -68,6 +68,46 @@ fn check_the_walk() {
   if checksum != 0xdb5d_8342 { fail Broken { rule: "the walk's pixels" } }
 }
 
+// With white textures, every tile is shaded in full, and has to match what gradients gave.
+fn check_textures() {
+  (level, painted) = (Hall.new(), Hall.textured())
+  blank = Texture.new(5, 3, List.filled(15, u32(0xffffff)))
+  for seconds in [0.5, 8.0, 14.5, 18.0] {
+    (scene, camera) = (painted.scene(seconds), hall.camera(seconds, 1920, 1080))
+    check_lights(scene, camera)
+    objects = scene.objects.map(object => {
+      Object { ..object, texture: blank, glow: rgb(0.0, 0.0, 0.0) }
+    })
+
+    if render(Scene { ..scene, objects }, camera).pixels
+        != render(level.scene(seconds), camera).pixels {
+      fail Broken { rule: "white textures" }
+    }
+  }
+}
+
+// One face fills the frame. It shows each texel in its place, and from far away just their average.
+fn check_the_largest_texture() {
+  texels = List.filled_by(4_096 * 4_096, n => u32(n))
+  texture = Texture.new(4_096, 4_096, texels)
+  box = Object { mesh: shadows.cube(), scale: vec3(2.0, 2.0, 2.0), texture }
+  scene = Scene { objects: [box], ambient: rgb(1.0, 1.0, 1.0) }
+  camera = Camera {
+    eye: vec3(0.0, 0.0, 2.0),
+    target: vec3(0.0, 0.0, 0.0),
+    width: 4_096,
+    height: 4_096,
+    field_of_view: 90.0,
+  }
+
+  if render(scene, camera).pixels != texels { fail Broken { rule: "the largest texture" } }
+
+  // The root of the average square of 0 to 255 is 147.4.
+  if render(scene, Camera { ..camera, width: 1, height: 1 }).pixels != [0x939393] {
+    fail Broken { rule: "the largest block" }
+  }
+}
+
 fn main() {
   world = Crypt.new(32)
   for second in 0..8 {
@@ -86,4 +126,6 @@ fn main() {
   check_lights(Scene { ..world.scene(0.0), lights: candles }, crypt.camera(0.0, 640, 360))
   check_for_cracks()
   check_the_walk()
+  check_textures()
+  check_the_largest_texture()
 }

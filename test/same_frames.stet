@@ -8,10 +8,11 @@ import /tests/plain
 import /tests/scenes
 
 fn main() -> u8 {
-  (level, tomb) = (Hall.new(), Crypt.new(16))
+  (level, painted, tomb) = (Hall.new(), Hall.textured(), Crypt.new(16))
   var shots = List<(Scene, Camera)>()
   for seconds in [0.5, 8.0, 14.5, 18.0] {
     shots.push((level.scene(seconds), hall.camera(seconds, 48, 27)))
+    shots.push((painted.scene(seconds), hall.camera(seconds, 48, 27)))
     shots.push((tomb.scene(seconds), crypt.camera(seconds, 160, 90)))
   }
 
@@ -26,6 +27,11 @@ fn main() -> u8 {
   }
 
   for seed in 0..200 { shots.push(scenes.close_up(seed, 500, 100)) }
+
+  for seed in 300..500 {
+    (scene, camera) = scenes.medley(seed, 120 + seed % 170, 40 + seed % 70)
+    shots.push((scenes.textured(scenes.glowing(scene, seed), seed), camera))
+  }
 
   verdicts = parallel.map(shots, ((scene, camera)) => {
     shadows.render(scene, camera).pixels == plain.render(scene, camera)

@@ -2,12 +2,12 @@
 // skipped. The package has to give the same frame to the last bit.
 
 import big { Integer }
-import shadows { Camera, Color, Edge, Light, Object, Scene }
-import vectors { Vec3 }
+import shadows { Camera, Color, Edge, Light, Object, Scene, Texture }
+import vectors { Vec2, Vec3 }
 import extra/space { Affine, Quat }
-import /src/exact { Point, Vector, orientation }
+import /src/exact { Point, Vector, close_cross, fused_dot, orientation }
 import /src/plane { Plane }
-import /src/view { View, ray_length }
+import /src/view { Rays, View, ray_length }
 
 data Span { through: Vector, along: Vector }
 
@@ -47,7 +47,7 @@ fn Face.depth(self, view: View, x: Int, y: Int) -> F32 {
   if is_trusted { stepped } else { F32(@nearness(view.exact_ray(x, y))) }
 }
 
-data Triangle { face: Face, plane: Plane, object: Int }
+data Triangle { face: Face, plane: Plane, object: Int, number: Int }
 
 // Only a turn's direction counts. This rounds just as the package does.
 fn direction_of(turn: Quat<F64>) -> Quat<F64> {
@@ -80,14 +80,14 @@ fn triangles_of(scene: Scene, eye: Point) -> List<Triangle> {
   var triangles = List<Triangle>()
   for n, object in scene.objects {
     points = points_of(object)
-    for [i, j, k] in object.mesh.triangles() {
+    for number, [i, j, k] in object.mesh.triangles() {
       (a, b, c) = (points[i], points[j], points[k])
       plane = Span { through: b.minus(a), along: c.minus(a) }
       height = exact.close_volume(a.minus(eye), plane.through, plane.along)
       if height == 0.0 { continue }
       inside = if height > 0.0 { 1 } else { -1 }
       face = Face { edges: edges_of(a, b, c, eye), inside, plane, height }
-      triangles.push(Triangle { face, plane: Plane.new(eye, a, b, c), object: n })
+      triangles.push(Triangle { face, plane: Plane.new(eye, a, b, c), object: n, number })
     }
   }
 
@@ -256,6 +256,58 @@ fn encode(light: fn(Int) -> F32) -> u32 {
   pixel
 }
 
+// The u or the v of a pixel's place, and how fast it moves across and down the frame.
+data Place { at: F64, per_x: F32, per_y: F32 }
+
+// This rounds just as the package does.
+fn Triangle.place(self, object: Object, axis: Int, rays: Rays, x: Int, y: Int) -> Place {
+  coordinates = object.mesh.coordinates() else panic("the scene was drawn")
+  (repeat, shift) = (object.repeat.component(axis), object.shift.component(axis))
+  at_corners = coordinates[@number].map(pair => pair.component(axis))
+  first = at_corners[0]
+  start = first.mul_add(repeat, -(first * repeat).trunc()) + (shift - shift.trunc())
+
+  // The place is `start`, plus the ray's dot product with `over`, divided by that with `under`.
+  corners = @face.edges.map(edge => edge.through.floats())
+  over = close_cross(corners[2], corners[0]) * ((at_corners[1] - first) * repeat)
+    + close_cross(corners[0], corners[1]) * ((at_corners[2] - first) * repeat)
+  under = close_cross(@face.plane.through.floats(), @face.plane.along.floats())
+  scale = 1.0 / dot_with_ray(under, rays, x, y)
+  moved = dot_with_ray(over, rays, x, y) * scale
+  speeds = [rays.per_x, rays.per_y].map(step => {
+    F32(moved.mul_add(-fused_dot(under, step), fused_dot(over, step)) * scale)
+  })
+
+  Place { at: start + moved, per_x: speeds[0], per_y: speeds[1] }
+}
+
+fn dot_with_ray(v: Vec3<F64>, rays: Rays, x: Int, y: Int) -> F64 {
+  in_row = fused_dot(v, rays.per_x).mul_add(F64(x), fused_dot(v, rays.first))
+  fused_dot(v, rays.per_y).mul_add(F64(y), in_row)
+}
+
+// Returns the average amount of the block that holds a place, rounded to the nearest level.
+fn amount_at(texture: Texture, u: Place, v: Place, part: Int) -> F32 {
+  (width, height) = (texture.width(), texture.height())
+  across = Vec2 { x: u.per_x * F32(width), y: v.per_x * F32(height) }.length_squared()
+  down = Vec2 { x: u.per_y * F32(width), y: v.per_y * F32(height) }.length_squared()
+  limit = 2.25 * if across > down { across } else { down }
+  var side = 4_096
+  while side > 1 and F32(side * side) > limit { side /= 2 }
+
+  left = ((u.at - u.at.floor()) * F64(width)).to_int_clamped(0, width - 1) / side * side
+  top = ((v.at - v.at.floor()) * F64(height)).to_int_clamped(0, height - 1) / side * side
+  var levels = List<Int>()
+  for y in top..min(top + side, height) {
+    for x in left..min(left + side, width) {
+      levels.push(texture.texels()[y * width + x].be_bytes()[1 + part])
+    }
+  }
+
+  level = (F64(levels.sum(n => n * n)) / F64(levels.size)).sqrt().round()
+  F32(level * level) * F32(1.0 / (255.0 * 255.0))
+}
+
 data World { scene: read Scene, view: View, triangles: List<Triangle>, sources: List<Source> }
 
 fn World.nearest(self, ray: Vector) -> Triangle? {
@@ -290,7 +342,13 @@ fn World.pixel(self, x: Int, y: Int) -> u32 {
 
   encode(part => {
     light = F32(min(totals[part], 1 << 30)) / 65_536.0 + parts(@scene.ambient)[part]
-    parts(object.color)[part] * light + parts(object.glow)[part]
+    amounts = [object.texture, object.glow_texture].map(texture => {
+      image = texture else return F32(1)
+      (u, v) = (triangle.place(object, 0, rays, x, y), triangle.place(object, 1, rays, x, y))
+      amount_at(image, u, v, part)
+    })
+
+    parts(object.color)[part] * amounts[0] * light + parts(object.glow)[part] * amounts[1]
   })
 }
 
