@@ -185,6 +185,10 @@ pub simd fn batches_of(
 
 // Works out the charts, for the object whose points these are.
 pub simd fn Batch.add_charts(edit self, view: View, points: [Vec3<F64>], object: Object) {
+  proved require points.size == object.mesh.points().size
+  proved require @seen.are_among(object.mesh.triangles().size)
+  claim @seen == old @seen
+
   coordinates = object.mesh.coordinates() else panic("a textured object's mesh has coordinates")
   var charts = Box.of([Chart.blank(); 16])
   for k, n in @seen.triangles {

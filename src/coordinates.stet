@@ -7,7 +7,13 @@ pub type Coordinates = [Vec2<F64>; 3]
 
 // Coordinates have this range, and so do the repeat and the shift that are applied to them.
 pub inline fn is_in_range(pair: Vec2<F64>) -> Bool {
+  claim result == is_modest(pair)
+
   (pair.x.abs() <= 65_536.0) & (pair.y.abs() <= 65_536.0)
+}
+
+pub spec fn is_modest(pair: Vec2<F64>) -> Bool {
+  -65_536.0 <= pair.x <= 65_536.0 and -65_536.0 <= pair.y <= 65_536.0
 }
 
 // Makes a mesh as `Mesh.new` does, with a (u, v) for each corner of each triangle, so that it can
@@ -17,12 +23,39 @@ pub fn Mesh.with_coordinates(
   triangles: [[Int; 3]],
   coordinates: [[Vec2<F64>; 3]],
 ) -> Mesh fails MeshProblem {
+  claim never panics
+  claim terminates
+  claim succeeds
+    == (points.size <= most_parts
+      and triangles.size <= most_parts
+      and points.all(point => point.is_finite())
+      and triangles.all(corners => has_corners_below(corners, points.size))
+      and coordinates.size == triangles.size
+      and every corners in coordinates { are_good(corners) })
+  claim if fails :wrong_number_of_coordinates { coordinates.size != triangles.size }
+  claim if fails :bad_coordinates(n) {
+    0 <= n < coordinates.size
+      and not are_good(coordinates[n])
+      and every corners in coordinates[..n] { are_good(corners) }
+  }
+
+  // The triangles, and so the open edges, are those that `Mesh.new` gives.
+  claim if succeeds {
+    identical(result.points(), points) and result.triangles() == after_welding(points, triangles)
+  }
+
+  claim if succeeds {
+    result.coordinates() is some(all)
+      and identical(all, left_by_welding(points, triangles, coordinates))
+  }
+
   if coordinates.size != triangles.size { fail :wrong_number_of_coordinates }
   if coordinates.find_where(corners => not corners.all(is_in_range)) is some(bad) {
     fail :bad_coordinates(bad)
   }
 
   var mesh = Mesh.new(points, triangles)
+  proof one_for_each_triangle(points, triangles, coordinates)
   kept = if mesh.triangles().size == triangles.size {
     copy coordinates
   } else {
@@ -33,14 +66,52 @@ pub fn Mesh.with_coordinates(
   mesh
 }
 
+spec fn are_good(corners: Coordinates) -> Bool {
+  every pair in corners { is_modest(pair) }
+}
+
+// Each triangle that's in `after_welding` has its own coordinates here, in the same order.
+spec fn left_by_welding(
+  points: [Vec3<F64>],
+  triangles: [[Int; 3]],
+  coordinates: [Coordinates],
+) -> [Coordinates] {
+  last = triangles.size - 1
+  if not (0 <= last < coordinates.size) { return [] }
+  left_by_welding(points, triangles[..last], coordinates)
+    + if left_of(points, triangles[last]).is_empty() { [] } else { [coordinates[last]] }
+}
+
+proof fn one_for_each_triangle(
+  points: [Vec3<F64>],
+  triangles: [[Int; 3]],
+  coordinates: [Coordinates],
+) {
+  require triangles.size <= coordinates.size
+
+  spec kept = left_by_welding(points, triangles, coordinates)
+  claim kept.size == after_welding(points, triangles).size and kept.size <= triangles.size
+  claim if kept.size == triangles.size { identical(kept, coordinates[..triangles.size]) }
+
+  if not triangles.is_empty() {
+    one_for_each_triangle(points, triangles[..triangles.size - 1], coordinates)
+  }
+}
+
 // Returns the coordinates of the triangles that welding keeps.
 fn without_folded(
   points: [Vec3<F64>],
   triangles: [[Int; 3]],
   coordinates: [Coordinates],
 ) -> List<Coordinates> {
+  proved require coordinates.size == triangles.size and points.all(point => point.is_finite())
+  proved require every corners in triangles { has_corners_below(corners, points.size) }
+  claim identical(result, left_by_welding(points, triangles, coordinates))
+
   var kept = List<Coordinates>()
   for n, [a, b, c] in triangles {
+    invariant identical(kept, left_by_welding(points, triangles[..n], coordinates))
+
     if points[a] != points[b] and points[b] != points[c] and points[c] != points[a] {
       kept.push(coordinates[n])
     }
@@ -51,5 +122,7 @@ fn without_folded(
 
 // Returns the coordinates of each of `triangles()`, or none if the mesh was made without any.
 pub fn Mesh.coordinates(self) -> [[Vec2<F64>; 3]]? {
+  claim if result is some(all) { all.size == @triangles().size }
+
   if @shape.coordinates is some(all) { all[..] } else { none }
 }

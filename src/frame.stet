@@ -6,6 +6,7 @@ import ./counting
 import ./depth
 import ./exact { Point }
 import ./lanes { tile_size }
+import ./mesh { is_modest }
 import ./scene { Color, Light, Object, Paint, Scene, SceneProblem }
 import ./shading
 import ./source { Coverage, Source }
@@ -52,6 +53,22 @@ pub fn render(scene: Scene, camera: Camera, coverage: Coverage) -> Frame fails S
     every object in scene.objects {
       object.turn.parts.all(part => part.is_finite()) and object.turn.parts.any(part => part != 0.0)
     }
+  }
+
+  claim if succeeds {
+    every object in scene.objects { object.has_good_textures() }
+  }
+
+  claim if fails :object_without_coordinates(n) {
+    0 <= n < scene.objects.size and scene.objects[n].lacks_coordinates()
+  }
+
+  claim if fails :bad_object_repeat(n) {
+    0 <= n < scene.objects.size and not is_modest(scene.objects[n].repeat)
+  }
+
+  claim if fails :bad_object_shift(n) {
+    0 <= n < scene.objects.size and not is_modest(scene.objects[n].shift)
   }
 
   view = View.new(camera) catch problem { fail SceneProblem.bad_camera(problem) }

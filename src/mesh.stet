@@ -45,6 +45,8 @@ pub type Shape {
   claim are_sound(@triangles, @points.size)
   claim every edge: Edge { @open_edges.has(edge) == is_open(@triangles, edge) }
 
+  claim if @coordinates is some(all) { all.size == @triangles.size }
+
   // A side that was missed or used twice would leave a crack in a shadow.
   claim if @open_edges.is_empty() { join_every_side(@triangles, @hinges) }
 

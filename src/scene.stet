@@ -2,7 +2,7 @@
 
 import vectors { Vec2, Vec3, vec2, vec3 }
 import extra/space { Quat }
-import ./mesh { Mesh, is_in_range }
+import ./mesh { Mesh, is_in_range, is_modest }
 import ./texture { Texture }
 import ./view { CameraProblem }
 
@@ -106,10 +106,30 @@ pub SceneProblem is Shown {
   }
 }
 
+pub spec fn Object.lacks_coordinates(self) -> Bool {
+  @mesh.coordinates() is none and not (@texture is none and @glow_texture is none)
+}
+
+pub spec fn Object.has_good_textures(self) -> Bool {
+  not @lacks_coordinates() and is_modest(@repeat) and is_modest(@shift)
+}
+
 // Checks all but the positions, which are checked as they are snapped to the grid.
 internal fn Scene.check(self) fails SceneProblem {
   claim if succeeds {
-    every object in @objects { has_direction(object.turn) }
+    every object in @objects { has_direction(object.turn) and object.has_good_textures() }
+  }
+
+  claim if fails :object_without_coordinates(n) {
+    0 <= n < @objects.size and @objects[n].lacks_coordinates()
+  }
+
+  claim if fails :bad_object_repeat(n) {
+    0 <= n < @objects.size and not is_modest(@objects[n].repeat)
+  }
+
+  claim if fails :bad_object_shift(n) {
+    0 <= n < @objects.size and not is_modest(@objects[n].shift)
   }
 
   if not (@ambient.is_valid() and @background.is_valid()) { fail :bad_ambient_or_background }

@@ -33,19 +33,58 @@ type Start = u32 where it <= 1 << 28
 // The colors of a texture's blocks. Those of each power are row by row from its place in `starts`,
 // and the first are the texels themselves.
 type Blocks { width: Side, height: Side, starts: [Start; 16], colors: List<u32> }
+  claim @width * @height <= @colors.size
+  claim every power in 0..=most_power {
+    @starts[power] + count_of(@width, @height, u32(power)) <= @colors.size
+  }
+
+  // A white texture is white from any distance.
+  claim if are_white(@colors[..@width * @height]) { are_white(@colors) }
+
+spec fn count_of(width: Side, height: Side, power: Power) -> Int {
+  blocks_along(width, power) * blocks_along(height, power)
+}
+
+spec fn are_white(colors: [u32]) -> Bool {
+  every color in colors { color == 0xff_ffff }
+}
 
 // A picture that any number of objects can share. Copying one doesn't copy its texels.
 pub type Texture { blocks: Frozen<Blocks> }
 
 // Makes a texture from its texels, which are 0xRRGGBB, row by row from the top left.
 pub fn Texture.new(width: Int, height: Int, texels: [u32]) -> Texture fails TextureProblem {
+  spec has_good_size = 1 <= width <= 4_096 and 1 <= height <= 4_096
+  claim succeeds
+    == (has_good_size
+      and texels.size == width * height
+      and every texel in texels { texel <= 0xff_ffff })
+  claim if succeeds {
+    result.width() == width and result.height() == height and result.texels() == texels
+  }
+
+  claim if fails :bad_size { not has_good_size }
+  claim if fails :wrong_number_of_texels { texels.size != width * height }
+  claim if fails :bad_texel(n) {
+    0 <= n < texels.size
+      and texels[n] > 0xff_ffff
+      and every texel in texels[..n] { texel <= 0xff_ffff }
+  }
+
   if not (1 <= width <= 4_096 and 1 <= height <= 4_096) { fail :bad_size }
   if texels.size != width * height { fail :wrong_number_of_texels }
   if texels.find_where(texel => texel > 0xff_ffff) is some(bad) { fail :bad_texel(bad) }
 
   (wide, high) = (u32(width), u32(height))
   var starts: [Start; 16] = [0; 16], colors = copy texels
-  for power in 1..=most_power {
+  for power in 1..most_power + 1 {
+    invariant texels.size <= colors.size <= power * (1 << 24) and colors[..texels.size] == texels
+    invariant every done in 0..power {
+      starts[done] + count_of(wide, high, u32(done)) <= colors.size
+    }
+
+    invariant if are_white(texels) { are_white(colors) }
+
     starts[power] = u32(colors.size)
     colors.append(averages(wide, high, texels, u32(power)))
   }
@@ -62,6 +101,10 @@ pub fn Texture.texels(self) -> [u32] { @blocks.colors[..@blocks.width * @blocks.
 // Returns the colors of the blocks of one power. They're taken from the texels and not from smaller
 // blocks, which have been rounded, and may have been cut short.
 fn averages(width: Side, height: Side, texels: [u32], power: Power) -> List<u32> {
+  proved require texels.size == width * height
+  claim result.size == count_of(width, height, power)
+  claim if are_white(texels) { are_white(result) }
+
   (columns, side) = (blocks_along(width, power), u32(1) << power)
   List.filled_by(columns * blocks_along(height, power), n => {
     (left, top) = (u32(n) % columns * side, u32(n) / columns * side)
@@ -72,9 +115,16 @@ fn averages(width: Side, height: Side, texels: [u32], power: Power) -> List<u32>
 // Returns the color of a block that starts at the first of some texels, whose rows are `width`
 // long.
 fn average(texels: [u32], width: Side, across: Side, down: Side) -> u32 {
+  proved require (down - 1) * width + across <= texels.size
+  claim if are_white(texels) { result == 0xff_ffff }
+
   var red = 0, green = 0, blue = 0
   for y in 0..down {
-    for texel in texels[y * width..][..across] {
+    invariant are_totals([red, green, blue], y * across, are_white(texels))
+
+    for x, texel in texels[y * width..][..across] {
+      invariant are_totals([red, green, blue], y * across + x, are_white(texels))
+
       red += square(texel >> 16)
       green += square(texel >> 8)
       blue += square(texel)
@@ -87,11 +137,24 @@ fn average(texels: [u32], width: Side, across: Side, down: Side) -> u32 {
     | nearest_level(blue, count)
 }
 
+spec fn are_totals(totals: [Int; 3], count: Int, is_white: Bool) -> Bool {
+  every total in totals {
+    0 <= total <= 65_025 * count and (total == 65_025 * count or not is_white)
+  }
+}
+
 // Returns the square of the level that's in the lowest byte.
 inline fn square(levels: u32) -> u32 { (levels & 255) * (levels & 255) }
 
 // Returns the root of the average of some squares, to the nearest whole number.
-fn nearest_level(total: Int, count: Int) -> u32 { u32(((4 * total / count).isqrt() + 1) / 2) }
+fn nearest_level(total: Int, count: Int) -> u32 {
+  proved require 1 <= count <= 1 << 24 and 0 <= total <= 65_025 * count
+  claim result <= 255 and (result == 255 or total < 65_025 * count)
+  claim result == 0 or (2 * result - 1) * (2 * result - 1) * count <= 4 * total
+  claim 4 * total < (2 * result + 1) * (2 * result + 1) * count
+
+  u32(((4 * total / count).isqrt() + 1) / 2)
+}
 
 // The places of 16 pixels, in whole textures, and how fast they move across and down the frame.
 pub data Places {
@@ -105,6 +168,11 @@ pub data Places {
 
 // Returns the color of the block that each pixel shows.
 internal inline fn Texture.colors_at(self, places: Places) -> [u32; 16] {
+  // No pixel of a white texture is any darker.
+  claim if are_white(@texels()) {
+    every color in result { color == 0xff_ffff }
+  }
+
   simd.enable_gathers()
   (width, height, colors) = (@blocks.width, @blocks.height, @blocks.colors[..])
   (wide, high) = (F32(width), F32(height))
@@ -127,6 +195,9 @@ internal inline fn Texture.colors_at(self, places: Places) -> [u32; 16] {
 
 // Returns where in `colors` the block that holds a texel is.
 inline fn Blocks.number_of(self, x: Line, y: Line, power: Power) -> u32 {
+  proved require x < @width and y < @height
+  claim result < @colors.size
+
   @starts[power] + (y >> power) * blocks_along(@width, power) + (x >> power)
 }
 
@@ -146,4 +217,8 @@ inline fn texel_at(place: F64, side: Side) -> Line {
 }
 
 // Returns the amount of the level that's in the lowest byte.
-pub inline fn amount_of(levels: u32) -> F32 { F32(i32(square(levels))) * F32(1.0 / 65_025.0) }
+pub inline fn amount_of(levels: u32) -> F32 {
+  claim if levels & 255 == 255 { result == 1.0 }
+
+  F32(i32(square(levels))) * F32(1.0 / 65_025.0)
+}
