@@ -2,13 +2,11 @@
 
 import masks { Lane16 }
 import vectors { Vec3, vec3 }
-import ./chart { Chart }
 import ./edges { Edges, Window, ray_error }
 import ./exact
 import ./lanes { Row, each_bit, first_bits, lesser, row_by, tile_size }
 import ./lighting { Facet }
 import ./mesh { are_sound, has_corners_below }
-import ./scene { Object }
 import ./steps
 import ./view { Rectangle, View }
 
@@ -152,14 +150,7 @@ pub inline fn Facets.at(self, face: Lane16) -> Facet {
   }
 }
 
-// Only a textured object's batches have charts.
-pub data Batch {
-  edges: Edges,
-  depths: Depths,
-  facets: Facets,
-  seen: Sightings,
-  charts: Box<[Chart; 16]>? = none,
-}
+pub data Batch { edges: Edges, depths: Depths, facets: Facets, seen: Sightings }
 
 // Each batch has a box of its own, since the allocator reuses blocks of one size best.
 pub simd fn batches_of(
@@ -181,23 +172,6 @@ pub simd fn batches_of(
   }
 
   batches
-}
-
-// Works out the charts, for the object whose points these are.
-pub simd fn Batch.add_charts(edit self, view: View, points: [Vec3<F64>], object: Object) {
-  proved require points.size == object.mesh.points().size
-  proved require @seen.are_among(object.mesh.triangles().size)
-  claim @seen == old @seen
-
-  coordinates = object.mesh.coordinates() else panic("a textured object's mesh has coordinates")
-  var charts = Box.of([Chart.blank(); 16])
-  for k, n in @seen.triangles {
-    [a, b, c] = object.mesh.triangles()[n]
-    corners = [points[a], points[b], points[c]]
-    charts.value[k] = Chart.new(view.rays(), corners, coordinates[n], object.repeat, object.shift)
-  }
-
-  @charts = charts
 }
 
 inline fn Batch.new(view: View, corners: Corners, sightings: Sightings) -> Batch {

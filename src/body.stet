@@ -5,6 +5,7 @@ import vectors { Vec3, vec3 }
 import extra/space { Affine, Mat3, Quat }
 import ./batch { Batch }
 import ./bounds { Crate }
+import ./chart { Charts }
 import ./exact { Point }
 import ./mesh { Mesh }
 import ./raster { Face }
@@ -18,6 +19,7 @@ import ./volume { Cast, Volume }
 // Some of a body's triangles, and the pixels that each batch, and all of them, may cover.
 pub data Skin {
   batches: List<Box<Batch>> = [],
+  charts: List<Charts> = [],  // There are none unless the object is textured.
   lines: List<Lines> = [],
   whole: Rectangle = Rectangle.empty(),
 }
@@ -37,7 +39,7 @@ simd fn Skin.new(view: View, points: [Vec3<F64>], object: Object, chosen: [u32])
   sightings = batch.sight(view, points, triangles, chosen)
   var skin = Skin { batches: batch.batches_of(view, points, triangles, sightings) }
   if object.is_textured() {
-    for edit made in skin.batches { made.value.add_charts(view, points, object) }
+    skin.charts = chart.charts_of(view, points, object, sightings)
   }
 
   skin.lines.reserve_exact(sightings.size)

@@ -3,15 +3,18 @@
 // Like a face's edges, this goes by the pixels' rays and projects nothing, so it's right even if
 // the triangle passes behind the eye. It's in F64s, since a texture may repeat billions of times.
 
+import arrays
 import vectors { Vec2, Vec3, vec2 }
+import ./batch { Sightings }
 import ./exact { close_cross, fused_dot }
 import ./lanes { lane_x, lane_y }
 import ./mesh { Coordinates }
+import ./scene { Object }
 import ./texture { Places }
-import ./view { Rays }
+import ./view { Rays, View }
 
 // A vector's dot product with each pixel's ray.
-data Ramp { at_origin: F64 = 0.0, per_x: F64 = 0.0, per_y: F64 = 0.0 }
+data Ramp { at_origin: F64, per_x: F64, per_y: F64 }
 
 inline fn Ramp.new(vector: Vec3<F64>, rays: Rays) -> Ramp {
   Ramp {
@@ -26,12 +29,27 @@ inline fn Ramp.at(self, x: F64, y: F64) -> F64 { @per_y.mul_add(y, @per_x.mul_ad
 // A pixel's place is `u` and `v` over `weight` from `start`, which is the first corner's.
 pub type Chart { start: Vec2<F64>, u: Ramp, v: Ramp, weight: Ramp }
 
-pub inline fn Chart.blank() -> Chart {
-  Chart { start: vec2(0.0, 0.0), u: Ramp {}, v: Ramp {}, weight: Ramp {} }
+pub type Charts = [Chart; 16]
+
+// Returns the charts of each batch of a textured object, whose points are offsets from the eye.
+pub simd fn charts_of(
+  view: View,
+  points: [Vec3<F64>],
+  object: Object,
+  sightings: [Sightings],
+) -> List<Charts> {
+  proved require points.size == object.mesh.points().size
+  proved require every seen in sightings { seen.are_among(object.mesh.triangles().size) }
+
+  coordinates = object.mesh.coordinates() else panic("a textured object's mesh has coordinates")
+  sightings.map(seen => arrays.map(seen.triangles, n => {
+    [a, b, c] = object.mesh.triangles()[n]
+    corners = [points[a], points[b], points[c]]
+    Chart.new(view.rays(), corners, coordinates[n], object.repeat, object.shift)
+  }))
 }
 
-// The corners are offsets from the eye.
-pub inline fn Chart.new(
+inline fn Chart.new(
   rays: Rays,
   corners: [Vec3<F64>; 3],
   coordinates: Coordinates,

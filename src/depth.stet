@@ -7,6 +7,7 @@
 import masks { Lane16 }
 import ./batch { Batch }
 import ./body { Body, Skin }
+import ./chart { Charts }
 import ./lanes {
   Lanes, Row, each_bit, greater, has_bit, has_lane, keep_lanes, lane_number, lane_x, lane_y, lesser,
   row_by, tile_size,
@@ -114,7 +115,13 @@ pub inline fn Run.slope(self, k: Lane16) -> Slope {
   Slope { start: @start[k], per_x: @per_x[k], per_y: @per_y[k] }
 }
 
-pub data Drawn { body: Int, object: read Object, paint: Paint, batch: read Batch }
+pub data Drawn {
+  body: Int,
+  object: read Object,
+  paint: Paint,
+  batch: read Batch,
+  charts: read Charts?,
+}
 
 spec fn Drawn.is_of(self, bodies: [Body]) -> Bool {
   0 <= @body < bodies.size and @batch.seen.are_among(bodies[@body].object.mesh.triangles().size)
@@ -205,7 +212,13 @@ inline fn drawn_in(y: u16, entries: Entries, bodies: ProofOnly<[Body]>) -> List<
 
     Entry { body, object, paint, skin } = entries.skins[number]
     for n in in_band(skin.lines, y) {
-      drawn.push(Drawn { body, object, paint, batch: skin.batches[n].value })
+      drawn.push(Drawn {
+        body,
+        object,
+        paint,
+        batch: skin.batches[n].value,
+        charts: skin.charts.get(n),
+      })
     }
   }
 

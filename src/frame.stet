@@ -156,11 +156,12 @@ fn draw(
 
   (shadows, entries) = (body.shadows_of(bodies, sources.size), depth.entries_of(bodies))
   (width, backdrop) = (Int(view.width), Paint { color: [0.0; 3], glow: background.parts() })
+  has_textures = bodies.any(made => made.object.is_textured())
   var pixels = List.filled(width * view.height, u32(0))
   pixels.parallel_chunks(width * tile_size, (start, edit rows) => {
     band = depth.draw_band(view, u16(start / width), entries, bodies)
     exposures = counting.expose(view, band, sources, shadows)
-    shading.shade_band(view, band, exposures, ambient.parts(), backdrop, edit rows)
+    shading.shade_band(view, band, exposures, ambient.parts(), backdrop, has_textures, edit rows)
   })
 
   pixels

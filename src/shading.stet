@@ -21,13 +21,23 @@ pub simd fn shade_band(
   exposures: [Exposure],
   ambient: [F32; 3],
   background: read Paint,
+  has_textures: Bool,
   edit pixels: [u32],
 ) {
   proved require band.runs.size == (view.width + run_width - 1) / run_width
   proved require every exposure in exposures { exposure.runs.size == band.runs.size }
   proved require pixels.size <= tile_size * view.width
 
-  stage = Stage { band, exposures, rays: view.rays(), width: view.width, ambient, background }
+  stage = Stage {
+    band,
+    exposures,
+    rays: view.rays(),
+    width: view.width,
+    ambient,
+    background,
+    has_textures,
+  }
+
   var easel = Box.of(Easel {})
   for run in 0..band.runs.size {
     room = min(stage.width - run * run_width, run_width)
@@ -58,6 +68,7 @@ data Stage {
   width: u16,
   ambient: [F32; 3],
   background: read Paint,
+  has_textures: Bool,  // Whether any object has one. If not, no time is spent looking for them.
 }
 
 // Whether each list has a run of this number, which starts inside the frame.
@@ -96,11 +107,10 @@ simd fn Easel.shade_in_full(edit self, stage: Stage, number: Int, tiles: u16, ed
     }
 
     if is_mixed {
-      @spread_surfaces(band, band.tiles[run.numbers[place]], stage.background, x)
-    } else {
-      @add_textures(band, first, u64.max_value(), x)
+      @spread_surfaces(band, band.tiles[run.numbers[place]], stage.background)
     }
 
+    if stage.has_textures { @add_textures(band, run, place, x) }
     store(@encode(lighting.total_light(@spots, @beams), stage.ambient), x, stage.width, edit pixels)
   }
 }
@@ -191,31 +201,25 @@ inline fn Easel.spread_surfaces(
   band: DepthBand,
   tile: MixedTile,
   background: read Paint,
-  x: Int,
 ) {
   proved require tile.is_among(band.drawn.size)
 
   first_body = @only_body
   var left = lanes.mask_of(k => tile.surfaces[k] != tile.surfaces[0])
-  @add_textures(band, tile.surfaces[0], ~left, x)
   while left != 0 {
     number = tile.surfaces[masks.first_set_bit(left)]
     surface = surface_of(band, number, background)
-    own = lanes.mask_of(k => tile.surfaces[k] == number)
-    left &= ~own
+    left &= lanes.mask_of(k => tile.surfaces[k] != number)
     for edit beam in @beams {
       spread(edit beam.heights, beam.lamp.height_over(surface.facet), tile, number)
     }
 
-    if first_body != surface.body {
-      @only_body = none
-      for part in 0..3 {
-        spread(edit @color[part], surface.paint.color[part], tile, number)
-        spread(edit @glow[part], surface.paint.glow[part], tile, number)
-      }
+    if first_body == surface.body { continue }
+    @only_body = none
+    for part in 0..3 {
+      spread(edit @color[part], surface.paint.color[part], tile, number)
+      spread(edit @glow[part], surface.paint.glow[part], tile, number)
     }
-
-    @add_textures(band, number, own, x)
   }
 }
 

@@ -24,7 +24,11 @@ inline fn Stage.smooth_tiles(self, number: Int) -> u16 {
   first = tiles & masks.bitmask_x16(k => run.numbers[k] == run.numbers[tiles.trailing_zeros()])
   last = tiles & masks.bitmask_x16(k => run.numbers[k] == run.numbers[15 - tiles.leading_zeros()])
   chosen = if first.count_ones() >= last.count_ones() { first } else { last }
-  if is_textured(@band, run.numbers[chosen.trailing_zeros()]) { 0 } else { chosen }
+  if @has_textures and is_textured(@band, run.numbers[chosen.trailing_zeros()]) {
+    0
+  } else {
+    chosen
+  }
 }
 
 // Shades those of some smooth tiles that a gradient suits, and returns them.

@@ -2,24 +2,32 @@
 
 part of shading
 
+import hint
+
 inline fn is_textured(band: DepthBand, surface: u32) -> Bool {
   proved require is_surface(surface, band.drawn.size)
 
-  surface != 0 and band.source_of(surface).batch.charts is not none
+  surface != 0 and band.source_of(surface).charts is not none
 }
 
-// Tints the pixels that show a surface, in the tile whose first column is `x`, if it's textured.
-inline fn Easel.add_textures(edit self, band: DepthBand, surface: u32, pixels: u64, x: Int) {
-  proved require is_surface(surface, band.drawn.size)
+// Tints a tile of a run, whose first column is `x`.
+simd fn Easel.add_textures(edit self, band: DepthBand, run: Run, place: Lane16, x: Int) {
+  proved require run.is_among(band.tiles.size, band.drawn.size)
 
-  if surface == 0 { return }
-  source = band.source_of(surface)
-  if source.batch.charts is some(charts) {
-    @tint(source.object, charts.value[surface % 16], pixels, x, band.y)
+  hint.no_inline()
+  (is_mixed, number) = (has_bit(run.mixed, place), run.numbers[place])
+  surfaces = if is_mixed { band.tiles[number].surfaces } else { [number; 64] }
+  var left = lanes.mask_of(k => surfaces[k] != 0)
+  while left != 0 {
+    surface = surfaces[masks.first_set_bit(left)]
+    own = lanes.mask_of(k => surfaces[k] == surface)
+    left &= ~own
+    source = band.source_of(surface)
+    if source.charts is some(charts) { @tint(source.object, charts[surface % 16], own, x, band.y) }
   }
 }
 
-simd fn Easel.tint(edit self, object: Object, chart: Chart, pixels: u64, x: Int, y: u16) {
+inline fn Easel.tint(edit self, object: Object, chart: Chart, pixels: u64, x: Int, y: u16) {
   @only_body = none
   for row in 0..4 {
     here = u16.wrap(pixels >> (16 * row))
