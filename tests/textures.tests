@@ -222,3 +222,16 @@ test "the lights' rectangles and order change no textured pixel" (seed: Int) {
   expect render(scene, lens, :whole_frame).pixels == pixels
   expect render(Scene { ..scene, lights: scene.lights.reversed() }, lens).pixels == pixels
 }
+
+test "a face that touches the eye shows the texel that's under the eye" {
+  floor = Object { ..box(), at: vec3(0.0, -1.0, 0.0) }
+  (x, z, color) = each((-0.3, -0.6, red), (0.001, -0.001, green), (0.9, 0.9, gray))
+  lens = Camera { ..camera, eye: vec3(x, 0.0, z), target: vec3(x + 5.0, 0.0, 1.0) }
+  expect shot(floor, lens).pixels == in_quarters(0, 0, color, color)
+}
+
+test "an object's two textures each have their own blocks" {
+  fine = Texture.new(64, 2, List.filled_by(128, n => if n % 2 == 0 { 0x0000ff } else { 0 }))
+  both = Object { ..box(), color: rgb(1.0, 1.0, 0.0), glow: rgb(1.0, 1.0, 1.0), glow_texture: fine }
+  expect shot(both).pixels == in_quarters(0xff00b4, 0x00ffb4, 0x0000b4, 0x8080b4)
+}
