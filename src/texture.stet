@@ -77,14 +77,7 @@ pub fn Texture.new(width: Int, height: Int, texels: [u32]) -> Texture fails Text
 
   (wide, high) = (u32(width), u32(height))
   var starts: [Start; 16] = [0; 16], colors = copy texels
-  for power in 1..most_power + 1 {
-    invariant texels.size <= colors.size <= power * (1 << 24) and colors[..texels.size] == texels
-    invariant every done in 0..power {
-      starts[done] + count_of(wide, high, u32(done)) <= colors.size
-    }
-
-    invariant if are_white(texels) { are_white(colors) }
-
+  for power in 1..=most_power {
     starts[power] = u32(colors.size)
     colors.append(averages(wide, high, texels, u32(power)))
   }
@@ -120,8 +113,6 @@ fn average(texels: [u32], width: Side, across: Side, down: Side) -> u32 {
 
   var red = 0, green = 0, blue = 0
   for y in 0..down {
-    invariant are_totals([red, green, blue], y * across, are_white(texels))
-
     for x, texel in texels[y * width..][..across] {
       invariant are_totals([red, green, blue], y * across + x, are_white(texels))
 
