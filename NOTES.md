@@ -63,7 +63,9 @@
   largest power of two that's at most 1.5 times the span, or 1 if that's more. Blocks are cut from the
   texture's top left, and cut short at its right and bottom edges. A block shows the average amount of
   its texels, rounded to the nearest level.
-- Within 1/100 of a pixel of a block's border, or 1% of a change of side, either answer is right.
+- Within 1/100 of a pixel of a block's border, or 1% of a change of side, either answer is right. A
+  place is rounded as if its spot had moved by about 1e-15 of the distance to its triangle's farthest
+  corner, so a pixel has to be far wider than that.
 - Each part of a coordinate, a repeat or a shift is from -65,536 to 65,536. That goes for a triangle
   that's dropped too, and for an object with no texture.
 - Each triangle keeps its own coordinates when others are dropped, and a seam never opens a mesh.

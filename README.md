@@ -33,8 +33,10 @@ fn main() {
 | Name | What it is |
 |-|-|
 | `Mesh.new(points, triangles)` | A mesh of your own. `is_closed()` says whether it casts a shadow, and `open_edges()` says where it leaks. A mesh that bends has to be made again for each pose. |
-| `cube()`, `lathe(outline, sides)` | Ready-made meshes. A lathe makes balls, pillars, urns and rings. |
-| `Object` | A mesh with `at`, `turn` (a `Quat` from extra/space, of any length but 0), `scale`, `color`, `glow` and `casts_shadow`. |
+| `Mesh.with_coordinates(points, triangles, coordinates)` | The same, with three `vec2(u, v)` for each triangle, so that it can be textured. `coordinates()` returns those of `triangles()`, to make the next pose with. |
+| `Texture.new(width, height, texels)` | A picture of 1 to 4,096 texels each way, given as a frame's `pixels` are. It fails with a `TextureProblem` that names what's wrong. |
+| `cube()`, `lathe(outline, sides)` | Ready-made meshes, with coordinates. A lathe makes balls, pillars, urns and rings. |
+| `Object` | A mesh with `at`, `turn` (a `Quat` from extra/space, of any length but 0), `scale`, `color`, `glow` and `casts_shadow`, and if you like a `texture`, a `glow_texture`, and their `repeat` and `shift`. |
 | `Light` | A point `at` which light of some `color` starts, fading to nothing at its `reach`, which may be infinite. |
 | `Scene` | `objects`, `lights`, and the `ambient` and `background` colors. |
 | `Camera` | `eye`, `target`, `width` and `height`, and if you like `up` (+y) and an upright `field_of_view` (60 degrees). There's no near or far plane. |
@@ -46,6 +48,58 @@ Faces are matte and flat-shaded. Colors are amounts of light, with 1 for white, 
 gamma of 2. A lamp may be put right on a floor, a wall or a ceiling, at any slope. It lights the open
 space beside it, adds nothing to the faces that it lies on, and doesn't shine through the wall.
 NOTES.md has the finer rules.
+
+## Textures
+
+An object's `texture` multiplies its color, and its `glow_texture` multiplies its glow. Make each
+texture once, and any number of objects can share it with no copying. This gives the floor bricks, and
+the crate a glowing rune:
+
+```stet
+import game/shadows { Camera, Light, Object, Scene, Texture, rgb }
+import vectors { vec2, vec3 }
+
+fn main() {
+  // Two courses of bricks, with dark mortar between them.
+  bricks = Texture.new(32, 32, List.filled_by(32 * 32, n => {
+    (x, y) = (n % 32, n / 32)
+    if y % 16 < 2 or (x + y / 16 * 16) % 32 < 2 { 0x50_5050 } else { 0xd0_7858 }
+  }))
+
+  rune =
+    Texture.new(5, 5, List.filled_by(25, n => if n is 7 | 11 | 13 | 17 { 0xff_ffff } else { 0 }))
+
+  cube = shadows.cube()
+  floor = Object {
+    mesh: cube,
+    at: vec3(0.0, -0.5, 0.0),
+    scale: vec3(20.0, 1.0, 20.0),
+    texture: bricks,
+    repeat: vec2(30.0, 30.0),
+  }
+
+  crate = Object {
+    mesh: cube,
+    at: vec3(0.0, 0.5, 0.0),
+    color: rgb(0.8, 0.5, 0.2),
+    glow: rgb(0.1, 0.6, 1.0),
+    glow_texture: rune,
+  }
+
+  lantern = Light { at: vec3(-2.0, 2.0, 1.5), reach: 9.0, color: rgb(1.5, 1.1, 0.6) }
+  scene = Scene { objects: [floor, crate], lights: [lantern], ambient: rgb(0.02, 0.02, 0.04) }
+  camera = Camera { eye: vec3(1.0, 3.0, 4.0), target: crate.at, width: 640, height: 360 }
+  Stdout.write(shadows.render(scene, camera).ppm())
+}
+```
+
+(0, 0) is a texture's top left corner and (1, 1) its bottom right, and it repeats forever. Each face of
+the cube shows all of it, and it wraps once around a lathe. A mesh's coordinates are multiplied by the
+object's `repeat`, and then its `shift` is added, so changing that in each frame makes water flow.
+
+From near, a pixel shows one texel, with no blending. From far, it shows the average of a block of
+them, so floors don't sparkle. A seam in the coordinates never opens a mesh, so a figure keeps its
+shadow. A glow is black unless you set it, so a `glow_texture` needs a `glow` too.
 
 ## Limits
 
@@ -60,10 +114,13 @@ NOTES.md has the finer rules.
 - **Lift a rug off a ramp.** Faces that are flush and tilted may show through each other, and two that
   fill a 1080p frame take about 100 ms. Lift one by 1/5,000 of the camera's distance, which is 0.001
   from 5 units away, and 0.06 from 300.
-- **Let tilted walls overlap.** If they only abut, snapping may leave a gap for a thread of light.
+- **Let tilted walls overlap.** If they only abut, snapping may open a gap, and that lets a thread of
+  light through.
 - **Use only meshes that you trust.** Points that are crafted to share a hash make `Mesh.new` take
   quadratic time, which is 6 s for 80,000.
 - **A frame has at most 268,435,456 pixels,** which take 1 GB, and at most 65,535 each way.
+- **Make textures ahead of time.** One of 4,096 by 4,096 takes about 0.6 s, and keeps 90 MB.
+- **Coordinates, repeats and shifts are from -65,536 to 65,536.**
 
 ## The demo
 
@@ -76,20 +133,21 @@ another, and 240 make a lap.
 ## Speed
 
 These are the times for a frame on a shared 4-core Xeon with AVX-512, whose speed varies by a third
-from hour to hour. With only AVX2, the walk takes about 40% longer.
+from hour to hour, and by more from day to day. With only AVX2, the walk takes about 30% longer.
 
 | Scene | Triangles | Lights | Frame | 4 cores | 1 core |
 |-|-:|-:|-|-:|-:|
-| A walk through a hall | 80,004 | 13 | 1920 × 1080 | 6 ms | 20 ms |
-| The demo | 6,396 | 3 | 640 × 360 | 2 ms | 4 ms |
-| The demo | 6,396 | 3 | 1280 × 720 | 3 ms | 10 ms |
-| The demo | 6,396 | 3 | 1920 × 1080 | 5 ms | 17 ms |
-| A field of 2,500 blocks | 30,012 | 16 | 1280 × 720 | 7 ms | 20 ms |
-| The demo, cut into slivers | 108,540 | 3 | 1280 × 720 | 13 ms | 41 ms |
+| A walk through a hall | 80,004 | 13 | 1920 × 1080 | 3.5 ms | 11 ms |
+| The same, with every object textured | 80,004 | 13 | 1920 × 1080 | 7.5 ms | 24 ms |
+| The demo | 6,396 | 3 | 640 × 360 | 1 ms | 2 ms |
+| The demo | 6,396 | 3 | 1280 × 720 | 1.5 ms | 5 ms |
+| The demo | 6,396 | 3 | 1920 × 1080 | 2.5 ms | 8 ms |
+| A field of 2,500 blocks | 30,012 | 16 | 1280 × 720 | 3.5 ms | 9 ms |
+| The demo, cut into slivers | 108,540 | 3 | 1280 × 720 | 6 ms | 19 ms |
 
 The walk is bench/walk.stet, and the rest are bench/main.stet. The walk's time includes making 12
 bending meshes of 3,000 triangles again for each frame. Its memory peaks at about 27 MB, of which the
-frame is 8.
+frame is 8. With the argument `textured`, it takes about 2.1 times as long, and peaks at about 39 MB.
 
 Short reaches and many small meshes are the quickest, since each mesh is only counted where its
 shadow may fall. It also helps if a mesh is closed, winds one way, and lists neighboring triangles
@@ -106,11 +164,20 @@ scene. Those are tested. These parts are proved:
   triangle that this doesn't fold up. The open edges are just those that an odd number of triangles
   have. In a closed mesh, each side of each triangle is paired with exactly one other along the same
   edge. Making silhouettes and walls from those pairs is only tested.
+- **Coordinates.** `Mesh.with_coordinates` always ends, never panics, and gives the same points,
+  triangles and open edges as `Mesh.new`. Each triangle that's kept has its own coordinates. It refuses
+  just what `Mesh.new` does, and coordinates that are out of range or for the wrong number of triangles.
+  Those two reasons are true, and the triangle that's named is the first bad one.
+- **Textures.** `Texture.new` refuses just the bad textures, for a true reason, names the first bad
+  texel, and keeps the texels as given. An average amount is rounded to the nearest level. Any lookup in
+  a white texture gives white, whose amount is exactly 1. Which texels a block averages, which block a
+  pixel shows, and that whole frames are the same with white textures, are only tested.
 - **Open meshes.** A frame lists just the objects whose meshes are open, and none of those is given a
   shadow volume or shuts a light away.
 - **Refusals.** No frame of more than 268,435,456 pixels is drawn or given memory, and no smaller one is
-  refused for that. No scene is drawn that has a turn that's all zeros or isn't finite. That the other
-  reasons are true is only tested.
+  refused for that. No scene is drawn that has a turn that's all zeros or isn't finite. Nor is one with
+  a texture on a mesh with no coordinates, or with a bad repeat or shift, and those three reasons are
+  true of the object that they name. That the other reasons are true is only tested.
 - **The order of the lights.** If a scene is drawn with its lights in two orders, every pixel is the
   same, however it was shaded.
 - **Counts.** No count wraps, for a pixel or for a whole tile. A wall that's judged to be in front of
@@ -133,7 +200,7 @@ scene. Those are tested. These parts are proved:
 A failed check is a panic. No scene is known to fail one.
 
 - `Frame.pixel` has to be given a pixel of the frame.
-- There are 12 calls of `panic` in src/, and each names what it assumes. Most are facts about float
+- There are 13 calls of `panic` in src/, and each names what it assumes. Most are facts about float
   geometry, such as that a triangle with no area isn't drawn.
 
 Running out of memory isn't covered. Nor is it proved that drawing always ends.
@@ -146,7 +213,10 @@ Running out of memory isn't covered. Nor is it proved that drawing always ends.
 - A lamp on any face, edge or corner matches the ray tracer too, which lets its shadows be cast from
   1/10,000 of a unit away. In a room that's turned any way, it lights all of the room and nothing
   outside.
-- Frames match tests/plain.stet to the last bit. That's the same method with none of the shortcuts.
+- Textured frames match the ray tracer too, including a floor that passes behind the eye and runs to
+  the horizon. White textures change no pixel, and the cube and the lathe have the right coordinates.
+- Frames match tests/plain.stet to the last bit, with textures or without. That's the same method with
+  none of the shortcuts.
 - A face gets the share of a light that NOTES.md gives, even if the light is on it or nearly so.
 - Whole frames are the same with and without the lights' rectangles.
 - What's left out can't change a pixel: a mesh that's out of view, a back face, a volume, a wall, a
