@@ -3,7 +3,6 @@
 // Like a face's edges, this goes by the pixels' rays and projects nothing, so it's right even if
 // the triangle passes behind the eye. It's in F64s, since a texture may repeat billions of times.
 
-import arrays
 import vectors { Vec2, Vec3, vec2 }
 import ./batch { Sightings }
 import ./exact { close_cross, fused_dot }
@@ -14,7 +13,7 @@ import ./texture { Places }
 import ./view { Rays, View }
 
 // A vector's dot product with each pixel's ray.
-data Ramp { at_origin: F64, per_x: F64, per_y: F64 }
+data Ramp { at_origin: F64 = 0.0, per_x: F64 = 0.0, per_y: F64 = 0.0 }
 
 inline fn Ramp.new(vector: Vec3<F64>, rays: Rays) -> Ramp {
   Ramp {
@@ -27,7 +26,12 @@ inline fn Ramp.new(vector: Vec3<F64>, rays: Rays) -> Ramp {
 inline fn Ramp.at(self, x: F64, y: F64) -> F64 { @per_y.mul_add(y, @per_x.mul_add(x, @at_origin)) }
 
 // A pixel's place is `u` and `v` over `weight` from `start`, which is the first corner's.
-pub type Chart { start: Vec2<F64>, u: Ramp, v: Ramp, weight: Ramp }
+pub type Chart {
+  start: Vec2<F64> = vec2(0.0, 0.0),
+  u: Ramp = Ramp {},
+  v: Ramp = Ramp {},
+  weight: Ramp = Ramp {},
+}
 
 pub type Charts = [Chart; 16]
 
@@ -42,11 +46,20 @@ pub simd fn charts_of(
   proved require every seen in sightings { seen.are_among(object.mesh.triangles().size) }
 
   coordinates = object.mesh.coordinates() else panic("a textured object's mesh has coordinates")
-  sightings.map(seen => arrays.map(seen.triangles, n => {
-    [a, b, c] = object.mesh.triangles()[n]
-    corners = [points[a], points[b], points[c]]
-    Chart.new(view.rays(), corners, coordinates[n], object.repeat, object.shift)
-  }))
+  var all = List<Charts>()
+  all.reserve_exact(sightings.size)
+  for seen in sightings {
+    var charts = [Chart {}; 16]
+    for k, n in seen.triangles {
+      [a, b, c] = object.mesh.triangles()[n]
+      corners = [points[a], points[b], points[c]]
+      charts[k] = Chart.new(view.rays(), corners, coordinates[n], object.repeat, object.shift)
+    }
+
+    all.push(charts)
+  }
+
+  all
 }
 
 inline fn Chart.new(

@@ -57,7 +57,12 @@ pub simd fn shade_band(
       easel.shade_smoothly(stage, run, smooth, edit pixels)
     }
 
-    if tiles != done { easel.shade_in_full(stage, run, tiles & ~done, edit pixels) }
+    if tiles == done { continue }
+    if has_textures {
+      easel.shade_with_textures(stage, run, tiles & ~done, edit pixels)
+    } else {
+      easel.shade_in_full(stage, run, tiles & ~done, edit pixels)
+    }
   }
 }
 
@@ -85,7 +90,36 @@ spec fn Stage.has_tiles(self, number: Int, tiles: u16, columns: Int) -> Bool {
   }
 }
 
+// Each of these two has its own copy of the loop, since the code for textures would slow it even
+// where it isn't run.
 simd fn Easel.shade_in_full(edit self, stage: Stage, number: Int, tiles: u16, edit pixels: [u32]) {
+  proved require stage.has_run(number) and stage.has_tiles(number, tiles, 1)
+  proved require pixels.size <= tile_size * stage.width
+
+  @shade_tiles(stage, number, tiles, false, edit pixels)
+}
+
+simd fn Easel.shade_with_textures(
+  edit self,
+  stage: Stage,
+  number: Int,
+  tiles: u16,
+  edit pixels: [u32],
+) {
+  proved require stage.has_run(number) and stage.has_tiles(number, tiles, 1)
+  proved require pixels.size <= tile_size * stage.width
+
+  @shade_tiles(stage, number, tiles, true, edit pixels)
+}
+
+inline fn Easel.shade_tiles(
+  edit self,
+  stage: Stage,
+  number: Int,
+  tiles: u16,
+  has_textures: Bool,
+  edit pixels: [u32],
+) {
   proved require stage.has_run(number) and stage.has_tiles(number, tiles, 1)
   proved require pixels.size <= tile_size * stage.width
 
@@ -110,7 +144,7 @@ simd fn Easel.shade_in_full(edit self, stage: Stage, number: Int, tiles: u16, ed
       @spread_surfaces(band, band.tiles[run.numbers[place]], stage.background)
     }
 
-    if stage.has_textures { @add_textures(band, run, place, x) }
+    if has_textures { @add_textures(band, run, place, x) }
     store(@encode(lighting.total_light(@spots, @beams), stage.ambient), x, stage.width, edit pixels)
   }
 }

@@ -2,8 +2,6 @@
 
 part of shading
 
-import hint
-
 inline fn is_textured(band: DepthBand, surface: u32) -> Bool {
   proved require is_surface(surface, band.drawn.size)
 
@@ -14,7 +12,6 @@ inline fn is_textured(band: DepthBand, surface: u32) -> Bool {
 simd fn Easel.add_textures(edit self, band: DepthBand, run: Run, place: Lane16, x: Int) {
   proved require run.is_among(band.tiles.size, band.drawn.size)
 
-  hint.no_inline()
   (is_mixed, number) = (has_bit(run.mixed, place), run.numbers[place])
   surfaces = if is_mixed { band.tiles[number].surfaces } else { [number; 64] }
   var left = lanes.mask_of(k => surfaces[k] != 0)
