@@ -1,10 +1,12 @@
 # Notes
 
 ## Open questions
-- **Which level is "nearest" to a block's average amount?** Here it's the amount's root that's rounded,
-  with a half going up, as for a frame's pixels. Comparing amounts would now and then give one less.
-- **What is u on a lathe whose outline crosses the axis?** One face then lies on both sides of it. Here u
-  is right where the radius is positive, and half a turn out on the rest of that face.
+- **Does the limit of 16,384 on a spot's light come before glooms, or after?** Here it's after, so a
+  gloom cancels a light like it however bright the spot is. Three lights of 10,000 and two such glooms
+  leave 10,000, where limiting first would leave none.
+- **May a game have to change a pattern that lists every field of a `Light`?** The mark is a new field,
+  `is_gloom`, and Stet wants such a pattern to name it or end in `..`. No way to mark a light avoids
+  that, short of hiding the mark in one of its numbers. It's the one exception to rule 12.
 
 ## Rules that must always hold
 1. A spot is lit by a light only if no closed mesh is between them, and is in shadow only if one is.
@@ -23,6 +25,8 @@
    With all-white textures, a frame is exactly the untextured one.
 10. Games without textures build as they did before there were any, except for matching new refusals,
     and draw the same frames as fast.
+11. Adding a gloom never makes any part of a pixel brighter.
+12. Games without glooms build unchanged, and draw the same frames as fast.
 
 ## Other rules
 - Positions are snapped to a grid of 1/1,048,576 of a unit, and must be within 1,048,576 units of the
@@ -50,7 +54,12 @@
 - A field of view is from 0.1 to 179 degrees. Only the directions of a camera's target and `up` count,
   and they have to be at least a billionth of a radian out of line.
 - Only a turn's direction counts. One that's all zeros, or has a part that isn't finite, is refused.
-- Each part of a color is from 0 to 10,000, and the light on a spot stops adding up at 16,384.
+- Each part of a color is from 0 to 10,000, and that goes for a gloom's too.
+- The light on a spot is the lights' shares less the glooms', held to at most 16,384, plus the ambient
+  light. If that's below zero, it's zero. Red, green and blue each go by themselves.
+- A gloom takes away just the share that an ordinary light with its place, reach and color would add.
+  So each rule here for a light's share, shadows, rectangle, order or refusal holds for a gloom too.
+- An object's color and texture multiply the light that's left. A gloom dims no glow or background.
 - A light's share is its color, times the cosine of its slant, times (1 - (distance / reach)²)².
   It's rounded down to a multiple of 1/65,536. Distances are rounded too, by a few millionths of the
   spot's distance from the eye, or more with the widest lenses.
@@ -61,8 +70,8 @@
   is faster. An object's two textures each have their own.
 - A pixel shows the block of texels that holds its place, with no blending. A block's side is the
   largest power of two that's at most 1.5 times the span, or 1 if that's more. Blocks are cut from the
-  texture's top left, and cut short at its right and bottom edges. A block shows the average amount of
-  its texels, rounded to the nearest level.
+  texture's top left, and cut short at its right and bottom edges. A block's level is the rounded root
+  of its texels' average amount, with a half going up.
 - Within 1/100 of a pixel of a block's border, or 1% of a change of side, either answer is right. A
   place is rounded as if its spot had moved by about 1e-15 of the distance to its triangle's farthest
   corner, so a pixel has to be far wider than that.
@@ -73,3 +82,4 @@
   top, and +z on its bottom.
 - On a lathe, u is 0 at +x, 1/4 at -z, and 1 back at +x, even where the radius is negative. v falls from
   1 at the outline's first point to 0 at its last, in step with the length along it.
+- A lathe's face that crosses the axis follows its positive side, so u is half a turn out on the rest.
