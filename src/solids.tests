@@ -34,6 +34,15 @@ test "a lathe's u is the way around from +x toward -z, and its v is the length t
   }
 }
 
+test "a lathe's face that crosses the axis follows its positive side" {
+  (first, last) = each((2.0, -1.0), (-1.0, 2.0), (1.0, -2.0), (-2.0, 1.0))
+  for (point, pair) in corners_of(lathe([vec2(first, 0.0), vec2(last, 1.0)], each(4, 5))) {
+    radius = if point.y == 0.0 { first } else { last }
+    around = vec2((tau * pair.x).cos(), -(tau * pair.x).sin())
+    expect (point.xz() - around * radius).length() < 1e-9
+  }
+}
+
 test "a lathe's v is the same at any scale" {
   scale = each(5e-324, 1e-200, 1e200, 4e307)
   outline = [vec2(1.0, -4.0), vec2(4.0, -4.0), vec2(4.0, 4.0), vec2(3.0, 4.0)]
