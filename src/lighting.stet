@@ -6,7 +6,7 @@
 import masks { Lane64 }
 import vectors { Vec3 }
 import ./exact { fused_dot }
-import ./lanes { Lanes, has_lane, lesser }
+import ./lanes { Lanes, greater, has_lane, lesser }
 
 // The amount of light that makes a white surface white.
 pub const white = 65_536.0
@@ -19,14 +19,15 @@ pub type Totals = [[[Amount; 16]; 4]; 3]
 pub type Part = Int where 0 <= it < 3
 
 // A light's position from the eye and its falloff, in steps of the grid, and its color in amounts.
-pub data Lamp { at: Vec3<F64>, per_reach_squared: F32, color: [F32; 3] }
+pub data Lamp { at: Vec3<F64>, per_reach_squared: F32, color: [F32; 3], is_gloom: Bool }
 
-pub fn Lamp.new(offset: Vec3<F64>, reach: F64, color: [F32; 3]) -> Lamp {
+pub fn Lamp.new(offset: Vec3<F64>, reach: F64, color: [F32; 3], is_gloom: Bool = false) -> Lamp {
   Lamp {
     at: offset,
     // Nothing counts as nearer than one step, so a shorter reach lights nothing.
     per_reach_squared: F32(1.0 / max(reach * reach, 1.0)),
     color: [color[0] * F32(white), color[1] * F32(white), color[2] * F32(white)],
+    is_gloom,
   }
 }
 
@@ -115,7 +116,7 @@ inline fn Beam.add_to(self, edit totals: Totals, spots: Spots) {
   }
 }
 
-// Returns the red, green and blue light on each pixel.
+// Returns the red, green and blue light on each pixel, where no gloom falls.
 pub inline fn total_light(spots: Spots, beams: [Beam]) -> Totals {
   claim every part in 0..3 {
     every k in 0..64 {
@@ -136,4 +137,50 @@ pub proof fn order_makes_no_difference(spots: Spots, a: [Beam], b: [Beam], part:
 
   // Each total is a capped sum, and a sum is the same in any order.
   permutation_sum(a, b, beam => beam.amount(spots, part, k))
+}
+
+// Glooms may take away more than the lights add. No ambient light can make up for more than this.
+type Balance = i32 where -most <= it <= most
+pub type Balances = [[[Balance; 16]; 4]; 3]
+
+// Returns the lights' shares of each pixel, less the glooms'. Only the whole sum is held to `most`,
+// so that a gloom cancels a light however bright the spot is.
+pub inline fn net_light(spots: Spots, beams: [Beam]) -> Balances {
+  if beams.size > 1 << 32 { panic("no memory holds so many beams") }
+  var sums = [[[0; 16]; 4]; 3]
+  for beam in beams { beam.add_or_take(edit sums, spots) }
+
+  var balances: Balances = [[[0; 16]; 4]; 3]
+  for part in 0..3 {
+    for row in 0..4 {
+      for k in 0..16 {
+        balances[part][row][k] = i32(sums[part][row][k].clamp(-most, most))
+      }
+    }
+  }
+
+  balances
+}
+
+inline fn Beam.add_or_take(self, edit sums: [[[Int; 16]; 4]; 3], spots: Spots) {
+  var shares: Totals = [[[0; 16]; 4]; 3]
+  @add_to(edit shares, spots)
+  for part in 0..3 {
+    for row in 0..4 {
+      for k in 0..16 {
+        share = Int(shares[part][row][k])
+        sums[part][row][k] += if @lamp.is_gloom { -share } else { share }
+      }
+    }
+  }
+}
+
+// Returns all the light on a spot, with 1 for white.
+pub inline fn with_ambient(total: i32, ambient: F32) -> F32 {
+  F32(total).mul_add(F32(1.0 / white), ambient)
+}
+
+// The same where glooms fall, which take from the ambient light too, but never past zero.
+pub inline fn light_left(balance: i32, ambient: F32) -> F32 {
+  greater(with_ambient(balance, ambient), 0.0)
 }

@@ -60,7 +60,12 @@ fn divided(turn: Quat<F64>, divisor: F64) -> Quat<F64> {
 }
 
 // A point light, which fades smoothly to nothing at a distance of `reach`. That may be infinite.
-pub data Light { at: Vec3<F64>, reach: F64, color: Color = white }
+pub data Light {
+  at: Vec3<F64>,
+  reach: F64,
+  color: Color = white,
+  is_gloom: Bool = false,  // A gloom takes away the light that it would otherwise add.
+}
 
 pub data Scene {
   objects: List<Object>,

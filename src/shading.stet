@@ -1,6 +1,6 @@
 // The last pass, which turns surfaces and the light on them into pixels.
 
-part smooth, tinting
+part glooms, smooth, tinting
 
 import masks { Lane16 }
 import vectors { vec3 }
@@ -9,7 +9,7 @@ import ./counting { Exposure }
 import ./depth { DepthBand, MixedTile, Run, Slope, is_surface, run_size, run_width }
 import ./gradient { Curve, Ground }
 import ./lanes { Lanes, bits_of, has_bit, lane_x, lane_y, lesser, row_by, tile_size }
-import ./lighting { Beam, Facet, Lamp, Spots, Totals }
+import ./lighting { Beam, Facet, Lamp, Part, Spots }
 import ./scene { Object, Paint }
 import ./texture
 import ./view { Rays, View }
@@ -42,6 +42,10 @@ pub simd fn shade_band(
   for run in 0..band.runs.size {
     room = min(stage.width - run * run_width, run_width)
     tiles = lanes.first_bits(room.ceil_div(tile_size))
+    if stage.is_gloomy(run) {
+      easel.shade_with_glooms(stage, run, tiles, edit pixels)
+      continue
+    }
 
     // Gradients are only used for tiles that are all inside the frame.
     whole = if pixels.size == tile_size * Int(stage.width) {
@@ -96,7 +100,7 @@ simd fn Easel.shade_in_full(edit self, stage: Stage, number: Int, tiles: u16, ed
   proved require stage.has_run(number) and stage.has_tiles(number, tiles, 1)
   proved require pixels.size <= tile_size * stage.width
 
-  @shade_tiles(stage, number, tiles, false, edit pixels)
+  @shade_tiles(stage, number, tiles, false, false, edit pixels)
 }
 
 simd fn Easel.shade_with_textures(
@@ -109,7 +113,7 @@ simd fn Easel.shade_with_textures(
   proved require stage.has_run(number) and stage.has_tiles(number, tiles, 1)
   proved require pixels.size <= tile_size * stage.width
 
-  @shade_tiles(stage, number, tiles, true, edit pixels)
+  @shade_tiles(stage, number, tiles, true, false, edit pixels)
 }
 
 inline fn Easel.shade_tiles(
@@ -118,6 +122,7 @@ inline fn Easel.shade_tiles(
   number: Int,
   tiles: u16,
   has_textures: Bool,
+  has_glooms: Bool,
   edit pixels: [u32],
 ) {
   proved require stage.has_run(number) and stage.has_tiles(number, tiles, 1)
@@ -145,7 +150,8 @@ inline fn Easel.shade_tiles(
     }
 
     if has_textures { @add_textures(band, run, place, x) }
-    store(@encode(lighting.total_light(@spots, @beams), stage.ambient), x, stage.width, edit pixels)
+    colors = if has_glooms { @gloomy_colors(stage.ambient) } else { @lit_colors(stage.ambient) }
+    store(colors, x, stage.width, edit pixels)
   }
 }
 
@@ -283,15 +289,21 @@ inline fn along_rays(edit places: Lanes, first: F32, per_x: F32, per_y: F32, dis
   }
 }
 
-// Returns the tile's pixels.
-inline fn Easel.encode(self, totals: Totals, ambient: [F32; 3]) -> [[u32; 16]; 4] {
+// Returns the pixels of a tile on which no gloom falls.
+inline fn Easel.lit_colors(self, ambient: [F32; 3]) -> [[u32; 16]; 4] {
+  totals = lighting.total_light(@spots, @beams)
+  @encode((part, row, k) => lighting.with_ambient(i32(totals[part][row][k]), ambient[part]))
+}
+
+// Returns the tile's pixels, given the light on each.
+inline fn Easel.encode(self, light_on: pure fn(Part, Quarter, Lane16) -> F32) -> [[u32; 16]; 4] {
   // With a gamma of 2, a level is a root. They're all started before any is used, since they're
   // slow.
   var roots = [[[F32(0); 16]; 3]; 4], colors = [[u32(0); 16]; 4]
   for row in 0..4 {
     for part in 0..3 {
       for k in 0..16 {
-        light = F32(i32(totals[part][row][k])).mul_add(F32(1.0 / lighting.white), ambient[part])
+        light = light_on(part, row, k)
         roots[row][part][k] =
           (@color[part][16 * row + k] * light + @glow[part][16 * row + k]).sqrt()
       }

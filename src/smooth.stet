@@ -162,7 +162,7 @@ simd fn Easel.shade_leftovers(
     @add_beam(exposure.lamp, lanes.mask_of(k => (open >> (tiles[k] % 16)) & 1 != 0), surface)
   }
 
-  colors = flattened(@encode(lighting.total_light(@spots, @beams), stage.ambient))
+  colors = flattened(@lit_colors(stage.ambient))
   edit part = pixels[number * run_width..]
   for k, offset in offsets[..count] { part[offset] = colors[k] }
 }

@@ -29,7 +29,7 @@ pub fn Source.place(light: Light, view: View, coverage: Coverage) -> Source? {
   reach = Ball { center, radius }
   Source {
     position,
-    lamp: Lamp.new(center, steps, light.color.parts()),
+    lamp: Lamp.new(center, steps, light.color.parts(), light.is_gloom),
     reach,
     rectangle: view.rectangle_around(reach),
   }
@@ -56,8 +56,8 @@ pub fn in_fixed_order(lights: [Light]) -> List<Light> {
 
 fn is_before(a: Light, b: Light) -> Bool { bits_of(a) < bits_of(b) }
 
-fn bits_of(light: Light) -> (u64, u64, u64, u64, u64, u64, u64) {
-  Light { at, reach, color } = light
+fn bits_of(light: Light) -> (u64, u64, u64, u64, u64, u64, u64, Bool) {
+  Light { at, reach, color, is_gloom } = light
   (
     at.x.bits(),
     at.y.bits(),
@@ -66,6 +66,7 @@ fn bits_of(light: Light) -> (u64, u64, u64, u64, u64, u64, u64) {
     color.red.bits(),
     color.green.bits(),
     color.blue.bits(),
+    is_gloom,
   )
 }
 

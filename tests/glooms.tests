@@ -1,0 +1,113 @@
+// Lights that take light away.
+
+import shadows { Camera, Color, Light, Mesh, Object, Scene, Texture, light_rectangle, render, rgb }
+import vectors { vec3 }
+
+// The middle pixel shows the origin.
+const camera = Camera {
+  eye: vec3(0.0, 2.0, 3.0),
+  target: vec3(0.0, 0.0, 0.0),
+  width: 101,
+  height: 101,
+}
+
+fn gray(amount: F64) -> Color { rgb(amount, amount, amount) }
+
+fn floor() -> Object {
+  Object { mesh: shadows.cube(), at: vec3(0.0, -0.5, 0.0), scale: vec3(10.0, 1.0, 10.0) }
+}
+
+fn lamp(amount: F64) -> Light {
+  Light { at: vec3(0.0, 4.0, 0.0), reach: F64.infinity(), color: gray(amount) }
+}
+
+fn gloom(amount: F64 = 0.64) -> Light { Light { ..lamp(amount), is_gloom: true } }
+
+fn middle_of(objects: [Object], lights: [Light], ambient: F64 = 1.0) -> u32 {
+  render(Scene { objects, lights, ambient: gray(ambient) }, camera).pixel(50, 50)
+}
+
+fn middle(lights: [Light], ambient: F64 = 1.0) -> u32 { middle_of([floor()], lights, ambient) }
+
+test "a gloom takes away what the same light would add" {
+  expect middle([gloom()]) == 0x999999
+  expect middle([lamp(0.64)], ambient: 0.0) == 0xcccccc
+}
+
+test "a gloom fades with distance and slant" {
+  expect middle([Light { ..gloom(1.0), reach: 8.0 }]) == 0xa9a9a9
+  expect middle([Light { ..gloom(1.0), reach: 4.0 }]) == 0xffffff
+  expect middle([Light { ..gloom(0.8), at: vec3(3.0, 4.0, 0.0) }]) == 0x999999
+}
+
+test "red, green and blue each go down by themselves, and stop at zero" {
+  expect middle([Light { ..gloom(), color: rgb(1.0, 0.2, 0.0) }], ambient: 0.36) == 0x006699
+  expect middle([gloom(10_000.0)]) == 0
+}
+
+test "only a mesh that casts a shadow shelters a spot from a gloom" {
+  cube = shadows.cube()
+  shelter = Object { mesh: cube, at: vec3(0.0, 2.0, 0.0), scale: vec3(0.5, 0.5, 0.5) }
+  expect middle_of([floor(), shelter], [gloom()]) == 0xffffff
+
+  leaky = Mesh.new(cube.points(), cube.triangles()[1..])
+  for object in [Object { ..shelter, casts_shadow: false }, Object { ..shelter, mesh: leaky }] {
+    expect middle_of([floor(), object], [gloom()]) == 0x999999
+  }
+}
+
+test "a gloom that's on the floor, or under it, takes nothing from it" {
+  at = each(vec3(1.0, 0.0, 0.0), vec3(0.0, -4.0, 0.0))
+  expect middle([Light { ..gloom(), at }]) == 0xffffff
+}
+
+test "glooms take from other lights, and add up" {
+  lower = vec3(0.0, 3.0, 0.0)
+  expect middle([Light { ..lamp(0.5), at: lower }, gloom(0.36)], ambient: 0.5) == 0xcccccc
+  expect middle([gloom(0.32), Light { ..gloom(0.32), at: lower }]) == 0x999999
+}
+
+test "a gloom dims neither a glow nor the background" {
+  scene = Scene {
+    objects: [Object { ..floor(), glow: gray(0.16) }],
+    lights: [gloom(10_000.0)],
+    ambient: gray(1.0),
+    background: gray(0.36),
+  }
+
+  frame = render(scene, camera)
+  expect frame.pixel(50, 50) == 0x666666 and frame.pixel(0, 0) == 0x999999
+}
+
+test "a texture multiplies the light that's left" {
+  painted = Object { ..floor(), texture: Texture.new(1, 1, [0x808080]) }
+  expect middle_of([painted], [gloom(0.75)]) == 0x404040
+}
+
+test "a gloom is refused as a light is, by its place in the list" {
+  color = rgb(0.5, each(-0.5, 10_001.0, F64.nan()), 0.5)
+  expect middle([lamp(1.0), Light { ..gloom(), color }]) fails :bad_light_color(1)
+  expect middle([lamp(1.0), Light { ..gloom(), reach: -1.0 }]) fails :bad_light_reach(1)
+  lost = Light { ..gloom(), at: vec3(0.0, 2e6, 0.0) }
+  expect middle([lamp(1.0), lost]) fails :light_off_the_grid(1)
+}
+
+test "a gloom has the rectangle of the same ordinary light" {
+  light = Light { at: vec3(1.0, 1.0, 0.0), reach: 0.5 }
+  rectangle = light_rectangle(Light { ..light, is_gloom: true }, camera)
+  expect rectangle == light_rectangle(light, camera) and not rectangle.is_empty()
+}
+
+test "the limit on a spot's light comes after the glooms have taken theirs" {
+  dark = [Object { ..floor(), color: gray(2e-5) }]
+  (suns, voids, level) = each(
+    (3, 1, 146),  // That's 255 × √(16,384 × 0.00002),
+    (3, 2, 114),  // and this is for 10,000.
+    (9, 8, 114),
+    (8, 8, 0),
+    (1, 9, 0),
+  )
+
+  lights = List.filled(suns, lamp(10_000.0)) + List.filled(voids, gloom(10_000.0))
+  expect middle_of(dark, lights, ambient: 0.0) == 0x01_0101 * level
+}
