@@ -159,6 +159,12 @@ fn lantern(seconds: F64) -> Vec3<F64> {
   vec3(1.2 * (0.7 * seconds).sin(), 1.2 + 0.06 * (6.0 * seconds).sin(), z)
 }
 
+// A gloom that floats ahead of the lantern, and reaches most of what the camera sees.
+pub fn orb(seconds: F64) -> Light {
+  at = vec3(0.0, 2.2, lantern(seconds).z - 3.0)
+  Light { at, reach: 10.0, color: rgb(0.9, 0.9, 0.4), is_gloom: true }
+}
+
 // The camera follows the lantern at head height, and looks from side to side.
 pub fn camera(seconds: F64, width: Int, height: Int) -> Camera {
   eye = vec3(1.5 * (0.7 * seconds - 1.0).sin(), 1.7, lantern(seconds).z + 3.5)

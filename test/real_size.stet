@@ -86,6 +86,30 @@ fn check_textures() {
   }
 }
 
+// Runs that a gloom falls on are shaded in full, and have to agree with what gradients gave.
+fn check_glooms() {
+  level = Hall.new()
+  for seconds in [0.5, 8.0, 14.5, 18.0] {
+    (scene, camera) = (level.scene(seconds), hall.camera(seconds, 1920, 1080))
+    orb = hall.orb(seconds)
+    cursed = Scene { ..scene, lights: scene.lights + [orb] }
+    check_lights(cursed, camera)
+
+    (before, after) = (render(scene, camera).pixels, render(cursed, camera).pixels)
+    if after == before { fail Broken { rule: "a gloom takes light" } }
+    for n, pixel in after {
+      if [0xff0000, 0x00ff00, 0x0000ff].any(mask => pixel & mask > before[n] & mask) {
+        fail Broken { rule: "a gloom never brightens" }
+      }
+    }
+
+    lights = cursed.lights + [Light { ..orb, is_gloom: false }]
+    if render(Scene { ..scene, lights }, camera).pixels != before {
+      fail Broken { rule: "a gloom takes just a light's share" }
+    }
+  }
+}
+
 // One face fills the frame. It shows each texel in its place, and from far away just their average.
 fn check_the_largest_texture() {
   texels = List.filled_by(4_096 * 4_096, n => u32(n))
@@ -127,5 +151,6 @@ fn main() {
   check_for_cracks()
   check_the_walk()
   check_textures()
+  check_glooms()
   check_the_largest_texture()
 }

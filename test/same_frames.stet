@@ -33,6 +33,18 @@ fn main() -> u8 {
     shots.push((scenes.textured(scenes.glowing(scene, seed), seed), camera))
   }
 
+  for seed in 500..700 {
+    (bare, camera) = scenes.medley(seed, 120 + seed % 170, 40 + seed % 70)
+    scene = scenes.gloomy(scenes.glowing(bare, seed), seed)
+    shots.push((if seed % 2 == 0 { scenes.textured(scene, seed) } else { scene }, camera))
+  }
+
+  // Here runs that a gloom falls on lie beside runs that are shaded by gradients.
+  for seed in 200..300 {
+    (scene, camera) = scenes.close_up(seed, 500, 100)
+    shots.push((scenes.gloomy(scene, seed), camera))
+  }
+
   verdicts = parallel.map(shots, ((scene, camera)) => {
     shadows.render(scene, camera).pixels == plain.render(scene, camera)
   })

@@ -1,7 +1,10 @@
 // Lights that take light away.
 
+import random
 import shadows { Camera, Color, Light, Mesh, Object, Scene, Texture, light_rectangle, render, rgb }
 import vectors { vec3 }
+import ./ray_tracer { wrong_pixels }
+import ./scenes
 
 // The middle pixel shows the origin.
 const camera = Camera {
@@ -110,4 +113,58 @@ test "the limit on a spot's light comes after the glooms have taken theirs" {
 
   lights = List.filled(suns, lamp(10_000.0)) + List.filled(voids, gloom(10_000.0))
   expect middle_of(dark, lights, ambient: 0.0) == 0x01_0101 * level
+}
+
+test "glooms look as they do to a ray tracer, in the open or on any face" (seed: Int) {
+  set_time_limit(120s)
+  (jumble, lens) = scenes.jumble(seed, 21, 15)
+  is_mounted = seed % 2 == 0
+  scene = scenes.gloomy(if is_mounted { scenes.mounted(jumble, seed) } else { jumble }, seed)
+  expect wrong_pixels(render(scene, lens), scene, lens, may_move: is_mounted) == []
+}
+
+// It may have glooms already, and may be shaded by gradients, or be too bright to add up.
+fn any_shot(seed: Int) -> (Scene, Camera) {
+  var rng = random.new(seed ^ 6)
+  var (scene, lens) = if rng.chance(0.4) {
+    scenes.close_up(seed, 69, 9)
+  } else {
+    scenes.medley(seed, 27, 17)
+  }
+
+  if rng.chance(0.5) { scene = scenes.gloomy(scene, seed) }
+  if rng.chance(0.3) { scene = scenes.textured(scenes.glowing(scene, seed), seed) }
+  (scene, lens)
+}
+
+// It's often just where one of the scene's lights is, and may be too faint to take a whole level.
+fn any_gloom(scene: Scene, seed: Int) -> Light {
+  var rng = random.new(seed ^ 7)
+  choices = scene.lights + [scenes.any_light(edit rng)]
+  parts = List.filled_by(3, _ => [0.0, 2e-5, 1e-3, rng.float(), 10_000.0][rng.below(5)])
+  Light {
+    ..choices[rng.below(choices.size)],
+    color: rgb(parts[0], parts[1], parts[2]),
+    is_gloom: true,
+  }
+}
+
+test "adding a gloom never makes any part of a pixel brighter" (seed: Int) {
+  set_time_limit(120s)
+  (scene, lens) = any_shot(seed)
+  before = render(scene, lens).pixels
+  after = render(Scene { ..scene, lights: scene.lights + [any_gloom(scene, seed)] }, lens).pixels
+  for n, pixel in after {
+    for mask in [0xff0000, 0x00ff00, 0x0000ff] { expect pixel & mask <= before[n] & mask }
+  }
+}
+
+test "a gloom and the same ordinary light change no pixel, in any order" (seed: Int) {
+  set_time_limit(120s)
+  (scene, lens) = any_shot(seed)
+  orb = any_gloom(scene, seed)
+  var rng = random.new(seed), lights = scene.lights + [orb, Light { ..orb, is_gloom: false }]
+  rng.shuffle(edit lights)
+  frame = render(Scene { ..scene, lights }, lens, each(:light_rectangles, :whole_frame))
+  expect frame.pixels == render(scene, lens).pixels
 }

@@ -336,12 +336,13 @@ fn World.pixel(self, x: Int, y: Int) -> u32 {
     strength = source.strength(heading * (1.0 / depth), face.edges[0].through.floats(), normal)
     if strength == 0.0 or source.count(ray, depth) != 0 { continue }
     for part, color in parts(source.light.color) {
-      totals[part] += (strength * (color * 65_536.0)).to_int_clamped(0, 1 << 30)
+      share = (strength * (color * 65_536.0)).to_int_clamped(0, 1 << 30)
+      totals[part] += if source.light.is_gloom { -share } else { share }
     }
   }
 
   encode(part => {
-    light = F32(min(totals[part], 1 << 30)) / 65_536.0 + parts(@scene.ambient)[part]
+    light = max(F32(min(totals[part], 1 << 30)) / 65_536.0 + parts(@scene.ambient)[part], 0.0)
     amounts = [object.texture, object.glow_texture].map(texture => {
       image = texture else return F32(1)
       (u, v) = (triangle.place(object, 0, rays, x, y), triangle.place(object, 1, rays, x, y))

@@ -142,10 +142,12 @@ fn trace_ray(
     hidden = shifts.count(shift => is_hidden(triangles, light.at, shift, lifted))
     if hidden == shifts.size { continue }
     fade = 1.0 - (to_light.length() / light.reach).powi(2)
-    lit = totals.map(total => total + parts(light.color) * (slant * fade * fade))
+    share = parts(light.color) * (slant * fade * fade)
+    lit = totals.map(total => if light.is_gloom { total - share } else { total + share })
     totals = if hidden == 0 { lit } else { totals + lit }
   }
 
+  totals = totals.map(total => total.map(part => max(part, 0.0)))
   colors = triangle.tinted(object.color, object.texture, object, camera, x, y)
   glows = triangle.tinted(object.glow, object.glow_texture, object, camera, x, y)
   totals.flat_map(total => colors.flat_map(color => glows.map(glow => color.times(total) + glow)))

@@ -88,6 +88,7 @@ test "a scene with any odd numbers is drawn, or refused for a reason that's true
   seed: Int,
 ) {
   var (scene, camera) = scenes.jumble(seed, 3, 2), rng = random.new(seed)
+  if each(false, true) { scene = scenes.gloomy(scene, seed) }
   for _ in 0..4 {
     odd = odd_factors[rng.below(odd_factors.size)]
     (object, light) = (rng.below(scene.objects.size), rng.below(scene.lights.size))

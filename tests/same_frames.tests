@@ -27,6 +27,19 @@ test "so is one with textures" (seed: Int) {
   expect render(scene, camera).pixels == plain.render(scene, camera)
 }
 
+test "so is one with glooms" (seed: Int) {
+  set_time_limit(120s)
+  (bare, camera) = if seed % 3 == 0 {
+    scenes.close_up(seed, 69, 9)
+  } else {
+    scenes.medley(seed, 27, 17)
+  }
+
+  gloomy = scenes.gloomy(scenes.glowing(bare, seed), seed)
+  scene = if seed % 2 == 0 { scenes.textured(gloomy, seed) } else { gloomy }
+  expect render(scene, camera).pixels == plain.render(scene, camera)
+}
+
 test "so is one where the rim of a shadow comes from a wall that's exactly edge-on" {
   cube = shadows.cube()
   beam = Object { mesh: cube, at: vec3(0.375, 0.375, -6.0), scale: vec3(0.25, 0.25, 8.0) }

@@ -268,3 +268,14 @@ pub fn glowing(scene: Scene, seed: Int) -> Scene {
 
   Scene { ..scene, objects }
 }
+
+// Makes about half of the lights glooms, and often turns up the ambient light for them to take.
+pub fn gloomy(scene: Scene, seed: Int) -> Scene {
+  var rng = random.new(seed ^ 5), lights = scene.lights
+  for edit light in lights { light.is_gloom = rng.chance(0.5) }
+  Scene {
+    ..scene,
+    lights,
+    ambient: if rng.chance(0.6) { any_color(edit rng) } else { scene.ambient },
+  }
+}
