@@ -25,5 +25,29 @@ simd fn Easel.shade_with_glooms(
 
 inline fn Easel.gloomy_colors(self, ambient: [F32; 3]) -> [[u32; 16]; 4] {
   balances = lighting.net_light(@spots, @beams)
-  @encode((part, row, k) => lighting.light_left(balances[part][row][k], ambient[part]))
+  @encode((part, row, k) => lighting.light_left(balances[part][16 * row + k], ambient[part]))
+}
+
+// However it's rounded, a spot with less light never sends more, nor less than its glow.
+pub proof fn less_is_never_brighter(
+  less: Balance,
+  more: Balance,
+  ambient: F32,
+  color: F32,
+  glow: F32,
+) {
+  require less <= more, 0.0 <= ambient <= 1e5, 0.0 <= color <= 1e5, 0.0 <= glow <= 1e5
+
+  spec dim = lighting.light_left(less, ambient)
+  spec bright = lighting.light_left(more, ambient)
+  claim glow <= sent(color, dim, glow) <= sent(color, bright, glow)
+
+  prove 0.0 <= dim <= bright <= 2e5
+  prove 0.0 <= color * dim <= color * bright <= 1e11
+}
+
+// Where no gloom takes any, it makes no difference that the light is held to zero.
+pub proof fn nothing_to_make_up(total: Balance, ambient: F32) {
+  require total >= 0, 0.0 <= ambient <= 1e5
+  claim lighting.light_left(total, ambient) == lighting.with_ambient(total, ambient)
 }

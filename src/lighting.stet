@@ -140,38 +140,89 @@ pub proof fn order_makes_no_difference(spots: Spots, a: [Beam], b: [Beam], part:
 }
 
 // Glooms may take away more than the lights add. No ambient light can make up for more than this.
-type Balance = i32 where -most <= it <= most
-pub type Balances = [[[Balance; 16]; 4]; 3]
+pub type Balance = i32 where -most <= it <= most
+
+// Returns what a beam does to the light on a pixel.
+spec fn Beam.effect(self, spots: Spots, part: Part, k: Lane64) -> Int {
+  share = Int(@amount(spots, part, k))
+  if @lamp.is_gloom { -share } else { share }
+}
+
+inline fn Beam.add_or_take(self, edit sums: [[Int; 64]; 3], spots: Spots) {
+  proved require every part in 0..3 {
+    every k in 0..64 { sums[part][k].abs() <= 1 << 62 }
+  }
+
+  claim every part in 0..3 {
+    every k in 0..64 {
+      sums[part][k] == (old sums)[part][k] + @effect(spots, part, k)
+    }
+  }
+
+  var shares: Totals = [[[0; 16]; 4]; 3]
+  @add_to(edit shares, spots)
+  for part in 0..3 {
+    for k in 0..64 {
+      share = Int(shares[part][k / 16][k % 16])
+      sums[part][k] += if @lamp.is_gloom { -share } else { share }
+    }
+  }
+}
 
 // Returns the lights' shares of each pixel, less the glooms'. Only the whole sum is held to `most`,
 // so that a gloom cancels a light however bright the spot is.
-pub inline fn net_light(spots: Spots, beams: [Beam]) -> Balances {
-  if beams.size > 1 << 32 { panic("no memory holds so many beams") }
-  var sums = [[[0; 16]; 4]; 3]
-  for beam in beams { beam.add_or_take(edit sums, spots) }
+pub inline fn net_light(spots: Spots, beams: [Beam]) -> [[Balance; 64]; 3] {
+  claim every part in 0..3 {
+    every k in 0..64 {
+      result[part][k] == max(min(beams.sum(beam => beam.effect(spots, part, k)), most), -most)
+    }
+  }
 
-  var balances: Balances = [[[0; 16]; 4]; 3]
-  for part in 0..3 {
-    for row in 0..4 {
-      for k in 0..16 {
-        balances[part][row][k] = i32(sums[part][row][k].clamp(-most, most))
+  if beams.size > 1 << 32 { panic("no memory holds so many beams") }
+  var sums = [[0; 64]; 3]
+  for n, beam in beams {
+    invariant every part in 0..3 {
+      every k in 0..64 {
+        sums[part][k] == beams[..n].sum(each => each.effect(spots, part, k))
+          and sums[part][k].abs() <= n * most
       }
     }
+
+    beam.add_or_take(edit sums, spots)
+  }
+
+  var balances: [[Balance; 64]; 3] = [[0; 64]; 3]
+  for part in 0..3 {
+    for k in 0..64 { balances[part][k] = i32(sums[part][k].clamp(-most, most)) }
   }
 
   balances
 }
 
-inline fn Beam.add_or_take(self, edit sums: [[[Int; 16]; 4]; 3], spots: Spots) {
-  var shares: Totals = [[[0; 16]; 4]; 3]
-  @add_to(edit shares, spots)
-  for part in 0..3 {
-    for row in 0..4 {
-      for k in 0..16 {
-        share = Int(shares[part][row][k])
-        sums[part][row][k] += if @lamp.is_gloom { -share } else { share }
-      }
-    }
+// Wherever it's put among the others, a gloom leaves no more on a pixel than there was.
+pub proof fn gloom_never_adds(
+  spots: Spots,
+  a: [Beam],
+  gloom: Beam,
+  b: [Beam],
+  part: Part,
+  k: Lane64,
+) {
+  require gloom.lamp.is_gloom, is_permutation(a + [gloom], b)
+
+  claim if net_light(spots, a) returns before and net_light(spots, b) returns after {
+    after[part][k] <= before[part][k]
+  }
+
+  permutation_sum(a + [gloom], b, beam => beam.effect(spots, part, k))
+}
+
+// Ordinary lights come to the same whichever way they're added up.
+pub proof fn sums_agree_without_glooms(spots: Spots, beams: [Beam], part: Part, k: Lane64) {
+  require every beam in beams { not beam.lamp.is_gloom }
+
+  claim if net_light(spots, beams) returns net {
+    Int(net[part][k]) == total_light(spots, beams)[part][k / 16][k % 16]
   }
 }
 
@@ -182,5 +233,7 @@ pub inline fn with_ambient(total: i32, ambient: F32) -> F32 {
 
 // The same where glooms fall, which take from the ambient light too, but never past zero.
 pub inline fn light_left(balance: i32, ambient: F32) -> F32 {
+  claim result >= 0.0
+
   greater(with_ambient(balance, ambient), 0.0)
 }

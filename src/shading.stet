@@ -9,7 +9,7 @@ import ./counting { Exposure }
 import ./depth { DepthBand, MixedTile, Run, Slope, is_surface, run_size, run_width }
 import ./gradient { Curve, Ground }
 import ./lanes { Lanes, bits_of, has_bit, lane_x, lane_y, lesser, row_by, tile_size }
-import ./lighting { Beam, Facet, Lamp, Part, Spots }
+import ./lighting { Balance, Beam, Facet, Lamp, Part, Spots }
 import ./scene { Object, Paint }
 import ./texture
 import ./view { Rays, View }
@@ -305,7 +305,7 @@ inline fn Easel.encode(self, light_on: pure fn(Part, Quarter, Lane16) -> F32) ->
       for k in 0..16 {
         light = light_on(part, row, k)
         roots[row][part][k] =
-          (@color[part][16 * row + k] * light + @glow[part][16 * row + k]).sqrt()
+          sent(@color[part][16 * row + k], light, @glow[part][16 * row + k]).sqrt()
       }
     }
   }
@@ -319,5 +319,8 @@ inline fn Easel.encode(self, light_on: pure fn(Part, Quarter, Lane16) -> F32) ->
 
   colors
 }
+
+// Returns the amount of light that a spot sends to the eye.
+inline fn sent(color: F32, light: F32, glow: F32) -> F32 { color * light + glow }
 
 inline fn level(root: F32) -> u32 { u32((root * 255.0 + 0.5).to_int_clamped(0, 255)) }
