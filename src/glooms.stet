@@ -41,9 +41,6 @@ pub proof fn less_is_never_brighter(
   spec dim = lighting.light_left(less, ambient)
   spec bright = lighting.light_left(more, ambient)
   claim glow <= sent(color, dim, glow) <= sent(color, bright, glow)
-
-  prove 0.0 <= dim <= bright <= 2e5
-  prove 0.0 <= color * dim <= color * bright <= 1e11
 }
 
 // Where no gloom takes any, it makes no difference that the light is held to zero.

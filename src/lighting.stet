@@ -214,6 +214,7 @@ pub proof fn gloom_never_adds(
     after[part][k] <= before[part][k]
   }
 
+  // A sum is the same in any order, and the gloom's own term is never above zero.
   permutation_sum(a + [gloom], b, beam => beam.effect(spots, part, k))
 }
 
