@@ -37,7 +37,7 @@ fn main() {
 | `Texture.new(width, height, texels)` | A picture of 1 to 4,096 texels each way, given as a frame's `pixels` are. It fails with a `TextureProblem` that names what's wrong. |
 | `cube()`, `lathe(outline, sides)` | Ready-made meshes, with coordinates. A lathe makes balls, pillars, urns and rings. |
 | `Object` | A mesh with `at`, `turn` (a `Quat` from extra/space, of any length but 0), `scale`, `color`, `glow` and `casts_shadow`, and if you like a `texture`, a `glow_texture`, and their `repeat` and `shift`. |
-| `Light` | A point `at` which light of some `color` starts, fading to nothing at its `reach`, which may be infinite. |
+| `Light` | A point `at` which light of some `color` starts, fading to nothing at its `reach`, which may be infinite. With `is_gloom: true`, it takes that light away instead. |
 | `Scene` | `objects`, `lights`, and the `ambient` and `background` colors. |
 | `Camera` | `eye`, `target`, `width` and `height`, and if you like `up` (+y) and an upright `field_of_view` (60 degrees). There's no near or far plane. |
 | `render(scene, camera)` | Returns a `Frame`, or fails with a `SceneProblem` that names what's wrong. Pass `:whole_frame` as well to turn off the lights' rectangles. |
@@ -101,6 +101,16 @@ From near, a pixel shows one texel, with no blending. From far, it shows the ave
 them, so floors don't sparkle. A seam in the coordinates never opens a mesh, so a figure keeps its
 shadow. A glow is black unless you set it, so a `glow_texture` needs a `glow` too.
 
+## Glooms
+
+A light that's marked as a gloom spreads darkness, as in
+`Light { at: orb, reach: 6.0, color: rgb(0.9, 0.9, 0.9), is_gloom: true }`. It goes in the scene's
+`lights` among the others, and takes away just what it would have added. So it fades in the same way,
+and a closed mesh gives shelter from it, which means that the orb's own mesh needs
+`casts_shadow: false`. It takes from the ambient light too, but never past zero, and red, green and blue
+each go by themselves, so a red gloom leaves a white floor blue-green. Glows and the background aren't
+dimmed, so runes still shine in it.
+
 ## Limits
 
 - **A light that's inside a closed mesh is shut in,** unless it lies on a face, which means less than
@@ -148,6 +158,8 @@ from hour to hour, and by more from day to day. With only AVX2, the walk takes a
 The walk is bench/walk.stet, and the rest are bench/main.stet. The walk's time includes making 12
 bending meshes of 3,000 triangles again for each frame. Its memory peaks at about 27 MB, of which the
 frame is 8. With the argument `textured`, it takes about 2.1 times as long, and peaks at about 39 MB.
+With `gloom`, one gloom covers most of the view, and it takes about 1.6 times as long. Only the part of
+a frame that a gloom falls on is slower to shade.
 
 Short reaches and many small meshes are the quickest, since each mesh is only counted where its
 shadow may fall. It also helps if a mesh is closed, winds one way, and lists neighboring triangles
@@ -169,9 +181,10 @@ scene. Those are tested. These parts are proved:
   just what `Mesh.new` does, and coordinates that are out of range or for the wrong number of triangles.
   Those two reasons are true, and the triangle that's named is the first bad one.
 - **Textures.** `Texture.new` refuses just the bad textures, for a true reason, names the first bad
-  texel, and keeps the texels as given. An average amount is rounded to the nearest level. Any lookup in
-  a white texture gives white, whose amount is exactly 1. Which texels a block averages, which block a
-  pixel shows, and that whole frames are the same with white textures, are only tested.
+  texel, and keeps the texels as given. A level is the rounded root of an average amount, with a half
+  going up. Any lookup in a white texture gives white, whose amount is exactly 1. Which texels a block
+  averages, which block a pixel shows, and that whole frames are the same with white textures, are only
+  tested.
 - **Open meshes.** A frame lists just the objects whose meshes are open, and none of those is given a
   shadow volume or shuts a light away.
 - **Refusals.** No frame of more than 268,435,456 pixels is drawn or given memory, and no smaller one is
@@ -179,7 +192,13 @@ scene. Those are tested. These parts are proved:
   a texture on a mesh with no coordinates, or with a bad repeat or shift, and those three reasons are
   true of the object that they name. That the other reasons are true is only tested.
 - **The order of the lights.** If a scene is drawn with its lights in two orders, every pixel is the
-  same, however it was shaded.
+  same, however it was shaded. That includes glooms.
+- **Glooms.** Where a pixel is shaded with glooms, its sum is exactly the lights' shares less the
+  glooms', held to within 16,384 of zero. One more gloom never raises that sum, and with none it's the
+  ordinary sum. The light that's left is never below zero. A spot with a lower sum never sends more
+  light to the eye, nor less than its glow. That every pixel under a gloom is shaded this way, that a
+  gloom leaves other lights' shadows alone, and the last step from light to a level are only tested. So
+  it's only tested that no pixel of a whole frame gets brighter.
 - **Counts.** No count wraps, for a pixel or for a whole tile. A wall that's judged to be in front of
   all of a tile is counted once for the tile. One that may be in front of part of it is left for its
   pixels, where it's counted once, and the pixels that are called clear are just those whose count is
@@ -200,8 +219,9 @@ scene. Those are tested. These parts are proved:
 A failed check is a panic. No scene is known to fail one.
 
 - `Frame.pixel` has to be given a pixel of the frame.
-- There are 13 calls of `panic` in src/, and each names what it assumes. Most are facts about float
-  geometry, such as that a triangle with no area isn't drawn.
+- There are 14 calls of `panic` in src/, and each names what it assumes. Most are facts about float
+  geometry, such as that a triangle with no area isn't drawn. One is that at most 4,294,967,296 lights
+  fall on a tile under a gloom, since more would take over a terabyte.
 
 Running out of memory isn't covered. Nor is it proved that drawing always ends.
 
@@ -215,8 +235,10 @@ Running out of memory isn't covered. Nor is it proved that drawing always ends.
   outside.
 - Textured frames match the ray tracer too, including a floor that passes behind the eye and runs to
   the horizon. White textures change no pixel, and the cube and the lathe have the right coordinates.
-- Frames match tests/plain.stet to the last bit, with textures or without. That's the same method with
-  none of the shortcuts.
+- Glooms match the ray tracer too, in the open or on a face. Adding one brightens no part of any pixel,
+  and adding one along with the same ordinary light changes none.
+- Frames match tests/plain.stet to the last bit, with textures and glooms or without. That's the same
+  method with none of the shortcuts.
 - A face gets the share of a light that NOTES.md gives, even if the light is on it or nearly so.
 - Whole frames are the same with and without the lights' rectangles.
 - What's left out can't change a pixel: a mesh that's out of view, a back face, a volume, a wall, a
