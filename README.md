@@ -168,51 +168,53 @@ together. A lamp on a face that isn't square to the axes has the meshes placed t
 
 ## What's proved
 
-That shadows fall in the right places isn't proved, and nor is it that `render` accepts every good
-scene. Those are tested. These parts are proved:
+Three things that matter most are only tested: that shadows fall in the right places, that a light's
+rectangle never changes a pixel, and that `render` accepts every good scene. These parts are proved:
 
-- **Meshes.** `Mesh.new` always ends, never panics, and refuses a mesh only if it's too large, a point
-  isn't finite or a corner names no point. It joins the points at each position, and keeps every
-  triangle that this doesn't fold up. The open edges are just those that an odd number of triangles
-  have. In a closed mesh, each side of each triangle is paired with exactly one other along the same
-  edge. Making silhouettes and walls from those pairs is only tested.
+- **The order of the lights.** If a scene is drawn with its lights and glooms in two orders, every pixel
+  is the same.
+- **Meshes.** `Mesh.new` always ends and never panics. It refuses a mesh only if it's too large, a point
+  isn't finite or a corner names no point. It treats points at the same position as one, and drops only
+  the triangles that have two corners at one position. The open edges are just those that an odd number
+  of triangles have. In a closed mesh, each side of each triangle is paired with exactly one other along
+  the same edge.
+- **Open meshes.** A frame lists just the objects whose meshes are open. None of those gets a shadow
+  volume, or shuts a light in.
 - **Coordinates.** `Mesh.with_coordinates` always ends, never panics, and gives the same points,
   triangles and open edges as `Mesh.new`. Each triangle that's kept has its own coordinates. It refuses
   just what `Mesh.new` does, and coordinates that are out of range or for the wrong number of triangles.
   Those two reasons are true, and the triangle that's named is the first bad one.
 - **Textures.** `Texture.new` refuses just the bad textures, for a true reason, names the first bad
-  texel, and keeps the texels as given. A level is the rounded root of an average amount, with a half
-  going up. Any lookup in a white texture gives white, whose amount is exactly 1. Which texels a block
-  averages, which block a pixel shows, and that whole frames are the same with white textures, are only
-  tested.
-- **Open meshes.** A frame lists just the objects whose meshes are open, and none of those is given a
-  shadow volume or shuts a light away.
+  texel, and keeps the texels as given. A white texture is exactly white from any distance. A block's
+  level is the rounded root of its average amount, with a half going up, but only that rounding is
+  proved. Adding up its texels, choosing the block that a pixel shows, and that white textures leave a
+  whole frame unchanged, are only tested.
 - **Refusals.** No frame of more than 268,435,456 pixels is drawn or given memory, and no smaller one is
   refused for that. No scene is drawn that has a turn that's all zeros or isn't finite. Nor is one with
   a texture on a mesh with no coordinates, or with a bad repeat or shift, and those three reasons are
-  true of the object that they name. That the other reasons are true is only tested.
-- **The order of the lights.** If a scene is drawn with its lights in two orders, every pixel is the
-  same, however it was shaded. That includes glooms.
-- **Glooms.** Where a pixel is shaded with glooms, its sum is exactly the lights' shares less the
-  glooms', held to within 16,384 of zero. One more gloom never raises that sum, and with none it's the
-  ordinary sum. The light that's left is never below zero. A spot with a lower sum never sends more
-  light to the eye, nor less than its glow. That every pixel under a gloom is shaded this way, that a
-  gloom leaves other lights' shadows alone, and the last step from light to a level are only tested. So
-  it's only tested that no pixel of a whole frame gets brighter.
-- **Counts.** No count wraps, for a pixel or for a whole tile. A wall that's judged to be in front of
-  all of a tile is counted once for the tile. One that may be in front of part of it is left for its
-  pixels, where it's counted once, and the pixels that are called clear are just those whose count is
-  zero. Judging the walls, using one count for a tile that none cuts, and darkening the pixels are only
-  tested.
+  true of the object that they name. That the other reasons are true is only tested, and so is refusing
+  a bad color, reach, position or camera.
+- **Glooms.** It's only tested that a gloom never brightens a pixel of the frame. What's proved is the
+  sum for one spot: it's the lights' shares less the glooms', held to within 16,384 of zero. One more
+  gloom never raises it, and with no glooms it's the ordinary sum. The light that's left is never below
+  zero. A lower sum never sends more light to the eye, and never dims a glow. The steps around that sum
+  are only tested: that a light marked `is_gloom` counts as a gloom at every pixel that it reaches, how
+  large each share is, that other lights' shadows don't move, and turning light into a pixel.
+- **Counts.** A count never wraps, however many shadows overlap. Each face of a shadow volume that's
+  found to be in front of a pixel is counted once, and the counting finds just the pixels where the total
+  is zero. Making those faces, finding which are in front, sharing one count over a tile, and darkening
+  the pixels are only tested.
 - **Sides.** The exact test of which side of a plane a point is on never overflows, gives the true
-  sign, and settles ties as NOTES.md says. It gives opposite answers for an edge's two directions. The
-  float shortcuts in front of it are only tested.
-- **Bounds.** A light's rectangle has each pixel whose row and column were both found to look into its
-  reach. Where a pixel is shaded in full, a light adds nothing if it was found to be hidden or out of
-  reach. A mesh's box holds all of its points along the box's axes, and where a tile shows several
-  faces, the bounds on its depths hold all of them. Those two take it that no number is huge or NaN.
-  That, and the geometry that leads from these to "it can't change a pixel", are only tested.
-- **Indexes and sums.** None is ever out of range, other than at the checks below.
+  answer, and settles ties as NOTES.md says. Two triangles that share an edge always agree on which side
+  of it a ray passes. Quicker tests in floats settle most cases first, and those are only tested.
+- **Skipped work.** A light's rectangle has each pixel whose row and column were both found to pass
+  through its reach. Where a pixel is shaded with no shortcut, a light that was found to be hidden or out
+  of reach adds nothing. Provided that no number is huge or NaN, a mesh's bounding box holds all of its
+  points, and a tile that shows several faces has bounds that hold all of their depths. That what's
+  skipped can't change a pixel is only tested.
+- **Indexes and sums.** No index in the package's own code is out of range, and no sum overflows, other
+  than at the checks below. That leaves out the libraries that it calls. `stet release shadows.stet`
+  proves this, and the `stet prove` that CI runs doesn't.
 
 ## What's checked at run time
 
