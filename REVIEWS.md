@@ -61,3 +61,56 @@ Each of these follows the written rules, but could hurt a game. The first three 
 Both open questions in NOTES.md behave as it says. I saw no thread of light between abutting walls, at
 23 angles. `light_rectangle` may not be empty for a reach that's just out of view past a corner of the
 frame, though its comment says that it is. That's harmless.
+
+## 2027-01-09, a second look (d490f7a)
+
+I found no new bug. The code hasn't changed since the review above, so its bug and its gaps still stand.
+
+### What I tried
+
+- **109,000 scenes of untidy closed meshes, full of ties:** tetrahedra that share edges or pass through
+  each other, doubled triangles, dented and flattened cubes, and lathes that cross their axis. Eyes and
+  lamps were on the same lattice, or a few steps off it. Most scenes were then turned, scaled by 0.000003
+  to 100,000, or moved far out. None panicked, and each matched tests/plain.stet to the last bit.
+  `:whole_frame` changed no pixel in the 99,000 where I tried it.
+- **Some 39,000 of those against a ray tracer of my own.** 585 differed. In 577, a lamp lay on a face, so
+  its shadows may be cast from a little way off, which my tracer doesn't do. That explained the ten that
+  I looked into. The other eight were near ties, and exact arithmetic sided with the package in the four
+  that I checked by it.
+- **Other builds of a game.** A release, a `--dev` build and a `--no-avx512` build drew the same 1,500
+  frames as a plain build, and so did JavaScript for 300. Wasm gave the same checksum for 100. This
+  machine can't build for ARM, a Mac or Windows.
+- **Rules 10 and 12, against the commits before textures and before glooms.** The walk has the same
+  checksum in all three, and its time is within 2% of what it was before textures. Its memory is as
+  README.md says.
+- **Times, with one thing changed:** eyes and lamps on, beside and in line with faces, one mesh against
+  20,000 objects, 1,000 cubes in one place, meshes shrunk onto a lamp, and eight lattices of a million
+  points for `Mesh.new`. The slowest frame took 4.3 s, and is in 4 below.
+
+### For the owner to decide
+
+These follow NOTES.md, but could hurt a game, and none comes with a warning.
+
+1. **README.md's way to make the next pose sticks together parts that touched in the last.** Make one
+   mesh of two cubes with 8 points each, the second resting on the first, as a shut lid does. Raise the
+   second's points by 1, and pass them to `Mesh.with_coordinates` with the mesh's `triangles()` and
+   `coordinates()`. The lid stretches and doesn't lift, so the gap is solid: from (0, 1, 5), looking at
+   (0, 1, 0), the middle pixel shows the mesh. With the game's own lists, it shows the background.
+   `triangles()` gives [2, 10, 11] for [8, 10, 11], though its comment only speaks of dropping some.
+   Should README.md say to keep your own lists?
+2. **A floor can sparkle if its texture's size is just over a multiple of a block's.** README.md says
+   that floors don't. Take a white tile of 100 by 100, with black grout in its last 4 rows and columns.
+   The grout is a block of its own for sides of 8, 16 and 32, so it's never averaged, and a far floor is
+   white with black specks. At 32 texels to a pixel, 8% of the pixels are 0x000000. With the same grout
+   on a tile of 96 or 128, none is darker than 0xDFDFDF. Should README.md advise powers of two?
+3. **A cube that's squashed flat shows its texture mirrored from one side.** With a scale of (2, 2, 0)
+   and a texture that's red and then blue, blue is on the left from -z. With a thickness of 0.001, red is
+   on the left from both sides. So a flat sign reads backward from behind, since the later of two faces
+   in one plane shows.
+4. **Two exact alignments make a frame 50 to 2,000 times slower,** at 1080p on four cores.
+   - The eye is on a point where many triangles meet. At the middle of the top of a round floor from
+     `lathe`, looking down at 45 degrees, a frame takes 0.5 s with 64 sides and 4.3 s with 600. From 0.01
+     higher, it takes 2 ms.
+   - The eye and a lantern are both level with many edges of one mesh. In a voxel level of 37,000
+     triangles, with both at the height of some blocks' tops, a frame takes 0.37 s. With the eye 0.1
+     lower and the lantern 0.2 lower, it takes 7 ms.
