@@ -48,6 +48,9 @@
   same position before snapping are one point, and a triangle with two corners at one is dropped.
 - A mesh has at most 536,870,912 points, and as many triangles. Its open edges are in no set order.
 - Meshes are the game's own, so `Mesh.new` may be slow on points that are crafted to share a hash.
+- A lathe's first or last point is on the axis if it's nearer to it than a millionth of the outline's
+  greatest distance from it. A last point that's nearer than that to the first, as they were given, goes
+  wherever the first does, even if that's off the axis. The lathe is made as if it had been given so.
 - `lathe` names the first point that isn't finite by its place in the outline, from 0.
 - A frame is 1 to 65,535 pixels each way, and `render` refuses one of more than 268,435,456 in all.
   `light_rectangle` has only the first limit.

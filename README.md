@@ -35,7 +35,7 @@ fn main() {
 | `Mesh.new(points, triangles)` | A mesh of your own. `is_closed()` says whether it casts a shadow, and `open_edges()` says where it leaks. A mesh that bends has to be made again for each pose. |
 | `Mesh.with_coordinates(points, triangles, coordinates)` | The same, with three `vec2(u, v)` for each triangle, so that it can be textured. `coordinates()` returns those of `triangles()`, to make the next pose with. |
 | `Texture.new(width, height, texels)` | A picture of 1 to 4,096 texels each way, given as a frame's `pixels` are. It fails with a `TextureProblem` that names what's wrong. |
-| `cube()`, `lathe(outline, sides)` | Ready-made meshes, with coordinates. A lathe makes balls, pillars, urns and rings. |
+| `cube()`, `lathe(outline, sides)` | Ready-made meshes, with coordinates. A lathe makes balls, pillars, urns and rings. It's closed if its outline starts and ends on the axis, or ends where it started, to within a millionth of its greatest radius. |
 | `Object` | A mesh with `at`, `turn` (a `Quat` from extra/space, of any length but 0), `scale`, `color`, `glow` and `casts_shadow`, and if you like a `texture`, a `glow_texture`, and their `repeat` and `shift`. |
 | `Light` | A point `at` which light of some `color` starts, fading to nothing at its `reach`, which may be infinite. With `is_gloom: true`, it takes that light away instead. |
 | `Scene` | `objects`, `lights`, and the `ambient` and `background` colors. |
@@ -252,4 +252,5 @@ Running out of memory isn't covered. Nor is it proved that drawing always ends.
   smaller terms in src/gradient.stet.
 - A scene with bad numbers is refused for a reason that's true of it, and one with odd numbers is drawn.
   The lengths of a turn, of `up` and of the way to the target make no difference.
-- `lathe` names the first bad point of its outline.
+- `lathe` names the first bad point of its outline. Ends that only just miss the axis or each other make
+  the same mesh as exact ones, and no other point moves.

@@ -48,7 +48,8 @@ pub fn rgb(red: F64, green: F64, blue: F64) -> Color { Color { red, green, blue 
 pub fn cube() -> Mesh { solids.cube() }
 
 // Turns an outline of (radius, height) points about the y axis, in `sides` steps. The mesh is
-// closed if the outline starts and ends at a radius of exactly 0, or ends exactly where it started.
+// closed if the outline starts and ends on the axis, or ends where it started. An end that misses
+// by less than a millionth of the greatest radius is moved there.
 // A texture wraps once around it from +x, with its bottom edge at the outline's first point.
 pub fn lathe(outline: [Vec2<F64>], sides: u16) -> Mesh fails MeshProblem {
   solids.lathe(outline, sides)

@@ -31,7 +31,25 @@ pub fn cube() -> Mesh {
 // a ring's does.
 pub fn lathe(outline: [Vec2<F64>], sides: u16) -> Mesh fails MeshProblem {
   if outline.find_where(point => not point.is_finite()) is some(bad) { fail :point_not_finite(bad) }
+  turned(with_exact_ends(outline), sides)
+}
 
+// Sines and cosines leave an outline's ends a hair from where they were meant to be, which would
+// leave the mesh open.
+fn with_exact_ends(outline: [Vec2<F64>]) -> List<Vec2<F64>> {
+  greatest = outline.map(point => point.x.abs()).max() else return []
+  (near, last) = (greatest / 1e6, outline.size - 1)
+  var exact = copy outline
+  for end in [0, last] {
+    if outline[end].x.abs() < near { exact[end].x = 0.0 }
+  }
+
+  gap = outline[last] - outline[0]
+  if gap.x.hypot(gap.y) < near { exact[last] = exact[0] }
+  exact
+}
+
+fn turned(outline: [Vec2<F64>], sides: u16) -> Mesh fails MeshProblem {
   vs = parts_left(outline)
   var points = List<Vec3<F64>>(), faces = List<[Int; 4]>(), coordinates = List<[Vec2<F64>; 4]>()
   for ring, point in outline {
