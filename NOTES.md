@@ -1,12 +1,7 @@
 # Notes
 
 ## Open questions
-- **Does the limit of 16,384 on a spot's light come before glooms, or after?** Here it's after, so a
-  gloom cancels a light like it however bright the spot is. Three lights of 10,000 and two such glooms
-  leave 10,000, where limiting first would leave none.
-- **May a game have to change a pattern that lists every field of a `Light`?** The mark is a new field,
-  `is_gloom`, and Stet wants such a pattern to name it or end in `..`. No way to mark a light avoids
-  that, short of hiding the mark in one of its numbers. It's the one exception to rule 12.
+None.
 
 ## Rules that must always hold
 1. A spot is lit by a light only if no closed mesh is between them, and is in shadow only if one is.
@@ -26,7 +21,8 @@
 10. Games without textures build as they did before there were any, except for matching new refusals,
     and draw the same frames as fast.
 11. Adding a gloom never makes any part of a pixel brighter.
-12. Games without glooms build unchanged, and draw the same frames as fast.
+12. Games without glooms build unchanged, except for a pattern that lists a light's every field, and
+    draw the same frames as fast.
 
 ## Other rules
 - Positions are snapped to a grid of 1/1,048,576 of a unit, and must be within 1,048,576 units of the
