@@ -3,7 +3,7 @@
 
 import random
 import random { Rng }
-import shadows { Camera, Light, Mesh, Object, Scene, render }
+import shadows { Camera, Light, Mesh, Object, Scene, render, rgb }
 import vectors { Vec3, vec3 }
 import ./ray_tracer { Model, wrong_pixels_for }
 import ./scenes
@@ -58,4 +58,26 @@ test "an untidy mesh casts a shadow if it's closed, and is reported if it isn't"
   frame = render(scene, camera)
   expect frame.open_objects == if ray_tracer.is_closed(models[1]) { [0] } else { [0, 1] }
   expect wrong_pixels_for(models, frame, scene, camera) == []
+}
+
+test "a lid that touched its chest lifts off it in the next pose" {
+  (cube, up) = (shadows.cube(), vec3(0.0, 1.0, 0.0))
+  triangles = cube.triangles() + cube.triangles().map(([a, b, c]) => [a + 8, b + 8, c + 8])
+  pairs = cube.coordinates() else panic("the cube has them")
+  shut = Mesh.with_coordinates(
+    cube.points() + cube.points().map(point => point + up),
+    triangles,
+    pairs + pairs,
+  )
+  expect shut.is_closed() and shut.triangles() == triangles
+
+  lifted = Mesh.with_coordinates(
+    shut.points()[..8] + shut.points()[8..].map(point => point + up),
+    shut.triangles(),
+    shut.coordinates() else panic("it was made with them"),
+  )
+
+  scene = Scene { objects: [Object { mesh: lifted }], ambient: rgb(1.0, 1.0, 1.0) }
+  camera = Camera { eye: vec3(0.0, 1.0, 5.0), target: up, width: 101, height: 101 }
+  expect render(scene, camera).pixel(50, 50) == 0
 }
