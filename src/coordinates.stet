@@ -49,6 +49,13 @@ pub fn Mesh.with_coordinates(
       and identical(all, left_by_welding(points, triangles, coordinates))
   }
 
+  // If no triangle is dropped, the next pose is made from the game's own lists, whatever touched.
+  claim if succeeds and result.triangles().size == triangles.size {
+    result.triangles() == triangles
+      and result.coordinates() is some(all)
+      and identical(all, coordinates)
+  }
+
   if coordinates.size != triangles.size { fail :wrong_number_of_coordinates }
   if coordinates.find_where(corners => not corners.all(is_in_range)) is some(bad) {
     fail :bad_coordinates(bad)

@@ -67,6 +67,11 @@ pub fn Mesh.new(points: [Vec3<F64>], triangles: [[Int; 3]]) -> Mesh fails MeshPr
     identical(result.points(), points) and result.triangles() == after_welding(points, triangles)
   }
 
+  // If none is dropped, the next pose is made from the game's own triangles, whatever touched.
+  claim if succeeds and result.triangles().size == triangles.size {
+    result.triangles() == triangles
+  }
+
   if points.size > most_parts or triangles.size > most_parts { fail :too_large }
   if not are_finite(points) and points.find_where(point => not point.is_finite()) is some(bad) {
     fail :point_not_finite(bad)

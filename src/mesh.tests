@@ -182,3 +182,24 @@ test "each triangle keeps its own coordinates, and they never change the mesh" (
   kept = given.filter(pairs => Set.of(picks[pairs[0].x.to_int_clamped() / 3]).size == 3)
   expect mesh.coordinates() == kept[..]
 }
+
+type Point = Int where 0 <= it < 8
+
+test "a mesh gives back the triangles that it keeps as they were given, and names edges by firsts" (
+  places: [Corner; 8],
+  picks: List<[Point; 3]>,
+) {
+  points = places.map(place => corners[place])
+  triangles = picks.map(([a, b, c]) => [Int(a), Int(b), Int(c)])
+  mesh = Mesh.new(points, triangles)
+  kept = triangles.filter(triangle => Set.of(triangle.map(n => places[n])).size == 3)
+  expect mesh.triangles() == kept
+
+  firsts = places.map(place => places.find(place) else panic("it's among them"))
+  for high in 0..8 {
+    for low in 0..high {
+      users = kept.count(triangle => [low, high].all(end => triangle.any(n => firsts[n] == end)))
+      expect mesh.open_edges().has(Edge { low, high }) == (users % 2 == 1)
+    }
+  }
+}

@@ -53,3 +53,15 @@ test "a lathe's v is the same at any scale" {
 test "an outline with no length makes no triangles" {
   expect lathe(List.filled(each(0..4), vec2(1.0, 2.0)), 5).coordinates() is some([])
 }
+
+test "a lathe's corners name the first point at their position, so its poses stay closed" {
+  outline = each(
+    [vec2(0.0, 0.0), vec2(1.0, 0.0), vec2(1.0, 1.0), vec2(0.0, 1.0)],
+    [vec2(1.0, 0.0), vec2(2.0, 0.0), vec2(2.0, 1.0), vec2(1.0, 0.0)],
+  )
+
+  made = lathe(outline, 5)
+  for triangle in made.triangles() {
+    expect triangle.all(n => made.points().find(made.points()[n]) == n)
+  }
+}
