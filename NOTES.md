@@ -23,6 +23,8 @@ None.
 11. Adding a gloom never makes any part of a pixel brighter.
 12. Games without glooms build unchanged, except for a pattern that lists a light's every field, and
     draw the same frames as fast.
+13. Moving a mesh's points, and making it again from what it gives back, is the same as making it from
+    the game's own lists, if no triangle was dropped.
 
 ## Other rules
 - Positions are snapped to a grid of 1/1,048,576 of a unit, and must be within 1,048,576 units of the
@@ -42,6 +44,8 @@ None.
 - An open mesh is drawn, is lit and receives shadows.
 - An edge is open if an odd number of triangles have it. Winding doesn't matter, points at exactly the
   same position before snapping are one point, and a triangle with two corners at one is dropped.
+- A game's mesh gives back each triangle that it keeps with the point numbers that it was given. An open
+  edge names the first point at each end's position, and so do the corners of the cube and of a lathe.
 - A mesh has at most 536,870,912 points, and as many triangles. Its open edges are in no set order.
 - Meshes are the game's own, so `Mesh.new` may be slow on points that are crafted to share a hash.
 - A lathe's first or last point is on the axis if it's nearer to it than a millionth of the outline's

@@ -32,7 +32,7 @@ fn main() {
 
 | Name | What it is |
 |-|-|
-| `Mesh.new(points, triangles)` | A mesh of your own. `is_closed()` says whether it casts a shadow, and `open_edges()` says where it leaks. A mesh that bends has to be made again for each pose. |
+| `Mesh.new(points, triangles)` | A mesh of your own. `is_closed()` says whether it casts a shadow, and `open_edges()` says where it leaks. A mesh that bends has to be made again for each pose, and `triangles()` gives them back with your own point numbers. One with two corners at one position is dropped and doesn't come back, so keep your own lists if a pose may fold one up. |
 | `Mesh.with_coordinates(points, triangles, coordinates)` | The same, with three `vec2(u, v)` for each triangle, so that it can be textured. `coordinates()` returns those of `triangles()`, to make the next pose with. |
 | `Texture.new(width, height, texels)` | A picture of 1 to 4,096 texels each way, given as a frame's `pixels` are. It fails with a `TextureProblem` that names what's wrong. |
 | `cube()`, `lathe(outline, sides)` | Ready-made meshes, with coordinates. A lathe makes balls, pillars, urns and rings. It's closed if its outline starts and ends on the axis, or ends where it started, to within a millionth of its greatest radius. |
@@ -175,9 +175,11 @@ rectangle never changes a pixel, and that `render` accepts every good scene. The
   is the same.
 - **Meshes.** `Mesh.new` always ends and never panics. It refuses a mesh only if it's too large, a point
   isn't finite or a corner names no point. It treats points at the same position as one, and drops only
-  the triangles that have two corners at one position. The open edges are just those that an odd number
-  of triangles have. In a closed mesh, each side of each triangle is paired with exactly one other along
-  the same edge.
+  the triangles that have two corners at one position. It gives back the rest with the point numbers
+  that they were given. The open edges are just those that an odd number of triangles have. In a closed
+  mesh, each side of each triangle is paired with exactly one other along the same edge.
+- **Poses.** If no triangle is dropped, a mesh gives back just the triangles and coordinates that it was
+  made from. So a pose that's made from those is the one that your own lists would make.
 - **Open meshes.** A frame lists just the objects whose meshes are open. None of those gets a shadow
   volume, or shuts a light in.
 - **Coordinates.** `Mesh.with_coordinates` always ends, never panics, and gives the same points,

@@ -32,10 +32,10 @@ pub spec fn Skin.is_among(self, triangles: Int) -> Bool {
 
 simd fn Skin.new(view: View, points: [Vec3<F64>], object: Object, chosen: [u32]) -> Skin {
   proved require points.size == object.mesh.points().size
-  proved require every n in chosen { n < object.mesh.triangles().size }
-  claim result.is_among(object.mesh.triangles().size)
+  proved require every n in chosen { n < object.mesh.welded().size }
+  claim result.is_among(object.mesh.welded().size)
 
-  triangles = object.mesh.triangles()
+  triangles = object.mesh.welded()
   sightings = batch.sight(view, points, triangles, chosen)
   var skin = Skin { batches: batch.batches_of(view, points, triangles, sightings) }
   if object.is_textured() {
@@ -64,7 +64,7 @@ pub data Body {
 }
 
 pub spec fn Body.has_sound_skins(self) -> Bool {
-  @fronts.is_among(@object.mesh.triangles().size) and @backs.is_among(@object.mesh.triangles().size)
+  @fronts.is_among(@object.mesh.welded().size) and @backs.is_among(@object.mesh.welded().size)
 }
 
 // Whether each number in it names one of its mesh's triangles or points, or one of so many lights.
@@ -91,7 +91,7 @@ pub fn Body.place(object: Object, view: View, sources: [Source]) -> Body? {
 
   turn = object.unit_turn()
   points = try snap_points(object, turn, view)
-  if object.mesh.triangles().is_empty() { return Body { object } }
+  if object.mesh.welded().is_empty() { return Body { object } }
 
   // Any axes at right angles would do, and the object's own usually fit it best.
   axes = Mat3.from_quat(turn)
@@ -112,9 +112,9 @@ pub fn Body.place(object: Object, view: View, sources: [Source]) -> Body? {
     viewpoints[1] = view.onto_grid(crate.center())
     for n, cast in some_casts { viewpoints[volume.first_light + n] = cast.light }
     (sides, size) =
-      sides_of(points, object.mesh.triangles(), viewpoints[..volume.first_light + some_casts.size])
+      sides_of(points, object.mesh.welded(), viewpoints[..volume.first_light + some_casts.size])
     if first == 0 and is_in_view {
-      body.add_skins(pose, view, sides[..object.mesh.triangles().size], size < 0.0)
+      body.add_skins(pose, view, sides[..object.mesh.welded().size], size < 0.0)
     }
 
     body.add_volumes(pose, view, sides, some_casts, proof_only(sources.size))
@@ -147,7 +147,7 @@ simd fn snap_points(object: Object, turn: Quat<F64>, view: View) -> List<Vec3<F6
 
 fn Body.add_skins(edit self, pose: Pose, view: View, sides: [u8], is_inside_out: Bool) {
   proved require identical(pose.mesh, @object.mesh)
-  proved require sides.size == pose.mesh.triangles().size and @backs.is_among(sides.size)
+  proved require sides.size == pose.mesh.welded().size and @backs.is_among(sides.size)
   claim @fronts.is_among(sides.size) and @backs.is_among(sides.size)
 
   front = u8(is_inside_out)
@@ -166,7 +166,7 @@ simd fn Pose.hides_backs(self, sides: [u8], front: u8) -> Bool {
   // It's enough that all of it faces away from the middle of the crate, which has bit 1.
   var strays: u8 = 0
   for side in sides { strays |= u8(((side >> 1) & 1) == front) }
-  strays == 0 or crate.spine().fills(@points, mesh.triangles(), if front == 0 { 1.0 } else { -1.0 })
+  strays == 0 or crate.spine().fills(@points, mesh.welded(), if front == 0 { 1.0 } else { -1.0 })
 }
 
 // Returns the triangles that have the eye on one side.
@@ -194,7 +194,7 @@ fn Body.add_volumes(
   lights: ProofOnly<Int>,
 ) {
   proved require @is_sound(lights)
-  proved require sides.size == (pose.mesh.triangles().size + 15) / 16 * 16
+  proved require sides.size == (pose.mesh.welded().size + 15) / 16 * 16
   proved require casts.size <= per_pass and (casts.is_empty() or pose.mesh.is_closed())
   proved require every cast in casts { cast.source < lights and cast.bounds.fits() }
   claim @is_sound(lights) and identical(@object, old @object)
@@ -218,9 +218,9 @@ inline fn Body.exact_point(self, number: Int) -> Point {
 }
 
 pub simd fn Body.exact_corners(self, triangle: Int) -> (Point, Point, Point) {
-  proved require 0 <= triangle < @object.mesh.triangles().size
+  proved require 0 <= triangle < @object.mesh.welded().size
 
-  [a, b, c] = @object.mesh.triangles()[triangle]
+  [a, b, c] = @object.mesh.welded()[triangle]
   (@exact_point(a), @exact_point(b), @exact_point(c))
 }
 

@@ -43,7 +43,7 @@ pub simd fn charts_of(
   sightings: [Sightings],
 ) -> List<Charts> {
   proved require points.size == object.mesh.points().size
-  proved require every seen in sightings { seen.are_among(object.mesh.triangles().size) }
+  proved require every seen in sightings { seen.are_among(object.mesh.welded().size) }
 
   coordinates = object.mesh.coordinates() else panic("a textured object's mesh has coordinates")
   var all = List<Charts>()
@@ -51,7 +51,7 @@ pub simd fn charts_of(
   for seen in sightings {
     var charts = [Chart {}; 16]
     for k, n in seen.triangles {
-      [a, b, c] = object.mesh.triangles()[n]
+      [a, b, c] = object.mesh.welded()[n]
       corners = [points[a], points[b], points[c]]
       charts[k] = Chart.new(view.rays(), corners, coordinates[n], object.repeat, object.shift)
     }

@@ -41,7 +41,9 @@ pub fn Mesh.with_coordinates(
 
   // The triangles, and so the open edges, are those that `Mesh.new` gives.
   claim if succeeds {
-    identical(result.points(), points) and result.triangles() == after_welding(points, triangles)
+    identical(result.points(), points)
+      and result.welded() == after_welding(points, triangles)
+      and result.triangles() == left_by_welding(points, triangles, triangles)
   }
 
   claim if succeeds {
@@ -63,68 +65,13 @@ pub fn Mesh.with_coordinates(
 
   var mesh = Mesh.new(points, triangles)
   proof one_for_each_triangle(points, triangles, coordinates)
-  kept = if mesh.triangles().size == triangles.size {
-    copy coordinates
-  } else {
-    without_folded(points, triangles, coordinates)
-  }
-
+  kept = without_folded(points, triangles, coordinates, mesh.welded().size)
   mesh.shape.edit_value(shape => shape.coordinates = kept)
   mesh
 }
 
 spec fn are_good(corners: Coordinates) -> Bool {
   every pair in corners { is_modest(pair) }
-}
-
-// Each triangle that's in `after_welding` has its own coordinates here, in the same order.
-spec fn left_by_welding(
-  points: [Vec3<F64>],
-  triangles: [[Int; 3]],
-  coordinates: [Coordinates],
-) -> [Coordinates] {
-  last = triangles.size - 1
-  if not (0 <= last < coordinates.size) { return [] }
-  left_by_welding(points, triangles[..last], coordinates)
-    + if left_of(points, triangles[last]).is_empty() { [] } else { [coordinates[last]] }
-}
-
-proof fn one_for_each_triangle(
-  points: [Vec3<F64>],
-  triangles: [[Int; 3]],
-  coordinates: [Coordinates],
-) {
-  require triangles.size <= coordinates.size
-
-  spec kept = left_by_welding(points, triangles, coordinates)
-  claim kept.size == after_welding(points, triangles).size and kept.size <= triangles.size
-  claim if kept.size == triangles.size { identical(kept, coordinates[..triangles.size]) }
-
-  if not triangles.is_empty() {
-    one_for_each_triangle(points, triangles[..triangles.size - 1], coordinates)
-  }
-}
-
-// Returns the coordinates of the triangles that welding keeps.
-fn without_folded(
-  points: [Vec3<F64>],
-  triangles: [[Int; 3]],
-  coordinates: [Coordinates],
-) -> List<Coordinates> {
-  proved require coordinates.size == triangles.size and points.all(point => point.is_finite())
-  proved require every corners in triangles { has_corners_below(corners, points.size) }
-  claim identical(result, left_by_welding(points, triangles, coordinates))
-
-  var kept = List<Coordinates>()
-  for n, [a, b, c] in triangles {
-    invariant identical(kept, left_by_welding(points, triangles[..n], coordinates))
-
-    if points[a] != points[b] and points[b] != points[c] and points[c] != points[a] {
-      kept.push(coordinates[n])
-    }
-  }
-
-  kept
 }
 
 // Returns the coordinates of each of `triangles()`, or none if the mesh was made without any.

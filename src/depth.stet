@@ -25,7 +25,7 @@ pub data Entries { skins: List<Entry> = [], lines: List<Lines> = [] }
 pub spec fn Entries.are_of(self, bodies: [Body]) -> Bool {
   @lines.size == @skins.size and every entry in @skins {
     0 <= entry.body < bodies.size
-      and entry.skin.is_among(bodies[entry.body].object.mesh.triangles().size)
+      and entry.skin.is_among(bodies[entry.body].object.mesh.welded().size)
   }
 }
 
@@ -124,7 +124,7 @@ pub data Drawn {
 }
 
 spec fn Drawn.is_of(self, bodies: [Body]) -> Bool {
-  0 <= @body < bodies.size and @batch.seen.are_among(bodies[@body].object.mesh.triangles().size)
+  0 <= @body < bodies.size and @batch.seen.are_among(bodies[@body].object.mesh.welded().size)
 }
 
 // Whether a number is the background's, or a surface's in one of so many batches.
@@ -518,7 +518,7 @@ fn DepthBand.triangle_of(self, surface: u32) -> (Int, Int) {
 
 fn plane_of(view: View, bodies: [Body], triangle: (Int, Int)) -> Plane {
   proved require 0 <= triangle.0 < bodies.size
-    and 0 <= triangle.1 < bodies[triangle.0].object.mesh.triangles().size
+    and 0 <= triangle.1 < bodies[triangle.0].object.mesh.welded().size
 
   (a, b, c) = bodies[triangle.0].exact_corners(triangle.1)
   Plane.new(view.eye, a, b, c)

@@ -37,7 +37,9 @@ pub data Edge { low: Int, high: Int }
 // An open mesh has no hinges, since it casts no shadow.
 pub type Shape {
   pub readonly points: List<Vec3<F64>>,
-  pub readonly triangles: List<[Int; 3]>,
+  pub readonly triangles: List<[Int; 3]>,  // Each corner names the first point at its position.
+  // The same triangles with the point numbers that they were given, if those may differ.
+  pub readonly as_given: List<[Int; 3]>?,
   pub readonly hinges: List<Hinges>,
   pub readonly open_edges: List<Edge>,
   pub readonly coordinates: List<Coordinates>? = none,
@@ -45,6 +47,7 @@ pub type Shape {
   claim are_sound(@triangles, @points.size)
   claim every edge: Edge { @open_edges.has(edge) == is_open(@triangles, edge) }
 
+  claim if @as_given is some(all) { all.size == @triangles.size }
   claim if @coordinates is some(all) { all.size == @triangles.size }
 
   // A side that was missed or used twice would leave a crack in a shadow.
@@ -64,7 +67,11 @@ pub fn Mesh.new(points: [Vec3<F64>], triangles: [[Int; 3]]) -> Mesh fails MeshPr
       and points.all(point => point.is_finite())
       and triangles.all(corners => has_corners_below(corners, points.size)))
   claim if succeeds {
-    identical(result.points(), points) and result.triangles() == after_welding(points, triangles)
+    identical(result.points(), points) and result.welded() == after_welding(points, triangles)
+  }
+
+  claim if succeeds {
+    result.triangles() == left_by_welding(points, triangles, triangles)
   }
 
   // If none is dropped, the next pose is made from the game's own triangles, whatever touched.
@@ -95,8 +102,21 @@ pub fn Mesh.new(points: [Vec3<F64>], triangles: [[Int; 3]]) -> Mesh fails MeshPr
   }
 
   (hinges, open_edges) = pairing.finish(welded.triangles)
+  proof one_for_each_triangle(points, triangles, triangles)
+  as_given = if welded.is_changed {
+    some(without_folded(points, triangles, triangles, welded.triangles.size))
+  } else {
+    none
+  }
+
   Mesh {
-    shape: Frozen.of(Shape { points: kept, triangles: take welded.triangles, hinges, open_edges }),
+    shape: Frozen.of(Shape {
+      points: kept,
+      triangles: take welded.triangles,
+      as_given,
+      hinges,
+      open_edges,
+    }),
   }
 }
 
@@ -105,20 +125,28 @@ const least_shared = 1_000
 
 pub fn Mesh.points(self) -> [Vec3<F64>] { @shape.points }
 
-// Returns the triangles, less any that had two corners at the same position.
-pub fn Mesh.triangles(self) -> [[Int; 3]] { @shape.triangles }
+// Returns the triangles as they were given, less any that had two corners at the same position.
+pub fn Mesh.triangles(self) -> [[Int; 3]] {
+  if @shape.as_given is some(all) { all[..] } else { @welded() }
+}
+
+// The same, with each corner naming the first point at its position. These are what's drawn.
+internal fn Mesh.welded(self) -> [[Int; 3]] { @shape.triangles }
+
+// Makes it give back its welded triangles, so that its seams stay shut in any pose.
+internal fn Mesh.keep_welded(edit self) { @shape.edit_value(shape => shape.as_given = none) }
 
 // Returns the edges that have an odd number of triangles, which is one at the rim of a hole. Where
 // points share a position, an edge names the first of them.
 pub fn Mesh.open_edges(self) -> [Edge] {
-  claim every edge: Edge { result.has(edge) == is_open(@triangles(), edge) }
+  claim every edge: Edge { result.has(edge) == is_open(@welded(), edge) }
 
   @shape.open_edges
 }
 
 // Only a closed mesh casts a shadow.
 pub fn Mesh.is_closed(self) -> Bool {
-  claim result == every edge: Edge { not is_open(@triangles(), edge) }
+  claim result == every edge: Edge { not is_open(@welded(), edge) }
 
   @shape.open_edges.is_empty()
 }

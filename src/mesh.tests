@@ -67,7 +67,7 @@ test "an edge is open just when an odd number of triangles have it" (picks: List
     }
   }
 
-  expect 2 * join_all(mesh.triangles()).0.size + mesh.open_edges().size == 3 * whole.size
+  expect 2 * join_all(mesh.welded()).0.size + mesh.open_edges().size == 3 * whole.size
 }
 
 fn join_all(triangles: [[Int; 3]]) -> (List<Hinge>, List<Edge>) {

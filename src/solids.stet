@@ -31,7 +31,9 @@ pub fn cube() -> Mesh {
 // a ring's does.
 pub fn lathe(outline: [Vec2<F64>], sides: u16) -> Mesh fails MeshProblem {
   if outline.find_where(point => not point.is_finite()) is some(bad) { fail :point_not_finite(bad) }
-  turned(with_exact_ends(outline), sides)
+  var made = turned(with_exact_ends(outline), sides)
+  made.keep_welded()
+  made
 }
 
 // Sines and cosines leave an outline's ends a hair from where they were meant to be, which would

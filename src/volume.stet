@@ -96,7 +96,7 @@ pub type Turn = Int where 0 <= it < 8 - first_light
 // A triangle with no area may take either side, since its walls cancel out.
 pub simd fn Outlines.new(points: [Vec3<F64>], mesh: Mesh, sides: [u8]) -> Outlines {
   proved require mesh.is_closed() and points.size == mesh.points().size
-  proved require sides.size == (mesh.triangles().size + 15) / 16 * 16
+  proved require sides.size == (mesh.welded().size + 15) / 16 * 16
 
   var rims = List<Rim>()
   rims.reserve(sides.size / 2)
@@ -104,7 +104,7 @@ pub simd fn Outlines.new(points: [Vec3<F64>], mesh: Mesh, sides: [u8]) -> Outlin
     invariant rims.size <= 48 * n
     invariant every rim in rims { rim.low < points.size and rim.high < points.size }
 
-    proof lanes_are_tidy(mesh.triangles(), mesh.shape.hinges, n)
+    proof lanes_are_tidy(mesh.welded(), mesh.shape.hinges, n)
     own = sides[16 * n..][..16]
     var others = [[u8(0); 16]; 3]
     for k in 0..16 {
@@ -129,7 +129,7 @@ pub simd fn Outlines.new(points: [Vec3<F64>], mesh: Mesh, sides: [u8]) -> Outlin
       }
 
       // A spare lane is its own partner, so it's never on a silhouette.
-      prove every k in 0..16 { 16 * n + k < mesh.triangles().size or lights[k] == 0 }
+      prove every k in 0..16 { 16 * n + k < mesh.welded().size or lights[k] == 0 }
       outlined = masks.bitmask_x16(k => lights[k] != 0)
       for done, k in lanes.bits_of(outlined) {
         invariant done <= lanes.lanes_in(outlined).size
@@ -137,14 +137,14 @@ pub simd fn Outlines.new(points: [Vec3<F64>], mesh: Mesh, sides: [u8]) -> Outlin
         invariant rims.size <= 48 * n + 16 * corner + done
         invariant every rim in rims { rim.low < points.size and rim.high < points.size }
 
-        corners = mesh.triangles()[16 * n + k]
+        corners = mesh.welded()[16 * n + k]
         (start, end) = (u32(corners[corner]), u32(corners[(corner + 1) % 3]))
         rims.push(Rim.new(start, end, lights[k], own[k]))
       }
     }
   }
 
-  Outlines { points, triangles: mesh.triangles(), sides, rims }
+  Outlines { points, triangles: mesh.welded(), sides, rims }
 }
 
 inline fn all_if(is_so: Bool) -> u8 {

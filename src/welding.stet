@@ -216,3 +216,53 @@ inline fn Firsts.leaves_alone(self, triangles: [[Int; 3]]) -> Bool {
   next_repeat = @repeats.get(@repeats.partition_point(n => n < low)) else @numbers.size
   folded == 0 and low >= 0 and high < next_repeat
 }
+
+// Of some items, one for each triangle, these are those of the triangles in `after_welding`.
+pub spec fn left_by_welding<T: Exact>(
+  points: [Vec3<F64>],
+  triangles: [[Int; 3]],
+  items: [T],
+) -> [T] {
+  last = triangles.size - 1
+  if not (0 <= last < items.size) { return [] }
+  left_by_welding(points, triangles[..last], items)
+    + if left_of(points, triangles[last]).is_empty() { [] } else { [items[last]] }
+}
+
+proof fn one_for_each_triangle<T: Exact>(points: [Vec3<F64>], triangles: [[Int; 3]], items: [T]) {
+  require triangles.size <= items.size
+
+  spec kept = left_by_welding(points, triangles, items)
+  claim kept.size == after_welding(points, triangles).size and kept.size <= triangles.size
+  claim if kept.size == triangles.size { identical(kept, items[..triangles.size]) }
+
+  if not triangles.is_empty() {
+    one_for_each_triangle(points, triangles[..triangles.size - 1], items)
+  }
+}
+
+// Returns the items of the `count` triangles that welding keeps.
+fn without_folded<T: Plain>(
+  points: [Vec3<F64>],
+  triangles: [[Int; 3]],
+  items: [T],
+  count: Int,
+) -> List<T> {
+  proved require items.size == triangles.size and points.all(point => point.is_finite())
+  proved require every corners in triangles { has_corners_below(corners, points.size) }
+  proved require count == after_welding(points, triangles).size
+  claim identical(result, left_by_welding(points, triangles, items))
+
+  proof one_for_each_triangle(points, triangles, items)
+  if count == triangles.size { return copy items }
+  var kept = List<T>()
+  for n, [a, b, c] in triangles {
+    invariant identical(kept, left_by_welding(points, triangles[..n], items))
+
+    if points[a] != points[b] and points[b] != points[c] and points[c] != points[a] {
+      kept.push(items[n])
+    }
+  }
+
+  kept
+}
