@@ -72,10 +72,31 @@ test "a checkerboard shows its texels from near, and their average from far" {
   }
 }
 
-test "blocks are cut short at a texture's edge" {
+test "grout at the edge of a tile is averaged with what's beside it" {
+  texels = List.filled_by(100 * 100, n => if n % 100 < 96 and n / 100 < 96 { white } else { 0 })
+  tiles = Object {
+    ..box(),
+    texture: Texture.new(100, 100, texels),
+    repeat: vec2(8.0, 8.0),
+    shift: vec2(0.02, 0.02),
+  }
+
+  frame = shot(tiles, square(25))
+  expect frame.pixel(0, 0) == white and frame.pixel(15, 15) == 0xe3e3e3
+  expect [frame.pixel(2, 0), frame.pixel(15, 0), frame.pixel(0, 15)] == [0xf0f0f0; 3]
+  expect frame.pixels.min() == 0xe3e3e3
+}
+
+test "what's left at a texture's edge belongs to the block before it" {
+  stripe = Object { ..box(), texture: Texture.new(5, 1, [white, white, 0, 0, white]) }
+  frame = shot(Object { ..stripe, repeat: vec2(2.0, 1.0), shift: vec2(0.1, 0.0) }, square(5))
+  for row in frame.pixels.chunks(5) { expect row == [white, 0x939393, white, 0x939393, 0x939393] }
+}
+
+test "a texture that's narrower than two blocks is one block" {
   stripes = Object { ..box(), texture: Texture.new(3, 1, [white, 0, white]) }
   near = shot(Object { ..stripes, repeat: vec2(2.0, 1.0), shift: vec2(1.0 / 6.0, 0.0) }, square(3))
-  for row in near.pixels.chunks(3) { expect row == [0xb4b4b4, 0xb4b4b4, white] }
+  expect near.pixels.all(pixel => pixel == 0xd0d0d0)
   far = shot(Object { ..stripes, repeat: vec2(100.0, 1.0) }, square(3))
   expect far.pixels.all(pixel => pixel == 0xd0d0d0)
 }
