@@ -286,6 +286,14 @@ fn dot_with_ray(v: Vec3<F64>, rays: Rays, x: Int, y: Int) -> F64 {
   fused_dot(v, rays.per_y).mul_add(F64(y), in_row)
 }
 
+// Returns the first and last-plus-one row or column of the block that holds a place. What's left at
+// the texture's edge belongs to the block before it.
+fn Place.block(self, side: Int, size: Int) -> (Int, Int) {
+  var start = ((@at - @at.floor()) * F64(size)).to_int_clamped(0, size - 1) / side * side
+  if start > 0 and start + side > size { start -= side }
+  (start, if size - (start + side) < side { size } else { start + side })
+}
+
 // Returns the average amount of the block that holds a place, rounded to the nearest level.
 fn amount_at(texture: Texture, u: Place, v: Place, part: Int) -> F32 {
   (width, height) = (texture.width(), texture.height())
@@ -295,11 +303,10 @@ fn amount_at(texture: Texture, u: Place, v: Place, part: Int) -> F32 {
   var side = 4_096
   while side > 1 and F32(side * side) > limit { side /= 2 }
 
-  left = ((u.at - u.at.floor()) * F64(width)).to_int_clamped(0, width - 1) / side * side
-  top = ((v.at - v.at.floor()) * F64(height)).to_int_clamped(0, height - 1) / side * side
+  ((left, right), (top, bottom)) = (u.block(side, width), v.block(side, height))
   var levels = List<Int>()
-  for y in top..min(top + side, height) {
-    for x in left..min(left + side, width) {
+  for y in top..bottom {
+    for x in left..right {
       levels.push(texture.texels()[y * width + x].be_bytes()[1 + part])
     }
   }

@@ -186,14 +186,24 @@ fn Triangle.tinted(
   [0.99, 1.01].map(leeway => {
     var side = 1
     while F64(2 * side) <= 1.5 * span * leeway and side < 4_096 { side *= 2 }
-    parts(color).times(block_amounts(image, column / side * side, row / side * side, side))
+    parts(color).times(block_amounts(image, column, row, side))
   })
 }
 
-fn block_amounts(texture: Texture, left: Int, top: Int, side: Int) -> V {
+// Returns the first and last-plus-one of the rows or columns that share a block with one. A block
+// that the texture's edge would cut short is part of the one before it.
+fn block_around(line: Int, side: Int, size: Int) -> (Int, Int) {
+  var start = 0
+  while start + side <= line and start + 2 * side <= size { start += side }
+  (start, if start + 2 * side <= size { start + side } else { size })
+}
+
+fn block_amounts(texture: Texture, column: Int, row: Int, side: Int) -> V {
+  (left, right) = block_around(column, side, texture.width())
+  (top, bottom) = block_around(row, side, texture.height())
   var total = vec3(0.0, 0.0, 0.0), count = 0.0
-  for y in top..min(top + side, texture.height()) {
-    for x in left..min(left + side, texture.width()) {
+  for y in top..bottom {
+    for x in left..right {
       total = total + levels_of(texture.texels()[y * texture.width() + x]).map(n => n * n)
       count += 1.0
     }

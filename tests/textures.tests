@@ -1,3 +1,4 @@
+import random
 import shadows { Camera, Frame, Light, Mesh, Object, Scene, Texture, render, rgb }
 import vectors { Vec3, vec2, vec3 }
 import ./ray_tracer { wrong_pixels }
@@ -99,6 +100,29 @@ test "a texture that's narrower than two blocks is one block" {
   expect near.pixels.all(pixel => pixel == 0xd0d0d0)
   far = shot(Object { ..stripes, repeat: vec2(100.0, 1.0) }, square(3))
   expect far.pixels.all(pixel => pixel == 0xd0d0d0)
+}
+
+// A block has at least `side` rows and columns, unless the texture has fewer.
+test "a thin dark line is faint from far away, wherever it is on a texture of any size" (
+  seed: Int,
+) {
+  var rng = random.new(seed)
+  (width, height, side) = (rng.between(1, 70), rng.between(1, 70), 1 << rng.below(7))
+  (column, row) = (min(rng.below(2 * width), width - 1), min(rng.below(2 * height), height - 1))
+  texels = List.filled_by(width * height, n => if n % width == column or n / width == row {
+    0
+  } else {
+    white
+  })
+
+  // The frame is one pixel, which looks at where the lines cross, and has a span of `side`.
+  per_texel = vec2(1.0 / F64(width), 1.0 / F64(height))
+  repeat = per_texel * F64(side)
+  shift = per_texel.times(vec2(F64(column) + 0.5, F64(row) + 0.5)) - repeat * 0.5
+  frame =
+    shot(Object { ..box(), texture: Texture.new(width, height, texels), repeat, shift }, square(1))
+  least = (1.0 - 1.0 / F64(min(side, width))) * (1.0 - 1.0 / F64(min(side, height)))
+  expect 255.0 * least.sqrt() - 0.51 <= F64(frame.pixel(0, 0) & 255) < 255.0
 }
 
 test "a textured floor is lit and shadowed, and its glow has a texture of its own" {
