@@ -73,8 +73,9 @@ None.
   is faster. An object's two textures each have their own.
 - A pixel shows the block of texels that holds its place, with no blending. A block's side is the
   largest power of two that's at most 1.5 times the span, or 1 if that's more. Blocks are cut from the
-  texture's top left, and cut short at its right and bottom edges. A block's level is the rounded root
-  of its texels' average amount, with a half going up.
+  texture's top left. Where its right or bottom edge would cut one short, what's left belongs to the
+  block before it. A block's level is the rounded root of its texels' average amount, with a half going
+  up.
 - Within 1/100 of a pixel of a block's border, or 1% of a change of side, either answer is right. A
   place is rounded as if its spot had moved by about 1e-15 of the distance to its triangle's farthest
   corner, so a pixel has to be far wider than that.

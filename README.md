@@ -187,10 +187,11 @@ rectangle never changes a pixel, and that `render` accepts every good scene. The
   just what `Mesh.new` does, and coordinates that are out of range or for the wrong number of triangles.
   Those two reasons are true, and the triangle that's named is the first bad one.
 - **Textures.** `Texture.new` refuses just the bad textures, for a true reason, names the first bad
-  texel, and keeps the texels as given. A white texture is exactly white from any distance. A block's
-  level is the rounded root of its average amount, with a half going up, but only that rounding is
-  proved. Adding up its texels, choosing the block that a pixel shows, and that white textures leave a
-  whole frame unchanged, are only tested.
+  texel, and keeps the texels as given. A white texture is exactly white from any distance. The rows and
+  columns that are picked for a block are just those that look it up, and are fewer than its side only if
+  the whole texture's are. A block's level is the rounded root of its average amount, with a half going
+  up, but only that rounding is proved. Adding up its texels, choosing the block that a pixel shows, and
+  that white textures leave a whole frame unchanged, are only tested.
 - **Refusals.** No frame of more than 268,435,456 pixels is drawn or given memory, and no smaller one is
   refused for that. No scene is drawn that has a turn that's all zeros or isn't finite. Nor is one with
   a texture on a mesh with no coordinates, or with a bad repeat or shift, and those three reasons are

@@ -24,8 +24,32 @@ type Line = u32 where it < 4_096
 type Power = u32 where it <= most_power
 const most_power = 12
 
-// Returns how many blocks it takes to cover a side.
-inline fn blocks_along(side: Side, power: Power) -> Side { ((side - 1) >> power) + 1 }
+// Returns how many blocks a side is cut into. What's left over belongs to the last, since a thin
+// block of its own would never be averaged with anything, and would sparkle.
+inline fn blocks_along(side: Side, power: Power) -> Side { max(side >> power, 1) }
+
+// Returns the block along a side that holds a row or a column.
+inline fn block_of(line: Line, side: Side, power: Power) -> u32 {
+  min(line >> power, blocks_along(side, power) - 1)
+}
+
+// Returns the first row or column of a block along a side, and how many it has.
+fn lines_of(block: u32, side: Side, power: Power) -> (Line, Side) {
+  proved require block < blocks_along(side, power)
+  claim result.0 + result.1 <= side
+
+  // It has just the lines that it's shown for, and is only thin if the whole texture is.
+  claim every line: Line {
+    if line < side {
+      (block_of(line, side, power) == block) == (result.0 <= line < result.0 + result.1)
+    }
+  }
+
+  claim result.1 >= min(u32(1) << power, side)
+
+  first = block << power
+  (first, if block + 1 == blocks_along(side, power) { side - first } else { u32(1) << power })
+}
 
 // No texture has so many blocks as this.
 type Start = u32 where it <= 1 << 28
@@ -92,16 +116,17 @@ pub fn Texture.height(self) -> Int { @blocks.height }
 pub fn Texture.texels(self) -> [u32] { @blocks.colors[..@blocks.width * @blocks.height] }
 
 // Returns the colors of the blocks of one power. They're taken from the texels and not from smaller
-// blocks, which have been rounded, and may have been cut short.
+// blocks, which have been rounded, and may differ in size.
 fn averages(width: Side, height: Side, texels: [u32], power: Power) -> List<u32> {
   proved require texels.size == width * height
-  claim result.size == count_of(width, height, power)
+  claim result.size == count_of(width, height, power) and result.size <= 1 << 24
   claim if are_white(texels) { are_white(result) }
 
-  (columns, side) = (blocks_along(width, power), u32(1) << power)
+  columns = blocks_along(width, power)
   List.filled_by(columns * blocks_along(height, power), n => {
-    (left, top) = (u32(n) % columns * side, u32(n) / columns * side)
-    average(texels[top * width + left..], width, min(side, width - left), min(side, height - top))
+    (left, across) = lines_of(u32(n) % columns, width, power)
+    (top, down) = lines_of(u32(n) / columns, height, power)
+    average(texels[top * width + left..], width, across, down)
   })
 }
 
@@ -189,7 +214,8 @@ inline fn Blocks.number_of(self, x: Line, y: Line, power: Power) -> u32 {
   proved require x < @width and y < @height
   claim result < @colors.size
 
-  @starts[power] + (y >> power) * blocks_along(@width, power) + (x >> power)
+  (column, row) = (block_of(x, @width, power), block_of(y, @height, power))
+  @starts[power] + row * blocks_along(@width, power) + column
 }
 
 inline fn length_squared(x: F32, y: F32) -> F32 { x * x + y * y }

@@ -22,10 +22,9 @@ test "a texture keeps its texels, and each side may be 4,096" {
   expect (texture.width(), texture.height()) == (width, height) and texture.texels() == texels
 }
 
-test "a block that's cut short is the average of just the texels that it has" {
+test "a block that's larger or smaller than its side is the average of just the texels that it has" {
   texture = Texture.new(3, 1, [0xffffff, 0, 0xffffff])
-  expect texture.colors_of(1) == [0xb4b4b4, 0xffffff]
-  expect texture.colors_of(each(2, 12)) == [0xd0d0d0]
+  expect texture.colors_of(each(1, 2, 12)) == [0xd0d0d0]
 }
 
 test "a block that's halfway between two levels has the higher" {
@@ -36,10 +35,11 @@ test "each block has the level that's nearest to its texels' average amount" (se
   var rng = random.new(seed)
   (width, height, power) = (rng.between(1, 19), rng.between(1, 19), rng.below(6))
   texels = List.filled_by(width * height, _ => u32(rng.below(1 << 24)))
-  columns = width.ceil_div(1 << power)
-  var blocks = List.filled(columns * height.ceil_div(1 << power), List<u32>())
+  (columns, rows) = (max(width / (1 << power), 1), max(height / (1 << power), 1))
+  var blocks = List.filled(columns * rows, List<u32>())
   for n, texel in texels {
-    blocks[((n / width) >> power) * columns + ((n % width) >> power)].push(texel)
+    (column, row) = (min((n % width) >> power, columns - 1), min((n / width) >> power, rows - 1))
+    blocks[row * columns + column].push(texel)
   }
 
   colors = Texture.new(width, height, texels).colors_of(power)
