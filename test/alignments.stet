@@ -1,0 +1,90 @@
+// Checks that a frame doesn't stall when the eye, the lights and the meshes line up exactly. Each
+// is timed against a frame that's only just out of line, so the machine's speed doesn't matter.
+
+import shadows { Camera, Light, Mesh, Object, Scene, render }
+import vectors { Vec3, vec2, vec3 }
+
+type Broken { what: Text }
+
+Broken is Shown {
+  fn text(self) -> Text { "broken: {@what}" }
+}
+
+data Shot { scene: Scene, camera: Camera }
+
+fn Shot.raised(self, eye: F64, lights: F64) -> Shot {
+  up = vec3(0.0, 1.0, 0.0)
+  Shot {
+    scene: Scene {
+      ..@scene,
+      lights: @scene.lights.map(light => Light { ..light, at: light.at + up * lights }),
+    },
+    camera: Camera { ..@camera, eye: @camera.eye + up * eye, target: @camera.target + up * eye },
+  }
+}
+
+fn Shot.time(self) -> Duration {
+  start = Clock.monotonic()
+  _ = render(@scene, @camera)
+  Clock.monotonic() - start
+}
+
+// The plain version is too slow for these frames, so each checksum is the package's own, from when
+// exact geometry settled each of their pixels.
+fn check(name: Str, aligned: Shot, nearby: Shot, checksum: u32) {
+  var sum: u32 = 0
+  for pixel in render(aligned.scene, aligned.camera).pixels { sum = sum *% 31 +% pixel }
+  if sum != checksum { fail Broken { what: "{name} has the checksum {sum.hex(8)}" } }
+
+  // Other work on the machine can only add time, so the best of many tries is compared.
+  var slow = aligned.time(), quick = nearby.time()
+  start = Clock.monotonic()
+  for tries in 0..1_000 {
+    if (tries >= 10 and slow < quick * 5) or Clock.monotonic() - start > 20s { break }
+    (slow, quick) = (min(slow, aligned.time()), min(quick, nearby.time()))
+  }
+
+  if slow >= quick * 5 {
+    fail Broken { what: "{name} takes {slow}, against {quick} nearby" }
+  }
+}
+
+// One mesh of 1,600 blocks on a floor. Their tops are 1 high, as are the eye and the lantern.
+fn among_blocks(eye: Vec3<F64>, lantern: Vec3<F64>) -> Shot {
+  cube = shadows.cube()
+  var points = List<Vec3<F64>>(), triangles = List<[Int; 3]>()
+  for n in 0..1_600 {
+    middle = vec3(2.0 * F64(n % 40) - 39.0, 0.5, 2.0 * F64(n / 40) - 39.0)
+    points.extend(cube.points().map(point => point + middle))
+    triangles.extend(cube.triangles().map(([a, b, c]) => [a + 8 * n, b + 8 * n, c + 8 * n]))
+  }
+
+  floor = Object { mesh: cube, at: vec3(0.0, -0.5, 0.0), scale: vec3(200.0, 1.0, 200.0) }
+  Shot {
+    scene: Scene {
+      objects: [Object { mesh: Mesh.new(points, triangles) }, floor],
+      lights: [Light { at: lantern, reach: F64.infinity() }],
+    },
+    camera: Camera { eye, target: vec3(1.0, 1.0, -4.0), width: 1920, height: 1080 },
+  }
+}
+
+// A floor of 600 wedges, which meet at the origin.
+fn on_round_floor(eye: Vec3<F64>) -> Shot {
+  outline = [vec2(0.0, -1.0), vec2(10.0, -1.0), vec2(10.0, 0.0), vec2(0.0, 0.0)]
+  Shot {
+    scene: Scene {
+      objects: [Object { mesh: shadows.lathe(outline, 600) }],
+      lights: [Light { at: vec3(1.0, 3.0, 0.0), reach: 20.0 }],
+    },
+    camera: Camera { eye, target: vec3(0.0, -1.0, -1.0), width: 1920, height: 1080 },
+  }
+}
+
+fn main() {
+  level = among_blocks(vec3(0.0, 1.0, 0.0), vec3(0.3, 1.0, -0.2))
+  check("an eye and a lantern level with the tops", level, level.raised(-0.1, -0.2), 0x66fa_c742)
+
+  middle = on_round_floor(vec3(0.0, 0.0, 0.0))
+  check("an eye on the middle of a round floor", middle, middle.raised(0.01, 0.0), 0x6820_8000)
+}
