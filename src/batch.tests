@@ -44,3 +44,32 @@ test "all that floats are sure of about a triangle is so" (seed: Int) {
     }
   }
 }
+
+// Exact geometry is slow, so floats have to settle all but a thin line of pixels.
+test "floats settle nearly all of a triangle's pixels, however it lines up with the eye" (
+  seed: Int,
+) {
+  set_time_limit(120s)
+  var rng = random.new(seed)
+  lens = trials.skewed_view(edit rng)
+  for _ in 0..12 {
+    points = trials.any_lined_up(edit rng)
+    sightings = sight(lens, points, [[0, 1, 2]], [0])
+    [made] = batches_of(lens, points, [[0, 1, 2]], sightings) else continue
+    Batch { edges, depths, seen, .. } = made.value
+    if seen.bottom[0] == 0 { continue }
+    var doubtful = 0
+    for (x, y) in trials.tiles_of(lens) {
+      insides = edges.insides(0, edges.origin.x_of(x / 8), edges.origin.y_of(u16(y)))
+      is_trusted = F32(depths.at(0, F64(x), F64(y))) > depths.least_trusted[0]
+      is_whole = insides.all(inside => inside > 1.0)
+      doubtful += if is_whole and not is_trusted {
+        8
+      } else {
+        insides.count(inside => inside.abs() <= 1.0)
+      }
+    }
+
+    expect doubtful <= 128
+  }
+}

@@ -1,4 +1,5 @@
 import random
+import vectors { vec3 }
 import ./edges { Window }
 import ./exact { orientation }
 import ./layers { Layer }
@@ -92,5 +93,45 @@ test "a wall whose side passes a tile's middle is only counted there if it surel
     edges = [(to_a, b.minus(a)), (to_b, to_light.reversed()), (to_a, to_light)]
     expect has_bit(verdict.at_middle, 0)
       == edges.all(((through, along)) => orientation(through, along, ray) == inside)
+  }
+}
+
+// Exact geometry is slow, so floats have to settle all but a thin line of pixels.
+test "floats settle nearly all of a wall's pixels, and rightly, however it lines up with the eye" (
+  seed: Int,
+) {
+  set_time_limit(120s)
+  var rng = random.new(seed)
+  lens = trials.skewed_view(edit rng)
+  window = Window.around(
+    Rectangle { left: 0, top: 0, right: lens.width, bottom: lens.height },
+    lens.rays(),
+  )
+  for _ in 0..12 {
+    [a, b, light] = trials.any_lined_up(edit rng)
+    face = Face.wall(lens, snapped(a), snapped(b), snapped(light)) else continue
+    made = Walls.new(Rims { high: [1; 16], count: 1 }, [a, b], light, window)
+
+    // The surface may touch the eye too.
+    depth = F32([1e-7, 1e-6, 1e25, raster.nearest * clearance][rng.below(4)])
+    var doubtful = 0
+    for (x, y) in trials.tiles_of(lens) {
+      (sure, unsure) = if made.showing == 0 {
+        (u64(0), u64(0))
+      } else {
+        crossings(made, 0, window.origin.x_of(x / 8), window.origin.y_of(u16(y)), [depth; 64])
+      }
+
+      doubtful += unsure.count_ones()
+      k = rng.below(64)
+      (at_x, at_y) = (x + k % 8, y + k / 8)
+      is_crossed = face.covers(lens, at_x, at_y) and face.nearness_at(lens, at_x, at_y) > F64(depth)
+      expect has_lane(unsure, k) or has_lane(sure, k) == is_crossed
+    }
+
+    // A light that's on an edge lies on its faces, so the edge has no wall.
+    is_on_edge =
+      (a - light).cross(b - light) == vec3(0.0, 0.0, 0.0) and (a - light).dot(b - light) <= 0.0
+    expect doubtful <= 128 or is_on_edge
   }
 }

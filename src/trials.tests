@@ -65,3 +65,39 @@ pub fn tile_around(view: View, x: Int, y: Int) -> List<(Int, Int, Int)> {
     .filled_by(64, k => (k, x / 8 * 8 + k % 8, y / 8 * 8 + k / 8))
     .filter(pixel => pixel.1 < view.width and pixel.2 < view.height)
 }
+
+// A frame of 64 by 48, whose rows and columns don't line up with any axis.
+pub fn skewed_view(edit rng: Rng) -> View {
+  (target, up) = (any_direction(edit rng), any_direction(edit rng))
+  View.new(Camera {
+    eye: vec3(0.0, 0.0, 0.0),
+    target,
+    up,
+    width: 64,
+    height: 48,
+    field_of_view: 90.0,
+  })
+}
+
+// Returns the first pixel of each tile.
+pub fn tiles_of(view: View) -> List<(Int, Int)> {
+  across = Int(view.width) / 8
+  List.filled_by(across * (view.height / 8), n => (n % across * 8, n / across * 8))
+}
+
+// Returns three points of a coarse lattice that are in a plane with the eye. Often one is at the
+// eye, or two are in line with it.
+pub fn any_lined_up(edit rng: Rng) -> [Vec3<F64>; 3] {
+  (u, v) = (any_whole(edit rng), any_whole(edit rng))
+  var points = [vec3(0.0, 0.0, 0.0); 3]
+  for edit point in points {
+    weights = any_whole(edit rng)
+    point = (u * weights.x + v * weights.y) * exact.steps_per_unit
+  }
+
+  points
+}
+
+fn any_whole(edit rng: Rng) -> Vec3<F64> {
+  vec3(0.0, 0.0, 0.0).map(_ => [0.0, 0.0, 1.0, -1.0, 2.0, -3.0][rng.below(6)])
+}

@@ -85,6 +85,15 @@ fn main() {
   level = among_blocks(vec3(0.0, 1.0, 0.0), vec3(0.3, 1.0, -0.2))
   check("an eye and a lantern level with the tops", level, level.raised(-0.1, -0.2), 0x66fa_c742)
 
+  beyond = among_blocks(vec3(0.0, 1.0, 0.0), vec3(4.0, 1.0, -4.0))
+  check("corners between the eye and the lantern", beyond, beyond.raised(-0.1, -0.2), 0x8457_3bbd)
+
+  perched = among_blocks(vec3(0.5, 1.0, 0.5), vec3(0.3, 1.0, -0.2))
+  check("an eye on the corner of a block", perched, perched.raised(0.1, 0.2), 0xf8eb_3fc8)
+
+  aside = on_round_floor(vec3(2.0, 0.0, 0.0))
+  check("an eye on an edge of a round floor", aside, aside.raised(0.01, 0.0), 0x0f85_2000)
+
   middle = on_round_floor(vec3(0.0, 0.0, 0.0))
   check("an eye on the middle of a round floor", middle, middle.raised(0.01, 0.0), 0x6820_8000)
 }

@@ -45,6 +45,11 @@ fn main() -> u8 {
     shots.push((scenes.gloomy(scene, seed), camera))
   }
 
+  for seed in 0..600 {
+    (bare, camera) = scenes.lined_up(seed, 120 + seed % 37, 40 + seed % 31)
+    shots.push((if seed % 5 == 0 { scenes.textured(bare, seed) } else { bare }, camera))
+  }
+
   verdicts = parallel.map(shots, ((scene, camera)) => {
     shadows.render(scene, camera).pixels == plain.render(scene, camera)
   })

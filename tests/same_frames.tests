@@ -40,6 +40,13 @@ test "so is one with glooms" (seed: Int) {
   expect render(scene, camera).pixels == plain.render(scene, camera)
 }
 
+test "so is one where the eye, the lights and the meshes line up" (seed: Int) {
+  set_time_limit(120s)
+  (bare, camera) = scenes.lined_up(seed, 25, 16 + seed.floor_mod(2))
+  scene = if seed % 3 == 0 { scenes.textured(bare, seed) } else { bare }
+  expect render(scene, camera).pixels == plain.render(scene, camera)
+}
+
 test "so is one where the rim of a shadow comes from a wall that's exactly edge-on" {
   cube = shadows.cube()
   beam = Object { mesh: cube, at: vec3(0.375, 0.375, -6.0), scale: vec3(0.25, 0.25, 8.0) }

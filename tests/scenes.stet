@@ -121,6 +121,61 @@ pub fn blocks(seed: Int) -> (Scene, Camera) {
   (Scene { objects, lights: [light], ambient: rgb(0.0, 0.0, 0.1) }, camera)
 }
 
+// A mesh of blocks and some turned shapes, in a room. The eye and the lights are on the same coarse
+// lattice as they are, so they're often level with faces, or right on an edge or a point.
+pub fn lined_up(seed: Int, width: Int, height: Int) -> (Scene, Camera) {
+  var rng = random.new(seed), points = List<Vec3<F64>>(), triangles = List<[Int; 3]>()
+  cube = shadows.cube()
+  for n in 0..rng.between(1, 5) {
+    middle = grid_spot(edit rng, 2).times(vec3(1.0, 0.0, 1.0)) + vec3(0.5, -0.5, 0.5)
+    points.extend(cube.points().map(point => point + middle))
+    triangles.extend(cube.triangles().map(([a, b, c]) => [a + 8 * n, b + 8 * n, c + 8 * n]))
+  }
+
+  var objects: List<Object> = [
+    Object { mesh: cube, scale: vec3(12.0, 4.0, 12.0) },
+    Object { mesh: Mesh.new(points, triangles), color: any_color(edit rng) },
+  ]
+
+  eye = level_spot(edit rng)
+  for _ in 0..rng.below(3) {
+    outline = [
+      vec2(0.0, -1.0),
+      vec2(1.0, -1.0),
+      vec2(F64(rng.below(3)), F64(rng.between(-1, 1)) / 2.0),
+      vec2(0.0, 0.0),
+    ]
+    objects.push(Object {
+      mesh: shadows.lathe(outline, u16(rng.between(3, 12))),
+      at: if rng.chance(0.5) { eye } else { level_spot(edit rng) },
+      color: any_color(edit rng),
+    })
+  }
+
+  lights = List.filled_by(rng.between(1, 2), _ => Light {
+    ..any_light(edit rng),
+    at: level_spot(edit rng),
+  })
+
+  var camera = Camera {
+    eye,
+    target: eye + grid_spot(edit rng, 2),
+    width,
+    height,
+    field_of_view: 90.0,
+  }
+
+  if camera.target.xz() == eye.xz() { camera.target.z += 1.0 }
+  if rng.chance(0.4) { camera.target.y = eye.y }
+  if rng.chance(0.3) { camera.up = vec3(0.3, 1.0, 0.1) }
+  (Scene { objects, lights, ambient: rgb(0.05, 0.05, 0.1) }, camera)
+}
+
+// It's usually level with the tops of those blocks.
+fn level_spot(edit rng: Rng) -> Vec3<F64> {
+  grid_spot(edit rng, 4).times(vec3(0.5, if rng.chance(0.7) { 0.0 } else { 0.25 }, 0.5))
+}
+
 // A turned shape whose outline may cross itself, so that part of it is inside out. Its triangles
 // may be in any order, and wind either way.
 fn any_vase(edit rng: Rng) -> Mesh {
