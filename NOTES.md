@@ -37,6 +37,8 @@ None.
 - A light that's inside a closed mesh is shut in, unless it lies on one of that mesh's faces.
 - An eye that's exactly on a face counts as just above it. On an upright face, it counts as just toward
   +x, or else +z. So does a light that's in a face's plane, but doesn't lie on it.
+- A frame where the eye, lights and meshes line up exactly should take under five times as long as one
+  nearby. README.md's limits give the alignments that are known not to, or that come close.
 - Cameras are taken to be within a few hundred units of what they show, so that rule 1's shift toward
   the eye is small. A face that touches the eye is in the same shadows as the eye.
 - Of two faces in exactly the same plane, the later object's shows. Snapping parts faces that are

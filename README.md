@@ -124,6 +124,13 @@ dimmed, so runes still shine in it.
 - **Lift a rug off a ramp.** Faces that are flush and tilted may show through each other, and two that
   fill a 1080p frame take about 100 ms. Lift one by 1/5,000 of the camera's distance, which is 0.001
   from 5 units away, and 0.06 from 300.
+- **Three exact alignments are known to be slow,** at 1080p:
+  - With the eye on two faces that cross, such as a floor and the foot of a wall, a frame takes up to
+    80 ms, against 0.4 ms a little way off.
+  - With the eye on the middle of a floor of 600 wedges, and looking straight down, it takes 43 ms,
+    against 11.
+  - A lamp that lies on a mesh of 1,600 blocks takes 13 ms, against 3. That's 34 ms if the eye is level
+    with it, and a row of pixels is exactly on the horizon, as it is in a level frame of odd height.
 - **Let tilted walls overlap.** If they only abut, snapping may open a gap, and that lets a thread of
   light through.
 - **Use only meshes that you trust.** Points that are crafted to share a hash make `Mesh.new` take
@@ -244,6 +251,8 @@ Running out of memory isn't covered. Nor is it proved that drawing always ends.
   and adding one along with the same ordinary light changes none.
 - Frames match tests/plain.stet to the last bit, with textures and glooms or without. That's the same
   method with none of the shortcuts.
+- So do frames where the eye, the lights and the meshes line up exactly. Floats settle nearly all of
+  their pixels, and five at 1080p each take under five times as long as a frame that's just out of line.
 - A face gets the share of a light that NOTES.md gives, even if the light is on it or nearly so.
 - Whole frames are the same with and without the lights' rectangles.
 - What's left out can't change a pixel: a mesh that's out of view, a back face, a volume, a wall, a

@@ -3,10 +3,11 @@
 import masks { Lane16 }
 import vectors { Vec3, vec3 }
 import ./edges { Edges, Window, ray_error }
-import ./exact
+import ./exact { close_cross }
 import ./lanes { Row, each_bit, first_bits, lesser, row_by, tile_size }
 import ./lighting { Facet }
 import ./mesh { are_sound, has_corners_below }
+import ./raster
 import ./steps
 import ./view { Rectangle, View }
 
@@ -127,6 +128,7 @@ pub simd fn sight(
 
 // Each triangle's nearness across the screen, from the top left pixel. Within a tile, it's stepped
 // from the tile's first pixel in F32s, which is close enough if it starts above `least_trusted`.
+// For a triangle that touches the eye, that only goes for the pixels that are surely inside it.
 pub data Depths {
   at_origin: [F64; 16] = [0.0; 16],
   per_x: [F64; 16] = [0.0; 16],
@@ -179,33 +181,58 @@ inline fn Batch.new(view: View, corners: Corners, sightings: Sightings) -> Batch
 
   (heights, rays) = (corners.heights(), view.rays())
   signs = row_by(k => if heights[k] < 0.0 { -1.0 } else { 1.0 })
-  sides = Edges.new(Window.around(sightings.bounds(), rays), signs, (edge, k) => {
-    (a, b, c) = (corners.a[k], corners.b[k], corners.c[k])
-    if edge == 0 { (a, b - a) } else if edge == 1 { (b, c - b) } else { (c, a - c) }
-  })
+  window = Window.around(sightings.bounds(), rays)
+  sides = Edges.new(window, signs, (edge, k) => corners.span(edge, k))
 
   var depths = Depths {}, facets = Facets {}, seen = sightings
   for k in 0..16 {
     (a, b, c) = (corners.a[k], corners.b[k], corners.c[k])
-    (normal, is_at_eye) = ((b - a).cross(c - a), heights[k].abs() < 0.5)
-    scale = 1.0 / if is_at_eye { 1.0 } else { heights[k] }
+    normal = (b - a).cross(c - a)
+    scale = if heights[k].abs() < 0.5 { 0.0 } else { 1.0 / heights[k] }
     (per_x, per_y) = (normal.dot(rays.per_x) * scale, normal.dot(rays.per_y) * scale)
     depths.at_origin[k] = normal.dot(rays.first) * scale
     (depths.per_x[k], depths.per_y[k]) = (per_x, per_y)
 
     // This is a little more than the least start that `raster.least_trusted` allows.
     spread = F64(tile_size) * (per_x.abs() + per_y.abs())
-    least = F32(1.14 * (spread + ray_error(b - a, c - a) * scale.abs() * 262_144.0))
-    depths.least_trusted[k] = if is_at_eye { F32.infinity() } else { least }
+    depths.least_trusted[k] =
+      F32(1.14 * (spread + ray_error(b - a, c - a) * scale.abs() * 262_144.0))
     depths.most[k] = view.most_nearness(a, b, c)
 
-    unit = exact.close_cross(b - a, c - a).normalize_or_zero() * -F64(signs[k])
+    unit = close_cross(b - a, c - a).normalize_or_zero() * -F64(signs[k])
     (facets.normals[0][k], facets.normals[1][k], facets.normals[2][k]) = (unit.x, unit.y, unit.z)
     facets.eye_heights[k] = -exact.fused_dot(unit, a)
     seen.bottom[k] = if heights[k] == 0.0 { 0 } else { seen.bottom[k] }
   }
 
-  Batch { edges: sides, depths, facets, seen }
+  var made = Batch { edges: sides, depths, facets, seen }
+  at_eye = masks.bitmask_x16(k => exact.is_a_hair(heights[k]))
+  if at_eye != 0 { made.settle_at_eye(at_eye, corners, window, signs) }
+  made
+}
+
+// Finishes the triangles that only the nudge keeps out of a plane with the eye. Unless the eye is
+// on one, no ray meets it. If it is, the triangle is as near as can be wherever it surely covers a
+// pixel.
+simd fn Batch.settle_at_eye(edit self, at_eye: u16, corners: Corners, window: Window, signs: Row) {
+  claim @seen.triangles == old @seen.triangles
+
+  @edges = Edges.at_eye(window, signs, (edge, k) => corners.span(edge, k))
+  each_bit(at_eye, k => {
+    (a, b, c) = (corners.a[k], corners.b[k], corners.c[k])
+    normal = close_cross(b - a, c - a)
+    if [(a, b), (b, c), (c, a)].any(((start, end)) => close_cross(start, end).dot(normal) < 0.0) {
+      @seen.bottom[k] = 0
+    }
+
+    @depths.at_origin[k] = raster.nearest
+  })
+}
+
+// Returns the offset to the start of a triangle's edge, and the way along it.
+inline fn Corners.span(self, edge: Int, k: Lane16) -> (Vec3<F64>, Vec3<F64>) {
+  (a, b, c) = (@a[k], @b[k], @c[k])
+  if edge == 0 { (a, b - a) } else if edge == 1 { (b, c - b) } else { (c, a - c) }
 }
 
 // Returns `exact.close_volume` of each triangle and the eye, which is 0 if it has no area.

@@ -8,9 +8,15 @@ test "all that floats are sure of about a triangle is so" (seed: Int) {
   set_time_limit(120s)
   var rng = random.new(seed)
   lens = trials.any_view(edit rng)
-  for _ in 0..12 {
+  for n in 0..16 {
     (x, y) = trials.any_pixel(edit rng, lens)
-    [a, b, c] = trials.any_triangle(edit rng, lens, x, y)
+    corners = if n < 12 {
+      copy trials.any_triangle(edit rng, lens, x, y)[..]
+    } else {
+      trials.any_lined_up(edit rng).map(corner => trials.snapped(corner))
+    }
+
+    [a, b, c] = corners else panic("there are three")
     face = Face.triangle(lens, a, b, c) else continue
     pixels = trials.tile_around(lens, x, y)
     covered = pixels.filter(((_, at_x, at_y)) => face.covers(lens, at_x, at_y))
@@ -21,7 +27,8 @@ test "all that floats are sure of about a triangle is so" (seed: Int) {
     expect covered.all(((_, at_x, at_y)) => bounds.has(at_x, at_y))
     if not pixels.any(((_, at_x, at_y)) => bounds.has(at_x, at_y)) { continue }
 
-    Batch { edges, depths, .. } = batches_of(lens, points, [[0, 1, 2]], sightings)[0].value
+    Batch { edges, depths, seen, .. } = batches_of(lens, points, [[0, 1, 2]], sightings)[0].value
+    expect seen.bottom[0] != 0 or covered.is_empty()
     (middle_x, middle_y) = (edges.origin.x_of(x / 8), edges.origin.y_of(u16(y / 8 * 8)))
     insides = edges.insides(0, middle_x, middle_y)
     for pixel in pixels {
@@ -39,7 +46,12 @@ test "all that floats are sure of about a triangle is so" (seed: Int) {
     for (k, at_x, at_y) in covered {
       (stepped, exactly) = (F64(slope.at(lane_x[k], lane_y[k])), face.nearness_at(lens, at_x, at_y))
       expect exactly <= F64(depths.most[0]) * (1.0 + depth_tolerance)
-      expect slope.start <= depths.least_trusted[0] or stepped >= least
+      if face.is_at_eye() {
+        expect F32(exactly) <= F32(stepped) and (insides[k] <= 1.0 or F32(exactly) == F32(stepped))
+      } else {
+        expect slope.start <= depths.least_trusted[0] or stepped >= least
+      }
+
       expect stepped < least or (stepped / exactly - 1.0).abs() <= depth_tolerance
     }
   }

@@ -41,7 +41,7 @@ test "all that floats are sure of about a wall is so, for a pixel or a whole til
     window = Window.around(bounds, lens.rays())
     made =
       Walls.new(Rims { high: [1; 16], count: 1 }, [a.floats(), b.floats()], light.floats(), window)
-    expect made.showing == 1
+    expect made.at_eye == u16(face.is_at_eye()) and (made.showing == 1 or made.at_eye == 1)
 
     // The surface is often within rounding of the wall.
     gap = any_size(edit rng, 1e-8, 0.9) * F64(rng.between(-1, 1))
@@ -52,6 +52,7 @@ test "all that floats are sure of about a wall is so, for a pixel or a whole til
         and face.nearness_at(lens, at_x, at_y) > F64(depth)
     )
 
+    expect made.showing == 1 or crossed.is_empty()
     (middle_x, middle_y) = (window.origin.x_of(x / 8), window.origin.y_of(u16(y / 8 * 8)))
     (sure, unsure) = crossings(made, 0, middle_x, middle_y, [depth; 64])
     for pixel in pixels {

@@ -439,14 +439,15 @@ simd fn DepthBand.draw_with_care(edit self, column: Int, surface: u32, view: Vie
   inside = maybe & lanes.mask_of(k => insides[k] > 1.0)
   covered = inside | keep_lanes(maybe & ~inside, k => face.covers(view, x + k % 8, y + k / 8))
 
-  // If the face is nearly edge-on, its smaller values have lost too many bits.
+  // If the face is nearly edge-on, its smaller values have lost too many bits. One that touches
+  // the eye is only in doubt at its edges.
   (start, per_x, per_y) =
     (batch.depths.at(lane, F64(x), F64(y)), batch.depths.per_x[lane], batch.depths.per_y[lane])
   var nearness = Slope { start: F32(start), per_x: F32(per_x), per_y: F32(per_y) }.lanes()
   spread = F64(tile_size) * (per_x.abs() + per_y.abs())
   least = face.least_trusted(start.abs() + spread)
   if start - spread < least {
-    _ = keep_lanes(covered, k => {
+    _ = keep_lanes(if face.is_at_eye() { covered & ~inside } else { covered }, k => {
       if F64(nearness[k]) < least {
         nearness[k] = F32(face.nearness_at(view, x + k % 8, y + k / 8))
       }

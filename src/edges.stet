@@ -5,8 +5,8 @@
 // and the few that are within rounding of an edge are left for exact geometry.
 
 import masks { Lane16 }
-import vectors { Vec3 }
-import ./exact { fused_dot }
+import vectors { Vec3, vec3 }
+import ./exact { close_cross, fused_dot }
 import ./lanes { Lanes, Row, greater, half_tile, lane_x, lane_y, lesser, row_by, tile_size }
 import ./view { Rays, Rectangle }
 
@@ -119,6 +119,26 @@ pub inline fn Edges.new(
   ]
 
   Edges { origin: window.origin, ramps, sharpness: row_by(k => 1.0 / blur[k]) }
+}
+
+// The same, for faces whose planes may pass through the eye. So may an edge's line, and then its
+// volume with every ray is 0 but for the nudge. The nudge's own direction stands in for the offset
+// to such an edge, so that floats can still tell its sides apart.
+pub inline fn Edges.at_eye(
+  window: Window,
+  signs: Row,
+  span: fn(Int, Lane16) -> (Vec3<F64>, Vec3<F64>),
+) -> Edges {
+  Edges.new(window, signs, (edge, k) => {
+    (through, along) = span(edge, k)
+    nudge = if along.x == 0.0 and along.z == 0.0 {
+      vec3(-1.0, 0.0, 0.0)
+    } else {
+      vec3(0.0, -1.0, 0.0)
+    }
+
+    (if close_cross(through, along) == vec3(0.0, 0.0, 0.0) { nudge } else { through }, along)
+  })
 }
 
 // An edge that's level is given this slope, which is far less than its error, so that a line of

@@ -95,6 +95,9 @@ pub fn volume(offset: Vector, u: Vector, v: Vector) -> F64 {
   F64(found.amount) * hairs[found.fineness]
 }
 
+// Whether only the nudge keeps a volume from 0.
+pub inline fn is_a_hair(amount: F64) -> Bool { (amount != 0.0) & (amount.abs() < 0.5) }
+
 // Returns `volume` with its exact sign, and its size to 28 bits, which floats can usually manage.
 pub inline fn close_volume(offset: Vector, u: Vector, v: Vector) -> F64 {
   (estimate, error) = estimate_volume(offset.floats(), u.floats(), v.floats())

@@ -49,6 +49,9 @@ pub fn Face.wall(view: View, a: Point, b: Point, light: Point) -> Face? {
   Face { edges: spans, inside: if height > 0.0 { -1 } else { 1 }, plane, height }
 }
 
+// Whether only the nudge keeps the eye off the face's plane.
+pub fn Face.is_at_eye(self) -> Bool { exact.is_a_hair(@height) }
+
 pub fn Face.covers(self, view: View, x: Int, y: Int) -> Bool {
   ray = view.exact_ray(x, y)
   @edges.all(edge => exact.orientation(edge.through, edge.along, ray) == @inside)
@@ -77,7 +80,7 @@ const lane_rounding = 1.0 / 4_194_304.0
 // Returns the least nearness that's within `depth_tolerance`, if it's stepped across a tile where
 // none is larger than `largest`. None is, if only the nudge keeps the eye off the face's plane.
 pub fn Face.least_trusted(self, largest: F64) -> F64 {
-  if @height.abs() < 0.5 { return F64.infinity() }
+  if @is_at_eye() { return F64.infinity() }
   error = ray_error(@plane.through.floats(), @plane.along.floats()) * (1.0 / @height).abs()
   (error + lane_rounding * largest) * (1.0 / depth_tolerance)
 }

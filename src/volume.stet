@@ -28,7 +28,8 @@ pub data Volume {
   fences: Fences,   // The count is 0 outside these.
   origin: Origin,
   walls: List<Walls>,
-  has_gaps: Bool,  // Whether a wall is left out for being edge-on.
+  // Whether a wall is edge-on, or all but. The count may then change where no wall is seen to end.
+  has_gaps: Bool,
   nook: Nook,
 } where walls.size <= most_batches
 
@@ -211,6 +212,8 @@ simd fn Outlines.volume(
   var made = List<Walls>(), has_gaps = false
   made.reserve_exact(count.ceil_div(16))
   for numbers in chosen[..count].chunks(16) {
+    invariant made.size + _rest.remaining().size <= most_batches
+
     var rims = Rims { count: numbers.size }
     for k, number in numbers {
       rim = @rims[number]
@@ -219,7 +222,7 @@ simd fn Outlines.volume(
     }
 
     some_walls = Walls.new(rims, @points, cast.light, window)
-    if some_walls.showing != lanes.first_bits(rims.count) { has_gaps = true }
+    if some_walls.at_eye != 0 { has_gaps = true }
     made.push(some_walls)
   }
 
