@@ -280,3 +280,26 @@ test "an object's two textures each have their own blocks" {
   both = Object { ..box(), color: rgb(1.0, 1.0, 0.0), glow: rgb(1.0, 1.0, 1.0), glow_texture: fine }
   expect shot(both).pixels == in_quarters(0xff00b4, 0x00ffb4, 0x0000b4, 0x8080b4)
 }
+
+test "a very narrow lens shows the right texel at each pixel of a very high frame" {
+  set_time_limit(120s)
+  rows = Texture.new(1, 4_096, List.filled_by(4_096, n => if n % 2 == 0 { 0 } else { white }))
+  map = Object { mesh: shadows.cube(), at: vec3(0.0, 0.0, -100.5), texture: rows }
+  frame = shot(map, Camera {
+    eye: vec3(0.0, 0.0, 0.0),
+    target: map.at,
+    width: 1,
+    height: 65_000,
+    field_of_view: 0.1,
+  })
+
+  expect frame.pixel(0, 768) == white
+
+  per_pixel = 200.0 * (0.05).to_radians().tan() * 4_096.0 / 65_000.0
+  for y, pixel in frame.pixels {
+    expect [-0.01, 0.01].any(leeway => {
+      row = 2_048.0 + (F64(y) + 0.5 + leeway - 32_500.0) * per_pixel
+      pixel == rows.texels()[row.to_int_clamped()]
+    })
+  }
+}
