@@ -19,6 +19,43 @@ test "x runs right and y runs down, through the middles of square pixels" {
   }
 }
 
+// Returns how many pixels a ray is from the middle of a pixel, for a camera at the origin.
+fn miss_of(camera: Camera, ray: Vec3<F64>, x: Int, y: Int) -> F64 {
+  forward = camera.target.normalize_or_zero()
+  right = exact.close_cross(camera.target, camera.up).normalize_or_zero()
+  pixel = 2.0 * (camera.field_of_view.to_radians() / 2.0).tan() / F64(camera.height)
+  on_screen = ray * (1.0 / (ray.dot(forward) * pixel))
+  across = on_screen.dot(right) + F64(camera.width) / 2.0 - (F64(x) + 0.5)
+  across.hypot(on_screen.dot(forward.cross(right)) + F64(camera.height) / 2.0 - (F64(y) + 0.5))
+}
+
+test "each ray is within 1/100 of a pixel of its pixel's middle, with any lens and frame" (
+  seed: Int,
+) {
+  var rng = random.new(seed)
+  for _ in 0..10 {
+    sizes = List.filled_by(
+      2,
+      _ => [1, 65_535, trials.any_size(edit rng, 1.0, 65_535.0).to_int_clamped()][rng.below(3)],
+    )
+    var camera = Camera { ..trials.any_camera(edit rng), width: sizes[0], height: sizes[1] }
+    if rng.chance(0.3) { camera.field_of_view = trials.any_size(edit rng, 0.1, 179.0) }
+    if rng.chance(0.3) {
+      camera.up =
+        camera.target + trials.any_direction(edit rng) * trials.any_size(edit rng, 1e-6, 1.0)
+    }
+
+    view = View.new(camera)
+    (any_x, any_y) = trials.any_pixel(edit rng, view)
+    for x in [0, any_x, camera.width - 1] {
+      for y in [0, any_y, camera.height - 1] {
+        expect miss_of(camera, view.exact_ray(x, y).floats(), x, y) <= 0.01
+        expect miss_of(camera, view.rays().at(F64(x), F64(y)), x, y) <= 0.01
+      }
+    }
+  }
+}
+
 test "a camera that can't take a picture is refused" {
   expect View.new(Camera { ..ahead, eye: vec3(2e6, 0.0, 0.0) }) fails :off_the_grid
   expect View.new(Camera { ..ahead, width: each(0, 65_536) }) fails :bad_size

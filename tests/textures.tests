@@ -303,3 +303,38 @@ test "a very narrow lens shows the right texel at each pixel of a very high fram
     })
   }
 }
+
+// The pane just fills the frame, and each pixel's middle is 1/50 of a pixel from a texel's border.
+test "so does a very wide lens, in a frame that's one pixel high" {
+  forward = vec3(0.31, -0.23, 0.71).normalize_or_zero()
+  right = forward.cross(camera.up).normalize_or_zero()
+  (middle, half_height) = (forward * 2.0, 2.0 * (89.5).to_radians().tan())
+  (across, down) = (right * (3_840.0 * half_height), forward.cross(right) * half_height)
+  corners = [
+    middle - across - down,
+    middle - across + down * 3.0,
+    middle + across - down,
+    middle + across + down * 3.0,
+  ]
+  (start, end) = (vec2(0.0, 0.0), vec2(1.0, 0.0))
+  texels = List.filled_by(3_840, n => u32(n))
+  pane = Object {
+    mesh: Mesh.with_coordinates(
+      corners,
+      [[0, 1, 2], [1, 2, 3]],
+      [[start, start, end], [start, end, end]],
+    ),
+    texture: Texture.new(3_840, 1, texels),
+    shift: vec2(each(-0.48, 0.48) / 3_840.0, 0.0),
+  }
+
+  lens = Camera {
+    eye: vec3(0.0, 0.0, 0.0),
+    target: forward,
+    width: 3_840,
+    height: 1,
+    field_of_view: 179.0,
+  }
+
+  expect shot(pane, lens).pixels == texels
+}
