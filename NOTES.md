@@ -58,6 +58,8 @@ None.
   `light_rectangle` has only the first limit.
 - A field of view is from 0.1 to 179 degrees. Only the directions of a camera's target and `up` count,
   and they have to be at least a billionth of a radian out of line.
+- With any lens and frame, a pixel looks within 1/100 of a pixel of its center, from the snapped eye. An
+  `up` that's within a millionth of a radian of the line of sight may also roll the frame by a hair.
 - Only a turn's direction counts. One that's all zeros, or has a part that isn't finite, is refused.
 - Each part of a color is from 0 to 10,000, and that goes for a gloom's too.
 - The light on a spot is the lights' shares less the glooms', held to at most 16,384, plus the ambient

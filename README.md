@@ -125,8 +125,8 @@ dimmed, so runes still shine in it.
   fill a 1080p frame take about 100 ms. Lift one by 1/5,000 of the camera's distance, which is 0.001
   from 5 units away, and 0.06 from 300.
 - **Three exact alignments are known to be slow,** at 1080p:
-  - With the eye on two faces that cross, such as a floor and the foot of a wall, a frame takes up to
-    80 ms, against 0.4 ms a little way off.
+  - With the eye on two faces that cross, such as a floor and the foot of a wall, a frame takes 40 to
+    110 ms, against 0.5 ms a little way off.
   - With the eye on the middle of a floor of 600 wedges, and looking straight down, it takes 43 ms,
     against 11.
   - A lamp that lies on a mesh of 1,600 blocks takes 13 ms, against 3. That's 34 ms if the eye is level
@@ -247,6 +247,7 @@ Running out of memory isn't covered. Nor is it proved that drawing always ends.
   outside.
 - Textured frames match the ray tracer too, including a floor that passes behind the eye and runs to
   the horizon. White textures change no pixel, and the cube and the lathe have the right coordinates.
+- Each pixel's ray is within 1/100 of a pixel of its center, with any lens and frame.
 - Glooms match the ray tracer too, in the open or on a face. Adding one brightens no part of any pixel,
   and adding one along with the same ordinary light changes none.
 - Frames match tests/plain.stet to the last bit, with textures and glooms or without. That's the same

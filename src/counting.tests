@@ -3,7 +3,7 @@ import vectors { vec3 }
 import ./edges { Window }
 import ./exact { orientation }
 import ./layers { Layer }
-import ./steps
+import ./ray { Ray }
 import ./trials { any_direction, any_size, origin, snapped }
 import ./view { Rectangle }
 import ./walls { Rims }
@@ -74,8 +74,14 @@ test "a wall whose side passes a tile's middle is only counted there if it surel
   lens = trials.any_view(edit rng)
   for _ in 0..12 {
     ((x, y), distance) = (trials.any_pixel(edit rng, lens), any_size(edit rng, 1e6, 1e11))
-    corners = (lens.exact_ray(x / 8 * 8, y / 8 * 8), lens.exact_ray(x / 8 * 8 + 7, y / 8 * 8 + 7))
-    ray = steps.vector_of((corners.0.floats() + corners.1.floats()) * 0.5)
+    first = lens.exact_ray(x / 8 * 8, y / 8 * 8)
+    last = lens.exact_ray(x / 8 * 8 + 7, y / 8 * 8 + 7)
+    ray = Ray {
+      x: first.x + (last.x - first.x) / 2,
+      y: first.y + (last.y - first.y) / 2,
+      z: first.z + (last.z - first.z) / 2,
+    }
+
     spot = ray.floats().normalize_or_zero() * distance
     light = snapped(spot + any_direction(edit rng) * distance)
     a = snapped(spot.mix(light.floats(), 0.5))
@@ -93,7 +99,7 @@ test "a wall whose side passes a tile's middle is only counted there if it surel
     inside = -orientation(a.minus(light), b.minus(a), to_light)
     edges = [(to_a, b.minus(a)), (to_b, to_light.reversed()), (to_a, to_light)]
     expect has_bit(verdict.at_middle, 0)
-      == edges.all(((through, along)) => orientation(through, along, ray) == inside)
+      == edges.all(((through, along)) => ray.orientation(through, along) == inside)
   }
 }
 

@@ -41,7 +41,7 @@ test "a volume is within its error at each pixel of its window" (seed: Int) {
     normal = exact.cross(spans[face].0, spans[face].1)
     for k, value in ramps.lanes(face, window.origin.x_of(column), window.origin.y_of(u16(top))) {
       ray = lens.exact_ray(column * tile_size + k % 8, top + k / 8)
-      expect (F64(value) - F64(exact.dot(normal, ray)) / ray_length).abs() <= F64(errors[face])
+      expect (F64(value) - ray.dot(normal).float() / ray_length).abs() <= F64(errors[face])
     }
   }
 }

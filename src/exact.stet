@@ -43,11 +43,6 @@ pub fn Point.minus(self, other: Point) -> Vector {
   Vector { x: @x - other.x, y: @y - other.y, z: @z - other.z }
 }
 
-// Returns none if it's too long to lead from one point of the grid to another.
-pub fn Vector.of(x: i128, y: i128, z: i128) -> Vector? {
-  Vector { x: try Difference.of(x), y: try Difference.of(y), z: try Difference.of(z) }
-}
-
 pub fn Vector.reversed(self) -> Vector { Vector { x: -@x, y: -@y, z: -@z } }
 
 // Nothing is lost, since an F64 holds 53 bits.
@@ -85,7 +80,7 @@ fn nudged_volume(offset: Vector, u: Vector, v: Vector) -> Volume {
 }
 
 // Each hair is so much finer than the last that no i128 can make up the difference.
-const hairs = [1.0, 1e-60, 1e-120, 1e-180]
+pub const hairs = [1.0, 1e-60, 1e-120, 1e-180]
 
 // Returns offset · (u × v), where `offset` leads from an eye or a light to a nudged point of a
 // mesh. The sign is exact, and the size is good to the last few bits. It's 0 only if u and v are
@@ -108,17 +103,17 @@ pub inline fn is_close(estimate: F64, error: F64) -> Bool { estimate.abs() > err
 
 // Returns the sign of `volume`. Its callers have mostly tried floats already.
 pub inline fn orientation(offset: Vector, u: Vector, v: Vector) -> Int {
-  claim result == true_volume(offset, u, v).sign()
+  claim result == true_volume(offset, u, v.x, v.y, v.z).sign()
 
   Int(nudged_volume(offset, u, v).amount.sign())
 }
 
 // The nudge, carried out. Each step of the grid is cut into so many parts that the hairs are whole.
-pub spec fn true_volume(offset: Vector, u: Vector, v: Vector) -> Int {
-  (step, x_hair, y_hair, z_hair) = (1 << 270, 1 << 90, 1 << 180, 1)
-  (offset.x * step - x_hair) * (u.y * v.z - u.z * v.y)
-    + (offset.y * step - y_hair) * (u.z * v.x - u.x * v.z)
-    + (offset.z * step - z_hair) * (u.x * v.y - u.y * v.x)
+pub spec fn true_volume(offset: Vector, u: Vector, x: Int, y: Int, z: Int) -> Int {
+  (step, x_hair, y_hair, z_hair) = (1 << 330, 1 << 110, 1 << 220, 1)
+  (offset.x * step - x_hair) * (u.y * z - u.z * y)
+    + (offset.y * step - y_hair) * (u.z * x - u.x * z)
+    + (offset.z * step - z_hair) * (u.x * y - u.y * x)
 }
 
 // Returns a volume that's worked out in floats, and a bound on its error.
@@ -152,8 +147,8 @@ inline fn difference(a: F64, b: F64, c: F64, d: F64) -> F64 {
 }
 
 // The faces on the two sides of an edge run along it in opposite directions, and always get
-// opposite answers about a ray. So no pixel falls between them, and none is counted by both.
-pub proof fn neighbors_agree(eye: Point, a: Point, b: Point, ray: Vector) {
-  claim nudged_volume(a.minus(eye), b.minus(a), ray).amount
-    == -nudged_volume(b.minus(eye), a.minus(b), ray).amount
+// opposite answers about a line. So none passes between them, and none is counted by both.
+pub proof fn neighbors_agree(eye: Point, a: Point, b: Point, line: Vector) {
+  claim nudged_volume(a.minus(eye), b.minus(a), line).amount
+    == -nudged_volume(b.minus(eye), a.minus(b), line).amount
 }

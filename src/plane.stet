@@ -4,7 +4,8 @@
 // as specks along its seam with the next.
 
 import big { Integer }
-import ./exact { Normal, Point, Vector }
+import ./exact { Normal, Point }
+import ./ray { Ray, Wide }
 
 // A triangle's plane. `height` is its normal dotted with the offset from the eye to a corner.
 pub type Plane { normal: Normal, height: i128 }
@@ -17,14 +18,18 @@ pub fn Plane.new(eye: Point, a: Point, b: Point, c: Point) -> Plane {
 }
 
 // Says whether a ray that meets both planes meets this one first.
-pub fn Plane.compare(self, other: Plane, ray: Vector) -> Order {
+pub fn Plane.compare(self, other: Plane, ray: Ray) -> Order {
   // The distance to each is its height over its speed.
-  (speed, other_speed) = (exact.dot(@normal, ray), exact.dot(other.normal, ray))
+  (speed, other_speed) = (ray.dot(@normal), ray.dot(other.normal))
   (heights, other_heights) = (@nudged_height(), other.nudged_height())
   for k in 0..4 {
     sign = compare_products(heights[k], other_speed, other_heights[k], speed)
     if sign != 0 {
-      return if (sign < 0) == ((speed < 0) == (other_speed < 0)) { :nearer } else { :farther }
+      return if (sign < 0) == ((speed.sign() < 0) == (other_speed.sign() < 0)) {
+        :nearer
+      } else {
+        :farther
+      }
     }
   }
 
@@ -34,15 +39,13 @@ pub fn Plane.compare(self, other: Plane, ray: Vector) -> Order {
 // Returns the height, and then what each hair of the nudge adds to it.
 fn Plane.nudged_height(self) -> [i128; 4] { [@height, -@normal[1], -@normal[0], -@normal[2]] }
 
-// Returns the sign of a × b - c × d, which may take 250 bits.
-fn compare_products(a: i128, b: i128, c: i128, d: i128) -> Int {
-  (left, right) = (F64(a) * F64(b), F64(c) * F64(d))
+// Returns the sign of a × b - c × d, which may take 272 bits.
+fn compare_products(a: i128, b: Wide, c: i128, d: Wide) -> Int {
+  (left, right) = (F64(a) * b.float(), F64(c) * d.float())
   if (left - right).abs() > exact.rounding * left.abs() {
     return if left > right { 1 } else { -1 }
   }
 
   if left == 0.0 { return 0 }
-  Integer.from_i128(a)
-    .mul(Integer.from_i128(b))
-    .compare(Integer.from_i128(c).mul(Integer.from_i128(d)))
+  Integer.from_i128(a).mul(b.in_parts()).compare(Integer.from_i128(c).mul(d.in_parts()))
 }

@@ -54,12 +54,12 @@ pub fn Face.is_at_eye(self) -> Bool { exact.is_a_hair(@height) }
 
 pub fn Face.covers(self, view: View, x: Int, y: Int) -> Bool {
   ray = view.exact_ray(x, y)
-  @edges.all(edge => exact.orientation(edge.through, edge.along, ray) == @inside)
+  @edges.all(edge => ray.orientation(edge.through, edge.along) == @inside)
 }
 
 // Returns the nearness of the face's plane at a pixel, to the last few bits.
 pub fn Face.nearness_at(self, view: View, x: Int, y: Int) -> F64 {
-  volume = exact.volume(@plane.through, @plane.along, view.exact_ray(x, y))
+  volume = view.exact_ray(x, y).volume(@plane.through, @plane.along)
   min(volume / (@height * ray_length), nearest)
 }
 

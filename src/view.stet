@@ -2,9 +2,9 @@
 
 import masks { Lane16 }
 import vectors { Vec3, vec3 }
-import ./exact { Point, Vector, fused_dot }
+import ./exact { Point, close_cross, fused_dot }
 import ./lanes { Row, greater, lesser, row_by }
-import ./steps
+import ./ray { Ray, fineness }
 
 pub data Camera {
   eye: Vec3<F64>,
@@ -154,7 +154,7 @@ internal fn Rectangle.overlap(self, other: Rectangle) -> Rectangle {
   }
 }
 
-// Rays are whole numbers, so that they too are exact. The longest is about this long.
+// Rays are whole numbers of tiny parts, so that they too are exact. The longest is about this long.
 pub const ray_length = 1_099_511_627_776.0
 
 // Tiles at the right and the bottom may reach this many pixels past the frame.
@@ -164,9 +164,7 @@ pub type View {
   pub readonly eye: Point,
   pub readonly width: u16,
   pub readonly height: u16,
-  first_ray: Vector,
-  ray_per_x: Vector,
-  ray_per_y: Vector,
+  fan: Fan,
   // Dotted with an offset from the eye, these give its x, its y and 1, each times its depth.
   to_screen: [Vec3<F64>; 3],
   // The unit normals of five planes through the eye. All that's in view is in front of each.
@@ -183,33 +181,24 @@ pub fn View.new(camera: Camera) -> View fails CameraProblem {
   if not (1 <= width <= 65_535 and 1 <= height <= 65_535) { fail :bad_size }
   if not (0.1 <= camera.field_of_view <= 179.0) { fail :bad_field_of_view }
   forward = direction_of(camera.target - camera.eye) else fail :no_direction
-  across = forward.cross(direction_of(camera.up) else fail :no_direction)
+  across = close_cross(forward, direction_of(camera.up) else fail :no_direction)
 
   // Any shorter, and rounding would decide which way is up.
   if across.length() < 1e-9 { fail :no_direction }
   right = across.normalize_or_zero()
 
   half_pixel = (camera.field_of_view.to_radians() / 2.0).tan() / F64(height)
-  scale = ray_length / (half_pixel * F64(width + height + 4 * overhang)).hypot(1.0)
-  half_x = whole(right * (half_pixel * scale))
-  half_y = whole(forward.cross(right) * (half_pixel * scale))
-  first_ray = sum(whole(forward * scale), half_x, 1 - width, half_y, 1 - height)
-  (ray_per_x, ray_per_y) = (sum(half_x, half_x, 1, half_y, 0), sum(half_y, half_x, 0, half_y, 1))
+  lens = Lens { forward, right, half_pixel, width: u16(width), height: u16(height) }
 
-  (first, per_x, per_y) = (first_ray.floats(), ray_per_x.floats(), ray_per_y.floats())
+  // Most cameras have no need of the finest rays, and games rely on their frames not changing.
+  coarse = lens.fan(fineness)
+  fan = if lens.is_served_by(coarse) { coarse } else { lens.fan(1) }
+
+  (first, per_x, per_y) = (fan.first.floats(), fan.per_x.floats(), fan.per_y.floats())
   (x, y, depth) = (per_y.cross(first), first.cross(per_x), per_x.cross(per_y))
   var fences = [depth, x + depth, y + depth, depth * F64(width) - x, depth * F64(height) - y]
   for edit normal in fences { normal = normal.normalize_or_zero() }
-  View {
-    eye,
-    width: u16(width),
-    height: u16(height),
-    first_ray,
-    ray_per_x,
-    ray_per_y,
-    to_screen: [x, y, depth],
-    fences,
-  }
+  View { eye, width: u16(width), height: u16(height), fan, to_screen: [x, y, depth], fences }
 }
 
 // A vector whose square doesn't fit well in a float is first divided by its largest part.
@@ -218,21 +207,63 @@ fn direction_of(v: Vec3<F64>) -> Vec3<F64>? {
   v.map(part => part / v.max_abs_component()).normalize()
 }
 
-fn whole(v: Vec3<F64>) -> Vector { steps.vector_of(v.map(n => n.round())) }
+// A camera's unit directions, and the size of half a pixel at a depth of 1.
+data Lens { forward: Vec3<F64>, right: Vec3<F64>, half_pixel: F64, width: u16, height: u16 }
 
-// Returns start + i × u + j × v.
-fn sum(start: Vector, u: Vector, i: Int, v: Vector, j: Int) -> Vector {
-  Vector.of(
-    i128(i) * u.x + i128(j) * v.x + start.x,
-    i128(i) * u.y + i128(j) * v.y + start.y,
-    i128(i) * u.z + i128(j) * v.z + start.z,
-  ) else panic("no ray through a tile of the frame is much longer than `ray_length`")
+// The ray through the top left pixel, and what's added to it for each pixel across and down.
+data Fan { first: Ray, per_x: Ray, per_y: Ray }
+
+// Returns its rays, in multiples of `grain`.
+fn Lens.fan(self, grain: Int) -> Fan {
+  scale = ray_length / (@half_pixel * F64(Int(@width) + @height + 4 * overhang)).hypot(1.0)
+  half_x = rounded(@right * (@half_pixel * scale), grain)
+  half_y = rounded(@forward.cross(@right) * (@half_pixel * scale), grain)
+  middle = rounded(@forward * scale, grain)
+  Fan {
+    first: plus(plus(middle, half_x, 1 - Int(@width)), half_y, 1 - Int(@height)),
+    per_x: plus(half_x, half_x, 1),
+    per_y: plus(half_y, half_y, 1),
+  }
 }
+
+// Whether each ray is within 1/100 of a pixel of where it should be. The corners' are the farthest
+// out.
+fn Lens.is_served_by(self, fan: Fan) -> Bool {
+  (last_x, last_y) = (Int(@width) - 1, Int(@height) - 1)
+  [(0, 0), (last_x, 0), (0, last_y), (last_x, last_y)].all(((x, y)) => {
+    ray = fan.at(x, y).floats()
+    pixel = 2.0 * @half_pixel * ray.dot(@forward)
+    across = ray.dot(@right) / pixel - (F64(x) - F64(last_x) / 2.0)
+    down = ray.dot(@forward.cross(@right)) / pixel - (F64(y) - F64(last_y) / 2.0)
+    across.hypot(down) <= 0.0099
+  })
+}
+
+fn rounded(v: Vec3<F64>, grain: Int) -> Ray {
+  parts = v.map(n => (n * (F64(fineness) / F64(grain))).round() * F64(grain))
+  Ray {
+    x: in_range(parts.x.to_int()),
+    y: in_range(parts.y.to_int()),
+    z: in_range(parts.z.to_int()),
+  }
+}
+
+inline fn plus(start: Ray, step: Ray, times: Int) -> Ray {
+  Ray {
+    x: in_range(Int.of(i128(times) * step.x + start.x)),
+    y: in_range(Int.of(i128(times) * step.y + start.y)),
+    z: in_range(Int.of(i128(times) * step.z + start.z)),
+  }
+}
+
+inline fn in_range(part: Int?) -> Int {
+  part else panic("no ray through a tile of the frame is much longer than `ray_length`")
+}
+
+inline fn Fan.at(self, x: Int, y: Int) -> Ray { plus(plus(@first, @per_x, x), @per_y, y) }
 
 // Returns the direction from the eye through the middle of a pixel.
-pub fn View.exact_ray(self, x: Int, y: Int) -> Vector {
-  sum(@first_ray, @ray_per_x, x, @ray_per_y, y)
-}
+pub fn View.exact_ray(self, x: Int, y: Int) -> Ray { @fan.at(x, y) }
 
 // Rounds an offset down to whole steps. If that's outside the world, it returns the eye's own.
 pub fn View.onto_grid(self, offset: Vec3<F64>) -> Vec3<F64> {
@@ -246,9 +277,9 @@ pub data Rays { first: Vec3<F64>, per_x: Vec3<F64>, per_y: Vec3<F64> }
 
 pub inline fn View.rays(self) -> Rays {
   Rays {
-    first: @first_ray.floats() * (1.0 / ray_length),
-    per_x: @ray_per_x.floats() * (1.0 / ray_length),
-    per_y: @ray_per_y.floats() * (1.0 / ray_length),
+    first: @fan.first.floats() * (1.0 / ray_length),
+    per_x: @fan.per_x.floats() * (1.0 / ray_length),
+    per_y: @fan.per_y.floats() * (1.0 / ray_length),
   }
 }
 

@@ -1,4 +1,5 @@
 import random
+import ./exact { Vector }
 import ./raster { Face }
 import ./trials
 

@@ -50,6 +50,23 @@ fn main() -> u8 {
     shots.push((if seed % 5 == 0 { scenes.textured(bare, seed) } else { bare }, camera))
   }
 
+  // These cameras need the finest rays.
+  for seed in 0..40 {
+    (bare, camera) = if seed % 4 < 2 {
+      scenes.medley(seed, 9, 9)
+    } else {
+      scenes.lined_up(seed, 9, 9)
+    }
+
+    (width, height, field_of_view) = if seed % 2 == 0 {
+      (1, 30_000, 0.1)
+    } else {
+      (15_000, 2, 170.0)
+    }
+
+    shots.push((scenes.textured(bare, seed), Camera { ..camera, width, height, field_of_view }))
+  }
+
   verdicts = parallel.map(shots, ((scene, camera)) => {
     shadows.render(scene, camera).pixels == plain.render(scene, camera)
   })

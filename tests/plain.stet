@@ -7,6 +7,7 @@ import vectors { Vec2, Vec3 }
 import extra/space { Affine, Quat }
 import /src/exact { Point, Vector, close_cross, fused_dot, orientation }
 import /src/plane { Plane }
+import /src/ray { Ray }
 import /src/view { Rays, View, ray_length }
 
 data Span { through: Vector, along: Vector }
@@ -14,21 +15,21 @@ data Span { through: Vector, along: Vector }
 // A ray is inside an edge if their volume has the sign `inside`.
 data Face { edges: [Span; 3], inside: Int, plane: Span, height: F64 }
 
-fn Face.covers(self, ray: Vector) -> Bool { @edges.all(edge => edge.side_of(ray) == @inside) }
+fn Face.covers(self, ray: Ray) -> Bool { @edges.all(edge => edge.side_of(ray) == @inside) }
 
 // Whole numbers are slow, so floats answer where they're clear by hundreds of times their rounding.
-fn Span.side_of(self, ray: Vector) -> Int {
+fn Span.side_of(self, ray: Ray) -> Int {
   (a, b, c) = (@through.floats(), @along.floats(), ray.floats())
   volume = a.dot(b.cross(c))
   if volume * volume > 1e-24 * a.length_squared() * b.length_squared() * c.length_squared() {
     return if volume > 0.0 { 1 } else { -1 }
   }
 
-  orientation(@through, @along, ray)
+  ray.orientation(@through, @along)
 }
 
-fn Face.nearness(self, ray: Vector) -> F64 {
-  min(exact.volume(@plane.through, @plane.along, ray) / (@height * ray_length), 1e35)
+fn Face.nearness(self, ray: Ray) -> F64 {
+  min(ray.volume(@plane.through, @plane.along) / (@height * ray_length), 1e35)
 }
 
 // A depth buffer's nearness is stepped in F32s from the corner of a tile of 8 by 8, unless that
@@ -127,7 +128,10 @@ fn is_between(from: Point, to: Point, a: Point, b: Point, c: Point) -> Bool {
   plane = Span { through: b.minus(a), along: c.minus(a) }
   orientation(a.minus(from), plane.through, plane.along)
       != orientation(a.minus(to), plane.through, plane.along)
-    and edges_of(a, b, c, from).sum(edge => edge.side_of(to.minus(from))).abs() == 3
+    and edges_of(a, b, c, from)
+        .sum(edge => orientation(edge.through, edge.along, to.minus(from)))
+        .abs()
+      == 3
 }
 
 fn casters_of(scene: Scene) -> List<List<(Point, Point, Point)>> {
@@ -229,7 +233,7 @@ fn stretch(a: Point, b: Point, light: Point, eye: Point) -> Face? {
   Face { edges, inside: if height > 0.0 { -1 } else { 1 }, plane, height }
 }
 
-fn Source.count(self, ray: Vector, depth: F32) -> Int {
+fn Source.count(self, ray: Ray, depth: F32) -> Int {
   lifted = F64(depth * (1.0 + 1.0 / 65_536.0))
   @around_eye + @walls.sum(wall => {
     if wall.face.covers(ray) and wall.face.nearness(ray) > lifted { wall.step } else { 0 }
@@ -317,7 +321,7 @@ fn amount_at(texture: Texture, u: Place, v: Place, part: Int) -> F32 {
 
 data World { scene: read Scene, view: View, triangles: List<Triangle>, sources: List<Source> }
 
-fn World.nearest(self, ray: Vector) -> Triangle? {
+fn World.nearest(self, ray: Ray) -> Triangle? {
   var best: Triangle? = none
   for triangle in @triangles {
     if not triangle.face.covers(ray) { continue }
