@@ -105,6 +105,8 @@ pub fn Body.place(object: Object, view: View, sources: [Source]) -> Body? {
   body.volumes.reserve_exact(casts.size)
   for first in 0..max(casts.size, 1) by per_pass {
     invariant body.is_sound(sources.size) and identical(body.object, object)
+
+    // A mesh that blocks no light gets no volume.
     invariant not casts.is_empty() or (body.volumes.is_empty() and body.shut_away.is_empty())
 
     some_casts = casts[first..].first_items(per_pass)

@@ -173,6 +173,7 @@ inline fn meet_all(
   }
 
   for n in 0..arrivals.size {
+    // The table keeps up with the replay, 16 triangles at a time.
     invariant table == table_after(triangles, last_slot, 3 * min(first + 16 * n, triangles.size))
 
     arrivals[n].meet(edit table, triangles, first + 16 * n)
