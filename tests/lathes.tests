@@ -41,6 +41,11 @@ test "the last point is at the first if it's within a millionth of the greatest 
   expect open_edges_at(each(1.0, 1_000.0, 0.001), outline) == open
 }
 
+test "a last point that's near both the axis and the first point goes with the first" {
+  ring = lathe([vec2(0.000_001_5, 0.0), vec2(1.0, 0.0), vec2(1.0, 1.0), vec2(0.000_000_8, 0.0)], 8)
+  expect ring.is_closed() and ring.points()[24] == vec3(0.000_001_5, 0.0, 0.0)
+}
+
 // Returns an outline that's exactly closed, and its greatest distance from the axis. It's a ring's
 // or a vase's, of any size, and may be on either side of the axis.
 fn any_outline(edit rng: Rng, is_ring: Bool) -> (List<Vec2<F64>>, F64) {
