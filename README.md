@@ -32,7 +32,7 @@ fn main() {
 
 | Name | What it is |
 |-|-|
-| `Mesh.new(points, triangles)` | A mesh of your own. `is_closed()` says whether it casts a shadow, and `open_edges()` says where it leaks. A mesh that bends has to be made again for each pose, and `triangles()` gives them back with your own point numbers. One with two corners at one position is dropped and doesn't come back, so keep your own lists if a pose may fold one up. |
+| `Mesh.new(points, triangles)` | A mesh of your own. `is_closed()` says whether it casts a shadow, and `open_edges()` says where it leaks. A mesh that bends has to be made again for each pose, and `triangles()` gives your triangles back with your own point numbers. A triangle with two corners at one position is dropped and doesn't come back, so keep your own lists if a pose may fold one up. |
 | `Mesh.with_coordinates(points, triangles, coordinates)` | The same, with three `vec2(u, v)` for each triangle, so that it can be textured. `coordinates()` returns those of `triangles()`, to make the next pose with. |
 | `Texture.new(width, height, texels)` | A picture of 1 to 4,096 texels each way, given as a frame's `pixels` are. It fails with a `TextureProblem` that names what's wrong. |
 | `cube()`, `lathe(outline, sides)` | Ready-made meshes, with coordinates. A lathe makes balls, pillars, urns and rings. It's closed if its outline starts and ends on the axis, or ends where it started, to within a millionth of its greatest radius. |
