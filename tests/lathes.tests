@@ -105,3 +105,9 @@ test "an end that misses by more stays where it is, and so does any other point"
   expect not made.is_closed()
   for n, point in outline { expect made.points()[4 * n].xy() == point }
 }
+
+test "a lathe with very few sides is still closed" {
+  (sides, triangles) = each((0, 0), (1, 0), (2, 4), (3, 6))
+  made = lathe([vec2(0.0, -1.0), vec2(1.0, 0.0), vec2(0.0, 1.0)], u16(sides))
+  expect made.triangles().size == triangles and made.is_closed()
+}

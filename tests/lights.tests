@@ -94,24 +94,30 @@ test "the order of the lights makes no difference" (seed: Int) {
   expect render(Scene { ..scene, lights }, lens).pixels == before.pixels
 }
 
-test "a light's rectangle fits its reach closely" {
-  lens = Camera {
-    eye: vec3(0.0, 0.0, 5.0),
-    target: vec3(0.0, 0.0, 0.0),
-    width: 200,
-    height: 100,
-    field_of_view: 90.0,
-  }
+const wide = Camera {
+  eye: vec3(0.0, 0.0, 5.0),
+  target: vec3(0.0, 0.0, 0.0),
+  width: 200,
+  height: 100,
+  field_of_view: 90.0,
+}
 
+test "a light's rectangle fits its reach closely" {
   light = Light { at: vec3(0.0, 0.0, 0.0), reach: 3.0 }  // Its edge is 37.5 pixels from the middle.
-  expect light_rectangle(light, lens) == Rectangle { left: 62, top: 12, right: 138, bottom: 88 }
+  expect light_rectangle(light, wide) == Rectangle { left: 62, top: 12, right: 138, bottom: 88 }
   around_the_eye = Light { ..light, reach: each(5.1, F64.infinity()) }
-  expect light_rectangle(around_the_eye, lens)
+  expect light_rectangle(around_the_eye, wide)
     == Rectangle { left: 0, top: 0, right: 200, bottom: 100 }
   expect light_rectangle(
     Light { ..light, at: each(vec3(0.0, 0.0, 9.0), vec3(30.0, 0.0, 0.0)) },
-    lens,
+    wide,
   ) == Rectangle { left: 0, top: 0, right: 0, bottom: 0 }
+}
+
+test "a light that's just out of view past a corner may still have a rectangle" {
+  light = Light { at: vec3(16.0, 9.0, 0.0), reach: 3.0 }
+  expect light_rectangle(light, wide) == Rectangle { left: 195, top: 0, right: 200, bottom: 2 }
+  expect light_rectangle(Light { ..light, reach: 2.7 }, wide).is_empty()
 }
 
 // The light is so bright that it shows right up to its reach.

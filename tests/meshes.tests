@@ -81,3 +81,15 @@ test "a lid that touched its chest lifts off it in the next pose" {
   camera = Camera { eye: vec3(0.0, 1.0, 5.0), target: up, width: 101, height: 101 }
   expect render(scene, camera).pixel(50, 50) == 0
 }
+
+test "a triangle that one pose folds up is missing from the next" {
+  cube = shadows.cube()
+  var points = copy cube.points()
+  points[1] = points[0]
+  folded = Mesh.new(points, cube.triangles())
+  expect folded.is_closed() and folded.triangles().size == 10
+
+  next = Mesh.new(cube.points(), folded.triangles())
+  expect next.open_edges().map(edge => (edge.low, edge.high)).sorted()
+    == [(0, 3), (0, 5), (1, 3), (1, 5)]
+}

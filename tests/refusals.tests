@@ -1,7 +1,10 @@
 // A scene is refused only for a reason that's true of it.
 
 import random
-import shadows { Camera, CameraProblem, Color, Object, Scene, SceneProblem, Texture, render }
+import shadows {
+  Camera, CameraProblem, Color, Light, Object, Scene, SceneProblem, Texture, light_rectangle,
+  render, rgb,
+}
 import vectors { Vec2, Vec3, vec2, vec3 }
 import extra/space { Quat }
 import ./scenes
@@ -145,4 +148,48 @@ test "an object is refused for a texture with no coordinates, or for a bad repea
   }
 
   expect render(Scene { objects: [good, bare] }, camera).open_objects == [1]
+}
+
+const wide = Camera {
+  eye: vec3(0.0, 0.0, 5.0),
+  target: vec3(0.0, 0.0, 0.0),
+  width: 200,
+  height: 100,
+  field_of_view: 90.0,
+}
+
+fn reason_for(scene: Scene, lens: Camera) -> Text {
+  ("drawn {render(scene, lens).width} wide") catch problem { "{problem}" }
+}
+
+test "`light_rectangle` refuses what `render` would" {
+  good = Light { at: vec3(16.0, 9.0, 0.0), reach: 3.0 }
+  (light, width, reason) = each(
+    (Light { ..good, reach: -1.0 }, 200, "the reach of light 0 isn't 0 or more"),
+    (
+      Light { ..good, color: rgb(10_001.0, 1.0, 1.0) },
+      200,
+      "light 0 has a color with a part that isn't from 0 to 10,000",
+    ),
+    (
+      Light { ..good, at: vec3(0.0, 2e6, 0.0) },
+      200,
+      "light 0 isn't within 1,048,576 units of the origin",
+    ),
+    (good, 0, "the frame's width or height isn't from 1 to 65,535"),
+  )
+
+  lens = Camera { ..wide, width }
+  expect light_rectangle(light, lens) fails problem and "{problem}" == reason
+  expect reason_for(Scene { objects: [], lights: [light] }, lens) == reason
+}
+
+test "positions are the last faults to be named, and an object's comes before a light's" {
+  cube = Object { mesh: shadows.cube() }
+  var scene = Scene { objects: [cube], lights: [Light { at: vec3(0.0, 2e6, 0.0), reach: 1.0 }] }
+  expect reason_for(scene, wide) == "light 0 isn't within 1,048,576 units of the origin"
+  scene.objects.push(Object { ..cube, at: vec3(2e6, 0.0, 0.0) })
+  expect reason_for(scene, wide) == "a point of object 1 isn't within 1,048,576 units of the origin"
+  scene.lights.push(Light { at: vec3(0.0, 0.0, 0.0), reach: -1.0 })
+  expect reason_for(scene, wide) == "the reach of light 1 isn't 0 or more"
 }

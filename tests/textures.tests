@@ -338,3 +338,31 @@ test "so does a very wide lens, in a frame that's one pixel high" {
 
   expect shot(pane, lens).pixels == texels
 }
+
+test "a cube that's squashed flat shows its texture mirrored from behind" {
+  (thickness, z, color) =
+    each((0.0, 5.0, red), (0.0, -5.0, blue), (0.001, 5.0, red), (0.001, -5.0, red))
+  sign = Object {
+    ..box(),
+    scale: vec3(2.0, 2.0, thickness),
+    texture: Texture.new(2, 1, [red, blue]),
+  }
+
+  lens = Camera { ..square(101), eye: vec3(0.0, 0.0, z), field_of_view: 60.0 }
+  expect shot(sign, lens).pixel(40, 50) == color
+}
+
+test "a textured glow is added to a textured color, and is all that a deep gloom leaves" {
+  crate = Object {
+    ..box(),
+    texture: Texture.new(1, 2, [red, blue]),
+    glow: rgb(0.36, 0.36, 0.36),
+    glow_texture: Texture.new(2, 1, [white, 0]),
+  }
+
+  var scene = Scene { objects: [crate], ambient: rgb(1.0, 1.0, 1.0) }
+  expect render(scene, square(2)).pixels == [0xff9999, red, 0x9999ff, blue]
+  color = rgb(10_000.0, 10_000.0, 10_000.0)
+  scene.lights.push(Light { at: camera.eye, reach: F64.infinity(), color, is_gloom: true })
+  expect render(scene, square(2)).pixels == [0x999999, 0, 0x999999, 0]
+}

@@ -190,3 +190,14 @@ test "a shadow whose rim is very sensitive to where the light is stays within wh
   scene = scenes.mounted(jumble, seed)
   expect wrong_pixels(render(scene, lens), scene, lens, may_move: true) == []
 }
+
+test "a wall lamp whose position went through an F32 can be shut in" {
+  objects = [
+    block(vec3(50.1, -0.5, 0.0), vec3(20.0, 1.0, 20.0)),
+    block(vec3(49.6, 2.0, 0.0), vec3(1.0, 4.0, 20.0)),
+  ]
+
+  lens = Camera { ..camera, eye: vec3(54.1, 2.0, 3.0), target: vec3(54.1, 0.0, 0.0) }
+  (x, color) = each((50.1, 0xc6c6c6), (50.101, 0xc6c6c6), (F64(F32(50.1)), 0))
+  expect lit_from(vec3(x, 3.0, 0.0), objects, lens).pixel(50, 50) == color
+}
