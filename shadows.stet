@@ -8,6 +8,7 @@ must only panic explicitly
 import vectors { Vec2 }
 import ./src/frame
 import ./src/mesh
+import ./src/rectangle
 import ./src/scene
 import ./src/source
 import ./src/texture
@@ -27,7 +28,7 @@ pub type SceneProblem = scene.SceneProblem
 pub type Camera = view.Camera
 pub type CameraProblem = view.CameraProblem
 pub type Frame = frame.Frame
-pub type Rectangle = view.Rectangle
+pub type Rectangle = rectangle.Rectangle
 pub type Coverage = source.Coverage
 
 // Draws a scene as the camera sees it. `coverage` only changes how long that takes.

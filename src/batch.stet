@@ -8,8 +8,9 @@ import ./lanes { Row, each_bit, first_bits, lesser, row_by, tile_size }
 import ./lighting { Facet }
 import ./mesh { are_sound, has_corners_below }
 import ./raster
+import ./rectangle { Rectangle }
 import ./steps
-import ./view { Rectangle, View }
+import ./view { View }
 
 // The corners of 16 triangles, as offsets from the eye.
 pub data Corners { a: [Vec3<F64>; 16], b: [Vec3<F64>; 16], c: [Vec3<F64>; 16] }

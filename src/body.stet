@@ -3,17 +3,19 @@
 import masks { Lane16 }
 import vectors { Vec3, vec3 }
 import extra/space { Affine, Mat3, Quat }
+import ./bands { Lines }
 import ./batch { Batch }
 import ./bounds { Crate }
 import ./chart { Charts }
 import ./exact { Point }
 import ./mesh { Mesh }
 import ./raster { Face }
+import ./rectangle { Rectangle }
 import ./walls { Walls }
 import ./scene { Object }
 import ./sides { most_viewpoints, sides_of }
 import ./source { Source }
-import ./view { Lines, Rectangle, View }
+import ./view { View }
 import ./volume { Cast, Volume }
 
 // Some of a body's triangles, and the pixels that each batch, and all of them, may cover.

@@ -6,8 +6,9 @@
 import vectors { Vec3, vec3 }
 import ./lanes { greater, half_tile, lane_number, lesser, row_by, tile_size }
 import ./layers { Layer, Layers, Picks }
+import ./rectangle { Rectangle }
 import ./spine { Spine }
-import ./view { Ball, Rectangle, View }
+import ./view { Ball, View }
 import ./exact { fused_dot }
 
 // A box around a mesh, along three unit axes that are at right angles.

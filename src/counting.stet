@@ -5,6 +5,7 @@
 // is zero. That lets each be counted by itself, and only at pixels that are still lit.
 
 import masks { Lane16 }
+import ./bands { in_band }
 import ./body { Shadow, Shadows }
 import ./depth { DepthBand, run_size, run_width }
 import ./lanes {
@@ -16,7 +17,7 @@ import ./lighting { Lamp }
 import ./raster { Face, clearance }
 import ./source { Source }
 import ./survey { Part, Survey, Sweep }
-import ./view { View, in_band }
+import ./view { View }
 import ./walls { Walls }
 
 // The pixels of a run of tiles that a light isn't hidden from, and the layers that have any.

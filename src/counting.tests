@@ -4,8 +4,8 @@ import ./edges { Window }
 import ./exact { orientation }
 import ./layers { Layer }
 import ./ray { Ray }
+import ./rectangle { Rectangle }
 import ./trials { any_direction, any_size, origin, snapped }
-import ./view { Rectangle }
 import ./walls { Rims }
 
 // Returns a sweep of just the tile that has pixel x and y, whose spots are all at one depth.

@@ -5,6 +5,7 @@
 // any order.
 
 import masks { Lane16 }
+import ./bands { Lines, in_band }
 import ./batch { Batch }
 import ./body { Body, Skin }
 import ./chart { Charts }
@@ -15,7 +16,7 @@ import ./lanes {
 import ./plane { Order, Plane }
 import ./raster { Face, clearance }
 import ./scene { Object, Paint }
-import ./view { Lines, View, in_band }
+import ./view { View }
 
 pub data Entry { body: Int, object: read Object, paint: Paint, skin: read Skin }
 

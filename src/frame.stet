@@ -7,10 +7,11 @@ import ./depth
 import ./exact { Point }
 import ./lanes { tile_size }
 import ./mesh { is_modest }
+import ./rectangle { Rectangle }
 import ./scene { Color, Light, Object, Paint, Scene, SceneProblem }
 import ./shading
 import ./source { Coverage, Source }
-import ./view { Camera, Rectangle, View }
+import ./view { Camera, View }
 
 // This many take 1 GB.
 const most_pixels = 268_435_456

@@ -3,8 +3,9 @@
 import ./exact { Point }
 import ./layers { margin }
 import ./lighting { Lamp }
+import ./rectangle { Rectangle }
 import ./scene { Light }
-import ./view { Ball, Rectangle, View }
+import ./view { Ball, View }
 
 // Whether to skip the pixels that a light can't reach. The frame is the same either way.
 pub type Coverage = light_rectangles | whole_frame

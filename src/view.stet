@@ -5,6 +5,7 @@ import vectors { Vec3, vec3 }
 import ./exact { Point, close_cross, fused_dot }
 import ./lanes { Row, greater, lesser, row_by }
 import ./ray { Ray, fineness }
+import ./rectangle { Rectangle }
 
 pub data Camera {
   eye: Vec3<F64>,
@@ -27,130 +28,6 @@ pub CameraProblem is Shown {
       :bad_field_of_view => "the camera's field of view isn't from 0.1 to 179 degrees"
       :bad_size => "the frame's width or height isn't from 1 to 65,535"
     }
-  }
-}
-
-// The pixels from `left` and `top`, up to but not including `right` and `bottom`.
-pub data Rectangle { left: Int, top: Int, right: Int, bottom: Int }
-
-pub fn Rectangle.is_empty(self) -> Bool { @left >= @right or @top >= @bottom }
-
-pub fn Rectangle.has(self, x: Int, y: Int) -> Bool { @left <= x < @right and @top <= y < @bottom }
-
-// Whether it's inside the largest frame.
-pub spec fn Rectangle.fits(self) -> Bool {
-  0 <= @left <= 65_535 and 0 <= @top <= 65_535 and 0 <= @right <= 65_535 and 0 <= @bottom <= 65_535
-}
-
-internal fn Rectangle.meets_rows(self, top: Int, bottom: Int) -> Bool {
-  (@top < bottom) & (top < @bottom)
-}
-
-// A rectangle's lines of pixels, which are small enough to be scanned in bulk.
-pub data Lines { top: u16, bottom: u16 }
-
-internal fn Rectangle.lines(self) -> Lines {
-  proved require @fits()
-
-  Lines { top: u16(@top), bottom: u16(@bottom) }
-}
-
-// Loops over the positions of those that meet the band whose first line is `y`. It has looked at
-// the groups of 16 before `end`, and the last one's are `left`.
-pub type InBand { pub readonly all: [Lines], y: u16, end: Size, left: u16 }
-  claim every k in 0..16 {
-    not lanes.has_bit(@left, k) or 0 <= @end - 16 + k < @all.size
-  }
-
-// Whether a position is still to come.
-pub spec fn InBand.has(self, n: Int) -> Bool {
-  if n >= @end {
-    meets_band(@all, n, @y)
-  } else {
-    n >= @end - 16 and lanes.has_bit(@left, n - @end + 16)
-  }
-}
-
-pub spec fn meets_band(all: [Lines], n: Int, y: u16) -> Bool {
-  0 <= n < all.size and all[n].top < y / 8 * 8 + 8 and y < all[n].bottom
-}
-
-pub inline fn in_band(all: [Lines], y: u16) -> InBand {
-  claim every n: Int { result.has(n) == meets_band(all, n, y) }
-
-  InBand { all, y, end: 0, left: 0 }
-}
-
-pub InBand is Iterator {
-  inline fn next(edit self) -> Int? {
-    claim @all.size == old @all.size and if result is some(n) { 0 <= n < @all.size }
-
-    // Each comes once, and none is passed over.
-    claim every n: Int { (old self).has(n) == (@has(n) or result == n) }
-    claim every n: Int { not @has(n) or (result is some(found) and found < n) }
-
-    while @left == 0 {
-      invariant every n: Int { (old self).has(n) == @has(n) }
-
-      if @end >= @all.size { return none }
-      (@left, @end) = (meeting_band(@all[@end..].first_items(16), @y), @end + 16)
-    }
-
-    k = @left.trailing_zeros()
-    @left &= @left - 1
-    @end - 16 + k
-  }
-}
-
-inline fn meeting_band(group: [Lines], y: u16) -> u16 {
-  require group.size <= 16
-
-  claim every k in 0..16 { lanes.has_bit(result, k) == meets_band(group, k, y) }
-
-  last = y | (lanes.tile_size - 1)
-  if group.size == 16 {
-    return masks.bitmask_x16(k => (group[k].top <= last) & (y < group[k].bottom))
-  }
-
-  var meeting: u16 = 0
-  for k, lines in group {
-    invariant every j in 0..16 {
-      lanes.has_bit(meeting, j) == (j < k and group[j].top <= last and y < group[j].bottom)
-    }
-
-    meeting |= u16((lines.top <= last) & (y < lines.bottom)) << k
-  }
-
-  meeting
-}
-
-internal fn Rectangle.empty() -> Rectangle { Rectangle { left: 0, top: 0, right: 0, bottom: 0 } }
-
-internal fn Rectangle.join(self, other: Rectangle) -> Rectangle {
-  claim every x: Int {
-    every y: Int { result.has(x, y) or not (@has(x, y) or other.has(x, y)) }
-  }
-
-  if @is_empty() { return other }
-  if other.is_empty() { return self }
-  Rectangle {
-    left: min(@left, other.left),
-    top: min(@top, other.top),
-    right: max(@right, other.right),
-    bottom: max(@bottom, other.bottom),
-  }
-}
-
-internal fn Rectangle.overlap(self, other: Rectangle) -> Rectangle {
-  claim every x: Int {
-    every y: Int { result.has(x, y) == (@has(x, y) and other.has(x, y)) }
-  }
-
-  Rectangle {
-    left: max(@left, other.left),
-    top: max(@top, other.top),
-    right: min(@right, other.right),
-    bottom: min(@bottom, other.bottom),
   }
 }
 

@@ -18,8 +18,9 @@ import ./edges { Origin, Window }
 import ./exact { Point }
 import ./lanes
 import ./mesh { Mesh, are_sound, lanes_are_tidy, most_parts }
+import ./rectangle { Rectangle }
 import ./source { Source }
-import ./view { Ball, Rectangle, View }
+import ./view { Ball, View }
 import ./walls { Rims, Walls }
 
 pub data Volume {
