@@ -4,6 +4,7 @@ import masks { Lane16 }
 import vectors { Vec3, vec3 }
 import ./edges { Edges, Window, ray_error }
 import ./exact { close_cross }
+import ./footprint { Footprint }
 import ./lanes { Row, each_bit, first_bits, lesser, row_by, tile_size }
 import ./lighting { Facet }
 import ./mesh { are_sound, has_corners_below }
@@ -94,15 +95,15 @@ pub simd fn sight(
     corners.fetch_some(points, triangles, numbers)
     var is_ahead = [u16(0); 16]
     for k in 0..16 {
-      (footprint, is_sure) = view.footprint_ahead(corners.a[k], corners.b[k], corners.c[k])
+      (footprint, is_sure) = Footprint.ahead(view, corners.a[k], corners.b[k], corners.c[k])
       (seen.left[k], seen.top[k]) = (footprint.left, footprint.top)
       (seen.right[k], seen.bottom[k]) = (footprint.right, footprint.bottom)
       is_ahead[k] = u16(is_sure)
     }
 
     each_bit(first_bits(numbers.size) & masks.bitmask_x16(k => is_ahead[k] == 0), k => {
-      ends = view.footprint(corners.a[k]).join(view.footprint(corners.b[k]))
-      pixels = ends.join(view.footprint(corners.c[k])).pixels() else Rectangle.empty()
+      ends = Footprint.of_point(view, corners.a[k]).join(Footprint.of_point(view, corners.b[k]))
+      pixels = ends.join(Footprint.of_point(view, corners.c[k])).pixels() else Rectangle.empty()
       (seen.left[k], seen.top[k]) = (u16(pixels.left), u16(pixels.top))
       (seen.right[k], seen.bottom[k]) = (u16(pixels.right), u16(pixels.bottom))
     })
@@ -198,7 +199,7 @@ inline fn Batch.new(view: View, corners: Corners, sightings: Sightings) -> Batch
     spread = F64(tile_size) * (per_x.abs() + per_y.abs())
     depths.least_trusted[k] =
       F32(1.14 * (spread + ray_error(b - a, c - a) * scale.abs() * 262_144.0))
-    depths.most[k] = view.most_nearness(a, b, c)
+    depths.most[k] = footprint.most_nearness(view, a, b, c)
 
     unit = close_cross(b - a, c - a).normalize_or_zero() * -F64(signs[k])
     (facets.normals[0][k], facets.normals[1][k], facets.normals[2][k]) = (unit.x, unit.y, unit.z)

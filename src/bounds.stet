@@ -4,12 +4,14 @@
 // its count at the eye changes nothing. All lengths are in steps of the grid, from the eye.
 
 import vectors { Vec3, vec3 }
+import ./ball { Ball }
+import ./footprint
 import ./lanes { greater, half_tile, lane_number, lesser, row_by, tile_size }
 import ./layers { Layer, Layers, Picks }
 import ./rectangle { Rectangle }
 import ./spine { Spine }
-import ./view { Ball, View }
 import ./exact { fused_dot }
+import ./view { View }
 
 // A box around a mesh, along three unit axes that are at right angles.
 pub type Crate { axes: [Vec3<F64>; 3], middle: [F64; 3], half_size: [F64; 3] }
@@ -169,7 +171,7 @@ pub fn Crate.shadow_rectangle(self, view: View, reach: Ball) -> Rectangle {
 simd fn Crate.swept(self, view: View, from: Vec3<F64>, part: F64) -> Rectangle {
   (center, shift) = (@center(), from * (part - 1.0))
   (x, y, z) = (@axes[0] * @half_size[0], @axes[1] * @half_size[1], @axes[2] * @half_size[2])
-  view.rectangle_of(k => {
+  footprint.rectangle_of(view, k => {
     center + x * end_of(k, 1) + y * end_of(k, 2) + z * end_of(k, 4) + shift * F64(k / 8)
   })
 }

@@ -1,5 +1,6 @@
 import vectors { vec3 }
 import ./exact { Point }
+import ./footprint { Footprint }
 import ./mesh { Mesh }
 import ./raster { depth_tolerance }
 import ./scene { Object }
@@ -66,9 +67,9 @@ test "tiles agree with exact geometry at every pixel" (
   (a, b, c) =
     (point(corners[0], sizes[0]), point(corners[1], sizes[1]), point(corners[2], sizes[2]))
   face = Face.triangle(view, a, b, c) else return
-  footprint =
-    view.footprint(a.minus(view.eye).floats()).join(view.footprint(b.minus(view.eye).floats()))
-  bounds = footprint.join(view.footprint(c.minus(view.eye).floats())).pixels()
+  footprint = Footprint.of_point(view, a.minus(view.eye).floats())
+    .join(Footprint.of_point(view, b.minus(view.eye).floats()))
+  bounds = footprint.join(Footprint.of_point(view, c.minus(view.eye).floats())).pixels()
   pixels = drawn(view, a, b, c)
   for y in 0..15 {
     for x in 0..31 {

@@ -1,11 +1,12 @@
 // A light as it stands in one frame.
 
+import ./ball { Ball }
 import ./exact { Point }
 import ./layers { margin }
 import ./lighting { Lamp }
 import ./rectangle { Rectangle }
 import ./scene { Light }
-import ./view { Ball, View }
+import ./view { View }
 
 // Whether to skip the pixels that a light can't reach. The frame is the same either way.
 pub type Coverage = light_rectangles | whole_frame
@@ -32,7 +33,7 @@ pub fn Source.place(light: Light, view: View, coverage: Coverage) -> Source? {
     position,
     lamp: Lamp.new(center, steps, light.color.parts(), light.is_gloom),
     reach,
-    rectangle: view.rectangle_around(reach),
+    rectangle: reach.rectangle(view),
   }
 }
 

@@ -7,6 +7,14 @@ import ./view { Camera, View }
 
 pub const origin = Point { x: 0, y: 0, z: 0 }
 
+pub const ahead = Camera {
+  eye: vec3(0.0, 0.0, 0.0),
+  target: vec3(0.0, 0.0, -1.0),
+  width: 4,
+  height: 2,
+  field_of_view: 90.0,
+}
+
 // Each power of ten from `low` to `high` is as likely as another.
 pub fn any_size(edit rng: Rng, low: F64, high: F64) -> F64 { low * (high / low).pow(rng.float()) }
 

@@ -11,6 +11,7 @@
 
 import masks
 import vectors { Vec3, vec3 }
+import ./ball { Ball }
 import ./bounds { Crate, Fences }
 import ./contact { Nook, Triangle }
 import ./depth { run_width }
@@ -20,7 +21,7 @@ import ./lanes
 import ./mesh { Mesh, are_sound, lanes_are_tidy, most_parts }
 import ./rectangle { Rectangle }
 import ./source { Source }
-import ./view { Ball, View }
+import ./view { View }
 import ./walls { Rims, Walls }
 
 pub data Volume {
