@@ -8,9 +8,10 @@ import ./batch { Sightings }
 import ./exact { close_cross, fused_dot }
 import ./lanes { lane_x, lane_y }
 import ./mesh { Coordinates }
+import ./ray { Rays }
 import ./scene { Object }
 import ./texture { Places }
-import ./view { Rays, View }
+import ./view { View }
 
 // A vector's dot product with each pixel's ray.
 data Ramp { at_origin: F64 = 0.0, per_x: F64 = 0.0, per_y: F64 = 0.0 }

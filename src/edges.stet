@@ -8,8 +8,8 @@ import masks { Lane16 }
 import vectors { Vec3, vec3 }
 import ./exact { close_cross, fused_dot }
 import ./lanes { Lanes, Row, greater, half_tile, lane_x, lane_y, lesser, row_by, tile_size }
+import ./ray { Rays }
 import ./rectangle { Rectangle }
-import ./view { Rays }
 
 // For each of 16 faces, a value that changes evenly across the screen.
 pub data Ramps { at_origin: Row = [0.0; 16], per_x: Row = [0.0; 16], per_y: Row = [0.0; 16] }

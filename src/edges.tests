@@ -1,8 +1,8 @@
 // Checks what floats say of a face against exact geometry, on faces that are hard for them.
 
 import random
+import ./ray { ray_length }
 import ./trials { any_direction, any_size, origin, snapped }
-import ./view { ray_length }
 
 test "a volume is within its error at each pixel of its window" (seed: Int) {
   set_time_limit(120s)

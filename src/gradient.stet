@@ -10,8 +10,8 @@ import vectors { Vec3 }
 import ./depth { Run, run_width }
 import ./lanes { Row, greater, half_tile, has_bit, lane_number, lane_x, lane_y, row_by, tile_size }
 import ./lighting { Lamp, Part, white }
+import ./ray { Rays }
 import ./scene { Paint }
-import ./view { Rays }
 
 // For each tile of a run, the terms of a quadratic in x and y, which are in pixels from its middle.
 // It's within `error` of what it stands for, all over the tile.

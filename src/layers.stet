@@ -10,7 +10,7 @@ import ./lanes {
   Lanes, Row, bits_of, greater, half_tile, has_lane, lane_number, lesser, row_by, tile_size,
 }
 import ./raster { clearance }
-import ./view { Rays }
+import ./ray { Rays }
 
 // For each tile of a run, the least and the most nearness at which a layer is tested for shadow.
 pub data Layer { least: Row, most: Row }

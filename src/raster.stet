@@ -3,7 +3,8 @@
 
 import ./edges { ray_error }
 import ./exact { Point, Vector }
-import ./view { View, ray_length }
+import ./ray { ray_length }
+import ./view { View }
 
 // Two vectors that span a plane. The first leads to a mesh's point, if the plane is an edge's.
 data Span { through: Vector, along: Vector }

@@ -2,6 +2,8 @@
 //
 // The step from one pixel's ray to the next may be added up 65,535 times, and so is its rounding.
 // So a ray is much finer than a `Vector`, and its volumes take more than an i128.
+//
+// fan.stet aims a camera's rays. That may panic if one doesn't fit, which nothing here may do.
 
 must not panic
 
@@ -10,26 +12,35 @@ import vectors { Vec3, vec3 }
 import ./exact { Normal, Point, Vector, cross, hairs, true_volume }
 
 // Each unit of a `Vector` is this many of a ray's.
-pub const fineness = 1 << 22
+pub const parts_per_unit = 1 << 22
+
+// A camera's longest ray is about this many units long.
+pub const ray_length = 1_099_511_627_776.0
 
 pub data Ray { x: Int, y: Int, z: Int }
 
 // Returns it in a `Vector`'s units, to the last bit.
 pub inline fn Ray.floats(self) -> Vec3<F64> {
-  vec3(F64(@x), F64(@y), F64(@z)) * (1.0 / F64(fineness))
+  vec3(F64(@x), F64(@y), F64(@z)) * (1.0 / F64(parts_per_unit))
 }
 
-type Parts = Int where 0 <= it < fineness
+// A camera's rays as floats, scaled so that none is longer than 1. A point's *nearness* is the
+// number that its pixel's ray is divided by to reach it, in steps of the grid.
+pub data Rays { first: Vec3<F64>, per_x: Vec3<F64>, per_y: Vec3<F64> }
 
-// A `whole` number, and some `parts` of the next, of which there are `fineness`.
+pub inline fn Rays.at(self, x: F64, y: F64) -> Vec3<F64> { @first + @per_x * x + @per_y * y }
+
+type Parts = Int where 0 <= it < parts_per_unit
+
+// A `whole` number, and some `parts` of the next, of which there are `parts_per_unit`.
 pub data Wide { whole: i128, parts: Parts }
 
-spec fn Wide.value(self) -> Int { @whole * fineness + @parts }
+spec fn Wide.value(self) -> Int { @whole * parts_per_unit + @parts }
 
 inline fn Wide.of(parts: i128) -> Wide {
   claim result.value() == parts
 
-  Wide { whole: parts >> 22, parts: Int(parts & (fineness - 1)) }
+  Wide { whole: parts >> 22, parts: Int(parts & (parts_per_unit - 1)) }
 }
 
 pub inline fn Wide.sign(self) -> Int {
@@ -38,17 +49,21 @@ pub inline fn Wide.sign(self) -> Int {
   if @whole < 0 { -1 } else { Int(@whole > 0 or @parts > 0) }
 }
 
-pub inline fn Wide.float(self) -> F64 { F64(@whole) + F64(@parts) * (1.0 / F64(fineness)) }
+pub inline fn Wide.float(self) -> F64 { F64(@whole) + F64(@parts) * (1.0 / F64(parts_per_unit)) }
 
 pub fn Wide.in_parts(self) -> Integer {
-  Integer.from_i128(@whole).mul_int(fineness).add_int(@parts)
+  Integer.from_i128(@whole).mul_int(parts_per_unit).add_int(@parts)
 }
 
 pub inline fn Ray.dot(self, normal: Normal) -> Wide {
   claim result.value() == normal[0] * @x + normal[1] * @y + normal[2] * @z
 
   whole = exact.dot(normal, Vector { x: @x >> 22, y: @y >> 22, z: @z >> 22 })
-  parts = Vector { x: @x & (fineness - 1), y: @y & (fineness - 1), z: @z & (fineness - 1) }
+  parts = Vector {
+    x: @x & (parts_per_unit - 1),
+    y: @y & (parts_per_unit - 1),
+    z: @z & (parts_per_unit - 1),
+  }
 
   // Most cameras' rays are whole vectors.
   if parts.x | parts.y | parts.z == 0 { return Wide { whole, parts: 0 } }

@@ -15,13 +15,14 @@ test "a ray has the volumes of a vector that points the same way, however short 
   for _ in 0..50 {
     (offset, u, v) = (any_vector(edit rng), any_vector(edit rng), any_vector(edit rng))
     expected = exact.volume(offset, u, v)
-    expect Ray { x: v.x * fineness, y: v.y * fineness, z: v.z * fineness }.volume(offset, u)
-      == expected
+    expect Ray { x: v.x * parts_per_unit, y: v.y * parts_per_unit, z: v.z * parts_per_unit }.volume(
+      offset, u,
+    ) == expected
 
-    scale = rng.between(1, fineness)
+    scale = rng.between(1, parts_per_unit)
     short = Ray { x: v.x * scale, y: v.y * scale, z: v.z * scale }
     expect short.orientation(offset, u) == exact.orientation(offset, u, v)
-    expect (short.volume(offset, u) * F64(fineness) / F64(scale) - expected).abs()
+    expect (short.volume(offset, u) * F64(parts_per_unit) / F64(scale) - expected).abs()
       <= 1e-15 * expected.abs()
   }
 }

@@ -10,9 +10,10 @@ import ./depth { DepthBand, MixedTile, Run, Slope, is_surface, run_size, run_wid
 import ./gradient { Curve, Ground }
 import ./lanes { Lanes, bits_of, has_bit, lane_x, lane_y, lesser, row_by, tile_size }
 import ./lighting { Balance, Beam, Facet, Lamp, Part, Spots }
+import ./ray { Rays }
 import ./scene { Object, Paint }
 import ./texture
-import ./view { Rays, View }
+import ./view { View }
 
 // Shades a band into `pixels`, which holds its rows of the frame.
 pub simd fn shade_band(

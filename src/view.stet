@@ -1,8 +1,9 @@
-// The camera, and the ray that it sends through each pixel.
+// The camera, and the view that it has in one frame.
 
 import vectors { Vec3, vec3 }
 import ./exact { Point, close_cross }
-import ./ray { Ray, fineness }
+import ./fan { Fan, Lens }
+import ./ray { Ray, Rays }
 
 pub data Camera {
   eye: Vec3<F64>,
@@ -27,12 +28,6 @@ pub CameraProblem is Shown {
     }
   }
 }
-
-// Rays are whole numbers of tiny parts, so that they too are exact. The longest is about this long.
-pub const ray_length = 1_099_511_627_776.0
-
-// Tiles at the right and the bottom may reach this many pixels past the frame.
-const overhang = 8
 
 pub type View {
   pub readonly eye: Point,
@@ -62,11 +57,7 @@ pub fn View.new(camera: Camera) -> View fails CameraProblem {
   right = across.normalize_or_zero()
 
   half_pixel = (camera.field_of_view.to_radians() / 2.0).tan() / F64(height)
-  lens = Lens { forward, right, half_pixel, width: u16(width), height: u16(height) }
-
-  // Most cameras have no need of the finest rays, and games rely on their frames not changing.
-  coarse = lens.fan(fineness)
-  fan = if lens.is_served_by(coarse) { coarse } else { lens.fan(1) }
+  fan = Fan.new(Lens { forward, right, half_pixel, width: u16(width), height: u16(height) })
 
   (first, per_x, per_y) = (fan.first.floats(), fan.per_x.floats(), fan.per_y.floats())
   (x, y, depth) = (per_y.cross(first), first.cross(per_x), per_x.cross(per_y))
@@ -81,80 +72,13 @@ fn direction_of(v: Vec3<F64>) -> Vec3<F64>? {
   v.map(part => part / v.max_abs_component()).normalize()
 }
 
-// A camera's unit directions, and the size of half a pixel at a depth of 1.
-data Lens { forward: Vec3<F64>, right: Vec3<F64>, half_pixel: F64, width: u16, height: u16 }
-
-// The ray through the top left pixel, and what's added to it for each pixel across and down.
-data Fan { first: Ray, per_x: Ray, per_y: Ray }
-
-// Returns its rays, in multiples of `grain`.
-fn Lens.fan(self, grain: Int) -> Fan {
-  scale = ray_length / (@half_pixel * F64(Int(@width) + @height + 4 * overhang)).hypot(1.0)
-  half_x = rounded(@right * (@half_pixel * scale), grain)
-  half_y = rounded(@forward.cross(@right) * (@half_pixel * scale), grain)
-  middle = rounded(@forward * scale, grain)
-  Fan {
-    first: plus(plus(middle, half_x, 1 - Int(@width)), half_y, 1 - Int(@height)),
-    per_x: plus(half_x, half_x, 1),
-    per_y: plus(half_y, half_y, 1),
-  }
-}
-
-// Whether each ray is within 1/100 of a pixel of where it should be. The corners' are the farthest
-// out.
-fn Lens.is_served_by(self, fan: Fan) -> Bool {
-  (last_x, last_y) = (Int(@width) - 1, Int(@height) - 1)
-  [(0, 0), (last_x, 0), (0, last_y), (last_x, last_y)].all(((x, y)) => {
-    ray = fan.at(x, y).floats()
-    pixel = 2.0 * @half_pixel * ray.dot(@forward)
-    across = ray.dot(@right) / pixel - (F64(x) - F64(last_x) / 2.0)
-    down = ray.dot(@forward.cross(@right)) / pixel - (F64(y) - F64(last_y) / 2.0)
-    across.hypot(down) <= 0.0099
-  })
-}
-
-fn rounded(v: Vec3<F64>, grain: Int) -> Ray {
-  parts = v.map(n => (n * (F64(fineness) / F64(grain))).round() * F64(grain))
-  Ray {
-    x: in_range(parts.x.to_int()),
-    y: in_range(parts.y.to_int()),
-    z: in_range(parts.z.to_int()),
-  }
-}
-
-inline fn plus(start: Ray, step: Ray, times: Int) -> Ray {
-  Ray {
-    x: in_range(Int.of(i128(times) * step.x + start.x)),
-    y: in_range(Int.of(i128(times) * step.y + start.y)),
-    z: in_range(Int.of(i128(times) * step.z + start.z)),
-  }
-}
-
-inline fn in_range(part: Int?) -> Int {
-  part else panic("no ray through a tile of the frame is much longer than `ray_length`")
-}
-
-inline fn Fan.at(self, x: Int, y: Int) -> Ray { plus(plus(@first, @per_x, x), @per_y, y) }
-
 // Returns the direction from the eye through the middle of a pixel.
 pub fn View.exact_ray(self, x: Int, y: Int) -> Ray { @fan.at(x, y) }
+
+pub inline fn View.rays(self) -> Rays { @fan.floats() }
 
 // Rounds an offset down to whole steps. If that's outside the world, it returns the eye's own.
 pub fn View.onto_grid(self, offset: Vec3<F64>) -> Vec3<F64> {
   below = offset.map(n => n.floor())
   if exact.is_on_grid(@eye.floats() + below) { below } else { vec3(0.0, 0.0, 0.0) }
 }
-
-// The same rays as floats, scaled so that none is longer than 1. A point's *nearness* is the number
-// that its pixel's ray is divided by to reach it, in steps of the grid.
-pub data Rays { first: Vec3<F64>, per_x: Vec3<F64>, per_y: Vec3<F64> }
-
-pub inline fn View.rays(self) -> Rays {
-  Rays {
-    first: @fan.first.floats() * (1.0 / ray_length),
-    per_x: @fan.per_x.floats() * (1.0 / ray_length),
-    per_y: @fan.per_y.floats() * (1.0 / ray_length),
-  }
-}
-
-pub inline fn Rays.at(self, x: F64, y: F64) -> Vec3<F64> { @first + @per_x * x + @per_y * y }

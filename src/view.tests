@@ -1,4 +1,6 @@
 import random
+import ./fan { overhang }
+import ./ray { ray_length }
 import ./trials { ahead }
 
 test "x runs right and y runs down, through the middles of square pixels" {

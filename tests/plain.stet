@@ -7,8 +7,8 @@ import vectors { Vec2, Vec3 }
 import extra/space { Affine, Quat }
 import /src/exact { Point, Vector, close_cross, fused_dot, orientation }
 import /src/plane { Plane }
-import /src/ray { Ray }
-import /src/view { Rays, View, ray_length }
+import /src/ray { Ray, Rays, ray_length }
+import /src/view { View }
 
 data Span { through: Vector, along: Vector }
 
