@@ -63,20 +63,20 @@ pub fn dot(normal: Normal, v: Vector) -> i128 {
   normal[0] * v.x + normal[1] * v.y + normal[2] * v.z
 }
 
-// A signed volume. If it would be 0 but for the nudge, `fineness` says which hair decided it.
-data Volume { amount: i128, fineness: Int where 0 <= it <= 3 }
+// A signed volume. If it would be 0 but for the nudge, `hair` says which of `hairs` decided it.
+pub data Nudged<Amount> { amount: Amount, hair: Int where 0 <= it <= 3 }
 
-fn nudged_volume(offset: Vector, u: Vector, v: Vector) -> Volume {
+fn nudged_volume(offset: Vector, u: Vector, v: Vector) -> Nudged<i128> {
   // A tie is only left when there's no plane to be on one side of.
   claim (result.amount == 0)
     == (u.y * v.z == u.z * v.y and u.z * v.x == u.x * v.z and u.x * v.y == u.y * v.x)
 
   [x, y, z] = cross(u, v)
   amount = dot([x, y, z], offset)
-  if amount != 0 { return Volume { amount, fineness: 0 } }
-  if y != 0 { return Volume { amount: -y, fineness: 1 } }
-  if x != 0 { return Volume { amount: -x, fineness: 2 } }
-  Volume { amount: -z, fineness: 3 }
+  if amount != 0 { return Nudged { amount, hair: 0 } }
+  if y != 0 { return Nudged { amount: -y, hair: 1 } }
+  if x != 0 { return Nudged { amount: -x, hair: 2 } }
+  Nudged { amount: -z, hair: 3 }
 }
 
 // Each hair is so much finer than the last that no i128 can make up the difference.
@@ -87,7 +87,7 @@ pub const hairs = [1.0, 1e-60, 1e-120, 1e-180]
 // parallel.
 pub fn volume(offset: Vector, u: Vector, v: Vector) -> F64 {
   found = nudged_volume(offset, u, v)
-  F64(found.amount) * hairs[found.fineness]
+  F64(found.amount) * hairs[found.hair]
 }
 
 // Whether only the nudge keeps a volume from 0.

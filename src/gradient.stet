@@ -142,10 +142,10 @@ pub inline fn Curve.add(edit self, strength: Curve, amount: F32, lit: u16) {
 }
 
 // A curve of levels is in these parts of a level.
-const fineness = 65_536
+const parts_per_level = 65_536
 
 // With a larger error than this, so many pixels would be left over that there'd be no gain.
-const most_error: F32 = 0.06 * F32(fineness)
+const most_error: F32 = 0.06 * F32(parts_per_level)
 
 // A surface that sends less is taken to send this much, so all of its tiny level may be error.
 const least_sent: F32 = 1e-12
@@ -163,7 +163,7 @@ pub inline fn Curve.reflect(edit self, ambient: F32, paint: Paint, part: Part) -
 
   for k in 0..16 {
     sent = greater(color * (@value[k] + ambient) + glow, least_sent)
-    (level, scale) = (sent.sqrt() * F32(255 * fineness), color / sent)
+    (level, scale) = (sent.sqrt() * F32(255 * parts_per_level), color / sent)
     linear = most_linear(@x[k], @y[k]) * scale
     bent = (most_square(@xx[k], @xy[k], @yy[k]) + @error[k]) * scale
     whole = linear + bent
@@ -171,7 +171,7 @@ pub inline fn Curve.reflect(edit self, ambient: F32, paint: Paint, part: Part) -
       0.5 * @error[k] * scale + 0.125 * (linear + whole) * bent + 0.13 * whole * whole * whole
 
     (x, y, half) = (@x[k] * scale, @y[k] * scale, 0.5 * level)
-    @value[k] = level + F32(fineness / 2)
+    @value[k] = level + F32(parts_per_level / 2)
     (@x[k], @y[k]) = (half * x, half * y)
     @xx[k] = half * (@xx[k] * scale - 0.25 * x * x)
     @xy[k] = half * (@xy[k] * scale - 0.5 * x * y)
@@ -188,7 +188,7 @@ pub inline fn pixels_of(curves: [Curve; 3], tile: Lane16) -> ([[u32; 16]; 4], u6
   error = greater(greater(curves[0].error[tile], curves[1].error[tile]), curves[2].error[tile])
   (red, green) = (curves[0].highest(tile, error), curves[1].highest(tile, error))
   blue = curves[2].highest(tile, error)
-  margin = u32((2.0 * error).to_int_clamped(0, fineness))
+  margin = u32((2.0 * error).to_int_clamped(0, parts_per_level))
   var colors = [[u32(0); 16]; 4], unsettled: u64 = 0
   for row in 0..4 {
     (r, g, b) = (red[row], green[row], blue[row])
@@ -213,7 +213,7 @@ inline fn Curve.highest(self, tile: Lane16, error: F32) -> [[u32; 16]; 4] {
     for k in 0..16 {
       y = lane_y[16 * row + k] - half_tile
       level = @yy[tile].mul_add(y, slope[k]).mul_add(y, base[k])
-      levels[row][k] = u32(level.to_int_clamped(0, 256 * fineness - 1))
+      levels[row][k] = u32(level.to_int_clamped(0, 256 * parts_per_level - 1))
     }
   }
 

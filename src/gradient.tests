@@ -133,7 +133,7 @@ test "a level is within its curve's error, and a pixel that's settled is right" 
         (color * light + glow).sqrt() * 255.0 + 0.5
       })
 
-      expect curve.excess(tile, k => F64(levels[k]) * F64(fineness)) <= 1.0
+      expect curve.excess(tile, k => F64(levels[k]) * F64(parts_per_level)) <= 1.0
       (colors, unsettled) = pixels_of([curve; 3], tile)
       for k, level in levels {
         expect lanes.has_lane(unsettled, k)
@@ -146,7 +146,7 @@ test "a level is within its curve's error, and a pixel that's settled is right" 
 test "the level of a surface that sends no light is within its error too" {
   var curve = Curve {}
   expect curve.reflect(0.0, Paint { color: [1.0; 3], glow: [0.0; 3] }, 0) == 0xffff
-  expect curve.excess(0, _ => 0.5 * F64(fineness)) <= 1.0
+  expect curve.excess(0, _ => 0.5 * F64(parts_per_level)) <= 1.0
 }
 
 test "a level is within its error, wherever the light is within its own" (seed: Int) {
@@ -163,7 +163,7 @@ test "a level is within its error, wherever the light is within its own" (seed: 
   for tile in lanes.bits_of(curve.reflect(0.0, Paint { color: [color; 3], glow: [0.0; 3] }, 0)) {
     for slip in [-light.error[tile], light.error[tile]] {
       expect curve.excess(tile, k => {
-        ((F64(color) * (light.at(tile, k) + F64(slip))).sqrt() * 255.0 + 0.5) * F64(fineness)
+        ((F64(color) * (light.at(tile, k) + F64(slip))).sqrt() * 255.0 + 0.5) * F64(parts_per_level)
       }) <= 1.0
     }
   }

@@ -9,7 +9,7 @@ must not panic
 
 import big { Integer }
 import vectors { Vec3, vec3 }
-import ./exact { Normal, Point, Vector, cross, hairs, true_volume }
+import ./exact { Normal, Nudged, Point, Vector, cross, hairs, true_volume }
 
 // Each unit of a `Vector` is this many of a ray's.
 pub const parts_per_unit = 1 << 22
@@ -71,37 +71,37 @@ pub inline fn Ray.dot(self, normal: Normal) -> Wide {
   Wide { ..rest, whole: whole + rest.whole }
 }
 
-// Returns offset · (u × ray), where `offset` leads to a nudged point, and which hair decided it.
-inline fn Ray.nudged_volume(self, offset: Vector, u: Vector) -> (Wide, Int) {
-  claim 0 <= result.1 <= 3
-
+// Returns offset · (u × ray), where `offset` leads to a nudged point.
+inline fn Ray.nudged_volume(self, offset: Vector, u: Vector) -> Nudged<Wide> {
   // A tie is only left when there's no plane to be on one side of.
-  claim (result.0.value() == 0)
+  claim (result.amount.value() == 0)
     == (u.y * @z == u.z * @y and u.z * @x == u.x * @z and u.x * @y == u.y * @x)
 
   amount = @dot(cross(offset, u))
-  if amount.sign() != 0 { return (amount, 0) }
+  if amount.sign() != 0 { return Nudged { amount, hair: 0 } }
   x = i128(u.y) * @z - i128(u.z) * @y
   y = i128(u.z) * @x - i128(u.x) * @z
   z = i128(u.x) * @y - i128(u.y) * @x
-  if y != 0 { (Wide.of(-y), 1) } else if x != 0 { (Wide.of(-x), 2) } else { (Wide.of(-z), 3) }
+  if y != 0 { return Nudged { amount: Wide.of(-y), hair: 1 } }
+  if x != 0 { return Nudged { amount: Wide.of(-x), hair: 2 } }
+  Nudged { amount: Wide.of(-z), hair: 3 }
 }
 
 // These two are `exact.volume` and `exact.orientation`, with the ray as their last vector.
 pub fn Ray.volume(self, offset: Vector, u: Vector) -> F64 {
-  (amount, hair) = @nudged_volume(offset, u)
-  amount.float() * hairs[hair]
+  found = @nudged_volume(offset, u)
+  found.amount.float() * hairs[found.hair]
 }
 
 pub inline fn Ray.orientation(self, offset: Vector, u: Vector) -> Int {
   claim result == true_volume(offset, u, @x, @y, @z).sign()
 
-  @nudged_volume(offset, u).0.sign()
+  @nudged_volume(offset, u).amount.sign()
 }
 
 // As `exact.neighbors_agree` says of a line, no pixel falls between two faces that share an edge,
 // and none is counted by both.
 pub proof fn neighbors_agree(eye: Point, a: Point, b: Point, ray: Ray) {
-  claim ray.nudged_volume(a.minus(eye), b.minus(a)).0.value()
-    == -ray.nudged_volume(b.minus(eye), a.minus(b)).0.value()
+  claim ray.nudged_volume(a.minus(eye), b.minus(a)).amount.value()
+    == -ray.nudged_volume(b.minus(eye), a.minus(b)).amount.value()
 }
