@@ -5,12 +5,12 @@ import vectors { Vec3, vec3 }
 import ./edges { Edges, Window, ray_error }
 import ./exact { close_cross }
 import ./footprint { Footprint }
-import ./lanes { Row, each_bit, first_bits, lesser, row_by, tile_size }
+import ./heights { Heights }
+import ./lanes { Row, each_bit, first_bits, has_bit, lesser, row_by, tile_size }
 import ./lighting { Facet }
 import ./mesh { are_sound, has_corners_below }
 import ./raster
 import ./rectangle { Rectangle }
-import ./steps
 import ./view { View }
 
 // The corners of 16 triangles, as offsets from the eye.
@@ -154,7 +154,13 @@ pub inline fn Facets.at(self, face: Lane16) -> Facet {
   }
 }
 
-pub data Batch { edges: Edges, depths: Depths, facets: Facets, seen: Sightings }
+pub data Batch {
+  edges: Edges,
+  depths: Depths,
+  facets: Facets,
+  seen: Sightings,
+  showing: u16,  // The triangles that a ray may meet. The others are never drawn.
+}
 
 // Each batch has a box of its own, since the allocator reuses blocks of one size best.
 pub simd fn batches_of(
@@ -178,21 +184,30 @@ pub simd fn batches_of(
   batches
 }
 
-inline fn Batch.new(view: View, corners: Corners, sightings: Sightings) -> Batch {
-  claim result.seen.triangles == sightings.triangles
+inline fn Batch.new(view: View, corners: Corners, seen: Sightings) -> Batch {
+  claim result.seen.triangles == seen.triangles
 
-  (heights, rays) = (corners.heights(), view.rays())
-  signs = row_by(k => if heights[k] < 0.0 { -1.0 } else { 1.0 })
-  window = Window.around(sightings.bounds(), rays)
-  sides = Edges.new(window, signs, (edge, k) => corners.span(edge, k))
+  heights = Heights.new(first_bits(16), k => {
+    (corners.a[k], corners.b[k] - corners.a[k], corners.c[k] - corners.a[k])
+  })
 
-  var depths = Depths {}, facets = Facets {}, seen = sightings
+  touching = if heights.at_eye == 0 { 0 } else { corners.touching_eye(heights.at_eye) }
+  (signs, rays) = (row_by(k => if heights.values[k] < 0.0 { -1.0 } else { 1.0 }), view.rays())
+  window = Window.around(seen.bounds(), rays)
+  sides = Edges.new(window, heights, signs, (edge, k) => corners.span(edge, k))
+
+  var depths = Depths {}, facets = Facets {}
   for k in 0..16 {
     (a, b, c) = (corners.a[k], corners.b[k], corners.c[k])
     normal = (b - a).cross(c - a)
-    scale = if heights[k].abs() < 0.5 { 0.0 } else { 1.0 / heights[k] }
+    scale = if has_bit(heights.off_eye, k) { 1.0 / heights.values[k] } else { 0.0 }
     (per_x, per_y) = (normal.dot(rays.per_x) * scale, normal.dot(rays.per_y) * scale)
-    depths.at_origin[k] = normal.dot(rays.first) * scale
+    depths.at_origin[k] = if has_bit(heights.at_eye, k) {
+      raster.nearest
+    } else {
+      normal.dot(rays.first) * scale
+    }
+
     (depths.per_x[k], depths.per_y[k]) = (per_x, per_y)
 
     // This is a little more than the least start that `raster.least_trusted` allows.
@@ -204,49 +219,27 @@ inline fn Batch.new(view: View, corners: Corners, sightings: Sightings) -> Batch
     unit = close_cross(b - a, c - a).normalize_or_zero() * -F64(signs[k])
     (facets.normals[0][k], facets.normals[1][k], facets.normals[2][k]) = (unit.x, unit.y, unit.z)
     facets.eye_heights[k] = -exact.fused_dot(unit, a)
-    seen.bottom[k] = if heights[k] == 0.0 { 0 } else { seen.bottom[k] }
   }
 
-  var made = Batch { edges: sides, depths, facets, seen }
-  at_eye = masks.bitmask_x16(k => exact.is_a_hair(heights[k]))
-  if at_eye != 0 { made.settle_at_eye(at_eye, corners, window, signs) }
-  made
+  Batch { edges: sides, depths, facets, seen, showing: heights.off_eye | touching }
 }
 
-// Finishes the triangles that only the nudge keeps out of a plane with the eye. Unless the eye is
-// on one, no ray meets it. If it is, the triangle is as near as can be wherever it surely covers a
-// pixel.
-simd fn Batch.settle_at_eye(edit self, at_eye: u16, corners: Corners, window: Window, signs: Row) {
-  claim @seen.triangles == old @seen.triangles
-
-  @edges = Edges.at_eye(window, signs, (edge, k) => corners.span(edge, k))
+// Of some triangles whose planes the eye is in, returns those that it's on.
+simd fn Corners.touching_eye(self, at_eye: u16) -> u16 {
+  var touching = at_eye
   each_bit(at_eye, k => {
-    (a, b, c) = (corners.a[k], corners.b[k], corners.c[k])
+    (a, b, c) = (@a[k], @b[k], @c[k])
     normal = close_cross(b - a, c - a)
     if [(a, b), (b, c), (c, a)].any(((start, end)) => close_cross(start, end).dot(normal) < 0.0) {
-      @seen.bottom[k] = 0
+      touching &= ~(1 << k)
     }
-
-    @depths.at_origin[k] = raster.nearest
   })
+
+  touching
 }
 
 // Returns the offset to the start of a triangle's edge, and the way along it.
 inline fn Corners.span(self, edge: Int, k: Lane16) -> (Vec3<F64>, Vec3<F64>) {
   (a, b, c) = (@a[k], @b[k], @c[k])
   if edge == 0 { (a, b - a) } else if edge == 1 { (b, c - b) } else { (c, a - c) }
-}
-
-// Returns `exact.close_volume` of each triangle and the eye, which is 0 if it has no area.
-inline fn Corners.heights(self) -> [F64; 16] {
-  var heights = [0.0; 16], errors = [0.0; 16]
-  for k in 0..16 {
-    (heights[k], errors[k]) = exact.estimate_volume(@a[k], @b[k] - @a[k], @c[k] - @a[k])
-  }
-
-  each_bit(~masks.bitmask_x16(k => exact.is_close(heights[k], errors[k])), k => {
-    heights[k] = steps.volume(@a[k], @b[k] - @a[k], @c[k] - @a[k])
-  })
-
-  heights
 }

@@ -27,8 +27,8 @@ test "all that floats are sure of about a triangle is so" (seed: Int) {
     expect covered.all(((_, at_x, at_y)) => bounds.has(at_x, at_y))
     if not pixels.any(((_, at_x, at_y)) => bounds.has(at_x, at_y)) { continue }
 
-    Batch { edges, depths, seen, .. } = batches_of(lens, points, [[0, 1, 2]], sightings)[0].value
-    expect seen.bottom[0] != 0 or covered.is_empty()
+    Batch { edges, depths, showing, .. } = batches_of(lens, points, [[0, 1, 2]], sightings)[0].value
+    expect has_bit(showing, 0) or covered.is_empty()
     (middle_x, middle_y) = (edges.origin.x_of(x / 8), edges.origin.y_of(u16(y / 8 * 8)))
     insides = edges.insides(0, middle_x, middle_y)
     for pixel in pixels {
@@ -68,8 +68,8 @@ test "floats settle nearly all of a triangle's pixels, however it lines up with 
     points = trials.any_lined_up(edit rng)
     sightings = sight(lens, points, [[0, 1, 2]], [0])
     [made] = batches_of(lens, points, [[0, 1, 2]], sightings) else continue
-    Batch { edges, depths, seen, .. } = made.value
-    if seen.bottom[0] == 0 { continue }
+    Batch { edges, depths, showing, .. } = made.value
+    if not has_bit(showing, 0) { continue }
     var doubtful = 0
     for (x, y) in trials.tiles_of(lens) {
       insides = edges.insides(0, edges.origin.x_of(x / 8), edges.origin.y_of(u16(y)))

@@ -1,3 +1,4 @@
+import ./lanes
 import ./plane { Plane }
 import ./view { Camera }
 import /tests/scenes
@@ -26,6 +27,7 @@ fn Skin.may_show(self, triangle: Int, x: Int, y: Int) -> Bool {
       .filled_by(16, k => k)
       .any(
         k => seen.triangles[k] == triangle
+          and lanes.has_bit(group.value.showing, k)
           and seen.left[k] <= x < seen.right[k]
           and seen.top[k] <= y < seen.bottom[k]
       )

@@ -41,7 +41,7 @@ test "all that floats are sure of about a wall is so, for a pixel or a whole til
     window = Window.around(bounds, lens.rays())
     made =
       Walls.new(Rims { high: [1; 16], count: 1 }, [a.floats(), b.floats()], light.floats(), window)
-    expect made.at_eye == u16(face.is_at_eye()) and (made.showing == 1 or made.at_eye == 1)
+    expect made.has_gaps == face.is_at_eye() and (made.showing == 1 or made.has_gaps)
 
     // The surface is often within rounding of the wall.
     gap = any_size(edit rng, 1e-8, 0.9) * F64(rng.between(-1, 1))

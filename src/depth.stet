@@ -240,7 +240,7 @@ inline fn DepthBand.draw(edit self, batch: Batch, first_surface: u32, view: View
     row_by(k => F32((u32(seen.right[k]) + (tile_size - 1)) / tile_size) - (shift + 1.0)),
   )
 
-  faces = masks.bitmask_x16(k => {
+  faces = batch.showing & masks.bitmask_x16(k => {
     (u32(seen.top[k]) < top + tile_size)
       & (u32(seen.bottom[k]) > top)
       & (reaches.first[k] <= reaches.last[k])

@@ -7,6 +7,7 @@
 import masks { Lane16 }
 import vectors { Vec3, vec3 }
 import ./exact { close_cross, fused_dot }
+import ./heights { Heights }
 import ./lanes { Lanes, Row, greater, half_tile, lane_x, lane_y, lesser, row_by, tile_size }
 import ./ray { Rays }
 import ./rectangle { Rectangle }
@@ -109,6 +110,19 @@ pub data Edges { origin: Origin, ramps: [Ramps; 3], sharpness: Row }
 // the face's sign.
 pub inline fn Edges.new(
   window: Window,
+  heights: Heights,
+  signs: Row,
+  span: fn(Int, Lane16) -> (Vec3<F64>, Vec3<F64>),
+) -> Edges {
+  if heights.at_eye == 0 {
+    edges_along(window, signs, span)
+  } else {
+    edges_at_eye(window, signs, span)
+  }
+}
+
+inline fn edges_along(
+  window: Window,
   signs: Row,
   span: fn(Int, Lane16) -> (Vec3<F64>, Vec3<F64>),
 ) -> Edges {
@@ -125,12 +139,12 @@ pub inline fn Edges.new(
 // The same, for faces whose planes may pass through the eye. So may an edge's line, and then its
 // volume with every ray is 0 but for the nudge. The nudge's own direction stands in for the offset
 // to such an edge, so that floats can still tell its sides apart.
-pub inline fn Edges.at_eye(
+simd fn edges_at_eye(
   window: Window,
   signs: Row,
   span: fn(Int, Lane16) -> (Vec3<F64>, Vec3<F64>),
 ) -> Edges {
-  Edges.new(window, signs, (edge, k) => {
+  edges_along(window, signs, (edge, k) => {
     (through, along) = span(edge, k)
     nudge = if along.x == 0.0 and along.z == 0.0 {
       vec3(-1.0, 0.0, 0.0)

@@ -224,7 +224,7 @@ simd fn Outlines.volume(
     }
 
     some_walls = Walls.new(rims, @points, cast.light, window)
-    if some_walls.at_eye != 0 { has_gaps = true }
+    if some_walls.has_gaps { has_gaps = true }
     made.push(some_walls)
   }
 

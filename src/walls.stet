@@ -4,9 +4,9 @@ import masks
 import vectors { Vec3, vec3 }
 import ./edges { Edges, Ramps, Window }
 import ./exact { close_cross }
-import ./raster
-import ./lanes { Row, each_bit, first_bits, half_tile, row_by }
-import ./steps
+import ./heights { Heights }
+import ./lanes { Row, each_bit, first_bits, half_tile, has_bit, row_by }
+import ./raster { depth_tolerance, nearest }
 
 // Up to 16 silhouette edges. For those in `positive`, the shadow is on the positive side of the
 // plane through the light, `low` and `high`.
@@ -25,11 +25,11 @@ pub spec fn Rims.are_among(self, points: Int) -> Bool {
 pub data Walls {
   edges: Edges,  // The first of the three is the mesh's own.
   nearness: Ramps,
-  keenness: Row,  // This is 1 over the most that a nearness is out by.
-  slack: Row,     // The most that a pixel's true nearness is from the value at its tile's middle.
-  showing: u16,   // The walls that a ray may cross.
-  at_eye: u16,    // The walls whose planes the eye is in, or would be but for the nudge.
-  fronts: u16,    // The walls that a ray enters the shadow by.
+  keenness: Row,   // This is 1 over the most that a nearness is out by.
+  slack: Row,      // The most that a pixel's true nearness is from the value at its tile's middle.
+  showing: u16,    // The walls that a ray may cross.
+  fronts: u16,     // The walls that a ray enters the shadow by.
+  has_gaps: Bool,  // Whether a wall is edge-on, or all but.
   rims: Rims,
 }
 
@@ -41,52 +41,48 @@ pub inline fn Walls.new(
 ) -> Walls {
   proved require rims.are_among(points.size)
 
-  var a = [vec3(0.0, 0.0, 0.0); 16], b = copy a, heights = [0.0; 16], errors = [0.0; 16]
+  var a = [vec3(0.0, 0.0, 0.0); 16], b = copy a
   for k in 0..16 { (a[k], b[k]) = (points[rims.low[k]], points[rims.high[k]]) }
-  for k in 0..16 {
-    (heights[k], errors[k]) = exact.estimate_volume(a[k] - light, b[k] - a[k], light)
+  used = first_bits(rims.count)
+  heights = Heights.new(used, k => (a[k] - light, b[k] - a[k], light))
+  touching = if heights.at_eye == 0 {
+    Touching {}
+  } else {
+    touching_eye(heights.at_eye, a, b, light)
   }
 
-  used = first_bits(rims.count)
-  each_bit(used & ~masks.bitmask_x16(k => exact.is_close(heights[k], errors[k])), k => {
-    heights[k] = steps.volume(a[k] - light, b[k] - a[k], light)
-  })
+  signs = row_by(k => if heights.values[k] > 0.0 { -1.0 } else { 1.0 })
+  sides = Edges.new(window, heights, signs, (edge, k) => span_of(edge, a[k], b[k], light))
 
-  signs = row_by(k => if heights[k] > 0.0 { -1.0 } else { 1.0 })
-  sides = Edges.new(window, signs, (edge, k) => span_of(edge, a[k], b[k], light))
-
-  // If only the nudge keeps the eye off a wall's plane, all that floats know of its nearness so far
-  // is the most that any can be.
-  is_at_eye = masks.bitmask_x16(k => heights[k].abs() < 0.5)
   (volumes, rounding) = window.volumes(k => (a[k] - light, b[k] - a[k]))
-  scale = row_by(k => if lanes.has_bit(is_at_eye, k) { 0.0 } else { 1.0 / F32(heights[k]) })
-  error = row_by(k => if lanes.has_bit(is_at_eye, k) {
-    F32(raster.nearest)
-  } else {
-    rounding[k] * scale[k].abs()
-  })
-
+  scale = row_by(k => if has_bit(heights.off_eye, k) { 1.0 / F32(heights.values[k]) } else { 0.0 })
   nearness = Ramps {
-    at_origin: row_by(k => volumes.at_origin[k] * scale[k]),
+    at_origin: row_by(k => if has_bit(touching.broad, k) {
+      F32(nearest)
+    } else {
+      volumes.at_origin[k] * scale[k]
+    }),
     per_x: row_by(k => volumes.per_x[k] * scale[k]),
     per_y: row_by(k => volumes.per_y[k] * scale[k]),
   }
 
-  var made = Walls {
+  error = row_by(k => {
+    at_eye = if has_bit(touching.broad, k) { F32(nearest * depth_tolerance) } else { F32(nearest) }
+    if has_bit(heights.off_eye, k) { rounding[k] * scale[k].abs() } else { at_eye }
+  })
+
+  Walls {
     edges: sides,
     nearness,
     keenness: row_by(k => 1.0 / error[k]),
     slack: row_by(
       k => (nearness.per_x[k].abs() + nearness.per_y[k].abs()).mul_add(half_tile, error[k])
     ),
-    showing: used & masks.bitmask_x16(k => heights[k] != 0.0),
-    at_eye: used & is_at_eye,
-    fronts: ~(rims.positive ^ masks.bitmask_x16(k => heights[k] > 0.0)),
+    showing: heights.off_eye | touching.broad | touching.thin,
+    fronts: ~(rims.positive ^ masks.bitmask_x16(k => heights.values[k] > 0.0)),
+    has_gaps: heights.off_eye != used,
     rims,
   }
-
-  if made.showing & made.at_eye != 0 { made.settle_at_eye(a, b, light, window, signs) }
-  made
 }
 
 // Returns the offset to a point of one of a wall's three edges, and the way along it.
@@ -99,31 +95,28 @@ inline fn span_of(
   if edge == 0 { (a, b - a) } else if edge == 1 { (b, -light) } else { (a, light) }
 }
 
-// Finishes the walls that only the nudge keeps out of a plane with the eye. Unless the eye is on
-// one, no ray crosses it. That goes for a ray in that plane too, since the light is in it and the
-// nudge takes all of the wall out. If the eye is on one, it's as near as can be wherever it surely
-// covers a pixel.
-simd fn Walls.settle_at_eye(
-  edit self,
+// The walls that the eye may be on. A `broad` one is as near as can be, wherever it surely covers a
+// pixel. A `thin` one's edge is in line with the light, so only the nudge gives it any width, and
+// all that floats know of its nearness is the most that any can be.
+data Touching { broad: u16 = 0, thin: u16 = 0 }
+
+// Sorts some walls whose planes the eye is in. No ray crosses those that it leaves out. That goes
+// for a ray in the plane too, since the light is in it and the nudge takes all of the wall out.
+simd fn touching_eye(
+  at_eye: u16,
   a: [Vec3<F64>; 16],
   b: [Vec3<F64>; 16],
   light: Vec3<F64>,
-  window: Window,
-  signs: Row,
-) {
-  claim @rims == old @rims
-
-  @edges = Edges.at_eye(window, signs, (edge, k) => span_of(edge, a[k], b[k], light))
-  each_bit(@showing & @at_eye, k => {
+) -> Touching {
+  var touching = Touching {}
+  each_bit(at_eye, k => {
     // These four are all parallel, or else zero.
     normal = close_cross(a[k] - light, b[k] - a[k])
     (rim, one, other) =
       (close_cross(a[k], b[k]), close_cross(light, b[k]), close_cross(a[k], light))
-    if one.dot(other) < 0.0 or [rim, one, other].any(edge => edge.dot(normal) > 0.0) {
-      @showing &= ~(1 << k)
-    } else if normal != vec3(0.0, 0.0, 0.0) {
-      error = F32(raster.nearest * raster.depth_tolerance)
-      (@nearness.at_origin[k], @keenness[k], @slack[k]) = (F32(raster.nearest), 1.0 / error, error)
-    }
+    if one.dot(other) < 0.0 or [rim, one, other].any(edge => edge.dot(normal) > 0.0) { return }
+    if normal == vec3(0.0, 0.0, 0.0) { touching.thin |= 1 << k } else { touching.broad |= 1 << k }
   })
+
+  touching
 }
