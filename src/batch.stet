@@ -209,11 +209,9 @@ inline fn Batch.new(view: View, corners: Corners, seen: Sightings) -> Batch {
     }
 
     (depths.per_x[k], depths.per_y[k]) = (per_x, per_y)
-
-    // This is a little more than the least start that `raster.least_trusted` allows.
     spread = F64(tile_size) * (per_x.abs() + per_y.abs())
-    depths.least_trusted[k] =
-      F32(1.14 * (spread + ray_error(b - a, c - a) * scale.abs() * 262_144.0))
+    error = ray_error(b - a, c - a) * scale.abs()
+    depths.least_trusted[k] = F32(raster.least_trusted_start(spread, error))
     depths.most[k] = footprint.most_nearness(view, a, b, c)
 
     unit = close_cross(b - a, c - a).normalize_or_zero() * -F64(signs[k])

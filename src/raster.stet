@@ -85,3 +85,14 @@ pub fn Face.least_trusted(self, largest: F64) -> F64 {
   error = ray_error(@plane.through.floats(), @plane.along.floats()) * (1.0 / @height).abs()
   (error + lane_rounding * largest) * (1.0 / depth_tolerance)
 }
+
+// Returns the least nearness at a tile's first pixel for which all of the tile is trusted, if none
+// of it is more than `spread` from that, and F64s put it out by `error`.
+//
+// `lane_rounding` is 1/16 of `depth_tolerance`, so by `Face.least_trusted` it takes
+//   start - spread >= error / depth_tolerance + (start + spread) / 16.
+// That holds if start is 17/15 of the sum below.
+pub inline fn least_trusted_start(spread: F64, error: F64) -> F64 {
+  factor = 1.14  // This is 17/15, with a little to spare for rounding.
+  factor * (spread + error * (1.0 / depth_tolerance))
+}
