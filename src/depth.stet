@@ -6,12 +6,12 @@
 
 import masks { Lane16 }
 import ./bands { Lines, in_band }
-import ./batch { Batch }
+import ./batch { Batch, Depths }
 import ./body { Body, Skin }
 import ./chart { Charts }
 import ./lanes {
-  Lanes, Row, each_bit, greater, has_bit, has_lane, keep_lanes, lane_number, lane_x, lane_y, lesser,
-  row_by, tile_size,
+  Lanes, Row, each_bit, each_lane, greater, has_bit, has_lane, keep_lanes, lane_number, lane_x,
+  lane_y, lesser, row_by, tile_size,
 }
 import ./plane { Order, Plane }
 import ./raster { Face, clearance }
@@ -437,57 +437,100 @@ simd fn DepthBand.draw_with_care(edit self, column: Int, surface: u32, view: Vie
 
   (a, b, c) = bodies[body].exact_corners(batch.seen.triangles[lane])
   face = Face.triangle(view, a, b, c) else panic("a triangle with no area isn't drawn")
-  inside = maybe & lanes.mask_of(k => insides[k] > 1.0)
-  covered = inside | keep_lanes(maybe & ~inside, k => face.covers(view, x + k % 8, y + k / 8))
-
-  // If the face is nearly edge-on, its smaller values have lost too many bits. One that touches
-  // the eye is only in doubt at its edges.
-  (start, per_x, per_y) =
-    (batch.depths.at(lane, F64(x), F64(y)), batch.depths.per_x[lane], batch.depths.per_y[lane])
-  var nearness = Slope { start: F32(start), per_x: F32(per_x), per_y: F32(per_y) }.lanes()
-  spread = F64(tile_size) * (per_x.abs() + per_y.abs())
-  least = face.least_trusted(start.abs() + spread)
-  if start - spread < least {
-    _ = keep_lanes(if face.is_at_eye() { covered & ~inside } else { covered }, k => {
-      if F64(nearness[k]) < least {
-        nearness[k] = F32(face.nearness_at(view, x + k % 8, y + k / 8))
-      }
-
-      true
-    })
-  }
-
+  (covered, doubtful) = coverage(face, insides, maybe, x, y, view)
+  nearness = mended_nearness(batch.depths, lane, face, doubtful, x, y, view)
   close = covered & lanes.mask_of(k => nearness[k] * F32(clearance) > tile.nearness[k])
   clear = close & lanes.mask_of(k => nearness[k] > tile.nearness[k] * F32(clearance))
-  var won = clear, tied = close & ~clear
-  while tied != 0 {
-    // Of two triangles in one plane, the later one shows, at all of their pixels.
-    k = masks.first_set_bit(tied)
-    rival = tile.surfaces[k]
-    if rival == 0 { panic("the background ties with nothing") }
-    order = @compare(surface, rival, x + k % 8, y + k / 8, view, bodies)
-    settled = if order is :same_plane {
-      tied & lanes.mask_of(n => tile.surfaces[n] == rival)
-    } else {
-      u64(1) << k
-    }
-
-    is_won = if order is :same_plane {
-      @triangle_of(surface) > @triangle_of(rival)
-    } else {
-      order is :nearer
-    }
-
-    if is_won { won |= settled }
-    tied &= ~settled
-  }
-
+  won = clear | @ties_won(surface, tile, close & ~clear, x, view, bodies)
   for k in 0..64 {
     tile.nearness[k] = if has_lane(won, k) { nearness[k] } else { tile.nearness[k] }
     tile.surfaces[k] = if has_lane(won, k) { surface } else { tile.surfaces[k] }
   }
 
   @tiles[slot] = tile
+}
+
+// Returns the pixels that a face covers, `among` those of the tile whose first is at `x` and `y`.
+// It also returns those of them where its nearness is in doubt.
+inline fn coverage(
+  face: Face,
+  insides: Lanes,
+  among: u64,
+  x: Int,
+  y: Int,
+  view: View,
+) -> (u64, u64) {
+  proved require 0 <= x <= 65_535 and 0 <= y <= 65_535
+
+  inside = among & lanes.mask_of(k => insides[k] > 1.0)
+  at_edges = keep_lanes(among & ~inside, k => face.covers(view, x + k % 8, y + k / 8))
+
+  // A face that touches the eye is only in doubt at its edges.
+  (inside | at_edges, if face.is_at_eye() { at_edges } else { inside | at_edges })
+}
+
+// Returns a face's nearness in that tile. If it's nearly edge-on, its smaller values have lost too
+// many bits, so those that are `doubtful` are worked out again exactly.
+inline fn mended_nearness(
+  depths: Depths,
+  lane: Lane16,
+  face: Face,
+  doubtful: u64,
+  x: Int,
+  y: Int,
+  view: View,
+) -> Lanes {
+  proved require 0 <= x <= 65_535 and 0 <= y <= 65_535
+
+  (start, per_x, per_y) = (depths.at(lane, F64(x), F64(y)), depths.per_x[lane], depths.per_y[lane])
+  var nearness = Slope { start: F32(start), per_x: F32(per_x), per_y: F32(per_y) }.lanes()
+  spread = F64(tile_size) * (per_x.abs() + per_y.abs())
+  least = face.least_trusted(start.abs() + spread)
+  if start - spread < least {
+    each_lane(doubtful, k => {
+      if F64(nearness[k]) < least {
+        nearness[k] = F32(face.nearness_at(view, x + k % 8, y + k / 8))
+      }
+    })
+  }
+
+  nearness
+}
+
+// Returns the `ties` that a surface wins against what's in the tile whose first column is `x`.
+inline fn DepthBand.ties_won(
+  edit self,
+  surface: u32,
+  tile: MixedTile,
+  ties: u64,
+  x: Int,
+  view: View,
+  bodies: [Body],
+) -> u64 {
+  proved require @is_of(bodies) and 1 <= surface / 16 <= @drawn.size and tile.is_among(@drawn.size)
+  proved require 0 <= x <= 65_535
+
+  var won: u64 = 0, left = ties
+  while left != 0 {
+    k = masks.first_set_bit(left)
+    rival = tile.surfaces[k]
+    if rival == 0 { panic("the background ties with nothing") }
+    (settled, is_won) = match @compare(surface, rival, x + k % 8, Int(@y) + k / 8, view, bodies) {
+      :nearer => (u64(1) << k, true)
+      :farther => (u64(1) << k, false)
+
+      // Of two triangles in one plane, the later one shows, at all of their pixels.
+      :same_plane => (
+        left & lanes.mask_of(n => tile.surfaces[n] == rival),
+        @triangle_of(surface) > @triangle_of(rival),
+      )
+    }
+
+    if is_won { won |= settled }
+    left &= ~settled
+  }
+
+  won
 }
 
 // Says which of two surfaces that cover a pixel is nearer there.

@@ -157,14 +157,20 @@ pub inline fn each_bit(mask: u16, visit: fn(Lane16)) {
   for k in bits_of(mask) { visit(k) }
 }
 
-// Returns the lanes of a mask that pass a test.
-pub inline fn keep_lanes(mask: u64, test: fn(Lane64) -> Bool) -> u64 {
-  var kept: u64 = 0, left = mask
+pub inline fn each_lane(mask: u64, visit: fn(Lane64)) {
+  var left = mask
   while left != 0 {
-    k = masks.first_set_bit(left)
-    if test(k) { kept |= u64(1) << k }
+    visit(masks.first_set_bit(left))
     left = masks.clear_first_set_bit(left)
   }
+}
+
+// Returns the lanes of a mask that pass a test.
+pub inline fn keep_lanes(mask: u64, test: fn(Lane64) -> Bool) -> u64 {
+  var kept: u64 = 0
+  each_lane(mask, k => {
+    if test(k) { kept |= u64(1) << k }
+  })
 
   kept
 }
