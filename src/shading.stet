@@ -43,30 +43,24 @@ pub simd fn shade_band(
   for run in 0..band.runs.size {
     room = min(stage.width - run * run_width, run_width)
     tiles = lanes.first_bits(room.ceil_div(tile_size))
-    if stage.is_gloomy(run) {
-      easel.shade_with_glooms(stage, run, tiles, edit pixels)
-      continue
-    }
+    extras = stage.extras_in(run)
 
-    // Gradients are only used for tiles that are all inside the frame.
+    // Gradients are only used for tiles that are all inside the frame, and never under a gloom.
     whole = if pixels.size == tile_size * Int(stage.width) {
       lanes.first_bits(room / tile_size)
     } else {
       0
     }
 
-    smooth = stage.smooth_tiles(run) & whole
+    smooth = if extras is :glooms { 0 } else { stage.smooth_tiles(run) & whole }
     done = if smooth.count_ones() < fewest_smooth {
       0
     } else {
       easel.shade_smoothly(stage, run, smooth, edit pixels)
     }
 
-    if tiles == done { continue }
-    if has_textures {
-      easel.shade_with_textures(stage, run, tiles & ~done, edit pixels)
-    } else {
-      easel.shade_in_full(stage, run, tiles & ~done, edit pixels)
+    if tiles != done {
+      easel.shade_in_full(stage, run, tiles & ~done, extras, edit pixels)
     }
   }
 }
@@ -95,26 +89,56 @@ spec fn Stage.has_tiles(self, number: Int, tiles: u16, columns: Int) -> Bool {
   }
 }
 
-// Each of these two has its own copy of the loop, since the code for textures would slow it even
-// where it isn't run.
-simd fn Easel.shade_in_full(edit self, stage: Stage, number: Int, tiles: u16, edit pixels: [u32]) {
-  proved require stage.has_run(number) and stage.has_tiles(number, tiles, 1)
-  proved require pixels.size <= tile_size * stage.width
+// What a run may show besides paint and light. One with glooms may have textures too.
+type Extras = nothing | textures | glooms
 
-  @shade_tiles(stage, number, tiles, false, false, edit pixels)
+inline fn Stage.extras_in(self, number: Int) -> Extras {
+  proved require @has_run(number)
+
+  if @is_gloomy(number) { :glooms } else if @has_textures { :textures } else { :nothing }
 }
 
-simd fn Easel.shade_with_textures(
+// Shades some tiles of a run pixel by pixel, with no gradients.
+//
+// Each kind of extras has a function with its own copy of `shade_tiles`, since the code for
+// textures, and the wider sums for glooms, would slow that loop even where they aren't run.
+inline fn Easel.shade_in_full(
   edit self,
   stage: Stage,
   number: Int,
   tiles: u16,
+  extras: Extras,
   edit pixels: [u32],
 ) {
   proved require stage.has_run(number) and stage.has_tiles(number, tiles, 1)
   proved require pixels.size <= tile_size * stage.width
 
-  @shade_tiles(stage, number, tiles, true, false, edit pixels)
+  match extras {
+    :nothing => @shade_bare(stage, number, tiles, edit pixels)
+    :textures => @shade_textured(stage, number, tiles, edit pixels)
+    :glooms => @shade_gloomy(stage, number, tiles, edit pixels)
+  }
+}
+
+simd fn Easel.shade_bare(edit self, stage: Stage, number: Int, tiles: u16, edit pixels: [u32]) {
+  proved require stage.has_run(number) and stage.has_tiles(number, tiles, 1)
+  proved require pixels.size <= tile_size * stage.width
+
+  @shade_tiles(stage, number, tiles, :nothing, edit pixels)
+}
+
+simd fn Easel.shade_textured(edit self, stage: Stage, number: Int, tiles: u16, edit pixels: [u32]) {
+  proved require stage.has_run(number) and stage.has_tiles(number, tiles, 1)
+  proved require pixels.size <= tile_size * stage.width
+
+  @shade_tiles(stage, number, tiles, :textures, edit pixels)
+}
+
+simd fn Easel.shade_gloomy(edit self, stage: Stage, number: Int, tiles: u16, edit pixels: [u32]) {
+  proved require stage.has_run(number) and stage.has_tiles(number, tiles, 1)
+  proved require pixels.size <= tile_size * stage.width
+
+  @shade_tiles(stage, number, tiles, :glooms, edit pixels)
 }
 
 inline fn Easel.shade_tiles(
@@ -122,8 +146,7 @@ inline fn Easel.shade_tiles(
   stage: Stage,
   number: Int,
   tiles: u16,
-  has_textures: Bool,
-  has_glooms: Bool,
+  extras: Extras,
   edit pixels: [u32],
 ) {
   proved require stage.has_run(number) and stage.has_tiles(number, tiles, 1)
@@ -150,8 +173,13 @@ inline fn Easel.shade_tiles(
       @spread_surfaces(band, band.tiles[run.numbers[place]], stage.background)
     }
 
-    if has_textures { @add_textures(band, run, place, x) }
-    colors = if has_glooms { @gloomy_colors(stage.ambient) } else { @lit_colors(stage.ambient) }
+    if extras is not :nothing and stage.has_textures { @add_textures(band, run, place, x) }
+    colors = if extras is :glooms {
+      @gloomy_colors(stage.ambient)
+    } else {
+      @lit_colors(stage.ambient)
+    }
+
     store(colors, x, stage.width, edit pixels)
   }
 }
