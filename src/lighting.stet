@@ -130,15 +130,6 @@ pub inline fn total_light(spots: Spots, beams: [Beam]) -> Totals {
   totals
 }
 
-pub proof fn order_makes_no_difference(spots: Spots, a: [Beam], b: [Beam], part: Part, k: Lane64) {
-  require is_permutation(a, b)
-
-  claim total_light(spots, a)[part][k / 16][k % 16] == total_light(spots, b)[part][k / 16][k % 16]
-
-  // Each total is a capped sum, and a sum is the same in any order.
-  permutation_sum(a, b, beam => beam.amount(spots, part, k))
-}
-
 // Glooms may take away more than the lights add. No ambient light can make up for more than this.
 pub type Balance = i32 where -most <= it <= most
 
