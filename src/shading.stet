@@ -173,7 +173,11 @@ inline fn Easel.shade_tiles(
       @spread_surfaces(band, band.tiles[run.numbers[place]], stage.background)
     }
 
-    if extras is not :nothing and stage.has_textures { @add_textures(band, run, place, x) }
+    // The textured loop doesn't ask the stage, since that test would slow a frame by 6%.
+    if extras is :textures or (extras is :glooms and stage.has_textures) {
+      @add_textures(band, run, place, x)
+    }
+
     colors = if extras is :glooms {
       @gloomy_colors(stage.ambient)
     } else {
