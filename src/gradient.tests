@@ -101,7 +101,7 @@ test "a lamp's strength is within its curve's error" (seed: Int) {
       .strength(lamp, lamp.height_over(floor.facet))
     for tile in lanes.bits_of(gentle & floor.tiles() & 0x5555) {
       totals = lighting.total_light(floor.spots(tile), [floor.beam(lamp)])
-      expect curve.excess(tile, k => F64(totals[0][k / 16][k % 16]) / (8_192.0 * white)) <= 1.0
+      expect curve.excess(tile, k => F64(totals[0][k]) / (8_192.0 * white)) <= 1.0
     }
   }
 }
@@ -129,7 +129,7 @@ test "a level is within its curve's error, and a pixel that's settled is right" 
     for tile in lanes.bits_of(tiles) {
       totals = lighting.total_light(floor.spots(tile), lamps.map(lamp => floor.beam(lamp)))
       levels = List.filled_by(64, k => {
-        light = F32(totals[0][k / 16][k % 16]) / F32(white) + ambient
+        light = F32(totals[0][k]) / F32(white) + ambient
         (color * light + glow).sqrt() * 255.0 + 0.5
       })
 

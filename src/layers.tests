@@ -60,7 +60,7 @@ test "a pixel that a light only just reaches is in its rectangle, and in a layer
     placed = Source.place(light, lens, :light_rectangles) else panic("it's on the grid")
     beam = Beam { lamp: placed.lamp, lit: 1, heights: [F32(reach); 64] }
     totals = lighting.total_light([[spot.x; 64], [spot.y; 64], [spot.z; 64]], [beam])
-    if totals[0][0][0] == 0 { continue }
+    if totals[0][0] == 0 { continue }
 
     spots = layers_with(nearness, rays, x, y)
     expect placed.rectangle.has(x, y)

@@ -15,7 +15,7 @@ pub const white = 65_536.0
 const most = 1 << 30
 
 type Amount = u32 where it <= most
-pub type Totals = [[[Amount; 16]; 4]; 3]
+pub type Totals = [[Amount; 64]; 3]
 pub type Part = Int where 0 <= it < 3
 
 // A light's position from the eye and its falloff, in steps of the grid, and its color in amounts.
@@ -81,8 +81,7 @@ inline fn Beam.amount(self, spots: Spots, part: Part, k: Lane64) -> Amount {
 inline fn Beam.add_to(self, edit totals: Totals, spots: Spots) {
   claim every part in 0..3 {
     every k in 0..64 {
-      totals[part][k / 16][k % 16]
-        == min((old totals)[part][k / 16][k % 16] + @amount(spots, part, k), most)
+      totals[part][k] == min((old totals)[part][k] + @amount(spots, part, k), most)
     }
   }
 
@@ -110,7 +109,8 @@ inline fn Beam.add_to(self, edit totals: Totals, spots: Spots) {
     for part in 0..3 {
       color = @lamp.color[part]
       for k in 0..16 {
-        totals[part][row][k] = min(totals[part][row][k] + amount_of(strengths[row][k], color), most)
+        totals[part][16 * row + k] =
+          min(totals[part][16 * row + k] + amount_of(strengths[row][k], color), most)
       }
     }
   }
@@ -120,11 +120,11 @@ inline fn Beam.add_to(self, edit totals: Totals, spots: Spots) {
 pub inline fn total_light(spots: Spots, beams: [Beam]) -> Totals {
   claim every part in 0..3 {
     every k in 0..64 {
-      result[part][k / 16][k % 16] == min(beams.sum(beam => beam.amount(spots, part, k)), most)
+      result[part][k] == min(beams.sum(beam => beam.amount(spots, part, k)), most)
     }
   }
 
-  var totals: Totals = [[[0; 16]; 4]; 3]
+  var totals: Totals = [[0; 64]; 3]
   for beam in beams { beam.add_to(edit totals, spots) }
 
   totals
@@ -150,11 +150,11 @@ inline fn Beam.add_or_take(self, edit sums: [[Int; 64]; 3], spots: Spots) {
     }
   }
 
-  var shares: Totals = [[[0; 16]; 4]; 3]
+  var shares: Totals = [[0; 64]; 3]
   @add_to(edit shares, spots)
   for part in 0..3 {
     for k in 0..64 {
-      share = Int(shares[part][k / 16][k % 16])
+      share = Int(shares[part][k])
       sums[part][k] += if @lamp.is_gloom { -share } else { share }
     }
   }
@@ -214,7 +214,7 @@ pub proof fn sums_agree_without_glooms(spots: Spots, beams: [Beam], part: Part, 
   require every beam in beams { not beam.lamp.is_gloom }
 
   claim if net_light(spots, beams) returns net {
-    Int(net[part][k]) == total_light(spots, beams)[part][k / 16][k % 16]
+    Int(net[part][k]) == total_light(spots, beams)[part][k]
   }
 }
 

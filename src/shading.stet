@@ -2,7 +2,7 @@
 
 part glooms, smooth, tinting
 
-import masks { Lane16 }
+import masks { Lane16, Lane64 }
 import vectors { vec3 }
 import ./chart { Chart }
 import ./counting { Exposure }
@@ -325,18 +325,18 @@ inline fn along_rays(edit places: Lanes, first: F32, per_x: F32, per_y: F32, dis
 // Returns the pixels of a tile on which no gloom falls.
 inline fn Easel.lit_colors(self, ambient: [F32; 3]) -> [[u32; 16]; 4] {
   totals = lighting.total_light(@spots, @beams)
-  @encode((part, row, k) => lighting.with_ambient(i32(totals[part][row][k]), ambient[part]))
+  @encode((part, k) => lighting.with_ambient(i32(totals[part][k]), ambient[part]))
 }
 
 // Returns the tile's pixels, given the light on each.
-inline fn Easel.encode(self, light_on: pure fn(Part, Quarter, Lane16) -> F32) -> [[u32; 16]; 4] {
+inline fn Easel.encode(self, light_on: pure fn(Part, Lane64) -> F32) -> [[u32; 16]; 4] {
   // With a gamma of 2, a level is a root. They're all started before any is used, since they're
   // slow.
   var roots = [[[F32(0); 16]; 3]; 4], colors = [[u32(0); 16]; 4]
   for row in 0..4 {
     for part in 0..3 {
       for k in 0..16 {
-        light = light_on(part, row, k)
+        light = light_on(part, 16 * row + k)
         roots[row][part][k] =
           sent(@color[part][16 * row + k], light, @glow[part][16 * row + k]).sqrt()
       }
