@@ -37,21 +37,21 @@ pub data Edge { low: Int, high: Int }
 // An open mesh has no hinges, since it casts no shadow.
 pub type Shape {
   pub readonly points: List<Vec3<F64>>,
-  pub readonly triangles: List<[Int; 3]>,  // Each corner names the first point at its position.
+  pub readonly welded: List<[Int; 3]>,  // Each corner names the first point at its position.
   // The same triangles with the point numbers that they were given, if those may differ.
   pub readonly as_given: List<[Int; 3]>?,
   pub readonly hinges: List<Hinges>,
   pub readonly open_edges: List<Edge>,
   pub readonly coordinates: List<Coordinates>? = none,
 }
-  claim are_sound(@triangles, @points.size)
-  claim every edge: Edge { @open_edges.has(edge) == is_open(@triangles, edge) }
+  claim are_sound(@welded, @points.size)
+  claim every edge: Edge { @open_edges.has(edge) == is_open(@welded, edge) }
 
-  claim if @as_given is some(all) { all.size == @triangles.size }
-  claim if @coordinates is some(all) { all.size == @triangles.size }
+  claim if @as_given is some(all) { all.size == @welded.size }
+  claim if @coordinates is some(all) { all.size == @welded.size }
 
   // A side that was missed or used twice would leave a crack in a shadow.
-  claim if @open_edges.is_empty() { join_every_side(@triangles, @hinges) }
+  claim if @open_edges.is_empty() { join_every_side(@welded, @hinges) }
 
 // A shape that any number of objects can share. Copying one doesn't copy its triangles.
 pub type Mesh { internal shape: Frozen<Shape> }
@@ -112,7 +112,7 @@ pub fn Mesh.new(points: [Vec3<F64>], triangles: [[Int; 3]]) -> Mesh fails MeshPr
   Mesh {
     shape: Frozen.of(Shape {
       points: kept,
-      triangles: take welded.triangles,
+      welded: take welded.triangles,
       as_given,
       hinges,
       open_edges,
@@ -131,7 +131,7 @@ pub fn Mesh.triangles(self) -> [[Int; 3]] {
 }
 
 // The same, with each corner naming the first point at its position. These are what's drawn.
-internal fn Mesh.welded(self) -> [[Int; 3]] { @shape.triangles }
+internal fn Mesh.welded(self) -> [[Int; 3]] { @shape.welded }
 
 // Makes it give back its welded triangles, so that its seams stay shut in any pose.
 internal fn Mesh.keep_welded(edit self) { @shape.edit_value(shape => shape.as_given = none) }
