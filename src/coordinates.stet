@@ -26,10 +26,7 @@ pub fn Mesh.with_coordinates(
   claim never panics
   claim terminates
   claim succeeds
-    == (points.size <= most_parts
-      and triangles.size <= most_parts
-      and points.all(point => point.is_finite())
-      and triangles.all(corners => has_corners_below(corners, points.size))
+    == (can_make_mesh(points, triangles)
       and coordinates.size == triangles.size
       and every corners in coordinates { are_good(corners) })
   claim if fails :wrong_number_of_coordinates { coordinates.size != triangles.size }
@@ -63,11 +60,9 @@ pub fn Mesh.with_coordinates(
     fail :bad_coordinates(bad)
   }
 
-  var mesh = Mesh.new(points, triangles)
+  proof one_for_each_triangle(points, triangles, triangles)
   proof one_for_each_triangle(points, triangles, coordinates)
-  kept = without_folded(points, triangles, coordinates, mesh.welded().size)
-  mesh.shape.edit_value(shape => shape.coordinates = kept)
-  mesh
+  Mesh.build(points, triangles, coordinates, :as_given)
 }
 
 spec fn are_good(corners: Coordinates) -> Bool {

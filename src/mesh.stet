@@ -42,7 +42,7 @@ pub type Shape {
   pub readonly as_given: List<[Int; 3]>?,
   pub readonly hinges: List<Hinges>,
   pub readonly open_edges: List<Edge>,
-  pub readonly coordinates: List<Coordinates>? = none,
+  pub readonly coordinates: List<Coordinates>?,
 }
   claim are_sound(@welded, @points.size)
   claim every edge: Edge { @open_edges.has(edge) == is_open(@welded, edge) }
@@ -61,11 +61,7 @@ pub type Mesh { internal shape: Frozen<Shape> }
 pub fn Mesh.new(points: [Vec3<F64>], triangles: [[Int; 3]]) -> Mesh fails MeshProblem {
   claim never panics
   claim terminates
-  claim succeeds
-    == (points.size <= most_parts
-      and triangles.size <= most_parts
-      and points.all(point => point.is_finite())
-      and triangles.all(corners => has_corners_below(corners, points.size)))
+  claim succeeds == can_make_mesh(points, triangles)
   claim if succeeds {
     identical(result.points(), points) and result.welded() == after_welding(points, triangles)
   }
@@ -79,6 +75,45 @@ pub fn Mesh.new(points: [Vec3<F64>], triangles: [[Int; 3]]) -> Mesh fails MeshPr
     result.triangles() == triangles
   }
 
+  proof one_for_each_triangle(points, triangles, triangles)
+  Mesh.build(points, triangles, none, :as_given)
+}
+
+spec fn can_make_mesh(points: [Vec3<F64>], triangles: [[Int; 3]]) -> Bool {
+  points.size <= most_parts
+    and triangles.size <= most_parts
+    and points.all(point => point.is_finite())
+    and triangles.all(corners => has_corners_below(corners, points.size))
+}
+
+// The point numbers that a mesh gives its triangles back with. Welded ones keep its seams shut in
+// any pose.
+internal type Numbering = as_given | welded
+
+// Every mesh is made here. It's up to the caller to check any coordinates.
+internal fn Mesh.build(
+  points: [Vec3<F64>],
+  triangles: [[Int; 3]],
+  coordinates: [Coordinates]?,
+  numbering: Numbering,
+) -> Mesh fails MeshProblem {
+  proved require if coordinates is some(given) { given.size == triangles.size }
+  claim never panics
+  claim terminates
+  claim succeeds == can_make_mesh(points, triangles)
+  claim not fails :wrong_number_of_coordinates and not fails :bad_coordinates(_)
+  claim if succeeds {
+    identical(result.points(), points) and result.welded() == after_welding(points, triangles)
+  }
+
+  claim if succeeds and numbering is :as_given {
+    result.triangles() == left_by_welding(points, triangles, triangles)
+  }
+
+  claim if succeeds and coordinates is some(given) {
+    result.coordinates() is some(all) and identical(all, left_by_welding(points, triangles, given))
+  }
+
   if points.size > most_parts or triangles.size > most_parts { fail :too_large }
   if not are_finite(points) and points.find_where(point => not point.is_finite()) is some(bad) {
     fail :point_not_finite(bad)
@@ -86,7 +121,7 @@ pub fn Mesh.new(points: [Vec3<F64>], triangles: [[Int; 3]]) -> Mesh fails MeshPr
 
   // Welding seldom changes a mesh that's made again and again, so another core pairs up a large
   // one's borders meanwhile.
-  ((kept, welded), early) = if triangles.size < least_shared {
+  ((kept_points, welded), early) = if triangles.size < least_shared {
     ((copy points, weld(points, triangles)), none)
   } else {
     parallel.both_complete(
@@ -103,19 +138,28 @@ pub fn Mesh.new(points: [Vec3<F64>], triangles: [[Int; 3]]) -> Mesh fails MeshPr
 
   (hinges, open_edges) = pairing.finish(welded.triangles)
   proof one_for_each_triangle(points, triangles, triangles)
-  as_given = if welded.is_changed {
-    some(without_folded(points, triangles, triangles, welded.triangles.size))
+  count = welded.triangles.size
+  as_given = if welded.is_changed and numbering is :as_given {
+    some(without_folded(points, triangles, triangles, count))
+  } else {
+    none
+  }
+
+  kept_coordinates = if coordinates is some(given) {
+    proof one_for_each_triangle(points, triangles, given)
+    some(without_folded(points, triangles, given, count))
   } else {
     none
   }
 
   Mesh {
     shape: Frozen.of(Shape {
-      points: kept,
+      points: kept_points,
       welded: take welded.triangles,
       as_given,
       hinges,
       open_edges,
+      coordinates: kept_coordinates,
     }),
   }
 }
@@ -132,9 +176,6 @@ pub fn Mesh.triangles(self) -> [[Int; 3]] {
 
 // The same, with each corner naming the first point at its position. These are what's drawn.
 internal fn Mesh.welded(self) -> [[Int; 3]] { @shape.welded }
-
-// Makes it give back its welded triangles, so that its seams stay shut in any pose.
-internal fn Mesh.keep_welded(edit self) { @shape.edit_value(shape => shape.as_given = none) }
 
 // Returns the edges that have an odd number of triangles, which is one at the rim of a hole. Where
 // points share a position, an edge names the first of them.

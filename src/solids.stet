@@ -26,14 +26,10 @@ pub fn cube() -> Mesh {
   }
 }
 
-// Turns an outline of (radius, height) points about the y axis, in `sides` steps. The mesh is
-// closed if the outline starts and ends on the axis, as a vase's does, or ends where it started, as
-// a ring's does.
+// `shadows.lathe` says what this makes.
 pub fn lathe(outline: [Vec2<F64>], sides: u16) -> Mesh fails MeshProblem {
   if outline.find_where(point => not point.is_finite()) is some(bad) { fail :point_not_finite(bad) }
-  var made = turned(with_exact_ends(outline), sides)
-  made.keep_welded()
-  made
+  turned(with_exact_ends(outline), sides)
 }
 
 // Sines and cosines leave an outline's ends a hair from where they were meant to be, which would
@@ -76,7 +72,7 @@ fn turned(outline: [Vec2<F64>], sides: u16) -> Mesh fails MeshProblem {
     }
   }
 
-  Mesh.with_coordinates(points, split_in_two(faces), split_in_two(coordinates))
+  Mesh.build(points, split_in_two(faces), split_in_two(coordinates), :welded)
 }
 
 // Returns the part of an outline's length that's left at each of its points.
@@ -94,6 +90,8 @@ fn parts_left(outline: [Vec2<F64>]) -> List<F64> {
 }
 
 fn split_in_two<T: Plain>(faces: [[T; 4]]) -> List<[T; 3]> {
+  claim result.size == 2 * faces.size
+
   var triangles = List<[T; 3]>()
   triangles.reserve_exact(2 * faces.size)
   for face in faces {

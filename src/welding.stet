@@ -147,6 +147,7 @@ data Welded { triangles: List<[Int; 3]>, is_changed: Bool }
 simd fn weld(points: [Vec3<F64>], triangles: [[Int; 3]]) -> Welded fails MeshProblem {
   proved require points.size <= most_parts
   claim succeeds == every corners in triangles { has_corners_below(corners, points.size) }
+  claim succeeds or fails :no_such_point(_)
   claim if succeeds { result.triangles == after_welding(points, triangles) }
   claim if succeeds { result.triangles.size <= triangles.size }
   claim if succeeds { result.is_changed or result.triangles == triangles }
