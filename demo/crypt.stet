@@ -13,7 +13,7 @@ pub fn Crypt.new(sides: u16) -> Crypt {
   pillar = [(0.5, 0.0), (0.5, 0.2), (0.32, 0.4), (0.27, 3.4), (0.5, 3.7), (0.5, 4.0)]
   urn = [(0.2, 0.0), (0.14, 0.08), (0.32, 0.35), (0.36, 0.6), (0.14, 0.85), (0.22, 1.0)]
   ring = List.filled_by(13, n => {
-    angle = tau * F64(n % 12) / 12.0
+    angle = tau * F64(n) / 12.0
     vec2(0.5 + 0.06 * angle.cos(), 0.06 * angle.sin())
   })
 

@@ -28,7 +28,7 @@ fn check_lights(scene: Scene, camera: Camera) {
 fn check_for_cracks() {
   outline = List.filled_by(201, n => {
     angle = pi * F64(n) / 200.0
-    vec2(if n == 200 { 0.0 } else { angle.sin() }, angle.cos())
+    vec2(angle.sin(), angle.cos())
   })
 
   turn = Quat.from_rotation_vector(vec3(0.3, 0.5, 0.7))
