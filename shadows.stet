@@ -37,8 +37,8 @@ pub fn render(world: Scene, camera: Camera, coverage: Coverage = :light_rectangl
   frame.render(world, camera, coverage)
 }
 
-// Returns the part of the frame that a light can change, which is empty if its reach is out of
-// view.
+// Returns a rectangle that has every pixel that a light can change. It's usually empty if the
+// light's reach is out of view, but may not be if that's just past a corner of the frame.
 pub fn light_rectangle(light: Light, camera: Camera) -> Rectangle fails SceneProblem {
   frame.light_rectangle(light, camera)
 }

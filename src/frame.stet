@@ -4,13 +4,12 @@ import ./body { Body }
 import ./contact { Nook }
 import ./counting
 import ./depth
-import ./exact { Point }
 import ./lanes { tile_size }
 import ./mesh { is_modest }
 import ./rectangle { Rectangle }
 import ./scene { Color, Light, Object, Paint, Scene, SceneProblem }
 import ./shading
-import ./source { Coverage, Source }
+import ./source { Coverage, Source, is_on_grid }
 import ./view { Camera, View }
 
 // This many take 1 GB.
@@ -75,11 +74,15 @@ pub fn render(scene: Scene, camera: Camera, coverage: Coverage) -> Frame fails S
   view = View.new(camera) catch problem { fail SceneProblem.bad_camera(problem) }
   if Int(view.width) * view.height > most_pixels { fail :too_many_pixels }
   scene.check()
-  sources = sources_of(source.in_fixed_order(scene.lights), view, coverage)
-  bodies = place_bodies(scene.objects, view, sources)
-  if scene.lights.find_where(light => Point.nearest(light.at) is none) is some(n) {
+  if scene.lights.find_where(light => not is_on_grid(light)) is some(n) {
+    // As in `check`, an object is named before a light. Only placing it shows that it's off the
+    // grid.
+    _ = place_bodies(scene.objects, view, [])
     fail :light_off_the_grid(n)
   }
+
+  sources = sources_of(source.in_fixed_order(scene.lights), view, coverage)
+  bodies = place_bodies(scene.objects, view, sources)
 
   // Placing the bodies is what finds the lights that have to move, so then it's done again.
   pixels = if moved_off_slopes(sources, bodies, view) is some(moved) {
@@ -94,6 +97,8 @@ pub fn render(scene: Scene, camera: Camera, coverage: Coverage) -> Frame fails S
 }
 
 fn sources_of(lights: [Light], view: View, coverage: Coverage) -> List<Source> {
+  proved require every light in lights { is_on_grid(light) }
+  claim result.size == lights.size  // None is dropped.
   claim every placed in result {
     placed.rectangle.fits() and placed.rectangle.right <= view.width
   }

@@ -15,8 +15,10 @@ pub type Coverage = light_rectangles | whole_frame
 // unless it has been moved.
 pub data Source { position: Point, lamp: Lamp, reach: Ball, rectangle: Rectangle }
 
-// Returns none if the light is off the grid.
+pub fn is_on_grid(light: Light) -> Bool { Point.nearest(light.at) is not none }
+
 pub fn Source.place(light: Light, view: View, coverage: Coverage) -> Source? {
+  claim (result is not none) == is_on_grid(light)
   claim if result is some(placed) {
     placed.rectangle.fits() and placed.rectangle.right <= view.width
   }
