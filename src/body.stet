@@ -11,9 +11,11 @@ import ./exact { Point }
 import ./mesh { Mesh }
 import ./raster { Face }
 import ./rectangle { Rectangle }
+import ./sides {
+  eye_viewpoint, first_light, middle_viewpoint, most_viewpoints, side_from, sides_of, slots,
+}
 import ./walls { Walls }
 import ./scene { Object }
-import ./sides { most_viewpoints, sides_of }
 import ./source { Source }
 import ./view { View }
 import ./volume { Cast, Volume }
@@ -105,18 +107,18 @@ pub fn Body.place(object: Object, view: View, sources: [Source]) -> Body? {
   pose = Pose { mesh: object.mesh, points, crate }
   var body = Body { object, turn }
   body.volumes.reserve_exact(casts.size)
-  for first in 0..max(casts.size, 1) by per_pass {
+  for first in 0..max(casts.size, 1) by slots {
     invariant body.is_sound(sources.size) and identical(body.object, object)
 
     // A mesh that blocks no light gets no volume.
     invariant not casts.is_empty() or (body.volumes.is_empty() and body.shut_away.is_empty())
 
-    some_casts = casts[first..].first_items(per_pass)
+    some_casts = casts[first..].first_items(slots)
     var viewpoints = [vec3(0.0, 0.0, 0.0); most_viewpoints]
-    viewpoints[1] = view.onto_grid(crate.center())
-    for n, cast in some_casts { viewpoints[volume.first_light + n] = cast.light }
+    viewpoints[middle_viewpoint] = view.onto_grid(crate.center())  // `hides_backs` needs this one.
+    for slot, cast in some_casts { viewpoints[first_light + slot] = cast.light }
     (sides, size) =
-      sides_of(points, object.mesh.welded(), viewpoints[..volume.first_light + some_casts.size])
+      sides_of(points, object.mesh.welded(), viewpoints[..first_light + some_casts.size])
     if first == 0 and is_in_view {
       body.add_skins(pose, view, sides[..object.mesh.welded().size], size < 0.0)
     }
@@ -126,8 +128,6 @@ pub fn Body.place(object: Object, view: View, sources: [Source]) -> Body? {
 
   body
 }
-
-const per_pass = most_viewpoints - volume.first_light
 
 inline fn transform_of(object: Object, turn: Quat<F64>) -> Affine<F64> {
   Affine.from_scale_rotation_translation(object.scale, turn, object.at)
@@ -167,9 +167,9 @@ simd fn Pose.hides_backs(self, sides: [u8], front: u8) -> Bool {
   if not mesh.is_closed() or crate.distance_to(vec3(0.0, 0.0, 0.0)) == 0.0 { return false }
   if mesh.shape.hinges.any(group => group.twisted != [0; 3]) { return false }
 
-  // It's enough that all of it faces away from the middle of the crate, which has bit 1.
+  // It's enough that all of it faces away from the middle of the crate.
   var strays: u8 = 0
-  for side in sides { strays |= u8(((side >> 1) & 1) == front) }
+  for side in sides { strays |= u8(side_from(middle_viewpoint, side) == front) }
   strays == 0 or crate.spine().fills(@points, mesh.welded(), if front == 0 { 1.0 } else { -1.0 })
 }
 
@@ -182,7 +182,7 @@ inline fn triangles_on(sides: [u8], wanted: u8) -> List<u32> {
   var chosen = List.filled(sides.size, u32(0)), count = 0
   for n, side in sides {
     chosen[count] = u32(n)
-    count += Int((side & 1) == wanted)
+    count += Int(side_from(eye_viewpoint, side) == wanted)
   }
 
   chosen.truncate(count)
@@ -199,15 +199,15 @@ fn Body.add_volumes(
 ) {
   proved require @is_sound(lights)
   proved require sides.size == (pose.mesh.welded().size + 15) / 16 * 16
-  proved require casts.size <= per_pass and (casts.is_empty() or pose.mesh.is_closed())
+  proved require casts.size <= slots and (casts.is_empty() or pose.mesh.is_closed())
   proved require every cast in casts { cast.source < lights and cast.bounds.fits() }
   claim @is_sound(lights) and identical(@object, old @object)
   claim if casts.is_empty() { identical(self, old self) }
 
   if casts.is_empty() { return }
   outlines = volume.Outlines.new(pose.points, pose.mesh, sides)
-  for n, cast in casts {
-    match outlines.stretch(n, cast, pose.crate, view) {
+  for slot, cast in casts {
+    match outlines.stretch(slot, cast, pose.crate, view) {
       some(made) => @volumes.push(made)
       none => @shut_away.push(cast.source)
     }

@@ -11,6 +11,18 @@ import ./steps
 // One pass over a mesh serves this many viewpoints.
 pub const most_viewpoints = 8
 
+// A body's viewpoints are the eye, the middle of its crate, and then a light in each slot.
+pub const eye_viewpoint = 0
+pub const middle_viewpoint = 1
+pub const first_light = 2
+pub const slots = most_viewpoints - first_light
+
+pub type Slot = Int where 0 <= it < slots
+type Viewpoint = Int where 0 <= it < most_viewpoints
+
+// Returns the side of a triangle that a viewpoint is on, as 0 or 1, from its byte in `sides_of`.
+pub inline fn side_from(viewpoint: Viewpoint, sides: u8) -> u8 { (sides >> viewpoint) & 1 }
+
 // Returns a byte for each triangle, with bit n set if `exact.orientation` is positive from
 // viewpoint n. There are spare bytes up to a multiple of 16. It also returns the mesh's volume,
 // roughly, which is negative if it's wound inside out.

@@ -20,6 +20,7 @@ import ./exact { Point }
 import ./lanes
 import ./mesh { Mesh, are_sound, lanes_are_tidy, most_parts }
 import ./rectangle { Rectangle }
+import ./sides { Slot, eye_viewpoint, first_light, side_from }
 import ./source { Source }
 import ./view { View }
 import ./walls { Rims, Walls }
@@ -74,9 +75,6 @@ pub simd fn casts_of(crate: Crate, view: View, sources: [Source]) -> List<Cast> 
   casts
 }
 
-// In a triangle's sides, the eye has bit 0, and the lights have those from here on.
-pub const first_light = 2
-
 // An edge that's on the silhouettes from the `lights` that have a bit set. From those in
 // `positive`, the shadow is on the positive side of the plane through the light, `low` and `high`.
 data Rim { low: u32, high: u32, lights: u8, positive: u8 }
@@ -92,9 +90,6 @@ pub type Outlines { points: [Vec3<F64>], triangles: [[Int; 3]], sides: [u8], rim
   claim are_sound(@triangles, @points.size) and @sides.size >= @triangles.size
   claim @rims.size <= 16 * most_batches
   claim every rim in @rims { rim.low < @points.size and rim.high < @points.size }
-
-// A light's place among those that share a pass.
-pub type Turn = Int where 0 <= it < 8 - first_light
 
 // A triangle with no area may take either side, since its walls cancel out.
 pub simd fn Outlines.new(points: [Vec3<F64>], mesh: Mesh, sides: [u8]) -> Outlines {
@@ -154,10 +149,10 @@ inline fn all_if(is_so: Bool) -> u8 {
   if is_so { 255 } else { 0 }
 }
 
-// Returns the volume from the nth light. If the mesh shuts the light away from the eye, by
+// Returns the volume from the light in a slot. If the mesh shuts the light away from the eye, by
 // enclosing just one of them, it returns none, since nothing that the eye can see is lit. A light
 // that lies on the mesh is never shut away.
-pub simd fn Outlines.stretch(self, n: Turn, cast: Cast, crate: Crate, view: View) -> Volume? {
+pub simd fn Outlines.stretch(self, slot: Slot, cast: Cast, crate: Crate, view: View) -> Volume? {
   proved require cast.bounds.fits()
   claim if result is some(made) { identical(made.cast, cast) }
 
@@ -170,7 +165,8 @@ pub simd fn Outlines.stretch(self, n: Turn, cast: Cast, crate: Crate, view: View
     is_bearer = is_near and face.bears(cast.lamp)
     if is_near { nook.faces.push(face) }
     if is_bearer { bearers.push(number) }
-    if (@sides[number] ^ (@sides[number] >> (first_light + n))) & 1 == 0 { continue }
+    sides = @sides[number]
+    if side_from(eye_viewpoint, sides) == side_from(first_light + slot, sides) { continue }
     if face.is_between(vec3(0.0, 0.0, 0.0), cast.light) {
       nook.is_across = not nook.is_across
       blockers += Int(not is_bearer)
@@ -178,16 +174,16 @@ pub simd fn Outlines.stretch(self, n: Turn, cast: Cast, crate: Crate, view: View
   }
 
   if not bearers.is_empty() {
-    return @without(bearers, n).volume(n, cast, fences, u32(blockers), nook, view)
+    return @without(bearers, slot).volume(slot, cast, fences, u32(blockers), nook, view)
   }
 
   if nook.is_across { return none }
-  @volume(n, cast, fences, u32(blockers / 2), nook, view)
+  @volume(slot, cast, fences, u32(blockers / 2), nook, view)
 }
 
 simd fn Outlines.volume(
   self,
-  n: Turn,
+  slot: Slot,
   cast: Cast,
   fences: Fences,
   around_eye: u32,
@@ -200,7 +196,7 @@ simd fn Outlines.volume(
   var chosen = List.filled(@rims.size, u32(0)), count: i32 = 0
   for number, rim in @rims {
     chosen[count] = u32(number)
-    count += (rim.lights >> n) & 1
+    count += (rim.lights >> slot) & 1
   }
 
   // Walls are tried on whole runs of tiles, which may reach past the bounds.
@@ -220,7 +216,7 @@ simd fn Outlines.volume(
     for k, number in numbers {
       rim = @rims[number]
       (rims.low[k], rims.high[k]) = (rim.low, rim.high)
-      rims.positive |= u16((rim.positive >> n) & 1) << k
+      rims.positive |= u16((rim.positive >> slot) & 1) << k
     }
 
     some_walls = Walls.new(rims, @points, cast.light, window)
@@ -261,10 +257,10 @@ simd fn Outlines.in_line(self, light: Vec3<F64>) -> List<Int> {
   found
 }
 
-// Returns the outline from the nth light of all but some triangles, for a count that isn't halved.
+// Returns one light's outline of all but some triangles, for a count that isn't halved.
 // Each triangle that's kept gives each of its edges a wall, and those cancel in pairs except on the
 // silhouette and around the holes. So an edge is only given any if both of its ends are on those.
-fn Outlines.without(self, left_out: [Int], n: Turn) -> Outlines {
+fn Outlines.without(self, left_out: [Int], slot: Slot) -> Outlines {
   proved require every number in left_out { 0 <= number < @triangles.size }
 
   var is_kept = List.filled(@triangles.size, true), is_outer = List.filled(@points.size, false)
@@ -274,7 +270,7 @@ fn Outlines.without(self, left_out: [Int], n: Turn) -> Outlines {
   }
 
   for rim in @rims {
-    if (rim.lights >> n) & 1 == 1 { (is_outer[rim.low], is_outer[rim.high]) = (true, true) }
+    if (rim.lights >> slot) & 1 == 1 { (is_outer[rim.low], is_outer[rim.high]) = (true, true) }
   }
 
   var rims = List<Rim>()
@@ -284,7 +280,7 @@ fn Outlines.without(self, left_out: [Int], n: Turn) -> Outlines {
     for corner in 0..3 {
       (start, end) = (corners[corner], corners[(corner + 1) % 3])
       if is_outer[start] and is_outer[end] and is_kept[number] {
-        rims.push(Rim.new(u32(start), u32(end), u8(1) << n, @sides[number]))
+        rims.push(Rim.new(u32(start), u32(end), u8(1) << slot, @sides[number]))
       }
     }
   }
