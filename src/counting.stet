@@ -16,7 +16,7 @@ import ./layers { Layers, Picks }
 import ./lighting { Lamp }
 import ./raster { Face, clearance }
 import ./source { Source }
-import ./survey { Part, Survey, Sweep }
+import ./survey { PartialWalls, Survey, Sweep }
 import ./view { View }
 import ./walls { Walls }
 
@@ -81,7 +81,7 @@ data Place { band: read DepthBand, run: Int, layers: read Layers, picks: Picks }
   where 0 <= run < band.runs.size
 
 // Scratch space for counting one volume in one run.
-type Counter { parts: List<Part> = [] }
+type Counter { partials: List<PartialWalls> = [] }
 
 // Takes the pixels that are in a shadow out of `lit`.
 simd fn Counter.darken(edit self, edit lit: LitRun, place: Place, shadow: Shadow, view: View) {
@@ -92,7 +92,7 @@ simd fn Counter.darken(edit self, edit lit: LitRun, place: Place, shadow: Shadow
     volume.origin.x_of(place.run * run_size),
     volume.origin.y_of(place.band.y),
   )
-  survey = sweep.survey(volume, edit @parts)
+  survey = sweep.survey(volume, edit @partials)
   dark = picks.tiles()
     & ~survey.cut
     & masks.bitmask_x16(k => survey.middle[k] != -Int(volume.around_eye))
@@ -124,7 +124,7 @@ inline fn Counter.count_pixels(
   shadow: Shadow,
   view: View,
 ) {
-  proved require every part in @parts { part.batch < shadow.volume.walls.size }
+  proved require every partial in @partials { partial.batch < shadow.volume.walls.size }
 
   each_bit(survey.cut, tile => {
     column = place.run * run_size + tile
@@ -136,7 +136,7 @@ inline fn Counter.count_pixels(
     (middle_x, middle_y) =
       (shadow.volume.origin.x_of(column), shadow.volume.origin.y_of(place.band.y))
     among = hidden[tile]
-    hidden[tile] &= ~survey.zeros(shadow.volume, @parts, tile, (some_walls, wall) => {
+    hidden[tile] &= ~survey.zeros(shadow.volume, @partials, tile, (some_walls, wall) => {
       (crossed, unsure) = crossings(some_walls, wall, middle_x, middle_y, depths)
       if unsure == 0 { return crossed }
       crossed | exact_crossings(shadow, some_walls, wall, place, tile, view, unsure & among)

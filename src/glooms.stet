@@ -11,7 +11,7 @@ inline fn Stage.is_gloomy(self, number: Int) -> Bool {
 
 inline fn Easel.gloomy_colors(self, ambient: [F32; 3]) -> [[u32; 16]; 4] {
   balances = lighting.net_light(@spots, @beams)
-  @encode((part, k) => lighting.light_left(balances[part][k], ambient[part]))
+  @encode((channel, k) => lighting.light_left(balances[channel][k], ambient[channel]))
 }
 
 // However it's rounded, a spot with less light never sends more, nor less than its glow.

@@ -9,7 +9,7 @@ import masks { Lane16 }
 import vectors { Vec3 }
 import ./depth { Run, run_width }
 import ./lanes { Row, greater, half_tile, has_bit, lane_number, lane_x, lane_y, row_by, tile_size }
-import ./lighting { Lamp, Part, white }
+import ./lighting { Channel, Lamp, white }
 import ./ray { Rays }
 import ./scene { Paint }
 
@@ -153,8 +153,8 @@ const least_sent: F32 = 1e-12
 // Turns the light on a surface into its level, plus a half for rounding. Returns the tiles where
 // it's worth using. If the surface sends (1 + u) times as much as at the middle, the root is a
 // series in u.
-pub inline fn Curve.reflect(edit self, ambient: F32, paint: Paint, part: Part) -> u16 {
-  (color, glow) = (paint.color[part], paint.glow[part])
+pub inline fn Curve.reflect(edit self, ambient: F32, paint: Paint, channel: Channel) -> u16 {
+  (color, glow) = (paint.color[channel], paint.glow[channel])
   var strain = [F32(0); 16]
   is_far_from_cap = masks.bitmask_x16(k => {
     @value[k] + most_linear(@x[k], @y[k]) + most_square(@xx[k], @xy[k], @yy[k]) + @error[k]

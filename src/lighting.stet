@@ -16,7 +16,7 @@ const most = 1 << 30
 
 type Amount = u32 where it <= most
 pub type Totals = [[Amount; 64]; 3]
-pub type Part = Int where 0 <= it < 3
+pub type Channel = Int where 0 <= it < 3  // Red, green or blue.
 
 // A light's position from the eye and its falloff, in steps of the grid, and its color in amounts.
 pub data Lamp { at: Vec3<F64>, per_reach_squared: F32, color: [F32; 3], is_gloom: Bool }
@@ -68,20 +68,20 @@ inline fn amount_of(strength: F32, color: F32) -> Amount {
   u32((strength * color).to_int_clamped(0, most))
 }
 
-inline fn Beam.amount(self, spots: Spots, part: Part, k: Lane64) -> Amount {
+inline fn Beam.amount(self, spots: Spots, channel: Channel, k: Lane64) -> Amount {
   claim if not has_lane(@lit, k) { result == 0 }
 
   // Nor does a light add anything past its reach, or behind the surface.
   claim if @heights[k] <= 0.0 or @lamp.bearing(spots, k).1 <= 0.0 { result == 0 }
 
   (distance, fade) = @lamp.bearing(spots, k)
-  amount_of(strength(@heights[k], distance, fade, has_lane(@lit, k)), @lamp.color[part])
+  amount_of(strength(@heights[k], distance, fade, has_lane(@lit, k)), @lamp.color[channel])
 }
 
 inline fn Beam.add_to(self, edit totals: Totals, spots: Spots) {
-  claim every part in 0..3 {
+  claim every channel in 0..3 {
     every k in 0..64 {
-      totals[part][k] == min((old totals)[part][k] + @amount(spots, part, k), most)
+      totals[channel][k] == min((old totals)[channel][k] + @amount(spots, channel, k), most)
     }
   }
 
@@ -106,11 +106,11 @@ inline fn Beam.add_to(self, edit totals: Totals, spots: Spots) {
   }
 
   for row in 0..4 {
-    for part in 0..3 {
-      color = @lamp.color[part]
+    for channel in 0..3 {
+      color = @lamp.color[channel]
       for k in 0..16 {
-        totals[part][16 * row + k] =
-          min(totals[part][16 * row + k] + amount_of(strengths[row][k], color), most)
+        totals[channel][16 * row + k] =
+          min(totals[channel][16 * row + k] + amount_of(strengths[row][k], color), most)
       }
     }
   }
@@ -118,9 +118,9 @@ inline fn Beam.add_to(self, edit totals: Totals, spots: Spots) {
 
 // Returns the red, green and blue light on each pixel, where no gloom falls.
 pub inline fn total_light(spots: Spots, beams: [Beam]) -> Totals {
-  claim every part in 0..3 {
+  claim every channel in 0..3 {
     every k in 0..64 {
-      result[part][k] == min(beams.sum(beam => beam.amount(spots, part, k)), most)
+      result[channel][k] == min(beams.sum(beam => beam.amount(spots, channel, k)), most)
     }
   }
 
@@ -134,28 +134,28 @@ pub inline fn total_light(spots: Spots, beams: [Beam]) -> Totals {
 pub type Balance = i32 where -most <= it <= most
 
 // Returns what a beam does to the light on a pixel.
-spec fn Beam.effect(self, spots: Spots, part: Part, k: Lane64) -> Int {
-  share = Int(@amount(spots, part, k))
+spec fn Beam.effect(self, spots: Spots, channel: Channel, k: Lane64) -> Int {
+  share = Int(@amount(spots, channel, k))
   if @lamp.is_gloom { -share } else { share }
 }
 
 inline fn Beam.add_or_take(self, edit sums: [[Int; 64]; 3], spots: Spots) {
-  proved require every part in 0..3 {
-    every k in 0..64 { sums[part][k].abs() <= 1 << 62 }
+  proved require every channel in 0..3 {
+    every k in 0..64 { sums[channel][k].abs() <= 1 << 62 }
   }
 
-  claim every part in 0..3 {
+  claim every channel in 0..3 {
     every k in 0..64 {
-      sums[part][k] == (old sums)[part][k] + @effect(spots, part, k)
+      sums[channel][k] == (old sums)[channel][k] + @effect(spots, channel, k)
     }
   }
 
   var shares: Totals = [[0; 64]; 3]
   @add_to(edit shares, spots)
-  for part in 0..3 {
+  for channel in 0..3 {
     for k in 0..64 {
-      share = Int(shares[part][k])
-      sums[part][k] += if @lamp.is_gloom { -share } else { share }
+      share = Int(shares[channel][k])
+      sums[channel][k] += if @lamp.is_gloom { -share } else { share }
     }
   }
 }
@@ -163,19 +163,19 @@ inline fn Beam.add_or_take(self, edit sums: [[Int; 64]; 3], spots: Spots) {
 // Returns the lights' shares of each pixel, less the glooms'. Only the whole sum is held to `most`,
 // so that a gloom cancels a light however bright the spot is.
 pub inline fn net_light(spots: Spots, beams: [Beam]) -> [[Balance; 64]; 3] {
-  claim every part in 0..3 {
+  claim every channel in 0..3 {
     every k in 0..64 {
-      result[part][k] == max(min(beams.sum(beam => beam.effect(spots, part, k)), most), -most)
+      result[channel][k] == max(min(beams.sum(beam => beam.effect(spots, channel, k)), most), -most)
     }
   }
 
   if beams.size > 1 << 32 { panic("no memory holds so many beams") }
   var sums = [[0; 64]; 3]
   for n, beam in beams {
-    invariant every part in 0..3 {
+    invariant every channel in 0..3 {
       every k in 0..64 {
-        sums[part][k] == beams[..n].sum(each => each.effect(spots, part, k))
-          and sums[part][k].abs() <= n * most
+        sums[channel][k] == beams[..n].sum(each => each.effect(spots, channel, k))
+          and sums[channel][k].abs() <= n * most
       }
     }
 
@@ -183,8 +183,10 @@ pub inline fn net_light(spots: Spots, beams: [Beam]) -> [[Balance; 64]; 3] {
   }
 
   var balances: [[Balance; 64]; 3] = [[0; 64]; 3]
-  for part in 0..3 {
-    for k in 0..64 { balances[part][k] = i32(sums[part][k].clamp(-most, most)) }
+  for channel in 0..3 {
+    for k in 0..64 {
+      balances[channel][k] = i32(sums[channel][k].clamp(-most, most))
+    }
   }
 
   balances
@@ -196,25 +198,25 @@ pub proof fn gloom_never_adds(
   a: [Beam],
   gloom: Beam,
   b: [Beam],
-  part: Part,
+  channel: Channel,
   k: Lane64,
 ) {
   require gloom.lamp.is_gloom, is_permutation(a + [gloom], b)
 
   claim if net_light(spots, a) returns before and net_light(spots, b) returns after {
-    after[part][k] <= before[part][k]
+    after[channel][k] <= before[channel][k]
   }
 
   // A sum is the same in any order, and the gloom's own term is never above zero.
-  permutation_sum(a + [gloom], b, beam => beam.effect(spots, part, k))
+  permutation_sum(a + [gloom], b, beam => beam.effect(spots, channel, k))
 }
 
 // Ordinary lights come to the same whichever way they're added up.
-pub proof fn sums_agree_without_glooms(spots: Spots, beams: [Beam], part: Part, k: Lane64) {
+pub proof fn sums_agree_without_glooms(spots: Spots, beams: [Beam], channel: Channel, k: Lane64) {
   require every beam in beams { not beam.lamp.is_gloom }
 
   claim if net_light(spots, beams) returns net {
-    Int(net[part][k]) == total_light(spots, beams)[part][k]
+    Int(net[channel][k]) == total_light(spots, beams)[channel][k]
   }
 }
 

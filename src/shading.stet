@@ -9,7 +9,7 @@ import ./counting { Exposure }
 import ./depth { DepthBand, MixedTile, Run, Slope, is_surface, run_size, run_width }
 import ./gradient { Curve, Ground }
 import ./lanes { Lanes, bits_of, has_bit, lane_x, lane_y, lesser, row_by, tile_size }
-import ./lighting { Balance, Beam, Facet, Lamp, Part, Spots }
+import ./lighting { Balance, Beam, Channel, Facet, Lamp, Spots }
 import ./ray { Rays }
 import ./scene { Object, Paint }
 import ./texture
@@ -262,8 +262,8 @@ inline fn Easel.cover_with(edit self, surface: Surface) {
 }
 
 inline fn fill(edit values: [Lanes; 3], parts: [F32; 3]) {
-  for part in 0..3 {
-    for k in 0..64 { values[part][k] = parts[part] }
+  for channel in 0..3 {
+    for k in 0..64 { values[channel][k] = parts[channel] }
   }
 }
 
@@ -289,9 +289,9 @@ inline fn Easel.spread_surfaces(
 
     if first_body == surface.body { continue }
     @only_body = none
-    for part in 0..3 {
-      spread(edit @color[part], surface.paint.color[part], tile, number)
-      spread(edit @glow[part], surface.paint.glow[part], tile, number)
+    for channel in 0..3 {
+      spread(edit @color[channel], surface.paint.color[channel], tile, number)
+      spread(edit @glow[channel], surface.paint.glow[channel], tile, number)
     }
   }
 }
@@ -325,20 +325,20 @@ inline fn along_rays(edit places: Lanes, first: F32, per_x: F32, per_y: F32, dis
 // Returns the pixels of a tile on which no gloom falls.
 inline fn Easel.lit_colors(self, ambient: [F32; 3]) -> [[u32; 16]; 4] {
   totals = lighting.total_light(@spots, @beams)
-  @encode((part, k) => lighting.with_ambient(i32(totals[part][k]), ambient[part]))
+  @encode((channel, k) => lighting.with_ambient(i32(totals[channel][k]), ambient[channel]))
 }
 
 // Returns the tile's pixels, given the light on each.
-inline fn Easel.encode(self, light_on: pure fn(Part, Lane64) -> F32) -> [[u32; 16]; 4] {
+inline fn Easel.encode(self, light_on: pure fn(Channel, Lane64) -> F32) -> [[u32; 16]; 4] {
   // With a gamma of 2, a level is a root. They're all started before any is used, since they're
   // slow.
   var roots = [[[F32(0); 16]; 3]; 4], colors = [[u32(0); 16]; 4]
   for row in 0..4 {
-    for part in 0..3 {
+    for channel in 0..3 {
       for k in 0..16 {
-        light = light_on(part, 16 * row + k)
-        roots[row][part][k] =
-          sent(@color[part][16 * row + k], light, @glow[part][16 * row + k]).sqrt()
+        light = light_on(channel, 16 * row + k)
+        roots[row][channel][k] =
+          sent(@color[channel][16 * row + k], light, @glow[channel][16 * row + k]).sqrt()
       }
     }
   }

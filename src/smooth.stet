@@ -116,12 +116,14 @@ inline fn Stage.fit(
     if lit == 0 { continue }
     (strength, gentle) = ground.strength(exposure.lamp, exposure.lamp.height_over(surface.facet))
     suited &= gentle | ~lit
-    for part in 0..3 { curves[part].add(strength, exposure.lamp.color[part], lit) }
+    for channel in 0..3 {
+      curves[channel].add(strength, exposure.lamp.color[channel], lit)
+    }
   }
 
   if suited == 0 { return 0 }
-  for part in 0..3 {
-    suited &= curves[part].reflect(@ambient[part], surface.paint, part)
+  for channel in 0..3 {
+    suited &= curves[channel].reflect(@ambient[channel], surface.paint, channel)
   }
 
   suited

@@ -93,7 +93,7 @@ pub data Survey {
 }
 
 // For each tile of a run, the walls of a batch that may be in front of only part of it.
-pub data Part { batch: Size, walls: [u16; 16] }
+pub data PartialWalls { batch: Size, walls: [u16; 16] }
 
 // Returns what a ray's count gains if it crosses a wall.
 pub spec fn step_at(some_walls: Walls, wall: Int, is_crossed: Bool) -> Int {
@@ -133,17 +133,17 @@ pub spec fn Sweep.cuts(self, some_walls: Walls, among: [Int], tile: Lane16) -> B
   any wall in among { has_bit(@verdict(some_walls, wall).cut, tile) }
 }
 
-pub spec fn Sweep.is_listed(self, some_walls: Walls, among: [Int], part: Part) -> Bool {
+pub spec fn Sweep.is_listed(self, some_walls: Walls, among: [Int], partial: PartialWalls) -> Bool {
   every tile in 0..16 {
     every wall in 0..16 {
-      has_bit(part.walls[tile], wall)
+      has_bit(partial.walls[tile], wall)
         == (among.has(wall) and has_bit(@verdict(some_walls, wall).partly, tile))
     }
   }
 }
 
-// Tries a volume's walls on whole tiles, and lists those that may cover part of one in `parts`.
-pub inline fn Sweep.survey(self, volume: Volume, edit parts: List<Part>) -> Survey {
+// Tries a volume's walls on whole tiles, and lists those that may cover part of one in `partials`.
+pub inline fn Sweep.survey(self, volume: Volume, edit partials: List<PartialWalls>) -> Survey {
   // The counts are exact, however many walls there are.
   claim every k in 0..16 {
     result.whole[k] == volume.walls.sum(batch => @whole_count(batch, @tried(batch), k))
@@ -160,15 +160,15 @@ pub inline fn Sweep.survey(self, volume: Volume, edit parts: List<Part>) -> Surv
   }
 
   // Each batch that's nearby is listed once, with just the walls that are left to be counted.
-  claim parts.map(part => part.batch)
+  claim partials.map(partial => partial.batch)
     == range_list(0, volume.walls.size).filter(n => @nearby(volume.walls[n]) != 0)
-  claim every part in parts {
-    part.batch < volume.walls.size
-      and @is_listed(volume.walls[part.batch], @tried(volume.walls[part.batch]), part)
+  claim every partial in partials {
+    partial.batch < volume.walls.size
+      and @is_listed(volume.walls[partial.batch], @tried(volume.walls[partial.batch]), partial)
   }
 
   var survey = Survey {}
-  parts.clear()
+  partials.clear()
   for n, some_walls in volume.walls {
     // A count is no larger than the number of walls so far, which is why it can't wrap.
     invariant survey.counts_at_most(16 * n)
@@ -182,15 +182,15 @@ pub inline fn Sweep.survey(self, volume: Volume, edit parts: List<Part>) -> Surv
       has_bit(survey.cut, k) == any batch in volume.walls[..n] { @cuts(batch, @tried(batch), k) }
     }
 
-    invariant parts.map(part => part.batch)
+    invariant partials.map(partial => partial.batch)
       == range_list(0, n).filter(m => @nearby(volume.walls[m]) != 0)
-    invariant every part in parts {
-      part.batch < n
-        and @is_listed(volume.walls[part.batch], @tried(volume.walls[part.batch]), part)
+    invariant every partial in partials {
+      partial.batch < n
+        and @is_listed(volume.walls[partial.batch], @tried(volume.walls[partial.batch]), partial)
     }
 
     nearby = @nearby(some_walls)
-    if nearby != 0 { parts.push(survey.add_batch(self, some_walls, nearby, n)) }
+    if nearby != 0 { partials.push(survey.add_batch(self, some_walls, nearby, n)) }
   }
 
   if volume.has_gaps { survey.cut = @tiles }
@@ -209,7 +209,7 @@ inline fn Survey.add_batch(
   some_walls: Walls,
   nearby: u16,
   batch: Size,
-) -> Part {
+) -> PartialWalls {
   proved require batch < volume.most_batches and @counts_at_most(16 * batch)
   spec among = lanes_in(nearby)
   claim @counts_at_most(16 * batch + 16)
@@ -227,7 +227,7 @@ inline fn Survey.add_batch(
 
   claim result.batch == batch and sweep.is_listed(some_walls, among, result)
 
-  var part = Part { batch, walls: [0; 16] }
+  var partial = PartialWalls { batch, walls: [0; 16] }
   for done, wall in bits_of(nearby) {
     invariant done <= among.size and _rest.remaining() == among[done..]
     invariant @counts_at_most(16 * batch + done)
@@ -243,16 +243,16 @@ inline fn Survey.add_batch(
       has_bit(@cut, k) == (has_bit(old @cut, k) or sweep.cuts(some_walls, among[..done], k))
     }
 
-    invariant part.batch == batch and sweep.is_listed(some_walls, among[..done], part)
+    invariant partial.batch == batch and sweep.is_listed(some_walls, among[..done], partial)
 
     verdict = sweep.judge(some_walls, wall)
     prove verdict == sweep.verdict(some_walls, wall)
     prove among[..done + 1] == among[..done] + [wall]
     @add(verdict, if has_bit(some_walls.fronts, wall) { 1 } else { -1 })
-    part.add(wall, verdict.partly)
+    partial.add(wall, verdict.partly)
   }
 
-  part
+  partial
 }
 
 inline fn Survey.add(edit self, verdict: Verdict, step: i32) {
@@ -273,7 +273,7 @@ inline fn Survey.add(edit self, verdict: Verdict, step: i32) {
   @cut |= verdict.cut
 }
 
-inline fn Part.add(edit self, wall: Lane16, tiles: u16) {
+inline fn PartialWalls.add(edit self, wall: Lane16, tiles: u16) {
   claim @batch == old @batch
   claim every tile in 0..16 {
     every other in 0..16 {
@@ -292,43 +292,49 @@ inline fn Part.add(edit self, wall: Lane16, tiles: u16) {
 pub inline fn Survey.zeros(
   self,
   volume: Volume,
-  parts: [Part],
+  partials: [PartialWalls],
   tile: Lane16,
   crossed: pure fn(Walls, Lane16) -> u64,
 ) -> u64 {
-  proved require every part in parts { part.batch < volume.walls.size }
+  proved require every partial in partials { partial.batch < volume.walls.size }
   claim every k in 0..64 {
     has_lane(result, k)
       == (volume.around_eye
           + @whole[tile]
-          + parts.sum(
-            part => pixel_count(volume.walls, part.batch, lanes_in(part.walls[tile]), k, crossed)
+          + partials.sum(
+            partial => pixel_count(
+              volume.walls,
+              partial.batch,
+              lanes_in(partial.walls[tile]),
+              k,
+              crossed,
+            )
           )
         == 0)
   }
 
   var counts = Stencil.new()
   counts.start_inside(Int(volume.around_eye) + @whole[tile])
-  for n, part in parts {
+  for n, partial in partials {
     invariant every k in 0..64 {
       counts.count(k)
         == volume.around_eye
           + @whole[tile]
-          + parts[..n].sum(
+          + partials[..n].sum(
             each => pixel_count(volume.walls, each.batch, lanes_in(each.walls[tile]), k, crossed)
           )
     }
 
     invariant every k in 0..64 { counts.count(k).abs() <= (1 << 33) + 16 * n }
 
-    some_walls = volume.walls[part.batch]
+    some_walls = volume.walls[partial.batch]
     spec before = counts
-    spec among = lanes_in(part.walls[tile])
-    for done, wall in bits_of(part.walls[tile]) {
+    spec among = lanes_in(partial.walls[tile])
+    for done, wall in bits_of(partial.walls[tile]) {
       invariant done <= among.size and _rest.remaining() == among[done..]
       invariant every k in 0..64 {
         counts.count(k)
-          == before.count(k) + pixel_count(volume.walls, part.batch, among[..done], k, crossed)
+          == before.count(k) + pixel_count(volume.walls, partial.batch, among[..done], k, crossed)
       }
 
       invariant every k in 0..64 { counts.count(k).abs() <= (1 << 33) + 16 * n + done }

@@ -40,10 +40,10 @@ inline fn Easel.tint(edit self, object: Object, chart: Chart, pixels: u64, x: In
 type Quarter = Int where 0 <= it < 4
 
 inline fn multiply(edit values: [Lanes; 3], row: Quarter, pixels: u16, colors: [u32; 16]) {
-  for part in 0..3 {
+  for channel in 0..3 {
     for k in 0..16 {
-      amount = texture.amount_of(colors[k] >> (16 - 8 * part))
-      values[part][16 * row + k] *= if has_bit(pixels, k) { amount } else { 1.0 }
+      amount = texture.amount_of(colors[k] >> (16 - 8 * channel))
+      values[channel][16 * row + k] *= if has_bit(pixels, k) { amount } else { 1.0 }
     }
   }
 }
