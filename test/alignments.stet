@@ -3,6 +3,7 @@
 
 import shadows { Camera, Light, Mesh, Object, Scene, render }
 import vectors { Vec3, vec2, vec3 }
+import /tests/scenes
 
 type Broken { what: Text }
 
@@ -51,18 +52,13 @@ fn check(name: Str, aligned: Shot, nearby: Shot, checksum: u32) {
 
 // One mesh of 1,600 blocks on a floor. Their tops are 1 high, as are the eye and the lantern.
 fn among_blocks(eye: Vec3<F64>, lantern: Vec3<F64>) -> Shot {
-  cube = shadows.cube()
-  var points = List<Vec3<F64>>(), triangles = List<[Int; 3]>()
-  for n in 0..1_600 {
-    middle = vec3(2.0 * F64(n % 40) - 39.0, 0.5, 2.0 * F64(n / 40) - 39.0)
-    points.extend(cube.points().map(point => point + middle))
-    triangles.extend(cube.triangles().map(([a, b, c]) => [a + 8 * n, b + 8 * n, c + 8 * n]))
-  }
+  (points, triangles) = scenes.cubes_at(List.filled_by(1_600, n => {
+    vec3(2.0 * F64(n % 40) - 39.0, 0.5, 2.0 * F64(n / 40) - 39.0)
+  }))
 
-  floor = Object { mesh: cube, at: vec3(0.0, -0.5, 0.0), scale: vec3(200.0, 1.0, 200.0) }
   Shot {
     scene: Scene {
-      objects: [Object { mesh: Mesh.new(points, triangles) }, floor],
+      objects: [Object { mesh: Mesh.new(points, triangles) }, scenes.floor(200.0)],
       lights: [Light { at: lantern, reach: F64.infinity() }],
     },
     camera: Camera { eye, target: vec3(1.0, 1.0, -4.0), width: 1920, height: 1080 },

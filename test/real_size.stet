@@ -6,6 +6,7 @@ import vectors { vec2, vec3 }
 import extra/space { Quat }
 import /bench/hall { Hall }
 import /demo/crypt { Crypt }
+import /tests/scenes
 
 type Broken { rule: Text }
 
@@ -33,9 +34,8 @@ fn check_for_cracks() {
 
   turn = Quat.from_rotation_vector(vec3(0.3, 0.5, 0.7))
   ball = Object { mesh: shadows.lathe(outline, 500), at: vec3(0.0, 8.0, 0.0), turn }
-  floor = Object { mesh: shadows.cube(), at: vec3(0.0, -0.5, 0.0), scale: vec3(99.0, 1.0, 99.0) }
   scene = Scene {
-    objects: [floor, ball],
+    objects: [scenes.floor(99.0), ball],
     lights: [Light { at: vec3(0.0, 10.0, 0.0), reach: 99.0 }],
   }
 

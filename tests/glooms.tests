@@ -4,7 +4,7 @@ import random
 import shadows { Camera, Color, Light, Mesh, Object, Scene, Texture, light_rectangle, render, rgb }
 import vectors { vec3 }
 import ./ray_tracer { wrong_pixels }
-import ./scenes
+import ./scenes { floor }
 
 // The middle pixel shows the origin.
 const camera = Camera {
@@ -16,10 +16,6 @@ const camera = Camera {
 
 fn gray(amount: F64) -> Color { rgb(amount, amount, amount) }
 
-fn floor() -> Object {
-  Object { mesh: shadows.cube(), at: vec3(0.0, -0.5, 0.0), scale: vec3(10.0, 1.0, 10.0) }
-}
-
 fn lamp(amount: F64) -> Light {
   Light { at: vec3(0.0, 4.0, 0.0), reach: F64.infinity(), color: gray(amount) }
 }
@@ -30,7 +26,7 @@ fn middle_of(objects: [Object], lights: [Light], ambient: F64 = 1.0) -> u32 {
   render(Scene { objects, lights, ambient: gray(ambient) }, camera).pixel(50, 50)
 }
 
-fn middle(lights: [Light], ambient: F64 = 1.0) -> u32 { middle_of([floor()], lights, ambient) }
+fn middle(lights: [Light], ambient: F64 = 1.0) -> u32 { middle_of([floor(10.0)], lights, ambient) }
 
 test "a gloom takes away what the same light would add" {
   expect middle([gloom()]) == 0x999999
@@ -51,11 +47,11 @@ test "red, green and blue each go down by themselves, and stop at zero" {
 test "only a mesh that casts a shadow shelters a spot from a gloom" {
   cube = shadows.cube()
   shelter = Object { mesh: cube, at: vec3(0.0, 2.0, 0.0), scale: vec3(0.5, 0.5, 0.5) }
-  expect middle_of([floor(), shelter], [gloom()]) == 0xffffff
+  expect middle_of([floor(10.0), shelter], [gloom()]) == 0xffffff
 
   leaky = Mesh.new(cube.points(), cube.triangles()[1..])
   for object in [Object { ..shelter, casts_shadow: false }, Object { ..shelter, mesh: leaky }] {
-    expect middle_of([floor(), object], [gloom()]) == 0x999999
+    expect middle_of([floor(10.0), object], [gloom()]) == 0x999999
   }
 }
 
@@ -72,7 +68,7 @@ test "glooms take from other lights, and add up" {
 
 test "a gloom dims neither a glow nor the background" {
   scene = Scene {
-    objects: [Object { ..floor(), glow: gray(0.16) }],
+    objects: [Object { ..floor(10.0), glow: gray(0.16) }],
     lights: [gloom(10_000.0)],
     ambient: gray(1.0),
     background: gray(0.36),
@@ -83,7 +79,7 @@ test "a gloom dims neither a glow nor the background" {
 }
 
 test "a texture multiplies the light that's left" {
-  painted = Object { ..floor(), texture: Texture.new(1, 1, [0x808080]) }
+  painted = Object { ..floor(10.0), texture: Texture.new(1, 1, [0x808080]) }
   expect middle_of([painted], [gloom(0.75)]) == 0x404040
 }
 
@@ -102,7 +98,7 @@ test "a gloom has the rectangle of the same ordinary light" {
 }
 
 test "the limit on a spot's light comes after the glooms have taken theirs" {
-  dark = [Object { ..floor(), color: gray(2e-5) }]
+  dark = [Object { ..floor(10.0), color: gray(2e-5) }]
   (suns, voids, level) = each(
     (3, 1, 146),  // That's 255 × √(16,384 × 0.00002),
     (3, 2, 114),  // and this is for 10,000.
@@ -126,12 +122,7 @@ test "glooms look as they do to a ray tracer, in the open or on any face" (seed:
 // It may have glooms already, and may be shaded by gradients, or be too bright to add up.
 fn any_shot(seed: Int) -> (Scene, Camera) {
   var rng = random.new(seed ^ 6)
-  var (scene, lens) = if rng.chance(0.4) {
-    scenes.close_up(seed, 69, 9)
-  } else {
-    scenes.medley(seed, 27, 17)
-  }
-
+  var (scene, lens) = scenes.medley_or_close_up(seed, is_close_up: rng.chance(0.4))
   if rng.chance(0.5) { scene = scenes.gloomy(scene, seed) }
   if rng.chance(0.3) { scene = scenes.textured(scenes.glowing(scene, seed), seed) }
   (scene, lens)

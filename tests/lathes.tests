@@ -5,14 +5,14 @@ import random
 import random { Rng }
 import shadows { Camera, Light, Object, Scene, lathe, render }
 import vectors { Vec2, vec2, vec3 }
+import ./scenes
 
 test "a ball that's lathed from a half circle casts a shadow" {
   outline = List.filled_by(17, n => vec2((pi * F64(n) / 16.0).sin(), -(pi * F64(n) / 16.0).cos()))
   ball = Object { mesh: lathe(outline, 16), at: vec3(0.0, 2.0, 0.0) }
-  floor = Object { mesh: shadows.cube(), at: vec3(0.0, -0.5, 0.0), scale: vec3(20.0, 1.0, 20.0) }
   frame = render(
     Scene {
-      objects: [floor, ball],
+      objects: [scenes.floor(20.0), ball],
       lights: [Light { at: vec3(0.0, 6.0, 0.0), reach: F64.infinity() }],
     },
     Camera { eye: vec3(0.0, 1.0, 4.0), target: vec3(0.0, 0.0, 0.0), width: 101, height: 101 },

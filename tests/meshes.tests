@@ -61,14 +61,10 @@ test "an untidy mesh casts a shadow if it's closed, and is reported if it isn't"
 }
 
 test "a lid that touched its chest lifts off it in the next pose" {
-  (cube, up) = (shadows.cube(), vec3(0.0, 1.0, 0.0))
-  triangles = cube.triangles() + cube.triangles().map(([a, b, c]) => [a + 8, b + 8, c + 8])
-  pairs = cube.coordinates() else panic("the cube has them")
-  shut = Mesh.with_coordinates(
-    cube.points() + cube.points().map(point => point + up),
-    triangles,
-    pairs + pairs,
-  )
+  up = vec3(0.0, 1.0, 0.0)
+  (points, triangles) = scenes.cubes_at([vec3(0.0, 0.0, 0.0), up])
+  pairs = shadows.cube().coordinates() else panic("the cube has them")
+  shut = Mesh.with_coordinates(points, triangles, pairs + pairs)
   expect shut.is_closed() and shut.triangles() == triangles
 
   lifted = Mesh.with_coordinates(

@@ -17,24 +17,14 @@ test "so is one that's mostly shaded by gradients" (seed: Int) {
 
 test "so is one with textures" (seed: Int) {
   set_time_limit(120s)
-  (bare, camera) = if seed % 3 == 0 {
-    scenes.close_up(seed, 69, 9)
-  } else {
-    scenes.medley(seed, 27, 17)
-  }
-
+  (bare, camera) = scenes.medley_or_close_up(seed, is_close_up: seed % 3 == 0)
   scene = scenes.textured(scenes.glowing(bare, seed), seed)
   expect render(scene, camera).pixels == plain.render(scene, camera)
 }
 
 test "so is one with glooms" (seed: Int) {
   set_time_limit(120s)
-  (bare, camera) = if seed % 3 == 0 {
-    scenes.close_up(seed, 69, 9)
-  } else {
-    scenes.medley(seed, 27, 17)
-  }
-
+  (bare, camera) = scenes.medley_or_close_up(seed, is_close_up: seed % 3 == 0)
   gloomy = scenes.gloomy(scenes.glowing(bare, seed), seed)
   scene = if seed % 2 == 0 { scenes.textured(gloomy, seed) } else { gloomy }
   expect render(scene, camera).pixels == plain.render(scene, camera)

@@ -14,6 +14,23 @@ pub fn sheet() -> Mesh {
 
 pub fn ground() -> Object { Object { mesh: sheet(), scale: vec3(20.0, 1.0, 20.0) } }
 
+// A block that's 1 thick, with the middle of its top at the origin.
+pub fn floor(side: F64) -> Object {
+  Object { mesh: shadows.cube(), at: vec3(0.0, -0.5, 0.0), scale: vec3(side, 1.0, side) }
+}
+
+// Returns the points and the triangles for one mesh of cubes, with eight points for each.
+pub fn cubes_at(middles: [Vec3<F64>]) -> (List<Vec3<F64>>, List<[Int; 3]>) {
+  cube = shadows.cube()
+  var points = List<Vec3<F64>>(), triangles = List<[Int; 3]>()
+  for n, middle in middles {
+    points.extend(cube.points().map(point => point + middle))
+    triangles.extend(cube.triangles().map(([a, b, c]) => [a + 8 * n, b + 8 * n, c + 8 * n]))
+  }
+
+  (points, triangles)
+}
+
 fn between(edit rng: Rng, low: F64, high: F64) -> F64 { low + (high - low) * rng.float() }
 
 pub fn any_spot(edit rng: Rng, span: F64) -> Vec3<F64> {
@@ -124,16 +141,13 @@ pub fn blocks(seed: Int) -> (Scene, Camera) {
 // A mesh of blocks and some turned shapes, in a room. The eye and the lights are on the same coarse
 // lattice as they are, so they're often level with faces, or right on an edge or a point.
 pub fn lined_up(seed: Int, width: Int, height: Int) -> (Scene, Camera) {
-  var rng = random.new(seed), points = List<Vec3<F64>>(), triangles = List<[Int; 3]>()
-  cube = shadows.cube()
-  for n in 0..rng.between(1, 5) {
-    middle = grid_spot(edit rng, 2).times(vec3(1.0, 0.0, 1.0)) + vec3(0.5, -0.5, 0.5)
-    points.extend(cube.points().map(point => point + middle))
-    triangles.extend(cube.triangles().map(([a, b, c]) => [a + 8 * n, b + 8 * n, c + 8 * n]))
-  }
+  var rng = random.new(seed)
+  (points, triangles) = cubes_at(List.filled_by(rng.between(1, 5), _ => {
+    grid_spot(edit rng, 2).times(vec3(1.0, 0.0, 1.0)) + vec3(0.5, -0.5, 0.5)
+  }))
 
   var objects: List<Object> = [
-    Object { mesh: cube, scale: vec3(12.0, 4.0, 12.0) },
+    Object { mesh: shadows.cube(), scale: vec3(12.0, 4.0, 12.0) },
     Object { mesh: Mesh.new(points, triangles), color: any_color(edit rng) },
   ]
 
@@ -264,7 +278,7 @@ pub fn close_up(seed: Int, width: Int, height: Int) -> (Scene, Camera) {
   })
 
   color = rgb(any_brightness(edit rng) / glare, any_brightness(edit rng) / glare, 0.5 / glare)
-  floor = Object { ..ground(), color, glow: rgb(0.0, 0.1 * any_brightness(edit rng), 0.0) }
+  painted = Object { ..ground(), color, glow: rgb(0.0, 0.1 * any_brightness(edit rng), 0.0) }
   ambient = rgb(0.02 * glare, 0.0, 0.1 * any_brightness(edit rng))
   camera = Camera {
     eye: any_spot(edit rng, 8.0),
@@ -274,7 +288,13 @@ pub fn close_up(seed: Int, width: Int, height: Int) -> (Scene, Camera) {
     field_of_view: F64(height) * between(edit rng, 0.02, 0.1),
   }
 
-  (Scene { objects: [floor], lights, ambient }, camera)
+  (Scene { objects: [painted], lights, ambient }, camera)
+}
+
+// Either kind, in a frame that's small enough for a test. A close-up's is wide enough for
+// gradients.
+pub fn medley_or_close_up(seed: Int, is_close_up: Bool) -> (Scene, Camera) {
+  if is_close_up { close_up(seed, 69, 9) } else { medley(seed, 27, 17) }
 }
 
 fn any_texture(edit rng: Rng, is_white: Bool) -> Texture {

@@ -126,7 +126,7 @@ test "a thin dark line is faint from far away, wherever it is on a texture of an
 }
 
 test "a textured floor is lit and shadowed, and its glow has a texture of its own" {
-  floor = Object { ..box(), at: vec3(0.0, -0.5, 0.0), scale: vec3(10.0, 1.0, 10.0) }
+  floor = Object { ..scenes.floor(10.0), texture: quarters() }
   var scene = Scene {
     objects: [floor],
     lights: [Light { at: vec3(0.0, 4.0, 0.0), reach: F64.infinity() }],
@@ -184,7 +184,7 @@ test "a crate with a seam at every corner is closed, and white textures change n
   split = Mesh.with_coordinates(points, triangles, coordinates)
   expect points.size == 36 and split.is_closed()
 
-  floor = Object { mesh: cube, at: vec3(0.0, -0.5, 0.0), scale: vec3(20.0, 1.0, 20.0) }
+  floor = scenes.floor(20.0)
   crate = Object { mesh: cube, at: vec3(0.0, 0.5, 0.0), color: rgb(0.8, 0.5, 0.2) }
   lantern = Light { at: vec3(-2.0, 2.0, 1.5), reach: 9.0, color: rgb(1.5, 1.1, 0.6) }
   scene = Scene { objects: [floor, crate], lights: [lantern], ambient: rgb(0.02, 0.02, 0.04) }
@@ -208,9 +208,7 @@ test "a textured jumble looks as it does to a ray tracer" (seed: Int) {
 test "so does a floor that passes behind the eye, and runs to the horizon" {
   texels = List.filled_by(37 * 21, n => u32(n * 2_654_435_761 % (1 << 24)))
   floor = Object {
-    mesh: shadows.cube(),
-    at: vec3(0.0, -0.5, 0.0),
-    scale: vec3(2e6, 1.0, 2e6),
+    ..scenes.floor(2e6),
     texture: Texture.new(37, 21, texels),
     repeat: vec2(65_536.0, -65_536.0),
   }
@@ -249,12 +247,7 @@ test "a triangle with one place all over it shows just that texel" {
 
 test "white textures change no pixel of any scene, or which meshes are open" (seed: Int) {
   set_time_limit(120s)
-  (scene, lens) = if seed % 2 == 0 {
-    scenes.medley(seed, 27, 17)
-  } else {
-    scenes.close_up(seed, 69, 9)
-  }
-
+  (scene, lens) = scenes.medley_or_close_up(seed, is_close_up: seed % 2 != 0)
   (bare, frame) = (render(scene, lens), render(scenes.textured(scene, seed, is_white: true), lens))
   expect frame.pixels == bare.pixels and frame.open_objects == bare.open_objects
 }

@@ -8,7 +8,7 @@ import extra/space { Quat }
 import /src/trials { any_direction }
 import ./plain
 import ./ray_tracer { wrong_pixels }
-import ./scenes
+import ./scenes { floor }
 
 // The middle pixel shows the origin.
 const camera = Camera {
@@ -19,8 +19,6 @@ const camera = Camera {
 }
 
 fn block(at: Vec3<F64>, scale: Vec3<F64>) -> Object { Object { mesh: shadows.cube(), at, scale } }
-
-fn floor() -> Object { block(vec3(0.0, -0.5, 0.0), vec3(10.0, 1.0, 10.0)) }
 
 fn ceiling() -> Object { block(vec3(0.0, 4.5, 0.0), vec3(10.0, 1.0, 10.0)) }
 
@@ -38,13 +36,13 @@ fn has_level(frame: Frame, level: Int) -> Bool {
 
 test "a lamp on a ceiling lights the floor, even from a seam" {
   above = each([ceiling()], split_ceiling())
-  expect has_level(lit_from(vec3(0.0, 4.0, 0.0), [floor()] + above), 255)
+  expect has_level(lit_from(vec3(0.0, 4.0, 0.0), [floor(10.0)] + above), 255)
 }
 
 test "a torch shines from either wall, and from a corner" {
   walls = [-3.5, 3.5].map(x => block(vec3(x, 2.0, 0.0), vec3(1.0, 4.0, 10.0)))
   (x, y, level) = each((-3.0, 2.0, 190), (3.0, 2.0, 190), (3.0, 4.0, 228))
-  expect has_level(lit_from(vec3(x, y, 0.0), [floor(), ceiling()] + walls), level)
+  expect has_level(lit_from(vec3(x, y, 0.0), [floor(10.0), ceiling()] + walls), level)
 }
 
 test "a lamp lights a room that's one mesh around the camera" {
@@ -62,17 +60,17 @@ fn slope(a: F64, at: Vec3<F64>) -> Object {
 
 test "a lamp shines from a sloping ceiling" {
   (a, at) = (each(0.1, 0.2, 0.3, 0.4, 0.5, 0.6), vec3(0.0, 4.0, 0.0))
-  expect has_level(lit_from(at, [floor(), slope(a, at)]), 255)
+  expect has_level(lit_from(at, [floor(10.0), slope(a, at)]), 255)
 }
 
 test "a lamp on a slope isn't moved out of a ceiling that it's only just inside" {
   at = vec3(0.0, 4.0 + each(2.0, 10.0, 30.0, 90.0) / 1_048_576.0, 0.0)
-  expect lit_from(at, [floor(), ceiling(), slope(0.1, at)]).pixels.all(pixel => pixel == 0)
+  expect lit_from(at, [floor(10.0), ceiling(), slope(0.1, at)]).pixels.all(pixel => pixel == 0)
 }
 
 test "a lamp on top of a ceiling, or inside it, leaves the room black" {
   above = each([ceiling()], split_ceiling())
-  frame = lit_from(vec3(0.0, each(5.0, 4.001), 0.0), [floor()] + above)
+  frame = lit_from(vec3(0.0, each(5.0, 4.001), 0.0), [floor(10.0)] + above)
   expect frame.pixels.all(pixel => pixel == 0)
 }
 
@@ -82,7 +80,7 @@ test "a lamp shines both ways from a flat mesh, or from between blocks that meet
   (objects, side) = (each(flat, pair), each(-2.0, 2.0))
   target = vec3(side, 0.0, -side)
   lens = Camera { eye: target + vec3(0.0, 1.0, 0.1), target, width: 1, height: 1 }
-  expect lit_from(vec3(0.0, 2.0, 0.0), [floor()] + objects, lens).pixels == [0xc2c2c2]
+  expect lit_from(vec3(0.0, 2.0, 0.0), [floor(10.0)] + objects, lens).pixels == [0xc2c2c2]
 }
 
 test "lights on any faces, edges and corners look as they do to a ray tracer" (seed: Int) {
@@ -145,7 +143,7 @@ test "a lamp anywhere on a box lights all of its inside, to a camera that's ther
 test "a lamp that's one step into a ceiling lies on it, and one that's two steps in doesn't" {
   (steps, level) = each((-2.0, 255), (-1.0, 255), (1.0, 255), (2.0, 0))
   at = vec3(0.0, 4.0 + steps / 1_048_576.0, each(0.0, 0.1))
-  expect has_level(lit_from(at, [floor(), ceiling()]), level)
+  expect has_level(lit_from(at, [floor(10.0), ceiling()]), level)
 }
 
 // Snapping may sink the lamp into the wall, or part the partition from it, by a step or so. The
@@ -193,7 +191,7 @@ test "a shadow whose rim is very sensitive to where the light is stays within wh
 
 test "a wall lamp whose position went through an F32 can be shut in" {
   objects = [
-    block(vec3(50.1, -0.5, 0.0), vec3(20.0, 1.0, 20.0)),
+    Object { ..floor(20.0), at: vec3(50.1, -0.5, 0.0) },
     block(vec3(49.6, 2.0, 0.0), vec3(1.0, 4.0, 20.0)),
   ]
 
