@@ -4,7 +4,7 @@ import random
 import shadows { Camera, Color, Light, Mesh, Object, Scene, Texture, light_rectangle, render, rgb }
 import vectors { vec3 }
 import ./ray_tracer { wrong_pixels }
-import ./scenes { floor }
+import ./scenes { Stream, floor }
 
 // The middle pixel shows the origin.
 const camera = Camera {
@@ -121,7 +121,7 @@ test "glooms look as they do to a ray tracer, in the open or on any face" (seed:
 
 // It may have glooms already, and may be shaded by gradients, or be too bright to add up.
 fn any_shot(seed: Int) -> (Scene, Camera) {
-  var rng = random.new(seed ^ 6)
+  var rng = Stream.any_shot.rng(seed)
   var (scene, lens) = scenes.medley_or_close_up(seed, is_close_up: rng.chance(0.4))
   if rng.chance(0.5) { scene = scenes.gloomy(scene, seed) }
   if rng.chance(0.3) { scene = scenes.textured(scenes.glowing(scene, seed), seed) }
@@ -130,7 +130,7 @@ fn any_shot(seed: Int) -> (Scene, Camera) {
 
 // It's often just where one of the scene's lights is, and may be too faint to take a whole level.
 fn any_gloom(scene: Scene, seed: Int) -> Light {
-  var rng = random.new(seed ^ 7)
+  var rng = Stream.any_gloom.rng(seed)
   choices = scene.lights + [scenes.any_light(edit rng)]
   parts = List.filled_by(3, _ => [0.0, 2e-5, 1e-3, rng.float(), 10_000.0][rng.below(5)])
   Light {

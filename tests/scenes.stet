@@ -6,6 +6,21 @@ import shadows { Camera, Color, Light, Mesh, Object, Scene, Texture, rgb }
 import vectors { Vec2, Vec3, vec2, vec3 }
 import extra/space { Quat }
 
+// A test gives its one seed to several helpers. If they all drew the same numbers, their choices
+// would go together, and some mixes would never come up. So each has a stream of its own. Changing
+// a salt changes the scenes of the tests that have fixed seeds.
+pub table Stream | salt: Int {
+  medley         | 1
+  mounted        | 2
+  textured       | 3
+  glowing        | 4
+  gloomy         | 5
+  any_shot       | 6
+  any_gloom      | 7
+}
+
+pub fn Stream.rng(self, seed: Int) -> Rng { random.new(seed ^ @salt) }
+
 // A square with sides of 2, which is open.
 pub fn sheet() -> Mesh {
   corners = [vec3(-1.0, 0.0, -1.0), vec3(1.0, 0.0, -1.0), vec3(1.0, 0.0, 1.0), vec3(-1.0, 0.0, 1.0)]
@@ -104,7 +119,7 @@ fn spot_on(object: Object, edit rng: Rng) -> Vec3<F64> {
 
 // Moves each light onto one of the objects, other than the first.
 pub fn mounted(scene: Scene, seed: Int) -> Scene {
-  var rng = random.new(seed ^ 2)
+  var rng = Stream.mounted.rng(seed)
   lights = scene.lights.map(light => {
     Light { ..light, at: spot_on(scene.objects[rng.between(1, scene.objects.size - 1)], edit rng) }
   })
@@ -233,7 +248,7 @@ pub fn moved(scene: Scene, camera: Camera, scale: F64, offset: Vec3<F64>) -> (Sc
 
 // A jumble or some blocks, often with something unusual about its meshes, lights, lens or scale.
 pub fn medley(seed: Int, width: Int, height: Int) -> (Scene, Camera) {
-  var rng = random.new(seed ^ 1)
+  var rng = Stream.medley.rng(seed)
   var (scene, camera) = if rng.chance(0.3) { blocks(seed) } else { jumble(seed, width, height) }
   (camera.width, camera.height) = (width, height)
   for _ in 0..rng.below(7) {
@@ -313,7 +328,7 @@ fn any_pair(edit rng: Rng, span: F64) -> Vec2<F64> {
 // Gives most objects a texture for their color, their glow or both. Each mesh keeps its shape, but
 // may get new coordinates.
 pub fn textured(scene: Scene, seed: Int, is_white: Bool = false) -> Scene {
-  var rng = random.new(seed ^ 3), objects = scene.objects
+  var rng = Stream.textured.rng(seed), objects = scene.objects
   for edit object in objects {
     if object.mesh.coordinates() is none or rng.chance(0.3) {
       middle = any_pair(edit rng, [0.0, 65_000.0][rng.below(2)])
@@ -336,7 +351,7 @@ pub fn textured(scene: Scene, seed: Int, is_white: Bool = false) -> Scene {
 
 // Makes about half of the objects glow.
 pub fn glowing(scene: Scene, seed: Int) -> Scene {
-  var rng = random.new(seed ^ 4), objects = scene.objects
+  var rng = Stream.glowing.rng(seed), objects = scene.objects
   for edit object in objects {
     if rng.chance(0.5) { object.glow = any_color(edit rng) }
   }
@@ -346,7 +361,7 @@ pub fn glowing(scene: Scene, seed: Int) -> Scene {
 
 // Makes about half of the lights glooms, and often turns up the ambient light for them to take.
 pub fn gloomy(scene: Scene, seed: Int) -> Scene {
-  var rng = random.new(seed ^ 5), lights = scene.lights
+  var rng = Stream.gloomy.rng(seed), lights = scene.lights
   for edit light in lights { light.is_gloom = rng.chance(0.5) }
   Scene {
     ..scene,
