@@ -5,6 +5,7 @@ import random
 import shadows { Camera, Light, Object, Scene, rgb }
 import vectors { vec3 }
 import /demo/crypt { Crypt }
+import ./checksum { checksum_of }
 
 const frames = 60
 
@@ -37,7 +38,7 @@ fn time(name: Str, shot: fn(F64) -> (Scene, Camera)) {
     start = Clock.monotonic()
     frame = shadows.render(scene, camera)
     times.push(Clock.monotonic() - start)
-    for pixel in frame.pixels { checksum = checksum *% 31 +% pixel }
+    checksum = checksum_of(frame, checksum)
     triangles = scene.objects.sum(object => object.mesh.triangles().size)
   }
 

@@ -3,6 +3,7 @@
 // `textured`, every object has a texture, and with `gloom`, a cursed orb floats ahead.
 
 import shadows
+import ./checksum { checksum_of }
 import ./hall { Hall }
 
 const frames = 600
@@ -20,9 +21,7 @@ fn main() {
     posed = Clock.monotonic()
     frame = shadows.render(scene, hall.camera(seconds, 1920, 1080))
     (posing, drawing) = (posing + (posed - start), drawing + (Clock.monotonic() - posed))
-    if is_checking {
-      for pixel in frame.pixels { checksum = checksum *% 31 +% pixel }
-    }
+    if is_checking { checksum = checksum_of(frame, checksum) }
   }
 
   Log.line("a frame takes {per_frame(posing)} ms to pose and {per_frame(drawing)} ms to draw")

@@ -3,13 +3,9 @@
 
 import shadows { Camera, Light, Mesh, Object, Scene, render }
 import vectors { Vec3, vec2, vec3 }
+import /bench/checksum { checksum_of }
+import /tests/broken { Broken }
 import /tests/scenes
-
-type Broken { what: Text }
-
-Broken is Shown {
-  fn text(self) -> Text { "broken: {@what}" }
-}
 
 data Shot { scene: Scene, camera: Camera }
 
@@ -33,9 +29,8 @@ fn Shot.time(self) -> Duration {
 // The plain version is too slow for these frames, so each checksum is the package's own, from when
 // exact geometry settled each of their pixels.
 fn check(name: Str, aligned: Shot, nearby: Shot, checksum: u32) {
-  var sum: u32 = 0
-  for pixel in render(aligned.scene, aligned.camera).pixels { sum = sum *% 31 +% pixel }
-  if sum != checksum { fail Broken { what: "{name} has the checksum {sum.hex(8)}" } }
+  sum = checksum_of(render(aligned.scene, aligned.camera))
+  if sum != checksum { fail Broken { rule: "{name} has the checksum {sum.hex(8)}" } }
 
   // Other work on the machine can only add time, so the best of many tries is compared.
   var slow = aligned.time(), quick = nearby.time()
@@ -46,7 +41,7 @@ fn check(name: Str, aligned: Shot, nearby: Shot, checksum: u32) {
   }
 
   if slow >= quick * 5 {
-    fail Broken { what: "{name} takes {slow}, against {quick} nearby" }
+    fail Broken { rule: "{name} takes {slow}, against {quick} nearby" }
   }
 }
 

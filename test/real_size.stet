@@ -4,15 +4,11 @@ import math { pi }
 import shadows { Camera, Light, Object, Scene, Texture, render, rgb }
 import vectors { vec2, vec3 }
 import extra/space { Quat }
+import /bench/checksum { checksum_of }
 import /bench/hall { Hall }
 import /demo/crypt { Crypt }
+import /tests/broken { Broken }
 import /tests/scenes
-
-type Broken { rule: Text }
-
-Broken is Shown {
-  fn text(self) -> Text { "broken: {@rule}" }
-}
 
 fn check_lights(scene: Scene, camera: Camera) {
   frame = render(scene, camera)
@@ -62,7 +58,7 @@ fn check_the_walk() {
   var checksum: u32 = 0
   for second in 0..20 {
     frame = render(level.scene(F64(second)), hall.camera(F64(second), 1920, 1080))
-    for pixel in frame.pixels { checksum = checksum *% 31 +% pixel }
+    checksum = checksum_of(frame, checksum)
   }
 
   if checksum != 0xdb5d_8342 { fail Broken { rule: "the walk's pixels" } }
