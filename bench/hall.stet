@@ -2,9 +2,9 @@
 
 import math { pi, tau }
 import random
-import shadows { Camera, Color, Light, Mesh, Object, Scene, Texture, rgb }
-import vectors { Vec2, Vec3, vec2, vec3 }
-import extra/space { Quat }
+import shadows { Camera, Light, Mesh, Object, Scene, Texture, rgb }
+import vectors { Vec3, vec2, vec3 }
+import /demo/props { about_y, block, capped }
 
 // The walk down the hall takes this many seconds.
 pub const duration = 20.0
@@ -24,7 +24,7 @@ pub fn Hall.new() -> Hall {
     up = F64(n) / 49.0
     body = 0.1 + 0.17 * (pi * min(up / 0.84, 1.0)).sin() + 0.02 * (14.0 * up).sin()
     head = 0.05 + 0.08 * (pi * (up - 0.84) / 0.16).sin()
-    vec2(if up < 0.84 { body } else { head }, 1.8 * up)
+    (if up < 0.84 { body } else { head }, 1.8 * up)
   })
 
   Hall { fixtures: building() + stores(), torches, figure: capped(outline, 30) }
@@ -66,12 +66,6 @@ fn painted(side: Int, is_dark: fn(Int, Int) -> Bool) -> Texture {
   }))
 }
 
-// Turns an outline into a closed mesh, by joining both of its ends to the axis.
-fn capped(outline: [Vec2<F64>], sides: u16) -> Mesh {
-  (bottom, top) = (outline[0].y, outline[outline.size - 1].y)
-  shadows.lathe([vec2(0.0, bottom)] + outline + [vec2(0.0, top)], sides)
-}
-
 // Returns the floor, the roof, the walls, the pillars and the gate.
 fn building() -> List<Object> {
   cube = shadows.cube()
@@ -83,7 +77,7 @@ fn building() -> List<Object> {
   }
 
   outline = [(0.6, 0.0), (0.6, 0.25), (0.42, 0.5), (0.36, 4.4), (0.6, 4.75), (0.6, 5.0)]
-  pillar = capped(outline.map(((radius, height)) => vec2(radius, height)), 32)
+  pillar = capped(outline, 32)
   for row in 0..10 {
     for x in [-8.5, -3.5, 3.5, 8.5] {
       objects.push(Object { mesh: pillar, at: vec3(x, 0.0, 6.0 * F64(row) - 27.0), color: stone })
@@ -98,13 +92,9 @@ fn building() -> List<Object> {
   objects
 }
 
-fn block(cube: Mesh, at: Vec3<F64>, scale: Vec3<F64>, color: Color) -> Object {
-  Object { mesh: cube, at, scale, color }
-}
-
 // Returns the barrels and the crates, which are strewn on both sides of the aisle.
 fn stores() -> List<Object> {
-  staves = List.filled_by(7, n => vec2(0.32 + 0.1 * (pi * F64(n) / 6.0).sin(), F64(n) / 6.0))
+  staves = List.filled_by(7, n => (0.32 + 0.1 * (pi * F64(n) / 6.0).sin(), F64(n) / 6.0))
   (barrel, cube) = (capped(staves, 24), shadows.cube())
   var rng = random.new(5)
   List.filled_by(200, n => {
@@ -119,8 +109,6 @@ fn stores() -> List<Object> {
     Object { ..crate, turn: about_y(tau * rng.float()) }
   })
 }
-
-fn about_y(angle: F64) -> Quat<F64> { Quat.from_rotation_vector(vec3(0.0, angle, 0.0)) }
 
 pub fn Hall.scene(self, seconds: F64) -> Scene {
   var scene = Scene { objects: @fixtures, lights: @torches, ambient: rgb(0.02, 0.022, 0.035) }

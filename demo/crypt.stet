@@ -4,6 +4,7 @@ import math { pi, tau }
 import shadows { Camera, Color, Light, Mesh, Object, Scene, rgb }
 import vectors { Vec3, vec2, vec3 }
 import extra/space { Quat }
+import ./props { about_y, block, capped }
 
 // Meshes are made once, and placed again in each frame.
 pub type Crypt { cube: Mesh, pillar: Mesh, urn: Mesh, ring: Mesh, flame: Mesh }
@@ -24,12 +25,6 @@ pub fn Crypt.new(sides: u16) -> Crypt {
     ring: shadows.lathe(ring, sides),
     flame: capped([(0.03, -0.06), (0.05, -0.01), (0.01, 0.09)], 8),
   }
-}
-
-// Turns an outline into a closed mesh, by joining both of its ends to the axis.
-fn capped(outline: [(F64, F64)], sides: u16) -> Mesh {
-  closed = [(0.0, outline[0].1)] + outline + [(0.0, outline[outline.size - 1].1)]
-  shadows.lathe(closed.map(((radius, height)) => vec2(radius, height)), sides)
 }
 
 const stone = rgb(0.62, 0.58, 0.52)
@@ -66,20 +61,14 @@ pub fn camera(seconds: F64, width: Int, height: Int) -> Camera {
   Camera { eye, target: vec3(0.0, 1.0, 0.0), width, height }
 }
 
-fn about_y(angle: F64) -> Quat<F64> { Quat.from_rotation_vector(vec3(0.0, angle, 0.0)) }
-
-fn Crypt.block(self, at: Vec3<F64>, scale: Vec3<F64>, color: Color) -> Object {
-  Object { mesh: @cube, at, scale, color }
-}
-
 fn Crypt.add_room(self, edit scene: Scene) {
   // The walls are one box, with the camera and the lights inside it.
-  scene.objects.push(@block(vec3(0.0, 1.9, 0.0), vec3(12.0, 4.2, 12.0), stone))
+  scene.objects.push(block(@cube, vec3(0.0, 1.9, 0.0), vec3(12.0, 4.2, 12.0), stone))
   for row in 0..8 {
     for column in 0..8 {
       at = vec3(1.5 * F64(column) - 5.25, -0.1, 1.5 * F64(row) - 5.25)
       shade = 0.4 + 0.04 * F64((row * 5 + column * 3 + row * column) % 5)
-      scene.objects.push(@block(at, vec3(1.47, 0.2, 1.47), rgb(shade, shade, 0.95 * shade)))
+      scene.objects.push(block(@cube, at, vec3(1.47, 0.2, 1.47), rgb(shade, shade, 0.95 * shade)))
     }
   }
 
@@ -89,8 +78,8 @@ fn Crypt.add_room(self, edit scene: Scene) {
     }
   }
 
-  scene.objects.push(@block(vec3(0.0, 0.35, 0.0), vec3(1.8, 0.7, 0.9), stone))
-  scene.objects.push(@block(vec3(0.0, 0.77, 0.0), vec3(2.0, 0.14, 1.1), stone))
+  scene.objects.push(block(@cube, vec3(0.0, 0.35, 0.0), vec3(1.8, 0.7, 0.9), stone))
+  scene.objects.push(block(@cube, vec3(0.0, 0.77, 0.0), vec3(2.0, 0.14, 1.1), stone))
   for at in [
     vec3(-2.3, 0.0, 2.4),
     vec3(-1.5, 0.0, -4.0),
@@ -103,17 +92,17 @@ fn Crypt.add_room(self, edit scene: Scene) {
 
 fn Crypt.add_cage(self, edit scene: Scene, at: Vec3<F64>, turn: Quat<F64>) {
   scene.objects.push(Object {
-    ..@block(at + vec3(0.0, 0.24, 0.0), vec3(0.26, 0.02, 0.26), iron),
+    ..block(@cube, at + vec3(0.0, 0.24, 0.0), vec3(0.26, 0.02, 0.26), iron),
     turn,
   })
 
   scene.objects.push(Object {
-    ..@block(at - vec3(0.0, 0.24, 0.0), vec3(0.26, 0.02, 0.26), iron),
+    ..block(@cube, at - vec3(0.0, 0.24, 0.0), vec3(0.26, 0.02, 0.26), iron),
     turn,
   })
 
   for (x, z) in [(-0.12, -0.12), (-0.12, 0.12), (0.12, -0.12), (0.12, 0.12)] {
-    bar = @block(at + turn.rotate(vec3(x, 0.0, z)), vec3(0.012, 0.48, 0.012), iron)
+    bar = block(@cube, at + turn.rotate(vec3(x, 0.0, z)), vec3(0.012, 0.48, 0.012), iron)
     scene.objects.push(Object { ..bar, turn })
   }
 }
