@@ -8,17 +8,7 @@ import ./exact
 
 // Returns the layers of a run where only the tile with pixel x and y shows anything.
 fn layers_with(nearness: Lanes, rays: Rays, x: Int, y: Int) -> Layers {
-  empty = Layer { least: [1.0; 16], most: [1.0; 16] }
-  var made = Layers {
-    near: empty,
-    far: empty,
-    near_pixels: [0; 16],
-    far_pixels: [0; 16],
-    present: Picks { near: 0, far: 0 },
-    headings: [[0.0; 16]; 3],
-    stretches: [Stretch { start: [0.0; 16], end: [0.0; 16], radius: [0.0; 16] }; 2],
-  }
-
+  var made = trials.flat_layers(1.0)
   made.split(x / 8 % 16, nearness)
   made.aim(rays, x / run_width * run_width, y / 8 * 8)
   made

@@ -3,6 +3,7 @@
 import random { Rng }
 import vectors { Vec3, vec3 }
 import ./exact { Point }
+import ./layers { Layer, Layers, Picks, Stretch }
 import ./view { Camera, View }
 
 pub const origin = Point { x: 0, y: 0, z: 0 }
@@ -108,4 +109,18 @@ pub fn any_lined_up(edit rng: Rng) -> [Vec3<F64>; 3] {
 
 fn any_whole(edit rng: Rng) -> Vec3<F64> {
   vec3(0.0, 0.0, 0.0).map(_ => [0.0, 0.0, 1.0, -1.0, 2.0, -3.0][rng.below(6)])
+}
+
+// Each tile shows spots at just this nearness.
+pub fn flat_layers(nearness: F32) -> Layers {
+  layer = Layer { least: [nearness; 16], most: [nearness; 16] }
+  Layers {
+    near: layer,
+    far: layer,
+    near_pixels: [0; 16],
+    far_pixels: [0; 16],
+    present: Picks { near: 0, far: 0 },
+    headings: [[0.0; 16]; 3],
+    stretches: [Stretch { start: [0.0; 16], end: [0.0; 16], radius: [0.0; 16] }; 2],
+  }
 }

@@ -1,22 +1,8 @@
 import random
 import extra/space { Mat3, Quat }
-import ./layers { Layer, Layers, Picks, Stretch }
+import ./layers { Picks }
 import ./scene { Light }
-import ./trials { any_direction, any_size, snapped }
-
-// Each tile shows spots at just this nearness.
-fn flat_layers(nearness: F32) -> Layers {
-  layer = Layer { least: [nearness; 16], most: [nearness; 16] }
-  Layers {
-    near: layer,
-    far: layer,
-    near_pixels: [0; 16],
-    far_pixels: [0; 16],
-    present: Picks { near: 0, far: 0 },
-    headings: [[0.0; 16]; 3],
-    stretches: [Stretch { start: [0.0; 16], end: [0.0; 16], radius: [0.0; 16] }; 2],
-  }
-}
+import ./trials { any_direction, any_size, flat_layers, snapped }
 
 // A box is turned any way, and has a corner at `corner`.
 fn any_crate(edit rng: random.Rng, corner: Vec3<F64>, size: F64) -> Crate {
