@@ -35,12 +35,6 @@ test "a turn doesn't stretch a cube, however long or short it is" {
   expect glowing_cube(times(quarter_turn(), each(2.0, 0.5, 1e-200, 1e200))) == usual
 }
 
-test "a turn that's all zeros, or isn't finite, is refused for that" {
-  parts = each([0.0; 4], [0.0, F64.nan(), 0.0, 1.0], [0.0, 0.0, 0.0, -F64.infinity()])
-  expect glowing_cube(Quat { parts }) fails :bad_object_turn(0)
-  expect "{shadows.SceneProblem.bad_object_turn(0)}".starts_with("the turn of object 0 ")
-}
-
 // A length that has drifted a little from 1, or one of any magnitude.
 fn any_length(edit rng: Rng) -> F64 {
   if rng.chance(0.3) {

@@ -34,21 +34,6 @@ test "an empty scene is all background, at any size" {
   expect frame.pixels == List.filled(width * height, u32(0xffff00))
 }
 
-test "a scene that can't be drawn is refused with the reason" {
-  cube = Object { mesh: shadows.cube() }
-  bad = rgb(0.0, each(-0.1, 10_001.0, F64.nan()), 0.0)
-  lost = Object { ..cube, at: vec3(each(1_048_576.0, F64.nan()), 0.0, 0.0) }
-  expect render(Scene { objects: [cube, lost] }, camera) fails :object_off_the_grid(1)
-  expect render(Scene { objects: [Object { ..cube, color: bad }] }, camera) fails :bad_object_color(
-    0
-  )
-  expect render(Scene { objects: [Object { ..cube, glow: bad }] }, camera) fails :bad_object_color(
-    0
-  )
-  expect render(Scene { objects: [], ambient: bad }, camera) fails :bad_ambient_or_background
-  expect render(Scene { objects: [] }, Camera { ..camera, width: 0 }) fails :bad_camera(:bad_size)
-}
-
 test "a jumble of shapes looks as it does to a ray tracer" (seed: Int) {
   (scene, lens) = scenes.jumble(seed, 29, 19)
   expect wrong_pixels(render(scene, lens), scene, lens) == []
@@ -89,13 +74,6 @@ test "a frame can be saved as a PPM file" {
     Camera { ..camera, width: 2, height: 1 },
   )
   expect frame.ppm() == concat(["P6\n2 1\n255\n", [255, 128, 0, 255, 128, 0]])
-}
-
-test "a frame of more than 268,435,456 pixels is refused, with that limit as the reason" {
-  (width, height) = each((16_384, 16_385), (65_535, 65_535))
-  lens = Camera { ..camera, width, height }
-  reason = ("drawn {render(Scene { objects: [] }, lens).width} wide") catch problem { "{problem}" }
-  expect reason == "the frame has more than 268,435,456 pixels"
 }
 
 test "each side may still be 65,535, and a light's rectangle is found in a frame of any size" {

@@ -83,14 +83,6 @@ test "a texture multiplies the light that's left" {
   expect middle_of([painted], [gloom(0.75)]) == 0x404040
 }
 
-test "a gloom is refused as a light is, by its place in the list" {
-  color = rgb(0.5, each(-0.5, 10_001.0, F64.nan()), 0.5)
-  expect middle([lamp(1.0), Light { ..gloom(), color }]) fails :bad_light_color(1)
-  expect middle([lamp(1.0), Light { ..gloom(), reach: -1.0 }]) fails :bad_light_reach(1)
-  lost = Light { ..gloom(), at: vec3(0.0, 2e6, 0.0) }
-  expect middle([lamp(1.0), lost]) fails :light_off_the_grid(1)
-}
-
 test "a gloom has the rectangle of the same ordinary light" {
   light = Light { at: vec3(1.0, 1.0, 0.0), reach: 0.5 }
   rectangle = light_rectangle(Light { ..light, is_gloom: true }, camera)

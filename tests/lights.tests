@@ -76,16 +76,6 @@ test "lights add up, and too much light stays white" {
   expect origin_under(List.filled(8, sun)) == 0xffffff
 }
 
-test "a bad light is refused" {
-  good = Light { at: vec3(0.0, 1.0, 0.0), reach: 2.0 }
-  expect origin_under([
-    good,
-    Light { ..good, reach: each(-1.0, F64.nan()) },
-  ]) fails :bad_light_reach(1)
-  expect origin_under([Light { ..good, color: rgb(-1.0, 0.0, 0.0) }]) fails :bad_light_color(0)
-  expect origin_under([Light { ..good, at: vec3(0.0, 2e6, 0.0) }]) fails :light_off_the_grid(0)
-}
-
 test "the order of the lights makes no difference" (seed: Int) {
   (scene, lens) = scenes.jumble(seed, 40, 24)
   var rng = random.new(seed), lights = List.filled_by(6, _ => scenes.any_light(edit rng))

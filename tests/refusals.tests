@@ -1,4 +1,4 @@
-// A scene is refused only for a reason that's true of it.
+// A scene that can't be drawn is refused, and only for a reason that's true of it.
 
 import random
 import shadows {
@@ -8,6 +8,117 @@ import shadows {
 import vectors { Vec2, Vec3, vec2, vec3 }
 import extra/space { Quat }
 import ./scenes
+
+const wide = Camera {
+  eye: vec3(0.0, 0.0, 5.0),
+  target: vec3(0.0, 0.0, 0.0),
+  width: 200,
+  height: 100,
+  field_of_view: 90.0,
+}
+
+fn reason_for(scene: Scene, lens: Camera) -> Text {
+  ("drawn {render(scene, lens).width} wide") catch problem { "{problem}" }
+}
+
+test "a bad color, position or camera is refused" {
+  cube = Object { mesh: shadows.cube() }
+  bad = rgb(0.0, each(-0.1, 10_001.0, F64.nan()), 0.0)
+  lost = Object { ..cube, at: vec3(each(1_048_576.0, F64.nan()), 0.0, 0.0) }
+  expect render(Scene { objects: [cube, lost] }, wide) fails :object_off_the_grid(1)
+  for object in [Object { ..cube, color: bad }, Object { ..cube, glow: bad }] {
+    expect render(Scene { objects: [object] }, wide) fails :bad_object_color(0)
+  }
+
+  expect render(Scene { objects: [], ambient: bad }, wide) fails :bad_ambient_or_background
+  expect render(Scene { objects: [] }, Camera { ..wide, width: 0 }) fails :bad_camera(:bad_size)
+}
+
+test "a frame of more than 268,435,456 pixels is refused, with that limit as the reason" {
+  (width, height) = each((16_384, 16_385), (65_535, 65_535))
+  expect reason_for(Scene { objects: [] }, Camera { ..wide, width, height })
+    == "the frame has more than 268,435,456 pixels"
+}
+
+test "a turn that's all zeros, or isn't finite, is refused for that" {
+  parts = each([0.0; 4], [0.0, F64.nan(), 0.0, 1.0], [0.0, 0.0, 0.0, -F64.infinity()])
+  scene = Scene { objects: [Object { mesh: shadows.cube(), turn: Quat { parts } }] }
+  expect render(scene, wide) fails :bad_object_turn(0)
+  expect reason_for(scene, wide).starts_with("the turn of object 0 ")
+}
+
+test "an object is refused for a texture with no coordinates, or for a bad repeat or shift" {
+  texture = Texture.new(2, 2, [0xff0000, 0x00ff00, 0x0000ff, 0x808080])
+  good = Object {
+    mesh: shadows.cube(),
+    texture,
+    repeat: vec2(65_536.0, -65_536.0),
+    shift: vec2(-65_536.0, 65_536.0),
+  }
+
+  bare = Object { mesh: scenes.sheet() }
+  for object in [Object { ..bare, texture }, Object { ..bare, glow_texture: texture }] {
+    expect render(Scene { objects: [good, object] }, wide) fails :object_without_coordinates(1)
+  }
+
+  bad = each(vec2(65_537.0, 1.0), vec2(1.0, -65_536.001), vec2(1.0, F64.nan()))
+  for object in [good, bare] {
+    (repeated, shifted) = (Object { ..object, repeat: bad }, Object { ..object, shift: bad })
+    expect render(Scene { objects: [good, repeated] }, wide) fails :bad_object_repeat(1)
+    expect render(Scene { objects: [good, shifted] }, wide) fails :bad_object_shift(1)
+  }
+
+  expect render(Scene { objects: [good, bare] }, wide).open_objects == [1]
+}
+
+test "a bad light or gloom is refused, by its place in the list" {
+  good = Light { at: vec3(0.0, 1.0, 0.0), reach: 2.0 }
+  (light, place) = (Light { ..good, is_gloom: each(false, true) }, each(0, 1))
+  (bad, problem) = each<(Light, SceneProblem)>(
+    (Light { ..light, reach: -1.0 }, :bad_light_reach(place)),
+    (Light { ..light, reach: F64.nan() }, :bad_light_reach(place)),
+    (Light { ..light, color: rgb(-1.0, 0.0, 0.0) }, :bad_light_color(place)),
+    (Light { ..light, color: rgb(0.5, -0.5, 0.5) }, :bad_light_color(place)),
+    (Light { ..light, color: rgb(0.5, 10_001.0, 0.5) }, :bad_light_color(place)),
+    (Light { ..light, color: rgb(0.5, F64.nan(), 0.5) }, :bad_light_color(place)),
+    (Light { ..light, at: vec3(0.0, 2e6, 0.0) }, :light_off_the_grid(place)),
+  )
+
+  scene = Scene { objects: [scenes.floor(10.0)], lights: List.filled(place, good) + [bad] }
+  expect render(scene, wide) fails found and found == problem
+}
+
+test "`light_rectangle` refuses what `render` would" {
+  good = Light { at: vec3(16.0, 9.0, 0.0), reach: 3.0 }
+  (light, width, reason) = each(
+    (Light { ..good, reach: -1.0 }, 200, "the reach of light 0 isn't 0 or more"),
+    (
+      Light { ..good, color: rgb(10_001.0, 1.0, 1.0) },
+      200,
+      "light 0 has a color with a part that isn't from 0 to 10,000",
+    ),
+    (
+      Light { ..good, at: vec3(0.0, 2e6, 0.0) },
+      200,
+      "light 0 isn't within 1,048,576 units of the origin",
+    ),
+    (good, 0, "the frame's width or height isn't from 1 to 65,535"),
+  )
+
+  lens = Camera { ..wide, width }
+  expect light_rectangle(light, lens) fails problem and "{problem}" == reason
+  expect reason_for(Scene { objects: [], lights: [light] }, lens) == reason
+}
+
+test "positions are the last faults to be named, and an object's comes before a light's" {
+  cube = Object { mesh: shadows.cube() }
+  var scene = Scene { objects: [cube], lights: [Light { at: vec3(0.0, 2e6, 0.0), reach: 1.0 }] }
+  expect reason_for(scene, wide) == "light 0 isn't within 1,048,576 units of the origin"
+  scene.objects.push(Object { ..cube, at: vec3(2e6, 0.0, 0.0) })
+  expect reason_for(scene, wide) == "a point of object 1 isn't within 1,048,576 units of the origin"
+  scene.lights.push(Light { at: vec3(0.0, 0.0, 0.0), reach: -1.0 })
+  expect reason_for(scene, wide) == "the reach of light 1 isn't 0 or more"
+}
 
 // Returns the multiple of some numbers whose length is 1, or none if they have no direction.
 fn direction_of(numbers: [F64]) -> List<F64>? {
@@ -123,73 +234,4 @@ test "a scene with any odd numbers is drawn, or refused for a reason that's true
       return
     }
   }
-}
-
-test "an object is refused for a texture with no coordinates, or for a bad repeat or shift" {
-  camera = Camera { eye: vec3(0.0, 0.0, 2.0), target: vec3(0.0, 0.0, 0.0), width: 4, height: 4 }
-  texture = Texture.new(2, 2, [0xff0000, 0x00ff00, 0x0000ff, 0x808080])
-  good = Object {
-    mesh: shadows.cube(),
-    texture,
-    repeat: vec2(65_536.0, -65_536.0),
-    shift: vec2(-65_536.0, 65_536.0),
-  }
-
-  bare = Object { mesh: scenes.sheet() }
-  for object in [Object { ..bare, texture }, Object { ..bare, glow_texture: texture }] {
-    expect render(Scene { objects: [good, object] }, camera) fails :object_without_coordinates(1)
-  }
-
-  bad = each(vec2(65_537.0, 1.0), vec2(1.0, -65_536.001), vec2(1.0, F64.nan()))
-  for object in [good, bare] {
-    (repeated, shifted) = (Object { ..object, repeat: bad }, Object { ..object, shift: bad })
-    expect render(Scene { objects: [good, repeated] }, camera) fails :bad_object_repeat(1)
-    expect render(Scene { objects: [good, shifted] }, camera) fails :bad_object_shift(1)
-  }
-
-  expect render(Scene { objects: [good, bare] }, camera).open_objects == [1]
-}
-
-const wide = Camera {
-  eye: vec3(0.0, 0.0, 5.0),
-  target: vec3(0.0, 0.0, 0.0),
-  width: 200,
-  height: 100,
-  field_of_view: 90.0,
-}
-
-fn reason_for(scene: Scene, lens: Camera) -> Text {
-  ("drawn {render(scene, lens).width} wide") catch problem { "{problem}" }
-}
-
-test "`light_rectangle` refuses what `render` would" {
-  good = Light { at: vec3(16.0, 9.0, 0.0), reach: 3.0 }
-  (light, width, reason) = each(
-    (Light { ..good, reach: -1.0 }, 200, "the reach of light 0 isn't 0 or more"),
-    (
-      Light { ..good, color: rgb(10_001.0, 1.0, 1.0) },
-      200,
-      "light 0 has a color with a part that isn't from 0 to 10,000",
-    ),
-    (
-      Light { ..good, at: vec3(0.0, 2e6, 0.0) },
-      200,
-      "light 0 isn't within 1,048,576 units of the origin",
-    ),
-    (good, 0, "the frame's width or height isn't from 1 to 65,535"),
-  )
-
-  lens = Camera { ..wide, width }
-  expect light_rectangle(light, lens) fails problem and "{problem}" == reason
-  expect reason_for(Scene { objects: [], lights: [light] }, lens) == reason
-}
-
-test "positions are the last faults to be named, and an object's comes before a light's" {
-  cube = Object { mesh: shadows.cube() }
-  var scene = Scene { objects: [cube], lights: [Light { at: vec3(0.0, 2e6, 0.0), reach: 1.0 }] }
-  expect reason_for(scene, wide) == "light 0 isn't within 1,048,576 units of the origin"
-  scene.objects.push(Object { ..cube, at: vec3(2e6, 0.0, 0.0) })
-  expect reason_for(scene, wide) == "a point of object 1 isn't within 1,048,576 units of the origin"
-  scene.lights.push(Light { at: vec3(0.0, 0.0, 0.0), reach: -1.0 })
-  expect reason_for(scene, wide) == "the reach of light 1 isn't 0 or more"
 }
