@@ -9,20 +9,20 @@ test "a frame is the plain version's, to the last bit" (seed: Int) {
   expect render(scene, camera).pixels == plain.render(scene, camera)
 }
 
-test "so is one that's mostly shaded by gradients" (seed: Int) {
+test "a frame that's mostly shaded by gradients is the plain version's" (seed: Int) {
   set_time_limit(120s)
   (scene, camera) = scenes.close_up(seed, 69, 9)
   expect render(scene, camera).pixels == plain.render(scene, camera)
 }
 
-test "so is one with textures" (seed: Int) {
+test "a frame with textures is the plain version's" (seed: Int) {
   set_time_limit(120s)
   (bare, camera) = scenes.medley_or_close_up(seed, is_close_up: seed % 3 == 0)
   scene = scenes.textured(scenes.glowing(bare, seed), seed)
   expect render(scene, camera).pixels == plain.render(scene, camera)
 }
 
-test "so is one with glooms" (seed: Int) {
+test "a frame with glooms is the plain version's" (seed: Int) {
   set_time_limit(120s)
   (bare, camera) = scenes.medley_or_close_up(seed, is_close_up: seed % 3 == 0)
   gloomy = scenes.gloomy(scenes.glowing(bare, seed), seed)
@@ -30,14 +30,14 @@ test "so is one with glooms" (seed: Int) {
   expect render(scene, camera).pixels == plain.render(scene, camera)
 }
 
-test "so is one where the eye, the lights and the meshes line up" (seed: Int) {
+test "a frame where the eye, the lights and the meshes line up is the plain version's" (seed: Int) {
   set_time_limit(120s)
   (bare, camera) = scenes.lined_up(seed, 25, 16 + seed.floor_mod(2))
   scene = if seed % 3 == 0 { scenes.textured(bare, seed) } else { bare }
   expect render(scene, camera).pixels == plain.render(scene, camera)
 }
 
-test "so is one where the rim of a shadow comes from a wall that's exactly edge-on" {
+test "a shadow whose rim comes from a wall that's exactly edge-on is the plain version's" {
   cube = shadows.cube()
   beam = Object { mesh: cube, at: vec3(0.375, 0.375, -6.0), scale: vec3(0.25, 0.25, 8.0) }
   screen = Object { mesh: cube, at: vec3(0.0, 0.0, -6.5), scale: vec3(30.0, 30.0, 1.0) }
@@ -59,7 +59,7 @@ test "so is one where the rim of a shadow comes from a wall that's exactly edge-
   expect frame.pixels == plain.render(scene, camera)
 }
 
-test "so is one where the light on a dark floor stops adding up" {
+test "the light on a dark floor stops adding up, just as in the plain version" {
   sun = Light {
     at: vec3(0.0, 9.0, 0.0),
     reach: F64.infinity(),

@@ -205,7 +205,7 @@ test "a textured jumble looks as it does to a ray tracer" (seed: Int) {
   expect wrong_pixels(render(scene, lens), scene, lens) == []
 }
 
-test "so does a floor that passes behind the eye, and runs to the horizon" {
+test "a textured floor from behind the eye to the horizon looks as it does to a ray tracer" {
   texels = List.filled_by(37 * 21, n => u32(n * 2_654_435_761 % (1 << 24)))
   floor = Object {
     ..scenes.floor(2e6),
@@ -298,7 +298,7 @@ test "a very narrow lens shows the right texel at each pixel of a very high fram
 }
 
 // The pane just fills the frame, and each pixel's middle is 1/50 of a pixel from a texel's border.
-test "so does a very wide lens, in a frame that's one pixel high" {
+test "a very wide lens shows the right texel at each pixel of a frame that's one pixel high" {
   forward = vec3(0.31, -0.23, 0.71).normalize_or_zero()
   right = forward.cross(camera.up).normalize_or_zero()
   (middle, half_height) = (forward * 2.0, 2.0 * (89.5).to_radians().tan())
