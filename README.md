@@ -1,16 +1,24 @@
 # shadows
 
-Casts sharp shadows from moving meshes, with no graphics card. Give it triangle meshes, point lights
-and a camera, and it returns the finished frame.
+This Stet package draws 3D scenes with sharp shadows, for a game that can't count on a graphics card.
+You give it triangle meshes, point lights and a camera, and it gives you back the pixels of a frame.
+Anything may move from one frame to the next, and the shadows stay right when the camera is inside one.
 
-It draws the depths first. For each light it then stretches the silhouette edges away into shadow
-volumes, counts their front and back faces in a byte for each pixel, and adds light where the count
-is zero. Where a count is the same all over a tile of 8 by 8 pixels, it's only made once.
+It first finds the nearest surface at each pixel. For each light, it then stretches the outline of each
+mesh away into a shadow, and counts how often the pixel's line of sight enters and leaves those. The
+light is added wherever the count is zero.
 
-## Using it
+## Your first picture
 
-Add it to your project with `stet add PATH/TO/THIS/FOLDER game/shadows`. A game's first build
-against it takes a couple of minutes. This program writes a picture of a crate and its shadow:
+In an empty folder, make a program and add this package to it. Replace `PATH/TO/SHADOWS` with the folder
+that this file is in.
+
+```sh
+stet new . tool empty
+stet add PATH/TO/SHADOWS game/shadows
+```
+
+Replace src/main.stet with this program, which draws a crate and its shadow:
 
 ```stet
 import game/shadows { Camera, Light, Object, Scene, rgb }
@@ -30,23 +38,42 @@ fn main() {
 }
 ```
 
-| Name | What it is |
+Then build it and run it. The first build may take a couple of minutes.
+
+```sh
+stet build
+tmp/main > crate.ppm
+```
+
+crate.ppm is a picture in the PPM format, which GIMP and many other viewers can open. A game calls
+`render` once for each frame, and copies `frame.pixels` to its window.
+
+## What's in the package
+
+| Name | What it does |
 |-|-|
-| `Mesh.new(points, triangles)` | A mesh of your own. `is_closed()` says whether it casts a shadow, and `open_edges()` says where it leaks. A mesh that bends has to be made again for each pose, and `triangles()` gives your triangles back with your own point numbers. A triangle with two corners at one position is dropped and doesn't come back, so keep your own lists if a pose may fold one up. |
-| `Mesh.with_coordinates(points, triangles, coordinates)` | The same, with three `vec2(u, v)` for each triangle, so that it can be textured. `coordinates()` returns those of `triangles()`, to make the next pose with. |
-| `Texture.new(width, height, texels)` | A picture of 1 to 4,096 texels each way, given as a frame's `pixels` are. It fails with a `TextureProblem` that names what's wrong. |
-| `cube()`, `lathe(outline, sides)` | Ready-made meshes, with coordinates. A lathe makes balls, pillars, urns and rings. It's closed if its outline starts and ends on the axis, or ends where it started, to within a millionth of its greatest radius. |
-| `Object` | A mesh with `at`, `turn` (a `Quat` from extra/space, of any length but 0), `scale`, `color`, `glow` and `casts_shadow`, and if you like a `texture`, a `glow_texture`, and their `repeat` and `shift`. |
-| `Light` | A point `at` which light of some `color` starts, fading to nothing at its `reach`, which may be infinite. With `is_gloom: true`, it takes that light away instead. |
-| `Scene` | `objects`, `lights`, and the `ambient` and `background` colors. |
-| `Camera` | `eye`, `target`, `width` and `height`, and if you like `up` (+y) and an upright `field_of_view` (60 degrees). There's no near or far plane. |
-| `render(scene, camera)` | Returns a `Frame`, or fails with a `SceneProblem` that names what's wrong. Pass `:whole_frame` as well to turn off the lights' rectangles. |
-| `Frame` | `pixels` as 0xRRGGBB, row by row, `pixel(x, y)`, `ppm()`, and `open_objects`, which lists the objects with open meshes. |
-| `light_rectangle(light, camera)` | The part of the frame that a light can change. |
+| `Mesh.new(points, triangles)` | It makes a mesh of your own. Only a closed mesh casts a shadow: `is_closed()` says whether it is, and `open_edges()` says where it leaks. |
+| `Mesh.with_coordinates(points, triangles, coordinates)` | It makes a mesh that can be textured, with three `vec2(u, v)` for each triangle. |
+| `cube()`, `lathe(outline, sides)` | These make meshes for you, with coordinates. A lathe makes balls, pillars, urns and rings. It's closed if its outline starts and ends on the axis, or ends where it started, to within a millionth of its greatest radius. |
+| `Texture.new(width, height, texels)` | It makes a picture of 1 to 4,096 texels each way, which are given as a frame's `pixels` are. It fails with a `TextureProblem` that names what's wrong. |
+| `Object` | It places a mesh by `at`, `turn` (a `Quat` from extra/space, of any length but 0) and `scale`. It has a `color`, a `glow` and `casts_shadow`, and may have a `texture`, a `glow_texture`, and their `repeat` and `shift`. |
+| `Light` | It shines light of some `color` from the point `at`, and fades to nothing at its `reach`, which may be infinite. With `is_gloom: true`, it takes that light away instead. |
+| `Scene` | It holds the `objects`, the `lights`, and the `ambient` and `background` colors. |
+| `Camera` | It looks from `eye` toward `target`, and gives the frame's `width` and `height`. You may also set `up` (+y) and an upright `field_of_view` (60 degrees). There's no near or far plane. |
+| `render(scene, camera)` | It returns a `Frame`, or fails with a `SceneProblem` that names what's wrong. Pass `:whole_frame` as well to turn off the lights' rectangles, which only changes the speed. |
+| `Frame` | It has `pixels` as 0xRRGGBB, row by row, and `pixel(x, y)` and `ppm()` to read them. Its `open_objects` lists the objects whose meshes are open. |
+| `light_rectangle(light, camera)` | It returns a rectangle that has every pixel that a light can change. That may not be empty for a light that's just out of view past a corner. |
 
 Faces are matte and flat-shaded. Colors are amounts of light, with 1 for white, and pixels have a
 gamma of 2. A lamp may be put right on a floor, a wall or a ceiling, at any slope. It lights the open
-space beside it, adds nothing to the faces that it lies on, and doesn't shine through the wall.
+space beside it, adds nothing to the faces that it lies on, and doesn't shine through a wall that has
+some thickness.
+
+A mesh that bends has to be made again for each pose. Its `triangles()` gives your triangles back with
+your own point numbers, and `coordinates()` gives the coordinates that go with them. A triangle with two
+corners at one position is dropped and doesn't come back, so keep your own lists if a pose may fold one
+up.
+
 NOTES.md has the finer rules.
 
 ## Textures
@@ -113,9 +140,16 @@ dimmed, so runes still shine in it.
 
 ## Limits
 
-- **A light that's inside a closed mesh is shut in,** unless it lies on a face, which means less than
-  two steps of the grid from it, or about 0.000002. So give a flame or a lantern's glass
-  `casts_shadow: false`.
+- **A light that's inside a closed mesh is shut in,** unless it lies on one of that mesh's faces, which
+  means within about 0.000002 units of it. So give a flame or a lantern's glass `casts_shadow: false`.
+- **Set a wall lamp a little out from its wall,** such as by 0.001, if its position went through an F32.
+  That rounding can put it inside the wall, even 50 units from the origin, and then it's shut in.
+- **A lamp on a wall with no thickness lights both sides.** If a house is one cube, a lamp on its wall
+  lights both the room and the yard.
+- **A very bright lamp can stripe a tilted floor that it lies on,** if the floor has many triangles. With
+  a color of 100, the stripes reach level 6 out of 255.
+- **A cube that's squashed flat shows its texture mirrored from behind.** Give a sign a little thickness,
+  such as 0.001.
 - **An open mesh casts no shadow.** It's still drawn, is lit and receives shadows, so a floor can be two
   triangles.
 - **Keep the camera within a few hundred units of what it shows.** A spot is tested for shadow 1/65,536
@@ -131,11 +165,13 @@ dimmed, so runes still shine in it.
     against 11.
   - A lamp that lies on a mesh of 1,600 blocks takes 13 ms, against 3. That's 34 ms if the eye is level
     with it, and a row of pixels is exactly on the horizon, as it is in a level frame of odd height.
-- **Let tilted walls overlap.** If they only abut, snapping may open a gap, and that lets a thread of
-  light through.
+- **Let tilted walls overlap.** Positions are rounded to about a millionth of a unit. If walls only abut,
+  that may open a gap, which lets a thread of light through.
 - **Use only meshes that you trust.** Points that are crafted to share a hash make `Mesh.new` take
   quadratic time, which is 6 s for 80,000.
-- **A frame has at most 268,435,456 pixels,** which take 1 GB, and at most 65,535 each way.
+- **A frame has at most 268,435,456 pixels,** which take 1 GB, and is 1 to 65,535 pixels each way.
+- **Memory grows with lights times objects,** and no scene is refused for that. 1,000 lights of infinite
+  reach over 2,000 cubes took 3.2 GB.
 - **Make textures ahead of time.** One of 4,096 by 4,096 takes about 0.6 s, and keeps 90 MB.
 - **Coordinates, repeats and shifts are from -65,536 to 65,536.**
 
@@ -175,95 +211,44 @@ together. A lamp on a face that isn't square to the axes has the meshes placed t
 
 ## What's proved
 
-Three things that matter most are only tested: that shadows fall in the right places, that a light's
-rectangle never changes a pixel, and that `render` accepts every good scene. These parts are proved:
+The compiler has proved these for every input:
 
-- **The order of the lights.** If a scene is drawn with its lights and glooms in two orders, every pixel
-  is the same.
-- **Meshes.** `Mesh.new` always ends and never panics. It refuses a mesh only if it's too large, a point
-  isn't finite or a corner names no point. It treats points at the same position as one, and drops only
-  the triangles that have two corners at one position. It gives back the rest with the point numbers
-  that they were given. The open edges are just those that an odd number of triangles have. In a closed
-  mesh, each side of each triangle is paired with exactly one other along the same edge.
-- **Poses.** If no triangle is dropped, a mesh gives back just the triangles and coordinates that it was
-  made from. So a pose that's made from those is the one that your own lists would make.
-- **Open meshes.** A frame lists just the objects whose meshes are open. None of those gets a shadow
-  volume, or shuts a light in.
-- **Coordinates.** `Mesh.with_coordinates` always ends, never panics, and gives the same points,
-  triangles and open edges as `Mesh.new`. Each triangle that's kept has its own coordinates. It refuses
-  just what `Mesh.new` does, and coordinates that are out of range or for the wrong number of triangles.
-  Those two reasons are true, and the triangle that's named is the first bad one.
-- **Textures.** `Texture.new` refuses just the bad textures, for a true reason, names the first bad
-  texel, and keeps the texels as given. A white texture is exactly white from any distance. The rows and
-  columns that are picked for a block are just those that look it up, and are fewer than its side only if
-  the whole texture's are. A block's level is the rounded root of its average amount, with a half going
-  up, but only that rounding is proved. Adding up its texels, choosing the block that a pixel shows, and
-  that white textures leave a whole frame unchanged, are only tested.
-- **Refusals.** No frame of more than 268,435,456 pixels is drawn or given memory, and no smaller one is
-  refused for that. No scene is drawn that has a turn that's all zeros or isn't finite. Nor is one with
-  a texture on a mesh with no coordinates, or with a bad repeat or shift, and those three reasons are
-  true of the object that they name. That the other reasons are true is only tested, and so is refusing
-  a bad color, reach, position or camera.
-- **Glooms.** It's only tested that a gloom never brightens a pixel of the frame. What's proved is the
-  sum for one spot: it's the lights' shares less the glooms', held to within 16,384 of zero. One more
-  gloom never raises it, and with no glooms it's the ordinary sum. The light that's left is never below
-  zero. A lower sum never sends more light to the eye, and never dims a glow. The steps around that sum
-  are only tested: that a light marked `is_gloom` counts as a gloom at every pixel that it reaches, how
-  large each share is, that other lights' shadows don't move, and turning light into a pixel.
-- **Counts.** A count never wraps, however many shadows overlap. Each face of a shadow volume that's
-  found to be in front of a pixel is counted once, and the counting finds just the pixels where the total
-  is zero. Making those faces, finding which are in front, sharing one count over a tile, and darkening
-  the pixels are only tested.
-- **Sides.** The exact test of which side of a plane a point is on never overflows, gives the true
-  answer, and settles ties as NOTES.md says. Two triangles that share an edge always agree on which side
-  of it a ray passes. Quicker tests in floats settle most cases first, and those are only tested.
-- **Skipped work.** A light's rectangle has each pixel whose row and column were both found to pass
-  through its reach. Where a pixel is shaded with no shortcut, a light that was found to be hidden or out
-  of reach adds nothing. Provided that no number is huge or NaN, a mesh's bounding box holds all of its
-  points, and a tile that shows several faces has bounds that hold all of their depths. That what's
-  skipped can't change a pixel is only tested.
-- **Indexes and sums.** No index in the package's own code is out of range, and no sum overflows, other
-  than at the checks below. That leaves out the libraries that it calls. `stet release shadows.stet`
-  proves this, and the `stet prove` that CI runs doesn't.
-
-## What's checked at run time
-
-A failed check is a panic. No scene is known to fail one.
-
-- `Frame.pixel` has to be given a pixel of the frame.
-- There are 14 calls of `panic` in src/, and each names what it assumes. Most are facts about float
-  geometry, such as that a triangle with no area isn't drawn. One is that at most 4,294,967,296 lights
-  fall on a tile under a gloom, since more would take over a terabyte.
-
-Running out of memory isn't covered. Nor is it proved that drawing always ends.
+- **The order of the lights** and glooms makes no difference to any pixel.
+- **Making a mesh** from your lists always ends, never crashes, and refuses only bad lists. It drops
+  only the triangles with two corners at one position, and gives back the rest with your own point
+  numbers and coordinates.
+- **A mesh's open edges** are just those that an odd number of its triangles have. A frame lists just
+  the objects whose meshes are open, and those are given no shadow.
+- **Making a texture** refuses just the bad ones, for a true reason, and keeps your texels as given.
+- **A scene is never drawn** with too many pixels, a bad turn, repeat or shift, or a texture on a mesh
+  with no coordinates.
+- **Counting shadows** never overflows, however many overlap.
+- **The exact test** of which side of an edge a pixel is on is always right, so two triangles that share
+  the edge agree. Most pixels are settled by a quicker test first, and that one is only tested.
+- **A gloom** never raises the sum of the light on one spot, and the light that's left is never below
+  zero. The steps before and after that sum are only tested.
+- **No index or sum** in the package's own code goes out of range, apart from the checks below.
+  `stet release shadows.stet` proves this one, and the `stet prove` that CI runs doesn't.
 
 ## What's only tested
 
-- Frames match a plain ray tracer, on random scenes and on blocks that line up exactly with the eye
-  and the light. That includes a camera inside a shadow or a mesh. The ray tracer works out for itself
-  which meshes are closed, and one test gives it the raw corners of untidy ones.
-- A lamp on any face, edge or corner matches the ray tracer too, which lets its shadows be cast from
-  1/10,000 of a unit away. In a room that's turned any way, it lights all of the room and nothing
-  outside.
-- Textured frames match the ray tracer too, including a floor that passes behind the eye and runs to
-  the horizon. White textures change no pixel, and the cube and the lathe have the right coordinates.
-- Each pixel's ray is within 1/100 of a pixel of its center, with any lens and frame.
-- Glooms match the ray tracer too, in the open or on a face. Adding one brightens no part of any pixel,
-  and adding one along with the same ordinary light changes none.
-- Frames match tests/plain.stet to the last bit, with textures and glooms or without. That's the same
-  method with none of the shortcuts.
-- So do frames where the eye, the lights and the meshes line up exactly. Floats settle nearly all of
-  their pixels, and five at 1080p each take under five times as long as a frame that's just out of line.
-- A face gets the share of a light that NOTES.md gives, even if the light is on it or nearly so.
-- Whole frames are the same with and without the lights' rectangles.
-- What's left out can't change a pixel: a mesh that's out of view, a back face, a volume, a wall, a
-  tile, or what's outside a light's rectangle. Most of these are tried on spots that only just count.
-- The error bounds on edges, depths, walls and gradients were worked out by hand. They're compared
-  with exact geometry or full shading, on inputs that strain them. A few margins can still be taken
-  out with no test failing, since no input has been found that needs them: most of those for corners
-  beside the eye and for a box's rectangle in src/view.stet, the smallest in `Fences.new`, and the
-  smaller terms in src/gradient.stet.
-- A scene with bad numbers is refused for a reason that's true of it, and one with odd numbers is drawn.
-  The lengths of a turn, of `up` and of the way to the target make no difference.
-- `lathe` names the first bad point of its outline. Ends that only just miss the axis or each other make
-  the same mesh as exact ones, and no other point moves.
+What you see in a frame is tested, and isn't proved. That includes:
+
+- **Shadows fall in the right places.** Random scenes match a separate ray tracer, with textures, glooms,
+  lamps on faces, and the camera inside a shadow or a mesh.
+- **No shortcut changes a pixel,** and that includes a light's rectangle. Frames match a slow, plain
+  version of the package to the last bit. The shortcuts rely on margins for rounding that were worked
+  out by hand, and a few of those could be removed with no test failing.
+- **Every good scene is drawn.** A bad color, reach, position or camera is refused, and the reason that's
+  given is true.
+- **A gloom never brightens a pixel,** and white textures change none.
+- **Each pixel looks the right way,** and shows the right amount of light and the right texels.
+- **The cube and the lathe** have the right shapes and coordinates.
+- **A frame seldom stalls** when things line up exactly. The known exceptions are under Limits.
+
+## What could still go wrong
+
+`Frame.pixel` panics if it's given a pixel that's outside the frame. The package also checks 14 of its
+own assumptions as it runs, mostly about rounding, and panics if one is false. No scene is known to do
+that. It isn't proved that drawing always ends, or that the libraries it calls never panic, and running
+out of memory isn't covered.
