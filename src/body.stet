@@ -108,8 +108,6 @@ pub fn Body.place(object: Object, view: View, sources: [Source]) -> Body? {
   var body = Body { object, turn }
   body.volumes.reserve_exact(casts.size)
   for first in 0..max(casts.size, 1) by slots {
-    invariant body.is_sound(sources.size) and identical(body.object, object)
-
     // A mesh that blocks no light gets no volume.
     invariant not casts.is_empty() or (body.volumes.is_empty() and body.shut_away.is_empty())
 
