@@ -201,7 +201,7 @@ from hour to hour, and by more from day to day. With only AVX2, the walk takes a
 The walk is bench/walk.stet, and the rest are bench/main.stet. The walk's time includes making 12
 bending meshes of 3,000 triangles again for each frame. Its memory peaks at about 27 MB, of which the
 frame is 8. With the argument `textured`, it takes about 2.1 times as long, and peaks at about 39 MB.
-With `gloom`, one gloom covers most of the view, and it takes about 1.6 times as long. Only the part of
+With `gloom`, one gloom covers most of the view, and it takes about 1.4 times as long. Only the part of
 a frame that a gloom falls on is slower to shade.
 
 Short reaches and many small meshes are the quickest, since each mesh is only counted where its

@@ -18,6 +18,12 @@ type Amount = u32 where it <= most
 pub type Totals = [[Amount; 64]; 3]
 pub type Channel = Int where 0 <= it < 3  // Red, green or blue.
 
+// Written as `[[0; 64]; 3]`, this would be cleared by a call, which takes longer.
+inline fn no_light() -> Totals {
+  channel: [Amount; 64] = [0; 64]
+  [channel, channel, channel]
+}
+
 // A light's position from the eye and its falloff, in steps of the grid, and its color in amounts.
 pub data Lamp { at: Vec3<F64>, per_reach_squared: F32, color: [F32; 3], is_gloom: Bool }
 
@@ -124,7 +130,7 @@ pub inline fn total_light(spots: Spots, beams: [Beam]) -> Totals {
     }
   }
 
-  var totals: Totals = [[0; 64]; 3]
+  var totals = no_light()
   for beam in beams { beam.add_to(edit totals, spots) }
 
   totals
@@ -150,7 +156,7 @@ inline fn Beam.add_or_take(self, edit sums: [[Int; 64]; 3], spots: Spots) {
     }
   }
 
-  var shares: Totals = [[0; 64]; 3]
+  var shares = no_light()
   @add_to(edit shares, spots)
   for channel in 0..3 {
     for k in 0..64 {
